@@ -1,0 +1,62 @@
+// The names of snapshots. A snapshot's name is all that says whether it's finished, so one rename
+// takes it from unfinished to finished.
+import time
+
+// Where a snapshot is built, beside the finished ones.
+pub const unfinished = ".linksnap-unfinished"
+
+pub table State | suffix: Str {
+  complete      | ""
+  partial       | ".partial"
+}
+
+// A finished snapshot. `date` is like 2027-01-06T093000Z, so dates sort in order of time.
+pub data Snapshot { date: Text, state: State }
+
+pub fn Snapshot.name(self) -> Text { "{@date}{@state.suffix}" }
+
+// Returns the time in UTC, to the second. It has no colons, which scp and Windows shares dislike.
+pub fn date_of(moment: Moment) -> Text {
+  clock = time.time_of_day(moment)
+  digits = [clock.hour, clock.minute, clock.second].map(part => part.zero_pad(2))
+  "{time.date(moment)}T{digits.join("")}Z"
+}
+
+fn is_date(text: Str) -> Bool {
+  (day, some(rest)) = text.cut('T') else return false
+  digits = rest.strip_suffix("Z") else return false
+  clock = digits.parse_digits(10) else return false
+  time.Date.parse(day) is not none
+    and digits.size == 6
+    and time.TimeOfDay.of(clock / 10_000, clock / 100 % 100, clock % 100) is not none
+}
+
+// Returns none for a name that isn't a finished snapshot's.
+pub fn parse(name: Str) -> Snapshot? {
+  for state in State.all {
+    if name.strip_suffix(state.suffix) is some(date) and is_date(date) {
+      return Snapshot { date, state }
+    }
+  }
+
+  none
+}
+
+expect date_of(Moment.from_ms(1_799_215_253_999)) == "2027-01-06T060053Z"
+expect parse(unfinished) is none
+
+test "other names aren't snapshots" {
+  name = each("", "notes", "2027-01-06", "2027-02-30T000000Z", "2027-01-06T250000Z")
+  expect parse(name) is none
+  expect parse("2027-01-06T060053Z.old") is none
+}
+
+test "a name gives its snapshot back" (seconds: u32, state: State) {
+  snapshot = Snapshot { date: date_of(Moment.from_seconds(seconds)), state }
+  expect parse(snapshot.name()) == snapshot
+}
+
+test "dates sort in order of time" (first: u32, second: u32) {
+  expect (date_of(Moment.from_seconds(first)) < date_of(Moment.from_seconds(second)))
+    == (first < second)
+}
