@@ -1,0 +1,71 @@
+// Decides what mode, time and owner a copy gets.
+import system { FileTime }
+import unix { Metadata }
+
+pub type Mode = Int where 0 <= it <= 0o7777
+pub type Id = Int where 0 <= it < 0xffff_ffff
+
+// All the names of a stored file have these in common, so a file can be shared only if they match.
+pub data Attributes { mode: Mode, modified: FileTime, user: Id, group: Id }
+
+pub fn of(metadata: Metadata) -> Attributes {
+  Attributes {
+    mode: metadata.mode,
+    modified: metadata.modified,
+    user: metadata.user,
+    group: metadata.group,
+  }
+}
+
+// Whoever runs the program.
+pub data Account { user: Id, group: Id, other_groups: List<Int> = [] }
+
+const set_user_id = 0o4000
+const set_group_id = 0o2000
+
+// Returns the original's attributes, as far as this account can give them to a file.
+pub fn Account.for_copy(self, original: Attributes, is_folder: Bool) -> Attributes {
+  claim result.modified == original.modified
+  claim if @user == 0 or original.user == @user and original.group == @group { result == original }
+
+  // A program never comes to run as someone else.
+  claim if result.user != original.user { (result.mode & 0o4000) == 0 }
+  claim if result.group != original.group { (result.mode & 0o2000) == 0 }
+
+  // Nobody but the copy's owner gets a permission bit that they didn't have.
+  claim (result.mode & 0o7077 & ~original.mode) == 0
+  claim if result.group != original.group { ((result.mode >> 3) & 0o7 & ~original.mode) == 0 }
+
+  if @user == 0 { return original }
+
+  var kept = original
+  if original.user != @user {
+    kept.user = @user
+
+    // This account could read the original, and has to be able to read its own copy.
+    kept.mode = (kept.mode & ~set_user_id) | if is_folder { 0o500 } else { 0o400 }
+  }
+
+  if original.group != @group and not @other_groups.has(original.group) {
+    kept.group = @group
+
+    // People move between the group and the others, so both get only what both had.
+    common = (kept.mode >> 3) & kept.mode & 0o7
+    kept.mode = (kept.mode & ~(set_group_id | 0o77)) | (common << 3) | common
+  }
+
+  kept
+}
+
+test "a copy keeps the owner and the group where it can, and is no more open where it can't" {
+  ann = Account { user: 1000, group: 1000, other_groups: [50] }
+  own = Attributes { mode: 0o6750, modified: FileTime.from_seconds(5), user: 1000, group: 50 }
+  expect ann.for_copy(own, is_folder: false) == own
+
+  colleagues = Attributes { ..own, user: 1001 }
+  expect ann.for_copy(colleagues, is_folder: false) == Attributes { ..own, mode: 0o2750 }
+  expect Account { user: 0, group: 0 }.for_copy(colleagues, is_folder: false) == colleagues
+
+  strangers = Attributes { ..own, mode: 0o2075, user: 7, group: 7 }
+  expect ann.for_copy(strangers, is_folder: true) == Attributes { ..own, mode: 0o555, group: 1000 }
+}
