@@ -1,24 +1,36 @@
 // The command line, and what each command prints.
 import cli
 import io
+import printf
+import ./capture
 import ./listing
 
 // Makes dated copies of a folder, which share the files that haven't changed.
 data Options { command: Command }
 
 type Command =
-  | list(store: cli.File)  // list the snapshots in STORE
+  | make(source: cli.File, store: cli.File)  // add a snapshot of SOURCE to STORE
+  | list(store: cli.File)                    // list the snapshots in STORE
 
 Options is cli.Cli { command as "COMMAND" }
 
-fn list(store: Path) -> u8 {
+fn run_make(source: Path, store: Path) -> u8 {
+  summary = capture.make(source, store)
+  tally = summary.tally
+  copied = "{tally.copied} copied ({printf.format_size(tally.copied_bytes, :binary)})"
+  io.write_stdout("{summary.snapshot.name()}: {copied}\n")
+  0
+}
+
+fn run_list(store: Path) -> u8 {
   io.write_stdout(listing.table_of(io.Folder.open_to_read(store)))
   0
 }
 
 fn run(command: Command) -> u8 {
   match command {
-    :list(store) => list(store.path())
+    :make(source, store) => run_make(source.path(), store.path())
+    :list(store) => run_list(store.path())
   }
 }
 

@@ -1,8 +1,82 @@
 // These tests run the real main on a simulated machine.
-import server/scenarios { CommandResult, run_command, write_file }
+import file_details
+import io
+import sim
+import system { FileTime }
+import server/scenarios { CommandResult, read_file, run_command, set_disk_fault, write_file }
+import ./helpers { describe, finished, make }
 
 fn with_tool(scene: fn()) {
   scenarios.run(main, autostart: false, files: [("work/a", "one"), ("work/sub/b", "two")], scene)
+}
+
+test "a snapshot is an ordinary folder, with the source's bytes, modes and times" with scenarios {
+  with_tool(() => {
+    write_file("work/holes", concat([
+      List.filled(300_000, u8(0)),
+      "x",
+      List.filled(300_000, u8(0)),
+    ]))
+    write_file("work/blank", "")
+    io.make_folders("work/empty")
+    file_details.make_symlink("a", at: "work/link")
+    file_details.set_times("work/a", FileTime.from_seconds(-5, 7), FileTime.from_seconds(0))
+    file_details.chmod("work/a", 0o4711)
+    file_details.chown("work/a", 7, 8)
+    file_details.chmod("work/sub", 0o555)
+
+    expect run_command("make work store")
+      == CommandResult { stdout: "2027-03-01T090000Z: 4 copied (585.9 KiB)\n" }
+    expect describe("store/2027-03-01T090000Z") == describe("work")
+  })
+}
+
+test "snapshots that are made in the same second get different dates" with scenarios {
+  with_tool(() => {
+    expect [make(), make()] == ["store/2027-03-01T090000Z", "store/2027-03-01T090001Z"]
+  })
+}
+
+test "a store inside the source isn't copied, and a source inside the store is refused"
+    with scenarios {
+  with_tool(() => {
+    expect run_command("make work work/store").exit_code == 0
+    expect io.list_names("work/store/2027-03-01T090000Z") == ["a", "sub"]
+
+    before = describe("work")
+    expect run_command(each("make work work", "make work/sub work")) == CommandResult {
+      exit_code: 1,
+      stderr: "linksnap: the source is the store, or is inside it\n",
+    }
+
+    expect describe("work") == before
+  })
+}
+
+test "whatever fails, a snapshot that's listed as complete is whole" with scenarios {
+  with_tool(() => {
+    result = simulate(() => run_command("make work store"))
+    if result.exit_code == 0 { expect finished().size == 1 }
+    _ = make()
+    for path in finished() { expect describe(path) == describe("work") }
+  })
+}
+
+test "a second run is refused while the first is at work" with scenarios {
+  with_tool(() => {
+    (first, second) = sim.pause_at_file_operation(
+      each(1..80),
+      1m,
+      () => run_command("make work store"),
+      _ => run_command("make work store"),
+    )
+
+    busy = "linksnap: another run is making a snapshot in this store\n"
+    expect first.exit_code == 0
+    expect second is none or second?.exit_code == 0 or second?.stderr == busy
+    expect finished().size == if second?.exit_code == 0 { 2 } else { 1 }
+    for path in finished() { expect describe(path) == describe("work") }
+  })
 }
 
 test "a listing has each snapshot's state, and nothing else in the store" with scenarios {
@@ -26,6 +100,7 @@ test "mistakes on the command line" with scenarios {
   with_tool(() => {
     expect run_command("list x")
       == CommandResult { exit_code: 1, stderr: "linksnap: \"x\": no such file or folder\n" }
+    expect run_command("make x store").exit_code == 1 and not io.exists("store")
     expect run_command("list").exit_code == 2
     expect run_command("--help").stdout.contains("usage")
   })

@@ -1,0 +1,78 @@
+// Makes a snapshot, by walking the source and the new tree side by side. It goes through open
+// folders and follows no link, so nothing that's swapped meanwhile can lead it out of either.
+import file_details
+import io
+import system
+import unix { Metadata, Process }
+import ./attributes { Account, Attributes }
+import ./contents
+import ./names { Snapshot }
+import ./store { Store }
+import ./tree { Draft }
+
+pub data Tally { copied: Int = 0, copied_bytes: Int = 0 }
+pub data Summary { snapshot: Snapshot, tally: Tally }
+
+// One folder, in the source and in the new tree.
+type Level { source: io.Folder, new: io.Folder }
+
+type Run { account: Account, store_top: Metadata, tally: Tally = Tally {} }
+
+pub fn make(source_path: Path, store_path: Path) -> Summary {
+  source = io.Folder.open_to_read(source_path)
+  store = Store.open(store_path, source: source_path)
+  date = store.free_date()
+  var run = Run { account: current_account(), store_top: file_details.metadata_of(store.top) }
+  run.fill_folder(Level { source: take source, new: store.begin() })
+
+  snapshot = Snapshot { date, state: :complete }
+  store.publish(snapshot)
+  Summary { snapshot, tally: run.tally }
+}
+
+fn current_account() -> Account {
+  other_groups = match Process.groups() {
+    :ok(groups) => groups
+    :failed(reason) => fail io.Error { path: "this user's groups", reason }
+  }
+
+  Account { user: Process.user(), group: Process.group(), other_groups }
+}
+
+fn Run.attributes_for(self, original: Metadata) -> Attributes {
+  @account.for_copy(attributes.of(original), is_folder: original.kind is :folder)
+}
+
+fn Run.fill_folder(edit self, level: Level) {
+  for name in level.source.list_names() { @add_entry(level, name) }
+  tree.finish_folder(level.new, @attributes_for(file_details.metadata_of(level.source)))
+}
+
+fn Run.add_entry(edit self, level: Level, name: Str) {
+  found = file_details.metadata_in(level.source, name) else return
+  match found.kind {
+    :file => @add_file(level, name)
+    :folder if found.is_same_file(@store_top) => {}
+    :folder => {
+      source = level.source.subfolder(name)
+      @fill_folder(Level { source: take source, new: tree.open_folder(level.new, name) })
+    }
+    :link => {
+      target = file_details.link_target_in(level.source, name)
+      tree.add_symlink(level.new, name, target, @attributes_for(found))
+    }
+    :pipe | :socket | :char_device | :block_device | :unknown => {
+      Log.line("linksnap: skipped the {found.kind} {level.source.name_of(name)}")
+    }
+  }
+}
+
+fn Run.add_file(edit self, level: Level, name: Str) {
+  file = level.source.open(name)
+  original = file_details.metadata_of(file)
+  draft = Draft.create(level.new, name)
+  contents.copy_into(draft, file, original.size)
+  draft.finish(original.size, @attributes_for(original))
+  @tally.copied += 1
+  @tally.copied_bytes += original.size
+}
