@@ -8,13 +8,22 @@ import ./attributes { Account, Attributes }
 import ./contents
 import ./names { Snapshot }
 import ./store { Store }
+import ./stored
 import ./tree { Draft }
 
-pub data Tally { copied: Int = 0, copied_bytes: Int = 0 }
+pub data Tally { copied: Int = 0, copied_bytes: Int = 0, linked: Int = 0 }
 pub data Summary { snapshot: Snapshot, tally: Tally }
 
-// One folder, in the source and in the new tree.
-type Level { source: io.Folder, new: io.Folder }
+// One folder: in the source, in the new tree, and in the last snapshot if that has it.
+type Level { source: io.Folder, new: io.Folder, earlier: io.Folder? }
+
+fn Level.below(self, name: Str) -> Level {
+  Level {
+    source: @source.subfolder(name),
+    new: tree.open_folder(@new, name),
+    earlier: stored.subfolder(@earlier, name),
+  }
+}
 
 type Run { account: Account, store_top: Metadata, tally: Tally = Tally {} }
 
@@ -23,7 +32,13 @@ pub fn make(source_path: Path, store_path: Path) -> Summary {
   store = Store.open(store_path, source: source_path)
   date = store.free_date()
   var run = Run { account: current_account(), store_top: file_details.metadata_of(store.top) }
-  run.fill_folder(Level { source: take source, new: store.begin() })
+  earlier = if store.last_snapshot() is some(last) {
+    store.top.subfolder(last.name())
+  } else {
+    none
+  }
+
+  run.fill_folder(Level { source: take source, new: store.begin(), earlier: take earlier })
 
   snapshot = Snapshot { date, state: :complete }
   store.publish(snapshot)
@@ -53,10 +68,7 @@ fn Run.add_entry(edit self, level: Level, name: Str) {
   match found.kind {
     :file => @add_file(level, name)
     :folder if found.is_same_file(@store_top) => {}
-    :folder => {
-      source = level.source.subfolder(name)
-      @fill_folder(Level { source: take source, new: tree.open_folder(level.new, name) })
-    }
+    :folder => @fill_folder(level.below(name))
     :link => {
       target = file_details.link_target_in(level.source, name)
       tree.add_symlink(level.new, name, target, @attributes_for(found))
@@ -70,9 +82,18 @@ fn Run.add_entry(edit self, level: Level, name: Str) {
 fn Run.add_file(edit self, level: Level, name: Str) {
   file = level.source.open(name)
   original = file_details.metadata_of(file)
+  wanted = @attributes_for(original)
+  if level.earlier is some(earlier)
+      and stored.lookalike(earlier, name, original.size, wanted) is not none
+      and contents.matches(earlier, name, file, original.size)
+      and tree.add_hard_link(level.new, name, earlier) {
+    @tally.linked += 1
+    return
+  }
+
   draft = Draft.create(level.new, name)
   contents.copy_into(draft, file, original.size)
-  draft.finish(original.size, @attributes_for(original))
+  draft.finish(original.size, wanted)
   @tally.copied += 1
   @tally.copied_bytes += original.size
 }

@@ -21,6 +21,19 @@ pub fn metadata(path: Str) -> Metadata {
   file_details.metadata_in(io.Folder.open_to_read("."), path) else panic("{path} is missing")
 }
 
+// Whether two snapshots have one stored file at this path.
+pub fn is_shared(first: Str, second: Str, path: Str) -> Bool {
+  metadata("{first}/{path}").is_same_file(metadata("{second}/{path}"))
+}
+
+// Writes over the start of a file, and puts its modification time back.
+pub fn rewrite_keeping_time(path: Str, text: Str) {
+  modified = metadata(path).modified
+  file = io.Folder.open_to_edit(".").open_to_write(path)
+  file.write_at(0, text)
+  file_details.set_metadata(file, modified: modified)
+}
+
 // Returns a line for the folder and for each thing below it, with all that a snapshot has to keep.
 pub fn describe(path: Str) -> List<Text> {
   top = io.Folder.open_to_read(".").subfolder(path)

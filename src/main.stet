@@ -18,7 +18,7 @@ fn run_make(source: Path, store: Path) -> u8 {
   summary = capture.make(source, store)
   tally = summary.tally
   copied = "{tally.copied} copied ({printf.format_size(tally.copied_bytes, :binary)})"
-  io.write_stdout("{summary.snapshot.name()}: {copied}\n")
+  io.write_stdout("{summary.snapshot.name()}: {copied}, {tally.linked} linked\n")
   0
 }
 

@@ -4,7 +4,7 @@ import io
 import sim
 import system { FileTime }
 import server/scenarios { CommandResult, read_file, run_command, set_disk_fault, write_file }
-import ./helpers { describe, finished, make }
+import ./helpers { describe, finished, is_shared, make, metadata, rewrite_keeping_time }
 
 fn with_tool(scene: fn()) {
   scenarios.run(main, autostart: false, files: [("work/a", "one"), ("work/sub/b", "two")], scene)
@@ -26,8 +26,38 @@ test "a snapshot is an ordinary folder, with the source's bytes, modes and times
     file_details.chmod("work/sub", 0o555)
 
     expect run_command("make work store")
-      == CommandResult { stdout: "2027-03-01T090000Z: 4 copied (585.9 KiB)\n" }
+      == CommandResult { stdout: "2027-03-01T090000Z: 4 copied (585.9 KiB), 0 linked\n" }
     expect describe("store/2027-03-01T090000Z") == describe("work")
+  })
+}
+
+test "an unchanged file is shared, and any change leaves the earlier copy alone" with scenarios {
+  with_tool(() => {
+    first = make()
+    before = describe(first)
+    match each(0..6) {
+      0 => write_file("work/a", "longer")
+      1 => rewrite_keeping_time("work/a", "uno")
+      2 => file_details.chmod("work/a", 0o600)
+      3 => file_details.chown("work/a", none, 8)
+      4 => file_details.set_times("work/a", FileTime.from_seconds(1), FileTime.from_seconds(1))
+      else => {
+        io.remove("work/a")
+        write_file("work/a/inner", "one")
+      }
+    }
+
+    second = make()
+    expect describe(first) == before and describe(second) == describe("work")
+    expect is_shared(first, second, "sub/b") and not is_shared(first, second, "a")
+  })
+}
+
+test "a copy that someone has edited in the last snapshot isn't shared" with scenarios {
+  with_tool(() => {
+    first = make()
+    io.Folder.open_to_edit(".").open_to_write("{first}/a").write_at(0, "eno")
+    expect describe(make()) == describe("work")
   })
 }
 
@@ -53,12 +83,20 @@ test "a store inside the source isn't copied, and a source inside the store is r
   })
 }
 
-test "whatever fails, a snapshot that's listed as complete is whole" with scenarios {
+test "whatever fails, a snapshot that's listed as complete is whole, and the earlier one is as it was"
+    with scenarios {
   with_tool(() => {
+    first = make()
+    before = describe(first)
+    write_file("work/a", "changed")
+    write_file("work/new/c", "three")
+    io.sync_tree("work")
+
     result = simulate(() => run_command("make work store"))
-    if result.exit_code == 0 { expect finished().size == 1 }
+    if result.exit_code == 0 { expect finished().size == 2 }
     _ = make()
-    for path in finished() { expect describe(path) == describe("work") }
+    expect describe(first) == before
+    for path in finished() { expect path == first or describe(path) == describe("work") }
   })
 }
 

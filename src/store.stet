@@ -32,7 +32,8 @@ pub fn Store.open(path: Path, source: Path) -> Store {
   Store { top, lock }
 }
 
-pub fn Store.snapshots(self) -> List<Snapshot> { listing.finished_in(@top.list()) }
+// Returns the snapshot that the next one shares its files with.
+pub fn Store.last_snapshot(self) -> Snapshot? { listing.finished_in(@top.list()).last() }
 
 // Returns the date for a new snapshot. If one already has this second, it waits for the next.
 pub fn Store.free_date(self) -> Text {

@@ -43,6 +43,17 @@ pub fn remove(parent: io.Folder, name: Str) {
   parent.remove(name, durable: false)
 }
 
+// Gives a file in an earlier snapshot another name, in `parent`. Returns false if that file can't
+// have one, as when it has as many as the disk allows, or has just been deleted.
+pub fn add_hard_link(parent: io.Folder, name: Str, earlier: io.Folder) -> Bool {
+  raw_name = system.raw_name_bytes(name)
+  match FileControl.link_in(earlier.handle, raw_name, parent.handle, raw_name) {
+    :done => true
+    :failed(:invalid | :denied | :missing) => false
+    :failed(reason) => fail parent.error(name, reason)
+  }
+}
+
 // Makes a symbolic link that holds exactly `target`, wherever that leads.
 pub fn add_symlink(parent: io.Folder, name: Str, target: [u8], wanted: Attributes) {
   if FileControl.any_link_in(target, parent.handle, system.raw_name_bytes(name))
