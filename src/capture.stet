@@ -7,42 +7,55 @@ import unix { Metadata, Process }
 import ./attributes { Account, Attributes }
 import ./contents
 import ./names { Snapshot }
-import ./store { Store }
+import ./stamps { Capture }
+import ./store { Captures, Store }
 import ./stored
 import ./tree { Draft }
 
-pub data Tally { copied: Int = 0, copied_bytes: Int = 0, linked: Int = 0 }
+// Counts of files. `compared` is how many of the linked ones had to be compared by content.
+pub data Tally { copied: Int = 0, copied_bytes: Int = 0, linked: Int = 0, compared: Int = 0 }
+
 pub data Summary { snapshot: Snapshot, tally: Tally }
 
-// One folder: in the source, in the new tree, and in the last snapshot if that has it.
-type Level { source: io.Folder, new: io.Folder, earlier: io.Folder? }
+// One folder: in the source, in the new tree, and in the last snapshot if that has it. `prefix`
+// is its path below the top, such as "a/b/".
+type Level { prefix: Text, source: io.Folder, new: io.Folder, earlier: io.Folder? }
 
 fn Level.below(self, name: Str) -> Level {
   Level {
+    prefix: "{@prefix}{name}/",
     source: @source.subfolder(name),
     new: tree.open_folder(@new, name),
     earlier: stored.subfolder(@earlier, name),
   }
 }
 
-type Run { account: Account, store_top: Metadata, tally: Tally = Tally {} }
+type Run {
+  account: Account,
+  store_top: Metadata,
+  last_captures: Captures,
+  captures: Captures = Captures {},
+  tally: Tally = Tally {},
+}
 
 pub fn make(source_path: Path, store_path: Path) -> Summary {
   source = io.Folder.open_to_read(source_path)
   store = Store.open(store_path, source: source_path)
   date = store.free_date()
-  var run = Run { account: current_account(), store_top: file_details.metadata_of(store.top) }
-  earlier = if store.last_snapshot() is some(last) {
-    store.top.subfolder(last.name())
-  } else {
-    none
-  }
-
-  run.fill_folder(Level { source: take source, new: store.begin(), earlier: take earlier })
+  (earlier, last_captures) = open_last_snapshot(store)
+  store_top = file_details.metadata_of(store.top)
+  var run = Run { account: current_account(), store_top, last_captures }
+  top = Level { prefix: "", source, new: store.begin(), earlier }
+  run.fill_folder(top)
 
   snapshot = Snapshot { date, state: :complete }
-  store.publish(snapshot)
+  store.publish(snapshot, run.captures)
   Summary { snapshot, tally: run.tally }
+}
+
+fn open_last_snapshot(store: Store) -> (io.Folder?, Captures) {
+  last = store.last_snapshot() else return (none, Captures {})
+  (store.top.subfolder(last.name()), store.captures_of(last))
 }
 
 fn current_account() -> Account {
@@ -66,7 +79,7 @@ fn Run.fill_folder(edit self, level: Level) {
 fn Run.add_entry(edit self, level: Level, name: Str) {
   found = file_details.metadata_in(level.source, name) else return
   match found.kind {
-    :file => @add_file(level, name)
+    :file => @add_file(level, name, found)
     :folder if found.is_same_file(@store_top) => {}
     :folder => @fill_folder(level.below(name))
     :link => {
@@ -79,16 +92,35 @@ fn Run.add_entry(edit self, level: Level, name: Str) {
   }
 }
 
-fn Run.add_file(edit self, level: Level, name: Str) {
+fn Run.add_file(edit self, level: Level, name: Str, found: Metadata) {
+  path = "{level.prefix}{name}"
+  if @last_captures.by_path.get(path) is some(capture)
+      and capture.proves_unchanged(stamps.of(found))
+      and level.earlier is some(earlier)
+      and stored.lookalike(earlier, name, found.size, @attributes_for(found)) is not none
+      and tree.add_hard_link(level.new, name, earlier) {
+    @captures.by_path[path] = capture
+    @tally.linked += 1
+  } else {
+    @captures.by_path[path] = @read_file(level, name)
+  }
+}
+
+// Adds a file whose timestamps prove nothing, by comparing it or else copying it.
+fn Run.read_file(edit self, level: Level, name: Str) -> Capture {
+  began = Clock.now()
+  had_writer = level.source.is_open_for_writing(name) == true
   file = level.source.open(name)
   original = file_details.metadata_of(file)
+  capture = Capture { stamp: stamps.of(original), began, had_writer }
   wanted = @attributes_for(original)
   if level.earlier is some(earlier)
       and stored.lookalike(earlier, name, original.size, wanted) is not none
       and contents.matches(earlier, name, file, original.size)
       and tree.add_hard_link(level.new, name, earlier) {
     @tally.linked += 1
-    return
+    @tally.compared += 1
+    return capture
   }
 
   draft = Draft.create(level.new, name)
@@ -96,4 +128,5 @@ fn Run.add_file(edit self, level: Level, name: Str) {
   draft.finish(original.size, wanted)
   @tally.copied += 1
   @tally.copied_bytes += original.size
+  capture
 }

@@ -2,13 +2,21 @@
 import file_details
 import io
 import unix { Metadata }
-import server/scenarios { run_command }
+import server/scenarios { main_host, run_command }
+import ./stamps
 
 // Makes a snapshot, which has to be complete, and returns its path.
 pub fn make() -> Text {
   result = run_command("make work store")
   expect result.exit_code == 0 and result.stderr == ""
   "store/{result.stdout.cut(':').0}"
+}
+
+// Like `make`, but returns the counts that it prints, and allows warnings.
+pub fn counts_of_make() -> Text {
+  result = run_command("make work store")
+  expect result.exit_code == 0
+  (result.stdout.cut(':').1 else "").trim()
 }
 
 // Returns the paths of the snapshots that are listed as complete.
@@ -32,6 +40,13 @@ pub fn rewrite_keeping_time(path: Str, text: Str) {
   file = io.Folder.open_to_edit(".").open_to_write(path)
   file.write_at(0, text)
   file_details.set_metadata(file, modified: modified)
+}
+
+// Changes a file's bytes and none of its timestamps, as a write within one tick of the clock does.
+pub fn rewrite_in_same_tick(path: Str, text: Str) {
+  before = stamps.of(metadata(path))
+  main_host().edit_disk(disk => { disk.files[path] = copy text.bytes })
+  expect stamps.of(metadata(path)) == before
 }
 
 // Returns a line for the folder and for each thing below it, with all that a snapshot has to keep.

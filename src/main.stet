@@ -18,7 +18,8 @@ fn run_make(source: Path, store: Path) -> u8 {
   summary = capture.make(source, store)
   tally = summary.tally
   copied = "{tally.copied} copied ({printf.format_size(tally.copied_bytes, :binary)})"
-  io.write_stdout("{summary.snapshot.name()}: {copied}, {tally.linked} linked\n")
+  linked = "{tally.linked} linked ({tally.compared} compared)"
+  io.write_stdout("{summary.snapshot.name()}: {copied}, {linked}\n")
   0
 }
 

@@ -3,8 +3,11 @@ import file_details
 import io
 import sim
 import system { FileTime }
-import server/scenarios { CommandResult, read_file, run_command, set_disk_fault, write_file }
-import ./helpers { describe, finished, is_shared, make, metadata, rewrite_keeping_time }
+import server/scenarios { CommandResult, read_file, run_command, move_clock, wait, write_file }
+import ./helpers {
+  describe, finished, is_shared, make, metadata, rewrite_keeping_time, rewrite_in_same_tick,
+  counts_of_make,
+}
 
 fn with_tool(scene: fn()) {
   scenarios.run(main, autostart: false, files: [("work/a", "one"), ("work/sub/b", "two")], scene)
@@ -25,14 +28,17 @@ test "a snapshot is an ordinary folder, with the source's bytes, modes and times
     file_details.chown("work/a", 7, 8)
     file_details.chmod("work/sub", 0o555)
 
-    expect run_command("make work store")
-      == CommandResult { stdout: "2027-03-01T090000Z: 4 copied (585.9 KiB), 0 linked\n" }
+    expect run_command("make work store") == CommandResult {
+      stdout: "2027-03-01T090000Z: 4 copied (585.9 KiB), 0 linked (0 compared)\n",
+    }
+
     expect describe("store/2027-03-01T090000Z") == describe("work")
   })
 }
 
 test "an unchanged file is shared, and any change leaves the earlier copy alone" with scenarios {
   with_tool(() => {
+    wait(each(0s, 1h))
     first = make()
     before = describe(first)
     match each(0..6) {
@@ -55,9 +61,73 @@ test "an unchanged file is shared, and any change leaves the earlier copy alone"
 
 test "a copy that someone has edited in the last snapshot isn't shared" with scenarios {
   with_tool(() => {
+    wait(each(0s, 1h))
     first = make()
     io.Folder.open_to_edit(".").open_to_write("{first}/a").write_at(0, "eno")
     expect describe(make()) == describe("work")
+  })
+}
+
+test "an edit in the same tick as the last capture is found, however much later" with scenarios {
+  with_tool(() => {
+    write_file("work/a", "uno")
+    wait(each(0s, 2900ms))
+    first = make()
+    rewrite_in_same_tick("work/a", "ein")
+    wait(each(0s, 48h))
+    second = make()
+    expect read_file("{first}/a") == "uno" and read_file("{second}/a") == "ein"
+  })
+}
+
+test "a fresh file is compared until it has been captured once at rest" with scenarios {
+  with_tool(() => {
+    wait(1h)
+    write_file("work/a", "uno")
+    expect counts_of_make() == "2 copied (6 B), 0 linked (0 compared)"
+    wait(1h)
+    expect counts_of_make() == "0 copied (0 B), 2 linked (1 compared)"
+    expect counts_of_make() == "0 copied (0 B), 2 linked (0 compared)"
+    expect io.list_names("store/.linksnap/captures").size == 1
+  })
+}
+
+test "a file that was open for writing is compared, since a map can change it unseen"
+    with scenarios {
+  with_tool(() => {
+    wait(1h)
+    writer = io.open_to_write("work/a")
+    _ = make()
+    rewrite_in_same_tick("work/a", "uno")
+    (take writer).close()
+    expect read_file("{make()}/a") == "uno"
+  })
+}
+
+test "without the last snapshot's captures, files are compared and still shared" with scenarios {
+  with_tool(() => {
+    wait(1h)
+    _ = make()
+    last = make()
+    captures = "store/.linksnap/captures/{last.trim_prefix("store/")}"
+    match each(0..3) {
+      0 => io.Folder.open_to_edit(".").remove_tree(last)
+      1 => io.remove_tree("store/.linksnap")
+      else => write_file(captures, "damaged")
+    }
+
+    expect counts_of_make() == "0 copied (0 B), 2 linked (2 compared)"
+  })
+}
+
+test "after the clock is set back, files are shared with the snapshot that was made last"
+    with scenarios {
+  with_tool(() => {
+    _ = make()
+    move_clock(-48h)
+    write_file("work/a", "changed")
+    second = make()
+    expect is_shared(second, make(), "a")
   })
 }
 

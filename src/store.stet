@@ -1,11 +1,21 @@
-// The folder that holds the snapshots. Its bookkeeping is in a private folder inside it.
+// The folder that holds the snapshots. Its bookkeeping is in a private folder inside it, and only
+// saves time: without it, files are compared by content.
+//
+//     .linksnap/captures/NAME   how each file of the last snapshot, NAME, was captured
+import bytes { Bytes }
 import io
 import tasks
 import ./listing
 import ./names { Snapshot, State }
+import ./stamps { Capture }
 import ./tree
 
 const books_name = ".linksnap"
+
+// The capture of each file in a snapshot, by its path there.
+pub data Captures { by_path: Map<Text, Capture> = Map() }
+
+Captures is Bytes { is_saved = true }
 
 pub type Refusal = in_use | holds_source
 
@@ -19,7 +29,7 @@ Refusal is Shown {
 }
 
 // A store in which only this run is making a snapshot.
-pub type Store { pub readonly top: io.Folder, lock: io.Lock }
+pub type Store { pub readonly top: io.Folder, captures: io.Folder, lock: io.Lock }
 
 // Makes the store if it's missing.
 pub fn Store.open(path: Path, source: Path) -> Store {
@@ -29,11 +39,28 @@ pub fn Store.open(path: Path, source: Path) -> Store {
   top.make_folders(books_name, mode: 0o700)
   books = top.subfolder(books_name)
   lock = books.lock(wait: 0s) catch io.Error { reason: :busy, .. } { fail Refusal.in_use }
-  Store { top, lock }
+  books.make_folders("captures")
+  Store { top, captures: books.subfolder("captures"), lock }
 }
 
-// Returns the snapshot that the next one shares its files with.
-pub fn Store.last_snapshot(self) -> Snapshot? { listing.finished_in(@top.list()).last() }
+// Returns the snapshot that the next one shares its files with. That's the one that has captures,
+// which needn't have the latest date if the clock has been set back.
+pub fn Store.last_snapshot(self) -> Snapshot? {
+  snapshots = listing.finished_in(@top.list())
+  captured = @captures.list_names()
+  snapshots.last_where(snapshot => captured.has(snapshot.name())) else snapshots.last()
+}
+
+pub fn Store.captures_of(self, snapshot: Snapshot) -> Captures {
+  saved = @captures.read(snapshot.name()) catch io.Error { reason: :missing, .. } {
+    return Captures {}
+  }
+
+  bytes.try_decode<Captures>(saved) else {
+    Log.line("linksnap: ignored {@captures.name_of(snapshot.name())}, which is damaged")
+    return Captures {}
+  }
+}
 
 // Returns the date for a new snapshot. If one already has this second, it waits for the next.
 pub fn Store.free_date(self) -> Text {
@@ -51,7 +78,17 @@ pub fn Store.begin(self) -> io.Folder {
 }
 
 // Gives the unfinished tree its name, once all of it is on the disk.
-pub fn Store.publish(self, snapshot: Snapshot) {
+pub fn Store.publish(self, snapshot: Snapshot, captures: Captures) {
   @top.sync_tree(names.unfinished)
+  @captures.save(snapshot.name(), bytes.encode(captures))
   @top.rename_new(names.unfinished, snapshot.name())
+
+  // The snapshot is finished whatever happens here, and the next run tidies up again.
+  @tidy_up(snapshot) catch e { Log.line("linksnap: couldn't tidy up: {e}") }
+}
+
+fn Store.tidy_up(self, last: Snapshot) {
+  for name in @captures.list_names() {
+    if name != last.name() { @captures.remove(name, durable: false) }
+  }
 }
