@@ -2,24 +2,33 @@
 // folders and follows no link, so nothing that's swapped meanwhile can lead it out of either.
 import file_details
 import io
-import system
+import tasks
 import unix { Metadata, Process }
 import ./attributes { Account, Attributes }
-import ./contents
 import ./names { Snapshot }
+import ./source { Trouble }
 import ./stamps { Capture }
 import ./store { Captures, Store }
 import ./stored
 import ./tree { Draft }
 
+// How long to wait before each new try at an entry that was caught changing.
+const retry_delays = [20ms, 200ms, 500ms, 1s]
+
 // Counts of files. `compared` is how many of the linked ones had to be compared by content.
-pub data Tally { copied: Int = 0, copied_bytes: Int = 0, linked: Int = 0, compared: Int = 0 }
+pub data Tally {
+  copied: Int = 0,
+  copied_bytes: Int = 0,
+  linked: Int = 0,
+  compared: Int = 0,
+  left_out: Int = 0,
+}
 
 pub data Summary { snapshot: Snapshot, tally: Tally }
 
 // One folder: in the source, in the new tree, and in the last snapshot if that has it. `prefix`
 // is its path below the top, such as "a/b/".
-type Level { prefix: Text, source: io.Folder, new: io.Folder, earlier: io.Folder? }
+type Level { prefix: Text, source: source.Folder, new: io.Folder, earlier: io.Folder? }
 
 fn Level.below(self, name: Str) -> Level {
   Level {
@@ -39,16 +48,16 @@ type Run {
 }
 
 pub fn make(source_path: Path, store_path: Path) -> Summary {
-  source = io.Folder.open_to_read(source_path)
+  source_top = source.open_top(source_path)
   store = Store.open(store_path, source: source_path)
   date = store.free_date()
   (earlier, last_captures) = open_last_snapshot(store)
   store_top = file_details.metadata_of(store.top)
   var run = Run { account: current_account(), store_top, last_captures }
-  top = Level { prefix: "", source, new: store.begin(), earlier }
+  top = Level { prefix: "", source: source_top, new: store.begin(), earlier }
   run.fill_folder(top)
 
-  snapshot = Snapshot { date, state: :complete }
+  snapshot = Snapshot { date, state: if run.tally.left_out == 0 { :complete } else { :partial } }
   store.publish(snapshot, run.captures)
   Summary { snapshot, tally: run.tally }
 }
@@ -71,25 +80,64 @@ fn Run.attributes_for(self, original: Metadata) -> Attributes {
   @account.for_copy(attributes.of(original), is_folder: original.kind is :folder)
 }
 
-fn Run.fill_folder(edit self, level: Level) {
-  for name in level.source.list_names() { @add_entry(level, name) }
-  tree.finish_folder(level.new, @attributes_for(file_details.metadata_of(level.source)))
+fn Run.fill_folder(edit self, level: Level) fails io.Error {
+  var has_lost_name = false
+  for name in level.source.names {
+    if @add_entry(level, name) is :gone { has_lost_name = true }
+  }
+
+  // What has gone may only have been renamed.
+  if has_lost_name {
+    new_names = level.source.new_names() catch trouble {
+      if not trouble.is_change() { @leave_out(trouble) }
+      List<Text>()
+    }
+
+    for name in new_names { _ = @add_entry(level, name) }
+  }
+
+  tree.finish_folder(level.new, @attributes_for(level.source.metadata))
 }
 
-fn Run.add_entry(edit self, level: Level, name: Str) {
-  found = file_details.metadata_in(level.source, name) else return
+fn Run.leave_out(edit self, trouble: Trouble) {
+  Log.line("linksnap: left out {trouble.cause}")
+  @tally.left_out += 1
+}
+
+type Outcome = handled | gone | left_out
+
+// Adds an entry to the new tree, and starts again if it's caught changing.
+fn Run.add_entry(edit self, level: Level, name: Str) -> Outcome fails io.Error {
+  var retries = 0
+  loop {
+    trouble = { return @try_entry(level, name) } catch Trouble(caught) { caught }
+    tree.remove(level.new, name)
+    if not trouble.is_change() or retries == retry_delays.size {
+      @leave_out(trouble)
+      return :left_out
+    }
+
+    _ = tasks.sleep(retry_delays[retries])
+    retries += 1
+  }
+}
+
+fn Run.try_entry(edit self, level: Level, name: Str) -> Outcome fails Trouble | io.Error {
+  found = level.source.look_up(name) else return :gone
   match found.kind {
     :file => @add_file(level, name, found)
     :folder if found.is_same_file(@store_top) => {}
     :folder => @fill_folder(level.below(name))
     :link => {
-      target = file_details.link_target_in(level.source, name)
+      target = level.source.link_target(name)
       tree.add_symlink(level.new, name, target, @attributes_for(found))
     }
     :pipe | :socket | :char_device | :block_device | :unknown => {
       Log.line("linksnap: skipped the {found.kind} {level.source.name_of(name)}")
     }
   }
+
+  :handled
 }
 
 fn Run.add_file(edit self, level: Level, name: Str, found: Metadata) {
@@ -108,25 +156,36 @@ fn Run.add_file(edit self, level: Level, name: Str, found: Metadata) {
 
 // Adds a file whose timestamps prove nothing, by comparing it or else copying it.
 fn Run.read_file(edit self, level: Level, name: Str) -> Capture {
-  began = Clock.now()
-  had_writer = level.source.is_open_for_writing(name) == true
-  file = level.source.open(name)
-  original = file_details.metadata_of(file)
-  capture = Capture { stamp: stamps.of(original), began, had_writer }
-  wanted = @attributes_for(original)
+  original = level.source.open(name)
+  size = original.metadata.size
+  wanted = @attributes_for(original.metadata)
   if level.earlier is some(earlier)
-      and stored.lookalike(earlier, name, original.size, wanted) is not none
-      and contents.matches(earlier, name, file, original.size)
-      and tree.add_hard_link(level.new, name, earlier) {
-    @tally.linked += 1
-    @tally.compared += 1
-    return capture
+      and stored.lookalike(earlier, name, size, wanted) is not none
+      and stored.matches(earlier, name, original) {
+    original.check_stamp()
+    if tree.add_hard_link(level.new, name, earlier) {
+      @tally.linked += 1
+      @tally.compared += 1
+      return original.capture
+    }
   }
 
-  draft = Draft.create(level.new, name)
-  contents.copy_into(draft, file, original.size)
-  draft.finish(original.size, wanted)
+  copy_file(original, level.new, name, wanted)
   @tally.copied += 1
-  @tally.copied_bytes += original.size
-  capture
+  @tally.copied_bytes += size
+  original.capture
+}
+
+// Fails with a Trouble if the original changes meanwhile.
+fn copy_file(original: source.File, folder: io.Folder, name: Str, wanted: Attributes) {
+  draft = Draft.create(folder, name)
+  original.copy_into(draft)
+  draft.finish(original.metadata.size, wanted)
+
+  // A fresh file can change without its stamp moving, so it has to read the same twice.
+  if not original.capture.is_settled() and not original.matches(folder.open(name)) {
+    fail original.changed()
+  }
+
+  original.check_stamp()
 }

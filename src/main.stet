@@ -19,8 +19,9 @@ fn run_make(source: Path, store: Path) -> u8 {
   tally = summary.tally
   copied = "{tally.copied} copied ({printf.format_size(tally.copied_bytes, :binary)})"
   linked = "{tally.linked} linked ({tally.compared} compared)"
-  io.write_stdout("{summary.snapshot.name()}: {copied}, {linked}\n")
-  0
+  left_out = if tally.left_out == 0 { "" } else { ", {tally.left_out} left out" }
+  io.write_stdout("{summary.snapshot.name()}: {copied}, {linked}{left_out}\n")
+  if summary.snapshot.state is :partial { 3 } else { 0 }
 }
 
 fn run_list(store: Path) -> u8 {

@@ -9,6 +9,9 @@ import ./helpers {
   counts_of_make,
 }
 
+// More file operations than any of these runs makes.
+const last_operation = 200
+
 fn with_tool(scene: fn()) {
   scenarios.run(main, autostart: false, files: [("work/a", "one"), ("work/sub/b", "two")], scene)
 }
@@ -131,6 +134,84 @@ test "after the clock is set back, files are shared with the snapshot that was m
   })
 }
 
+// Makes a snapshot, and calls `meddle` just before one of its file operations, each in turn.
+fn make_while(meddle: concurrent fn()) -> Text {
+  operation = each(1..=last_operation)
+  (path, meddled) = sim.pause_at_file_operation(operation, 1m, make, _ => meddle())
+  if operation == last_operation { expect meddled is none }  // So no operation was left out.
+  path
+}
+
+test "a file that changes at any point of its copy is kept whole, old or new" with scenarios {
+  (before, after) = ("o".repeat(140_000), "n".repeat(140_000))
+  with_tool(() => {
+    io.remove_tree("work/sub")
+    write_file("work/a", before)
+    is_fresh = each(false, true)
+    if not is_fresh { wait(1h) }
+
+    path = make_while(() => {
+      if is_fresh {
+        rewrite_in_same_tick("work/a", after)
+      } else {
+        rewrite_keeping_time("work/a", after)
+      }
+    })
+
+    kept = read_file("{path}/a")
+    expect kept == before or kept == after
+    expect read_file("{make()}/a") == read_file("work/a")
+  })
+}
+
+test "an entry that's replaced or renamed meanwhile is kept in one form or the other"
+    with scenarios {
+  with_tool(() => {
+    path = make_while(() => {
+      io.rename("work/a", "work/z")
+      io.remove_tree("work/sub")
+      write_file("work/sub", "a file")
+    })
+
+    expect read_file("{path}/a") == "one" or read_file("{path}/z") == "one"
+    expect read_file("{path}/sub") == "a file" or metadata("{path}/sub").kind is :folder
+  })
+}
+
+test "a file gets five tries, and then it's left out and the snapshot isn't complete"
+    with scenarios {
+  with_tool(() => {
+    // The file has been cut short each time that it's read.
+    changes = each(4, 5)
+    for _ in 0..changes { Disk.read_at.answer_next(:ok(0)) }
+
+    if changes == 4 {
+      expect describe(make()) == describe("work")
+    } else {
+      result = run_command("make work store")
+      expect result.exit_code == 3 and result.stderr.contains("left out \"work/a\"")
+      expect io.list_names("store/2027-03-01T090000Z.partial") == ["sub"]
+      expect finished().is_empty()
+    }
+  })
+}
+
+test "what can't be read is left out, and the next snapshot shares the rest" with scenarios {
+  with_tool(() => {
+    file_details.chmod("work/sub", 0)
+    expect run_command("make work store") == CommandResult {
+      exit_code: 3,
+      stdout: "2027-03-01T090000Z.partial: 1 copied (3 B), 0 linked (0 compared), 1 left out\n",
+      stderr: "linksnap: left out \"work/sub\": access is denied\n",
+    }
+
+    file_details.chmod("work/sub", 0o755)
+    second = make()
+    expect finished() == [second] and describe(second) == describe("work")
+    expect is_shared("store/2027-03-01T090000Z.partial", second, "a")
+  })
+}
+
 test "snapshots that are made in the same second get different dates" with scenarios {
   with_tool(() => {
     expect [make(), make()] == ["store/2027-03-01T090000Z", "store/2027-03-01T090001Z"]
@@ -173,7 +254,7 @@ test "whatever fails, a snapshot that's listed as complete is whole, and the ear
 test "a second run is refused while the first is at work" with scenarios {
   with_tool(() => {
     (first, second) = sim.pause_at_file_operation(
-      each(1..80),
+      each(1..=last_operation),
       1m,
       () => run_command("make work store"),
       _ => run_command("make work store"),

@@ -4,8 +4,9 @@ import file_details
 import io
 import unix { Metadata }
 import ./attributes { Attributes }
+import ./source
 
-pub fn warn(failure: io.Error) { Log.line("linksnap: can't use an earlier copy: {failure}") }
+fn warn(failure: io.Error) { Log.line("linksnap: can't use an earlier copy: {failure}") }
 
 // Returns none unless `parent` has a folder of this name.
 pub fn subfolder(parent: io.Folder?, name: Str) -> io.Folder? {
@@ -32,5 +33,13 @@ pub fn lookalike(folder: io.Folder, name: Str, size: Int, wanted: Attributes) ->
     found
   } else {
     none
+  }
+}
+
+// Compares a lookalike with the original by content.
+pub fn matches(folder: io.Folder, name: Str, original: source.File) -> Bool {
+  original.matches(folder.open(name)) catch io.Error(failure) {
+    warn(failure)
+    false
   }
 }

@@ -1,0 +1,97 @@
+// Reads the source, which others may be changing. A failure here is a Trouble, which concerns one
+// entry. An io.Error comes from the store, and ends the run.
+import file_details
+import io
+import unix { Metadata }
+import ./stamps { Capture }
+import ./tree { Draft }
+
+const piece_size = 128 * 1024
+
+pub data Trouble { cause: io.Error }
+
+// Whether the entry was written, removed or replaced while it was being read. Reading a link that
+// has become something else is `invalid`.
+pub fn Trouble.is_change(self) -> Bool {
+  @cause.reason is :changed | :missing | :link | :is_folder | :not_folder | :not_file | :invalid
+}
+
+fn reading<T: Owned>(read: fn() -> T fails io.Error) -> T fails Trouble {
+  read() catch cause { fail Trouble { cause } }
+}
+
+// A folder in the source, with its metadata and its names from when it was opened.
+pub type Folder {
+  opened: io.Folder,
+  pub readonly metadata: Metadata,
+  pub readonly names: List<Text>,
+}
+
+fn Folder.of(take opened: io.Folder) -> Folder {
+  metadata = file_details.metadata_of(opened)
+  names = opened.list_names()
+  Folder { opened, metadata, names }
+}
+
+// Without the top there's nothing to keep, so its failure isn't a Trouble.
+pub fn open_top(path: Path) -> Folder { Folder.of(io.Folder.open_to_read(path)) }
+
+pub fn Folder.subfolder(self, name: Str) -> Folder {
+  reading(() => Folder.of(@opened.subfolder(name)))
+}
+
+pub fn Folder.name_of(self, name: Str) -> Text { @opened.name_of(name) }
+
+// Returns the names that have appeared since it was opened.
+pub fn Folder.new_names(self) -> List<Text> {
+  known = Set.of(@names)
+  reading(() => @opened.list_names()).filter(name => not known.has(name))
+}
+
+pub fn Folder.look_up(self, name: Str) -> Metadata? {
+  reading(() => file_details.metadata_in(@opened, name))
+}
+
+pub fn Folder.link_target(self, name: Str) -> List<u8> {
+  reading(() => file_details.link_target_in(@opened, name))
+}
+
+// A file in the source that's being captured.
+pub type File { opened: io.File, pub readonly metadata: Metadata, pub readonly capture: Capture }
+
+pub fn Folder.open(self, name: Str) -> File {
+  // These two come first, so that any write that they don't account for is after `began`.
+  began = Clock.now()
+  had_writer = reading(() => @opened.is_open_for_writing(name)) == true
+
+  opened = reading(() => @opened.open(name))
+  metadata = reading(() => file_details.metadata_of(opened))
+  File { opened, metadata, capture: Capture { stamp: stamps.of(metadata), began, had_writer } }
+}
+
+pub fn File.changed(self) -> Trouble { Trouble { cause: @opened.error(:changed) } }
+
+// Fails if the stamp has moved since the file was opened.
+pub fn File.check_stamp(self) {
+  current = reading(() => file_details.metadata_of(@opened))
+  if stamps.of(current) != @capture.stamp { fail @changed() }
+}
+
+fn File.piece_at(self, at: Size) -> List<u8> {
+  size = min(piece_size, @metadata.size - at)
+  reading(() => @opened.read_exact(at, size)) else fail @changed()
+}
+
+pub fn File.copy_into(self, draft: Draft) {
+  for at in 0..@metadata.size by piece_size { draft.write_at(at, @piece_at(at)) }
+}
+
+// Compares the file's bytes with those of a copy that has the same size.
+pub fn File.matches(self, other: io.File) -> Bool {
+  for at in 0..@metadata.size by piece_size {
+    piece = @piece_at(at)
+    if other.read_exact(at, piece.size) != piece { return false }
+  }
+
+  true
+}
