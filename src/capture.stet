@@ -2,10 +2,12 @@
 // folders and follows no link, so nothing that's swapped meanwhile can lead it out of either.
 import file_details
 import io
+import system { FileKind }
 import tasks
 import unix { Metadata, Process }
 import ./attributes { Account, Attributes }
 import ./names { Snapshot }
+import ./progress { Progress }
 import ./source { Trouble }
 import ./stamps { Capture }
 import ./store { Captures, Store }
@@ -15,34 +17,63 @@ import ./tree { Draft }
 // How long to wait before each new try at an entry that was caught changing.
 const retry_delays = [20ms, 200ms, 500ms, 1s]
 
-// Counts of files. `compared` is how many of the linked ones had to be compared by content.
+// Counts of files. `continued` ones were copied by an interrupted run. `compared` is how many of
+// those and the linked ones had to be compared by content.
 pub data Tally {
   copied: Int = 0,
   copied_bytes: Int = 0,
   linked: Int = 0,
+  continued: Int = 0,
   compared: Int = 0,
   left_out: Int = 0,
 }
 
 pub data Summary { snapshot: Snapshot, tally: Tally }
 
-// One folder: in the source, in the new tree, and in the last snapshot if that has it. `prefix`
-// is its path below the top, such as "a/b/".
-type Level { prefix: Text, source: source.Folder, new: io.Folder, earlier: io.Folder? }
+// One folder: in the source, in the new tree, and in the last snapshot if that has it.
+type Level {
+  prefix: Text,  // its path below the top, such as "a/b/"
+  source: source.Folder,
+  new: io.Folder,
+  earlier: io.Folder?,
+  leftovers: Set<Text>,  // the names that an interrupted run left in `new`
+}
+
+fn Level.of(
+  prefix: Str,
+  take source: source.Folder,
+  take new: io.Folder,
+  take earlier: io.Folder?,
+) -> Level {
+  leftovers = Set.of(new.list_names())
+  Level { prefix, source, new, earlier, leftovers }
+}
 
 fn Level.below(self, name: Str) -> Level {
-  Level {
-    prefix: "{@prefix}{name}/",
-    source: @source.subfolder(name),
-    new: tree.open_folder(@new, name),
-    earlier: stored.subfolder(@earlier, name),
-  }
+  Level.of(
+    "{@prefix}{name}/",
+    @source.subfolder(name),
+    tree.open_folder(@new, name),
+    stored.subfolder(@earlier, name),
+  )
+}
+
+// Removes the leftover of this name, if there is one.
+fn Level.clear(self, name: Str) {
+  if @leftovers.has(name) { tree.remove(@new, name) }
+}
+
+// Returns false if the earlier file can't be linked, and has to be copied.
+fn Level.link(self, name: Str, earlier: io.Folder) -> Bool {
+  @clear(name)
+  tree.add_hard_link(@new, name, earlier)
 }
 
 type Run {
   account: Account,
   store_top: Metadata,
   last_captures: Captures,
+  progress: Progress,
   captures: Captures = Captures {},
   tally: Tally = Tally {},
 }
@@ -53,12 +84,13 @@ pub fn make(source_path: Path, store_path: Path) -> Summary {
   date = store.free_date()
   (earlier, last_captures) = open_last_snapshot(store)
   store_top = file_details.metadata_of(store.top)
-  var run = Run { account: current_account(), store_top, last_captures }
-  top = Level { prefix: "", source: source_top, new: store.begin(), earlier }
+  (new, progress) = store.begin()
+  var run = Run { account: current_account(), store_top, last_captures, progress }
+  top = Level.of("", source_top, new, earlier)
   run.fill_folder(top)
 
   snapshot = Snapshot { date, state: if run.tally.left_out == 0 { :complete } else { :partial } }
-  store.publish(snapshot, run.captures)
+  store.publish(snapshot, run.captures, run.progress)
   Summary { snapshot, tally: run.tally }
 }
 
@@ -81,9 +113,14 @@ fn Run.attributes_for(self, original: Metadata) -> Attributes {
 }
 
 fn Run.fill_folder(edit self, level: Level) fails io.Error {
+  for name in level.leftovers.difference(Set.of(level.source.names)) { level.clear(name) }
+
   var has_lost_name = false
   for name in level.source.names {
-    if @add_entry(level, name) is :gone { has_lost_name = true }
+    if @add_entry(level, name) is :gone {
+      level.clear(name)
+      has_lost_name = true
+    }
   }
 
   // What has gone may only have been renamed.
@@ -124,9 +161,13 @@ fn Run.add_entry(edit self, level: Level, name: Str) -> Outcome fails io.Error {
 
 fn Run.try_entry(edit self, level: Level, name: Str) -> Outcome fails Trouble | io.Error {
   found = level.source.look_up(name) else return :gone
+  if level.leftovers.has(name) and not can_continue(level.new.stat(name)?.kind, found.kind) {
+    level.clear(name)
+  }
+
   match found.kind {
     :file => @add_file(level, name, found)
-    :folder if found.is_same_file(@store_top) => {}
+    :folder if found.is_same_file(@store_top) => level.clear(name)
     :folder => @fill_folder(level.below(name))
     :link => {
       target = level.source.link_target(name)
@@ -140,13 +181,17 @@ fn Run.try_entry(edit self, level: Level, name: Str) -> Outcome fails Trouble | 
   :handled
 }
 
+fn can_continue(leftover: FileKind?, original: FileKind) -> Bool {
+  leftover == original and original is :file | :folder
+}
+
 fn Run.add_file(edit self, level: Level, name: Str, found: Metadata) {
   path = "{level.prefix}{name}"
   if @last_captures.by_path.get(path) is some(capture)
       and capture.proves_unchanged(stamps.of(found))
       and level.earlier is some(earlier)
       and stored.lookalike(earlier, name, found.size, @attributes_for(found)) is not none
-      and tree.add_hard_link(level.new, name, earlier) {
+      and level.link(name, earlier) {
     @captures.by_path[path] = capture
     @tally.linked += 1
   } else {
@@ -157,23 +202,37 @@ fn Run.add_file(edit self, level: Level, name: Str, found: Metadata) {
 // Adds a file whose timestamps prove nothing, by comparing it or else copying it.
 fn Run.read_file(edit self, level: Level, name: Str) -> Capture {
   original = level.source.open(name)
-  size = original.metadata.size
   wanted = @attributes_for(original.metadata)
   if level.earlier is some(earlier)
-      and stored.lookalike(earlier, name, size, wanted) is not none
-      and stored.matches(earlier, name, original) {
-    original.check_stamp()
-    if tree.add_hard_link(level.new, name, earlier) {
-      @tally.linked += 1
-      @tally.compared += 1
-      return original.capture
-    }
+      and is_copy(earlier, name, original, wanted)
+      and level.link(name, earlier) {
+    @tally.linked += 1
+    @tally.compared += 1
+    return original.capture
   }
 
+  if level.leftovers.has(name)
+      and not @progress.may_have_lost_bytes
+      and is_copy(level.new, name, original, wanted) {
+    @tally.continued += 1
+    @tally.compared += 1
+    return original.capture
+  }
+
+  level.clear(name)
   copy_file(original, level.new, name, wanted)
   @tally.copied += 1
-  @tally.copied_bytes += size
+  @tally.copied_bytes += original.metadata.size
   original.capture
+}
+
+// Whether `folder` has an exact copy of the original. Fails with a Trouble if that changes
+// meanwhile.
+fn is_copy(folder: io.Folder, name: Str, original: source.File, wanted: Attributes) -> Bool {
+  if stored.lookalike(folder, name, original.metadata.size, wanted) is none { return false }
+  if not stored.matches(folder, name, original) { return false }
+  original.check_stamp()
+  true
 }
 
 // Fails with a Trouble if the original changes meanwhile.

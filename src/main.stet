@@ -14,13 +14,18 @@ type Command =
 
 Options is cli.Cli { command as "COMMAND" }
 
+fn describe_tally(tally: capture.Tally) -> Text {
+  var text = "{tally.copied} copied ({printf.format_size(tally.copied_bytes, :binary)})"
+  text += ", {tally.linked} linked"
+  if tally.continued > 0 { text += ", {tally.continued} continued" }
+  text += " ({tally.compared} compared)"
+  if tally.left_out > 0 { text += ", {tally.left_out} left out" }
+  text
+}
+
 fn run_make(source: Path, store: Path) -> u8 {
   summary = capture.make(source, store)
-  tally = summary.tally
-  copied = "{tally.copied} copied ({printf.format_size(tally.copied_bytes, :binary)})"
-  linked = "{tally.linked} linked ({tally.compared} compared)"
-  left_out = if tally.left_out == 0 { "" } else { ", {tally.left_out} left out" }
-  io.write_stdout("{summary.snapshot.name()}: {copied}, {linked}{left_out}\n")
+  io.write_stdout("{summary.snapshot.name()}: {describe_tally(summary.tally)}\n")
   if summary.snapshot.state is :partial { 3 } else { 0 }
 }
 

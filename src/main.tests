@@ -3,7 +3,9 @@ import file_details
 import io
 import sim
 import system { FileTime }
-import server/scenarios { CommandResult, read_file, run_command, move_clock, wait, write_file }
+import server/scenarios {
+  CommandResult, read_file, run_command, kill, main_host, move_clock, power_loss, wait, write_file,
+}
 import ./helpers {
   describe, finished, is_shared, make, metadata, rewrite_keeping_time, rewrite_in_same_tick,
   counts_of_make,
@@ -209,6 +211,67 @@ test "what can't be read is left out, and the next snapshot shares the rest" wit
     second = make()
     expect finished() == [second] and describe(second) == describe("work")
     expect is_shared("store/2027-03-01T090000Z.partial", second, "a")
+  })
+}
+
+// Starts a snapshot, and kills it just before this file operation.
+fn kill_make_at(operation: Int) {
+  _ = sim.pause_at_file_operation(operation, 1m, () => run_command("make work store"), _ => kill())
+}
+
+test "a killed snapshot is continued, and follows what has changed since" with scenarios {
+  with_tool(() => {
+    write_file("work/sub/c", "three")
+    wait(1h)
+    first = make()
+    before = describe(first)
+    write_file("work/a", "changed")
+    write_file("work/new/d", "four")
+    file_details.chmod("work/new", 0o555)
+    wait(1h)
+
+    operation = each(1..=last_operation)
+    kill_make_at(operation)
+    earlier = finished()
+    if operation == last_operation { expect earlier.size == 2 }
+    for path in earlier { expect path == first or describe(path) == describe("work") }
+
+    // The leftovers of sub/b and sub/c are other names for the first snapshot's files.
+    file_details.chmod("work/sub/b", 0o600)
+    rewrite_keeping_time("work/sub/c", "drei!")
+    file_details.chmod("work/new", 0o755)
+    io.remove_tree("work/new")
+    if each(false, true) { write_file("work/new", "a file") }
+    io.remove("work/a")
+    write_file("work/a/inner", "a folder")
+
+    expect describe(make()) == describe("work") and describe(first) == before
+    expect not io.exists("store/.linksnap-unfinished")
+  })
+}
+
+test "what was copied before the disk filled up isn't copied again" with scenarios {
+  with_tool(() => {
+    write_file("work/z", "z".repeat(5000))
+    main_host().edit_disk(disk => { disk.free_bytes = 1000 })
+    expect run_command("make work store").exit_code == 1
+    expect finished().is_empty() and run_command("list store").stdout.contains("unfinished")
+
+    main_host().edit_disk(disk => { disk.free_bytes = 1_000_000 })
+    expect counts_of_make() == "1 copied (4.9 KiB), 0 linked, 2 continued (2 compared)"
+    expect describe(finished()[0]) == describe("work")
+  })
+}
+
+test "whatever stops a first snapshot, the one that continues it survives a power cut"
+    with scenarios {
+  with_tool(() => {
+    write_file("work/large", "l".repeat(5000))
+    io.sync_tree("work")
+    _ = simulate(() => run_command("make work store"))
+    path = make()
+    power_loss()
+    expect describe(path) == describe("work")
   })
 }
 

@@ -2,11 +2,13 @@
 // saves time: without it, files are compared by content.
 //
 //     .linksnap/captures/NAME   how each file of the last snapshot, NAME, was captured
+//     .linksnap/progress/       how far the unfinished snapshot has got
 import bytes { Bytes }
 import io
 import tasks
 import ./listing
 import ./names { Snapshot, State }
+import ./progress { Progress }
 import ./stamps { Capture }
 import ./tree
 
@@ -29,7 +31,7 @@ Refusal is Shown {
 }
 
 // A store in which only this run is making a snapshot.
-pub type Store { pub readonly top: io.Folder, captures: io.Folder, lock: io.Lock }
+pub type Store { pub readonly top: io.Folder, books: io.Folder, captures: io.Folder, lock: io.Lock }
 
 // Makes the store if it's missing.
 pub fn Store.open(path: Path, source: Path) -> Store {
@@ -40,7 +42,9 @@ pub fn Store.open(path: Path, source: Path) -> Store {
   books = top.subfolder(books_name)
   lock = books.lock(wait: 0s) catch io.Error { reason: :busy, .. } { fail Refusal.in_use }
   books.make_folders("captures")
-  Store { top, captures: books.subfolder("captures"), lock }
+  books.make_folders("progress")
+  captures = books.subfolder("captures")
+  Store { top, books, captures, lock }
 }
 
 // Returns the snapshot that the next one shares its files with. That's the one that has captures,
@@ -71,15 +75,16 @@ pub fn Store.free_date(self) -> Text {
   }
 }
 
-// Opens the tree in which the next snapshot is built.
-pub fn Store.begin(self) -> io.Folder {
-  tree.remove(@top, names.unfinished)
-  tree.open_folder(@top, names.unfinished)
+// Opens the tree in which the next snapshot is built, with all that an interrupted run left in it.
+pub fn Store.begin(self) -> (io.Folder, Progress) {
+  notes = @books.subfolder("progress")
+  if not @top.exists(names.unfinished) { progress.clear(notes) }
+  (tree.open_folder(@top, names.unfinished), Progress.load(notes))
 }
 
 // Gives the unfinished tree its name, once all of it is on the disk.
-pub fn Store.publish(self, snapshot: Snapshot, captures: Captures) {
-  @top.sync_tree(names.unfinished)
+pub fn Store.publish(self, snapshot: Snapshot, captures: Captures, progress: Progress) {
+  progress.sync(@top)
   @captures.save(snapshot.name(), bytes.encode(captures))
   @top.rename_new(names.unfinished, snapshot.name())
 
@@ -88,6 +93,7 @@ pub fn Store.publish(self, snapshot: Snapshot, captures: Captures) {
 }
 
 fn Store.tidy_up(self, last: Snapshot) {
+  progress.clear(@books.subfolder("progress"))
   for name in @captures.list_names() {
     if name != last.name() { @captures.remove(name, durable: false) }
   }
