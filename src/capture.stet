@@ -187,16 +187,35 @@ fn can_continue(leftover: FileKind?, original: FileKind) -> Bool {
 
 fn Run.add_file(edit self, level: Level, name: Str, found: Metadata) {
   path = "{level.prefix}{name}"
-  if @last_captures.by_path.get(path) is some(capture)
-      and capture.proves_unchanged(stamps.of(found))
-      and level.earlier is some(earlier)
-      and stored.lookalike(earlier, name, found.size, @attributes_for(found)) is not none
-      and level.link(name, earlier) {
+  if @link_unread(level, name, path, found) is some(capture) {
     @captures.by_path[path] = capture
     @tally.linked += 1
+  } else if @continue_unread(level, name, path, found) is some(capture) {
+    @captures.by_path[path] = capture
+    @tally.continued += 1
   } else {
-    @captures.by_path[path] = @read_file(level, name)
+    capture = @read_file(level, name)
+    @captures.by_path[path] = capture
+    added = file_details.metadata_in(level.new, name) else fail level.new.error(name, :missing)
+    @progress.add(path, capture, stamps.of(added))
   }
+}
+
+// Links the last snapshot's copy, if the timestamps prove that it's current. Returns its capture.
+fn Run.link_unread(self, level: Level, name: Str, path: Str, found: Metadata) -> Capture? {
+  some(earlier) = level.earlier else return none
+  capture = try @last_captures.by_path.get(path)
+  if not capture.proves_unchanged(stamps.of(found)) { return none }
+  _ = try stored.lookalike(earlier, name, found.size, @attributes_for(found))
+  if level.link(name, earlier) { capture } else { none }
+}
+
+// Returns the capture of an interrupted run's copy, if the timestamps prove that it's current.
+fn Run.continue_unread(self, level: Level, name: Str, path: Str, found: Metadata) -> Capture? {
+  if not level.leftovers.has(name) { return none }
+  leftover = try stored.lookalike(level.new, name, found.size, @attributes_for(found))
+  capture = try @progress.capture_of(path, stamps.of(leftover))
+  if capture.proves_unchanged(stamps.of(found)) { capture } else { none }
 }
 
 // Adds a file whose timestamps prove nothing, by comparing it or else copying it.

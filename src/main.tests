@@ -4,7 +4,8 @@ import io
 import sim
 import system { FileTime }
 import server/scenarios {
-  CommandResult, read_file, run_command, kill, main_host, move_clock, power_loss, wait, write_file,
+  CommandResult, read_file, run_command, kill, main_host, move_clock, power_loss, set_disk_fault,
+  start_command, wait, write_file,
 }
 import ./helpers {
   describe, finished, is_shared, make, metadata, rewrite_keeping_time, rewrite_in_same_tick,
@@ -263,12 +264,52 @@ test "what was copied before the disk filled up isn't copied again" with scenari
   })
 }
 
+// Runs a snapshot that takes so long over its first file that a checkpoint follows it.
+fn make_slowly() -> Int? {
+  set_disk_fault(:stalled("work/a"), optional: true)
+  process = start_command("make work store")
+  wait(20s)
+  set_disk_fault(:ok)
+  process.wait_for_exit(1h)
+}
+
+test "files from before a checkpoint are continued unread, unless they've changed" with scenarios {
+  with_tool(() => {
+    write_file("work/z", "z".repeat(5000))
+    io.sync_tree("work")
+    wait(1h)
+    main_host().edit_disk(disk => { disk.free_bytes = 1000 })
+    expect make_slowly() == 1
+    main_host().edit_disk(disk => { disk.free_bytes = 1_000_000 })
+
+    match each(0..4) {
+      0 => expect counts_of_make() == "1 copied (4.9 KiB), 0 linked, 2 continued (1 compared)"
+      1 => {
+        power_loss()
+        expect counts_of_make() == "2 copied (4.9 KiB), 0 linked, 1 continued (0 compared)"
+      }
+      2 => {
+        rewrite_keeping_time("work/a", "uno")
+        expect counts_of_make() == "2 copied (4.9 KiB), 0 linked, 1 continued (1 compared)"
+      }
+      else => {
+        rewrite_keeping_time("store/.linksnap-unfinished/a", "uno")
+        expect counts_of_make() == "2 copied (4.9 KiB), 0 linked, 1 continued (1 compared)"
+      }
+    }
+
+    expect describe(finished()[0]) == describe("work")
+    expect io.list_names("store/.linksnap/progress").is_empty()
+  })
+}
+
 test "whatever stops a first snapshot, the one that continues it survives a power cut"
     with scenarios {
   with_tool(() => {
     write_file("work/large", "l".repeat(5000))
     io.sync_tree("work")
-    _ = simulate(() => run_command("make work store"))
+    wait(1h)
+    _ = simulate(make_slowly)
     path = make()
     power_loss()
     expect describe(path) == describe("work")

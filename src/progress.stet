@@ -1,24 +1,78 @@
 // What an interrupted run leaves for the next one, so that it knows which files in the unfinished
-// tree it can keep.
+// tree it can keep. Each checkpoint syncs the tree, and then saves notes on the files that were
+// read since the last, in a file that's named by its number.
+import bytes { Bytes }
 import io
-import ./names
+import ./stamps { Capture, Stamp }
 
 // This file exists during a sync. If a sync fails, the bytes that it lost still read back, and a
 // later sync succeeds without saving them. So if it's found, comparing a file shows nothing.
 const sync_mark = "syncing"
 
-pub type Progress { folder: io.Folder, pub readonly may_have_lost_bytes: Bool }
+const checkpoint_interval = 10s
 
-pub fn Progress.load(take folder: io.Folder) -> Progress {
+// `stored` is the stamp of the copy. It keeps the note from applying to a file that a later run put
+// at the same path.
+data Note { path: Text, capture: Capture, stored: Stamp }
+data Checkpoint { notes: List<Note> = [] }
+
+Checkpoint is Bytes { is_saved = true }
+
+pub type Progress {
+  folder: io.Folder,
+  tree: io.Folder,
+  pub readonly may_have_lost_bytes: Bool,
+  inherited: Map<Text, Note>,
+  unsaved: Checkpoint = Checkpoint {},
+  last_number: Int,
+  due: MonotonicTime,
+}
+
+// Reads the notes in `folder`, which are about the unfinished `tree`.
+pub fn Progress.load(take folder: io.Folder, take tree: io.Folder) -> Progress {
+  numbers = folder.list_names().filter_map(name => name.to_int()).sorted()
+  var inherited = Map<Text, Note>()
+  for number in numbers {
+    checkpoint = bytes.try_decode<Checkpoint>(folder.read("{number}")) else {
+      Log.line("linksnap: ignored {folder.name_of("{number}")}, which is damaged")
+      continue
+    }
+
+    for note in checkpoint.notes { inherited[note.path] = note }
+  }
+
   may_have_lost_bytes = folder.exists(sync_mark)
-  Progress { folder, may_have_lost_bytes }
+  due = Clock.monotonic() + checkpoint_interval
+  Progress { folder, tree, may_have_lost_bytes, inherited, last_number: numbers.last() else 0, due }
+}
+
+// Returns how an earlier run captured the leftover at `path`, if it's known to be on the disk.
+pub fn Progress.capture_of(self, path: Str, leftover: Stamp) -> Capture? {
+  note = try @inherited.get(path)
+  if note.stored == leftover { note.capture } else { none }
+}
+
+// Notes a file that's finished, and makes a checkpoint if one is due.
+pub fn Progress.add(edit self, path: Str, capture: Capture, stored: Stamp) {
+  @unsaved.notes.push(Note { path, capture, stored })
+  began = Clock.monotonic()
+  if began < @due { return }
+
+  @sync()
+  @last_number += 1
+  @folder.save("{@last_number}", bytes.encode(@unsaved))
+  @unsaved = Checkpoint {}
+
+  // Where syncs are slow, they take no more than a fifth of the time.
+  ended = Clock.monotonic()
+  @due = ended + max(checkpoint_interval, (ended - began) * 4)
 }
 
 // Makes the unfinished tree durable.
-pub fn Progress.sync(self, store_top: io.Folder) {
+pub fn Progress.sync(self) {
   // A power cut may take the mark away, but then what reads back is what's really on the disk.
   @folder.save(sync_mark, "", durable: false)
-  store_top.sync_tree(names.unfinished)
+  @tree.sync_tree()
 
   // An earlier run's mark stays, since the files that it warns of may still be in the tree.
   if not @may_have_lost_bytes { @folder.remove(sync_mark, durable: false) }

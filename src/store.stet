@@ -79,12 +79,14 @@ pub fn Store.free_date(self) -> Text {
 pub fn Store.begin(self) -> (io.Folder, Progress) {
   notes = @books.subfolder("progress")
   if not @top.exists(names.unfinished) { progress.clear(notes) }
-  (tree.open_folder(@top, names.unfinished), Progress.load(notes))
+  new = tree.open_folder(@top, names.unfinished)
+  @top.sync()  // A checkpoint syncs what's in the tree, but not the tree's own name.
+  (new, Progress.load(notes, @top.subfolder(names.unfinished)))
 }
 
 // Gives the unfinished tree its name, once all of it is on the disk.
 pub fn Store.publish(self, snapshot: Snapshot, captures: Captures, progress: Progress) {
-  progress.sync(@top)
+  progress.sync()
   @captures.save(snapshot.name(), bytes.encode(captures))
   @top.rename_new(names.unfinished, snapshot.name())
 
