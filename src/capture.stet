@@ -115,22 +115,25 @@ fn Run.attributes_for(self, original: Metadata) -> Attributes {
 fn Run.fill_folder(edit self, level: Level) fails io.Error {
   for name in level.leftovers.difference(Set.of(level.source.names)) { level.clear(name) }
 
-  var has_lost_name = false
+  var gone = Set<Text>()
   for name in level.source.names {
     if @add_entry(level, name) is :gone {
       level.clear(name)
-      has_lost_name = true
+      gone.add(name)
     }
   }
 
-  // What has gone may only have been renamed.
-  if has_lost_name {
-    new_names = level.source.new_names() catch trouble {
+  // What has gone may only have been renamed, or be back by now, as when an editor saves it.
+  if not gone.is_empty() {
+    handled = Set.of(level.source.names).difference(gone)
+    current_names = level.source.current_names() catch trouble {
       if not trouble.is_change() { @leave_out(trouble) }
       List<Text>()
     }
 
-    for name in new_names { _ = @add_entry(level, name) }
+    for name in current_names {
+      if not handled.has(name) { _ = @add_entry(level, name) }
+    }
   }
 
   tree.finish_folder(level.new, @attributes_for(level.source.metadata))

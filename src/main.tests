@@ -181,6 +181,23 @@ test "an entry that's replaced or renamed meanwhile is kept in one form or the o
   })
 }
 
+test "a file that's missing for a moment, as an editor saves it, is kept" with scenarios {
+  with_tool(() => {
+    set_disk_fault(:stalled("work/a"))
+    write_file("work/notes", "old")
+    process = start_command("make work store")
+    wait(1s)
+    io.rename("work/notes", "work/notes~")
+    set_disk_fault(:stalled("work/sub/b"))
+    wait(1s)
+    write_file("work/notes", "new")
+    io.remove("work/notes~")
+    set_disk_fault(:ok)
+    expect process.wait_for_exit(1m) == 0
+    expect read_file("{finished()[0]}/notes") == "new"
+  })
+}
+
 test "a file gets five tries, and then it's left out and the snapshot isn't complete"
     with scenarios {
   with_tool(() => {

@@ -42,11 +42,7 @@ pub fn Folder.subfolder(self, name: Str) -> Folder {
 
 pub fn Folder.name_of(self, name: Str) -> Text { @opened.name_of(name) }
 
-// Returns the names that have appeared since it was opened.
-pub fn Folder.new_names(self) -> List<Text> {
-  known = Set.of(@names)
-  reading(() => @opened.list_names()).filter(name => not known.has(name))
-}
+pub fn Folder.current_names(self) -> List<Text> { reading(() => @opened.list_names()) }
 
 pub fn Folder.look_up(self, name: Str) -> Metadata? {
   reading(() => file_details.metadata_in(@opened, name))
