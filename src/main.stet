@@ -10,9 +10,14 @@ data Options { command: Command }
 
 type Command =
   | make(source: cli.File, store: cli.File)  // add a snapshot of SOURCE to STORE
-  | list(store: cli.File)                    // list the snapshots in STORE
+  | list(store: cli.File, ListOptions)  // list the snapshots, and the space that each alone holds
+
+data ListOptions {
+  bytes: Bool,  // print exact sizes
+}
 
 Options is cli.Cli { command as "COMMAND" }
+ListOptions is cli.Cli
 
 fn describe_tally(tally: capture.Tally) -> Text {
   var text = "{tally.copied} copied ({printf.format_size(tally.copied_bytes, :binary)})"
@@ -29,15 +34,16 @@ fn run_make(source: Path, store: Path) -> u8 {
   if summary.snapshot.state is :partial { 3 } else { 0 }
 }
 
-fn run_list(store: Path) -> u8 {
-  io.write_stdout(listing.table_of(io.Folder.open_to_read(store)))
-  0
+fn run_list(store: Path, options: ListOptions) -> u8 {
+  rows = listing.rows_of(io.Folder.open_to_read(store))
+  io.write_stdout(listing.table_of(rows, in_bytes: options.bytes))
+  if rows.any(row => row.usage is none) { 3 } else { 0 }
 }
 
 fn run(command: Command) -> u8 {
   match command {
     :make(source, store) => run_make(source.path(), store.path())
-    :list(store) => run_list(store.path())
+    :list(store, options) => run_list(store.path(), options)
   }
 }
 

@@ -397,12 +397,36 @@ test "a listing has each snapshot's state, and nothing else in the store" with s
     write_file("store/2027-01-04T060053Z", "a file")
     write_file("store/notes/a", "")
     expect run_command("list store").stdout == """
-      SNAPSHOT                    STATE
-      2027-01-05T060053Z          complete
-      2027-01-06T060053Z.partial  partial
-      .linksnap-unfinished        unfinished
+      SNAPSHOT                    STATE       FILES    TOTAL    ALONE
+      2027-01-05T060053Z          complete        1  4.0 KiB  4.0 KiB
+      2027-01-06T060053Z.partial  partial         1  4.0 KiB  4.0 KiB
+      .linksnap-unfinished        unfinished      1  4.0 KiB  4.0 KiB
 
       """
+  })
+}
+
+test "a snapshot that can't be measured gets no figures, and the rest are listed" with scenarios {
+  with_tool(() => {
+    write_file("store/2027-01-05T060053Z/private/a", "")
+    write_file("store/2027-01-06T060053Z/a", "")
+    file_details.chmod("store/2027-01-05T060053Z/private", 0)
+    result = run_command("list store --bytes")
+    expect result.exit_code == 3 and result.stderr.contains("private\": access is denied")
+    expect result.stdout == """
+      SNAPSHOT            STATE     FILES  TOTAL  ALONE
+      2027-01-05T060053Z  complete      ?      ?      ?
+      2027-01-06T060053Z  complete      1   4096   4096
+
+      """
+  })
+}
+
+test "a listing during a run never calls the unfinished snapshot complete" with scenarios {
+  with_tool(() => {
+    _ = sim.pause_at_file_operation(each(1..=last_operation), 1m, make, _ => {
+      for path in finished() { expect describe(path) == describe("work") }
+    })
   })
 }
 
