@@ -47,7 +47,7 @@ fn run(command: Command) -> u8 {
   }
 }
 
-fn main() -> u8 {
+pub fn main() -> u8 {
   options = cli.read<Options>("linksnap") catch e { return cli.report(e) }
   run(options.command) catch e { io.report(1, "linksnap: {e}") }
 }

@@ -1,0 +1,96 @@
+// Plays generated histories of a folder, and checks every snapshot against what the folder held.
+import file_details
+import io
+import sim
+import server/scenarios { kill, run_command, wait, write_file }
+import ./helpers { describe, finished, is_shared, make, metadata, rewrite_keeping_time }
+import ./main
+
+table Place | path: Str {
+  top       | "a"
+  inner     | "sub/b"
+  deep      | "sub/deep/c"
+}
+
+type Step =
+  | write(Place, blocks: Blocks)
+  | edit_keeping_time(Place, Letter)
+  | set_private(Place, Bool)
+  | remove(Place)
+  | rest
+  | snapshot
+  | killed_snapshot(operation: u8)
+
+type Blocks = Int where 1 <= it <= 3
+type Letter = x | y
+
+// The bytes that everything in these folders takes, with each stored file counted once.
+fn bytes_held(folders: [Text]) -> Int {
+  var by_inode = Map<Int, Int>()
+  for folder in folders {
+    below = io.Folder.open_to_read(".").walk(folder, enter: _ => true)
+    for path in [folder] + below.map(entry => "{folder}/{entry.name}") {
+      by_inode[metadata(path).inode] = metadata(path).blocks * 512
+    }
+  }
+
+  by_inode.values().sum()
+}
+
+fn check_sharing(earlier: Str, later: Str) {
+  for line in describe(earlier) {
+    [path, "file", ..] = line.split(' ').list() else continue
+    if describe(later).has(line) { expect is_shared(earlier, later, path) }
+  }
+}
+
+fn check_listing() {
+  rows = run_command("list store --bytes").stdout.lines().map(line => Text(line))
+  paths = finished()
+  expect rows.size == 1 + paths.size
+  for index, path in paths {
+    [_, _, files, total, alone] = rows[1 + index].words().list() else panic("a row has five cells")
+    expect files.to_int() == describe(path).count(line => line.split(' ').get(1) == "file")
+    expect total.to_int() == bytes_held([path])
+    expect alone.to_int() == bytes_held(paths) - bytes_held(paths.filter(other => other != path))
+  }
+}
+
+test "each snapshot stays as the folder was, shares what it can, and is measured exactly" (
+  steps: List<Step>,
+) with scenarios {
+  scenarios.run(main.main, autostart: false, files: [("work/fixed", "never changes")], () => {
+    work = io.Folder.open_to_edit("work")
+    var expected = Map<Text, List<Text>>()
+    for step in steps + [:snapshot] {
+      match step {
+        :write(place, blocks) => write_file("work/{place.path}", "w".repeat(blocks * 512))
+        :edit_keeping_time(place, letter) => if work.exists(place.path) {
+          rewrite_keeping_time("work/{place.path}", letter.name)
+        }
+        :set_private(place, is_private) => if work.exists(place.path) {
+          file_details.set_metadata(work, place.path, mode: if is_private { 0o600 } else { 0o644 })
+        }
+        :remove(place) => if work.exists(place.path) { work.remove(place.path) }
+        :rest => wait(1m)
+        :snapshot => _ = make()
+        :killed_snapshot(operation) => _ = sim.pause_at_file_operation(
+          Int(operation) + 1,
+          1m,
+          () => run_command("make work store"),
+          _ => kill(),
+        )
+      }
+
+      if step is :snapshot | :killed_snapshot(_) {
+        for path in finished() { _ = expected.get_or_insert(path, describe("work")) }
+      }
+    }
+
+    paths = finished()
+    expect paths == expected.keys()
+    for path, lines in expected { expect describe(path) == lines }
+    for index in 1..paths.size { check_sharing(paths[index - 1], paths[index]) }
+    check_listing()
+  })
+}
