@@ -1,0 +1,145 @@
+#!/usr/bin/env python3
+"""Runs the built program beside real writers, kills it, and takes it to the disk's limits."""
+import errno
+import fcntl
+import mmap
+import os
+import signal
+import subprocess
+import threading
+import time
+from pathlib import Path
+
+PROGRAM = os.environ["PROGRAM"]
+
+
+def make():
+    """Returns the exit code, the snapshot's path and the counts that were printed."""
+    done = subprocess.run([PROGRAM, "make", "work", "store"], capture_output=True, text=True)
+    assert done.returncode in (0, 3), done
+    name, counts = done.stdout.strip().split(": ")
+    return done.returncode, Path("store", name), counts
+
+
+def make_complete():
+    code, path, counts = make()
+    assert code == 0, counts
+    return path, counts
+
+
+def states():
+    listing = subprocess.check_output([PROGRAM, "list", "store"], text=True)
+    return [line.split()[1] for line in listing.splitlines()[1:]]
+
+
+def edit_through_a_memory_map():
+    Path("work/mapped").write_bytes(b"aaaa")
+    with open("work/mapped", "r+b") as file, mmap.mmap(file.fileno(), 4) as mapped:
+        mapped[:] = b"bbbb"
+        time.sleep(4.1)
+        first, _ = make_complete()
+        mapped[:] = b"cccc"  # The page is dirty already, so no timestamp moves.
+    second, _ = make_complete()
+    assert (first / "mapped").read_bytes() == b"bbbb"
+    assert (second / "mapped").read_bytes() == b"cccc"
+
+
+def busy_writer():
+    # A counter is written at the end and then at the start, so the start is never ahead, and is
+    # never behind by more than one. A copy that's made while it counts would be.
+    size = 30_000_000
+    Path("work/busy").write_bytes(bytes(size))
+    Path("work/quiet").write_text("quiet")
+    stop = threading.Event()
+
+    def count():
+        number = 0
+        while not stop.is_set():
+            number += 1
+            with open("work/busy", "r+b", buffering=0) as file:
+                for at in (size - 8, 0):
+                    os.pwrite(file.fileno(), number.to_bytes(8, "big"), at)
+
+    writer = threading.Thread(target=count)
+    writer.start()
+    try:
+        code, path, _ = make()
+    finally:
+        stop.set()
+        writer.join()
+
+    assert (path / "quiet").read_text() == "quiet"
+    if code == 3:
+        assert states() == ["partial"] and not (path / "busy").exists()
+    else:  # A loaded machine can hold the writer up for long enough.
+        kept = (path / "busy").read_bytes()
+        assert int.from_bytes(kept[-8:], "big") - int.from_bytes(kept[:8], "big") in (0, 1)
+
+
+def killed_and_continued():
+    for folder in range(100):
+        os.mkdir(f"work/{folder:02}")
+        for file in range(300):
+            Path(f"work/{folder:02}/{file}").write_text(f"{folder} {file}")
+
+    # A lease holds the program up at this file, and signals us when it gets there.
+    signal.pthread_sigmask(signal.SIG_BLOCK, [signal.SIGIO])
+    with open("work/05/0", "r+b") as held:
+        fcntl.fcntl(held, fcntl.F_SETLEASE, fcntl.F_WRLCK)
+        process = subprocess.Popen([PROGRAM, "make", "work", "store"])
+        has_arrived = signal.sigtimedwait([signal.SIGIO], 60)
+        process.kill()
+        process.wait()
+    assert has_arrived
+    assert states() == ["unfinished"]
+
+    # The extra name keeps the inode's number from being used again.
+    os.link("store/.linksnap-unfinished/00/0", "early")
+    path, counts = make_complete()
+    assert "1500 continued" in counts and os.path.samefile("early", path / "00/0"), counts
+    assert states() == ["complete"]
+    subprocess.check_call(["diff", "-r", "work", path])
+    assert make_complete()[1].startswith("0 copied (0 B), 30000 linked")
+
+
+def too_many_links():
+    Path("work/popular").write_text("popular")
+    first, _ = make_complete()
+    try:
+        for number in range(66_000):
+            os.link(first / "popular", f"name-{number}")
+    except OSError as error:
+        assert error.errno == errno.EMLINK
+    second, _ = make_complete()
+    assert (second / "popular").read_text() == "popular"
+
+
+def deeper_than_a_path_can_be():
+    def in_deepest(top, is_making):
+        folder = os.open(top, os.O_RDONLY)
+        for _ in range(250):
+            if is_making:
+                os.mkdir("d" * 100, dir_fd=folder)
+            inner = os.open("d" * 100, os.O_RDONLY, dir_fd=folder)
+            os.close(folder)
+            folder = inner
+        return folder
+
+    os.close(os.open("file", os.O_CREAT, dir_fd=in_deepest("work", True)))
+    make_complete()
+    second, _ = make_complete()
+    assert os.stat("file", dir_fd=in_deepest(second, False)).st_nlink == 2
+    assert states() == ["complete", "complete"]
+
+
+start = Path.cwd()
+for case in (
+    edit_through_a_memory_map,
+    busy_writer,
+    killed_and_continued,
+    too_many_links,
+    deeper_than_a_path_can_be,
+):
+    (start / case.__name__ / "work").mkdir(parents=True)
+    os.chdir(start / case.__name__)
+    case()
