@@ -206,6 +206,8 @@ fn Run.add_file(edit self, level: Level, name: Str, found: Metadata) {
 
 // Links the last snapshot's copy, if the timestamps prove that it's current. Returns its capture.
 fn Run.link_unread(self, level: Level, name: Str, path: Str, found: Metadata) -> Capture? {
+  claim before tree.add_hard_link(_, _, _) { Capture.proves_unchanged returned true }
+
   some(earlier) = level.earlier else return none
   capture = try @last_captures.by_path.get(path)
   if not capture.proves_unchanged(stamps.of(found)) { return none }
@@ -215,6 +217,8 @@ fn Run.link_unread(self, level: Level, name: Str, path: Str, found: Metadata) ->
 
 // Returns the capture of an interrupted run's copy, if the timestamps prove that it's current.
 fn Run.continue_unread(self, level: Level, name: Str, path: Str, found: Metadata) -> Capture? {
+  claim if result is some(capture) { capture.proves_unchanged(stamps.of(found)) }
+
   if not level.leftovers.has(name) { return none }
   leftover = try stored.lookalike(level.new, name, found.size, @attributes_for(found))
   capture = try @progress.capture_of(path, stamps.of(leftover))
@@ -223,6 +227,9 @@ fn Run.continue_unread(self, level: Level, name: Str, path: Str, found: Metadata
 
 // Adds a file whose timestamps prove nothing, by comparing it or else copying it.
 fn Run.read_file(edit self, level: Level, name: Str) -> Capture {
+  claim before tree.add_hard_link(_, _, _) { source.File.matches returned true }
+  claim if succeeds { last source.File.check_stamp returned _ }
+
   original = level.source.open(name)
   wanted = @attributes_for(original.metadata)
   if level.earlier is some(earlier)
@@ -259,6 +266,11 @@ fn is_copy(folder: io.Folder, name: Str, original: source.File, wanted: Attribut
 
 // Fails with a Trouble if the original changes meanwhile.
 fn copy_file(original: source.File, folder: io.Folder, name: Str, wanted: Attributes) {
+  claim if succeeds and not original.capture.is_settled() { source.File.matches returned true }
+  claim if succeeds {
+    after source.File.copy_into(_, _) returned _ { source.File.check_stamp returned _ }
+  }
+
   draft = Draft.create(folder, name)
   original.copy_into(draft)
   draft.finish(original.metadata.size, wanted)

@@ -4,6 +4,26 @@ import io
 import printf
 import ./capture
 import ./listing
+import ./progress
+import ./store
+import ./tree
+
+// These are the only ways in which the program changes anything on a disk.
+claim never uses files except [
+  files.read,
+  tree.open_folder,
+  tree.finish_folder,
+  tree.remove,
+  tree.add_hard_link,
+  tree.add_symlink,
+  tree.Draft.create,
+  tree.Draft.write_at,
+  tree.Draft.finish,
+  store.Store.open,
+  store.Store.begin,
+  store.Store.publish,
+  progress.Progress.add,
+]
 
 // Makes dated copies of a folder, which share the files that haven't changed.
 data Options { command: Command }

@@ -54,6 +54,11 @@ pub fn Progress.capture_of(self, path: Str, leftover: Stamp) -> Capture? {
 
 // Notes a file that's finished, and makes a checkpoint if one is due.
 pub fn Progress.add(edit self, path: Str, capture: Capture, stored: Stamp) {
+  // Notes are saved only once their files are on the disk.
+  claim before io.Folder.save(_, name, _, _, _) {
+    name == sync_mark or io.Folder.sync_tree returned _
+  }
+
   @unsaved.notes.push(Note { path, capture, stored })
   began = Clock.monotonic()
   if began < @due { return }

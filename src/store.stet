@@ -86,6 +86,8 @@ pub fn Store.begin(self) -> (io.Folder, Progress) {
 
 // Gives the unfinished tree its name, once all of it is on the disk.
 pub fn Store.publish(self, snapshot: Snapshot, captures: Captures, progress: Progress) {
+  claim before io.Folder.rename_new(_, _, _, _, _) { io.Folder.sync_tree returned _ }
+
   progress.sync()
   @captures.save(snapshot.name(), bytes.encode(captures))
   @top.rename_new(names.unfinished, snapshot.name())
