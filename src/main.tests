@@ -110,6 +110,13 @@ test "a file that was open for writing is compared, since a map can change it un
   })
 }
 
+test "no lease is taken on a file that has just been written" with scenarios {
+  with_tool(() => {
+    _ = make()
+    expect FileInfo.has_writer_in never called
+  })
+}
+
 test "without the last snapshot's captures, files are compared and still shared" with scenarios {
   with_tool(() => {
     wait(1h)

@@ -56,13 +56,18 @@ pub fn Folder.link_target(self, name: Str) -> List<u8> {
 pub type File { opened: io.File, pub readonly metadata: Metadata, pub readonly capture: Capture }
 
 pub fn Folder.open(self, name: Str) -> File {
-  // These two come first, so that any write that they don't account for is after `began`.
-  began = Clock.now()
-  had_writer = reading(() => @opened.is_open_for_writing(name)) == true
-
+  began = Clock.now()  // This comes first, so any write that the stamp misses is after it.
   opened = reading(() => @opened.open(name))
   metadata = reading(() => file_details.metadata_of(opened))
-  File { opened, metadata, capture: Capture { stamp: stamps.of(metadata), began, had_writer } }
+  var capture = Capture { stamp: stamps.of(metadata), began, had_writer: false }
+
+  // Asking takes a lease for an instant, which can turn away a writer that won't wait. So a fresh
+  // file, which is likely to be in use and will be compared anyway, is left alone.
+  if capture.is_settled() {
+    capture.had_writer = reading(() => @opened.is_open_for_writing(name)) == true
+  }
+
+  File { opened, metadata, capture }
 }
 
 pub fn File.changed(self) -> Trouble { Trouble { cause: @opened.error(:changed) } }

@@ -17,8 +17,8 @@ pub fn of(metadata: Metadata) -> Stamp {
 }
 
 // One reading of a file's bytes. `began` is from just before the stamp was taken. `had_writer` says
-// that some program had the file open for writing, and so could change it through a memory map
-// without moving its timestamps.
+// that some program was seen to have the file open for writing, and so could change it through a
+// memory map without moving its timestamps.
 pub data Capture { stamp: Stamp, began: Moment, had_writer: Bool }
 
 // The coarsest tick of a disk's clock is 2 seconds. The third is for a clock that lags behind ours.
