@@ -54,7 +54,7 @@ fn Level.below(self, name: Str) -> Level {
     "{@prefix}{name}/",
     @source.subfolder(name),
     tree.open_folder(@new, name),
-    stored.subfolder(@earlier, name),
+    if @earlier is some(earlier) { stored.subfolder(earlier, name) } else { none },
   )
 }
 
@@ -96,7 +96,7 @@ pub fn make(source_path: Path, store_path: Path) -> Summary {
 
 fn open_last_snapshot(store: Store) -> (io.Folder?, Captures) {
   last = store.last_snapshot() else return (none, Captures {})
-  (store.top.subfolder(last.name()), store.captures_of(last))
+  (stored.subfolder(store.top, last.name()), store.captures_of(last))
 }
 
 fn current_account() -> Account {

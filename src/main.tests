@@ -74,6 +74,17 @@ test "a copy that someone has edited in the last snapshot isn't shared" with sce
   })
 }
 
+test "an earlier snapshot that can't be read doesn't stop a new one" with scenarios {
+  with_tool(() => {
+    first = make()
+    part = each("", "/sub")
+    file_details.set_metadata(io.Folder.open_to_edit("."), "{first}{part}", mode: 0)
+    result = run_command("make work store")
+    expect result.exit_code == 0 and result.stderr.contains("can't use an earlier copy")
+    expect describe("store/2027-03-01T090001Z") == describe("work")
+  })
+}
+
 test "an edit in the same tick as the last capture is found, however much later" with scenarios {
   with_tool(() => {
     write_file("work/a", "uno")

@@ -9,9 +9,8 @@ import ./source
 fn warn(failure: io.Error) { Log.line("linksnap: can't use an earlier copy: {failure}") }
 
 // Returns none unless `parent` has a folder of this name.
-pub fn subfolder(parent: io.Folder?, name: Str) -> io.Folder? {
-  some(folder) = parent else return none
-  folder.subfolder(name) catch e {
+pub fn subfolder(parent: io.Folder, name: Str) -> io.Folder? {
+  parent.subfolder(name) catch e {
     if e.reason is not :missing | :not_folder | :link { warn(e) }
     return none
   }
