@@ -206,7 +206,9 @@ fn Run.add_file(edit self, level: Level, name: Str, found: Metadata) {
 
 // Links the last snapshot's copy, if the timestamps prove that it's current. Returns its capture.
 fn Run.link_unread(self, level: Level, name: Str, path: Str, found: Metadata) -> Capture? {
-  claim before tree.add_hard_link(_, _, _) { Capture.proves_unchanged returned true }
+  claim before tree.add_hard_link(_, _, _) {
+    @last_captures.by_path.get(path) is some(last) and last.proves_unchanged(stamps.of(found))
+  }
 
   some(earlier) = level.earlier else return none
   capture = try @last_captures.by_path.get(path)

@@ -3,6 +3,7 @@ import file_details
 import io
 import sim
 import system { FileTime }
+import unix { Process }
 import server/scenarios {
   CommandResult, read_file, run_command, kill, main_host, move_clock, power_loss, set_disk_fault,
   start_command, wait, write_file,
@@ -348,6 +349,28 @@ test "whatever stops a first snapshot, the one that continues it survives a powe
     path = make()
     power_loss()
     expect describe(path) == describe("work")
+  })
+}
+
+test "an ordinary user owns the copies of a colleague's files, and still shares them"
+    with scenarios {
+  with_tool(() => {
+    file_details.chown("work/a", 1001, 50)
+    file_details.chmod("work/a", 0o4775)
+    file_details.chown("work", 1000, 0)
+    file_details.chmod("work", 0o555)
+    io.make_folders("store")
+    file_details.chown("store", 1000, 0)
+    main_host().edit_disk(disk => { disk.user = 1000 })
+
+    paths = [1, 2].map(_ => {
+      Process.user.answer_next(1000)
+      make()
+    })
+
+    kept = metadata("{paths[0]}/a")
+    expect (kept.user, kept.group, kept.mode) == (1000, 0, 0o755)
+    expect metadata(paths[0]).mode == 0o555 and is_shared(paths[0], paths[1], "a")
   })
 }
 
