@@ -18,3 +18,33 @@
    disk. An unfinished one is never listed as complete, and the next run continues it.
 5. I don't pay again for a file that hasn't changed since the last snapshot.
 6. The space that's listed for a snapshot alone is what I get back by deleting it.
+
+## Other rules
+- A file is fresh if its modification or change time is in the 3 seconds before its capture, counted
+  in whole seconds, or is later. So a file that's dated in the future is compared at every run.
+- A file that was open for writing when it was captured is compared next time, since a memory map
+  can change it unseen. Linux only tells root and the file's owner that, and only on a local disk.
+- A snapshot isn't one instant. Each file is captured at its own moment, and one that's moved to
+  another folder during the run can be missed or kept twice. One that's deleted leaves no gap.
+- Files are shared by path, with the last snapshot only. One that was renamed, or left out last time,
+  is copied again. So is one whose mode, time or owner changed, or that has all the links it can.
+- Two hard links in the source become two files. Long runs of zeros become holes.
+- Symbolic links are kept as they are, and never followed. Disks that are mounted in the source are
+  included. Pipes, sockets and devices are skipped with a message, and the snapshot is still complete.
+- A copy whose owner can't be kept belongs to the user, and loses its set-user-ID bit. If its group
+  can't be kept, it loses set-group-ID, and its group and others get only what both had.
+- A store may be inside the source, and isn't copied. A source inside the store is refused.
+- A store is made by one account, whose private records are in `.linksnap`. Deleting them loses only
+  time. A second `make` during a run is refused. `list` works at any time, but during a run its sizes
+  may be out of date or missing.
+- A snapshot has the date at which the run that finished it began. If that's taken, the run waits
+  for the next second.
+- An interrupted run loses the file that it was copying. Those from before its last checkpoint
+  (about every 10 seconds) are kept unread, and later ones are compared. If it ended during a sync,
+  the later ones are copied again. To give it up, delete `.linksnap-unfinished`.
+- A file counts toward ALONE only if all its names are in that snapshot, so not if the unfinished
+  one or a link elsewhere has it too.
+- An earlier copy that can't be read is reported, and the file is copied afresh. Decay in a copy
+  isn't looked for, and is shared with later snapshots.
+- Each level of folders takes up to three open files. A tree that's too deep for the system's limit
+  on those fails the run, or makes it partial.
