@@ -79,6 +79,11 @@ type Run {
 }
 
 pub fn make(source_path: Path, store_path: Path) -> Summary {
+  // Nothing gets around the claims that these functions make.
+  claim never uses tree.add_hard_link except [Run.link_unread, Run.read_file]
+  claim never uses Draft.create except [copy_file]
+  claim never uses io.Folder.rename_new except [Store.publish]
+
   source_top = source.open_top(source_path)
   store = Store.open(store_path, source: source_path)
   date = store.free_date()
@@ -189,6 +194,12 @@ fn can_continue(leftover: FileKind?, original: FileKind) -> Bool {
 }
 
 fn Run.add_file(edit self, level: Level, name: Str, found: Metadata) {
+  claim if succeeds {
+    Run.link_unread returned some(_)
+      or Run.continue_unread returned some(_)
+      or Run.read_file returned _
+  }
+
   path = "{level.prefix}{name}"
   if @link_unread(level, name, path, found) is some(capture) {
     @captures.by_path[path] = capture
