@@ -271,6 +271,11 @@ fn Run.read_file(edit self, level: Level, name: Str) -> Capture {
 // Whether `folder` has an exact copy of the original. Fails with a Trouble if that changes
 // meanwhile.
 fn is_copy(folder: io.Folder, name: Str, original: source.File, wanted: Attributes) -> Bool {
+  claim if succeeds and result {
+    source.File.matches returned true
+      and after source.File.matches(_, _) returned _ { source.File.check_stamp returned _ }
+  }
+
   if stored.lookalike(folder, name, original.metadata.size, wanted) is none { return false }
   if not stored.matches(folder, name, original) { return false }
   original.check_stamp()
@@ -281,7 +286,12 @@ fn is_copy(folder: io.Folder, name: Str, original: source.File, wanted: Attribut
 fn copy_file(original: source.File, folder: io.Folder, name: Str, wanted: Attributes) {
   claim if succeeds and not original.capture.is_settled() { source.File.matches returned true }
   claim if succeeds {
-    after source.File.copy_into(_, _) returned _ { source.File.check_stamp returned _ }
+    source.File.copy_into returned _
+      and after source.File.copy_into(_, _) returned _ { source.File.check_stamp returned _ }
+  }
+
+  claim if succeeds {
+    after source.File.matches(_, _) returned _ { source.File.check_stamp returned _ }
   }
 
   draft = Draft.create(folder, name)

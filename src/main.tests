@@ -98,6 +98,23 @@ test "an edit in the same tick as the last capture is found, however much later"
   })
 }
 
+// Files are read in pieces of this size.
+const piece = 128 * 1024
+
+test "an edit of one byte in the same tick is found anywhere in a large file" with scenarios {
+  size = each(2 * piece, 2 * piece + 1)
+  at = each(0, piece - 1, piece, piece + 1, size - 2, size - 1)
+  (before, after) = ("o".repeat(size), "o".repeat(at) + "n" + "o".repeat(size - at - 1))
+  with_tool(() => {
+    write_file("work/a", before)
+    first = make()
+    rewrite_in_same_tick("work/a", after)
+    second = make()
+    expect read_file("{first}/a") == before and read_file("{second}/a") == after
+    expect is_shared(second, make(), "a")
+  })
+}
+
 test "a fresh file is compared until it has been captured once at rest" with scenarios {
   with_tool(() => {
     wait(1h)
@@ -165,7 +182,9 @@ fn make_while(meddle: concurrent fn()) -> Text {
 }
 
 test "a file that changes at any point of its copy is kept whole, old or new" with scenarios {
-  (before, after) = ("o".repeat(140_000), "n".repeat(140_000))
+  // The change covers two pieces, and may leave the one before them alone.
+  start = "s".repeat(each(0, piece))
+  (before, after) = (start + "o".repeat(140_000), start + "n".repeat(140_000))
   with_tool(() => {
     io.remove_tree("work/sub")
     write_file("work/a", before)

@@ -74,8 +74,16 @@ pub fn File.changed(self) -> Trouble { Trouble { cause: @opened.error(:changed) 
 
 // Fails if the stamp has moved since the file was opened.
 pub fn File.check_stamp(self) {
+  claim succeeds
+    == any file_details.metadata_of(_) returned now { stamps.of(now) == @capture.stamp }
+
   current = reading(() => file_details.metadata_of(@opened))
   if stamps.of(current) != @capture.stamp { fail @changed() }
+}
+
+// Whether the file had the size of `contents` when it was opened, and each read has agreed with it.
+spec fn File.holds(self, contents: [u8]) -> Bool {
+  contents.size == @metadata.size and io.holds(@opened.name, contents)
 }
 
 fn File.piece_at(self, at: Size) -> List<u8> {
@@ -83,13 +91,46 @@ fn File.piece_at(self, at: Size) -> List<u8> {
   reading(() => @opened.read_exact(at, size)) else fail @changed()
 }
 
+spec fn is_written(position: Int) -> Bool {
+  any Draft.write_at(_, at, piece) returned _ { at <= position < at + piece.size }
+}
+
 pub fn File.copy_into(self, draft: Draft) {
-  for at in 0..@metadata.size by piece_size { draft.write_at(at, @piece_at(at)) }
+  // Each piece goes where it came from, and no byte is left out.
+  claim before Draft.write_at(_, at, piece) {
+    every contents: List<u8> {
+      if @holds(contents) { appears_at(contents, piece, at) }
+    }
+  }
+
+  claim if succeeds {
+    every position in 0..@metadata.size { is_written(position) }
+  }
+
+  for at in 0..@metadata.size by piece_size {
+    invariant every position in 0..min(at, @metadata.size) { is_written(position) }
+
+    draft.write_at(at, @piece_at(at))
+  }
 }
 
 // Compares the file's bytes with those of a copy that has the same size.
 pub fn File.matches(self, other: io.File) -> Bool {
+  // A difference is found wherever it is, and none is found in an exact copy.
+  claim never uses files except [files.read]
+  claim every ours: List<u8>, theirs: List<u8> {
+    if succeeds and @holds(ours) and io.holds(other.name, theirs) and theirs.size == ours.size {
+      result == (ours == theirs)
+    }
+  }
+
   for at in 0..@metadata.size by piece_size {
+    invariant every ours: List<u8>, theirs: List<u8> {
+      if @holds(ours) and io.holds(other.name, theirs) and theirs.size == ours.size {
+        every before in 0..min(at, ours.size) { ours[before] == theirs[before] }
+      }
+    }
+
     piece = @piece_at(at)
     if other.read_exact(at, piece.size) != piece { return false }
   }

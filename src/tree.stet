@@ -80,6 +80,10 @@ pub fn Draft.create(parent: io.Folder, name: Str) -> Draft {
 
 // A piece that's all zeros is left as a hole, so a sparse file stays small.
 pub fn Draft.write_at(self, at: Size, piece: [u8]) {
+  claim if succeeds {
+    io.File.write_at(_, at, piece) returned _ or every byte in piece { byte == 0 }
+  }
+
   if piece.any(byte => byte != 0) { @file.write_at(at, piece) }
 }
 
