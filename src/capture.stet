@@ -194,10 +194,16 @@ fn can_continue(leftover: FileKind?, original: FileKind) -> Bool {
 }
 
 fn Run.add_file(edit self, level: Level, name: Str, found: Metadata) {
+  // The next run will judge the file by the capture of the bytes that this one kept.
   claim if succeeds {
-    Run.link_unread returned some(_)
-      or Run.continue_unread returned some(_)
-      or Run.read_file returned _
+    @captures.by_path.get("{level.prefix}{name}") is some(recorded)
+      and (Run.link_unread returned some(recorded)
+        or Run.continue_unread returned some(recorded)
+        or Run.read_file returned recorded)
+  }
+
+  claim before Progress.add(_, path, capture, _) {
+    path == "{level.prefix}{name}" and Run.read_file returned capture
   }
 
   path = "{level.prefix}{name}"
@@ -221,6 +227,10 @@ fn Run.link_unread(self, level: Level, name: Str, path: Str, found: Metadata) ->
     @last_captures.by_path.get(path) is some(last) and last.proves_unchanged(stamps.of(found))
   }
 
+  claim if succeeds and result is some(capture) {
+    capture == @last_captures.by_path.get(path) and tree.add_hard_link returned true
+  }
+
   some(earlier) = level.earlier else return none
   capture = try @last_captures.by_path.get(path)
   if not capture.proves_unchanged(stamps.of(found)) { return none }
@@ -231,6 +241,9 @@ fn Run.link_unread(self, level: Level, name: Str, path: Str, found: Metadata) ->
 // Returns the capture of an interrupted run's copy, if the timestamps prove that it's current.
 fn Run.continue_unread(self, level: Level, name: Str, path: Str, found: Metadata) -> Capture? {
   claim if result is some(capture) { capture.proves_unchanged(stamps.of(found)) }
+  claim if result is some(capture) {
+    stored.lookalike returned some(_) and Progress.capture_of(_, path, _) returned some(capture)
+  }
 
   if not level.leftovers.has(name) { return none }
   leftover = try stored.lookalike(level.new, name, found.size, @attributes_for(found))
@@ -242,6 +255,12 @@ fn Run.continue_unread(self, level: Level, name: Str, path: Str, found: Metadata
 fn Run.read_file(edit self, level: Level, name: Str) -> Capture {
   claim before tree.add_hard_link(_, _, _) { source.File.matches returned true }
   claim if succeeds { last source.File.check_stamp returned _ }
+
+  // The file is opened once, so its capture begins before any of its bytes are read.
+  claim source.Folder.open.calls.size == 1
+  claim if succeeds {
+    any source.Folder.open(_, asked) returned file { asked == name and result == file.capture }
+  }
 
   original = level.source.open(name)
   wanted = @attributes_for(original.metadata)

@@ -56,7 +56,21 @@ pub fn Folder.link_target(self, name: Str) -> List<u8> {
 pub type File { opened: io.File, pub readonly metadata: Metadata, pub readonly capture: Capture }
 
 pub fn Folder.open(self, name: Str) -> File {
-  began = Clock.now()  // This comes first, so any write that the stamp misses is after it.
+  // The time is read first, so any write that the stamp misses comes after `began`.
+  claim before Clock.now() { file_details.metadata_of never called }
+  claim if succeeds { Clock.now returned result.capture.began }
+  claim if succeeds {
+    last file_details.metadata_of returned found
+      and result.metadata == found
+      and result.capture.stamp == stamps.of(found)
+  }
+
+  // A capture is only trusted if the system was asked about writers, and didn't report one.
+  claim if succeeds and result.capture.is_settled() {
+    last io.Folder.is_open_for_writing(_, name) returned answer and answer != true
+  }
+
+  began = Clock.now()
   opened = reading(() => @opened.open(name))
   metadata = reading(() => file_details.metadata_of(opened))
   var capture = Capture { stamp: stamps.of(metadata), began, had_writer: false }

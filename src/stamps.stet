@@ -7,6 +7,11 @@ import unix { Metadata }
 pub data Stamp { device: Int, inode: Int, size: Int, modified: FileTime, changed: FileTime }
 
 pub fn of(metadata: Metadata) -> Stamp {
+  // A stamp moves if the file is replaced, or its size or either of its times changes.
+  claim (result.device, result.inode, result.size)
+    == (metadata.device, metadata.inode, metadata.size)
+  claim result.modified == metadata.modified and result.changed == metadata.changed
+
   Stamp {
     device: metadata.device,
     inode: metadata.inode,
