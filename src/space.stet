@@ -8,10 +8,44 @@ import unix { Metadata }
 // regular files.
 pub data Usage { files: Int = 0, total: Int = 0, alone: Int = 0 }
 
+// A folder's link count is about its subfolders.
+spec fn has_other_names(entry: Metadata) -> Bool { entry.kind is not :folder and entry.links != 1 }
+
+// How many of `entries` are names of the stored file that has this device and inode.
+spec fn names_among(entries: [Metadata], file: (Int, Int)) -> Int {
+  entries.count(entry => has_other_names(entry) and (entry.device, entry.inode) == file)
+}
+
+// The bytes that the entry at `index` adds to a snapshot: its file's, unless an earlier name did.
+spec fn taken_at(entries: [Metadata], index: Int) -> Int {
+  entry = entries.get(index) else return 0
+  is_first = names_among(entries[..index], (entry.device, entry.inode)) == 0
+  if not has_other_names(entry) or is_first { entry.blocks * 512 } else { 0 }
+}
+
+// The bytes that are freed at `index`, when `entries` are deleted in order. A stored file is freed
+// when no name is left.
+spec fn freed_at(entries: [Metadata], index: Int) -> Int {
+  entry = entries.get(index) else return 0
+  left = entry.links - names_among(entries[..index], (entry.device, entry.inode)) - 1
+  if not has_other_names(entry) or left == 0 { entry.blocks * 512 } else { 0 }
+}
+
 // `names_seen` has how many names of each stored file have been found, by its device and inode.
-type Meter { usage: Usage = Usage {}, names_seen: Map<(Int, Int), Int> = Map() }
+type Meter {
+  usage: Usage = Usage {},
+  names_seen: Map<(Int, Int), Int> = Map(),
+  added: ProofOnly<List<Metadata>> = proof_only([]),
+}
+  claim @usage.files == @added.count(entry => entry.kind is :file)
+  claim @usage.total == range_list(0, @added.size).sum(index => taken_at(@added, index))
+  claim @usage.alone == range_list(0, @added.size).sum(index => freed_at(@added, index))
+  claim every file: (Int, Int) { (@names_seen.get(file) else 0) == names_among(@added, file) }
 
 fn Meter.add(edit self, entry: Metadata) {
+  claim @added == old @added + [entry]
+
+  @added = proof_only(@added + [entry])
   bytes = entry.blocks * 512
   if entry.kind is :file { @usage.files += 1 }
 

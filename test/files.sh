@@ -64,6 +64,9 @@ check [ "$(cat "$first/edited")" = edited ]
 describe "$first" > first-after
 check cmp first-before first-after
 
+# A tool that merges duplicates leaves a file with two names in one snapshot.
+for path in "$first" "$second" "$third"; do ln -f "$path/plain" "$path/second-name"; done
+
 # Deleting a snapshot frees what the listing said that it alone held.
 for path in "$second" "$third" "$first"; do
   "$PROGRAM" list store --bytes | grep "^${path#store/} " > row
