@@ -1,6 +1,5 @@
 // Makes a snapshot, by walking the source and the new tree side by side. It goes through open
 // folders and follows no link, so nothing that's swapped meanwhile can lead it out of either.
-import file_details
 import io
 import system { FileKind }
 import tasks
@@ -11,7 +10,7 @@ import ./progress { Progress }
 import ./source { Trouble }
 import ./stamps { Capture }
 import ./store { Captures, Store }
-import ./stored
+import ./stored { Holder }
 import ./tree { Draft }
 
 // How long to wait before each new try at an entry that was caught changing.
@@ -34,16 +33,16 @@ pub data Summary { snapshot: Snapshot, tally: Tally }
 type Level {
   prefix: Text,  // its path below the top, such as "a/b/"
   source: source.Folder,
-  new: io.Folder,
-  earlier: io.Folder?,
+  new: tree.Folder,
+  earlier: stored.Folder?,
   leftovers: Set<Text>,  // the names that an interrupted run left in `new`
 }
 
 fn Level.of(
   prefix: Str,
   take source: source.Folder,
-  take new: io.Folder,
-  take earlier: io.Folder?,
+  take new: tree.Folder,
+  take earlier: stored.Folder?,
 ) -> Level {
   leftovers = Set.of(new.list_names())
   Level { prefix, source, new, earlier, leftovers }
@@ -53,20 +52,20 @@ fn Level.below(self, name: Str) -> Level {
   Level.of(
     "{@prefix}{name}/",
     @source.subfolder(name),
-    tree.open_folder(@new, name),
-    if @earlier is some(earlier) { stored.subfolder(earlier, name) } else { none },
+    @new.subfolder(name),
+    if @earlier is some(earlier) { earlier.subfolder(name) } else { none },
   )
 }
 
 // Removes the leftover of this name, if there is one.
 fn Level.clear(self, name: Str) {
-  if @leftovers.has(name) { tree.remove(@new, name) }
+  if @leftovers.has(name) { @new.remove(name) }
 }
 
 // Returns false if the earlier file can't be linked, and has to be copied.
-fn Level.link(self, name: Str, earlier: io.Folder) -> Bool {
+fn Level.link(self, name: Str, earlier: stored.Folder) -> Bool {
   @clear(name)
-  tree.add_hard_link(@new, name, earlier)
+  @new.add_hard_link(name, earlier)
 }
 
 type Run {
@@ -80,15 +79,25 @@ type Run {
 
 pub fn make(source_path: Path, store_path: Path) -> Summary {
   // Nothing gets around the claims that these functions make.
-  claim never uses tree.add_hard_link except [Run.link_unread, Run.read_file]
+  claim never uses tree.Folder.add_hard_link except [Run.link_unread, Run.read_file]
   claim never uses Draft.create except [copy_file]
   claim never uses io.Folder.rename_new except [Store.publish]
+
+  // Once the tree has its name it's an earlier snapshot, so it's left alone.
+  claim never uses files except [
+    files.read,
+    Store.open,
+    Store.begin,
+    Run.fill_folder,
+    Store.publish,
+  ]
+  claim before Run.fill_folder(_, _) { Store.publish never called }
 
   source_top = source.open_top(source_path)
   store = Store.open(store_path, source: source_path)
   date = store.free_date()
-  (earlier, last_captures) = open_last_snapshot(store)
-  store_top = file_details.metadata_of(store.top)
+  (earlier, last_captures) = store.open_last_snapshot()
+  store_top = store.metadata()
   (new, progress) = store.begin()
   var run = Run { account: current_account(), store_top, last_captures, progress }
   top = Level.of("", source_top, new, earlier)
@@ -97,11 +106,6 @@ pub fn make(source_path: Path, store_path: Path) -> Summary {
   snapshot = Snapshot { date, state: if run.tally.left_out == 0 { :complete } else { :partial } }
   store.publish(snapshot, run.captures, run.progress)
   Summary { snapshot, tally: run.tally }
-}
-
-fn open_last_snapshot(store: Store) -> (io.Folder?, Captures) {
-  last = store.last_snapshot() else return (none, Captures {})
-  (stored.subfolder(store.top, last.name()), store.captures_of(last))
 }
 
 fn current_account() -> Account {
@@ -141,7 +145,7 @@ fn Run.fill_folder(edit self, level: Level) fails io.Error {
     }
   }
 
-  tree.finish_folder(level.new, @attributes_for(level.source.metadata))
+  level.new.finish(@attributes_for(level.source.metadata))
 }
 
 fn Run.leave_out(edit self, trouble: Trouble) {
@@ -156,7 +160,7 @@ fn Run.add_entry(edit self, level: Level, name: Str) -> Outcome fails io.Error {
   var retries = 0
   loop {
     trouble = { return @try_entry(level, name) } catch Trouble(caught) { caught }
-    tree.remove(level.new, name)
+    level.new.remove(name)
     if not trouble.is_change() or retries == retry_delays.size {
       @leave_out(trouble)
       return :left_out
@@ -169,7 +173,7 @@ fn Run.add_entry(edit self, level: Level, name: Str) -> Outcome fails io.Error {
 
 fn Run.try_entry(edit self, level: Level, name: Str) -> Outcome fails Trouble | io.Error {
   found = level.source.look_up(name) else return :gone
-  if level.leftovers.has(name) and not can_continue(level.new.stat(name)?.kind, found.kind) {
+  if level.leftovers.has(name) and not can_continue(level.new.kind_of(name), found.kind) {
     level.clear(name)
   }
 
@@ -179,7 +183,7 @@ fn Run.try_entry(edit self, level: Level, name: Str) -> Outcome fails Trouble | 
     :folder => @fill_folder(level.below(name))
     :link => {
       target = level.source.link_target(name)
-      tree.add_symlink(level.new, name, target, @attributes_for(found))
+      level.new.add_symlink(name, target, @attributes_for(found))
     }
     :pipe | :socket | :char_device | :block_device | :unknown => {
       Log.line("linksnap: skipped the {found.kind} {level.source.name_of(name)}")
@@ -216,19 +220,18 @@ fn Run.add_file(edit self, level: Level, name: Str, found: Metadata) {
   } else {
     capture = @read_file(level, name)
     @captures.by_path[path] = capture
-    added = file_details.metadata_in(level.new, name) else fail level.new.error(name, :missing)
-    @progress.add(path, capture, stamps.of(added))
+    @progress.add(path, capture, stamps.of(level.new.metadata_of(name)))
   }
 }
 
 // Links the last snapshot's copy, if the timestamps prove that it's current. Returns its capture.
 fn Run.link_unread(self, level: Level, name: Str, path: Str, found: Metadata) -> Capture? {
-  claim before tree.add_hard_link(_, _, _) {
+  claim before tree.Folder.add_hard_link(_, _, _) {
     @last_captures.by_path.get(path) is some(last) and last.proves_unchanged(stamps.of(found))
   }
 
   claim if succeeds and result is some(capture) {
-    capture == @last_captures.by_path.get(path) and tree.add_hard_link returned true
+    capture == @last_captures.by_path.get(path) and tree.Folder.add_hard_link returned true
   }
 
   some(earlier) = level.earlier else return none
@@ -253,7 +256,7 @@ fn Run.continue_unread(self, level: Level, name: Str, path: Str, found: Metadata
 
 // Adds a file whose timestamps prove nothing, by comparing it or else copying it.
 fn Run.read_file(edit self, level: Level, name: Str) -> Capture {
-  claim before tree.add_hard_link(_, _, _) { source.File.matches returned true }
+  claim before tree.Folder.add_hard_link(_, _, _) { source.File.matches returned true }
   claim if succeeds { last source.File.check_stamp returned _ }
 
   // The file is opened once, so its capture begins before any of its bytes are read.
@@ -289,7 +292,7 @@ fn Run.read_file(edit self, level: Level, name: Str) -> Capture {
 
 // Whether `folder` has an exact copy of the original. Fails with a Trouble if that changes
 // meanwhile.
-fn is_copy(folder: io.Folder, name: Str, original: source.File, wanted: Attributes) -> Bool {
+fn is_copy(folder: any Holder, name: Str, original: source.File, wanted: Attributes) -> Bool {
   claim if succeeds and result {
     source.File.matches returned true
       and after source.File.matches(_, _) returned _ { source.File.check_stamp returned _ }
@@ -302,7 +305,7 @@ fn is_copy(folder: io.Folder, name: Str, original: source.File, wanted: Attribut
 }
 
 // Fails with a Trouble if the original changes meanwhile.
-fn copy_file(original: source.File, folder: io.Folder, name: Str, wanted: Attributes) {
+fn copy_file(original: source.File, folder: tree.Folder, name: Str, wanted: Attributes) {
   claim if succeeds and not original.capture.is_settled() { source.File.matches returned true }
   claim if succeeds {
     source.File.copy_into returned _

@@ -11,11 +11,11 @@ import ./tree
 // These are the only ways in which the program changes anything on a disk.
 claim never uses files except [
   files.read,
-  tree.open_folder,
-  tree.finish_folder,
-  tree.remove,
-  tree.add_hard_link,
-  tree.add_symlink,
+  tree.Folder.subfolder,
+  tree.Folder.finish,
+  tree.Folder.remove,
+  tree.Folder.add_hard_link,
+  tree.Folder.add_symlink,
   tree.Draft.create,
   tree.Draft.write_at,
   tree.Draft.finish,

@@ -4,12 +4,15 @@
 //     .linksnap/captures/NAME   how each file of the last snapshot, NAME, was captured
 //     .linksnap/progress/       how far the unfinished snapshot has got
 import bytes { Bytes }
+import file_details
 import io
 import tasks
+import unix { Metadata }
 import ./listing
 import ./names { Snapshot, State }
 import ./progress { Progress }
 import ./stamps { Capture }
+import ./stored
 import ./tree
 
 const books_name = ".linksnap"
@@ -31,7 +34,7 @@ Refusal is Shown {
 }
 
 // A store in which only this run is making a snapshot.
-pub type Store { pub readonly top: io.Folder, books: io.Folder, captures: io.Folder, lock: io.Lock }
+pub type Store { top: io.Folder, books: io.Folder, captures: io.Folder, lock: io.Lock }
 
 // Makes the store if it's missing.
 pub fn Store.open(path: Path, source: Path) -> Store {
@@ -47,15 +50,22 @@ pub fn Store.open(path: Path, source: Path) -> Store {
   Store { top, books, captures, lock }
 }
 
+pub fn Store.metadata(self) -> Metadata { file_details.metadata_of(@top) }
+
+pub fn Store.open_last_snapshot(self) -> (stored.Folder?, Captures) {
+  last = @last_snapshot() else return (none, Captures {})
+  (stored.open(@top, last), @captures_of(last))
+}
+
 // Returns the snapshot that the next one shares its files with. That's the one that has captures,
 // which needn't have the latest date if the clock has been set back.
-pub fn Store.last_snapshot(self) -> Snapshot? {
+fn Store.last_snapshot(self) -> Snapshot? {
   snapshots = listing.finished_in(@top.list())
   captured = @captures.list_names()
   snapshots.last_where(snapshot => captured.has(snapshot.name())) else snapshots.last()
 }
 
-pub fn Store.captures_of(self, snapshot: Snapshot) -> Captures {
+fn Store.captures_of(self, snapshot: Snapshot) -> Captures {
   saved = @captures.read(snapshot.name()) catch io.Error { reason: :missing, .. } {
     return Captures {}
   }
@@ -76,10 +86,10 @@ pub fn Store.free_date(self) -> Text {
 }
 
 // Opens the tree in which the next snapshot is built, with all that an interrupted run left in it.
-pub fn Store.begin(self) -> (io.Folder, Progress) {
+pub fn Store.begin(self) -> (tree.Folder, Progress) {
   notes = @books.subfolder("progress")
   if not @top.exists(names.unfinished) { progress.clear(notes) }
-  new = tree.open_folder(@top, names.unfinished)
+  new = tree.open(@top)
   @top.sync()  // A checkpoint syncs what's in the tree, but not the tree's own name.
   (new, Progress.load(notes, @top.subfolder(names.unfinished)))
 }

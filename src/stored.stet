@@ -2,27 +2,64 @@
 // used, so a damaged snapshot doesn't stop new ones.
 import file_details
 import io
-import unix { Metadata }
+import system
+import unix { FileControl, Metadata }
 import ./attributes { Attributes }
+import ./names { Snapshot }
 import ./source
+
+// A folder that has copies in it: one of an earlier snapshot, or of the unfinished tree.
+pub trait Holder {
+  look_up(self, name: Str) -> Metadata? fails io.Error
+  open(self, name: Str) -> io.File fails io.Error
+}
+
+// A folder in an earlier snapshot. Other modules can't get at the folder itself, so all that can be
+// done with one is to read it, and to give its files more names.
+pub type Folder { opened: io.Folder }
+
+pub Folder is Holder {
+  fn look_up(self, name: Str) -> Metadata? { file_details.metadata_in(@opened, name) }
+  fn open(self, name: Str) -> io.File { @opened.open(name) }
+}
 
 fn warn(failure: io.Error) { Log.line("linksnap: can't use an earlier copy: {failure}") }
 
+pub fn open(store: io.Folder, snapshot: Snapshot) -> Folder? { open_folder(store, snapshot.name()) }
+
+pub fn Folder.subfolder(self, name: Str) -> Folder? { open_folder(@opened, name) }
+
 // Returns none unless `parent` has a folder of this name.
-pub fn subfolder(parent: io.Folder, name: Str) -> io.Folder? {
-  parent.subfolder(name) catch e {
+fn open_folder(parent: io.Folder, name: Str) -> Folder? {
+  opened = parent.subfolder(name) catch e {
     if e.reason is not :missing | :not_folder | :link { warn(e) }
     return none
+  }
+
+  Folder { opened }
+}
+
+// Gives a file the same name in `target`. Returns false if it can't have another, as when it has as
+// many as the disk allows, or has just been deleted.
+pub fn Folder.link_into(self, target: io.Folder, name: Str) -> Bool {
+  claim never uses files except [FileControl.link_in]
+  claim if succeeds { result == FileControl.link_in returned :done }
+
+  raw_name = system.raw_name_bytes(name)
+  match FileControl.link_in(@opened.handle, raw_name, target.handle, raw_name) {
+    :done => true
+    :failed(:invalid | :denied | :missing) => false
+    :failed(reason) => fail target.error(name, reason)
   }
 }
 
 // Returns the file of this name, if it differs from the one that's wanted in its bytes at most.
-pub fn lookalike(folder: io.Folder, name: Str, size: Int, wanted: Attributes) -> Metadata? {
+pub fn lookalike(folder: any Holder, name: Str, size: Int, wanted: Attributes) -> Metadata? {
   claim if result is some(found) {
     found.kind is :file and found.size == size and attributes.of(found) == wanted
   }
 
-  looked_up = file_details.metadata_in(folder, name) catch e {
+  looked_up = folder.look_up(name) catch e {
     warn(e)
     return none
   }
@@ -36,7 +73,7 @@ pub fn lookalike(folder: io.Folder, name: Str, size: Int, wanted: Attributes) ->
 }
 
 // Compares a lookalike with the original by content.
-pub fn matches(folder: io.Folder, name: Str, original: source.File) -> Bool {
+pub fn matches(folder: any Holder, name: Str, original: source.File) -> Bool {
   original.matches(folder.open(name)) catch io.Error(failure) {
     warn(failure)
     false

@@ -5,22 +5,58 @@
 // Folders are never shared. Nothing here is synced.
 import file_details
 import io
-import system
-import unix { FileControl }
+import system { FileKind }
+import unix { FileControl, Metadata }
 import ./attributes { Attributes }
+import ./names
+import ./stored { Holder }
 
-// Opens a folder to be filled, and makes it if it's missing. It's private until `finish_folder`.
-pub fn open_folder(parent: io.Folder, name: Str) -> io.Folder {
+// A folder in the unfinished tree. The only way to get one is down from `open`, so nothing here can
+// be given a folder of an earlier snapshot or of the source.
+pub type Folder { opened: io.Folder }
+
+// Opens the top of a store's unfinished tree, and makes it if it's missing.
+pub fn open(store: io.Folder) -> Folder {
+  claim never uses files except [open_folder]
+  claim before open_folder(_, name) { name == names.unfinished }
+
+  open_folder(store, names.unfinished)
+}
+
+// Opens a folder to be filled, and makes it if it's missing. It's private until `finish`.
+pub fn Folder.subfolder(self, name: Str) -> Folder { open_folder(@opened, name) }
+
+fn open_folder(parent: io.Folder, name: Str) -> Folder {
+  claim never uses files except [files.read, io.Folder.make_folders, set_private]
+
   parent.make_folders(name, mode: 0o700, durable: false)
-  folder = parent.subfolder(name)
-
-  // An interrupted run may have made it read-only.
-  file_details.set_metadata(folder, mode: 0o700)
+  folder = Folder { opened: parent.subfolder(name) }
+  set_private(folder)  // An interrupted run may have made it read-only.
   folder
 }
 
+fn set_private(folder: Folder) { file_details.set_metadata(folder.opened, mode: 0o700) }
+
+pub fn Folder.list_names(self) -> List<Text> { @opened.list_names() }
+
+pub fn Folder.kind_of(self, name: Str) -> FileKind? { @opened.stat(name)?.kind }
+
+// Fails if the name is missing.
+pub fn Folder.metadata_of(self, name: Str) -> Metadata {
+  @look_up(name) else fail @opened.error(name, :missing)
+}
+
+pub Folder is Holder {
+  fn look_up(self, name: Str) -> Metadata? { file_details.metadata_in(@opened, name) }
+  fn open(self, name: Str) -> io.File { @opened.open(name) }
+}
+
 // Call this last, since adding a name to a folder changes its time.
-pub fn finish_folder(folder: io.Folder, wanted: Attributes) { set_attributes(folder, wanted) }
+pub fn Folder.finish(self, wanted: Attributes) {
+  claim never uses files except [set_attributes]
+
+  set_attributes(@opened, wanted)
+}
 
 fn set_attributes(target: any file_details.Opened, wanted: Attributes) {
   file_details.set_metadata(
@@ -33,36 +69,42 @@ fn set_attributes(target: any file_details.Opened, wanted: Attributes) {
 }
 
 // Removes a name and all that's below it. Unlike `remove_tree`, it gets into read-only folders.
-pub fn remove(parent: io.Folder, name: Str) {
-  found = parent.stat(name) else return
-  if found.kind is :folder {
-    folder = open_folder(parent, name)
-    for inner in folder.list_names() { remove(folder, inner) }
+pub fn Folder.remove(self, name: Str) {
+  // A file that's on its way out isn't emptied or made writable, since it may have other names.
+  claim never uses files except [files.read, Folder.subfolder, io.Folder.remove]
+
+  kind = @kind_of(name) else return
+  if kind is :folder {
+    folder = @subfolder(name)
+    for inner in folder.list_names() { folder.remove(inner) }
   }
 
-  parent.remove(name, durable: false)
+  @opened.remove(name, durable: false)
 }
 
-// Gives a file in an earlier snapshot another name, in `parent`. Returns false if that file can't
-// have one, as when it has as many as the disk allows, or has just been deleted.
-pub fn add_hard_link(parent: io.Folder, name: Str, earlier: io.Folder) -> Bool {
-  raw_name = system.raw_name_bytes(name)
-  match FileControl.link_in(earlier.handle, raw_name, parent.handle, raw_name) {
-    :done => true
-    :failed(:invalid | :denied | :missing) => false
-    :failed(reason) => fail parent.error(name, reason)
-  }
+// Gives a file in an earlier snapshot another name, in this folder. Returns false if that file
+// can't have one.
+pub fn Folder.add_hard_link(self, name: Str, earlier: stored.Folder) -> Bool {
+  claim never uses files except [stored.Folder.link_into]
+
+  earlier.link_into(@opened, name)
 }
 
 // Makes a symbolic link that holds exactly `target`, wherever that leads.
-pub fn add_symlink(parent: io.Folder, name: Str, target: [u8], wanted: Attributes) {
-  if FileControl.any_link_in(target, parent.handle, system.raw_name_bytes(name))
+pub fn Folder.add_symlink(self, name: Str, target: [u8], wanted: Attributes) {
+  // If the name is taken, what has it keeps its attributes.
+  claim never uses files except [FileControl.any_link_in, file_details.set_metadata]
+  claim before file_details.set_metadata(_, path, _, _, _, _, _) {
+    path == name and FileControl.any_link_in returned :done
+  }
+
+  if FileControl.any_link_in(target, @opened.handle, system.raw_name_bytes(name))
       is :failed(reason) {
-    fail parent.error(name, reason)
+    fail @opened.error(name, reason)
   }
 
   file_details.set_metadata(
-    parent,
+    @opened,
     name,
     modified: wanted.modified,
     user: wanted.user,
@@ -74,8 +116,10 @@ pub fn add_symlink(parent: io.Folder, name: Str, target: [u8], wanted: Attribute
 pub type Draft { file: io.File }
 
 // Fails if the name is taken.
-pub fn Draft.create(parent: io.Folder, name: Str) -> Draft {
-  Draft { file: parent.create_new(name, replacing: none, mode: 0o600) }
+pub fn Draft.create(parent: Folder, name: Str) -> Draft {
+  claim never uses files except [io.Folder.create_new]
+
+  Draft { file: parent.opened.create_new(name, replacing: none, mode: 0o600) }
 }
 
 // A piece that's all zeros is left as a hole, so a sparse file stays small.
