@@ -82,6 +82,7 @@ pub fn make(source_path: Path, store_path: Path) -> Summary {
   claim never uses tree.Folder.add_hard_link except [Run.link_unread, Run.read_file]
   claim never uses Draft.create except [copy_file]
   claim never uses io.Folder.rename_new except [Store.publish]
+  claim never uses tree.open except [Store.begin]
 
   // Once the tree has its name it's an earlier snapshot, so it's left alone.
   claim never uses files except [

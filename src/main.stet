@@ -2,15 +2,18 @@
 import cli
 import io
 import printf
+import ./books
 import ./capture
 import ./listing
-import ./progress
-import ./store
 import ./tree
 
-// These are the only ways in which the program changes anything on a disk.
+// These are the only ways in which the program changes anything on a disk. None of them can change
+// what's in an earlier snapshot.
 claim never uses files except [
   files.read,
+
+  // In the unfinished tree
+  tree.open,
   tree.Folder.subfolder,
   tree.Folder.finish,
   tree.Folder.remove,
@@ -19,10 +22,19 @@ claim never uses files except [
   tree.Draft.create,
   tree.Draft.write_at,
   tree.Draft.finish,
-  store.Store.open,
-  store.Store.begin,
-  store.Store.publish,
-  progress.Progress.add,
+
+  // In the store's private folder
+  books.open,
+  books.Folder.subfolder,
+  books.Folder.lock,
+  books.Folder.save,
+  books.Folder.remove,
+
+  // To make the store, and to publish a snapshot
+  io.Folder.open_or_create,
+  io.Folder.sync,
+  io.Folder.sync_tree,
+  io.Folder.rename_new,
 ]
 
 // Makes dated copies of a folder, which share the files that haven't changed.

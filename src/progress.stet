@@ -3,6 +3,7 @@
 // read since the last, in a file that's named by its number.
 import bytes { Bytes }
 import io
+import ./books
 import ./stamps { Capture, Stamp }
 
 // This file exists during a sync. If a sync fails, the bytes that it lost still read back, and a
@@ -19,7 +20,7 @@ data Checkpoint { notes: List<Note> = [] }
 Checkpoint is Bytes { is_saved = true }
 
 pub type Progress {
-  folder: io.Folder,
+  folder: books.Folder,
   tree: io.Folder,
   pub readonly may_have_lost_bytes: Bool,
   inherited: Map<Text, Note>,
@@ -29,7 +30,7 @@ pub type Progress {
 }
 
 // Reads the notes in `folder`, which are about the unfinished `tree`.
-pub fn Progress.load(take folder: io.Folder, take tree: io.Folder) -> Progress {
+pub fn Progress.load(take folder: books.Folder, take tree: io.Folder) -> Progress {
   numbers = folder.list_names().filter_map(name => name.to_int()).sorted()
   var inherited = Map<Text, Note>()
   for number in numbers {
@@ -80,10 +81,13 @@ pub fn Progress.sync(self) {
   @tree.sync_tree()
 
   // An earlier run's mark stays, since the files that it warns of may still be in the tree.
-  if not @may_have_lost_bytes { @folder.remove(sync_mark, durable: false) }
+  if not @may_have_lost_bytes { @folder.remove(sync_mark) }
 }
 
+// Call this only once the tree has been published.
+pub fn Progress.discard(self) { clear(@folder) }
+
 // Call this only when there's no unfinished tree.
-pub fn clear(folder: io.Folder) {
-  for name in folder.list_names() { folder.remove(name, durable: false) }
+pub fn clear(folder: books.Folder) {
+  for name in folder.list_names() { folder.remove(name) }
 }

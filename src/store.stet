@@ -8,14 +8,13 @@ import file_details
 import io
 import tasks
 import unix { Metadata }
+import ./books
 import ./listing
 import ./names { Snapshot, State }
 import ./progress { Progress }
 import ./stamps { Capture }
 import ./stored
 import ./tree
-
-const books_name = ".linksnap"
 
 // The capture of each file in a snapshot, by its path there.
 pub data Captures { by_path: Map<Text, Capture> = Map() }
@@ -34,20 +33,16 @@ Refusal is Shown {
 }
 
 // A store in which only this run is making a snapshot.
-pub type Store { top: io.Folder, books: io.Folder, captures: io.Folder, lock: io.Lock }
+pub type Store { top: io.Folder, private: books.Folder, captures: books.Folder, lock: io.Lock }
 
 // Makes the store if it's missing.
 pub fn Store.open(path: Path, source: Path) -> Store {
   if io.is_within(source, path) { fail Refusal.holds_source }
 
   top = io.Folder.open_or_create(path)
-  top.make_folders(books_name, mode: 0o700)
-  books = top.subfolder(books_name)
-  lock = books.lock(wait: 0s) catch io.Error { reason: :busy, .. } { fail Refusal.in_use }
-  books.make_folders("captures")
-  books.make_folders("progress")
-  captures = books.subfolder("captures")
-  Store { top, books, captures, lock }
+  private = books.open(top)
+  lock = private.lock() catch io.Error { reason: :busy, .. } { fail Refusal.in_use }
+  Store { top, private, captures: private.subfolder("captures"), lock }
 }
 
 pub fn Store.metadata(self) -> Metadata { file_details.metadata_of(@top) }
@@ -87,7 +82,7 @@ pub fn Store.free_date(self) -> Text {
 
 // Opens the tree in which the next snapshot is built, with all that an interrupted run left in it.
 pub fn Store.begin(self) -> (tree.Folder, Progress) {
-  notes = @books.subfolder("progress")
+  notes = @private.subfolder("progress")
   if not @top.exists(names.unfinished) { progress.clear(notes) }
   new = tree.open(@top)
   @top.sync()  // A checkpoint syncs what's in the tree, but not the tree's own name.
@@ -98,17 +93,24 @@ pub fn Store.begin(self) -> (tree.Folder, Progress) {
 pub fn Store.publish(self, snapshot: Snapshot, captures: Captures, progress: Progress) {
   claim before io.Folder.rename_new(_, _, _, _, _) { io.Folder.sync_tree returned _ }
 
+  // Only the unfinished tree is ever renamed, and it can't replace anything.
+  claim before io.Folder.rename_new(_, from, to, is_durable, into) {
+    from == names.unfinished and to == snapshot.name() and is_durable and into is none
+  }
+
+  claim if succeeds { io.Folder.rename_new returned _ }
+
   progress.sync()
   @captures.save(snapshot.name(), bytes.encode(captures))
   @top.rename_new(names.unfinished, snapshot.name())
 
   // The snapshot is finished whatever happens here, and the next run tidies up again.
-  @tidy_up(snapshot) catch e { Log.line("linksnap: couldn't tidy up: {e}") }
+  @tidy_up(snapshot, progress) catch e { Log.line("linksnap: couldn't tidy up: {e}") }
 }
 
-fn Store.tidy_up(self, last: Snapshot) {
-  progress.clear(@books.subfolder("progress"))
+fn Store.tidy_up(self, last: Snapshot, progress: Progress) {
+  progress.discard()
   for name in @captures.list_names() {
-    if name != last.name() { @captures.remove(name, durable: false) }
+    if name != last.name() { @captures.remove(name) }
   }
 }
