@@ -35,8 +35,8 @@
   can't be kept, it loses set-group-ID, and its group and others get only what both had.
 - A store may be inside the source, and isn't copied. A source inside the store is refused.
 - A store is made by one account, whose private records are in `.linksnap`. Deleting them loses only
-  time. A second `make` during a run is refused. `list` works at any time, but during a run its sizes
-  may be out of date or missing.
+  time, and may fail a run that's under way. A second `make` during a run is refused. `list` works at
+  any time, but during a run its sizes may be out of date or missing.
 - A snapshot has the date at which the run that finished it began. If that's taken, the run waits
   for the next second.
 - An interrupted run loses the file that it was copying. Those from before its last checkpoint

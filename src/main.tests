@@ -449,6 +449,26 @@ test "a second run is refused while the first is at work" with scenarios {
   })
 }
 
+test "a run whose records are deleted never changes a snapshot that another run has made"
+    with scenarios {
+  with_tool(() => {
+    (_, seen) = sim.pause_at_file_operation(
+      each(1..=last_operation),
+      1m,
+      () => run_command("make work store"),
+      _ => {
+        io.remove_tree("store/.linksnap")
+        _ = run_command("make work store")
+        finished().map(path => (path, describe(path)))
+      },
+    )
+
+    for (path, lines) in seen else [] { expect describe(path) == lines }
+    _ = make()
+    for path in finished() { expect describe(path) == describe("work") }
+  })
+}
+
 test "a listing has each snapshot's state, and nothing else in the store" with scenarios {
   with_tool(() => {
     write_file("store/2027-01-06T060053Z.partial/a", "")

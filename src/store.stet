@@ -84,7 +84,7 @@ pub fn Store.free_date(self) -> Text {
 pub fn Store.begin(self) -> (tree.Folder, Progress) {
   notes = @private.subfolder("progress")
   if not @top.exists(names.unfinished) { progress.clear(notes) }
-  new = tree.open(@top)
+  new = tree.open(@top) catch io.Error { reason: :busy, .. } { fail Refusal.in_use }
   @top.sync()  // A checkpoint syncs what's in the tree, but not the tree's own name.
   (new, Progress.load(notes, @top.subfolder(names.unfinished)))
 }

@@ -13,28 +13,47 @@ import ./stored { Holder }
 
 // A folder in the unfinished tree. The only way to get one is down from `open`, so nothing here can
 // be given a folder of an earlier snapshot or of the source.
-pub type Folder { opened: io.Folder }
+pub type Folder { opened: io.Folder, lock: io.Lock? = none }
 
-// Opens the top of a store's unfinished tree, and makes it if it's missing.
+// Opens the top of a store's unfinished tree, and makes it if it's missing. Fails with :busy if
+// another run has it.
+//
+// The store's own lock is lost if its records are deleted. This one lasts as long as the result,
+// and stops another run from publishing the tree while this one can still change it.
 pub fn open(store: io.Folder) -> Folder {
-  claim never uses files except [open_folder]
+  claim never uses files except [files.read, open_folder, io.Folder.lock, set_private]
   claim before open_folder(_, name) { name == names.unfinished }
+  claim before set_private(_) { io.Folder.lock returned _ }
 
-  open_folder(store, names.unfinished)
+  opened = open_folder(store, names.unfinished)
+  lock = opened.lock(wait: 0s)
+
+  // The other run may have published it just before it let go.
+  named = file_details.metadata_in(store, names.unfinished)
+  if named?.is_same_file(file_details.metadata_of(opened)) != true { fail opened.error("", :busy) }
+
+  top = Folder { opened, lock }
+  set_private(top)
+  top
 }
 
 // Opens a folder to be filled, and makes it if it's missing. It's private until `finish`.
-pub fn Folder.subfolder(self, name: Str) -> Folder { open_folder(@opened, name) }
+pub fn Folder.subfolder(self, name: Str) -> Folder {
+  claim never uses files except [open_folder, set_private]
 
-fn open_folder(parent: io.Folder, name: Str) -> Folder {
-  claim never uses files except [files.read, io.Folder.make_folders, set_private]
-
-  parent.make_folders(name, mode: 0o700, durable: false)
-  folder = Folder { opened: parent.subfolder(name) }
-  set_private(folder)  // An interrupted run may have made it read-only.
+  folder = Folder { opened: open_folder(@opened, name) }
+  set_private(folder)
   folder
 }
 
+fn open_folder(parent: io.Folder, name: Str) -> io.Folder {
+  claim never uses files except [files.read, io.Folder.make_folders]
+
+  parent.make_folders(name, mode: 0o700, durable: false)
+  parent.subfolder(name)
+}
+
+// An interrupted run may have made the folder read-only.
 fn set_private(folder: Folder) { file_details.set_metadata(folder.opened, mode: 0o700) }
 
 pub fn Folder.list_names(self) -> List<Text> { @opened.list_names() }

@@ -1,9 +1,11 @@
 #!/usr/bin/env python3
 """Runs the built program beside real writers, kills it, and takes it to the disk's limits."""
+import contextlib
 import errno
 import fcntl
 import mmap
 import os
+import shutil
 import signal
 import subprocess
 import threading
@@ -30,6 +32,22 @@ def make_complete():
 def states():
     listing = subprocess.check_output([PROGRAM, "list", "store"], text=True)
     return [line.split()[1] for line in listing.splitlines()[1:]]
+
+
+@contextlib.contextmanager
+def run_held_up_at(path):
+    """Starts a snapshot, holds it up as it opens this file, and kills it afterward."""
+    # A lease holds the program up, and signals us when it gets there.
+    signal.pthread_sigmask(signal.SIG_BLOCK, [signal.SIGIO])
+    with open(path, "r+b") as held:
+        fcntl.fcntl(held, fcntl.F_SETLEASE, fcntl.F_WRLCK)
+        process = subprocess.Popen([PROGRAM, "make", "work", "store"])
+        try:
+            assert signal.sigtimedwait([signal.SIGIO], 60)
+            yield
+        finally:
+            process.kill()
+            process.wait()
 
 
 def edit_through_a_memory_map():
@@ -82,15 +100,8 @@ def killed_and_continued():
         for file in range(300):
             Path(f"work/{folder:02}/{file}").write_text(f"{folder} {file}")
 
-    # A lease holds the program up at this file, and signals us when it gets there.
-    signal.pthread_sigmask(signal.SIG_BLOCK, [signal.SIGIO])
-    with open("work/05/0", "r+b") as held:
-        fcntl.fcntl(held, fcntl.F_SETLEASE, fcntl.F_WRLCK)
-        process = subprocess.Popen([PROGRAM, "make", "work", "store"])
-        has_arrived = signal.sigtimedwait([signal.SIGIO], 60)
-        process.kill()
-        process.wait()
-    assert has_arrived
+    with run_held_up_at("work/05/0"):
+        pass
     assert states() == ["unfinished"]
 
     # The extra name keeps the inode's number from being used again.
@@ -100,6 +111,19 @@ def killed_and_continued():
     assert states() == ["complete"]
     subprocess.check_call(["diff", "-r", "work", path])
     assert make_complete()[1].startswith("0 copied (0 B), 30000 linked")
+
+
+def second_run():
+    def check_refused():
+        done = subprocess.run([PROGRAM, "make", "work", "store"], capture_output=True, text=True)
+        assert done.returncode == 1 and "another run" in done.stderr, done
+
+    Path("work/file").write_text("file")
+    with run_held_up_at("work/file"):
+        check_refused()
+        shutil.rmtree("store/.linksnap")
+        check_refused()
+    assert (make_complete()[0] / "file").read_text() == "file"
 
 
 def too_many_links():
@@ -137,6 +161,7 @@ for case in (
     edit_through_a_memory_map,
     busy_writer,
     killed_and_continued,
+    second_run,
     too_many_links,
     deeper_than_a_path_can_be,
 ):
