@@ -14,7 +14,7 @@ import ./helpers {
 }
 
 // More file operations than any of these runs makes.
-const last_operation = 200
+const last_operation = 250
 
 fn with_tool(scene: fn()) {
   scenarios.run(main, autostart: false, files: [("work/a", "one"), ("work/sub/b", "two")], scene)
@@ -365,6 +365,19 @@ test "whatever stops a first snapshot, the one that continues it survives a powe
     io.sync_tree("work")
     wait(1h)
     _ = simulate(make_slowly)
+    path = make()
+    power_loss()
+    expect describe(path) == describe("work")
+  })
+}
+
+test "what a failed sync lost isn't kept, even if the records have been deleted" with scenarios {
+  with_tool(() => {
+    write_file("work/large", "l".repeat(5000))
+    io.sync_tree("work")
+    wait(1h)
+    _ = simulate(except: [:power_loss], () => run_command("make work store"))
+    io.remove_tree("store/.linksnap")
     path = make()
     power_loss()
     expect describe(path) == describe("work")

@@ -6,9 +6,10 @@ import io
 import ./books
 import ./stamps { Capture, Stamp }
 
-// This file exists during a sync. If a sync fails, the bytes that it lost still read back, and a
-// later sync succeeds without saving them. So if it's found, comparing a file shows nothing.
-const sync_mark = "syncing"
+// If a sync fails, the bytes that it lost still read back, and a later sync succeeds without saving
+// them, so comparing a file shows nothing. This file says that no sync of the tree has failed. It's
+// taken away during each one, and so records that have been deleted don't vouch for the tree.
+const intact_mark = "intact"
 
 const checkpoint_interval = 10s
 
@@ -42,7 +43,7 @@ pub fn Progress.load(take folder: books.Folder, take tree: io.Folder) -> Progres
     for note in checkpoint.notes { inherited[note.path] = note }
   }
 
-  may_have_lost_bytes = folder.exists(sync_mark)
+  may_have_lost_bytes = not folder.exists(intact_mark)
   due = Clock.monotonic() + checkpoint_interval
   Progress { folder, tree, may_have_lost_bytes, inherited, last_number: numbers.last() else 0, due }
 }
@@ -56,9 +57,7 @@ pub fn Progress.capture_of(self, path: Str, leftover: Stamp) -> Capture? {
 // Notes a file that's finished, and makes a checkpoint if one is due.
 pub fn Progress.add(edit self, path: Str, capture: Capture, stored: Stamp) {
   // Notes are saved only once their files are on the disk.
-  claim before io.Folder.save(_, name, _, _, _) {
-    name == sync_mark or io.Folder.sync_tree returned _
-  }
+  claim before io.Folder.save(_, _, _, _, _) { io.Folder.sync_tree returned _ }
 
   @unsaved.notes.push(Note { path, capture, stored })
   began = Clock.monotonic()
@@ -76,18 +75,28 @@ pub fn Progress.add(edit self, path: Str, capture: Capture, stored: Stamp) {
 
 // Makes the unfinished tree durable.
 pub fn Progress.sync(self) {
-  // A power cut may take the mark away, but then what reads back is what's really on the disk.
-  @folder.save(sync_mark, "", durable: false)
-  @tree.sync_tree()
+  // The mark is away during the sync. It isn't put back after a failure, in this run or an earlier
+  // one, since the files that lost bytes may still be in the tree.
+  claim before io.Folder.sync_tree(_, _) { books.Folder.remove(_, intact_mark) returned _ }
+  claim before books.Folder.save(_, _, _, _) {
+    io.Folder.sync_tree returned _ and not @may_have_lost_bytes
+  }
 
-  // An earlier run's mark stays, since the files that it warns of may still be in the tree.
-  if not @may_have_lost_bytes { @folder.remove(sync_mark) }
+  // A power cut may bring the mark back, but then what reads back is what's really on the disk.
+  @folder.remove(intact_mark)
+  @tree.sync_tree()
+  if not @may_have_lost_bytes { @folder.save(intact_mark, "", durable: false) }
 }
 
 // Call this only once the tree has been published.
 pub fn Progress.discard(self) { clear(@folder) }
 
-// Call this only when there's no unfinished tree.
-pub fn clear(folder: books.Folder) {
+// Call this only when there's no unfinished tree, before making one.
+pub fn start(folder: books.Folder) {
+  clear(folder)
+  folder.save(intact_mark, "")
+}
+
+fn clear(folder: books.Folder) {
   for name in folder.list_names() { folder.remove(name) }
 }

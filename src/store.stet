@@ -82,8 +82,11 @@ pub fn Store.free_date(self) -> Text {
 
 // Opens the tree in which the next snapshot is built, with all that an interrupted run left in it.
 pub fn Store.begin(self) -> (tree.Folder, Progress) {
+  // A tree that an earlier run left is never vouched for afresh.
+  claim before progress.start(_) { io.Folder.exists(_, names.unfinished) returned false }
+
   notes = @private.subfolder("progress")
-  if not @top.exists(names.unfinished) { progress.clear(notes) }
+  if not @top.exists(names.unfinished) { progress.start(notes) }
   new = tree.open(@top) catch io.Error { reason: :busy, .. } { fail Refusal.in_use }
   @top.sync()  // A checkpoint syncs what's in the tree, but not the tree's own name.
   (new, Progress.load(notes, @top.subfolder(names.unfinished)))
