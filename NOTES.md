@@ -26,6 +26,8 @@
   can change it unseen. Linux only tells root and the file's owner that, and only on a local disk.
 - A snapshot isn't one instant. Each file is captured at its own moment, and one that's moved to
   another folder during the run can be missed or kept twice. One that's deleted leaves no gap.
+- If a name has gone when the run gets to it, its folder is listed again, up to four times. A file
+  that's renamed or missing every time is taken to have been deleted.
 - Files are shared by path, with the last snapshot only. One that was renamed, or left out last time,
   is copied again. So is one whose mode, time or owner changed, or that has all the links it can.
 - Two hard links in the source become two files. Long runs of zeros become holes.

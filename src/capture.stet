@@ -16,6 +16,9 @@ import ./tree { Draft }
 // How long to wait before each new try at an entry that was caught changing.
 const retry_delays = [20ms, 200ms, 500ms, 1s]
 
+// A folder's temporary files may never stop coming and going, so there has to be a limit.
+const max_extra_listings = 4
+
 // Counts of files. `continued` ones were copied by an interrupted run. `compared` is how many of
 // those and the linked ones had to be compared by content.
 pub data Tally {
@@ -125,28 +128,41 @@ fn Run.attributes_for(self, original: Metadata) -> Attributes {
 fn Run.fill_folder(edit self, level: Level) fails io.Error {
   for name in level.leftovers.difference(Set.of(level.source.names)) { level.clear(name) }
 
+  gone = @add_entries(level, level.source.names)
+  if not gone.is_empty() {
+    @look_again(level, Set.of(level.source.names).difference(gone))
+  }
+
+  level.new.finish(@attributes_for(level.source.metadata))
+}
+
+// Returns the names that had gone from the source.
+fn Run.add_entries(edit self, level: Level, names: [Text]) -> Set<Text> fails io.Error {
   var gone = Set<Text>()
-  for name in level.source.names {
+  for name in names {
     if @add_entry(level, name) is :gone {
       level.clear(name)
       gone.add(name)
     }
   }
 
-  // What has gone may only have been renamed, or be back by now, as when an editor saves it.
-  if not gone.is_empty() {
-    handled = Set.of(level.source.names).difference(gone)
+  gone
+}
+
+// What has gone may only have been renamed, or be back by now, as when an editor saves it. So this
+// lists the folder again and adds what's new, until it misses nothing.
+fn Run.look_again(edit self, level: Level, take handled: Set<Text>) fails io.Error {
+  for _ in 0..max_extra_listings {
     current_names = level.source.current_names() catch trouble {
       if not trouble.is_change() { @leave_out(trouble) }
-      List<Text>()
+      return
     }
 
-    for name in current_names {
-      if not handled.has(name) { _ = @add_entry(level, name) }
-    }
+    new_names = current_names.filter(name => not handled.has(name))
+    gone = @add_entries(level, new_names)
+    if gone.is_empty() { return }
+    handled.add_all(Set.of(new_names).difference(gone))
   }
-
-  level.new.finish(@attributes_for(level.source.metadata))
 }
 
 fn Run.leave_out(edit self, trouble: Trouble) {

@@ -236,6 +236,25 @@ test "a file that's missing for a moment, as an editor saves it, is kept" with s
   })
 }
 
+test "a file is kept even if the name that it had for a moment has gone too" with scenarios {
+  with_tool(() => {
+    // The run misses the file, then lists notes~ in its place, and is held up until that has gone.
+    set_disk_fault(:stalled("work/a"))
+    write_file("work/notes", "old")
+    process = start_command("make work store")
+    wait(1s)
+    io.rename("work/notes", "work/notes~")
+    write_file("work/b", "new too")
+    set_disk_fault(:stalled("work/b"))
+    wait(1s)
+    write_file("work/notes", "new")
+    io.remove("work/notes~")
+    set_disk_fault(:ok)
+    expect process.wait_for_exit(1m) == 0
+    expect read_file("{finished()[0]}/notes") == "new"
+  })
+}
+
 test "a file gets five tries, and then it's left out and the snapshot isn't complete"
     with scenarios {
   with_tool(() => {
