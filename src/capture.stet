@@ -81,6 +81,14 @@ type Run {
 }
 
 pub fn make(source_path: Path, store_path: Path) -> Summary {
+  // A snapshot is named partial exactly when something was left out.
+  claim before Store.publish(_, snapshot, _, _) {
+    Run.fill_folder returned _ and (snapshot.state is :partial) == Run.leave_out called
+  }
+
+  claim if succeeds { Store.publish(_, result.snapshot) returned _ }
+  claim if succeeds { (result.snapshot.state is :partial) == Run.leave_out called }
+
   // Nothing gets around the claims that these functions make.
   claim never uses tree.Folder.add_hard_link except [Run.link_unread, Run.read_file]
   claim never uses Draft.create except [copy_file]
@@ -125,7 +133,19 @@ fn Run.attributes_for(self, original: Metadata) -> Attributes {
   @account.for_copy(attributes.of(original), is_folder: original.kind is :folder)
 }
 
+// Whether a try at this entry has gone through: it was added, skipped or found to have gone.
+spec fn is_dealt_with(level: Level, name: Str) -> Bool {
+  any Run.try_entry(_, folder, tried) returned _ { folder.prefix == level.prefix and tried == name }
+}
+
 fn Run.fill_folder(edit self, level: Level) fails io.Error {
+  claim @tally.left_out == old @tally.left_out + Run.leave_out.calls.size
+
+  // No name is passed over in silence.
+  claim if succeeds and Run.leave_out never called {
+    every name in level.source.names { is_dealt_with(level, name) }
+  }
+
   for name in level.leftovers.difference(Set.of(level.source.names)) { level.clear(name) }
 
   gone = @add_entries(level, level.source.names)
@@ -138,6 +158,11 @@ fn Run.fill_folder(edit self, level: Level) fails io.Error {
 
 // Returns the names that had gone from the source.
 fn Run.add_entries(edit self, level: Level, names: [Text]) -> Set<Text> fails io.Error {
+  claim @tally.left_out == old @tally.left_out + Run.leave_out.calls.size
+  claim if succeeds and Run.leave_out never called {
+    every name in names { is_dealt_with(level, name) }
+  }
+
   var gone = Set<Text>()
   for name in names {
     if @add_entry(level, name) is :gone {
@@ -152,6 +177,8 @@ fn Run.add_entries(edit self, level: Level, names: [Text]) -> Set<Text> fails io
 // What has gone may only have been renamed, or be back by now, as when an editor saves it. So this
 // lists the folder again and adds what's new, until it misses nothing.
 fn Run.look_again(edit self, level: Level, take handled: Set<Text>) fails io.Error {
+  claim @tally.left_out == old @tally.left_out + Run.leave_out.calls.size
+
   for _ in 0..max_extra_listings {
     current_names = level.source.current_names() catch trouble {
       if not trouble.is_change() { @leave_out(trouble) }
@@ -174,6 +201,9 @@ type Outcome = handled | gone | left_out
 
 // Adds an entry to the new tree, and starts again if it's caught changing.
 fn Run.add_entry(edit self, level: Level, name: Str) -> Outcome fails io.Error {
+  claim @tally.left_out == old @tally.left_out + Run.leave_out.calls.size
+  claim if succeeds { is_dealt_with(level, name) or Run.leave_out called }
+
   var retries = 0
   loop {
     trouble = { return @try_entry(level, name) } catch Trouble(caught) { caught }
@@ -188,7 +218,28 @@ fn Run.add_entry(edit self, level: Level, name: Str) -> Outcome fails io.Error {
   }
 }
 
+spec fn is_filled(prefix: Str) -> Bool {
+  any Run.fill_folder(_, level) returned _ { level.prefix == prefix }
+}
+
 fn Run.try_entry(edit self, level: Level, name: Str) -> Outcome fails Trouble | io.Error {
+  claim @tally.left_out == old @tally.left_out + Run.leave_out.calls.size
+
+  // Only what has gone, the store itself, and pipes, sockets and devices aren't added.
+  claim if succeeds {
+    any source.Folder.look_up(_, asked) returned looked_up {
+      asked == name and match looked_up {
+        none => result is :gone
+        some(found) => match found.kind {
+          :file => Run.add_file(_, _, name) returned _
+          :folder => found.is_same_file(@store_top) or is_filled("{level.prefix}{name}/")
+          :link => tree.Folder.add_symlink(_, name) returned _
+          else => true
+        }
+      }
+    }
+  }
+
   found = level.source.look_up(name) else return :gone
   if level.leftovers.has(name) and not can_continue(level.new.kind_of(name), found.kind) {
     level.clear(name)

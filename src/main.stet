@@ -61,6 +61,10 @@ fn describe_tally(tally: capture.Tally) -> Text {
 }
 
 fn run_make(source: Path, store: Path) -> u8 {
+  claim if succeeds {
+    result == if capture.Run.leave_out called { 3 } else { 0 }
+  }
+
   summary = capture.make(source, store)
   io.write_stdout("{summary.snapshot.name()}: {describe_tally(summary.tally)}\n")
   if summary.snapshot.state is :partial { 3 } else { 0 }

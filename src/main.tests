@@ -255,6 +255,23 @@ test "a file is kept even if the name that it had for a moment has gone too" wit
   })
 }
 
+test "a snapshot is partial if a name has gone and its folder can't be listed again"
+    with scenarios {
+  with_tool(() => {
+    set_disk_fault(:stalled("work/a"))
+    write_file("work/notes", "old")
+    process = start_command("make work store")
+    wait(1s)
+    io.rename("work/notes", "work/renamed")
+    set_disk_fault(:stalled("work/sub/b"))
+    wait(1s)
+    Fs.list.answer_next(:failed(:other))
+    set_disk_fault(:ok)
+    expect process.wait_for_exit(1m) == 3
+    expect process.stderr().contains("left out \"work\"") and finished().is_empty()
+  })
+}
+
 test "a file gets five tries, and then it's left out and the snapshot isn't complete"
     with scenarios {
   with_tool(() => {
