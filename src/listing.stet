@@ -7,6 +7,11 @@ import ./space
 
 // Returns the finished snapshots among a store's entries, in the same order.
 pub fn finished_in(entries: [io.Entry]) -> List<Snapshot> {
+  claim every snapshot in result {
+    snapshot.date.ends_with("Z")
+      and any entry in entries { entry.stat.kind is :folder and snapshot.is_named(entry.name) }
+  }
+
   entries.filter_map(entry => if entry.stat.kind is :folder {
     names.parse(entry.name)
   } else {
@@ -15,10 +20,25 @@ pub fn finished_in(entries: [io.Entry]) -> List<Snapshot> {
 }
 
 // `usage` is none if the snapshot couldn't be measured.
-pub data Row { name: Text, state: Text, usage: space.Usage? }
+pub type Row { pub readonly name: Text, pub readonly state: Text, pub readonly usage: space.Usage? }
+  // Neither the unfinished tree nor a snapshot with gaps is ever called complete.
+  claim if @state == "complete" {
+    @name != ".linksnap-unfinished" and not @name.ends_with(".partial")
+  }
 
 // Takes no lock, so it works during a run, and for users who can't make snapshots.
 pub fn rows_of(store: io.Folder) -> List<Row> {
+  // A row is complete only if the store has a folder of just that name.
+  claim if succeeds {
+    any io.Folder.list(_, _) returned entries {
+      every row in result {
+        if row.state == "complete" {
+          any entry in entries { entry.name == row.name }
+        }
+      }
+    }
+  }
+
   entries = store.list()
   var rows = finished_in(entries).map(found => row_of(store, found.name(), found.state.name))
   if entries.any(entry => entry.name == names.unfinished) {
@@ -29,6 +49,9 @@ pub fn rows_of(store: io.Folder) -> List<Row> {
 }
 
 fn row_of(store: io.Folder, name: Str, state: Str) -> Row {
+  proved require if state == "complete" { name.ends_with("Z") }
+  claim result.name == name and result.state == state
+
   usage = some(space.measure(store, name)) catch e {
     Log.line("linksnap: couldn't measure {e}")
     none
@@ -39,17 +62,20 @@ fn row_of(store: io.Folder, name: Str, state: Str) -> Row {
 
 pub fn table_of(rows: [Row], in_bytes: Bool) -> Text {
   var cells: List<List<Text>> = [["SNAPSHOT", "STATE", "FILES", "TOTAL", "ALONE"]]
-  for row in rows {
-    figures: List<Text> = if row.usage is some(usage) {
-      ["{usage.files}", size_text(usage.total, in_bytes), size_text(usage.alone, in_bytes)]
-    } else {
-      ["?", "?", "?"]
-    }
+  for row in rows { cells.push(row.cells(in_bytes)) }
+  unicode.format_table(cells, [:left, :left, :right, :right, :right])
+}
 
-    cells.push([row.name, row.state] + figures)
+fn Row.cells(self, in_bytes: Bool) -> List<Text> {
+  claim result.size == 5 and result[0] == @name and result[1] == @state
+
+  figures: List<Text> = if @usage is some(usage) {
+    ["{usage.files}", size_text(usage.total, in_bytes), size_text(usage.alone, in_bytes)]
+  } else {
+    ["?", "?", "?"]
   }
 
-  unicode.format_table(cells, [:left, :left, :right, :right, :right])
+  [@name, @state] + figures
 }
 
 fn size_text(bytes: Int, in_bytes: Bool) -> Text {

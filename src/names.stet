@@ -13,7 +13,15 @@ pub table State | suffix: Str {
 // A finished snapshot. `date` is like 2027-01-06T093000Z, so dates sort in order of time.
 pub data Snapshot { date: Text, state: State }
 
-pub fn Snapshot.name(self) -> Text { "{@date}{@state.suffix}" }
+pub spec fn Snapshot.is_named(self, name: Str) -> Bool {
+  if @state is :partial { name == "{@date}.partial" } else { name == @date }
+}
+
+pub fn Snapshot.name(self) -> Text {
+  claim @is_named(result)
+
+  "{@date}{@state.suffix}"
+}
 
 // Returns the time in UTC, to the second. It has no colons, which scp and Windows shares dislike.
 pub fn date_of(moment: Moment) -> Text {
@@ -23,6 +31,8 @@ pub fn date_of(moment: Moment) -> Text {
 }
 
 fn is_date(text: Str) -> Bool {
+  claim if result { text.ends_with("Z") }
+
   (day, some(rest)) = text.cut('T') else return false
   digits = rest.strip_suffix("Z") else return false
   clock = digits.parse_digits(10) else return false
@@ -33,6 +43,8 @@ fn is_date(text: Str) -> Bool {
 
 // Returns none for a name that isn't a finished snapshot's.
 pub fn parse(name: Str) -> Snapshot? {
+  claim if result is some(snapshot) { snapshot.date.ends_with("Z") and snapshot.is_named(name) }
+
   for state in State.all {
     if name.strip_suffix(state.suffix) is some(date) and is_date(date) {
       return Snapshot { date, state }
