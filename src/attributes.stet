@@ -9,6 +9,9 @@ pub type Id = Int where 0 <= it < 0xffff_ffff
 pub data Attributes { mode: Mode, modified: FileTime, user: Id, group: Id }
 
 pub fn of(metadata: Metadata) -> Attributes {
+  claim result.mode == metadata.mode and result.modified == metadata.modified
+  claim result.user == metadata.user and result.group == metadata.group
+
   Attributes {
     mode: metadata.mode,
     modified: metadata.modified,

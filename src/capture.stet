@@ -294,8 +294,11 @@ fn Run.add_file(edit self, level: Level, name: Str, found: Metadata) {
 
 // Links the last snapshot's copy, if the timestamps prove that it's current. Returns its capture.
 fn Run.link_unread(self, level: Level, name: Str, path: Str, found: Metadata) -> Capture? {
-  claim before tree.Folder.add_hard_link(_, _, _) {
-    @last_captures.by_path.get(path) is some(last) and last.proves_unchanged(stamps.of(found))
+  claim before tree.Folder.add_hard_link(_, linked, _) {
+    @last_captures.by_path.get(path) is some(last)
+      and last.proves_unchanged(stamps.of(found))
+      and linked == name
+      and stored.lookalike(_, name, found.size) returned some(_)
   }
 
   claim if succeeds and result is some(capture) {
@@ -324,7 +327,27 @@ fn Run.continue_unread(self, level: Level, name: Str, path: Str, found: Metadata
 
 // Adds a file whose timestamps prove nothing, by comparing it or else copying it.
 fn Run.read_file(edit self, level: Level, name: Str) -> Capture {
-  claim before tree.Folder.add_hard_link(_, _, _) { source.File.matches returned true }
+  claim before tree.Folder.add_hard_link(_, linked, _) {
+    linked == name and is_copy<stored.Folder>(_, name) returned true
+  }
+
+  // A leftover that a failed sync may have damaged isn't so much as compared.
+  claim before is_copy<tree.Folder>(_, _, _, _) { not old @progress.may_have_lost_bytes }
+
+  // It's only copied if the last snapshot has no exact copy of it that can be linked.
+  claim before copy_file(_, _, _, _) {
+    level.earlier is none
+      or is_copy<stored.Folder>(_, name) returned false
+      or tree.Folder.add_hard_link returned false
+  }
+
+  // It's never reported as added unless it was linked, found in place or copied.
+  claim if succeeds {
+    tree.Folder.add_hard_link(_, name) returned true
+      or is_copy<tree.Folder>(_, name) returned true
+      or copy_file(_, _, name) returned _
+  }
+
   claim if succeeds { last source.File.check_stamp returned _ }
 
   // The file is opened once, so its capture begins before any of its bytes are read.
@@ -360,10 +383,15 @@ fn Run.read_file(edit self, level: Level, name: Str) -> Capture {
 
 // Whether `folder` has an exact copy of the original. Fails with a Trouble if that changes
 // meanwhile.
-fn is_copy(folder: any Holder, name: Str, original: source.File, wanted: Attributes) -> Bool {
+fn is_copy<H: Holder>(folder: H, name: Str, original: source.File, wanted: Attributes) -> Bool {
+  claim if succeeds {
+    result
+      == (stored.lookalike(_, name, original.metadata.size, wanted) returned some(_)
+        and source.File.matches returned true)
+  }
+
   claim if succeeds and result {
-    source.File.matches returned true
-      and after source.File.matches(_, _) returned _ { source.File.check_stamp returned _ }
+    after source.File.matches(_, _) returned _ { source.File.check_stamp returned _ }
   }
 
   if stored.lookalike(folder, name, original.metadata.size, wanted) is none { return false }
@@ -374,6 +402,7 @@ fn is_copy(folder: any Holder, name: Str, original: source.File, wanted: Attribu
 
 // Fails with a Trouble if the original changes meanwhile.
 fn copy_file(original: source.File, folder: tree.Folder, name: Str, wanted: Attributes) {
+  claim if succeeds { Draft.finish(_, original.metadata.size, wanted) returned _ }
   claim if succeeds and not original.capture.is_settled() { source.File.matches returned true }
   claim if succeeds {
     source.File.copy_into returned _
