@@ -2,8 +2,8 @@
 import file_details
 import io
 import sim
-import system { FileTime }
-import unix { Process }
+import system { FileTime, FsError }
+import unix { FileControl, Process }
 import server/scenarios {
   CommandResult, read_file, run_command, kill, main_host, move_clock, power_loss, set_disk_fault,
   start_command, wait, write_file,
@@ -71,6 +71,16 @@ test "a copy that someone has edited in the last snapshot isn't shared" with sce
     wait(each(0s, 1h))
     first = make()
     io.Folder.open_to_edit(".").open_to_write("{first}/a").write_at(0, "eno")
+    expect describe(make()) == describe("work")
+  })
+}
+
+test "a file that can't be linked is copied" with scenarios {
+  with_tool(() => {
+    wait(each(0s, 1h))
+    _ = make()
+    reason = each(FsError.invalid, :denied, :missing)
+    for _ in 0..4 { FileControl.link_in.answer_next(:failed(reason)) }
     expect describe(make()) == describe("work")
   })
 }
@@ -162,6 +172,16 @@ test "without the last snapshot's captures, files are compared and still shared"
   })
 }
 
+test "without any captures, files are shared with the latest snapshot" with scenarios {
+  with_tool(() => {
+    _ = make()
+    write_file("work/a", "changed")
+    last = make()
+    io.remove_tree("store/.linksnap")
+    expect is_shared(last, make(), "a")
+  })
+}
+
 test "after the clock is set back, files are shared with the snapshot that was made last"
     with scenarios {
   with_tool(() => {
@@ -216,6 +236,22 @@ test "an entry that's replaced or renamed meanwhile is kept in one form or the o
 
     expect read_file("{path}/a") == "one" or read_file("{path}/z") == "one"
     expect read_file("{path}/sub") == "a file" or metadata("{path}/sub").kind is :folder
+  })
+}
+
+test "a file and a symbolic link that swap places meanwhile are tried again" with scenarios {
+  with_tool(() => {
+    io.remove_tree("work/sub")
+    file_details.make_symlink("target", at: "work/link")
+    path = make_while(() => {
+      io.rename("work/a", "work/aside")
+      io.rename("work/link", "work/a")
+      io.rename("work/aside", "work/link")
+    })
+
+    for name in ["a", "link"] {
+      expect metadata("{path}/{name}").kind is :link or read_file("{path}/{name}") == "one"
+    }
   })
 }
 
@@ -355,6 +391,24 @@ test "what was copied before the disk filled up isn't copied again" with scenari
   })
 }
 
+test "a leftover link is made again, and a leftover whose original goes meanwhile is dropped"
+    with scenarios {
+  with_tool(() => {
+    file_details.make_symlink("a", at: "work/link")
+    write_file("store/.linksnap-unfinished/notes", "stale")
+    file_details.make_symlink("stale", at: "store/.linksnap-unfinished/link")
+    write_file("work/notes", "doomed")
+
+    set_disk_fault(:stalled("work/a"))
+    process = start_command("make work store")
+    wait(1s)
+    io.remove("work/notes")
+    set_disk_fault(:ok)
+    expect process.wait_for_exit(1m) == 0
+    expect describe(finished()[0])[1..] == describe("work")[1..]  // The top's time has moved.
+  })
+}
+
 // Runs a snapshot that takes so long over its first file that a checkpoint follows it.
 fn make_slowly() -> Int? {
   set_disk_fault(:stalled("work/a"), optional: true)
@@ -442,9 +496,25 @@ test "an ordinary user owns the copies of a colleague's files, and still shares 
   })
 }
 
+test "what's private in the source is never open to others, even while it's copied" with scenarios {
+  with_tool(() => {
+    file_details.chmod("work/a", 0o600)
+    file_details.chmod("work/sub", 0o700)
+    _ = make_while(() => {
+      for name in [".linksnap", ".linksnap-unfinished/a", ".linksnap-unfinished/sub"] {
+        if io.Folder.open_to_read(".").exists("store/{name}") {
+          expect (metadata("store/{name}").mode & 0o77) == 0
+        }
+      }
+    })
+  })
+}
+
 test "snapshots that are made in the same second get different dates" with scenarios {
   with_tool(() => {
     expect [make(), make()] == ["store/2027-03-01T090000Z", "store/2027-03-01T090001Z"]
+    io.make_folders("store/2027-03-01T090002Z.partial")
+    expect make() == "store/2027-03-01T090003Z"
   })
 }
 

@@ -28,6 +28,8 @@ pub type Folder {
 }
 
 fn Folder.of(take opened: io.Folder) -> Folder {
+  claim if succeeds { io.Folder.list_names returned result.names }
+
   metadata = file_details.metadata_of(opened)
   names = opened.list_names()
   Folder { opened, metadata, names }
@@ -45,6 +47,9 @@ pub fn Folder.name_of(self, name: Str) -> Text { @opened.name_of(name) }
 pub fn Folder.current_names(self) -> List<Text> { reading(() => @opened.list_names()) }
 
 pub fn Folder.look_up(self, name: Str) -> Metadata? {
+  // An entry that can't be looked at isn't taken to have gone.
+  claim if succeeds { file_details.metadata_in(_, name) returned result }
+
   reading(() => file_details.metadata_in(@opened, name))
 }
 

@@ -111,6 +111,8 @@ pub fn Folder.add_hard_link(self, name: Str, earlier: stored.Folder) -> Bool {
 
 // Makes a symbolic link that holds exactly `target`, wherever that leads.
 pub fn Folder.add_symlink(self, name: Str, target: [u8], wanted: Attributes) {
+  claim if succeeds { FileControl.any_link_in(target) returned :done }
+
   // If the name is taken, what has it keeps its attributes.
   claim never uses files except [FileControl.any_link_in, file_details.set_metadata]
   claim before file_details.set_metadata(_, path, _, _, _, _, _) {

@@ -31,6 +31,7 @@ echo middle | dd of=work/sparse bs=1M seek=100 conv=notrunc status=none
 echo secret > outside/secret
 ln -s "$PWD/outside" work/absolute
 ln -s "$(printf '../no/./such\351')" work/dangling
+ln -s "$(printf '%0200d' 0)" work/long-link  # This one takes a block.
 ln work/plain work/second-name
 mkfifo work/pipe
 if [ "$(id -u)" = 0 ]; then chown -h 1234:5678 work/plain work/sticky/file work/dangling; fi
