@@ -521,8 +521,11 @@ test "snapshots that are made in the same second get different dates" with scena
 test "a store inside the source isn't copied, and a source inside the store is refused"
     with scenarios {
   with_tool(() => {
-    expect run_command("make work work/store").exit_code == 0
-    expect io.list_names("work/store/2027-03-01T090000Z") == ["a", "sub"]
+    // The first run lists the source before it makes the store, so only the second meets that.
+    for date in ["2027-03-01T090000Z", "2027-03-01T090001Z"] {
+      expect run_command("make work work/store").exit_code == 0
+      expect io.list_names("work/store/{date}") == ["a", "sub"]
+    }
 
     before = describe("work")
     expect run_command(each("make work work", "make work/sub work")) == CommandResult {
