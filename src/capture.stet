@@ -298,7 +298,7 @@ fn Run.link_unread(self, level: Level, name: Str, path: Str, found: Metadata) ->
     @last_captures.by_path.get(path) is some(last)
       and last.proves_unchanged(stamps.of(found))
       and linked == name
-      and stored.lookalike(_, name, found.size) returned some(_)
+      and stored.lookalike(_, name, found.size, @attributes_for(found)) returned some(_)
   }
 
   claim if succeeds and result is some(capture) {
@@ -316,7 +316,8 @@ fn Run.link_unread(self, level: Level, name: Str, path: Str, found: Metadata) ->
 fn Run.continue_unread(self, level: Level, name: Str, path: Str, found: Metadata) -> Capture? {
   claim if result is some(capture) { capture.proves_unchanged(stamps.of(found)) }
   claim if result is some(capture) {
-    stored.lookalike returned some(_) and Progress.capture_of(_, path, _) returned some(capture)
+    stored.lookalike(_, name, found.size, @attributes_for(found)) returned some(_)
+      and Progress.capture_of(_, path, _) returned some(capture)
   }
 
   if not level.leftovers.has(name) { return none }

@@ -70,8 +70,16 @@ test "a copy that someone has edited in the last snapshot isn't shared" with sce
   with_tool(() => {
     wait(each(0s, 1h))
     first = make()
-    io.Folder.open_to_edit(".").open_to_write("{first}/a").write_at(0, "eno")
-    expect describe(make()) == describe("work")
+    top = io.Folder.open_to_edit(".")
+    match each(0..4) {
+      0 => top.open_to_write("{first}/a").write_at(0, "eno")
+      1 => rewrite_keeping_time("{first}/a", "longer")
+      2 => file_details.set_metadata(top, "{first}/a", mode: 0o666)
+      else => file_details.set_metadata(top, "{first}/a", user: 7)
+    }
+
+    edited = describe(first)
+    expect describe(make()) == describe("work") and describe(first) == edited
   })
 }
 
@@ -93,6 +101,35 @@ test "an earlier snapshot that can't be read doesn't stop a new one" with scenar
     result = run_command("make work store")
     expect result.exit_code == 0 and result.stderr.contains("can't use an earlier copy")
     expect describe("store/2027-03-01T090001Z") == describe("work")
+  })
+}
+
+test "whichever one call to the disk fails, no snapshot is harmed or wrongly called complete"
+    with scenarios {
+  with_tool(() => {
+    first = make()
+    before = describe(first)
+    rewrite_in_same_tick("work/a", "uno")
+    file_details.make_symlink("a", at: "work/link")
+    source = describe("work")
+
+    call = each(0..=last_operation)
+    main_host().edit_disk(disk => { disk.failing_calls = [call] })
+    result = run_command("make work store")
+    main_host().edit_disk(disk => {
+      if call == last_operation { expect not disk.failing_calls.is_empty() }  // So all were tried.
+      disk.failing_calls = []
+    })
+
+    expect describe(first) == before and describe("work") == source
+    if result.exit_code == 0 { expect finished().size == 2 }
+    if result.exit_code == 3 { expect finished() == [first] }
+
+    // An earlier copy that can't be read is only reported.
+    if result.stderr.contains("{first}/") { expect result.exit_code == 0 }
+
+    _ = make()
+    for path in finished() { expect path == first or describe(path) == source }
   })
 }
 
