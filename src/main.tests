@@ -292,6 +292,28 @@ test "a file and a symbolic link that swap places meanwhile are tried again" wit
   })
 }
 
+test "a file that becomes a pipe meanwhile is skipped, and the snapshot is still complete"
+    with scenarios {
+  with_tool(() => {
+    (result, _) = sim.pause_at_file_operation(
+      each(1..=last_operation),
+      1m,
+      () => run_command("make work store"),
+      _ => {
+        io.remove("work/a")
+        file_details.make_pipe("work/a", 0o644)
+      },
+    )
+
+    expect result.exit_code == 0
+    if result.stderr.contains("skipped the pipe") {
+      expect io.list_names("store/2027-03-01T090000Z") == ["sub"]
+    } else {
+      expect read_file("store/2027-03-01T090000Z/a") == "one"
+    }
+  })
+}
+
 test "a file that's missing for a moment, as an editor saves it, is kept" with scenarios {
   with_tool(() => {
     set_disk_fault(:stalled("work/a"))
@@ -443,6 +465,17 @@ test "a leftover link is made again, and a leftover whose original goes meanwhil
     set_disk_fault(:ok)
     expect process.wait_for_exit(1m) == 0
     expect describe(finished()[0])[1..] == describe("work")[1..]  // The top's time has moved.
+  })
+}
+
+test "a read-only unfinished tree is continued, and loses a file whose original is now a pipe"
+    with scenarios {
+  with_tool(() => {
+    write_file("store/.linksnap-unfinished/pipe", "stale")
+    file_details.chmod("store/.linksnap-unfinished", 0o555)
+    file_details.make_pipe("work/pipe", 0o644)
+    expect counts_of_make() == "2 copied (6 B), 0 linked (0 compared)"
+    expect io.list_names("store/2027-03-01T090000Z") == ["a", "sub"]
   })
 }
 
