@@ -121,6 +121,12 @@ pub fn make(source_path: Path, store_path: Path) -> Summary {
 }
 
 fn current_account() -> Account {
+  claim if succeeds {
+    Process.user returned result.user
+      and Process.group returned result.group
+      and Process.groups returned :ok(result.other_groups)
+  }
+
   other_groups = match Process.groups() {
     :ok(groups) => groups
     :failed(reason) => fail io.Error { path: "this user's groups", reason }

@@ -450,6 +450,18 @@ test "what was copied before the disk filled up isn't copied again" with scenari
   })
 }
 
+test "a write that's only refused as its file is closed, as on NFS, fails the run" with scenarios {
+  with_tool(() => {
+    set_disk_fault(:stalled("work/a"))
+    process = start_command("make work store")
+    wait(1s)
+    Disk.close.answer_next(:failed(:full))
+    set_disk_fault(:ok)
+    expect process.wait_for_exit(1m) == 1
+    expect process.stderr().contains(".linksnap-unfinished/a") and finished().is_empty()
+  })
+}
+
 test "a leftover link is made again, and a leftover whose original goes meanwhile is dropped"
     with scenarios {
   with_tool(() => {

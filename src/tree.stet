@@ -70,9 +70,20 @@ pub Folder is Holder {
   fn open(self, name: Str) -> io.File { @opened.open(name) }
 }
 
+spec fn is_applied(wanted: Attributes) -> Bool {
+  any file_details.set_metadata(_, path, mode, modified, _, user, group) returned _ {
+    path == ""
+      and mode == wanted.mode
+      and modified == wanted.modified
+      and user == wanted.user
+      and group == wanted.group
+  }
+}
+
 // Call this last, since adding a name to a folder changes its time.
 pub fn Folder.finish(self, wanted: Attributes) {
   claim never uses files except [set_attributes]
+  claim if succeeds { is_applied(wanted) }
 
   set_attributes(@opened, wanted)
 }
@@ -153,6 +164,15 @@ pub fn Draft.write_at(self, at: Size, piece: [u8]) {
 }
 
 pub fn Draft.finish(take self, size: Size, wanted: Attributes) {
+  claim if succeeds {
+    io.File.size returned size or io.File.resize(_, size) returned _
+  }
+
+  claim if succeeds { is_applied(wanted) }
+
+  // Some network disks report a failed write only when the file is closed.
+  claim if succeeds { io.File.close returned _ }
+
   if @file.size() != size { @file.resize(size) }  // It ends in a hole.
   set_attributes(@file, wanted)
   (take @file).close()
