@@ -71,6 +71,8 @@ fn run_make(source: Path, store: Path) -> u8 {
 }
 
 fn run_list(store: Path, options: ListOptions) -> u8 {
+  claim never uses files except [files.read]
+
   rows = listing.rows_of(io.Folder.open_to_read(store))
   io.write_stdout(listing.table_of(rows, in_bytes: options.bytes))
   if rows.any(row => row.usage is none) { 3 } else { 0 }

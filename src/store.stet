@@ -48,6 +48,9 @@ pub fn Store.open(path: Path, source: Path) -> Store {
 pub fn Store.metadata(self) -> Metadata { file_details.metadata_of(@top) }
 
 pub fn Store.open_last_snapshot(self) -> (stored.Folder?, Captures) {
+  // One snapshot's captures never vouch for another's files.
+  claim before Store.captures_of(_, snapshot) { stored.open(_, snapshot) returned _ }
+
   last = @last_snapshot() else return (none, Captures {})
   (stored.open(@top, last), @captures_of(last))
 }
@@ -61,6 +64,8 @@ fn Store.last_snapshot(self) -> Snapshot? {
 }
 
 fn Store.captures_of(self, snapshot: Snapshot) -> Captures {
+  claim before books.Folder.read(_, name) { snapshot.is_named(name) }
+
   saved = @captures.read(snapshot.name()) catch io.Error { reason: :missing, .. } {
     return Captures {}
   }
