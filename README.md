@@ -39,30 +39,67 @@ attributes aren't, so a file's group gets what its ACL's mask allowed. NOTES.md 
 
 On a small virtual machine, a run over a million unchanged files took 13 s and 410 MB of memory.
 
-## What's proved
-- The rule for trusting timestamps never accepts a file that was written after its capture began,
-  even in the same tick. That's for a disk that records the write, with a tick of up to 2 s and a
-  clock at most 1 s behind. The rule does accept a file that had been at rest for 4 s, had no writer
-  and has the same size, times and identity.
-- A file is linked or continued unread only if that rule accepts its recorded capture. Any other is
-  linked only after a comparison has matched. The comparison itself, and recording the right
-  capture, are only tested.
-- A copy succeeds only if a check of the source's timestamps passes afterward, and for a fresh file
-  a second reading too. That those checks catch a change is only tested.
-- A snapshot is renamed to its date, and a checkpoint is saved, only after a sync has succeeded.
-- The mode that's chosen for a copy has no set-ID bit for an owner or group that wasn't kept, and no
-  bit for the group or others that the original lacks. Applying it is only tested.
+## What's proved, and what's only tested
+The proofs are about the program's decisions, and the calls that it makes to the system. None covers
+what a disk does with those calls, or rules out a crash. The numbers are those of NOTES.md's rules.
 
-The compiler checks that only the twelve functions listed in src/main.stet change the disk. At run
-time, the program is denied any write outside the store.
+### 1. Earlier snapshots and the source are left alone
+- **Checked by the compiler:** Only the functions that are listed in src/main.stet change a disk, and
+  `list` uses none. Those that write files, remove names or set attributes work in the unfinished
+  tree or in `.linksnap`. A folder of an earlier snapshot or of the source has another type, and
+  can't be passed to them. In the tree, only a file that has just been created is written.
+- **Proved:** Only the unfinished tree is renamed to a date, by a call that replaces nothing, and the
+  run doesn't go on filling it afterward.
+- **Checked at run time:** Any write outside the store is denied.
+- **Only tested:** That earlier bytes, modes and times do stay the same, that the locks keep two runs
+  apart, and that a source inside the store is refused.
 
-## What's only tested
-- Earlier snapshots keep their bytes, modes and times, and unchanged files are shared.
-- A snapshot that's listed as complete is whole, and an interrupted one is continued. A simulated
-  disk tries kills, power cuts, failed syncs, a full disk and a second run at the same time.
-- A file that's edited at any step of its copy is kept whole, and a snapshot with gaps is marked
-  partial.
-- The listed sizes, against a model and against `du` before and after a real deletion.
+### 2. An edit isn't missed because its timestamp looks the same
+- **Proved:** The rule for trusting timestamps never accepts a file that was written after its
+  capture began, even in the same tick. That's for a disk that records the write, with a tick of up
+  to 2 s and a clock at most 1 s behind. Nor does it accept one that was reported open for writing.
+- **Proved:** A capture's time is read before the file's timestamps are, and a file that's read is
+  recorded with that capture. A file is linked or continued unread only if the rule accepts its
+  recorded capture, and otherwise only after a comparison has matched.
+- **Proved:** Comparing two files of one size, which hold still, finds a difference in any byte.
+- **Only tested:** Saving the captures and reading them back, and looking for a copy in the right
+  folder.
+
+### 3. No file is kept half old and half new
+- **Proved:** A copy succeeds only if the source's size and times are the same afterward as when it
+  was opened, and for a fresh file only if a second reading matches too. Every byte is written where
+  it came from, apart from zeros that are left as holes.
+- **Only tested:** Removing a copy that failed those checks, and trying again.
+
+### 4. A snapshot that's listed as complete is whole
+- **Proved:** A snapshot is named partial, and `make` exits with 3 in place of 0, exactly when
+  something was reported as left out. If nothing was, each name that a folder had when it was opened
+  was added, had gone, or is the store itself or not a file, folder or symbolic link.
+- **Proved:** A snapshot gets its name, and a checkpoint is saved, only after a sync has succeeded.
+- **Proved:** No row of the listing calls the unfinished tree or a `.partial` folder complete.
+- **Only tested:** Finding a file that was renamed during the run, continuing an interrupted
+  snapshot, printing the rows, and that a finished snapshot really matches the source. A simulated
+  disk tries kills, power cuts, failed syncs, a full disk and a failure of each call in turn.
+
+### 5. An unchanged file takes no more space
+- **Proved:** The rule for timestamps accepts a file that had been at rest for 4 s, had no writer and
+  has the same size, times and identity. A comparison finds no difference in an exact copy. Where the
+  last snapshot's folder was found, a file is copied only if no exact copy of it was found there, or
+  the link was refused.
+- **Only tested:** Choosing the last snapshot, and finding its folders and files.
+
+### 6. ALONE is what deleting a snapshot frees
+- **Proved:** Among the entries that were found, TOTAL counts each stored file once, and ALONE counts
+  it once if all its names were found, and otherwise not at all.
+- **Only tested:** Finding the entries, and printing the sums. The listing is checked against a
+  model, and against `du` before and after a real deletion.
+
+### Modes and owners
+- **Proved:** The mode that's chosen for a copy has no set-ID bit for an owner or group that wasn't
+  kept, and no bit for the group or others that the original lacks. A file or folder is finished only
+  once the system has accepted the mode, time and owner that were asked for.
+- **Only tested:** That each entry ends up with its own original's, and that a private one stays
+  private while it's copied.
 
 The scripts in test/ run the built program on a real disk. A run by a user other than root is tested
 in simulation, and by the scripts only when such a user runs them.
