@@ -126,11 +126,7 @@ pub fn File.copy_into(self, draft: Draft) {
     every position in 0..@metadata.size { is_written(position) }
   }
 
-  for at in 0..@metadata.size by piece_size {
-    invariant every position in 0..min(at, @metadata.size) { is_written(position) }
-
-    draft.write_at(at, @piece_at(at))
-  }
+  for at in 0..@metadata.size by piece_size { draft.write_at(at, @piece_at(at)) }
 }
 
 // Compares the file's bytes with those of a copy that has the same size.
