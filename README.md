@@ -67,8 +67,8 @@ what a disk does with those calls, or rules out a crash. The numbers are those o
 
 ### 3. No file is kept half old and half new
 - **Proved:** A copy succeeds only if the source's size and times are the same afterward as when it
-  was opened, and for a fresh file only if a second reading matches too. Every byte is written where
-  it came from, apart from zeros that are left as holes.
+  was opened, and for a fresh file only if a second reading matches too. If the source holds still,
+  every byte is written where it came from, apart from zeros that are left as holes.
 - **Only tested:** Removing a copy that failed those checks, and trying again.
 
 ### 4. A snapshot that's listed as complete is whole
@@ -78,8 +78,9 @@ what a disk does with those calls, or rules out a crash. The numbers are those o
 - **Proved:** A snapshot gets its name, and a checkpoint is saved, only after a sync has succeeded.
 - **Proved:** No row of the listing calls the unfinished tree or a `.partial` folder complete.
 - **Only tested:** Finding a file that was renamed during the run, continuing an interrupted
-  snapshot, printing the rows, and that a finished snapshot really matches the source. A simulated
-  disk tries kills, power cuts, failed syncs, a full disk and a failure of each call in turn.
+  snapshot, syncing the right folder, printing the rows, and that a finished snapshot really matches
+  the source. A simulated disk tries kills, power cuts, failed syncs, a full disk and a failure of
+  each call in turn.
 
 ### 5. An unchanged file takes no more space
 - **Proved:** The rule for timestamps accepts a file that had been at rest for 4 s, had no writer and

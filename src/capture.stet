@@ -237,7 +237,7 @@ fn Run.try_entry(edit self, level: Level, name: Str) -> Outcome fails Trouble | 
       asked == name and match looked_up {
         none => result is :gone
         some(found) => match found.kind {
-          :file => Run.add_file(_, _, name) returned _
+          :file => Run.add_file(_, _, name, found) returned _
           :folder => found.is_same_file(@store_top) or is_filled("{level.prefix}{name}/")
           :link => tree.Folder.add_symlink(_, name) returned _
           else => true
@@ -278,6 +278,15 @@ fn Run.add_file(edit self, level: Level, name: Str, found: Metadata) {
       and (Run.link_unread returned some(recorded)
         or Run.continue_unread returned some(recorded)
         or Run.read_file returned recorded)
+  }
+
+  // It's this file's own path and timestamps that decide whether it needs reading.
+  claim before Run.link_unread(_, _, asked, path, judged) {
+    asked == name and path == "{level.prefix}{name}" and judged == found
+  }
+
+  claim before Run.continue_unread(_, _, asked, path, judged) {
+    asked == name and path == "{level.prefix}{name}" and judged == found
   }
 
   claim before Progress.add(_, path, capture, _) {
