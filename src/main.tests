@@ -83,6 +83,26 @@ test "a copy that someone has edited in the last snapshot isn't shared" with sce
   })
 }
 
+test "a file that was restored by a link gets a copy of its own, which later edits leave alone"
+    with scenarios {
+  with_tool(() => {
+    first = make()
+    top = io.Folder.open_to_edit(".")
+    top.remove("work/a")
+    file_details.make_hard_link_in(top, "{first}/a", "work/a")
+    if each(false, true) {
+      top.make_folders("store/.linksnap-unfinished")
+      file_details.make_hard_link_in(top, "{first}/a", "store/.linksnap-unfinished/a")
+    }
+
+    wait(each(0s, 1h))
+    second = make()
+    expect is_shared(second, make(), "a")
+    top.open_to_write("work/a").write_at(0, "uno")
+    expect top.read_text("{second}/a") == "one"
+  })
+}
+
 test "a file that can't be linked is copied" with scenarios {
   with_tool(() => {
     wait(each(0s, 1h))
