@@ -307,6 +307,14 @@ fn Run.add_file(edit self, level: Level, name: Str, found: Metadata) {
   }
 }
 
+// Whether the store was found to have a file of this name that isn't the original itself. Sharing
+// the original would let the next edit of it change the snapshot.
+spec fn is_kept_apart(name: Str, original: Metadata) -> Bool {
+  any stored.lookalike(_, asked, _, _) returned some(kept) {
+    asked == name and (kept.device, kept.inode) != (original.device, original.inode)
+  }
+}
+
 // Links the last snapshot's copy, if the timestamps prove that it's current. Returns its capture.
 fn Run.link_unread(self, level: Level, name: Str, path: Str, found: Metadata) -> Capture? {
   claim before tree.Folder.add_hard_link(_, linked, _) {
@@ -314,6 +322,7 @@ fn Run.link_unread(self, level: Level, name: Str, path: Str, found: Metadata) ->
       and last.proves_unchanged(stamps.of(found))
       and linked == name
       and stored.lookalike(_, name, found.size, @attributes_for(found)) returned some(_)
+      and is_kept_apart(name, found)
   }
 
   claim if succeeds and result is some(capture) {
@@ -332,6 +341,7 @@ fn Run.continue_unread(self, level: Level, name: Str, path: Str, found: Metadata
   claim if result is some(capture) { capture.proves_unchanged(stamps.of(found)) }
   claim if result is some(capture) {
     stored.lookalike(_, name, found.size, @attributes_for(found)) returned some(_)
+      and is_kept_apart(name, found)
       and Progress.capture_of(_, path, _) returned some(capture)
   }
 
@@ -406,6 +416,7 @@ fn is_copy<H: Holder>(folder: H, name: Str, original: source.File, wanted: Attri
         and source.File.matches returned true)
   }
 
+  claim if succeeds and result { is_kept_apart(name, original.metadata) }
   claim if succeeds and result {
     after source.File.matches(_, _) returned _ { source.File.check_stamp returned _ }
   }
