@@ -30,6 +30,8 @@
   that's renamed or missing every time is taken to have been deleted.
 - Files are shared by path, with the last snapshot only. One that was renamed, or left out last time,
   is copied again. So is one whose mode, time or owner changed, or that has all the links it can.
+- A file that's a hard link to its own earlier copy is copied again. A link to the copy of another
+  path isn't noticed, so editing that changes new snapshots too.
 - Two hard links in the source become two files. Long runs of zeros become holes.
 - Symbolic links are kept as they are, and never followed. Disks that are mounted in the source are
   included. Pipes, sockets and devices are skipped with a message, and the snapshot is still complete.

@@ -31,7 +31,8 @@ snapshot or a listing with figures missing.
 
 To restore, copy files out with `cp -a`. To drop a snapshot, use `rm -rf`, after
 `find SNAPSHOT -type d -exec chmod u+w {} +` if it has read-only folders. **Don't edit or chmod a file
-inside a snapshot,** since that changes every snapshot that shares it.
+inside a snapshot,** since that changes every snapshot that shares it. So does editing one that you
+have moved or hard-linked out of a snapshot.
 
 The store has to be on a disk with hard links, Unix modes and times as fine as the source's. Bytes,
 modes and modification times are kept, and owners as far as the user may set them. ACLs and extended

@@ -321,7 +321,7 @@ fn Run.link_unread(self, level: Level, name: Str, path: Str, found: Metadata) ->
     @last_captures.by_path.get(path) is some(last)
       and last.proves_unchanged(stamps.of(found))
       and linked == name
-      and stored.lookalike(_, name, found.size, @attributes_for(found)) returned some(_)
+      and stored.lookalike(_, name, found, @attributes_for(found)) returned some(_)
       and is_kept_apart(name, found)
   }
 
@@ -332,7 +332,7 @@ fn Run.link_unread(self, level: Level, name: Str, path: Str, found: Metadata) ->
   some(earlier) = level.earlier else return none
   capture = try @last_captures.by_path.get(path)
   if not capture.proves_unchanged(stamps.of(found)) { return none }
-  _ = try stored.lookalike(earlier, name, found.size, @attributes_for(found))
+  _ = try stored.lookalike(earlier, name, found, @attributes_for(found))
   if level.link(name, earlier) { capture } else { none }
 }
 
@@ -340,13 +340,13 @@ fn Run.link_unread(self, level: Level, name: Str, path: Str, found: Metadata) ->
 fn Run.continue_unread(self, level: Level, name: Str, path: Str, found: Metadata) -> Capture? {
   claim if result is some(capture) { capture.proves_unchanged(stamps.of(found)) }
   claim if result is some(capture) {
-    stored.lookalike(_, name, found.size, @attributes_for(found)) returned some(_)
+    stored.lookalike(_, name, found, @attributes_for(found)) returned some(_)
       and is_kept_apart(name, found)
       and Progress.capture_of(_, path, _) returned some(capture)
   }
 
   if not level.leftovers.has(name) { return none }
-  leftover = try stored.lookalike(level.new, name, found.size, @attributes_for(found))
+  leftover = try stored.lookalike(level.new, name, found, @attributes_for(found))
   capture = try @progress.capture_of(path, stamps.of(leftover))
   if capture.proves_unchanged(stamps.of(found)) { capture } else { none }
 }
@@ -412,7 +412,7 @@ fn Run.read_file(edit self, level: Level, name: Str) -> Capture {
 fn is_copy<H: Holder>(folder: H, name: Str, original: source.File, wanted: Attributes) -> Bool {
   claim if succeeds {
     result
-      == (stored.lookalike(_, name, original.metadata.size, wanted) returned some(_)
+      == (stored.lookalike(_, name, original.metadata, wanted) returned some(_)
         and source.File.matches returned true)
   }
 
@@ -421,7 +421,7 @@ fn is_copy<H: Holder>(folder: H, name: Str, original: source.File, wanted: Attri
     after source.File.matches(_, _) returned _ { source.File.check_stamp returned _ }
   }
 
-  if stored.lookalike(folder, name, original.metadata.size, wanted) is none { return false }
+  if stored.lookalike(folder, name, original.metadata, wanted) is none { return false }
   if not stored.matches(folder, name, original) { return false }
   original.check_stamp()
   true

@@ -54,9 +54,15 @@ pub fn Folder.link_into(self, target: io.Folder, name: Str) -> Bool {
 }
 
 // Returns the file of this name, if it differs from the one that's wanted in its bytes at most.
-pub fn lookalike(folder: any Holder, name: Str, size: Int, wanted: Attributes) -> Metadata? {
+// It may be the original itself, if that was restored by a link, and then it's no use as a copy.
+pub fn lookalike(
+  folder: any Holder,
+  name: Str,
+  original: Metadata,
+  wanted: Attributes,
+) -> Metadata? {
   claim if result is some(found) {
-    found.kind is :file and found.size == size and attributes.of(found) == wanted
+    found.kind is :file and found.size == original.size and attributes.of(found) == wanted
   }
 
   looked_up = folder.look_up(name) catch e {
@@ -65,7 +71,8 @@ pub fn lookalike(folder: any Holder, name: Str, size: Int, wanted: Attributes) -
   }
 
   found = try looked_up
-  if found.kind is :file and found.size == size and attributes.of(found) == wanted {
+  if found.is_same_file(original) { return none }
+  if found.kind is :file and found.size == original.size and attributes.of(found) == wanted {
     found
   } else {
     none
