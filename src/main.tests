@@ -296,6 +296,19 @@ test "an entry that's replaced or renamed meanwhile is kept in one form or the o
   })
 }
 
+test "a file that's renamed meanwhile is kept, even if another takes its old name" with scenarios {
+  with_tool(() => {
+    write_file("work/log", "the day's entries")
+    path = make_while(() => {
+      io.rename("work/log", "work/log.1")
+      write_file("work/log", "")
+    })
+
+    expect read_file("{path}/log") == "the day's entries"
+      or read_file("{path}/log.1") == "the day's entries"
+  })
+}
+
 test "a file and a symbolic link that swap places meanwhile are tried again" with scenarios {
   with_tool(() => {
     io.remove_tree("work/sub")
