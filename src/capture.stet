@@ -60,6 +60,8 @@ fn Level.below(self, name: Str) -> Level {
   )
 }
 
+fn Level.current_names(self) -> List<Text> { @source.current_names() }
+
 // Removes the leftover of this name, if there is one.
 fn Level.clear(self, name: Str) {
   if @leftovers.has(name) { @new.remove(name) }
@@ -144,6 +146,18 @@ spec fn is_dealt_with(level: Level, name: Str) -> Bool {
   any Run.try_entry(_, folder, tried) returned _ { folder.prefix == level.prefix and tried == name }
 }
 
+// Whether the folder was listed again, and each new name in that listing is dealt with. A folder
+// that has been deleted has no names to miss.
+spec fn is_caught_up(level: Level) -> Bool {
+  (any Level.current_names(folder) returned names {
+    folder.prefix == level.prefix
+      and every name in names { level.source.names.has(name) or is_dealt_with(level, name) }
+  })
+    or any Level.current_names(folder) failed trouble {
+      folder.prefix == level.prefix and trouble.is_change()
+    }
+}
+
 fn Run.fill_folder(edit self, level: Level) fails io.Error {
   claim @tally.left_out == old @tally.left_out + Run.leave_out.calls.size
 
@@ -151,6 +165,9 @@ fn Run.fill_folder(edit self, level: Level) fails io.Error {
   claim if succeeds and Run.leave_out never called {
     every name in level.source.names { is_dealt_with(level, name) }
   }
+
+  // Nor is one that a file was given meanwhile.
+  claim if succeeds and Run.leave_out never called { is_caught_up(level) }
 
   for name in level.leftovers.difference(Set.of(level.source.names)) { level.clear(name) }
 
@@ -184,9 +201,17 @@ fn Run.add_entries(edit self, level: Level, names: [Text]) -> Set<Text> fails io
 // lists the folder again and adds what's new, until it misses nothing.
 fn Run.look_again(edit self, level: Level, take handled: Set<Text>) fails io.Error {
   claim @tally.left_out == old @tally.left_out + Run.leave_out.calls.size
+  proved require every name in handled { level.source.names.has(name) }
+  claim if succeeds and Run.leave_out never called { is_caught_up(level) }
 
-  for _ in 0..max_extra_listings {
-    current_names = level.source.current_names() catch trouble {
+  for round in 0..max_extra_listings {
+    invariant if Run.leave_out never called {
+      every name in handled { level.source.names.has(name) or is_dealt_with(level, name) }
+    }
+
+    invariant if round > 0 and Run.leave_out never called { is_caught_up(level) }
+
+    current_names = level.current_names() catch trouble {
       if not trouble.is_change() { @leave_out(trouble) }
       return
     }
