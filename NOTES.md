@@ -26,8 +26,9 @@
   can change it unseen. Linux only tells root and the file's owner that, and only on a local disk.
 - A snapshot isn't one instant. Each file is captured at its own moment, and one that's moved to
   another folder during the run can be missed or kept twice. One that's deleted leaves no gap.
-- If a name has gone when the run gets to it, its folder is listed again, up to four times. A file
-  that's renamed or missing every time is taken to have been deleted.
+- Once a folder has been copied it's listed again, and what's new is added. That's repeated while
+  names go before the run gets to them, up to four times. A file that's renamed or missing every
+  time is taken to have been deleted.
 - Files are shared by path, with the last snapshot only. One that was renamed, or left out last time,
   is copied again. So is one whose mode, time or owner changed, or that has all the links it can.
 - A file that's a hard link to its own earlier copy is copied again. A link to the copy of another

@@ -172,10 +172,7 @@ fn Run.fill_folder(edit self, level: Level) fails io.Error {
   for name in level.leftovers.difference(Set.of(level.source.names)) { level.clear(name) }
 
   gone = @add_entries(level, level.source.names)
-  if not gone.is_empty() {
-    @look_again(level, Set.of(level.source.names).difference(gone))
-  }
-
+  @look_again(level, Set.of(level.source.names).difference(gone))
   level.new.finish(@attributes_for(level.source.metadata))
 }
 
@@ -197,8 +194,9 @@ fn Run.add_entries(edit self, level: Level, names: [Text]) -> Set<Text> fails io
   gone
 }
 
-// What has gone may only have been renamed, or be back by now, as when an editor saves it. So this
-// lists the folder again and adds what's new, until it misses nothing.
+// A file may have been renamed, even if its old name is in use again, and one that had gone may be
+// back, as when an editor saves it. So this lists the folder again and adds what's new, until it
+// misses nothing.
 fn Run.look_again(edit self, level: Level, take handled: Set<Text>) fails io.Error {
   claim @tally.left_out == old @tally.left_out + Run.leave_out.calls.size
   proved require every name in handled { level.source.names.has(name) }

@@ -388,10 +388,11 @@ test "a snapshot is partial if a name has gone and its folder can't be listed ag
   with_tool(() => {
     set_disk_fault(:stalled("work/a"))
     write_file("work/notes", "old")
+    write_file("work/z", "last")
     process = start_command("make work store")
     wait(1s)
     io.rename("work/notes", "work/renamed")
-    set_disk_fault(:stalled("work/sub/b"))
+    set_disk_fault(:stalled("work/z"))
     wait(1s)
     Fs.list.answer_next(:failed(:other))
     set_disk_fault(:ok)
