@@ -309,6 +309,46 @@ test "a file that's renamed meanwhile is kept, even if another takes its old nam
   })
 }
 
+// Runs a snapshot, and replaces `folder` with the folder new as the run gets to work/sub/b.
+fn make_while_replacing(folder: Path) -> CommandResult {
+  set_disk_fault(:stalled("work/sub/b"))
+  process = start_command("make work store")
+  wait(1s)
+  io.rename(folder, "old")
+  io.rename("new", folder)
+  io.remove_tree("old")
+  set_disk_fault(:ok)
+  exit_code = process.wait_for_exit(1m) else panic("nothing holds it up now")
+  CommandResult { exit_code, stdout: process.stdout(), stderr: process.stderr() }
+}
+
+test "a folder that's replaced meanwhile is copied again" with scenarios {
+  with_tool(() => {
+    for name in ["a", "b", "c"] {
+      write_file("work/sub/{name}", "old")
+      write_file("new/{name}", "new")
+    }
+
+    result = make_while_replacing("work/sub")
+    expect io.list_names("store/2027-03-01T090000Z/sub") == ["a", "b", "c"]
+    expect describe("{finished()[0]}/sub") == describe("work/sub")
+    expect result
+      == CommandResult { stdout: "2027-03-01T090000Z: 4 copied (12 B), 0 linked (0 compared)\n" }
+  })
+}
+
+test "a source that's replaced meanwhile fails the run, and the next one continues it"
+    with scenarios {
+  with_tool(() => {
+    write_file("new/a", "one")
+    write_file("new/sub/b", "two")
+    result = make_while_replacing("work")
+    expect result.exit_code == 1 and result.stderr.starts_with("linksnap: \"work\": ")
+    expect finished().is_empty()
+    expect describe(make()) == describe("work")
+  })
+}
+
 test "a file and a symbolic link that swap places meanwhile are tried again" with scenarios {
   with_tool(() => {
     io.remove_tree("work/sub")
