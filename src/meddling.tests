@@ -1,0 +1,78 @@
+// Makes generated changes to the source in the middle of a run, and checks what the snapshot holds.
+import io
+import sim
+import server/scenarios { read_file, run_command, write_file }
+import ./helpers { describe, finished, make }
+import ./main
+
+table Place | path: Str {
+  top       | "a"
+  inner     | "sub/b"
+  deep      | "sub/deep/c"
+  last_deep | "sub/deep/d"
+  last      | "z"
+}
+
+table Home | path: Str       | prefix: Str {
+  top      | "work"          | ""
+  inner    | "work/sub"      | "sub/"
+  deep     | "work/sub/deep" | "sub/deep/"
+}
+
+// What becomes of a folder that has been replaced.
+type Fate = kept | emptied | deleted
+
+// After each of these, every Place still has a file.
+type Change = save_over(Place) | rotate(Place) | replace(Home, Fate)
+
+fn apply(change: Change, number: Int) {
+  top = io.Folder.open_to_edit(".")
+  match change {
+    :save_over(place) => top.save("work/{place.path}", "new")
+    :rotate(place) => {
+      top.rename("work/{place.path}", "work/{place.path}.{number}")
+      top.save("work/{place.path}", "new")
+    }
+    :replace(home, fate) => {
+      aside = "old-{number}"
+      top.rename(home.path, aside)
+      top.make_folders(Home.deep.path)
+      for place in Place.all {
+        below = place.path.strip_prefix(home.prefix) else continue
+        top.save("work/{place.path}", "new")
+        if fate is :emptied { top.remove("{aside}/{below}") }
+      }
+
+      if fate is :deleted { top.remove_tree(aside) }
+    }
+  }
+}
+
+test "a path that has a file all through a run has one in its snapshot" (
+  changes: List<Change>,
+  operation: u8,
+) with scenarios {
+  scenarios.run(main.main, autostart: false, () => {
+    for place in Place.all { write_file("work/{place.path}", "old") }
+    (result, _) = sim.pause_at_file_operation(
+      Int(operation) + 1,
+      1m,
+      () => run_command("make work store"),
+      _ => {
+        for number, change in changes { apply(change, number) }
+      },
+    )
+
+    // Only the loss of the source itself may cost the snapshot.
+    may_fail = changes.any(change => change is :replace(:top, _))
+    expect result.exit_code == 0 or may_fail and result.exit_code == 1
+    expect finished().size == if result.exit_code == 0 { 1 } else { 0 }
+    for path in finished() {
+      for place in Place.all {
+        expect read_file("{path}/{place.path}") is some("old" | "new")
+      }
+    }
+
+    expect describe(make()) == describe("work")
+  })
+}
