@@ -29,6 +29,8 @@
 - Once a folder has been copied it's listed again, and what's new is added. That's repeated while
   names go before the run gets to them, up to four times. A file that's renamed or missing every
   time is taken to have been deleted.
+- A folder that's replaced while it's copied is copied again, and has five tries as a file does. If
+  the source itself is replaced, moved or deleted, the run fails, and the next one continues it.
 - Files are shared by path, with the last snapshot only. One that was renamed, or left out last time,
   is copied again. So is one whose mode, time or owner changed, or that has all the links it can.
 - A file that's a hard link to its own earlier copy is copied again. A link to the copy of another

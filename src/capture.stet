@@ -116,6 +116,7 @@ pub fn make(source_path: Path, store_path: Path) -> Summary {
   var run = Run { account: current_account(), store_top, last_captures, progress }
   top = Level.of("", source_top, new, earlier)
   run.fill_folder(top)
+  source.check_top(source_path, top.source)
 
   snapshot = Snapshot { date, state: if run.tally.left_out == 0 { :complete } else { :partial } }
   store.publish(snapshot, run.captures, run.progress)
@@ -233,10 +234,12 @@ fn Run.add_entry(edit self, level: Level, name: Str) -> Outcome fails io.Error {
   claim @tally.left_out == old @tally.left_out + Run.leave_out.calls.size
   claim if succeeds { is_dealt_with(level, name) or Run.leave_out called }
 
+  tally_before = @tally
   var retries = 0
   loop {
     trouble = { return @try_entry(level, name) } catch Trouble(caught) { caught }
     level.new.remove(name)
+    @tally = Tally { ..tally_before, left_out: @tally.left_out }
     if not trouble.is_change() or retries == retry_delays.size {
       @leave_out(trouble)
       return :left_out
@@ -277,7 +280,11 @@ fn Run.try_entry(edit self, level: Level, name: Str) -> Outcome fails Trouble | 
   match found.kind {
     :file => @add_file(level, name, found)
     :folder if found.is_same_file(@store_top) => level.clear(name)
-    :folder => @fill_folder(level.below(name))
+    :folder => {
+      below = level.below(name)
+      @fill_folder(below)
+      level.source.check_subfolder(name, below.source)
+    }
     :link => {
       target = level.source.link_target(name)
       level.new.add_symlink(name, target, @attributes_for(found))

@@ -38,8 +38,23 @@ fn Folder.of(take opened: io.Folder) -> Folder {
 // Without the top there's nothing to keep, so its failure isn't a Trouble.
 pub fn open_top(path: Path) -> Folder { Folder.of(io.Folder.open_to_read(path)) }
 
+// Fails unless `path` still leads to the folder that `open_top` returned.
+pub fn check_top(path: Path, top: Folder) {
+  if file_details.metadata(path, follow: true)?.is_same_file(top.metadata) != true {
+    fail io.error(path, :changed)
+  }
+}
+
 pub fn Folder.subfolder(self, name: Str) -> Folder {
   reading(() => Folder.of(@opened.subfolder(name)))
+}
+
+// Fails if something else has taken the name of an open subfolder. What's missing from the old one
+// may be in the new.
+pub fn Folder.check_subfolder(self, name: Str, subfolder: Folder) {
+  if @look_up(name) is some(current) and not current.is_same_file(subfolder.metadata) {
+    fail Trouble { cause: @opened.error(name, :changed) }
+  }
 }
 
 pub fn Folder.name_of(self, name: Str) -> Text { @opened.name_of(name) }
