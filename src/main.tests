@@ -475,6 +475,16 @@ test "what can't be read is left out, and the next snapshot shares the rest" wit
   })
 }
 
+test "folders whose names are the same to the store aren't merged" with scenarios {
+  with_tool(() => {
+    write_file("work/Sub/c", "three")
+    main_host().edit_disk(disk => { disk.ignores_case = true })
+    result = run_command("make work store")
+    expect read_file("store/{result.stdout.cut(':').0}/Sub/c") == "three"
+    expect result.exit_code == 3 and finished().is_empty()
+  })
+}
+
 // Starts a snapshot, and kills it just before this file operation.
 fn kill_make_at(operation: Int) {
   _ = sim.pause_at_file_operation(operation, 1m, () => run_command("make work store"), _ => kill())
