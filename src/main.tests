@@ -485,6 +485,37 @@ test "folders whose names are the same to the store aren't merged" with scenario
   })
 }
 
+type Kind = file | folder | link
+
+// Adds an entry to the source, which holds its own name.
+fn add_original(name: Str, kind: Kind) {
+  match kind {
+    :file => write_file("work/{name}", name)
+    :folder => write_file("work/{name}/in-{name}", name)
+    :link => file_details.make_symlink_below(io.Folder.open_to_edit("work"), name, "to-{name}")
+  }
+}
+
+test "of any two entries that the store takes for one, the first is whole and the second is left out"
+    with scenarios {
+  with_tool(() => {
+    add_original("X", each(Kind.all))
+    wanted = describe("work")[1..]
+    match each(0..3) {
+      0 => {}
+      1 => _ = make()
+      else => io.Folder.open_to_edit(".").rename(make(), "store/.linksnap-unfinished")
+    }
+
+    add_original("x", each(Kind.all))
+    main_host().edit_disk(disk => { disk.ignores_case = true })
+    result = run_command("make work store")
+    expect result.exit_code == 3
+    expect result.stderr.starts_with("linksnap: left out \"store/.linksnap-unfinished/x\": ")
+    expect describe("store/{result.stdout.cut(':').0}")[1..] == wanted
+  })
+}
+
 // Starts a snapshot, and kills it just before this file operation.
 fn kill_make_at(operation: Int) {
   _ = sim.pause_at_file_operation(operation, 1m, () => run_command("make work store"), _ => kill())
