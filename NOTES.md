@@ -36,6 +36,8 @@
 - A file that's a hard link to its own earlier copy is copied again. A link to the copy of another
   path isn't noticed, so editing that changes new snapshots too.
 - Two hard links in the source become two files. Long runs of zeros become holes.
+- If the store can't tell two names apart, as when it ignores case, one is kept and the other is
+  left out, so the snapshot is partial.
 - Symbolic links are kept as they are, and never followed. Disks that are mounted in the source are
   included. Pipes, sockets and devices are skipped with a message, and the snapshot is still complete.
 - A copy whose owner can't be kept belongs to the user, and loses its set-user-ID bit. If its group

@@ -234,6 +234,12 @@ fn Run.add_entry(edit self, level: Level, name: Str) -> Outcome fails io.Error {
   claim @tally.left_out == old @tally.left_out + Run.leave_out.calls.size
   claim if succeeds { is_dealt_with(level, name) or Run.leave_out called }
 
+  // A store that ignores case may take this name for that of an entry that has just been added.
+  if not level.leftovers.has(name) and level.new.kind_of(name) is not none {
+    @leave_out(Trouble { cause: level.new.error(name, :exists) })
+    return :left_out
+  }
+
   tally_before = @tally
   var retries = 0
   loop {

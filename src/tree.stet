@@ -5,7 +5,7 @@
 // Folders are never shared. Nothing here is synced.
 import file_details
 import io
-import system { FileKind }
+import system { FileKind, FsError }
 import unix { FileControl, Metadata }
 import ./attributes { Attributes }
 import ./names
@@ -57,6 +57,8 @@ fn open_folder(parent: io.Folder, name: Str) -> io.Folder {
 fn set_private(folder: Folder) { file_details.set_metadata(folder.opened, mode: 0o700) }
 
 pub fn Folder.list_names(self) -> List<Text> { @opened.list_names() }
+
+pub fn Folder.error(self, name: Str, reason: FsError) -> io.Error { @opened.error(name, reason) }
 
 pub fn Folder.kind_of(self, name: Str) -> FileKind? { @opened.stat(name)?.kind }
 
