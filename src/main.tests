@@ -441,6 +441,29 @@ test "a snapshot is partial if a name has gone and its folder can't be listed ag
   })
 }
 
+test "a name that's in all five listings and is never found is left out" with scenarios {
+  with_tool(() => {
+    set_disk_fault(:stalled("work/a"))
+    write_file("work/notes", "out of reach")
+    write_file("work/z", "last")
+    names = io.list_names("work")
+    process = start_command("make work store")
+    wait(1s)
+    io.remove("work/notes")
+    set_disk_fault(:stalled("work/z"))
+    wait(1s)
+    listings = each(4, 5)
+    for _ in 1..listings { Fs.list.answer_next(:ok(names)) }
+    set_disk_fault(:ok)
+    if listings == 4 {
+      expect process.wait_for_exit(1m) == 0
+    } else {
+      expect process.wait_for_exit(1m) == 3 and finished().is_empty()
+      expect process.stderr() == "linksnap: left out \"work/notes\": no such file or folder\n"
+    }
+  })
+}
+
 test "a file gets five tries, and then it's left out and the snapshot isn't complete"
     with scenarios {
   with_tool(() => {
