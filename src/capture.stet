@@ -147,15 +147,34 @@ spec fn is_dealt_with(level: Level, name: Str) -> Bool {
   any Run.try_entry(_, folder, tried) returned _ { folder.prefix == level.prefix and tried == name }
 }
 
-// Whether the folder was listed again, and each new name in that listing is dealt with. A folder
-// that has been deleted has no names to miss.
+// Whether such a try found the entry.
+spec fn is_found(level: Level, name: Str) -> Bool {
+  any Run.try_entry(_, folder, tried) returned :handled {
+    folder.prefix == level.prefix and tried == name
+  }
+}
+
+// Whether the folder itself had gone when it was listed again.
+spec fn is_deleted(level: Level) -> Bool {
+  any Level.current_names(folder) failed trouble {
+    folder.prefix == level.prefix and trouble.is_change()
+  }
+}
+
+// Whether the folder was listed again, and no longer had this name.
+spec fn is_unlisted(level: Level, name: Str) -> Bool {
+  is_deleted(level)
+    or any Level.current_names(folder) returned names {
+      folder.prefix == level.prefix and not names.has(name)
+    }
+}
+
+// Whether the folder was listed again, and each new name in that listing is dealt with.
 spec fn is_caught_up(level: Level) -> Bool {
-  (any Level.current_names(folder) returned names {
-    folder.prefix == level.prefix
-      and every name in names { level.source.names.has(name) or is_dealt_with(level, name) }
-  })
-    or any Level.current_names(folder) failed trouble {
-      folder.prefix == level.prefix and trouble.is_change()
+  is_deleted(level)
+    or any Level.current_names(folder) returned names {
+      folder.prefix == level.prefix
+        and every name in names { level.source.names.has(name) or is_dealt_with(level, name) }
     }
 }
 
@@ -170,6 +189,11 @@ fn Run.fill_folder(edit self, level: Level) fails io.Error {
   // Nor is one that a file was given meanwhile.
   claim if succeeds and Run.leave_out never called { is_caught_up(level) }
 
+  // A name is only taken to have been deleted if a listing agrees.
+  claim if succeeds and Run.leave_out never called {
+    every name in level.source.names { is_found(level, name) or is_unlisted(level, name) }
+  }
+
   for name in level.leftovers.difference(Set.of(level.source.names)) { level.clear(name) }
 
   gone = @add_entries(level, level.source.names)
@@ -181,7 +205,9 @@ fn Run.fill_folder(edit self, level: Level) fails io.Error {
 fn Run.add_entries(edit self, level: Level, names: [Text]) -> Set<Text> fails io.Error {
   claim @tally.left_out == old @tally.left_out + Run.leave_out.calls.size
   claim if succeeds and Run.leave_out never called {
-    every name in names { is_dealt_with(level, name) }
+    every name in names {
+      is_dealt_with(level, name) and (result.has(name) or is_found(level, name))
+    }
   }
 
   var gone = Set<Text>()
@@ -233,6 +259,7 @@ type Outcome = handled | gone | left_out
 fn Run.add_entry(edit self, level: Level, name: Str) -> Outcome fails io.Error {
   claim @tally.left_out == old @tally.left_out + Run.leave_out.calls.size
   claim if succeeds { is_dealt_with(level, name) or Run.leave_out called }
+  claim if succeeds and result is not :gone { is_found(level, name) or Run.leave_out called }
 
   // A store that ignores case may take this name for that of an entry that has just been added.
   if not level.leftovers.has(name) and level.new.kind_of(name) is not none {
