@@ -27,8 +27,8 @@
 - A snapshot isn't one instant. Each file is captured at its own moment, and one that's moved to
   another folder during the run can be missed or kept twice. One that's deleted leaves no gap.
 - Once a folder has been copied it's listed again, and what's new is added. That's repeated while
-  names go before the run gets to them, up to four times. A file that's renamed or missing every
-  time is taken to have been deleted.
+  names go before the run gets to them, up to four times. A name that's in all five listings and is
+  never found is left out. A file that has another name each time is taken to have been deleted.
 - A folder that's replaced while it's copied is copied again, and has five tries as a file does. If
   the source itself is replaced, moved or deleted, the run fails, and the next one continues it.
 - Files are shared by path, with the last snapshot only. One that was renamed, or left out last time,

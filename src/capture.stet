@@ -197,7 +197,7 @@ fn Run.fill_folder(edit self, level: Level) fails io.Error {
   for name in level.leftovers.difference(Set.of(level.source.names)) { level.clear(name) }
 
   gone = @add_entries(level, level.source.names)
-  @look_again(level, Set.of(level.source.names).difference(gone))
+  @look_again(level, gone)
   level.new.finish(@attributes_for(level.source.metadata))
 }
 
@@ -223,13 +223,24 @@ fn Run.add_entries(edit self, level: Level, names: [Text]) -> Set<Text> fails io
 
 // A file may have been renamed, even if its old name is in use again, and one that had gone may be
 // back, as when an editor saves it. So this lists the folder again and adds what's new, until it
-// misses nothing.
-fn Run.look_again(edit self, level: Level, take handled: Set<Text>) fails io.Error {
+// misses nothing. `missed` has the names in the first listing that had gone.
+fn Run.look_again(edit self, level: Level, missed: Set<Text>) fails io.Error {
   claim @tally.left_out == old @tally.left_out + Run.leave_out.calls.size
-  proved require every name in handled { level.source.names.has(name) }
   claim if succeeds and Run.leave_out never called { is_caught_up(level) }
+  claim if succeeds and Run.leave_out never called {
+    every name in missed { is_found(level, name) or is_unlisted(level, name) }
+  }
 
+  var handled = Set.of(level.source.names).difference(missed)
+  var always_missed = copy missed
   for round in 0..max_extra_listings {
+    invariant every name in always_missed { not handled.has(name) }
+    invariant if Run.leave_out never called {
+      every name in missed {
+        always_missed.has(name) or is_found(level, name) or is_unlisted(level, name)
+      }
+    }
+
     invariant if Run.leave_out never called {
       every name in handled { level.source.names.has(name) or is_dealt_with(level, name) }
     }
@@ -245,7 +256,11 @@ fn Run.look_again(edit self, level: Level, take handled: Set<Text>) fails io.Err
     gone = @add_entries(level, new_names)
     if gone.is_empty() { return }
     handled.add_all(Set.of(new_names).difference(gone))
+    always_missed = always_missed.intersection(gone)
   }
+
+  // A share can list a name that it can't find, as when its encoding is wrong.
+  for name in always_missed { @leave_out(level.source.trouble(name, :missing)) }
 }
 
 fn Run.leave_out(edit self, trouble: Trouble) {

@@ -2,6 +2,7 @@
 // entry. An io.Error comes from the store, and ends the run.
 import file_details
 import io
+import system { FsError }
 import unix { Metadata }
 import ./stamps { Capture }
 import ./tree { Draft }
@@ -53,11 +54,15 @@ pub fn Folder.subfolder(self, name: Str) -> Folder {
 // may be in the new.
 pub fn Folder.check_subfolder(self, name: Str, subfolder: Folder) {
   if @look_up(name) is some(current) and not current.is_same_file(subfolder.metadata) {
-    fail Trouble { cause: @opened.error(name, :changed) }
+    fail @trouble(name, :changed)
   }
 }
 
 pub fn Folder.name_of(self, name: Str) -> Text { @opened.name_of(name) }
+
+pub fn Folder.trouble(self, name: Str, reason: FsError) -> Trouble {
+  Trouble { cause: @opened.error(name, reason) }
+}
 
 pub fn Folder.current_names(self) -> List<Text> { reading(() => @opened.list_names()) }
 
