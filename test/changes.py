@@ -5,6 +5,7 @@ import errno
 import fcntl
 import mmap
 import os
+import resource
 import shutil
 import signal
 import subprocess
@@ -15,9 +16,10 @@ from pathlib import Path
 PROGRAM = os.environ["PROGRAM"]
 
 
-def make():
+def make(**options):
     """Returns the exit code, the snapshot's path and the counts that were printed."""
-    done = subprocess.run([PROGRAM, "make", "work", "store"], capture_output=True, text=True)
+    command = [PROGRAM, "make", "work", "store"]
+    done = subprocess.run(command, capture_output=True, text=True, **options)
     assert done.returncode in (0, 3), done
     name, counts = done.stdout.strip().split(": ")
     return done.returncode, Path("store", name), counts
@@ -156,6 +158,15 @@ def deeper_than_a_path_can_be():
     assert states() == ["complete", "complete"]
 
 
+def deeper_than_open_files_allow():
+    Path("work", *["d"] * 60).mkdir(parents=True)
+    Path("work/other").write_text("other")
+    limit = (40, 40)
+    for _ in range(2):
+        code, path, _ = make(preexec_fn=lambda: resource.setrlimit(resource.RLIMIT_NOFILE, limit))
+        assert code == 3 and (path / "other").read_text() == "other"
+
+
 start = Path.cwd()
 for case in (
     edit_through_a_memory_map,
@@ -164,6 +175,7 @@ for case in (
     second_run,
     too_many_links,
     deeper_than_a_path_can_be,
+    deeper_than_open_files_allow,
 ):
     (start / case.__name__ / "work").mkdir(parents=True)
     os.chdir(start / case.__name__)
