@@ -159,12 +159,25 @@ def deeper_than_a_path_can_be():
 
 
 def deeper_than_open_files_allow():
-    Path("work", *["d"] * 60).mkdir(parents=True)
-    Path("work/other").write_text("other")
-    limit = (40, 40)
-    for _ in range(2):
+    def check_make(open_files):
+        limit = (open_files, open_files)
         code, path, _ = make(preexec_fn=lambda: resource.setrlimit(resource.RLIMIT_NOFILE, limit))
-        assert code == 3 and (path / "other").read_text() == "other"
+        kept = [file for file in files if (path / file).exists()]
+        assert code == 3 and kept[:5] == files[:5], (open_files, kept)
+        assert all((path / file).read_text() == str(file) for file in kept)
+        return path
+
+    files = [Path(*["d"] * depth, "file") for depth in range(60)]
+    for file in files:
+        ("work" / file).parent.mkdir(exist_ok=True)
+        ("work" / file).write_text(str(file))
+
+    # A level takes two or three open files, so each call gets its turn to be the one that runs out.
+    for open_files in (40, 41, 42):
+        check_make(open_files)
+        check_make(open_files).rename("store/.linksnap-unfinished")
+        check_make(open_files)
+        shutil.rmtree("store")
 
 
 start = Path.cwd()
