@@ -56,5 +56,5 @@
   one or a link elsewhere has it too.
 - An earlier copy that can't be read is reported, and the file is copied afresh. Decay in a copy
   isn't looked for, and is shared with later snapshots.
-- Each level of folders takes up to three open files. A tree that's too deep for the system's limit
-  on those fails the run, or makes it partial.
+- Each level of folders takes up to three open files. What's too deep for the system's limit on
+  those is left out.

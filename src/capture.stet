@@ -285,7 +285,16 @@ fn Run.add_entry(edit self, level: Level, name: Str) -> Outcome fails io.Error {
   tally_before = @tally
   var retries = 0
   loop {
-    trouble = { return @try_entry(level, name) } catch Trouble(caught) { caught }
+    trouble = {
+      return @try_entry(level, name)
+    } catch failure {
+      match failure {
+        Trouble(caught) => caught
+        // A deep tree can run out of open files on the store's side as well as on the source's.
+        io.Error(cause) => if cause.reason is :too_many { Trouble { cause } } else { fail cause }
+      }
+    }
+
     level.new.remove(name)
     @tally = Tally { ..tally_before, left_out: @tally.left_out }
     if not trouble.is_change() or retries == retry_delays.size {

@@ -1,5 +1,5 @@
 // Reads the source, which others may be changing. A failure here is a Trouble, which concerns one
-// entry. An io.Error comes from the store, and ends the run.
+// entry. An io.Error comes from the store or the source's top, and usually ends the run.
 import file_details
 import io
 import system { FsError }
