@@ -157,7 +157,7 @@ spec fn is_found(level: Level, name: Str) -> Bool {
 // Whether the folder itself had gone when it was listed again.
 spec fn is_deleted(level: Level) -> Bool {
   any Level.current_names(folder) failed trouble {
-    folder.prefix == level.prefix and trouble.is_change()
+    folder.prefix == level.prefix and trouble.cause.reason is :missing
   }
 }
 
@@ -248,7 +248,7 @@ fn Run.look_again(edit self, level: Level, missed: Set<Text>) fails io.Error {
     invariant if round > 0 and Run.leave_out never called { is_caught_up(level) }
 
     current_names = level.current_names() catch trouble {
-      if not trouble.is_change() { @leave_out(trouble) }
+      if trouble.cause.reason is not :missing { @leave_out(trouble) }
       return
     }
 
