@@ -31,6 +31,11 @@ pub fn Account.for_copy(self, original: Attributes, is_folder: Bool) -> Attribut
   claim result.modified == original.modified
   claim if @user == 0 or original.user == @user and original.group == @group { result == original }
 
+  // An ordinary user only asks for an owner and a group that they may give.
+  claim if @user != 0 {
+    result.user == @user and (result.group == @group or @other_groups.has(result.group))
+  }
+
   // A program never comes to run as someone else.
   claim if result.user != original.user { (result.mode & 0o4000) == 0 }
   claim if result.group != original.group { (result.mode & 0o2000) == 0 }

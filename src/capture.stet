@@ -3,7 +3,7 @@
 import io
 import system { FileKind }
 import tasks
-import unix { Metadata, Process }
+import unix { FileControl, Metadata, Process }
 import ./attributes { Account, Attributes }
 import ./names { Snapshot }
 import ./progress { Progress }
@@ -139,6 +139,11 @@ fn current_account() -> Account {
 }
 
 fn Run.attributes_for(self, original: Metadata) -> Attributes {
+  // The user can get into their copy of someone else's folder.
+  claim if original.kind is :folder and result.user != original.user {
+    (result.mode & 0o500) == 0o500
+  }
+
   @account.for_copy(attributes.of(original), is_folder: original.kind is :folder)
 }
 
@@ -451,7 +456,7 @@ fn Run.read_file(edit self, level: Level, name: Str) -> Capture {
   claim before copy_file(_, _, _, _) {
     level.earlier is none
       or is_copy<stored.Folder>(_, name) returned false
-      or tree.Folder.add_hard_link returned false
+      or tree.Folder.add_hard_link returned false and FileControl.link_in returned :failed(_)
   }
 
   // It's never reported as added unless it was linked, found in place or copied.

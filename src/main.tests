@@ -472,7 +472,9 @@ test "a file gets five tries, and then it's left out and the snapshot isn't comp
     for _ in 0..changes { Disk.read_at.answer_next(:ok(0)) }
 
     if changes == 4 {
+      began = Clock.monotonic()
       expect describe(make()) == describe("work")
+      expect Clock.monotonic() - began >= 1.5s  // So a slow save has time to finish.
     } else {
       result = run_command("make work store")
       expect result.exit_code == 3 and result.stderr.contains("left out \"work/a\"")

@@ -47,6 +47,12 @@ test "a file whose names are all in one snapshot counts toward ALONE, once" {
   expect usage.files == 3 and usage.alone == usage.total and 20_000 <= usage.total < 40_000
 }
 
+test "a snapshot that loses an entry while it's measured gets no figures" {
+  top = disk_with([(:large, :top)])
+  Fs.list.answer_next(:ok(["0", "deleted", "sub"]))
+  expect measure(top, "snapshot") fails io.Error { reason: :missing, .. }
+}
+
 test "ALONE is what deleting the snapshot frees, wherever its files have names" (
   names: List<(Stored, Home)>,
 ) {

@@ -44,6 +44,7 @@ fn open_folder(parent: io.Folder, name: Str) -> Folder? {
 pub fn Folder.link_into(self, target: io.Folder, name: Str) -> Bool {
   claim never uses files except [FileControl.link_in]
   claim if succeeds { result == FileControl.link_in returned :done }
+  claim if succeeds and not result { FileControl.link_in returned :failed(_) }
 
   raw_name = system.raw_name_bytes(name)
   match FileControl.link_in(@opened.handle, raw_name, target.handle, raw_name) {
