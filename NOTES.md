@@ -7,6 +7,20 @@
 - **How long is a clock tick?** Linux doesn't say what a disk's is. We assume at most 2 seconds
   (FAT's), on a clock that is at most 1 second behind this machine's. A file server whose clock is
   further behind than that can hide an edit made in the same tick as a capture.
+- **Should a run chase files that move?** One that's moved into a folder that's done, or renamed over
+  a file that's done, is missing from that day's snapshot, which is still complete. Walking the
+  source until a pass finds no change would catch it, but a busy source would then be partial.
+- **Should some runs compare every file?** An edit that moves no timestamp is missed until the file
+  changes again. That happens through a memory map on tmpfs, or through one that's already open when
+  Linux won't report writers. Deleting `.linksnap` makes the next run compare everything.
+- **Should a copy be as private as its original in every way?** Only modes and owners are kept. So a
+  file that an ACL shares with one person is open to its whole group in the store, and a private
+  folder above the source protects nothing there. We could copy ACLs, or make a new store private.
+- **Should it put up with a store that can't keep something?** If root is refused an owner, as on
+  NFS with root_squash, the run fails. If the disk changes a time, as ext4 does one before 1901, the
+  copy has the wrong time and is made again at every run, with no message.
+- **Should files be shared with older snapshots too?** The spec compares with the last one. So a
+  folder that was unreadable or unmounted for one run is paid for again in the next.
 
 ## Rules that must always hold
 1. Making a snapshot never changes the bytes, modes or modification times in an earlier one, and
@@ -24,8 +38,10 @@
   in whole seconds, or is later. So a file that's dated in the future is compared at every run.
 - A file that was open for writing when it was captured is compared next time, since a memory map
   can change it unseen. Linux only tells root and the file's owner that, and only on a local disk.
-- A snapshot isn't one instant. Each file is captured at its own moment, and one that's moved to
-  another folder during the run can be missed or kept twice. One that's deleted leaves no gap.
+- A file whose writer has paused halfway is kept as it then is.
+- A snapshot isn't one instant. Each file is captured at its own moment, and one that's moved during
+  the run can be kept twice, or missed if it goes to another folder or to a name that has already
+  been captured. One that's deleted leaves no gap.
 - Once a folder has been copied it's listed again, and what's new is added. That's repeated while
   names go before the run gets to them, up to four times. A name that's in all five listings and is
   never found is left out. A file that has another name each time is taken to have been deleted.
@@ -44,8 +60,10 @@
   can't be kept, it loses set-group-ID, and its group and others get only what both had.
 - A store may be inside the source, and isn't copied. A source inside the store is refused.
 - A store is made by one account, whose private records are in `.linksnap`. Deleting them loses only
-  time, and may fail a run that's under way. A second `make` during a run is refused. `list` works at
-  any time, but during a run its sizes may be out of date or missing.
+  time, and may fail a run that's under way. A record that's damaged is ignored, but one that the
+  disk won't read fails each run until it's deleted.
+- A second `make` during a run is refused. `list` works at any time, but during a run its sizes may
+  be out of date or missing. It goes by names, so a half-deleted snapshot is still called complete.
 - A snapshot has the date at which the run that finished it began. If that's taken, the run waits
   for the next second.
 - An interrupted run loses the file that it was copying. Those from before its last checkpoint
@@ -54,7 +72,7 @@
   delete `.linksnap-unfinished`.
 - A file counts toward ALONE only if all its names are in that snapshot, so not if the unfinished
   one or a link elsewhere has it too.
-- An earlier copy that can't be read is reported, and the file is copied afresh. Decay in a copy
-  isn't looked for, and is shared with later snapshots.
+- An earlier copy that can't be looked up, or read for a comparison, is reported, and the file is
+  copied afresh. Decay in a copy isn't looked for, and is shared with later snapshots.
 - Each level of folders takes up to three open files. What's too deep for the system's limit on
   those is left out.

@@ -23,7 +23,7 @@ TOTAL is the space that a snapshot would take by itself, and ALONE is what delet
 | State | Its folder in the store | Meaning |
 |-|-|-|
 | complete | `DATE` | It has every file, folder and symbolic link, and is on the disk. |
-| partial | `DATE.partial` | It lacks what couldn't be read, or changed in each of five tries. `make` names those. |
+| partial | `DATE.partial` | It lacks what couldn't be read or given its name, or changed in each of five tries. `make` names those. |
 | unfinished | `.linksnap-unfinished` | A run is under way, or was interrupted. The next `make` continues it. |
 
 The exit code is 0 for success, 1 for a failure, 2 for a wrong command line, and 3 for a partial
@@ -34,9 +34,10 @@ To restore, copy files out with `cp -a`. To drop a snapshot, use `rm -rf`, after
 inside a snapshot,** since that changes every snapshot that shares it. So does editing one that you
 have moved or hard-linked out of a snapshot.
 
-The store has to be on a disk with hard links, Unix modes and times as fine as the source's. Bytes,
-modes and modification times are kept, and owners as far as the user may set them. ACLs and extended
-attributes aren't, so a file's group gets what its ACL's mask allowed. NOTES.md has the finer rules.
+The store has to be on a disk with hard links, Unix modes and times as fine and as wide as the
+source's, and has to let root set owners if root runs it. Bytes, modes and modification times are
+kept, and owners as far as the user may set them. ACLs and extended attributes aren't, so a file's
+group gets what its ACL's mask allowed. NOTES.md has the finer rules.
 
 On a small virtual machine, a run over a million unchanged files took 13 s and 410 MB of memory.
 
@@ -51,6 +52,8 @@ what a disk does with those calls, or rules out a crash. The numbers are those o
   can't be passed to them. In the tree, only a file that has just been created is written.
 - **Proved:** Only the unfinished tree is renamed to a date, by a call that replaces nothing, and the
   run doesn't go on filling it afterward.
+- **Proved:** A file is linked or continued only after its copy was found not to be the original
+  itself.
 - **Checked at run time:** Any write outside the store is denied.
 - **Only tested:** That earlier bytes, modes and times do stay the same, that the locks keep two runs
   apart, and that a source inside the store is refused.
@@ -58,7 +61,8 @@ what a disk does with those calls, or rules out a crash. The numbers are those o
 ### 2. An edit isn't missed because its timestamp looks the same
 - **Proved:** The rule for trusting timestamps never accepts a file that was written after its
   capture began, even in the same tick. That's for a disk that records the write, with a tick of up
-  to 2 s and a clock at most 1 s behind. Nor does it accept one that was reported open for writing.
+  to 2 s and a clock that's at most 1 s behind and isn't set back. Nor does it accept one that was
+  reported open for writing.
 - **Proved:** A capture's time is read before the file's timestamps are, and a file that's read is
   recorded with that capture. A file is linked or continued unread only if the rule accepts its
   recorded capture, and otherwise only after a comparison has matched.
@@ -75,13 +79,15 @@ what a disk does with those calls, or rules out a crash. The numbers are those o
 ### 4. A snapshot that's listed as complete is whole
 - **Proved:** A snapshot is named partial, and `make` exits with 3 in place of 0, exactly when
   something was reported as left out. If nothing was, each name that a folder had when it was opened
-  was added, had gone, or is the store itself or not a file, folder or symbolic link.
+  was added, was missing from a later listing, or is the store itself or not a file, folder or
+  symbolic link. Unless the folder was deleted, it was listed again and its new names were tried.
 - **Proved:** A snapshot gets its name, and a checkpoint is saved, only after a sync has succeeded.
 - **Proved:** No row of the listing calls the unfinished tree or a `.partial` folder complete.
-- **Only tested:** Finding a file that was renamed during the run, continuing an interrupted
-  snapshot, syncing the right folder, printing the rows, and that a finished snapshot really matches
-  the source. A simulated disk tries kills, power cuts, failed syncs, a full disk and a failure of
-  each call in turn.
+- **Only tested:** That listing again finds a renamed file, noticing a folder that was replaced,
+  keeping apart names that the store takes for one, continuing an interrupted snapshot, syncing the
+  right folder, printing the rows, and that a finished snapshot really matches the source. A
+  simulated disk tries kills, power cuts, failed syncs, a full disk and a failure of each call in
+  turn.
 
 ### 5. An unchanged file takes no more space
 - **Proved:** The rule for timestamps accepts a file that had been at rest for 4 s, had no writer and
