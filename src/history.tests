@@ -38,9 +38,10 @@ fn bytes_held(folders: [Text]) -> Int {
 }
 
 fn check_sharing(earlier: Str, later: Str) {
+  later_lines = describe(later)
   for line in describe(earlier) {
     [path, "file", ..] = line.split(' ').list() else continue
-    if describe(later).has(line) { expect is_shared(earlier, later, path) }
+    if later_lines.has(line) { expect is_shared(earlier, later, path) }
   }
 }
 
@@ -59,6 +60,7 @@ fn check_listing() {
 test "each snapshot stays as the folder was, shares what it can, and is measured exactly" (
   steps: List<Step>,
 ) with scenarios {
+  set_time_limit(120s)  // Each snapshot is listed after each step, so a long history is slow.
   scenarios.run(main.main, autostart: false, files: [("work/fixed", "never changes")], () => {
     work = io.Folder.open_to_edit("work")
     var expected = Map<Text, List<Text>>()
