@@ -39,7 +39,7 @@ source's, and has to let root set owners if root runs it. Bytes, modes and modif
 kept, and owners as far as the user may set them. ACLs and extended attributes aren't, so a file's
 group gets what its ACL's mask allowed. NOTES.md has the finer rules.
 
-On a small virtual machine, a run over a million unchanged files took 13 s and 410 MB of memory.
+On a small virtual machine, a run over a million unchanged files took 23 s and 320 MB of memory.
 
 ## What's proved, and what's only tested
 The proofs are about the program's decisions, and the calls that it makes to the system. None covers
