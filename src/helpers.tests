@@ -2,7 +2,9 @@
 import file_details
 import io
 import unix { Metadata }
-import server/scenarios { main_host, run_command }
+import server/scenarios {
+  CommandResult, main_host, run_command, set_disk_fault, start_command, wait,
+}
 import ./stamps
 
 // Makes a snapshot, which has to be complete, and returns its path.
@@ -17,6 +19,17 @@ pub fn counts_of_make() -> Text {
   result = run_command("make work store")
   expect result.exit_code == 0
   (result.stdout.cut(':').1 else "").trim()
+}
+
+// Runs a snapshot, and calls `meddle` while the run is held up at this file.
+pub fn make_held_at<E>(path: Str, meddle: fn() fails E) -> CommandResult {
+  set_disk_fault(:stalled(path))
+  process = start_command("make work store")
+  wait(1s)
+  meddle()
+  set_disk_fault(:ok)
+  exit_code = process.wait_for_exit(1m) else panic("nothing holds it up now")
+  CommandResult { exit_code, stdout: process.stdout(), stderr: process.stderr() }
 }
 
 // Returns the paths of the snapshots that are listed as complete.

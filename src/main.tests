@@ -10,7 +10,7 @@ import server/scenarios {
 }
 import ./helpers {
   describe, finished, is_shared, make, metadata, rewrite_keeping_time, rewrite_in_same_tick,
-  counts_of_make,
+  counts_of_make, make_held_at,
 }
 
 // More file operations than any of these runs makes.
@@ -309,17 +309,29 @@ test "a file that's renamed meanwhile is kept, even if another takes its old nam
   })
 }
 
+test "a folder that's moved into one that's done is in the snapshot" with scenarios {
+  with_tool(() => {
+    io.make_folders("work/archive")
+    write_file("work/media/film", "film")
+    for number in 0..50 { write_file("work/projects/acme/{number}", "x") }
+
+    result = make_held_at("work/media/film", () => {
+      io.rename("work/projects/acme", "work/archive/acme")
+    })
+
+    expect result
+      == CommandResult { stdout: "2027-03-01T090000Z: 53 copied (60 B), 0 linked (0 compared)\n" }
+    expect describe(finished()[0]) == describe("work")
+  })
+}
+
 // Runs a snapshot, and replaces `folder` with the folder new as the run gets to work/sub/b.
 fn make_while_replacing(folder: Path) -> CommandResult {
-  set_disk_fault(:stalled("work/sub/b"))
-  process = start_command("make work store")
-  wait(1s)
-  io.rename(folder, "old")
-  io.rename("new", folder)
-  io.remove_tree("old")
-  set_disk_fault(:ok)
-  exit_code = process.wait_for_exit(1m) else panic("nothing holds it up now")
-  CommandResult { exit_code, stdout: process.stdout(), stderr: process.stderr() }
+  make_held_at("work/sub/b", () => {
+    io.rename(folder, "old")
+    io.rename("new", folder)
+    io.remove_tree("old")
+  })
 }
 
 test "a folder that's replaced meanwhile is copied again" with scenarios {
