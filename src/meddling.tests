@@ -2,7 +2,7 @@
 import io
 import sim
 import server/scenarios { read_file, run_command, write_file }
-import ./helpers { describe, finished, make }
+import ./helpers { describe, finished, make, make_held_at }
 import ./main
 
 table Place | path: Str {
@@ -74,5 +74,42 @@ test "a path that has a file all through a run has one in its snapshot" (
     }
 
     expect describe(make()) == describe("work")
+  })
+}
+
+// Each number picks among the entries or the folders that the source has by then.
+data Move { entry: u8, folder: u8 }
+
+fn move_to_new_name(move: Move, name: Str) {
+  work = io.Folder.open_to_edit("work")
+  entries = work.walk(enter: _ => true)
+  from = entries[Int(move.entry) % entries.size].name
+  folders = entries.filter(entry => entry.stat.kind is :folder).map(entry => "{entry.name}/")
+  prefixes: List<Text> = [""] + folders.filter(prefix => not prefix.starts_with("{from}/"))
+  work.rename(from, "{prefixes[Int(move.folder) % prefixes.size]}{name}")
+}
+
+test "whatever is moved while a file is being copied is in the snapshot at its new path" (
+  moves: List<Move>,
+  held: Place,
+) with scenarios {
+  scenarios.run(main.main, autostart: false, () => {
+    for place in Place.all { write_file("work/{place.path}", place.name) }
+    io.make_folders("work/archive/old")
+    io.make_folders("work/waiting")
+    result = make_held_at("work/{held.path}", () => {
+      for number, move in moves { move_to_new_name(move, "moved-{number}") }
+    })
+
+    expect result.exit_code == 0 and result.stderr == ""
+    kept = describe(finished()[0])
+    for line in describe("work") {
+      // A folder's time may be from before something left it.
+      (path, rest) = line.cut_text(" folder ")
+      expect kept.has(line)
+        or rest is not none and kept.any(other => other.starts_with("{path} folder "))
+    }
+
+    expect result.stdout.contains(": {kept.count(line => line.contains(" file "))} copied")
   })
 }
