@@ -7,9 +7,6 @@
 - **How long is a clock tick?** Linux doesn't say what a disk's is. We assume at most 2 seconds
   (FAT's), on a clock that is at most 1 second behind this machine's. A file server whose clock is
   further behind than that can hide an edit made in the same tick as a capture.
-- **Should a run chase files that move?** One that's moved into a folder that's done, or renamed over
-  a file that's done, is missing from that day's snapshot, which is still complete. Walking the
-  source until a pass finds no change would catch it, but a busy source would then be partial.
 - **Should some runs compare every file?** An edit that moves no timestamp is missed until the file
   changes again. That happens through a memory map on tmpfs, or through one that's already open when
   Linux won't report writers. Deleting `.linksnap` makes the next run compare everything.
@@ -39,12 +36,16 @@
 - A file that was open for writing when it was captured is compared next time, since a memory map
   can change it unseen. Linux only tells root and the file's owner that, and only on a local disk.
 - A file whose writer has paused halfway is kept as it then is.
-- A snapshot isn't one instant. Each file is captured at its own moment, and one that's moved during
-  the run can be kept twice, or missed if it goes to another folder or to a name that has already
-  been captured. One that's deleted leaves no gap.
+- A snapshot isn't one instant. Each file is captured at its own moment, and one that's deleted
+  before then leaves no gap.
 - Once a folder has been copied it's listed again, and what's new is added. That's repeated while
   names go before the run gets to them, up to four times. A name that's in all five listings and is
   never found is left out. A file that has another name each time is taken to have been deleted.
+- The last look at each folder adds names as usual, and removes none. It doesn't try a name that was
+  left out again, or report one twice. A folder that it finds but can't list makes the snapshot
+  partial.
+- A folder that gains names in the last look takes its original's mode, time and owner from then,
+  but others get only what they had at both looks, or nothing if its group has changed.
 - A folder that's replaced while it's copied is copied again, and has five tries as a file does. If
   the source itself is replaced, moved or deleted, the run fails, and the next one continues it.
 - Files are shared by path, with the last snapshot only. One that was renamed, or left out last time,

@@ -29,6 +29,10 @@ TOTAL is the space that a snapshot would take by itself, and ALONE is what delet
 The exit code is 0 for success, 1 for a failure, 2 for a wrong command line, and 3 for a partial
 snapshot or a listing with figures missing.
 
+Once the whole source has been copied, `make` takes a last look at every folder, and adds each name
+that the snapshot lacks. So a file that's moved during a run may be kept twice. **One that's moved
+during that last look, or onto a name that's already captured, can still be missed.**
+
 To restore, copy files out with `cp -a`. To drop a snapshot, use `rm -rf`, after
 `find SNAPSHOT -type d -exec chmod u+w {} +` if it has read-only folders. **Don't edit or chmod a file
 inside a snapshot,** since that changes every snapshot that shares it. So does editing one that you
@@ -83,7 +87,8 @@ what a disk does with those calls, or rules out a crash. The numbers are those o
   symbolic link. Unless the folder was deleted, it was listed again and its new names were tried.
 - **Proved:** A snapshot gets its name, and a checkpoint is saved, only after a sync has succeeded.
 - **Proved:** No row of the listing calls the unfinished tree or a `.partial` folder complete.
-- **Only tested:** That listing again finds a renamed file, noticing a folder that was replaced,
+- **Only tested:** That the last look gets to every folder and finds what was moved there, that
+  listing again finds a renamed file, noticing a folder that was replaced,
   keeping apart names that the store takes for one, continuing an interrupted snapshot, syncing the
   right folder, printing the rows, and that a finished snapshot really matches the source. A
   simulated disk tries kills, power cuts, failed syncs, a full disk and a failure of each call in

@@ -20,6 +20,18 @@ pub fn of(metadata: Metadata) -> Attributes {
   }
 }
 
+fn Attributes.owner_only(self) -> Attributes { Attributes { ..self, mode: @mode & 0o7700 } }
+
+// Narrows a folder's attributes, for a copy that also has entries from when they were `earlier`.
+pub fn Attributes.no_more_open_than(self, earlier: Attributes) -> Attributes {
+  claim if self == Attributes { ..earlier, modified: @modified } { result == self }
+  claim (result.mode & 0o77 & ~(@mode & earlier.mode)) == 0
+  claim if result.group != earlier.group { (result.mode & 0o77) == 0 }
+
+  if @group != earlier.group { return @owner_only() }
+  Attributes { ..self, mode: @mode & (earlier.mode | 0o7700) }
+}
+
 // Whoever runs the program.
 pub data Account { user: Id, group: Id, other_groups: List<Int> = [] }
 

@@ -52,12 +52,11 @@ fn Level.of(
 }
 
 fn Level.below(self, name: Str) -> Level {
-  Level.of(
-    "{@prefix}{name}/",
-    @source.subfolder(name),
-    @new.subfolder(name),
-    if @earlier is some(earlier) { earlier.subfolder(name) } else { none },
-  )
+  Level.of("{@prefix}{name}/", @source.subfolder(name), @new.subfolder(name), @earlier_below(name))
+}
+
+fn Level.earlier_below(self, path: Str) -> stored.Folder? {
+  if @earlier is some(earlier) { earlier.subfolder(path) } else { none }
 }
 
 fn Level.current_names(self) -> List<Text> { @source.current_names() }
@@ -73,6 +72,13 @@ fn Level.link(self, name: Str, earlier: stored.Folder) -> Bool {
   @new.add_hard_link(name, earlier)
 }
 
+// A folder that has been copied, and is waiting for the last look.
+type Filled {
+  prefix: Text,
+  given: Attributes,
+  handled: List<Text>,  // the names that were added, skipped or left out
+}
+
 type Run {
   account: Account,
   store_top: Metadata,
@@ -80,12 +86,16 @@ type Run {
   progress: Progress,
   captures: Captures = Captures {},
   tally: Tally = Tally {},
+  filled: List<Filled> = [],
+  skipped: Set<Text> = Set(),  // the paths of pipes, sockets and devices
 }
 
 pub fn make(source_path: Path, store_path: Path) -> Summary {
   // A snapshot is named partial exactly when something was left out.
   claim before Store.publish(_, snapshot, _, _) {
-    Run.fill_folder returned _ and (snapshot.state is :partial) == Run.leave_out called
+    Run.fill_folder returned _
+      and Run.take_last_look returned _
+      and (snapshot.state is :partial) == Run.leave_out called
   }
 
   claim if succeeds { Store.publish(_, result.snapshot) returned _ }
@@ -103,9 +113,11 @@ pub fn make(source_path: Path, store_path: Path) -> Summary {
     Store.open,
     Store.begin,
     Run.fill_folder,
+    Run.take_last_look,
     Store.publish,
   ]
   claim before Run.fill_folder(_, _) { Store.publish never called }
+  claim before Run.take_last_look(_, _) { Store.publish never called }
 
   source_top = source.open_top(source_path)
   store = Store.open(store_path, source: source_path)
@@ -114,8 +126,9 @@ pub fn make(source_path: Path, store_path: Path) -> Summary {
   store_top = store.metadata()
   (new, progress) = store.begin()
   var run = Run { account: current_account(), store_top, last_captures, progress }
-  top = Level.of("", source_top, new, earlier)
+  var top = Level.of("", source_top, new, earlier)
   run.fill_folder(top)
+  run.take_last_look(edit top)
   source.check_top(source_path, top.source)
 
   snapshot = Snapshot { date, state: if run.tally.left_out == 0 { :complete } else { :partial } }
@@ -202,8 +215,12 @@ fn Run.fill_folder(edit self, level: Level) fails io.Error {
   for name in level.leftovers.difference(Set.of(level.source.names)) { level.clear(name) }
 
   gone = @add_entries(level, level.source.names)
-  @look_again(level, gone)
-  level.new.finish(@attributes_for(level.source.metadata))
+  given = @attributes_for(level.source.metadata)
+  if @look_again(level, gone) is some(handled) {
+    @filled.push(Filled { prefix: level.prefix, given, handled })
+  }
+
+  level.new.finish(given)
 }
 
 // Returns the names that had gone from the source.
@@ -229,7 +246,10 @@ fn Run.add_entries(edit self, level: Level, names: [Text]) -> Set<Text> fails io
 // A file may have been renamed, even if its old name is in use again, and one that had gone may be
 // back, as when an editor saves it. So this lists the folder again and adds what's new, until it
 // misses nothing. `missed` has the names in the first listing that had gone.
-fn Run.look_again(edit self, level: Level, missed: Set<Text>) fails io.Error {
+//
+// Returns the names that were added, skipped or left out, or none if the folder itself was left
+// out.
+fn Run.look_again(edit self, level: Level, missed: Set<Text>) -> List<Text>? fails io.Error {
   claim @tally.left_out == old @tally.left_out + Run.leave_out.calls.size
   claim if succeeds and Run.leave_out never called { is_caught_up(level) }
   claim if succeeds and Run.leave_out never called {
@@ -253,24 +273,99 @@ fn Run.look_again(edit self, level: Level, missed: Set<Text>) fails io.Error {
     invariant if round > 0 and Run.leave_out never called { is_caught_up(level) }
 
     current_names = level.current_names() catch trouble {
-      if trouble.cause.reason is not :missing { @leave_out(trouble) }
-      return
+      if trouble.cause.reason is :missing { return handled.keys() }
+      @leave_out(trouble)
+      return none
     }
 
     new_names = current_names.filter(name => not handled.has(name))
     gone = @add_entries(level, new_names)
-    if gone.is_empty() { return }
+    if gone.is_empty() { return handled.keys() + new_names }
     handled.add_all(Set.of(new_names).difference(gone))
     always_missed = always_missed.intersection(gone)
   }
 
   // A share can list a name that it can't find, as when its encoding is wrong.
   for name in always_missed { @leave_out(level.source.trouble(name, :missing)) }
+  handled.union(always_missed).keys()
+}
+
+// Something may have been moved into a folder that was done. So this looks at each folder once
+// more, apart from those that it adds itself.
+fn Run.take_last_look(edit self, edit top: Level) fails io.Error {
+  claim @tally.left_out == old @tally.left_out + Run.leave_out.calls.size
+
+  // In this order, each folder comes just before those below it.
+  folders = replace(edit @filled, [])
+  var out_of_reach: Text? = none
+  for filled in reverse folders {
+    if out_of_reach is some(prefix) and filled.prefix.starts_with(prefix) { continue }
+    @revisit(edit top, filled) catch Trouble(trouble) {
+      if trouble.cause.reason is not :missing | :not_folder | :link { @leave_out(trouble) }
+      out_of_reach = filled.prefix
+    }
+  }
+}
+
+// Most folders have gained no names, and then their copies aren't opened.
+fn Run.revisit(edit self, edit top: Level, filled: Filled) fails Trouble | io.Error {
+  claim @tally.left_out == old @tally.left_out + Run.leave_out.calls.size
+
+  if filled.prefix == "" {
+    top.source.refresh()
+    top.leftovers = Set()
+    return @add_arrivals(top, @arrivals_in(top.source, filled), filled.given)
+  }
+
+  path = filled.prefix.trim_suffix("/")
+  folder = top.source.subfolder(path)
+  arrivals = @arrivals_in(folder, filled)
+  if arrivals.is_empty() { return }
+
+  level = Level {
+    prefix: filled.prefix,
+    source: folder,
+    new: top.new.subfolder(path),
+    earlier: top.earlier_below(path),
+    leftovers: Set(),
+  }
+
+  @add_arrivals(level, arrivals, filled.given)
+}
+
+// Returns the names that a folder has gained, and those that were skipped, which may be files now.
+fn Run.arrivals_in(self, folder: source.Folder, filled: Filled) -> List<Text> {
+  claim if not folder.metadata.is_same_file(@store_top) {
+    every name in folder.names { filled.handled.has(name) or result.has(name) }
+  }
+
+  if folder.metadata.is_same_file(@store_top) { return [] }
+  handled = Set.of(filled.handled)
+  folder.names.filter(name => not handled.has(name) or @skipped.has("{filled.prefix}{name}"))
+}
+
+// `given` has the attributes that the folder's copy was first finished with.
+fn Run.add_arrivals(edit self, level: Level, arrivals: [Text], given: Attributes) fails io.Error {
+  claim if succeeds and Run.leave_out never called {
+    every name in arrivals { is_dealt_with(level, name) }
+  }
+
+  if arrivals.is_empty() { return }
+  level.new.set_private()
+  _ = @add_entries(level, arrivals)
+  level.new.finish(@attributes_for(level.source.metadata).no_more_open_than(given))
 }
 
 fn Run.leave_out(edit self, trouble: Trouble) {
   Log.line("linksnap: left out {trouble.cause}")
   @tally.left_out += 1
+}
+
+fn Run.skip(edit self, level: Level, name: Str, kind: FileKind) {
+  path = "{level.prefix}{name}"
+  if @skipped.has(path) { return }
+  Log.line("linksnap: skipped the {kind} {level.source.name_of(name)}")
+  @skipped.add(path)
 }
 
 type Outcome = handled | gone | left_out
@@ -288,6 +383,7 @@ fn Run.add_entry(edit self, level: Level, name: Str) -> Outcome fails io.Error {
   }
 
   tally_before = @tally
+  filled_before = @filled.size
   var retries = 0
   loop {
     trouble = {
@@ -302,6 +398,7 @@ fn Run.add_entry(edit self, level: Level, name: Str) -> Outcome fails io.Error {
 
     level.new.remove(name)
     @tally = Tally { ..tally_before, left_out: @tally.left_out }
+    @filled.truncate(filled_before)
     if not trouble.is_change() or retries == retry_delays.size {
       @leave_out(trouble)
       return :left_out
@@ -351,9 +448,7 @@ fn Run.try_entry(edit self, level: Level, name: Str) -> Outcome fails Trouble | 
       target = level.source.link_target(name)
       level.new.add_symlink(name, target, @attributes_for(found))
     }
-    :pipe | :socket | :char_device | :block_device | :unknown => {
-      Log.line("linksnap: skipped the {found.kind} {level.source.name_of(name)}")
-    }
+    :pipe | :socket | :char_device | :block_device | :unknown => { @skip(level, name, found.kind) }
   }
 
   :handled

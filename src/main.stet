@@ -15,6 +15,7 @@ claim never uses files except [
   // In the unfinished tree
   tree.open,
   tree.Folder.subfolder,
+  tree.Folder.set_private,
   tree.Folder.finish,
   tree.Folder.remove,
   tree.Folder.add_hard_link,

@@ -50,6 +50,12 @@ pub fn Folder.subfolder(self, name: Str) -> Folder {
   reading(() => Folder.of(@opened.subfolder(name)))
 }
 
+// Reads the metadata and the names again.
+pub fn Folder.refresh(edit self) {
+  @metadata = reading(() => file_details.metadata_of(@opened))
+  @names = @current_names()
+}
+
 // Fails if something else has taken the name of an open subfolder. What's missing from the old one
 // may be in the new.
 pub fn Folder.check_subfolder(self, name: Str, subfolder: Folder) {

@@ -21,9 +21,9 @@ pub type Folder { opened: io.Folder, lock: io.Lock? = none }
 // The store's own lock is lost if its records are deleted. This one lasts as long as the result,
 // and stops another run from publishing the tree while this one can still change it.
 pub fn open(store: io.Folder) -> Folder {
-  claim never uses files except [files.read, open_folder, io.Folder.lock, set_private]
+  claim never uses files except [files.read, open_folder, io.Folder.lock, Folder.set_private]
   claim before open_folder(_, name) { name == names.unfinished }
-  claim before set_private(_) { io.Folder.lock returned _ }
+  claim before Folder.set_private(_) { io.Folder.lock returned _ }
 
   opened = open_folder(store, names.unfinished)
   lock = opened.lock(wait: 0s)
@@ -33,16 +33,16 @@ pub fn open(store: io.Folder) -> Folder {
   if named?.is_same_file(file_details.metadata_of(opened)) != true { fail opened.error("", :busy) }
 
   top = Folder { opened, lock }
-  set_private(top)
+  top.set_private()
   top
 }
 
 // Opens a folder to be filled, and makes it if it's missing. It's private until `finish`.
 pub fn Folder.subfolder(self, name: Str) -> Folder {
-  claim never uses files except [open_folder, set_private]
+  claim never uses files except [open_folder, Folder.set_private]
 
   folder = Folder { opened: open_folder(@opened, name) }
-  set_private(folder)
+  folder.set_private()
   folder
 }
 
@@ -53,8 +53,8 @@ fn open_folder(parent: io.Folder, name: Str) -> io.Folder {
   parent.subfolder(name)
 }
 
-// An interrupted run may have made the folder read-only.
-fn set_private(folder: Folder) { file_details.set_metadata(folder.opened, mode: 0o700) }
+// Lets the folder be filled. It may be read-only, or open to others, from an earlier `finish`.
+pub fn Folder.set_private(self) { file_details.set_metadata(@opened, mode: 0o700) }
 
 pub fn Folder.list_names(self) -> List<Text> { @opened.list_names() }
 

@@ -38,7 +38,15 @@ def states():
 
 @contextlib.contextmanager
 def run_held_up_at(path):
-    """Starts a snapshot, holds it up as it opens this file, and kills it afterward."""
+    """Starts a snapshot, holds it up as it opens this file, and kills it afterward.
+
+    Yields a function that lets it finish instead, and returns its exit code.
+    """
+
+    def finish():
+        fcntl.fcntl(held, fcntl.F_SETLEASE, fcntl.F_UNLCK)
+        return process.wait(60)
+
     # A lease holds the program up, and signals us when it gets there.
     signal.pthread_sigmask(signal.SIG_BLOCK, [signal.SIGIO])
     with open(path, "r+b") as held:
@@ -46,7 +54,7 @@ def run_held_up_at(path):
         process = subprocess.Popen([PROGRAM, "make", "work", "store"])
         try:
             assert signal.sigtimedwait([signal.SIGIO], 60)
-            yield
+            yield finish
         finally:
             process.kill()
             process.wait()
@@ -115,6 +123,26 @@ def killed_and_continued():
     assert make_complete()[1].startswith("0 copied (0 B), 30000 linked")
 
 
+def make_held_at(held_path, meddle):
+    """Makes a complete snapshot, and calls `meddle` as it opens this file. Returns its path."""
+    with run_held_up_at(held_path) as finish:
+        meddle()
+        assert finish() == 0
+    return max(Path("store").glob("*Z"))
+
+
+def moved_into_a_folder_that_is_done():
+    for folder in ("archive", "media", "projects/acme"):
+        os.makedirs(f"work/{folder}")
+    Path("work/media/film").write_text("film")
+    for number in range(50):
+        Path(f"work/projects/acme/{number}").write_text(str(number))
+    path = make_held_at(
+        "work/media/film", lambda: os.rename("work/projects/acme", "work/archive/acme")
+    )
+    subprocess.check_call(["diff", "-r", "work", path])
+
+
 def second_run():
     def check_refused():
         done = subprocess.run([PROGRAM, "make", "work", "store"], capture_output=True, text=True)
@@ -157,6 +185,12 @@ def deeper_than_a_path_can_be():
     assert os.stat("file", dir_fd=in_deepest(second, False)).st_nlink == 2
     assert states() == ["complete", "complete"]
 
+    Path("work/last").write_text("last")
+    third = make_held_at(
+        "work/last", lambda: os.mkdir("late", dir_fd=in_deepest("work", False))
+    )
+    assert sorted(os.listdir(in_deepest(third, False))) == ["file", "late"]
+
 
 def deeper_than_open_files_allow():
     def check_make(open_files):
@@ -185,6 +219,7 @@ for case in (
     edit_through_a_memory_map,
     busy_writer,
     killed_and_continued,
+    moved_into_a_folder_that_is_done,
     second_run,
     too_many_links,
     deeper_than_a_path_can_be,
