@@ -2,8 +2,10 @@
 """Runs the built program on a real disk with POSIX ACLs, which the simulated one lacks."""
 import errno
 import os
+import random
 import struct
 import subprocess
+import time
 from pathlib import Path
 
 PROGRAM = os.environ["PROGRAM"]
@@ -68,8 +70,57 @@ def copies_have_their_originals_acls_and_not_the_stores():
     make()
 
 
+def drawn_history():
+    draw = random.Random(1)
+
+    def drawn_acl():
+        if draw.random() < 0.4:
+            return ""
+        named = [who for who in ("user:1234", "user:1235", "group:50") if draw.random() < 0.5]
+        users = [who for who in named if who.startswith("user")]
+        entries = [*users, "group:", *named[len(users):], "mask:", "other:"]
+        rights = ("---", "r--", "rw-", "r-x", "-w-")
+        return ",".join(["user::rwx", *(f"{who}:{draw.choice(rights)}" for who in entries)])
+
+    def change_acls(top, share):
+        for path in draw.sample([top / name for name in names], int(len(names) * share)):
+            mode = path.stat().st_mode
+            set_acl(path, draw.choice((ACCESS, DEFAULT)) if path.is_dir() else ACCESS, drawn_acl())
+            if draw.random() < 0.7:  # Then nothing but the ACL differs.
+                path.chmod(mode)
+
+    for folder in ("", "a", "a/b", "a/b/c", "d", "d/e"):
+        Path("work", folder).mkdir(exist_ok=True)
+        for number in range(30):
+            Path("work", folder, str(number)).write_text(folder)
+            Path("work", folder, str(number)).chmod(draw.choice((0o640, 0o666, 0o6750, 0o444)))
+    names = sorted(describe("work"))
+    change_acls(Path("work"), 1)
+    os.mkdir("store")
+
+    snapshots = []
+    for turn in range(8):
+        set_acl("store", DEFAULT, drawn_acl())
+        change_acls(Path("work"), 0.2)
+        if turn == 1:
+            time.sleep(4.1)  # From now on, most files are linked unread.
+        if turn in (3, 5):
+            change_acls(snapshots[-1], 0.3)
+        if turn in (5, 6):
+            snapshots.pop().rename("store/.linksnap-unfinished")
+
+        before = [describe(path) for path in snapshots]
+        new, _ = make()
+        assert [describe(path) for path in snapshots] == before
+        for name, kept in describe(new).items():
+            if snapshots and (new / name).is_file():
+                assert (new / name).samefile(snapshots[-1] / name) == (kept == before[-1][name])
+        snapshots.append(new)
+
+
 start = Path.cwd()
 for case in (
+    drawn_history,
     copies_have_their_originals_acls_and_not_the_stores,
 ):
     (start / case.__name__ / "work").mkdir(parents=True)
