@@ -29,6 +29,8 @@
    disk. An unfinished one is never listed as complete, and the next run continues it.
 5. I don't pay again for a file that hasn't changed since the last snapshot.
 6. The space that's listed for a snapshot alone is what I get back by deleting it.
+7. Owners aside, nobody can read or write a copy unless its original's mode and ACL let them.
+8. Making a snapshot never changes the ACLs in an earlier one.
 
 ## Other rules
 - A file is fresh if its modification or change time is in the 3 seconds before its capture, counted
@@ -44,12 +46,13 @@
 - The last look at each folder adds names as usual, and removes none. It doesn't try a name that was
   left out again, or report one twice. A folder that it finds but can't list makes the snapshot
   partial.
-- A folder that gains names in the last look takes its original's mode, time and owner from then,
-  but others get only what they had at both looks, or nothing if its group has changed.
+- A folder that gains names in the last look takes its original's attributes from then, but others
+  get only what they had at both looks, or nothing if its group or its access ACL has changed.
 - A folder that's replaced while it's copied is copied again, and has five tries as a file does. If
   the source itself is replaced, moved or deleted, the run fails, and the next one continues it.
 - Files are shared by path, with the last snapshot only. One that was renamed, or left out last time,
-  is copied again. So is one whose mode, time or owner changed, or that has all the links it can.
+  is copied again. So is one whose earlier copy has the wrong mode, ACL, time or owner, or has all
+  the links it can.
 - A file that's a hard link to its own earlier copy is copied again. A link to the copy of another
   path isn't noticed, so editing that changes new snapshots too.
 - Two hard links in the source become two files. Long runs of zeros become holes.
@@ -59,6 +62,8 @@
   included. Pipes, sockets and devices are skipped with a message, and the snapshot is still complete.
 - A copy whose owner can't be kept belongs to the user, and loses its set-user-ID bit. If its group
   can't be kept, it loses set-group-ID, and its group and others get only what both had.
+- The owner's entry in a copy's ACL follows its mode, which lets the user read what they copied.
+- A folder with only a default ACL counts as having an ACL, so if that can't be kept it's private.
 - A store may be inside the source, and isn't copied. A source inside the store is refused.
 - A store is made by one account, whose private records are in `.linksnap`. Deleting them loses only
   time, and may fail a run that's under way. A record that's damaged is ignored, but one that the

@@ -39,9 +39,10 @@ inside a snapshot,** since that changes every snapshot that shares it. So does e
 have moved or hard-linked out of a snapshot.
 
 The store has to be on a disk with hard links, Unix modes and times as fine and as wide as the
-source's, and has to let root set owners if root runs it. Bytes, modes and modification times are
-kept, and owners as far as the user may set them. ACLs and extended attributes aren't, so a file's
-group gets what its ACL's mask allowed. NOTES.md has the finer rules.
+source's, and has to let root set owners if root runs it. Bytes, modes, POSIX ACLs and
+modification times are kept, and owners as far as the user may set them. Other extended attributes
+aren't, and a copy inherits no ACL from the store. If an ACL can't be kept, because the store has
+none or the group can't be kept, the copy is open to its owner alone. NOTES.md has the finer rules.
 
 On a small virtual machine, a run over a million unchanged files took 23 s and 320 MB of memory.
 
@@ -107,12 +108,21 @@ what a disk does with those calls, or rules out a crash. The numbers are those o
 - **Only tested:** Finding the entries, and printing the sums. The listing is checked against a
   model, and against `du` before and after a real deletion.
 
-### Modes and owners
+### 7. A copy is no more open than its original
 - **Proved:** The mode that's chosen for a copy has no set-ID bit for an owner or group that wasn't
-  kept, and no bit for the group or others that the original lacks. A file or folder is finished only
-  once the system has accepted the mode, time and owner that were asked for.
-- **Only tested:** That each entry ends up with its own original's, and that a private one stays
-  private while it's copied.
+  kept, and no bit for the group or others that the original lacks. The ACLs that are chosen are the
+  original's. If those can't be kept, there are none, and the mode lets in only the owner.
+- **Proved:** A file or folder is finished only once the system has accepted the owner, then the ACLs,
+  and then the mode and time that were asked for. An earlier copy counts as a match only if its own
+  ACL was read, and is the one that's wanted.
+- **Only tested:** That each entry ends up with its own original's, reading and recording ACLs,
+  finding out whether the store has them, and that a private entry stays private while it's copied.
+  A store without ACLs and a group that can't be kept are only simulated.
+
+### 8. The ACLs in earlier snapshots are left alone
+- **Checked by the compiler:** ACLs are only set on the unfinished tree's folders and on files that
+  have just been created, by the functions of rule 1.
+- **Only tested:** That earlier ACLs do stay the same.
 
 The scripts in test/ run the built program on a real disk. A run by a user other than root is tested
 in simulation, and by the scripts only when such a user runs them.

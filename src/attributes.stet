@@ -1,34 +1,42 @@
-// Decides what mode, time and owner a copy gets.
+// Decides what mode, ACLs, time and owner a copy gets.
 import system { FileTime }
 import unix { Metadata }
+import ./acls { Acls }
 
 pub type Mode = Int where 0 <= it <= 0o7777
 pub type Id = Int where 0 <= it < 0xffff_ffff
 
 // All the names of a stored file have these in common, so a file can be shared only if they match.
-pub data Attributes { mode: Mode, modified: FileTime, user: Id, group: Id }
+pub data Attributes { mode: Mode, acls: Acls, modified: FileTime, user: Id, group: Id }
 
-pub fn of(metadata: Metadata) -> Attributes {
+pub fn of(metadata: Metadata, acls: Acls) -> Attributes {
   claim result.mode == metadata.mode and result.modified == metadata.modified
-  claim result.user == metadata.user and result.group == metadata.group
+  claim result.user == metadata.user and result.group == metadata.group and result.acls == acls
 
   Attributes {
     mode: metadata.mode,
+    acls,
     modified: metadata.modified,
     user: metadata.user,
     group: metadata.group,
   }
 }
 
-fn Attributes.owner_only(self) -> Attributes { Attributes { ..self, mode: @mode & 0o7700 } }
+spec fn Attributes.is_private(self) -> Bool { (@mode & 0o77) == 0 and @acls == Acls {} }
+
+fn Attributes.owner_only(self) -> Attributes {
+  Attributes { ..self, mode: @mode & 0o7700, acls: Acls {} }
+}
 
 // Narrows a folder's attributes, for a copy that also has entries from when they were `earlier`.
 pub fn Attributes.no_more_open_than(self, earlier: Attributes) -> Attributes {
   claim if self == Attributes { ..earlier, modified: @modified } { result == self }
   claim (result.mode & 0o77 & ~(@mode & earlier.mode)) == 0
-  claim if result.group != earlier.group { (result.mode & 0o77) == 0 }
+  claim result.is_private()
+    or result.group == earlier.group and result.acls.access == earlier.acls.access
+  claim result.is_private() or result.group == @group and result.acls == @acls
 
-  if @group != earlier.group { return @owner_only() }
+  if @group != earlier.group or @acls.access != earlier.acls.access { return @owner_only() }
   Attributes { ..self, mode: @mode & (earlier.mode | 0o7700) }
 }
 
@@ -38,10 +46,24 @@ pub data Account { user: Id, group: Id, other_groups: List<Int> = [] }
 const set_user_id = 0o4000
 const set_group_id = 0o2000
 
-// Returns the original's attributes, as far as this account can give them to a file.
-pub fn Account.for_copy(self, original: Attributes, is_folder: Bool) -> Attributes {
+// Returns the original's attributes, as far as this account can give them to a file in the store.
+pub fn Account.for_copy(
+  self,
+  original: Attributes,
+  is_folder: Bool,
+  store_has_acls: Bool,
+) -> Attributes {
   claim result.modified == original.modified
-  claim if @user == 0 or original.user == @user and original.group == @group { result == original }
+  claim if store_has_acls or original.acls == Acls {} {
+    if @user == 0 or original.user == @user and original.group == @group { result == original }
+  }
+
+  // A copy has exactly its original's ACLs, or if it can't, it's open to its owner alone.
+  claim if original.acls == Acls {} or store_has_acls and result.group == original.group {
+    result.acls == original.acls
+  } else {
+    result.is_private()
+  }
 
   // An ordinary user only asks for an owner and a group that they may give.
   claim if @user != 0 {
@@ -56,17 +78,15 @@ pub fn Account.for_copy(self, original: Attributes, is_folder: Bool) -> Attribut
   claim (result.mode & 0o7077 & ~original.mode) == 0
   claim if result.group != original.group { ((result.mode >> 3) & 0o7 & ~original.mode) == 0 }
 
-  if @user == 0 { return original }
-
   var kept = original
-  if original.user != @user {
+  if @user != 0 and original.user != @user {
     kept.user = @user
 
     // This account could read the original, and has to be able to read its own copy.
     kept.mode = (kept.mode & ~set_user_id) | if is_folder { 0o500 } else { 0o400 }
   }
 
-  if original.group != @group and not @other_groups.has(original.group) {
+  if @user != 0 and original.group != @group and not @other_groups.has(original.group) {
     kept.group = @group
 
     // People move between the group and the others, so both get only what both had.
@@ -74,18 +94,33 @@ pub fn Account.for_copy(self, original: Attributes, is_folder: Bool) -> Attribut
     kept.mode = (kept.mode & ~(set_group_id | 0o77)) | (common << 3) | common
   }
 
-  kept
+  can_keep_acls = store_has_acls and kept.group == original.group
+  if can_keep_acls or original.acls.is_empty() { kept } else { kept.owner_only() }
 }
 
 test "a copy keeps the owner and the group where it can, and is no more open where it can't" {
+  has_acls = each(false, true)
   ann = Account { user: 1000, group: 1000, other_groups: [50] }
-  own = Attributes { mode: 0o6750, modified: FileTime.from_seconds(5), user: 1000, group: 50 }
-  expect ann.for_copy(own, is_folder: false) == own
+  own = Attributes {
+    mode: 0o6750,
+    acls: Acls {},
+    modified: FileTime.from_seconds(5),
+    user: 1000,
+    group: 50,
+  }
+
+  expect ann.for_copy(own, is_folder: false, store_has_acls: has_acls) == own
 
   colleagues = Attributes { ..own, user: 1001 }
-  expect ann.for_copy(colleagues, is_folder: false) == Attributes { ..own, mode: 0o2750 }
-  expect Account { user: 0, group: 0 }.for_copy(colleagues, is_folder: false) == colleagues
+  expect ann.for_copy(colleagues, is_folder: false, store_has_acls: has_acls)
+    == Attributes { ..own, mode: 0o2750 }
+  expect Account { user: 0, group: 0 }.for_copy(
+    colleagues,
+    is_folder: false,
+    store_has_acls: has_acls,
+  ) == colleagues
 
   strangers = Attributes { ..own, mode: 0o2075, user: 7, group: 7 }
-  expect ann.for_copy(strangers, is_folder: true) == Attributes { ..own, mode: 0o555, group: 1000 }
+  expect ann.for_copy(strangers, is_folder: true, store_has_acls: has_acls)
+    == Attributes { ..own, mode: 0o555, group: 1000 }
 }

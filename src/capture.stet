@@ -4,6 +4,7 @@ import io
 import system { FileKind }
 import tasks
 import unix { FileControl, Metadata, Process }
+import ./acls { Acls }
 import ./attributes { Account, Attributes }
 import ./names { Snapshot }
 import ./progress { Progress }
@@ -82,6 +83,7 @@ type Filled {
 type Run {
   account: Account,
   store_top: Metadata,
+  store_has_acls: Bool,
   last_captures: Captures,
   progress: Progress,
   captures: Captures = Captures {},
@@ -112,10 +114,12 @@ pub fn make(source_path: Path, store_path: Path) -> Summary {
     files.read,
     Store.open,
     Store.begin,
+    tree.Folder.try_acls,
     Run.fill_folder,
     Run.take_last_look,
     Store.publish,
   ]
+  claim before tree.Folder.try_acls(_) { Store.publish never called }
   claim before Run.fill_folder(_, _) { Store.publish never called }
   claim before Run.take_last_look(_, _) { Store.publish never called }
 
@@ -125,7 +129,8 @@ pub fn make(source_path: Path, store_path: Path) -> Summary {
   (earlier, last_captures) = store.open_last_snapshot()
   store_top = store.metadata()
   (new, progress) = store.begin()
-  var run = Run { account: current_account(), store_top, last_captures, progress }
+  store_has_acls = new.try_acls()
+  var run = Run { account: current_account(), store_top, store_has_acls, last_captures, progress }
   var top = Level.of("", source_top, new, earlier)
   run.fill_folder(top)
   run.take_last_look(edit top)
@@ -151,13 +156,13 @@ fn current_account() -> Account {
   Account { user: Process.user(), group: Process.group(), other_groups }
 }
 
-fn Run.attributes_for(self, original: Metadata) -> Attributes {
+fn Run.attributes_for(self, original: Metadata, acls: Acls) -> Attributes {
   // The user can get into their copy of someone else's folder.
   claim if original.kind is :folder and result.user != original.user {
     (result.mode & 0o500) == 0o500
   }
 
-  @account.for_copy(attributes.of(original), is_folder: original.kind is :folder)
+  @account.for_copy(attributes.of(original, acls), original.kind is :folder, @store_has_acls)
 }
 
 // Whether a try at this entry has gone through: it was added, skipped or found to have gone.
@@ -215,7 +220,7 @@ fn Run.fill_folder(edit self, level: Level) fails io.Error {
   for name in level.leftovers.difference(Set.of(level.source.names)) { level.clear(name) }
 
   gone = @add_entries(level, level.source.names)
-  given = @attributes_for(level.source.metadata)
+  given = @attributes_for(level.source.metadata, level.source.acls)
   if @look_again(level, gone) is some(handled) {
     @filled.push(Filled { prefix: level.prefix, given, handled })
   }
@@ -353,7 +358,9 @@ fn Run.add_arrivals(edit self, level: Level, arrivals: [Text], given: Attributes
   if arrivals.is_empty() { return }
   level.new.set_private()
   _ = @add_entries(level, arrivals)
-  level.new.finish(@attributes_for(level.source.metadata).no_more_open_than(given))
+  level.new.finish(
+    @attributes_for(level.source.metadata, level.source.acls).no_more_open_than(given)
+  )
 }
 
 fn Run.leave_out(edit self, trouble: Trouble) {
@@ -446,7 +453,7 @@ fn Run.try_entry(edit self, level: Level, name: Str) -> Outcome fails Trouble | 
     }
     :link => {
       target = level.source.link_target(name)
-      level.new.add_symlink(name, target, @attributes_for(found))
+      level.new.add_symlink(name, target, @attributes_for(found, Acls {}))
     }
     :pipe | :socket | :char_device | :block_device | :unknown => { @skip(level, name, found.kind) }
   }
@@ -502,40 +509,61 @@ spec fn is_kept_apart(name: Str, original: Metadata) -> Bool {
   }
 }
 
+// Whether a capture is the recorded one, with the file's ACL filled in.
+spec fn is_carried_over(capture: Capture, recorded: Capture) -> Bool {
+  any source.Folder.acls_of(_, _, given) returned acls {
+    given == recorded and capture == Capture { ..recorded, acl: acls.access }
+  }
+}
+
 // Links the last snapshot's copy, if the timestamps prove that it's current. Returns its capture.
 fn Run.link_unread(self, level: Level, name: Str, path: Str, found: Metadata) -> Capture? {
   claim before tree.Folder.add_hard_link(_, linked, _) {
     @last_captures.by_path.get(path) is some(last)
       and last.proves_unchanged(stamps.of(found))
       and linked == name
-      and stored.lookalike(_, name, found, @attributes_for(found)) returned some(_)
       and is_kept_apart(name, found)
+      and any source.Folder.acls_of(_, asked, _) returned acls {
+        asked == name
+          and stored.lookalike(_, name, found, @attributes_for(found, acls)) returned some(_)
+      }
   }
 
   claim if succeeds and result is some(capture) {
-    capture == @last_captures.by_path.get(path) and tree.Folder.add_hard_link returned true
+    @last_captures.by_path.get(path) is some(last)
+      and tree.Folder.add_hard_link returned true
+      and is_carried_over(capture, last)
   }
 
   some(earlier) = level.earlier else return none
   capture = try @last_captures.by_path.get(path)
   if not capture.proves_unchanged(stamps.of(found)) { return none }
-  _ = try stored.lookalike(earlier, name, found, @attributes_for(found))
-  if level.link(name, earlier) { capture } else { none }
+  acls = level.source.acls_of(name, capture)
+  _ = try stored.lookalike(earlier, name, found, @attributes_for(found, acls))
+  if level.link(name, earlier) { Capture { ..capture, acl: acls.access } } else { none }
 }
 
 // Returns the capture of an interrupted run's copy, if the timestamps prove that it's current.
 fn Run.continue_unread(self, level: Level, name: Str, path: Str, found: Metadata) -> Capture? {
-  claim if result is some(capture) { capture.proves_unchanged(stamps.of(found)) }
-  claim if result is some(capture) {
-    stored.lookalike(_, name, found, @attributes_for(found)) returned some(_)
-      and is_kept_apart(name, found)
-      and Progress.capture_of(_, path, _) returned some(capture)
+  claim if succeeds and result is some(capture) { capture.proves_unchanged(stamps.of(found)) }
+  claim if succeeds and result is some(capture) {
+    is_kept_apart(name, found)
+      and any source.Folder.acls_of(_, asked, _) returned acls {
+        asked == name
+          and stored.lookalike(_, name, found, @attributes_for(found, acls)) returned some(_)
+      }
+      and any Progress.capture_of(_, asked, _) returned some(noted) {
+        asked == path and is_carried_over(capture, noted)
+      }
   }
 
   if not level.leftovers.has(name) { return none }
-  leftover = try stored.lookalike(level.new, name, found, @attributes_for(found))
+  leftover = try level.new.look_up(name)
   capture = try @progress.capture_of(path, stamps.of(leftover))
-  if capture.proves_unchanged(stamps.of(found)) { capture } else { none }
+  if not capture.proves_unchanged(stamps.of(found)) { return none }
+  acls = level.source.acls_of(name, capture)
+  _ = try stored.lookalike(level.new, name, found, @attributes_for(found, acls))
+  Capture { ..capture, acl: acls.access }
 }
 
 // Adds a file whose timestamps prove nothing, by comparing it or else copying it.
@@ -570,7 +598,7 @@ fn Run.read_file(edit self, level: Level, name: Str) -> Capture {
   }
 
   original = level.source.open(name)
-  wanted = @attributes_for(original.metadata)
+  wanted = @attributes_for(original.metadata, original.acls)
   if level.earlier is some(earlier)
       and is_copy(earlier, name, original, wanted)
       and level.link(name, earlier) {

@@ -7,6 +7,11 @@ import server/scenarios {
 }
 import ./stamps
 
+// More file operations than a run in these tests makes.
+pub const last_operation = 350
+
+pub type Operation = Int where 1 <= it <= last_operation
+
 // Makes a snapshot, which has to be complete, and returns its path.
 pub fn make() -> Text {
   result = run_command("make work store")

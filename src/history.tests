@@ -3,7 +3,7 @@ import file_details
 import io
 import sim
 import server/scenarios { kill, run_command, wait, write_file }
-import ./helpers { describe, finished, is_shared, make, metadata, rewrite_keeping_time }
+import ./helpers { Operation, describe, finished, is_shared, make, metadata, rewrite_keeping_time }
 import ./main
 
 table Place | path: Str {
@@ -19,7 +19,7 @@ type Step =
   | remove(Place)
   | rest
   | snapshot
-  | killed_snapshot(operation: u8)
+  | killed_snapshot(operation: Operation)
 
 type Blocks = Int where 1 <= it <= 3
 type Letter = x | y
@@ -77,7 +77,7 @@ test "each snapshot stays as the folder was, shares what it can, and is measured
         :rest => wait(1m)
         :snapshot => _ = make()
         :killed_snapshot(operation) => _ = sim.pause_at_file_operation(
-          Int(operation) + 1,
+          operation,
           1m,
           () => run_command("make work store"),
           _ => kill(),

@@ -16,6 +16,7 @@ claim never uses files except [
   tree.open,
   tree.Folder.subfolder,
   tree.Folder.set_private,
+  tree.Folder.try_acls,
   tree.Folder.finish,
   tree.Folder.remove,
   tree.Folder.add_hard_link,

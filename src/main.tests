@@ -10,11 +10,8 @@ import server/scenarios {
 }
 import ./helpers {
   describe, finished, is_shared, make, metadata, rewrite_keeping_time, rewrite_in_same_tick,
-  counts_of_make, make_held_at,
+  counts_of_make, make_held_at, last_operation,
 }
-
-// More file operations than any of these runs makes.
-const last_operation = 250
 
 fn with_tool(scene: fn()) {
   scenarios.run(main, autostart: false, files: [("work/a", "one"), ("work/sub/b", "two")], scene)

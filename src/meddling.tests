@@ -2,7 +2,7 @@
 import io
 import sim
 import server/scenarios { read_file, run_command, write_file }
-import ./helpers { describe, finished, make, make_held_at }
+import ./helpers { Operation, describe, finished, make, make_held_at }
 import ./main
 
 table Place | path: Str {
@@ -50,12 +50,12 @@ fn apply(change: Change, number: Int) {
 
 test "a path that has a file all through a run has one in its snapshot" (
   changes: List<Change>,
-  operation: u8,
+  operation: Operation,
 ) with scenarios {
   scenarios.run(main.main, autostart: false, () => {
     for place in Place.all { write_file("work/{place.path}", "old") }
     (result, _) = sim.pause_at_file_operation(
-      Int(operation) + 1,
+      operation,
       1m,
       () => run_command("make work store"),
       _ => {

@@ -4,6 +4,7 @@ import file_details
 import io
 import system { FsError }
 import unix { Metadata }
+import ./acls { Acls }
 import ./stamps { Capture }
 import ./tree { Draft }
 
@@ -21,19 +22,33 @@ fn reading<T: Owned>(read: fn() -> T fails io.Error) -> T fails Trouble {
   read() catch cause { fail Trouble { cause } }
 }
 
-// A folder in the source, with its metadata and its names from when it was opened.
+// With an ACL, a mode's group bits are its mask. So a mode from one moment and ACLs from another
+// could let in people whom the original never did.
+fn metadata_and_acls(
+  opened: any file_details.Opened,
+  path: Str,
+  read_acls: fn() -> Acls fails io.Error,
+) -> (Metadata, Acls) {
+  before = read_acls()
+  metadata = file_details.metadata_of(opened)
+  if read_acls() != before { fail io.Error { path, reason: :changed } }
+  (metadata, before)
+}
+
+// A folder in the source, with its metadata, ACLs and names from when it was opened.
 pub type Folder {
   opened: io.Folder,
   pub readonly metadata: Metadata,
+  pub readonly acls: Acls,
   pub readonly names: List<Text>,
 }
 
 fn Folder.of(take opened: io.Folder) -> Folder {
   claim if succeeds { io.Folder.list_names returned result.names }
 
-  metadata = file_details.metadata_of(opened)
+  (metadata, found_acls) = metadata_and_acls(opened, opened.name, () => acls.of_folder(opened))
   names = opened.list_names()
-  Folder { opened, metadata, names }
+  Folder { opened, metadata, acls: found_acls, names }
 }
 
 // Without the top there's nothing to keep, so its failure isn't a Trouble.
@@ -50,9 +65,10 @@ pub fn Folder.subfolder(self, name: Str) -> Folder {
   reading(() => Folder.of(@opened.subfolder(name)))
 }
 
-// Reads the metadata and the names again.
+// Reads the metadata, the ACLs and the names again.
 pub fn Folder.refresh(edit self) {
-  @metadata = reading(() => file_details.metadata_of(@opened))
+  found = reading(() => metadata_and_acls(@opened, @opened.name, () => acls.of_folder(@opened)))
+  (@metadata, @acls) = found
   @names = @current_names()
 }
 
@@ -84,7 +100,12 @@ pub fn Folder.link_target(self, name: Str) -> List<u8> {
 }
 
 // A file in the source that's being captured.
-pub type File { opened: io.File, pub readonly metadata: Metadata, pub readonly capture: Capture }
+pub type File {
+  opened: io.File,
+  pub readonly metadata: Metadata,
+  pub readonly acls: Acls,
+  pub readonly capture: Capture,
+}
 
 pub fn Folder.open(self, name: Str) -> File {
   // The time is read first, so any write that the stamp misses comes after `began`.
@@ -103,8 +124,16 @@ pub fn Folder.open(self, name: Str) -> File {
 
   began = Clock.now()
   opened = reading(() => @opened.open(name))
-  metadata = reading(() => file_details.metadata_of(opened))
-  var capture = Capture { stamp: stamps.of(metadata), began, had_writer: false }
+  (metadata, found_acls) = reading(() => {
+    metadata_and_acls(opened, opened.name, () => acls.of_file(opened))
+  })
+
+  var capture = Capture {
+    stamp: stamps.of(metadata),
+    began,
+    had_writer: false,
+    acl: found_acls.access,
+  }
 
   // Asking takes a lease for an instant, which can turn away a writer that won't wait. So a fresh
   // file, which is likely to be in use and will be compared anyway, is left alone.
@@ -112,7 +141,15 @@ pub fn Folder.open(self, name: Str) -> File {
     capture.had_writer = reading(() => @opened.is_open_for_writing(name)) == true
   }
 
-  File { opened, metadata, capture }
+  File { opened, metadata, acls: found_acls, capture }
+}
+
+// Returns the ACLs of a file that hasn't changed since this capture.
+pub fn Folder.acls_of(self, name: Str, capture: Capture) -> Acls {
+  if capture.acl is some(access) { return Acls { access } }
+  file = @open(name)
+  if file.capture.stamp != capture.stamp { fail file.changed() }
+  file.acls
 }
 
 pub fn File.changed(self) -> Trouble { Trouble { cause: @opened.error(:changed) } }

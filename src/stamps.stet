@@ -1,6 +1,7 @@
 // Decides when a file's timestamps prove that it hasn't changed.
 import system { FileTime }
 import unix { Metadata }
+import ./acls { Acl }
 
 // What the disk says about a file without its being read. `changed` is the time of the last change
 // of any kind, which can't be set back as `modified` can.
@@ -23,8 +24,9 @@ pub fn of(metadata: Metadata) -> Stamp {
 
 // One reading of a file's bytes. `began` is from just before the stamp was taken. `had_writer` says
 // that some program was seen to have the file open for writing, and so could change it through a
-// memory map without moving its timestamps.
-pub data Capture { stamp: Stamp, began: Moment, had_writer: Bool }
+// memory map without moving its timestamps. A change to its `acl` moves the stamp too. That's none
+// in a record from before ACLs were kept.
+pub data Capture { stamp: Stamp, began: Moment, had_writer: Bool, acl: Acl? = none }
 
 // The coarsest tick of a disk's clock is 2 seconds. The third is for a clock that lags behind ours.
 const fresh_seconds = 3

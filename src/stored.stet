@@ -4,6 +4,7 @@ import file_details
 import io
 import system
 import unix { FileControl, Metadata }
+import ./acls { Acls }
 import ./attributes { Attributes }
 import ./names { Snapshot }
 import ./source
@@ -11,6 +12,7 @@ import ./source
 // A folder that has copies in it: one of an earlier snapshot, or of the unfinished tree.
 pub trait Holder {
   look_up(self, name: Str) -> Metadata? fails io.Error
+  acls_of(self, name: Str) -> Acls fails io.Error
   open(self, name: Str) -> io.File fails io.Error
 }
 
@@ -20,6 +22,7 @@ pub type Folder { opened: io.Folder }
 
 pub Folder is Holder {
   fn look_up(self, name: Str) -> Metadata? { file_details.metadata_in(@opened, name) }
+  fn acls_of(self, name: Str) -> Acls { acls.of_file_in(@opened, name) }
   fn open(self, name: Str) -> io.File { @opened.open(name) }
 }
 
@@ -63,19 +66,23 @@ pub fn lookalike(
   wanted: Attributes,
 ) -> Metadata? {
   claim if result is some(found) {
-    found.kind is :file and found.size == original.size and attributes.of(found) == wanted
+    found.kind is :file
+      and found.size == original.size
+      and any acls.of_file_in(_, asked) returned its_acls {
+        asked == name and attributes.of(found, its_acls) == wanted
+      }
   }
 
-  looked_up = folder.look_up(name) catch e {
+  {
+    found = try folder.look_up(name)
+    if found.is_same_file(original) { return none }
+    is_alike = found.kind is :file
+      and found.size == original.size
+      and attributes.of(found, wanted.acls) == wanted
+      and folder.acls_of(name) == wanted.acls
+    if is_alike { found } else { none }
+  } catch e {
     warn(e)
-    return none
-  }
-
-  found = try looked_up
-  if found.is_same_file(original) { return none }
-  if found.kind is :file and found.size == original.size and attributes.of(found) == wanted {
-    found
-  } else {
     none
   }
 }

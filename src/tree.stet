@@ -7,6 +7,7 @@ import file_details
 import io
 import system { FileKind, FsError }
 import unix { FileControl, Metadata }
+import ./acls { Acls }
 import ./attributes { Attributes }
 import ./names
 import ./stored { Holder }
@@ -69,35 +70,52 @@ pub fn Folder.metadata_of(self, name: Str) -> Metadata {
 
 pub Folder is Holder {
   fn look_up(self, name: Str) -> Metadata? { file_details.metadata_in(@opened, name) }
+  fn acls_of(self, name: Str) -> Acls { acls.of_file_in(@opened, name) }
   fn open(self, name: Str) -> io.File { @opened.open(name) }
 }
 
-spec fn is_applied(wanted: Attributes) -> Bool {
-  any file_details.set_metadata(_, path, mode, modified, _, user, group) returned _ {
-    path == ""
-      and mode == wanted.mode
-      and modified == wanted.modified
-      and user == wanted.user
-      and group == wanted.group
+// Whether the store's disk has ACLs. Call this only while the folder is private.
+pub fn Folder.try_acls(self) -> Bool {
+  claim never uses files except [acls.try_on]
+
+  acls.try_on(@opened)
+}
+
+spec fn is_owner_set(wanted: Attributes) -> Bool {
+  any file_details.set_metadata(_, path, _, _, _, user, group) returned _ {
+    path == "" and user == wanted.user and group == wanted.group
   }
+}
+
+spec fn is_applied(wanted: Attributes) -> Bool {
+  is_owner_set(wanted)
+    and any file_details.set_metadata(_, path, mode, modified, _, _, _) returned _ {
+      path == "" and mode == wanted.mode and modified == wanted.modified
+    }
 }
 
 // Call this last, since adding a name to a folder changes its time.
 pub fn Folder.finish(self, wanted: Attributes) {
-  claim never uses files except [set_attributes]
-  claim if succeeds { is_applied(wanted) }
+  claim never uses files except [set_owner, Acls.give_to_folder, set_mode_and_time]
+  claim if succeeds {
+    is_applied(wanted) and Acls.give_to_folder(wanted.acls) returned _
+  }
 
-  set_attributes(@opened, wanted)
+  // An ACL never applies to the wrong group, and a mode never opens up an inherited ACL.
+  claim before Acls.give_to_folder(_, _) { is_owner_set(wanted) }
+  claim before set_mode_and_time(_, _) { Acls.give_to_folder returned _ }
+
+  set_owner(@opened, wanted)
+  wanted.acls.give_to_folder(@opened)
+  set_mode_and_time(@opened, wanted)
 }
 
-fn set_attributes(target: any file_details.Opened, wanted: Attributes) {
-  file_details.set_metadata(
-    target,
-    mode: wanted.mode,
-    modified: wanted.modified,
-    user: wanted.user,
-    group: wanted.group,
-  )
+fn set_owner(target: any file_details.Opened, wanted: Attributes) {
+  file_details.set_metadata(target, user: wanted.user, group: wanted.group)
+}
+
+fn set_mode_and_time(target: any file_details.Opened, wanted: Attributes) {
+  file_details.set_metadata(target, mode: wanted.mode, modified: wanted.modified)
 }
 
 // Removes a name and all that's below it. Unlike `remove_tree`, it gets into read-only folders.
@@ -170,12 +188,20 @@ pub fn Draft.finish(take self, size: Size, wanted: Attributes) {
     io.File.size returned size or io.File.resize(_, size) returned _
   }
 
-  claim if succeeds { is_applied(wanted) }
+  claim if succeeds {
+    is_applied(wanted) and Acls.give_to_file(wanted.acls) returned _
+  }
+
+  // The order matters, as it does for a folder.
+  claim before Acls.give_to_file(_, _) { is_owner_set(wanted) }
+  claim before set_mode_and_time(_, _) { Acls.give_to_file returned _ }
 
   // Some network disks report a failed write only when the file is closed.
   claim if succeeds { io.File.close returned _ }
 
   if @file.size() != size { @file.resize(size) }  // It ends in a hole.
-  set_attributes(@file, wanted)
+  set_owner(@file, wanted)
+  wanted.acls.give_to_file(@file)
+  set_mode_and_time(@file, wanted)
   (take @file).close()
 }

@@ -1,0 +1,104 @@
+// Reads and sets POSIX ACLs, which Linux presents as two extended attributes.
+import io
+import system { Disk, OpenFile }
+import unix { FileControl, FileInfo }
+
+table Kind | attribute: Str {
+  access   | "system.posix_acl_access"
+  default  | "system.posix_acl_default"
+}
+
+// An attribute's value: a version, and then a tag, rights and an ID for each entry. It's empty if
+// there's no ACL, and setting an empty one removes the ACL.
+pub type Acl = List<u8>
+
+// The owner's rights are a matter for the mode, which also sets them in the ACL. So they're always
+// "rwx" in `access`, and a copy whose owner needs more of them still has its original's Acls.
+pub data Acls { access: Acl = [], default: Acl = [] }
+
+pub fn Acls.is_empty(self) -> Bool { @access.is_empty() and @default.is_empty() }
+
+const owner_rights_at = 6
+
+fn get(handle: OpenFile, path: Str, kind: Kind) -> Acl {
+  // An ACL that can't be read isn't taken for none.
+  claim if succeeds {
+    FileInfo.get_attribute returned :ok(_) | :failed(:missing | :unsupported)
+  }
+
+  var acl: Acl = match FileInfo.get_attribute(handle, kind.attribute) {
+    :ok(value) => value
+    :failed(:missing | :unsupported) => []
+    :failed(reason) => fail io.Error { path, reason }
+  }
+
+  if kind is :access and acl.size > owner_rights_at { acl[owner_rights_at] = 0o7 }
+  acl
+}
+
+fn set(handle: OpenFile, path: Str, kind: Kind, acl: Acl) {
+  claim if succeeds {
+    get(_, _, kind) returned acl or FileControl.set_attribute(_, kind.attribute, acl) returned :done
+  }
+
+  if get(handle, path, kind) == acl { return }
+  if FileControl.set_attribute(handle, kind.attribute, acl) is :failed(reason) {
+    fail io.Error { path, reason }
+  }
+}
+
+pub fn of_file(file: io.File) -> Acls { Acls { access: get(file.handle, file.name, :access) } }
+
+// Like `of_file`, for a name that's known to be a file's. It's called for each unchanged file, so
+// it leaves out the checks of `io.Folder.open`.
+pub fn of_file_in(folder: io.Folder, name: Str) -> Acls {
+  match Disk.open(folder.handle.entry(system.raw_name_bytes(name)), :read, :private) {
+    :ok(handle) => Acls {
+      access: get(handle, name, :access) catch e { fail folder.error(name, e.reason) },
+    }
+    :failed(reason) => fail folder.error(name, reason)
+  }
+}
+
+pub fn of_folder(folder: io.Folder) -> Acls {
+  Acls {
+    access: get(folder.handle, folder.name, :access),
+    default: get(folder.handle, folder.name, :default),
+  }
+}
+
+// Replaces any ACL that the file has inherited. Set its mode afterward.
+pub fn Acls.give_to_file(self, file: io.File) {
+  claim if succeeds { set(_, _, :access, @access) returned _ }
+
+  set(file.handle, file.name, :access, @access)
+}
+
+// Replaces any ACLs that the folder has inherited. Set its mode afterward.
+pub fn Acls.give_to_folder(self, folder: io.Folder) {
+  claim if succeeds {
+    set(_, _, :access, @access) returned _ and set(_, _, :default, @default) returned _
+  }
+
+  set(folder.handle, folder.name, :access, @access)
+  set(folder.handle, folder.name, :default, @default)
+}
+
+// Linux stores this because it has a mask, though it says no more than the mode 0700 does.
+const private_acl: Acl = concat([
+  [2, 0, 0, 0],
+  [0x01, 0, 7, 0, 255, 255, 255, 255],  // user::rwx
+  [0x04, 0, 0, 0, 255, 255, 255, 255],  // group::---
+  [0x10, 0, 0, 0, 255, 255, 255, 255],  // mask::---
+  [0x20, 0, 0, 0, 255, 255, 255, 255],  // other::---
+])
+
+// Finds out whether a private folder's disk has ACLs, by giving the folder one.
+pub fn try_on(folder: io.Folder) -> Bool {
+  set(folder.handle, folder.name, :access, private_acl) catch e {
+    if e.reason is :unsupported | :invalid | :denied { return false }
+    fail e
+  }
+
+  not of_folder(folder).access.is_empty()
+}

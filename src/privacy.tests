@@ -1,0 +1,137 @@
+// Runs main where an ACL can't be kept as it is, which test/acls.py can't arrange on a real disk.
+import bytes
+import file_details
+import io
+import system { OpenFile }
+import unix { FileControl, FileInfo, Process }
+import server/scenarios { main_host, wait, write_file }
+import ./helpers { counts_of_make, finished, make, metadata }
+import ./main
+import ./store { Captures }
+
+// The simulated disk has no ACLs, so these two keep them as ordinary extended attributes.
+type ReadsAcls {}
+type SetsAcls {}
+
+ReadsAcls is FileInfo {
+  forward stat, stat_of, id_of, open_parent, read_folder, read_names, read_link_in, disk_space
+  forward read_attributes, check_access, has_writer_in, real_path_of, are_new_files_private
+  forward take_cause, forget_causes
+
+  fn get_attribute(self, file: OpenFile, name: Str) -> FileInfo.get_attribute {
+    FileInfo.get_attribute(file, "user.{name}")
+  }
+}
+
+SetsAcls is FileControl {
+  forward reopen, check_write_access_in, open_append, append, set_crash_log, set_crash_file
+  forward make_pipe_in, remove_in, remove_folder_in, rename_new_in, swap_in, link_in, symlink_in
+  forward any_link_in, chmod_in, chown_in, set_times_in, flock, sync_filesystem, send_to_drive
+  forward clone_file
+
+  fn set_attribute(self, file: OpenFile, name: Str, value: [u8]) -> FileControl.set_attribute {
+    FileControl.set_attribute(file, "user.{name}", value)
+  }
+}
+
+fn main_with_acls_in_source() -> u8 {
+  with FileInfo = ReadsAcls {} { main.main() }
+}
+
+fn main_with_acls() -> u8 {
+  with FileControl = SetsAcls {} { main_with_acls_in_source() }
+}
+
+// user::rwx, user:1234:---, group::r-x, mask::r-x, other::r-x
+const shuts_one_out: List<u8> = concat([
+  [2, 0, 0, 0],
+  [0x01, 0, 7, 0, 255, 255, 255, 255],
+  [0x02, 0, 0, 0, 210, 4, 0, 0],
+  [0x04, 0, 5, 0, 255, 255, 255, 255],
+  [0x10, 0, 5, 0, 255, 255, 255, 255],
+  [0x20, 0, 5, 0, 255, 255, 255, 255],
+])
+
+fn handle_of(path: Str) -> OpenFile {
+  top = io.Folder.open_to_edit(".")
+  if metadata(path).kind is :folder { return top.subfolder(path).into_handle() }
+  top.open(path).into_handle()
+}
+
+fn set_acl(path: Str, kind: Str, acl: [u8]) {
+  name = "user.system.posix_acl_{kind}"
+  expect FileControl.set_attribute(handle_of(path), name, acl) is :done
+}
+
+fn acl_of(path: Str) -> List<u8> {
+  found = FileInfo.get_attribute(handle_of(path), "user.system.posix_acl_access")
+  if found is :ok(value) { value } else { [] }
+}
+
+test "in a store without ACLs, the copy of what has one is private, and is still shared"
+    with scenarios {
+  scenarios.run(main_with_acls_in_source, autostart: false, () => {
+    write_file("work/a", "one")
+    write_file("work/sub/b", "two")
+    set_acl("work/a", "access", shuts_one_out)
+    set_acl("work/sub", each("access", "default"), shuts_one_out)
+    expect counts_of_make() == "2 copied (6 B), 0 linked (0 compared)"
+    wait(1h)
+    expect counts_of_make() == "0 copied (0 B), 2 linked (2 compared)"
+    expect counts_of_make() == "0 copied (0 B), 2 linked (0 compared)"
+    expect finished().size == 3
+    for path in finished() {
+      expect ["a", "sub", "sub/b"].map(name => metadata("{path}/{name}").mode)
+        == [0o600, 0o700, 0o644]
+    }
+  })
+}
+
+test "a colleague's file keeps its ACL if it keeps its group, and is otherwise private"
+    with scenarios {
+  scenarios.run(main_with_acls, autostart: false, files: [("work/a", "one")], () => {
+    group = each(0, 50)
+    file_details.chmod("work/a", 0o055)
+    file_details.chown("work/a", 1001, group)
+    set_acl("work/a", "access", shuts_one_out)
+    io.make_folders("store")
+    file_details.chown("store", 1000, 0)
+    main_host().edit_disk(disk => { disk.user = 1000 })
+
+    wait(each(0s, 1h))
+    for counts in ["1 copied", "0 copied"] {
+      Process.user.answer_next(1000)
+      expect counts_of_make().starts_with(counts)
+    }
+
+    kept = "{finished()[1]}/a"
+    if group == 0 {
+      expect metadata(kept).mode == 0o455 and acl_of(kept) == shuts_one_out
+    } else {
+      expect metadata(kept).mode == 0o400 and acl_of(kept).is_empty()
+    }
+  })
+}
+
+test "a copy that lacks its ACL is made again, though its record is from before ACLs were kept"
+    with scenarios {
+  scenarios.run(
+    main_with_acls,
+    autostart: false,
+    files: [("work/a", "one"), ("work/b", "two")],
+    () => {
+      set_acl("work/a", "access", shuts_one_out)
+      wait(1h)
+      first = make()
+      set_acl("{first}/a", "access", [])
+      record = "store/.linksnap/captures/{first.trim_prefix("store/")}"
+      var captures = bytes.try_decode<Captures>(io.Folder.open_to_read(".").read(record))
+        else panic("it was just saved")
+      for path in ["a", "b"] { captures.by_path[path].acl = none }
+      write_file(record, bytes.encode(captures))
+
+      expect counts_of_make() == "1 copied (3 B), 1 linked (0 compared)"
+      expect acl_of("{finished()[1]}/a") == shuts_one_out and acl_of("{first}/a").is_empty()
+    },
+  )
+}
