@@ -843,6 +843,13 @@ test "what's private in the source is never open to others, even while it's copi
   })
 }
 
+test "a new store is private" with scenarios {
+  with_tool(() => {
+    _ = make()
+    expect metadata("store").mode == 0o700
+  })
+}
+
 test "snapshots that are made in the same second get different dates" with scenarios {
   with_tool(() => {
     expect [make(), make()] == ["store/2027-03-01T090000Z", "store/2027-03-01T090001Z"]
