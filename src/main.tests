@@ -850,6 +850,33 @@ test "a new store is private" with scenarios {
   })
 }
 
+test "at every moment a new store is private, and an old one and those above have their usual modes"
+    with scenarios {
+  with_tool(() => {
+    old_mode: Int? = each(none, 0o775)
+    if old_mode is some(mode) {
+      io.make_folders("backups/team/store")
+      file_details.chmod("backups/team/store", mode)
+    }
+
+    (result, _) = sim.pause_at_file_operation(
+      each(1..=last_operation),
+      1m,
+      () => run_command("make work backups/team/store"),
+      _ => {
+        if io.exists("backups/team/store") {
+          expect metadata("backups/team/store").mode == (old_mode else 0o700)
+        }
+      },
+    )
+
+    expect result.exit_code == 0 and result.stderr == ""
+    expect ["backups", "backups/team", "backups/team/store"].map(path => metadata(path).mode)
+      == [0o755, 0o755, old_mode else 0o700]
+    expect describe("backups/team/store/2027-03-01T090000Z") == describe("work")
+  })
+}
+
 test "snapshots that are made in the same second get different dates" with scenarios {
   with_tool(() => {
     expect [make(), make()] == ["store/2027-03-01T090000Z", "store/2027-03-01T090001Z"]

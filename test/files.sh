@@ -79,3 +79,12 @@ for path in "$second" "$third" "$first"; do
   rm -r "$path"
   check [ "$alone" = $((before - $(du -sB1 store | cut -f1))) ]
 done
+
+# However a new store is named, it's private, and the folders above it follow the umask.
+umask 002
+for store in above/it/store above/it/store/ ./above//it/./store \
+    work/../above/it/store "$PWD/above/it/store"; do
+  "$PROGRAM" make work/sticky "$store" > out
+  check [ "$(stat -c %a above above/it above/it/store | tr '\n' ' ')" = "775 775 700 " ]
+  rm -r above
+done
