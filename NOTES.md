@@ -10,9 +10,6 @@
 - **Should some runs compare every file?** An edit that moves no timestamp is missed until the file
   changes again. That happens through a memory map on tmpfs, or through one that's already open when
   Linux won't report writers. Deleting `.linksnap` makes the next run compare everything.
-- **Should a copy be as private as its original in every way?** Only modes and owners are kept. So a
-  file that an ACL shares with one person is open to its whole group in the store, and a private
-  folder above the source protects nothing there. We could copy ACLs, or make a new store private.
 - **Should it put up with a store that can't keep something?** If root is refused an owner, as on
   NFS with root_squash, the run fails. If the disk changes a time, as ext4 does one before 1901, the
   copy has the wrong time and is made again at every run, with no message.

@@ -44,6 +44,12 @@ modification times are kept, and owners as far as the user may set them. Other e
 aren't, and a copy inherits no ACL from the store. If an ACL can't be kept, because the store has
 none or the group can't be kept, the copy is open to its owner alone. NOTES.md has the finer rules.
 
+A store that `make` creates is private (0700), and one that already exists keeps its mode and ACLs.
+To open a store to the team, change its top folder alone, with `chgrp team store && chmod 750 store`,
+or `setfacl -m u:ann:rx store` for one person. Don't use `-R`, which would change the snapshots. They
+can then get at each copy as its own mode and ACL allow, even if a private folder above the source
+keeps them from the original.
+
 On a small virtual machine, a run over a million unchanged files took 23 s and 320 MB of memory.
 
 ## What's proved, and what's only tested
@@ -116,8 +122,9 @@ what a disk does with those calls, or rules out a crash. The numbers are those o
   and then the mode and time that were asked for. An earlier copy counts as a match only if its own
   ACL was read, and is the one that's wanted.
 - **Only tested:** That each entry ends up with its own original's, reading and recording ACLs,
-  finding out whether the store has them, and that a private entry stays private while it's copied.
-  A store without ACLs and a group that can't be kept are only simulated.
+  finding out whether the store has them, that a private entry stays private while it's copied, and
+  that a new store is private. A store without ACLs and a group that can't be kept are only
+  simulated.
 
 ### 8. The ACLs in earlier snapshots are left alone
 - **Checked by the compiler:** ACLs are only set on the unfinished tree's folders and on files that

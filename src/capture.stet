@@ -1,7 +1,7 @@
 // Makes a snapshot, by walking the source and the new tree side by side. It goes through open
 // folders and follows no link, so nothing that's swapped meanwhile can lead it out of either.
 import io
-import system { FileKind }
+import system { FileKind, Setting }
 import tasks
 import unix { FileControl, Metadata, Process }
 import ./acls { Acls }
@@ -92,7 +92,7 @@ type Run {
   skipped: Set<Text> = Set(),  // the paths of pipes, sockets and devices
 }
 
-pub fn make(source_path: Path, store_path: Path) -> Summary {
+pub fn make(source_path: Path, store_path: Setting) -> Summary {
   // A snapshot is named partial exactly when something was left out.
   claim before Store.publish(_, snapshot, _, _) {
     Run.fill_folder returned _

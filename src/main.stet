@@ -1,7 +1,9 @@
 // The command line, and what each command prints.
 import cli
+import file_details
 import io
 import printf
+import system { Setting }
 import ./books
 import ./capture
 import ./listing
@@ -33,7 +35,10 @@ claim never uses files except [
   books.Folder.remove,
 
   // To make the store, and to publish a snapshot
-  io.Folder.open_or_create,
+  io.make_folders,
+  file_details.make_folder,
+  io.sync_parent,
+  io.Folder.open_to_edit,
   io.Folder.sync,
   io.Folder.sync_tree,
   io.Folder.rename_new,
@@ -62,12 +67,12 @@ fn describe_tally(tally: capture.Tally) -> Text {
   text
 }
 
-fn run_make(source: Path, store: Path) -> u8 {
+fn run_make(source: Path, store_path: Setting) -> u8 {
   claim if succeeds {
     result == if capture.Run.leave_out called { 3 } else { 0 }
   }
 
-  summary = capture.make(source, store)
+  summary = capture.make(source, store_path)
   io.write_stdout("{summary.snapshot.name()}: {describe_tally(summary.tally)}\n")
   if summary.snapshot.state is :partial { 3 } else { 0 }
 }
@@ -82,7 +87,7 @@ fn run_list(store: Path, options: ListOptions) -> u8 {
 
 fn run(command: Command) -> u8 {
   match command {
-    :make(source, store) => run_make(source.path(), store.path())
+    :make(source, store) => run_make(source.path(), store.setting())
     :list(store, options) => run_list(store.path(), options)
   }
 }

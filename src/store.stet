@@ -6,6 +6,7 @@
 import bytes { Bytes }
 import file_details
 import io
+import system { Setting }
 import tasks
 import unix { Metadata }
 import ./books
@@ -35,11 +36,25 @@ Refusal is Shown {
 // A store in which only this run is making a snapshot.
 pub type Store { top: io.Folder, private: books.Folder, captures: books.Folder, lock: io.Lock }
 
+// A private folder above the source doesn't protect the copies, so a new store is private.
+fn create(location: Setting) {
+  claim before file_details.make_folder(_, mode, _) { mode == 0o700 }
+
+  // Check warns that this may be over the limits, but they allow making the folders above $2.
+  io.make_folders("{location.parent_folder()}")
+
+  // Another run may have just made it.
+  file_details.make_folder("{location}", 0o700) catch io.Error { reason: :exists, .. } {}
+}
+
 // Makes the store if it's missing.
-pub fn Store.open(path: Path, source: Path) -> Store {
+pub fn Store.open(location: Setting, source: Path) -> Store {
+  path: Path = "{location}"
   if io.is_within(source, path) { fail Refusal.holds_source }
 
-  top = io.Folder.open_or_create(path)
+  if not io.exists(path) { create(location) }
+  top = io.Folder.open_to_edit(path)
+  io.sync_parent(path)  // Whoever made it may not have got that far.
   private = books.open(top)
   lock = private.lock() catch io.Error { reason: :busy, .. } { fail Refusal.in_use }
   Store { top, private, captures: private.subfolder("captures"), lock }
