@@ -1,6 +1,8 @@
 // Runs main on stores whose records can't be read.
-import server/scenarios { run_command }
-import ./helpers { describe, make }
+import file_details
+import io
+import server/scenarios { main_host, run_command, wait, write_file }
+import ./helpers { counts_of_make, describe, make }
 import ./main
 
 // Makes a snapshot that has to ignore a record, and one more that has nothing to report. Returns
@@ -50,4 +52,89 @@ test "a store that can't be locked fails the run" with scenarios {
       expect result.exit_code == 1 and result.stdout == "" and result.stderr.contains(".linksnap")
     },
   )
+}
+
+// What's found in place of a record, or of a folder of them.
+type Obstacle = closed_file | closed_folder | holds_closed_folder | pipe | link | broken_link
+
+fn obstruct(name: Str, obstacle: Obstacle) {
+  top = io.Folder.open_to_edit(".")
+  path = "store/.linksnap/{name}"
+  top.remove_tree(path)
+  match obstacle {
+    :closed_file => {
+      write_file(path, "x")
+      file_details.set_metadata(top, path, mode: 0)
+    }
+    :closed_folder => {
+      write_file("{path}/x", "x")
+      file_details.set_metadata(top, path, mode: 0)
+    }
+    :holds_closed_folder => {
+      write_file("{path}/1/x", "x")
+      file_details.set_metadata(top, "{path}/1", mode: 0)
+    }
+    :pipe => {
+      file_details.make_pipe("pipe", 0o644)
+      top.rename("pipe", path)
+    }
+    :link => file_details.make_symlink_below(top, path, "{"../".repeat(path.count("/"))}work")
+    :broken_link => file_details.make_symlink_below(top, path, "nowhere")
+  }
+}
+
+// Plays a scene in which one snapshot has been made, of a file at rest. It's passed that one's
+// name.
+fn with_snapshot(scene: fn(Str)) {
+  scenarios.run(main.main, autostart: false, files: [("work/a", "one")], () => {
+    wait(1h)
+    source = describe("work")
+    scene(make().trim_prefix("store/"))
+    expect describe("work") == source
+  })
+}
+
+test "whatever keeps the captures from being read, files are compared instead" with scenarios {
+  with_snapshot(last => {
+    obstacle = each(Obstacle.all)
+    is_whole_folder = obstacle is not :holds_closed_folder and each(false, true)
+    obstruct(if is_whole_folder { "captures" } else { "captures/{last}" }, obstacle)
+    expect make_ignoring().ends_with(": 0 copied (0 B), 1 linked (1 compared)\n")
+  })
+}
+
+test "whatever keeps a run's progress from being read, it's continued" with scenarios {
+  with_snapshot(last => {
+    io.Folder.open_to_edit("store").rename(last, ".linksnap-unfinished")
+    write_file("store/.linksnap/progress/intact", "")
+    name = each("progress/1", "progress/intact", "progress")
+    obstruct(name, each(Obstacle.all))
+
+    // Without the mark, a failed sync may have damaged the leftovers.
+    expect make_ignoring()
+      .contains(if name == "progress/1" { "1 continued (1 compared)" } else { "1 copied" })
+  })
+}
+
+test "nothing that's in the way of a new record fails a run" with scenarios {
+  with_snapshot(_ => {
+    obstruct(
+      each("captures/2027-03-01T100001Z", "progress/1", "progress/intact"),
+      each(Obstacle.all),
+    )
+    expect make() == "store/2027-03-01T100001Z"
+    expect counts_of_make() == "0 copied (0 B), 1 linked (0 compared)"
+  })
+}
+
+test "a record that can't even be removed is reported, and fails no run" with scenarios {
+  with_snapshot(last => {
+    write_file("store/.linksnap/progress/1", "x")
+    stuck: List<Text> = ["store/.linksnap/captures/{last}", "store/.linksnap/progress/1"]
+    main_host().edit_disk(disk => { disk.denied = stuck })
+    result = run_command("make work store")
+    expect result.exit_code == 0 and result.stdout.ends_with("1 linked (1 compared)\n")
+    expect result.stderr.contains("ignored") and result.stderr.contains("couldn't tidy up")
+    expect counts_of_make() == "0 copied (0 B), 1 linked (0 compared)"
+  })
 }
