@@ -63,8 +63,9 @@
 - A folder with only a default ACL counts as having an ACL, so if that can't be kept it's private.
 - A store may be inside the source, and isn't copied. A source inside the store is refused.
 - A store is made by one account, whose private records are in `.linksnap`. Deleting them loses only
-  time, and may fail a run that's under way. A record that's damaged is ignored, but one that the
-  disk won't read fails each run until it's deleted.
+  time, and may fail a run that's under way. A store that can't be locked fails the run.
+- A record that's damaged or can't be read, or a folder of them, is reported as "ignored" and taken
+  as deleted. The run removes it, or if it can't, renames it to `discarded-N` or reports that too.
 - A second `make` during a run is refused. `list` works at any time, but during a run its sizes may
   be out of date or missing. It goes by names, so a half-deleted snapshot is still called complete.
 - A snapshot has the date at which the run that finished it began. If that's taken, the run waits

@@ -1,4 +1,5 @@
-// The private folder in a store that has its bookkeeping.
+// The private folder in a store that has its bookkeeping. The records only save time, so one that
+// can't be read is reported and ignored.
 import io
 
 const top_name = ".linksnap"
@@ -17,8 +18,17 @@ pub fn open(store: io.Folder) -> Folder {
   Folder { opened: store.subfolder(top_name) }
 }
 
-// Makes the folder if it's missing.
+fn ignore(failure: io.Error) { Log.line("linksnap: ignored {failure}") }
+
+// Makes the folder if it's missing, and replaces it if it can't be read.
 pub fn Folder.subfolder(self, name: Str) -> Folder {
+  _ = @opened.list_names(name) catch e {
+    if e.reason is not :missing {
+      ignore(e)
+      @remove(name)
+    }
+  }
+
   @opened.make_folders(name)
   Folder { opened: @opened.subfolder(name) }
 }
@@ -28,14 +38,38 @@ pub fn Folder.lock(self) -> io.Lock { @opened.lock(wait: 0s) }
 
 pub fn Folder.name_of(self, name: Str) -> Text { @opened.name_of(name) }
 
-pub fn Folder.list_names(self) -> List<Text> { @opened.list_names() }
+pub fn Folder.list_names(self) -> List<Text> {
+  @opened.list_names() catch e {
+    ignore(e)
+    []
+  }
+}
 
-pub fn Folder.exists(self, name: Str) -> Bool { @opened.exists(name) }
+// Returns none if the record is missing or can't be read.
+pub fn Folder.read(self, name: Str) -> List<u8>? {
+  some(@opened.read(name)) catch e {
+    if e.reason is not :missing { ignore(e) }
+    none
+  }
+}
 
-pub fn Folder.read(self, name: Str) -> List<u8> { @opened.read(name) }
-
+// Replaces whatever has this name.
 pub fn Folder.save(self, name: Str, contents: [u8], durable: Bool = true) {
+  @remove(name)
   @opened.save(name, contents, durable: durable)
 }
 
-pub fn Folder.remove(self, name: Str) { @opened.remove(name, durable: false) }
+// A folder that can't be emptied is moved out of the way, to a name that's never read.
+pub fn Folder.remove(self, name: Str) {
+  @opened.remove_tree(name, durable: false) catch e {
+    @opened.rename(name, "discarded-{Random.below(1 << 62)}", durable: false) catch _ { fail e }
+  }
+}
+
+// Removes every record but `kept`. A later run tries again with any that won't go.
+pub fn Folder.tidy_up(self, kept: Str? = none) {
+  for name in @list_names() {
+    if name == kept { continue }
+    @remove(name) catch e { Log.line("linksnap: couldn't tidy up: {e}") }
+  }
+}

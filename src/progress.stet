@@ -35,7 +35,8 @@ pub fn Progress.load(take folder: books.Folder, take tree: io.Folder) -> Progres
   numbers = folder.list_names().filter_map(name => name.to_int()).sorted()
   var inherited = Map<Text, Note>()
   for number in numbers {
-    checkpoint = bytes.try_decode<Checkpoint>(folder.read("{number}")) else {
+    saved = folder.read("{number}") else continue
+    checkpoint = bytes.try_decode<Checkpoint>(saved) else {
       Log.line("linksnap: ignored {folder.name_of("{number}")}, which is damaged")
       continue
     }
@@ -43,7 +44,7 @@ pub fn Progress.load(take folder: books.Folder, take tree: io.Folder) -> Progres
     for note in checkpoint.notes { inherited[note.path] = note }
   }
 
-  may_have_lost_bytes = not folder.exists(intact_mark)
+  may_have_lost_bytes = folder.read(intact_mark) is none
   due = Clock.monotonic() + checkpoint_interval
   Progress { folder, tree, may_have_lost_bytes, inherited, last_number: numbers.last() else 0, due }
 }
@@ -89,14 +90,10 @@ pub fn Progress.sync(self) {
 }
 
 // Call this only once the tree has been published.
-pub fn Progress.discard(self) { clear(@folder) }
+pub fn Progress.discard(self) { @folder.tidy_up() }
 
 // Call this only when there's no unfinished tree, before making one.
 pub fn start(folder: books.Folder) {
-  clear(folder)
+  folder.tidy_up()
   folder.save(intact_mark, "")
-}
-
-fn clear(folder: books.Folder) {
-  for name in folder.list_names() { folder.remove(name) }
 }

@@ -81,10 +81,7 @@ fn Store.last_snapshot(self) -> Snapshot? {
 fn Store.captures_of(self, snapshot: Snapshot) -> Captures {
   claim before books.Folder.read(_, name) { snapshot.is_named(name) }
 
-  saved = @captures.read(snapshot.name()) catch io.Error { reason: :missing, .. } {
-    return Captures {}
-  }
-
+  saved = @captures.read(snapshot.name()) else return Captures {}
   bytes.try_decode<Captures>(saved) else {
     Log.line("linksnap: ignored {@captures.name_of(snapshot.name())}, which is damaged")
     return Captures {}
@@ -127,13 +124,6 @@ pub fn Store.publish(self, snapshot: Snapshot, captures: Captures, progress: Pro
   @captures.save(snapshot.name(), bytes.encode(captures))
   @top.rename_new(names.unfinished, snapshot.name())
 
-  // The snapshot is finished whatever happens here, and the next run tidies up again.
-  @tidy_up(snapshot, progress) catch e { Log.line("linksnap: couldn't tidy up: {e}") }
-}
-
-fn Store.tidy_up(self, last: Snapshot, progress: Progress) {
   progress.discard()
-  for name in @captures.list_names() {
-    if name != last.name() { @captures.remove(name) }
-  }
+  @captures.tidy_up(kept: snapshot.name())
 }
