@@ -116,6 +116,14 @@ test "whatever keeps a run's progress from being read, it's continued" with scen
   })
 }
 
+test "a folder of records that can be listed but not entered is ignored" with scenarios {
+  with_snapshot(_ => {
+    path = "store/.linksnap/{each("captures", "progress")}"
+    file_details.set_metadata(io.Folder.open_to_edit("."), path, mode: each(0o600, 0o444))
+    _ = make_ignoring()
+  })
+}
+
 test "nothing that's in the way of a new record fails a run" with scenarios {
   with_snapshot(_ => {
     obstruct(

@@ -168,6 +168,16 @@ def too_many_links():
     assert (second / "popular").read_text() == "popular"
 
 
+def record_larger_than_memory():
+    Path("work/file").write_text("file")
+    first, _ = make_complete()
+    os.truncate(f"store/.linksnap/captures/{first.name}", 1 << 43)  # It's all a hole.
+    done = subprocess.run([PROGRAM, "make", "work", "store"], capture_output=True, text=True)
+    assert done.returncode == 0 and "ignored" in done.stderr, done
+    assert done.stdout.endswith("1 linked (1 compared)\n"), done
+    make_complete()
+
+
 def deeper_than_a_path_can_be():
     def in_deepest(top, is_making):
         folder = os.open(top, os.O_RDONLY)
@@ -222,6 +232,7 @@ for case in (
     moved_into_a_folder_that_is_done,
     second_run,
     too_many_links,
+    record_larger_than_memory,
     deeper_than_a_path_can_be,
     deeper_than_open_files_allow,
 ):
