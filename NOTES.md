@@ -66,6 +66,7 @@
   time, and may fail a run that's under way. A store that can't be locked fails the run.
 - A record that's damaged or can't be read, or a folder of them, is reported as "ignored" and taken
   as deleted. The run removes it, or if it can't, renames it to `discarded-N` or reports that too.
+  One that's larger than the machine's memory counts as unreadable.
 - A second `make` during a run is refused. `list` works at any time, but during a run its sizes may
   be out of date or missing. It goes by names, so a half-deleted snapshot is still called complete.
 - A snapshot has the date at which the run that finished it began. If that's taken, the run waits

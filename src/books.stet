@@ -1,6 +1,8 @@
 // The private folder in a store that has its bookkeeping. The records only save time, so one that
 // can't be read is reported and ignored.
 import io
+import system
+import unix { Machine }
 
 const top_name = ".linksnap"
 
@@ -22,7 +24,7 @@ fn ignore(failure: io.Error) { Log.line("linksnap: ignored {failure}") }
 
 // Makes the folder if it's missing, and replaces it if it can't be read.
 pub fn Folder.subfolder(self, name: Str) -> Folder {
-  _ = @opened.list_names(name) catch e {
+  _ = @opened.subfolder(name).list_names() catch e {
     if e.reason is not :missing {
       ignore(e)
       @remove(name)
@@ -47,7 +49,9 @@ pub fn Folder.list_names(self) -> List<Text> {
 
 // Returns none if the record is missing or can't be read.
 pub fn Folder.read(self, name: Str) -> List<u8>? {
-  some(@opened.read(name)) catch e {
+  // Running out of memory can't be caught, and a damaged record may have any size.
+  room = if Machine.memory() is :ok(memory) { memory.total } else { system.no_limit }
+  some(@opened.read(name, max_bytes: room)) catch e {
     if e.reason is not :missing { ignore(e) }
     none
   }

@@ -2,10 +2,11 @@
 import io
 import system { FakeDisk, FileTime }
 import tasks
+import unix { FakeMachine }
 import ./books
 import ./stamps { Capture, Stamp }
 
-with Fs, Disk, FileInfo, FileControl = FakeDisk.new()
+with Machine = FakeMachine {}, Fs, Disk, FileInfo, FileControl = FakeDisk.new()
 
 fn stamp_of(inode: Int) -> Stamp {
   time = FileTime.from_seconds(0)
