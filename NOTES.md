@@ -1,20 +1,7 @@
 # Notes
 
 ## Open questions
-- **What if a file never stops changing, or can't be read?** The spec only says that changing files
-  are retried. Waiting for one would mean no snapshot at all, and a copy might be torn. So it's left
-  out, and the snapshot is kept under a name that ends in `.partial`, and isn't listed as complete.
-- **How long is a clock tick?** Linux doesn't say what a disk's is. We assume at most 2 seconds
-  (FAT's), on a clock that is at most 1 second behind this machine's. A file server whose clock is
-  further behind than that can hide an edit made in the same tick as a capture.
-- **Should some runs compare every file?** An edit that moves no timestamp is missed until the file
-  changes again. That happens through a memory map on tmpfs, or through one that's already open when
-  Linux won't report writers. Deleting `.linksnap` makes the next run compare everything.
-- **Should it put up with a store that can't keep something?** If root is refused an owner, as on
-  NFS with root_squash, the run fails. If the disk changes a time, as ext4 does one before 1901, the
-  copy has the wrong time and is made again at every run, with no message.
-- **Should files be shared with older snapshots too?** The spec compares with the last one. So a
-  folder that was unreadable or unmounted for one run is paid for again in the next.
+None.
 
 ## Rules that must always hold
 1. Making a snapshot never changes the bytes, modes or modification times in an earlier one, and
@@ -30,6 +17,16 @@
 8. Making a snapshot never changes the ACLs in an earlier one.
 
 ## Other rules
+- A file that never stops changing, or can't be read, is left out. The snapshot is kept under a name
+  that ends in `.partial`, and isn't listed as complete.
+- A clock tick is taken to be at most 2 seconds (FAT's), on a clock that's at most 1 second behind
+  this machine's. A file server that's further behind can hide an edit in the same tick as a capture.
+- No run compares every file, unless `.linksnap` has been deleted. So an edit that moves no timestamp
+  is missed until the file changes again. That happens through a memory map on tmpfs, or through one
+  that's already open when Linux won't report writers.
+- If root is refused an owner, as on NFS with root_squash, the run fails. If the disk changes a time,
+  as ext4 does one before 1901, the copy has the wrong time and is made again at every run, with no
+  message.
 - A file is fresh if its modification or change time is in the 3 seconds before its capture, counted
   in whole seconds, or is later. So a file that's dated in the future is compared at every run.
 - A file that was open for writing when it was captured is compared next time, since a memory map
@@ -47,9 +44,9 @@
   get only what they had at both looks, or nothing if its group or its access ACL has changed.
 - A folder that's replaced while it's copied is copied again, and has five tries as a file does. If
   the source itself is replaced, moved or deleted, the run fails, and the next one continues it.
-- Files are shared by path, with the last snapshot only. One that was renamed, or left out last time,
-  is copied again. So is one whose earlier copy has the wrong mode, ACL, time or owner, or has all
-  the links it can.
+- Files are shared by path, with the last snapshot only. One that was renamed, or was left out or
+  unmounted last time, is copied again. So is one whose earlier copy has the wrong mode, ACL, time or
+  owner, or has all the links it can.
 - A file that's a hard link to its own earlier copy is copied again. A link to the copy of another
   path isn't noticed, so editing that changes new snapshots too.
 - Two hard links in the source become two files. Long runs of zeros become holes.
