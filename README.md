@@ -48,9 +48,16 @@ A store that `make` creates is private (0700), and one that already exists keeps
 To open a store to the team, change its top folder alone, with `chgrp team store && chmod 750 store`,
 or `setfacl -m u:ann:rx store` for one person. Don't use `-R`, which would change the snapshots. They
 can then get at each copy as its own mode and ACL allow, even if a private folder above the source
-keeps them from the original.
+keeps them from the original. A store that was created in a folder with a default ACL has inherited
+its entries, which opening it would let in too, so first run `setfacl -b store`.
 
-On a small virtual machine, a run over a million unchanged files took 23 s and 320 MB of memory.
+Earlier snapshots are never changed, so those from a version that didn't keep ACLs may be more open
+than their originals. Delete them before you open the store.
+
+The records in the store's `.linksnap` only save time. If one is damaged or can't be read, `make`
+says that it was ignored, and compares files instead.
+
+On a small virtual machine, a run over a million unchanged files took 21 s and 400 MB of memory.
 
 ## What's proved, and what's only tested
 The proofs are about the program's decisions, and the calls that it makes to the system. None covers
@@ -78,8 +85,8 @@ what a disk does with those calls, or rules out a crash. The numbers are those o
   recorded with that capture. A file is linked or continued unread only if the rule accepts its
   recorded capture, and otherwise only after a comparison has matched.
 - **Proved:** Comparing two files of one size, which hold still, finds a difference in any byte.
-- **Only tested:** Saving the captures and reading them back, and looking for a copy in the right
-  folder.
+- **Only tested:** Saving the captures and reading them back, going on without a record that can't be
+  read, and looking for a copy in the right folder.
 
 ### 3. No file is kept half old and half new
 - **Proved:** A copy succeeds only if the source's size and times are the same afterward as when it
@@ -117,7 +124,9 @@ what a disk does with those calls, or rules out a crash. The numbers are those o
 ### 7. A copy is no more open than its original
 - **Proved:** The mode that's chosen for a copy has no set-ID bit for an owner or group that wasn't
   kept, and no bit for the group or others that the original lacks. The ACLs that are chosen are the
-  original's. If those can't be kept, there are none, and the mode lets in only the owner.
+  original's. If those can't be kept, there are none, and the mode lets in only the owner. A folder
+  that gains names in the last look gives others no bit that it lacked at either look, and is private
+  if its group or its access ACL has changed.
 - **Proved:** A file or folder is finished only once the system has accepted the owner, then the ACLs,
   and then the mode and time that were asked for. An earlier copy counts as a match only if its own
   ACL was read, and is the one that's wanted.
