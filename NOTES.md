@@ -1,7 +1,11 @@
 # Notes
 
 ## Open questions
-None.
+- What should a dry run say if it can't read a folder, which it may not open up as a real run does?
+  For now it reports the folder, prints `?` for the size and exits with 3, as `list` does.
+- What should be printed for a snapshot that couldn't be wholly deleted? For now it gets no line and
+  isn't counted as dropped, but what did go counts as freed. If it couldn't even be renamed, it's
+  whole, and counts as kept.
 
 ## Rules that must always hold
 1. Making a snapshot never changes the bytes, modes or modification times in an earlier one, and
@@ -15,6 +19,11 @@ None.
 6. The space that's listed for a snapshot alone is what I get back by deleting it.
 7. Owners aside, nobody can read or write a copy unless its original's mode and ACL let them.
 8. Making a snapshot never changes the ACLs in an earlier one.
+9. Dropping snapshots never changes the names, bytes, modes, ACLs or modification times in one that
+   stays.
+10. A partly deleted snapshot is never listed as complete or partial, even after a kill or a power
+    cut.
+11. The space that's reported as freed, also by a dry run, is what I get back.
 
 ## Other rules
 - A file that never stops changing, or can't be read, is left out. The snapshot is kept under a name
@@ -64,8 +73,11 @@ None.
 - A record that's damaged or can't be read, or a folder of them, is reported as "ignored" and taken
   as deleted. The run removes it, or if it can't, renames it to `discarded-N` or reports that too.
   One that's larger than the machine's memory counts as unreadable.
-- A second `make` during a run is refused. `list` works at any time, but during a run its sizes may
-  be out of date or missing. It goes by names, so a half-deleted snapshot is still called complete.
+- Only one `make`, `prune` or `drop` works in a store at a time, and another is refused. They lock
+  the store's own folder, so they're also refused under `flock STORE`.
+- `list` and dry runs work at any time, but during a run their sizes may be out of date, and those of
+  `list` may be missing. It goes by names, so a snapshot that's half deleted by hand is still called
+  complete. One that's dropped while it's measured is shown as dropping, or not at all.
 - A snapshot has the date at which the run that finished it began. If that's taken, the run waits
   for the next second.
 - An interrupted run loses the file that it was copying. Those from before its last checkpoint
@@ -78,3 +90,15 @@ None.
   copied afresh. Decay in a copy isn't looked for, and is shared with later snapshots.
 - Each level of folders takes up to three open files. What's too deep for the system's limit on
   those is left out.
+- A partial snapshot is dropped by way of `DATE.partial.dropping`.
+- A `drop` that's refused doesn't delete the dropping snapshots either. In a store that has no
+  complete snapshot, every partial one may be dropped.
+- An N of 2^63 or more is a wrong command line. If a rule is given twice, the later N counts.
+- `prune` and `drop` leave the records alone. If they can't read them, they report that, and take the
+  newest snapshot for the one that `make` would share with.
+- A disk that's mounted in a snapshot isn't entered, and is reported as something that can't be
+  deleted.
+- A disk may be too full even to rename a snapshot. That one is tried again once others have gone.
+  If there's still no room it's reported, and stays whole.
+- A dry run takes it that everything can be deleted. Like ALONE, what's freed goes by the blocks that
+  the disk reports, so a file that's still open, or whose blocks the disk shares, comes back later.
