@@ -19,6 +19,15 @@ pub fn finished_in(entries: [io.Entry]) -> List<Snapshot> {
   })
 }
 
+// Returns the names of the snapshots that are being deleted, in the same order.
+pub fn dropping_in(entries: [io.Entry]) -> List<Text> {
+  claim every name in result { name.ends_with(".dropping") }
+
+  entries
+    .filter(entry => entry.stat.kind is :folder and names.is_dropping(entry.name))
+    .map(entry => entry.name)
+}
+
 // `usage` is none if the snapshot couldn't be measured.
 pub type Row { pub readonly name: Text, pub readonly state: Text, pub readonly usage: space.Usage? }
   // Neither the unfinished tree nor a snapshot with gaps is ever called complete.
@@ -41,6 +50,8 @@ pub fn rows_of(store: io.Folder) -> List<Row> {
 
   entries = store.list()
   var rows = finished_in(entries).map(found => row_of(store, found.name(), found.state.name))
+  for name in dropping_in(entries) { rows.push(row_of(store, name, "dropping")) }
+  rows.sort_by(row => row.name)
   if entries.any(entry => entry.name == names.unfinished) {
     rows.push(row_of(store, names.unfinished, "unfinished"))
   }

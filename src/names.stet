@@ -1,5 +1,5 @@
 // The names of snapshots. A snapshot's name is all that says whether it's finished, so one rename
-// takes it from unfinished to finished.
+// takes it from unfinished to finished, and another from finished to dropping.
 import time
 
 // Where a snapshot is built, beside the finished ones.
@@ -54,6 +54,17 @@ pub fn parse(name: Str) -> Snapshot? {
   none
 }
 
+const dropping_suffix = ".dropping"
+
+// The name that a snapshot has while it's being deleted.
+pub fn Snapshot.dropping_name(self) -> Text { "{@name()}{dropping_suffix}" }
+
+pub fn is_dropping(name: Str) -> Bool {
+  claim if result { name.ends_with(".dropping") }
+
+  name.strip_suffix(dropping_suffix) is some(former) and parse(former) is not none
+}
+
 expect date_of(Moment.from_ms(1_799_215_253_999)) == "2027-01-06T060053Z"
 expect parse(unfinished) is none
 
@@ -66,6 +77,15 @@ test "other names aren't snapshots" {
 test "a name gives its snapshot back" (seconds: u32, state: State) {
   snapshot = Snapshot { date: date_of(Moment.from_seconds(seconds)), state }
   expect parse(snapshot.name()) == snapshot
+}
+
+test "only a finished snapshot's name makes a dropping one's" (seconds: u32, state: State) {
+  snapshot = Snapshot { date: date_of(Moment.from_seconds(seconds)), state }
+  dropping = snapshot.dropping_name()
+  expect is_dropping(dropping) and parse(dropping) is none and not is_dropping(snapshot.name())
+  for other in ["", "notes", unfinished, dropping, "{snapshot.date}-release"] {
+    expect not is_dropping("{other}.dropping")
+  }
 }
 
 test "dates sort in order of time" (first: u32, second: u32) {
