@@ -83,3 +83,16 @@ pub fn describe(path: Str) -> List<Text> {
     "{name} {found.kind} {found.mode.to_radix(8, 4)} {owner} {found.modified} {held.utf8_lossy()}"
   })
 }
+
+// The bytes that everything in these folders takes, with each stored file counted once.
+pub fn bytes_held(folders: [Text]) -> Int {
+  var by_inode = Map<Int, Int>()
+  for folder in folders {
+    below = io.Folder.open_to_read(".").walk(folder, enter: _ => true)
+    for path in [folder] + below.map(entry => "{folder}/{entry.name}") {
+      by_inode[metadata(path).inode] = metadata(path).blocks * 512
+    }
+  }
+
+  by_inode.values().sum()
+}

@@ -3,7 +3,9 @@ import file_details
 import io
 import sim
 import server/scenarios { kill, run_command, wait, write_file }
-import ./helpers { Operation, describe, finished, is_shared, make, metadata, rewrite_keeping_time }
+import ./helpers {
+  Operation, bytes_held, describe, finished, is_shared, make, metadata, rewrite_keeping_time,
+}
 import ./main
 
 table Place | path: Str {
@@ -23,19 +25,6 @@ type Step =
 
 type Blocks = Int where 1 <= it <= 3
 type Letter = x | y
-
-// The bytes that everything in these folders takes, with each stored file counted once.
-fn bytes_held(folders: [Text]) -> Int {
-  var by_inode = Map<Int, Int>()
-  for folder in folders {
-    below = io.Folder.open_to_read(".").walk(folder, enter: _ => true)
-    for path in [folder] + below.map(entry => "{folder}/{entry.name}") {
-      by_inode[metadata(path).inode] = metadata(path).blocks * 512
-    }
-  }
-
-  by_inode.values().sum()
-}
 
 fn check_sharing(earlier: Str, later: Str) {
   later_lines = describe(later)

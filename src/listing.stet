@@ -89,6 +89,6 @@ fn Row.cells(self, in_bytes: Bool) -> List<Text> {
   [@name, @state] + figures
 }
 
-fn size_text(bytes: Int, in_bytes: Bool) -> Text {
+pub fn size_text(bytes: Int, in_bytes: Bool) -> Text {
   if in_bytes { "{bytes}" } else { printf.format_size(bytes, :binary) }
 }

@@ -6,11 +6,13 @@ import printf
 import system { Setting }
 import ./books
 import ./capture
+import ./eraser
 import ./listing
+import ./thinning { Outcome }
 import ./tree
 
 // These are the only ways in which the program changes anything on a disk. None of them can change
-// what's in an earlier snapshot.
+// what's in a snapshot that stays.
 claim never uses files except [
   files.read,
 
@@ -42,6 +44,9 @@ claim never uses files except [
   io.Folder.sync,
   io.Folder.sync_tree,
   io.Folder.rename_new,
+
+  // In a snapshot that's being dropped
+  eraser.Eraser.erase,
 ]
 
 // Makes dated copies of a folder, which share the files that haven't changed.
@@ -50,13 +55,22 @@ data Options { command: Command }
 type Command =
   | make(source: cli.File, store: cli.File)  // add a snapshot of SOURCE to STORE
   | list(store: cli.File, ListOptions)  // list the snapshots, and the space that each alone holds
+  | drop(names: Names, DropOptions)  // delete the snapshots that have these names
 
 data ListOptions {
   bytes: Bool,  // print exact sizes
 }
 
+type Names = List<Text> where it.size > 0
+
+data DropOptions {
+  store: cli.File,  // the folder that has the snapshots
+  bytes: Bool,      // print the exact size
+}
+
 Options is cli.Cli { command as "COMMAND" }
 ListOptions is cli.Cli
+DropOptions is cli.Cli { store as "--store STORE" }
 
 fn describe_tally(tally: capture.Tally) -> Text {
   var text = "{tally.copied} copied ({printf.format_size(tally.copied_bytes, :binary)})"
@@ -85,10 +99,24 @@ fn run_list(store: Path, options: ListOptions) -> u8 {
   if rows.any(row => row.usage is none) { 3 } else { 0 }
 }
 
+fn describe_outcome(outcome: Outcome, in_bytes: Bool) -> Text {
+  lines = outcome.dropped.sorted().map(name => "drop {name}\n").join("")
+  freed = listing.size_text(outcome.freed, in_bytes)
+  "{lines}{outcome.dropped.size} dropped, {outcome.left} kept, {freed} freed\n"
+}
+
+// Prints only at the end, so output that goes to the full disk doesn't stop it from making room.
+fn run_thinning(store: Path, asked: [Text], in_bytes: Bool) -> u8 {
+  outcome = thinning.carry_out(store, asked)
+  io.write_stdout(describe_outcome(outcome, in_bytes))
+  if outcome.has_failed { 1 } else { 0 }
+}
+
 fn run(command: Command) -> u8 {
   match command {
     :make(source, store) => run_make(source.path(), store.setting())
     :list(store, options) => run_list(store.path(), options)
+    :drop(names, options) => run_thinning(options.store.path(), names, in_bytes: options.bytes)
   }
 }
 

@@ -71,6 +71,11 @@ fn Meter.add_below(edit self, parent: io.Folder, name: Str) fails io.Error {
   }
 }
 
+// The bytes that come back when this name is removed, if `entry` was read just before.
+pub fn freed_by_removing(entry: Metadata) -> Int {
+  if entry.kind is :folder or entry.links == 1 { entry.blocks * 512 } else { 0 }
+}
+
 // Fails with :missing if part of the snapshot disappears meanwhile.
 pub fn measure(store: io.Folder, snapshot: Str) -> Usage {
   var meter = Meter {}

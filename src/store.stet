@@ -12,6 +12,7 @@ import unix { Metadata }
 import ./books
 import ./listing
 import ./names { Snapshot, State }
+import ./plans { Contents }
 import ./progress { Progress }
 import ./stamps { Capture }
 import ./stored
@@ -22,13 +23,14 @@ pub data Captures { by_path: Map<Text, Capture> = Map() }
 
 Captures is Bytes { is_saved = true }
 
-pub type Refusal = in_use | holds_source
+pub type Refusal = in_use | holds_source | no_snapshots
 
 Refusal is Shown {
   fn text(self) -> LogLine {
     match self {
       :in_use => "another run is making a snapshot in this store"
       :holds_source => "the source is the store, or is inside it"
+      :no_snapshots => "this store has no snapshots"
     }
   }
 }
@@ -126,4 +128,27 @@ pub fn Store.publish(self, snapshot: Snapshot, captures: Captures, progress: Pro
 
   progress.discard()
   @captures.tidy_up(kept: snapshot.name())
+}
+
+// A store that's opened to drop snapshots. Nothing is made in it, since its disk may be full.
+pub type Existing { pub readonly top: io.Folder }
+
+pub fn Existing.open_alone(path: Path) -> Existing {
+  Existing { top: io.Folder.open_to_edit(path) }
+}
+
+// Fails if `list` would show nothing, since the folder may not be a store at all.
+pub fn Existing.contents(self) -> Contents {
+  entries = @top.list()
+  contents = Contents {
+    finished: listing.finished_in(entries),
+    dropping: listing.dropping_in(entries),
+  }
+
+  has_unfinished = entries.any(entry => entry.name == names.unfinished)
+  if contents.finished.is_empty() and contents.dropping.is_empty() and not has_unfinished {
+    fail Refusal.no_snapshots
+  }
+
+  contents
 }

@@ -1,0 +1,44 @@
+// Drops snapshots from a store.
+import io
+import ./eraser { Eraser }
+import ./names { Snapshot }
+import ./plans
+import ./store { Existing }
+
+// `dropped` has the names that `list` showed, `left` counts the finished snapshots that stay, and
+// `freed` is in bytes.
+pub data Outcome { dropped: List<Text> = [], left: Int, freed: Int = 0, has_failed: Bool = false }
+
+type Run { eraser: Eraser = Eraser.new(), outcome: Outcome }
+
+pub fn carry_out(path: Path, asked: [Text]) -> Outcome {
+  store = Existing.open_alone(path)
+  contents = store.contents()
+  going = plans.to_drop(contents, asked)
+
+  // These go first, since one may have the name that another snapshot is about to need.
+  var run = Run { outcome: Outcome { left: contents.finished.size } }
+  for name in contents.dropping { run.erase(store.top, name, listed_as: name) }
+  for snapshot in going { run.drop(store.top, snapshot) }
+  Outcome { ..run.outcome, freed: run.eraser.freed }
+}
+
+fn Run.drop(edit self, top: io.Folder, snapshot: Snapshot) {
+  // `erase` syncs the new name before it deletes anything.
+  top.rename_new(snapshot.name(), snapshot.dropping_name(), durable: false) catch e {
+    eraser.report(e)
+    @outcome.has_failed = true
+    return
+  }
+
+  @outcome.left -= 1
+  @erase(top, snapshot.dropping_name(), listed_as: snapshot.name())
+}
+
+fn Run.erase(edit self, top: io.Folder, name: Str, listed_as: Str) {
+  if @eraser.erase(top, name) {
+    @outcome.dropped.push(listed_as)
+  } else {
+    @outcome.has_failed = true
+  }
+}

@@ -1,0 +1,133 @@
+// Runs main to drop snapshots.
+import file_details
+import io
+import server/scenarios { CommandResult, main_host, run_command, write_file }
+import ./helpers { bytes_held, describe, finished, is_shared, make }
+import ./main
+
+// Plays a scene in a store that has these folders, each with one file. A folder takes 4 KiB, and
+// so does its file, as on most real disks.
+fn with_store(folders: [Str], scene: fn()) {
+  scenarios.run(
+    main.main,
+    autostart: false,
+    files: [("work/a", "one"), ("work/sub/b", "two")],
+    () => {
+      for name in folders { write_file("store/{name}/a", "a".repeat(4096)) }
+      scene()
+    },
+  )
+}
+
+const first = "2027-01-01T090000Z"
+const second = "2027-01-02T090000Z"
+const third = "2027-01-03T090000Z"
+
+test "drop deletes each named snapshot once, and always the dropping ones" with scenarios {
+  with_store([first, "{second}.dropping", second, "{third}.partial", "2027-01-04T090000Z"], () => {
+    also = each("", second, "{second}.dropping")
+    expect run_command("drop --store store {third}.partial {second} {also}") == CommandResult {
+      stdout: """
+        drop {second}
+        drop {second}.dropping
+        drop {third}.partial
+        3 dropped, 2 kept, 24.0 KiB freed
+
+        """,
+    }
+
+    expect io.list_names("store") == [first, "2027-01-04T090000Z"]
+  })
+}
+
+test "drop deletes nothing if a name isn't a finished or dropping snapshot's" with scenarios {
+  others: List<Str> = [".linksnap-unfinished", "{first}-release", "notes.dropping"]
+  with_store([first, second, "{second}.dropping", "{second}.partial"] + others, () => {
+    write_file("store/{third}", "a file")
+    file_details.make_symlink_below(io.Folder.open_to_edit("store"), "{third}.partial", first)
+    before = describe("store")
+    name =
+      each(others + [third, "{third}.partial", "{first}.dropping", "{first}/a", "../store", "."])
+    result = run_command("drop --store store {second} {name}")
+    expect result.exit_code == 1 and result.stdout == "" and result.stderr.contains(name)
+    expect describe("store") == before
+  })
+}
+
+test "drop leaves a complete snapshot, if there is one" with scenarios {
+  with_store([first, second, "{third}.partial", "{third}.dropping"], () => {
+    before = describe("store")
+    expect run_command("drop --store store {first} {second}")
+      == CommandResult { exit_code: 1, stderr: "linksnap: that would leave no complete snapshot\n" }
+
+    expect describe("store") == before
+    for name in [first, second] { io.remove_tree("store/{name}") }
+    expect run_command("drop --store store {third}.partial --bytes").stdout
+      .ends_with("2 dropped, 0 kept, 16384 freed\n")
+  })
+}
+
+test "a store that's missing or has nothing to list isn't created or changed" with scenarios {
+  with_store(["{first}-release"], () => {
+    before = describe("store")
+    result = run_command("drop {first} --store {each("store", "missing")}")
+    expect result.exit_code == 1 and result.stdout == ""
+    expect describe("store") == before and not io.exists("missing")
+  })
+}
+
+test "after the last snapshot is dropped, make shares with the newest that's left" with scenarios {
+  with_store([], () => {
+    _ = make()
+    write_file("work/a", "changed")
+    middle = make()
+    expect run_command("drop --store store {make().trim_prefix("store/")}").exit_code == 0
+    expect is_shared(middle, make(), "a")
+  })
+}
+
+test "closed folders are emptied, no link is followed, and what stays is as it was" with scenarios {
+  with_store([], () => {
+    file_details.chmod("work/sub/b", 0o400)
+    going = make()
+    staying = make()
+    top = io.Folder.open_to_edit(".")
+    write_file("{going}/sub/own", "own")
+    file_details.make_symlink_below(top, "{going}/link", "../../{staying}/sub")
+    file_details.set_metadata(top, "{staying}/sub", mode: 0o555)
+    mode = each(0o555, 0o400, 0o300, 0)
+    held = bytes_held(["store"])
+    for path in ["{going}/sub", going] { file_details.set_metadata(top, path, mode: mode) }
+    before = describe(staying)
+
+    result = run_command("drop --store store --bytes {going.trim_prefix("store/")}")
+    expect result.exit_code == 0 and finished() == [staying] and describe(staying) == before
+    expect result.stdout.ends_with(" {held - bytes_held(["store"])} freed\n")
+  })
+}
+
+test "what can't be deleted is reported, and the rest still goes" with scenarios {
+  with_store([first, second, third], () => {
+    write_file("store/{first}/z", "z".repeat(4096))
+    main_host().edit_disk(disk => { disk.denied = ["store/{first}.dropping/a"] })
+    expect run_command("drop --store store {first} {second}") == CommandResult {
+      exit_code: 1,
+      stdout: "drop {second}\n1 dropped, 1 kept, 12.0 KiB freed\n",
+      stderr: "linksnap: couldn't delete \"store/{first}.dropping/a\": access is denied\n",
+    }
+
+    main_host().edit_disk(disk => { disk.denied = [] })
+    expect run_command("drop --store store {first}.dropping").stdout
+      == "drop {first}.dropping\n1 dropped, 1 kept, 8.0 KiB freed\n"
+  })
+}
+
+test "a snapshot whose dropping name is taken by something else stays whole" with scenarios {
+  with_store([first, second], () => {
+    write_file("store/{first}.dropping", "not a snapshot")
+    before = describe("store")
+    result = run_command("drop --store store {first}")
+    expect result.exit_code == 1 and result.stdout == "0 dropped, 2 kept, 0 B freed\n"
+    expect describe("store") == before
+  })
+}
