@@ -6,8 +6,8 @@ import unix { Machine }
 
 const top_name = ".linksnap"
 
-// That folder, or one inside it. The only way to get one is down from `open`, so nothing that's
-// saved or removed here can be in a snapshot.
+// That folder, or one inside it. The only way to get one is down from `open` or `find`, so nothing
+// that's saved or removed here can be in a snapshot.
 pub type Folder { opened: io.Folder }
 
 // Makes the folder if it's missing.
@@ -18,6 +18,18 @@ pub fn open(store: io.Folder) -> Folder {
 
   store.make_folders(top_name, mode: 0o700)
   Folder { opened: store.subfolder(top_name) }
+}
+
+// Like `open`, but makes nothing. Returns none if the folder is missing or can't be read.
+pub fn find(store: io.Folder) -> Folder? { find_in(store, top_name) }
+
+fn find_in(parent: io.Folder, name: Str) -> Folder? {
+  opened = parent.subfolder(name) catch e {
+    if e.reason is not :missing { ignore(e) }
+    return none
+  }
+
+  Folder { opened }
 }
 
 fn ignore(failure: io.Error) { Log.line("linksnap: ignored {failure}") }

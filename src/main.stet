@@ -36,11 +36,12 @@ claim never uses files except [
   books.Folder.save,
   books.Folder.remove,
 
-  // To make the store, and to publish a snapshot
+  // To make and lock the store, and to rename a snapshot
   io.make_folders,
   file_details.make_folder,
   io.sync_parent,
   io.Folder.open_to_edit,
+  io.Folder.lock,
   io.Folder.sync,
   io.Folder.sync_tree,
   io.Folder.rename_new,

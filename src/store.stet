@@ -23,12 +23,13 @@ pub data Captures { by_path: Map<Text, Capture> = Map() }
 
 Captures is Bytes { is_saved = true }
 
-pub type Refusal = in_use | holds_source | no_snapshots
+pub type Refusal = in_use | locked | holds_source | no_snapshots
 
 Refusal is Shown {
   fn text(self) -> LogLine {
     match self {
       :in_use => "another run is making a snapshot in this store"
+      :locked => "another run is at work in this store"
       :holds_source => "the source is the store, or is inside it"
       :no_snapshots => "this store has no snapshots"
     }
@@ -36,7 +37,23 @@ Refusal is Shown {
 }
 
 // A store in which only this run is making a snapshot.
-pub type Store { top: io.Folder, private: books.Folder, captures: books.Folder, lock: io.Lock }
+pub type Store {
+  top: io.Folder,
+  private: books.Folder,
+  captures: books.Folder,
+  locks: List<io.Lock>,
+}
+
+// This is the lock that keeps dropping apart from all other work, since it needs no room on the
+// disk and outlasts the records. Runs of `make` share it, and keep each other out by the records'
+// lock.
+fn lock_top(top: io.Folder, is_shared: Bool) -> io.Lock {
+  top.lock(wait: 0s, shared: is_shared) catch io.Error { reason: :busy, .. } { fail Refusal.locked }
+}
+
+fn lock_records(private: books.Folder) -> io.Lock {
+  private.lock() catch io.Error { reason: :busy, .. } { fail Refusal.in_use }
+}
 
 // A private folder above the source doesn't protect the copies, so a new store is private.
 fn create(location: Setting) {
@@ -57,9 +74,10 @@ pub fn Store.open(location: Setting, source: Path) -> Store {
   if not io.exists(path) { create(location) }
   top = io.Folder.open_to_edit(path)
   io.sync_parent(path)  // Whoever made it may not have got that far.
+  var locks: List<io.Lock> = [lock_top(top, is_shared: true)]
   private = books.open(top)
-  lock = private.lock() catch io.Error { reason: :busy, .. } { fail Refusal.in_use }
-  Store { top, private, captures: private.subfolder("captures"), lock }
+  locks.push(lock_records(private))
+  Store { top, private, captures: private.subfolder("captures"), locks }
 }
 
 pub fn Store.metadata(self) -> Metadata { file_details.metadata_of(@top) }
@@ -131,10 +149,17 @@ pub fn Store.publish(self, snapshot: Snapshot, captures: Captures, progress: Pro
 }
 
 // A store that's opened to drop snapshots. Nothing is made in it, since its disk may be full.
-pub type Existing { pub readonly top: io.Folder }
+pub type Existing { pub readonly top: io.Folder, private: books.Folder?, locks: List<io.Lock> }
 
+// Keeps every other run out, for as long as the result lasts.
 pub fn Existing.open_alone(path: Path) -> Existing {
-  Existing { top: io.Folder.open_to_edit(path) }
+  top = io.Folder.open_to_edit(path)
+  var locks: List<io.Lock> = [lock_top(top, is_shared: false)]
+
+  // An older version's `make` takes only this one.
+  private = books.find(top)
+  if private is some(records) { locks.push(lock_records(records)) }
+  Existing { top, private, locks }
 }
 
 // Fails if `list` would show nothing, since the folder may not be a store at all.

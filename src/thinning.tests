@@ -1,8 +1,9 @@
 // Runs main to drop snapshots.
 import file_details
 import io
+import sim
 import server/scenarios { CommandResult, main_host, run_command, write_file }
-import ./helpers { bytes_held, describe, finished, is_shared, make }
+import ./helpers { bytes_held, describe, finished, is_shared, last_operation, make }
 import ./main
 
 // Plays a scene in a store that has these folders, each with one file. A folder takes 4 KiB, and
@@ -129,5 +130,46 @@ test "a snapshot whose dropping name is taken by something else stays whole" wit
     result = run_command("drop --store store {first}")
     expect result.exit_code == 1 and result.stdout == "0 dropped, 2 kept, 0 B freed\n"
     expect describe("store") == before
+  })
+}
+
+test "only one run works in a store at a time, even if it has no records" with scenarios {
+  with_store([first, second], () => {
+    dropping = "drop --store store {first}"
+    other = "drop --store store {second}"
+    making = "make work store"
+    (paused, meanwhile) = each((dropping, other), (dropping, making), (making, dropping))
+    (one, seen) = sim.pause_at_file_operation(
+      each(1..=last_operation),
+      1m,
+      () => run_command(paused),
+      _ => {
+        is_under_way =
+          io.exists("store/.linksnap-unfinished") or io.exists("store/{first}.dropping")
+        if is_under_way { io.remove_tree("store/.linksnap") }
+        result = run_command(meanwhile)
+        if is_under_way {
+          expect result == CommandResult {
+            exit_code: 1,
+            stderr: "linksnap: another run is at work in this store\n",
+          }
+        }
+
+        result
+      },
+    )
+
+    // Two drops never take the last complete snapshots between them.
+    if meanwhile == other {
+      expect finished().size == 1 and (one.exit_code == 0) != (seen?.exit_code == 0)
+    }
+  })
+}
+
+test "a make that holds only the records' lock keeps a drop out" with scenarios {
+  with_store([first, second, ".linksnap"], () => {
+    _lock = io.lock("store/.linksnap/")
+    result = run_command("drop --store store {first}")
+    expect result.exit_code == 1 and result.stderr.contains("another run") and finished().size == 2
   })
 }
