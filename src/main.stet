@@ -66,6 +66,7 @@ type Names = List<Text> where it.size > 0
 
 data DropOptions {
   store: cli.File,  // the folder that has the snapshots
+  dry_run: Bool,    // say what would go, and change nothing
   bytes: Bool,      // print the exact size
 }
 
@@ -100,24 +101,38 @@ fn run_list(store: Path, options: ListOptions) -> u8 {
   if rows.any(row => row.usage is none) { 3 } else { 0 }
 }
 
-fn describe_outcome(outcome: Outcome, in_bytes: Bool) -> Text {
+fn describe_outcome(outcome: Outcome, is_dry_run: Bool, in_bytes: Bool) -> Text {
   lines = outcome.dropped.sorted().map(name => "drop {name}\n").join("")
-  freed = listing.size_text(outcome.freed, in_bytes)
-  "{lines}{outcome.dropped.size} dropped, {outcome.left} kept, {freed} freed\n"
+  freed: Text = if outcome.freed is some(bytes) { listing.size_text(bytes, in_bytes) } else { "?" }
+  ending = if is_dry_run { " (dry run)" } else { "" }
+  "{lines}{outcome.dropped.size} dropped, {outcome.left} kept, {freed} freed{ending}\n"
 }
 
 // Prints only at the end, so output that goes to the full disk doesn't stop it from making room.
-fn run_thinning(store: Path, asked: [Text], in_bytes: Bool) -> u8 {
-  outcome = thinning.carry_out(store, asked)
-  io.write_stdout(describe_outcome(outcome, in_bytes))
-  if outcome.has_failed { 1 } else { 0 }
+fn run_thinning(store: Path, asked: [Text], is_dry_run: Bool, in_bytes: Bool) -> u8 {
+  claim never uses files except [files.read, thinning.carry_out]
+  claim if is_dry_run { thinning.carry_out never called }
+
+  outcome = if is_dry_run {
+    thinning.dry_run(store, asked)
+  } else {
+    thinning.carry_out(store, asked)
+  }
+
+  io.write_stdout(describe_outcome(outcome, is_dry_run, in_bytes))
+  if outcome.has_failed { 1 } else if outcome.freed is none { 3 } else { 0 }
 }
 
 fn run(command: Command) -> u8 {
   match command {
     :make(source, store) => run_make(source.path(), store.setting())
     :list(store, options) => run_list(store.path(), options)
-    :drop(names, options) => run_thinning(options.store.path(), names, in_bytes: options.bytes)
+    :drop(names, options) => run_thinning(
+      options.store.path(),
+      names,
+      is_dry_run: options.dry_run,
+      in_bytes: options.bytes,
+    )
   }
 }
 

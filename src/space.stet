@@ -62,12 +62,17 @@ fn Meter.add(edit self, entry: Metadata) {
   if seen == entry.links { @usage.alone += bytes }
 }
 
-fn Meter.add_below(edit self, parent: io.Folder, name: Str) fails io.Error {
-  entry = file_details.metadata_in(parent, name) else fail parent.error(name, :missing)
-  @add(entry)
-  if entry.kind is :folder {
-    folder = parent.subfolder(name)
-    for inner in folder.list_names() { @add_below(folder, inner) }
+// If `is_going`, another run may be deleting the tree, and what's missing has no more to free.
+fn Meter.add_below(edit self, parent: io.Folder, name: Str, is_going: Bool) fails io.Error {
+  {
+    entry = file_details.metadata_in(parent, name) else fail parent.error(name, :missing)
+    @add(entry)
+    if entry.kind is :folder {
+      folder = parent.subfolder(name)
+      for inner in folder.list_names() { @add_below(folder, inner, is_going) }
+    }
+  } catch e {
+    if not (is_going and e.reason is :missing) { fail e }
   }
 }
 
@@ -79,6 +84,13 @@ pub fn freed_by_removing(entry: Metadata) -> Int {
 // Fails with :missing if part of the snapshot disappears meanwhile.
 pub fn measure(store: io.Folder, snapshot: Str) -> Usage {
   var meter = Meter {}
-  meter.add_below(store, snapshot)
+  meter.add_below(store, snapshot, is_going: false)
+  meter.usage
+}
+
+// Measures snapshots that are to be deleted as if they were one, so `alone` is what that frees.
+pub fn measure_going(store: io.Folder, snapshots: [Text]) -> Usage {
+  var meter = Meter {}
+  for snapshot in snapshots { meter.add_below(store, snapshot, is_going: true) }
   meter.usage
 }

@@ -151,6 +151,13 @@ pub fn Store.publish(self, snapshot: Snapshot, captures: Captures, progress: Pro
 // A store that's opened to drop snapshots. Nothing is made in it, since its disk may be full.
 pub type Existing { pub readonly top: io.Folder, private: books.Folder?, locks: List<io.Lock> }
 
+// Takes no lock, so it works at any time.
+pub fn Existing.open_to_read(path: Path) -> Existing {
+  top = io.Folder.open_to_read(path)
+  private = books.find(top)
+  Existing { top, private, locks: [] }
+}
+
 // Keeps every other run out, for as long as the result lasts.
 pub fn Existing.open_alone(path: Path) -> Existing {
   top = io.Folder.open_to_edit(path)

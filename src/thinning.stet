@@ -3,11 +3,33 @@ import io
 import ./eraser { Eraser }
 import ./names { Snapshot }
 import ./plans
+import ./space
 import ./store { Existing }
 
 // `dropped` has the names that `list` showed, `left` counts the finished snapshots that stay, and
-// `freed` is in bytes.
-pub data Outcome { dropped: List<Text> = [], left: Int, freed: Int = 0, has_failed: Bool = false }
+// `freed` is in bytes, or none if a dry run couldn't measure it.
+pub data Outcome {
+  dropped: List<Text> = [],
+  left: Int,
+  freed: Int? = none,
+  has_failed: Bool = false,
+}
+
+// Says what `carry_out` would do.
+pub fn dry_run(path: Path, asked: [Text]) -> Outcome {
+  claim never uses files except [files.read]
+
+  store = Existing.open_to_read(path)
+  contents = store.contents()
+  going = plans.to_drop(contents, asked)
+  dropped = contents.dropping + going.map(snapshot => snapshot.name())
+  freed = some(space.measure_going(store.top, dropped).alone) catch e {
+    Log.line("linksnap: couldn't measure {e}")
+    none
+  }
+
+  Outcome { dropped, left: contents.finished.size - going.size, freed }
+}
 
 type Run { eraser: Eraser = Eraser.new(), outcome: Outcome }
 

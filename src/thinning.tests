@@ -49,7 +49,7 @@ test "drop deletes nothing if a name isn't a finished or dropping snapshot's" wi
     before = describe("store")
     name =
       each(others + [third, "{third}.partial", "{first}.dropping", "{first}/a", "../store", "."])
-    result = run_command("drop --store store {second} {name}")
+    result = run_command("drop --store store {second} {name} {each("", "--dry-run")}")
     expect result.exit_code == 1 and result.stdout == "" and result.stderr.contains(name)
     expect describe("store") == before
   })
@@ -71,7 +71,7 @@ test "drop leaves a complete snapshot, if there is one" with scenarios {
 test "a store that's missing or has nothing to list isn't created or changed" with scenarios {
   with_store(["{first}-release"], () => {
     before = describe("store")
-    result = run_command("drop {first} --store {each("store", "missing")}")
+    result = run_command("drop {first} --store {each("store", "missing")} {each("", "--dry-run")}")
     expect result.exit_code == 1 and result.stdout == ""
     expect describe("store") == before and not io.exists("missing")
   })
@@ -171,5 +171,79 @@ test "a make that holds only the records' lock keeps a drop out" with scenarios 
     _lock = io.lock("store/.linksnap/")
     result = run_command("drop --store store {first}")
     expect result.exit_code == 1 and result.stderr.contains("another run") and finished().size == 2
+  })
+}
+
+// Runs a command dry and then for real. Both have to print the same, and report the space that
+// comes back. Returns what the second printed.
+fn check_dry_and_real(command: Str) -> Text {
+  before = describe("store")
+  held = bytes_held(["store"])
+  dry = run_command("{command} --bytes --dry-run")
+  expect dry.exit_code == 0 and dry.stderr == "" and describe("store") == before
+
+  real = run_command("{command} --bytes")
+  expect real.exit_code == 0 and real.stderr == ""
+  expect dry.stdout == "{real.stdout.trim_end()} (dry run)\n"
+  expect real.stdout.ends_with(" {held - bytes_held(["store"])} freed\n")
+  real.stdout
+}
+
+table Home   | folder: Str {
+  first      | "2027-01-01T090000Z"
+  deep       | "2027-01-01T090000Z/sub"
+  partial    | "2027-01-02T090000Z.partial"
+  dropping   | "2027-01-02T090000Z.dropping"
+  staying    | "2027-01-03T090000Z"
+  renamed    | "2027-01-03T090000Z-release"
+  unfinished | ".linksnap-unfinished"
+}
+
+type Film = short | long
+
+test "what's freed is what comes back, wherever the files have names" (names: List<(Film, Home)>)
+    with scenarios {
+  with_store(Home.all.map(home => home.folder), () => {
+    top = io.Folder.open_to_edit("store")
+    for film in Film.all {
+      top.save(film.name, "f".repeat(if film is :long { 9000 } else { 1 }))
+    }
+
+    for index, (film, home) in names {
+      file_details.make_hard_link_in(top, film.name, "{home.folder}/{index}")
+    }
+
+    for film in Film.all { top.remove(film.name) }
+    staying = [Home.staying, Home.renamed, Home.unfinished].map(home => "store/{home.folder}")
+    before = staying.map(path => describe(path))
+    _ = check_dry_and_real("drop --store store {first} {second}.partial")
+    expect staying.map(path => describe(path)) == before
+  })
+}
+
+test "a dry run that can't read a folder gives no size" with scenarios {
+  with_store([first, "{first}/closed", second], () => {
+    file_details.set_metadata(io.Folder.open_to_edit("store"), "{first}/closed", mode: 0)
+    expect run_command("drop --store store {first} --dry-run") == CommandResult {
+      exit_code: 3,
+      stdout: "drop {first}\n1 dropped, 1 kept, ? freed (dry run)\n",
+      stderr: "linksnap: couldn't measure \"store/{first}/closed\": access is denied\n",
+    }
+  })
+}
+
+test "a dry run works during any other run, and holds none up" with scenarios {
+  with_store([first, "{first}/sub", "{second}.dropping", second, third], () => {
+    dry = "drop --store store {second} --dry-run"
+    other = each("drop --store store {first}", "make work store")
+    (paused, meanwhile) = each((dry, other), (other, dry))
+    (one, _) = sim.pause_at_file_operation(
+      each(1..=last_operation),
+      1m,
+      () => run_command(paused),
+      _ => { expect run_command(meanwhile).exit_code == 0 },
+    )
+
+    expect one.exit_code == 0 and one.stderr == ""
   })
 }
