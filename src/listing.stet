@@ -49,26 +49,47 @@ pub fn rows_of(store: io.Folder) -> List<Row> {
   }
 
   entries = store.list()
-  var rows = finished_in(entries).map(found => row_of(store, found.name(), found.state.name))
-  for name in dropping_in(entries) { rows.push(row_of(store, name, "dropping")) }
-  rows.sort_by(row => row.name)
-  if entries.any(entry => entry.name == names.unfinished) {
-    rows.push(row_of(store, names.unfinished, "unfinished"))
+  finished = finished_in(entries).map(found => (found, measure(store, found.name())))
+  unfinished = entries
+    .first_where(entry => entry.name == names.unfinished)
+    .map(_ => measure(store, names.unfinished))
+
+  // A snapshot that has been dropped meanwhile may have lost files before they were counted.
+  later = store.list()
+  still_there = Set.of(later.map(entry => entry.name))
+  var rows = List<Row>()
+  for (found, measured) in finished {
+    if still_there.has(found.name()) { rows.push(row_of(found.name(), found.state.name, measured)) }
   }
 
+  for name in dropping_in(later) {
+    measured = Measured.ok(space.measure_going(store, [name])) catch e { :failed(e) }
+    rows.push(row_of(name, "dropping", measured))
+  }
+
+  rows.sort_by(row => row.name)
+  if unfinished is some(measured) { rows.push(row_of(names.unfinished, "unfinished", measured)) }
   rows
 }
 
-fn row_of(store: io.Folder, name: Str, state: Str) -> Row {
+// A failure is only reported once it's known that the snapshot gets a row.
+type Measured = ok(space.Usage) | failed(io.Error)
+
+fn measure(store: io.Folder, name: Str) -> Measured {
+  Measured.ok(space.measure(store, name)) catch e { :failed(e) }
+}
+
+fn row_of(name: Str, state: Str, measured: Measured) -> Row {
   proved require if state == "complete" { name.ends_with("Z") }
   claim result.name == name and result.state == state
 
-  usage = some(space.measure(store, name)) catch e {
-    Log.line("linksnap: couldn't measure {e}")
-    none
+  match measured {
+    :ok(usage) => Row { name, state, usage }
+    :failed(failure) => {
+      Log.line("linksnap: couldn't measure {failure}")
+      Row { name, state, usage: none }
+    }
   }
-
-  Row { name, state, usage }
 }
 
 pub fn table_of(rows: [Row], in_bytes: Bool) -> Text {

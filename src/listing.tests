@@ -1,6 +1,7 @@
 // Runs main on stores that have snapshots on their way out.
 import io
-import server/scenarios { CommandResult, run_command, write_file }
+import sim
+import server/scenarios { CommandResult, main_host, run_command, write_file }
 import ./helpers { describe, is_shared, make }
 import ./main
 
@@ -43,5 +44,50 @@ test "make ignores a dropping snapshot, and shares with the newest that's left" 
     third = make()
     expect is_shared(first, third, "a") and not is_shared(dropping, third, "b")
     expect describe(dropping) == before
+  })
+}
+
+test "a snapshot that's dropped during a listing is never shown as complete with files missing"
+    with scenarios {
+  with_source(() => {
+    going = "2027-01-01T090000Z{each("", ".partial")}"
+    for path in ["{going}/a", "{going}/sub/b", "{going}/z", "2027-01-02T090000Z/a"] {
+      write_file("store/{path}", "")
+    }
+
+    // The drop may get stuck halfway.
+    stuck: List<Text> = if each(false, true) { ["store/{going}.dropping/z"] } else { [] }
+    operation = each(1..=60)
+    (result, dropped) = sim.pause_at_file_operation(
+      operation,
+      1m,
+      () => run_command("list store"),
+      _ => {
+        main_host().edit_disk(disk => { disk.denied = stuck })
+        _ = run_command("drop --store store {going}")
+        main_host().edit_disk(disk => { disk.denied = [] })
+      },
+    )
+
+    if operation == 60 { expect dropped is none }  // So all were tried.
+    expect result.exit_code == 0 and result.stderr == ""
+    for row in result.stdout.lines().map(line => line.words().list()) {
+      if row[0] == going { expect row[2] == "3" }
+    }
+  })
+}
+
+test "a dropping snapshot that loses files during a listing still gets figures" with scenarios {
+  with_source(() => {
+    dropping = "2027-01-01T090000Z.dropping"
+    for path in ["a", "sub/b"] { write_file("store/{dropping}/{path}", "") }
+    (result, _) = sim.pause_at_file_operation(
+      each(1..=60),
+      1m,
+      () => run_command("list store"),
+      _ => run_command("drop --store store {dropping}"),
+    )
+
+    expect result.exit_code == 0 and result.stderr == ""
   })
 }
