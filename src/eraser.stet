@@ -5,6 +5,7 @@
 import file_details
 import io
 import unix { Metadata }
+import ./mounts
 import ./names
 import ./space
 
@@ -59,9 +60,9 @@ fn open_up(parent: io.Folder, name: Str, entry: Metadata) -> io.Folder {
   mode = entry.mode | 0o700
 
   // The mode is set through the open folder if it can be, in case a file has just taken its name.
-  folder = parent.subfolder(name) catch io.Error { reason: :denied, .. } {
+  folder = mounts.enter(parent, name) catch io.Error { reason: :denied, .. } {
     file_details.set_metadata(parent, name, mode: mode)
-    return parent.subfolder(name)
+    return mounts.enter(parent, name)
   }
 
   // Someone else's folder may let this user empty it all the same.

@@ -2,6 +2,7 @@
 import file_details
 import io
 import unix { Metadata }
+import ./mounts
 
 // `total` is the bytes that the snapshot would take if it were the only one, and `alone` those that
 // deleting it would free. Both count whole blocks, and include folders. `files` counts the names of
@@ -68,7 +69,7 @@ fn Meter.add_below(edit self, parent: io.Folder, name: Str, is_going: Bool) fail
     entry = file_details.metadata_in(parent, name) else fail parent.error(name, :missing)
     @add(entry)
     if entry.kind is :folder {
-      folder = parent.subfolder(name)
+      folder = if is_going { mounts.enter(parent, name) } else { parent.subfolder(name) }
       for inner in folder.list_names() { @add_below(folder, inner, is_going) }
     }
   } catch e {

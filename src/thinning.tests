@@ -2,6 +2,7 @@
 import file_details
 import io
 import sim
+import unix { FileIdentity, FileInfo }
 import server/scenarios { CommandResult, main_host, run_command, write_file }
 import ./helpers { bytes_held, describe, finished, is_shared, last_operation, make }
 import ./main
@@ -245,5 +246,25 @@ test "a dry run works during any other run, and holds none up" with scenarios {
     )
 
     expect one.exit_code == 0 and one.stderr == ""
+  })
+}
+
+test "a disk that's mounted in a snapshot is left alone" with scenarios {
+  with_store([first, "{first}/disk", second], () => {
+    before = describe("store/{first}/disk")
+    if each(false, true) {
+      main_host().edit_disk(disk => disk.mount("store/{first}/disk"))
+    } else {
+      // A bind mount has the store's device. Each folder is compared with the one above it.
+      for mount in [1, 1, 1, 2, 1, 1, 1, 2] {
+        FileInfo.id_of.answer_next(:ok(FileIdentity { mount, created: none }))
+      }
+    }
+
+    expect run_command("drop --store store {first} --dry-run").stdout.contains("? freed")
+    result = run_command("drop --store store {first}")
+    expect result.exit_code == 1 and result.stdout == "0 dropped, 1 kept, 4.0 KiB freed\n"
+    expect result.stderr.starts_with("linksnap: couldn't delete \"store/{first}.dropping/disk\"")
+    expect describe("store/{first}.dropping/disk") == before
   })
 }
