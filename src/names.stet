@@ -23,6 +23,10 @@ pub fn Snapshot.name(self) -> Text {
   "{@date}{@state.suffix}"
 }
 
+pub fn Snapshot.day(self) -> time.Date {
+  time.Date.parse(@date.cut('T').0) else panic("a snapshot's name begins with its day")
+}
+
 // Returns the time in UTC, to the second. It has no colons, which scp and Windows shares dislike.
 pub fn date_of(moment: Moment) -> Text {
   clock = time.time_of_day(moment)
