@@ -59,6 +59,11 @@ pub fn Folder.list_names(self) -> List<Text> {
   }
 }
 
+// Lists a subfolder without making or mending it. There are no names if it's missing or unreadable.
+pub fn Folder.names_in(self, name: Str) -> List<Text> {
+  if find_in(@opened, name) is some(folder) { folder.list_names() } else { [] }
+}
+
 // Returns none if the record is missing or can't be read.
 pub fn Folder.read(self, name: Str) -> List<u8>? {
   // Running out of memory can't be caught, and a damaged record may have any size.

@@ -8,6 +8,8 @@ import ./books
 import ./capture
 import ./eraser
 import ./listing
+import ./plans { Kept, Request }
+import ./retention { Count, Rules }
 import ./thinning { Outcome }
 import ./tree
 
@@ -56,11 +58,24 @@ data Options { command: Command }
 type Command =
   | make(source: cli.File, store: cli.File)  // add a snapshot of SOURCE to STORE
   | list(store: cli.File, ListOptions)  // list the snapshots, and the space that each alone holds
+  | prune(PruneOptions)  // delete the snapshots that no rule keeps
   | drop(names: Names, DropOptions)  // delete the snapshots that have these names
 
 data ListOptions {
   bytes: Bool,  // print exact sizes
 }
+
+data PruneOptions {
+  store: cli.File,  // the folder that has the snapshots
+  last: Count?,     // keep the N newest snapshots
+  daily: Count?,    // keep the newest of each of the N latest days that have one
+  weekly: Count?,   // the same for weeks, from Monday to Sunday
+  monthly: Count?,  // the same for calendar months
+  dry_run: Bool,    // say what would go, and change nothing
+  bytes: Bool,      // print the exact size
+}
+  where (last else daily else weekly else monthly) is not none,
+    "give at least one of --last, --daily, --weekly and --monthly"
 
 type Names = List<Text> where it.size > 0
 
@@ -72,7 +87,12 @@ data DropOptions {
 
 Options is cli.Cli { command as "COMMAND" }
 ListOptions is cli.Cli
+PruneOptions is cli.Cli { store as "--store STORE" }
 DropOptions is cli.Cli { store as "--store STORE" }
+
+fn PruneOptions.rules(self) -> Rules {
+  Rules { last: @last, daily: @daily, weekly: @weekly, monthly: @monthly }
+}
 
 fn describe_tally(tally: capture.Tally) -> Text {
   var text = "{tally.copied} copied ({printf.format_size(tally.copied_bytes, :binary)})"
@@ -101,22 +121,32 @@ fn run_list(store: Path, options: ListOptions) -> u8 {
   if rows.any(row => row.usage is none) { 3 } else { 0 }
 }
 
+fn describe_reasons(kept: Kept) -> Text {
+  if kept.rules.is_empty() { "base" } else { kept.rules.map(rule => rule.name).join(", ") }
+}
+
 fn describe_outcome(outcome: Outcome, is_dry_run: Bool, in_bytes: Bool) -> Text {
-  lines = outcome.dropped.sorted().map(name => "drop {name}\n").join("")
+  var by_name: List<(Text, Text)> = outcome.dropped.map(name => (name, "drop {name}\n"))
+  for kept in outcome.kept {
+    name = kept.snapshot.name()
+    by_name.push((name, "keep {name} {describe_reasons(kept)}\n"))
+  }
+
+  lines = by_name.sorted().map(((_, line)) => line).join("")
   freed: Text = if outcome.freed is some(bytes) { listing.size_text(bytes, in_bytes) } else { "?" }
   ending = if is_dry_run { " (dry run)" } else { "" }
   "{lines}{outcome.dropped.size} dropped, {outcome.left} kept, {freed} freed{ending}\n"
 }
 
 // Prints only at the end, so output that goes to the full disk doesn't stop it from making room.
-fn run_thinning(store: Path, asked: [Text], is_dry_run: Bool, in_bytes: Bool) -> u8 {
+fn run_thinning(store: Path, request: Request, is_dry_run: Bool, in_bytes: Bool) -> u8 {
   claim never uses files except [files.read, thinning.carry_out]
   claim if is_dry_run { thinning.carry_out never called }
 
   outcome = if is_dry_run {
-    thinning.dry_run(store, asked)
+    thinning.dry_run(store, request)
   } else {
-    thinning.carry_out(store, asked)
+    thinning.carry_out(store, request)
   }
 
   io.write_stdout(describe_outcome(outcome, is_dry_run, in_bytes))
@@ -127,9 +157,15 @@ fn run(command: Command) -> u8 {
   match command {
     :make(source, store) => run_make(source.path(), store.setting())
     :list(store, options) => run_list(store.path(), options)
+    :prune(options) => run_thinning(
+      options.store.path(),
+      :prune(options.rules()),
+      is_dry_run: options.dry_run,
+      in_bytes: options.bytes,
+    )
     :drop(names, options) => run_thinning(
       options.store.path(),
-      names,
+      :drop(names),
       is_dry_run: options.dry_run,
       in_bytes: options.bytes,
     )

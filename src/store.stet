@@ -18,6 +18,8 @@ import ./stamps { Capture }
 import ./stored
 import ./tree
 
+const captures_name = "captures"
+
 // The capture of each file in a snapshot, by its path there.
 pub data Captures { by_path: Map<Text, Capture> = Map() }
 
@@ -77,7 +79,7 @@ pub fn Store.open(location: Setting, source: Path) -> Store {
   var locks: List<io.Lock> = [lock_top(top, is_shared: true)]
   private = books.open(top)
   locks.push(lock_records(private))
-  Store { top, private, captures: private.subfolder("captures"), locks }
+  Store { top, private, captures: private.subfolder(captures_name), locks }
 }
 
 pub fn Store.metadata(self) -> Metadata { file_details.metadata_of(@top) }
@@ -86,15 +88,14 @@ pub fn Store.open_last_snapshot(self) -> (stored.Folder?, Captures) {
   // One snapshot's captures never vouch for another's files.
   claim before Store.captures_of(_, snapshot) { stored.open(_, snapshot) returned _ }
 
-  last = @last_snapshot() else return (none, Captures {})
+  last = last_among(listing.finished_in(@top.list()), @captures.list_names())
+    else return (none, Captures {})
   (stored.open(@top, last), @captures_of(last))
 }
 
 // Returns the snapshot that the next one shares its files with. That's the one that has captures,
 // which needn't have the latest date if the clock has been set back.
-fn Store.last_snapshot(self) -> Snapshot? {
-  snapshots = listing.finished_in(@top.list())
-  captured = @captures.list_names()
+fn last_among(snapshots: [Snapshot], captured: [Text]) -> Snapshot? {
   snapshots.last_where(snapshot => captured.has(snapshot.name())) else snapshots.last()
 }
 
@@ -183,4 +184,10 @@ pub fn Existing.contents(self) -> Contents {
   }
 
   contents
+}
+
+// Returns the one of these that the next `make` would share with.
+pub fn Existing.last_snapshot(self, finished: [Snapshot]) -> Snapshot? {
+  captured = if @private is some(private) { private.names_in(captures_name) } else { [] }
+  last_among(finished, captured)
 }

@@ -2,7 +2,7 @@
 import io
 import ./eraser { Eraser }
 import ./names { Snapshot }
-import ./plans
+import ./plans { Contents, Kept, Plan, Request }
 import ./space
 import ./store { Existing }
 
@@ -10,38 +10,47 @@ import ./store { Existing }
 // `freed` is in bytes, or none if a dry run couldn't measure it.
 pub data Outcome {
   dropped: List<Text> = [],
+  kept: List<Kept>,
   left: Int,
   freed: Int? = none,
   has_failed: Bool = false,
 }
 
+fn plan_for(store: Existing, contents: Contents, request: Request) -> Plan {
+  match request {
+    :prune(rules) =>
+      plans.to_prune(contents.finished, rules, store.last_snapshot(contents.finished))
+    :drop(names) => Plan { going: plans.to_drop(contents, names) }
+  }
+}
+
 // Says what `carry_out` would do.
-pub fn dry_run(path: Path, asked: [Text]) -> Outcome {
+pub fn dry_run(path: Path, request: Request) -> Outcome {
   claim never uses files except [files.read]
 
   store = Existing.open_to_read(path)
   contents = store.contents()
-  going = plans.to_drop(contents, asked)
-  dropped = contents.dropping + going.map(snapshot => snapshot.name())
+  plan = plan_for(store, contents, request)
+  dropped = contents.dropping + plan.going.map(snapshot => snapshot.name())
   freed = some(space.measure_going(store.top, dropped).alone) catch e {
     Log.line("linksnap: couldn't measure {e}")
     none
   }
 
-  Outcome { dropped, left: contents.finished.size - going.size, freed }
+  Outcome { dropped, kept: plan.kept, left: contents.finished.size - plan.going.size, freed }
 }
 
 type Run { eraser: Eraser = Eraser.new(), outcome: Outcome }
 
-pub fn carry_out(path: Path, asked: [Text]) -> Outcome {
+pub fn carry_out(path: Path, request: Request) -> Outcome {
   store = Existing.open_alone(path)
   contents = store.contents()
-  going = plans.to_drop(contents, asked)
+  plan = plan_for(store, contents, request)
 
   // These go first, since one may have the name that another snapshot is about to need.
-  var run = Run { outcome: Outcome { left: contents.finished.size } }
+  var run = Run { outcome: Outcome { kept: plan.kept, left: contents.finished.size } }
   for name in contents.dropping { run.erase(store.top, name, listed_as: name) }
-  run.drop_all(store.top, going)
+  run.drop_all(store.top, plan.going)
   Outcome { ..run.outcome, freed: run.eraser.freed }
 }
 

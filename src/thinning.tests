@@ -5,21 +5,7 @@ import sim
 import unix { FileIdentity, FileInfo }
 import server/scenarios { CommandResult, main_host, run_command, write_file }
 import ./helpers { bytes_held, describe, finished, is_shared, last_operation, make }
-import ./main
-
-// Plays a scene in a store that has these folders, each with one file. A folder takes 4 KiB, and
-// so does its file, as on most real disks.
-fn with_store(folders: [Str], scene: fn()) {
-  scenarios.run(
-    main.main,
-    autostart: false,
-    files: [("work/a", "one"), ("work/sub/b", "two")],
-    () => {
-      for name in folders { write_file("store/{name}/a", "a".repeat(4096)) }
-      scene()
-    },
-  )
-}
+import ./stores { check_dry_and_real, with_store }
 
 const first = "2027-01-01T090000Z"
 const second = "2027-01-02T090000Z"
@@ -173,21 +159,6 @@ test "a make that holds only the records' lock keeps a drop out" with scenarios 
     result = run_command("drop --store store {first}")
     expect result.exit_code == 1 and result.stderr.contains("another run") and finished().size == 2
   })
-}
-
-// Runs a command dry and then for real. Both have to print the same, and report the space that
-// comes back. Returns what the second printed.
-fn check_dry_and_real(command: Str) -> Text {
-  before = describe("store")
-  held = bytes_held(["store"])
-  dry = run_command("{command} --bytes --dry-run")
-  expect dry.exit_code == 0 and dry.stderr == "" and describe("store") == before
-
-  real = run_command("{command} --bytes")
-  expect real.exit_code == 0 and real.stderr == ""
-  expect dry.stdout == "{real.stdout.trim_end()} (dry run)\n"
-  expect real.stdout.ends_with(" {held - bytes_held(["store"])} freed\n")
-  real.stdout
 }
 
 table Home   | folder: Str {
