@@ -19,6 +19,9 @@ pub fn report(failure: io.Error) { Log.line("linksnap: couldn't delete {failure}
 // Deletes all that it can, and reports the rest. Returns true if nothing is left.
 pub fn Eraser.erase(edit self, store: io.Folder, name: Str) -> Bool {
   require names.is_dropping(name)
+  claim never uses files except [files.read, io.Folder.sync, io.Folder.remove, open_up]
+  claim never uses io.Folder.remove except [Eraser.remove]
+  claim before Eraser.remove(_, _, _) { io.Folder.sync returned _ }
 
   {
     // A power cut mustn't bring back its old name. If an earlier run renamed it, that may have been
@@ -57,6 +60,10 @@ fn Eraser.remove(edit self, parent: io.Folder, name: Str) -> Bool {
 
 // Opens a folder, and lets its owner empty it. Others get no more than they had.
 fn open_up(parent: io.Folder, name: Str, entry: Metadata) -> io.Folder {
+  proved require entry.kind is :folder
+  claim never uses files except [files.read, file_details.set_metadata]
+  claim before file_details.set_metadata(_, _, given, _, _, _, _) { given == (entry.mode | 0o700) }
+
   mode = entry.mode | 0o700
 
   // The mode is set through the open folder if it can be, in case a file has just taken its name.

@@ -35,21 +35,31 @@ pub type Row { pub readonly name: Text, pub readonly state: Text, pub readonly u
     @name != ".linksnap-unfinished" and not @name.ends_with(".partial")
   }
 
+  // Nor is one that may have lost files called complete or partial.
+  claim if @state == "complete" or @state == "partial" { not @name.ends_with(".dropping") }
+
+// Whether each row that's complete or partial has an entry of its name.
+spec fn has_finished_rows(entries: [io.Entry], rows: [Row]) -> Bool {
+  every row in rows {
+    if row.state == "complete" or row.state == "partial" {
+      any entry in entries { entry.name == row.name }
+    }
+  }
+}
+
 // Takes no lock, so it works during a run, and for users who can't make snapshots.
 pub fn rows_of(store: io.Folder) -> List<Row> {
-  // A row is complete only if the store has a folder of just that name.
+  // A row is complete or partial only if the store still has just that name once it's measured.
+  claim before space.measure(_, _) { io.Folder.list.calls.size == 1 }
   claim if succeeds {
-    any io.Folder.list(_, _) returned entries {
-      every row in result {
-        if row.state == "complete" {
-          any entry in entries { entry.name == row.name }
-        }
-      }
-    }
+    io.Folder.list.calls.size == 2
+      and last io.Folder.list returned entries
+      and has_finished_rows(entries, result)
   }
 
   entries = store.list()
-  finished = finished_in(entries).map(found => (found, measure(store, found.name())))
+  finished = finished_in(entries)
+  sizes = finished.map(found => measure(store, found.name()))
   unfinished = entries
     .first_where(entry => entry.name == names.unfinished)
     .map(_ => measure(store, names.unfinished))
@@ -58,11 +68,16 @@ pub fn rows_of(store: io.Folder) -> List<Row> {
   later = store.list()
   still_there = Set.of(later.map(entry => entry.name))
   var rows = List<Row>()
-  for (found, measured) in finished {
-    if still_there.has(found.name()) { rows.push(row_of(found.name(), found.state.name, measured)) }
+  for at, found in finished {
+    invariant has_finished_rows(later, rows)
+
+    name = found.name()
+    if still_there.has(name) { rows.push(row_of(name, found.state.name, sizes[at])) }
   }
 
   for name in dropping_in(later) {
+    invariant has_finished_rows(later, rows)
+
     measured = Measured.ok(space.measure_going(store, [name])) catch e { :failed(e) }
     rows.push(row_of(name, "dropping", measured))
   }
@@ -81,6 +96,7 @@ fn measure(store: io.Folder, name: Str) -> Measured {
 
 fn row_of(name: Str, state: Str, measured: Measured) -> Row {
   proved require if state == "complete" { name.ends_with("Z") }
+  proved require if state == "partial" { name.ends_with(".partial") }
   claim result.name == name and result.state == state
 
   match measured {

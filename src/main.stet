@@ -108,6 +108,8 @@ fn run_make(source: Path, store_path: Setting) -> u8 {
     result == if capture.Run.leave_out called { 3 } else { 0 }
   }
 
+  claim never uses eraser.Eraser.erase
+
   summary = capture.make(source, store_path)
   io.write_stdout("{summary.snapshot.name()}: {describe_tally(summary.tally)}\n")
   if summary.snapshot.state is :partial { 3 } else { 0 }

@@ -26,6 +26,21 @@ Refusal is Shown {
 
 // Returns the finished snapshots that have these names.
 pub fn to_drop(contents: Contents, asked: [Text]) -> List<Snapshot> {
+  claim if succeeds {
+    result == contents.finished.filter(snapshot => asked.has(snapshot.name()))
+  }
+
+  claim if succeeds {
+    every name in asked {
+      contents.dropping.has(name) or any snapshot in contents.finished { snapshot.is_named(name) }
+    }
+  }
+
+  // A store that has a complete snapshot is never left without one.
+  claim if succeeds and contents.finished.any(snapshot => snapshot.state is :complete) {
+    any snapshot in contents.finished { snapshot.state is :complete and not result.has(snapshot) }
+  }
+
   known = Set.of(contents.finished.map(snapshot => snapshot.name()) + contents.dropping)
   for name in asked {
     if not known.has(name) { fail Refusal.not_a_snapshot(name) }
@@ -41,6 +56,22 @@ pub fn to_drop(contents: Contents, asked: [Text]) -> List<Snapshot> {
 
 // `base` is the snapshot that the next `make` would share with.
 pub fn to_prune(finished: [Snapshot], rules: Rules, base: Snapshot?) -> Plan {
+  claim result.going.size + result.kept.size == finished.size
+  claim every snapshot in result.going {
+    base != snapshot and any at in 0..finished.size {
+      finished[at] == snapshot and rules.reasons_for(finished)[at].is_empty()
+    }
+  }
+
+  claim every kept in result.kept { not kept.rules.is_empty() or base == kept.snapshot }
+
+  // Whatever the rules, the newest complete snapshot stays.
+  claim if rules.keeps_any() {
+    every at in 0..finished.size {
+      if retention.is_newest_complete(finished, at) { not result.going.has(finished[at]) }
+    }
+  }
+
   reasons = rules.reasons_for(finished)
   var plan = Plan {}
   for at, snapshot in finished {

@@ -43,6 +43,17 @@ pub fn dry_run(path: Path, request: Request) -> Outcome {
 type Run { eraser: Eraser = Eraser.new(), outcome: Outcome }
 
 pub fn carry_out(path: Path, request: Request) -> Outcome {
+  claim never uses files except [files.read, Existing.open_alone, Run.drop, Run.erase]
+
+  // The plan is made once other runs are locked out, and only what's in it is renamed.
+  claim before Existing.contents(_) { Existing.open_alone returned _ }
+  claim before Run.drop(_, _, snapshot) {
+    any plan_for(_, _, _) returned plan { plan.going.has(snapshot) }
+  }
+
+  // So a request that's refused deletes nothing.
+  claim before Run.erase(_, _, _, _) { plan_for returned _ }
+
   store = Existing.open_alone(path)
   contents = store.contents()
   plan = plan_for(store, contents, request)
@@ -70,6 +81,12 @@ fn Run.drop_all(edit self, top: io.Folder, going: [Snapshot]) {
 
 // Fails only if the snapshot can't be renamed.
 fn Run.drop(edit self, top: io.Folder, snapshot: Snapshot) {
+  claim before io.Folder.rename_new(_, from, to, _, into) {
+    snapshot.is_named(from) and to == "{from}.dropping" and into is none
+  }
+
+  claim before Eraser.erase(_, _, name) { io.Folder.rename_new(_, _, name) returned _ }
+
   // `erase` syncs the new name before it deletes anything.
   top.rename_new(snapshot.name(), snapshot.dropping_name(), durable: false)
   @outcome.left -= 1
