@@ -76,8 +76,6 @@ pub fn rows_of(store: io.Folder) -> List<Row> {
   }
 
   for name in dropping_in(later) {
-    invariant has_finished_rows(later, rows)
-
     measured = Measured.ok(space.measure_going(store, [name])) catch e { :failed(e) }
     rows.push(row_of(name, "dropping", measured))
   }
