@@ -75,9 +75,9 @@
   One that's larger than the machine's memory counts as unreadable.
 - Only one `make`, `prune` or `drop` works in a store at a time, and another is refused. They lock
   the store's own folder, so they're also refused under `flock STORE`.
-- `list` and dry runs work at any time, but during a run their sizes may be out of date, and those of
-  `list` may be missing. It goes by names, so a snapshot that's half deleted by hand is still called
-  complete. One that's dropped while it's measured is shown as dropping, or not at all.
+- `list` and dry runs work at any time, but during a run their sizes may be out of date, and those
+  of `list` may be missing. It goes by names, so a snapshot that's half deleted by hand is still
+  called complete. One that's dropped while it's measured is shown as dropping, or not at all.
 - A snapshot has the date at which the run that finished it began. If that's taken, the run waits
   for the next second.
 - An interrupted run loses the file that it was copying. Those from before its last checkpoint
@@ -94,11 +94,12 @@
 - A `drop` that's refused doesn't delete the dropping snapshots either. In a store that has no
   complete snapshot, every partial one may be dropped.
 - An N of 2^63 or more is a wrong command line. If a rule is given twice, the later N counts.
-- `prune` and `drop` leave the records alone. If they can't read them, they report that, and take the
-  newest snapshot for the one that `make` would share with.
+- `prune` and `drop` leave the records alone. If they can't read them, they report that, and take
+  the newest snapshot for the one that `make` would share with.
 - A disk that's mounted in a snapshot isn't entered, and is reported as something that can't be
   deleted.
 - A disk may be too full even to rename a snapshot. That one is tried again once others have gone.
   If there's still no room it's reported, and stays whole.
-- A dry run takes it that everything can be deleted. Like ALONE, what's freed goes by the blocks that
-  the disk reports, so a file that's still open, or whose blocks the disk shares, comes back later.
+- A dry run takes it that everything can be deleted. Like ALONE, what's freed goes by the blocks
+  that the disk reports, so a file that's still open, or whose blocks the disk shares, comes back
+  later.

@@ -25,18 +25,18 @@ TOTAL is the space that a snapshot would take by itself, and ALONE is what delet
 | complete | `DATE` | It has every file, folder and symbolic link, and is on the disk. |
 | partial | `DATE.partial` | It lacks what couldn't be read or given its name, or changed in each of five tries. `make` names those. |
 | unfinished | `.linksnap-unfinished` | A run is under way, or was interrupted. The next `make` continues it. |
+| dropping | `NAME.dropping` | It's being deleted, or that was interrupted. The next `prune` or `drop` deletes it. |
 
 The exit code is 0 for success, 1 for a failure, 2 for a wrong command line, and 3 for a partial
-snapshot or a listing with figures missing.
+snapshot, or a listing or dry run with figures missing.
 
 Once the whole source has been copied, `make` takes a last look at every folder, and adds each name
 that the snapshot lacks. So a file that's moved during a run may be kept twice. **One that's moved
 during that last look, or onto a name that's already captured, can still be missed.**
 
-To restore, copy files out with `cp -a`. To drop a snapshot, use `rm -rf`, after
-`find SNAPSHOT -type d -exec chmod u+w {} +` if it has read-only folders. **Don't edit or chmod a file
-inside a snapshot,** since that changes every snapshot that shares it. So does editing one that you
-have moved or hard-linked out of a snapshot.
+To restore, copy files out with `cp -a`. **Don't edit or chmod a file inside a snapshot,** since
+that changes every snapshot that shares it. So does editing one that you have moved or hard-linked
+out of a snapshot.
 
 The store has to be on a disk with hard links, Unix modes and times as fine and as wide as the
 source's, and has to let root set owners if root runs it. Bytes, modes, POSIX ACLs and
@@ -52,27 +52,73 @@ keeps them from the original. A store that was created in a folder with a defaul
 its entries, which opening it would let in too, so first run `setfacl -b store`.
 
 Earlier snapshots are never changed, so those from a version that didn't keep ACLs may be more open
-than their originals. Delete them before you open the store.
+than their originals. Drop them before you open the store.
 
 The records in the store's `.linksnap` only save time. If one is damaged or can't be read, `make`
 says that it was ignored, and compares files instead.
 
 On a small virtual machine, a run over a million unchanged files took 21 s and 400 MB of memory.
 
+## Dropping snapshots
+
+    linksnap prune --store STORE [--last N] [--daily N] [--weekly N] [--monthly N] [--dry-run] [--bytes]
+    linksnap drop --store STORE NAME... [--dry-run] [--bytes]
+
+Use these and not `rm`, which leaves a snapshot listed as complete if it's interrupted. They make
+nothing new, so they work on a full disk, and they get into read-only folders.
+
+    $ linksnap prune --store store --last 1 --daily 2 --dry-run
+    drop 2027-01-04T020000Z
+    keep 2027-01-05T020000Z daily
+    drop 2027-01-06T020000Z
+    keep 2027-01-06T093000Z last, daily
+    2 dropped, 2 kept, 5.0 MiB freed (dry run)
+
+The size is like ALONE, but for the dropped snapshots together, so it includes the files that only
+they share. `--dry-run` changes nothing, so it's how to find out what you'd gain.
+
+`prune` needs at least one rule. Each counts separately, and what none keeps is dropped.
+- `--last N` keeps the N newest snapshots.
+- `--daily N` keeps the newest of each of the N latest days that have one, so a pause in backups
+  ages nothing out. `--weekly` (Monday to Sunday) and `--monthly` work alike. All go by the names,
+  in UTC.
+- The rules are applied to the complete snapshots alone, and again with the partial ones, and what
+  either keeps stays. So a partial snapshot never displaces a complete one.
+- The snapshot that the next `make` would share with stays too. If no rule keeps it, as after the
+  clock was set back, its reason is `base`.
+
+`drop` takes names as `list` prints them. It deletes nothing if one isn't a finished or dropping
+snapshot, or if the last complete ones would go. If either command can't delete something, it says
+so, goes on with the rest and exits with 1.
+
+**To keep a snapshot for good, rename it,** as in
+`mv store/2027-01-06T093000Z store/2027-01-06T093000Z-release`. It's then no longer listed or shared
+with, and like the unfinished snapshot and anything else in the store, it's left alone.
+
+Here's a nightly routine, as a line for `crontab -e`. It prunes even if `make` fails, since a full
+disk may be the cause.
+
+    0 2 * * * cd /srv/team && { linksnap make work store; linksnap prune --store store --daily 7 --weekly 4 --monthly 12; }
+
+Only one `make`, `prune` or `drop` works in a store at a time. `list` and dry runs work at any time.
+Dropping a snapshot of a million files took 9 s, and a dry run took 3 s for each such snapshot.
+
 ## What's proved, and what's only tested
 The proofs are about the program's decisions, and the calls that it makes to the system. None covers
 what a disk does with those calls, or rules out a crash. The numbers are those of NOTES.md's rules.
 
 ### 1. Earlier snapshots and the source are left alone
-- **Checked by the compiler:** Only the functions that are listed in src/main.stet change a disk, and
-  `list` uses none. Those that write files, remove names or set attributes work in the unfinished
-  tree or in `.linksnap`. A folder of an earlier snapshot or of the source has another type, and
-  can't be passed to them. In the tree, only a file that has just been created is written.
+- **Checked by the compiler:** Only the functions that are listed in src/main.stet change a disk,
+  and `list` uses none. Those by which `make` writes files, removes names or sets attributes work in
+  the unfinished tree or in `.linksnap`. A folder of an earlier snapshot or of the source has
+  another type, and can't be passed to them. In the tree, only a file that has just been created is
+  written.
 - **Proved:** Only the unfinished tree is renamed to a date, by a call that replaces nothing, and the
   run doesn't go on filling it afterward.
 - **Proved:** A file is linked or continued only after its copy was found not to be the original
   itself.
-- **Checked at run time:** Any write outside the store is denied.
+- **Checked at run time:** Any write outside the store is denied. The limits go by position, so they
+  also let `drop` write at its second NAME, taken as a path. It never uses a NAME that way.
 - **Only tested:** That earlier bytes, modes and times do stay the same, that the locks keep two runs
   apart, and that a source inside the store is refused.
 
@@ -139,6 +185,37 @@ what a disk does with those calls, or rules out a crash. The numbers are those o
 - **Checked by the compiler:** ACLs are only set on the unfinished tree's folders and on files that
   have just been created, by the functions of rule 1.
 - **Only tested:** That earlier ACLs do stay the same.
+
+### 9. Dropping leaves the snapshots that stay alone
+- **Checked by the compiler:** Deleting only removes names, sets attributes in the one function that
+  opens up a folder, and syncs. `make` never deletes a snapshot.
+- **Checked on every call:** The folder that's deleted has a dropping snapshot's name.
+- **Proved:** That function is only given an entry that was found to be a folder, and the mode that
+  it sets only adds the owner's rights.
+- **Proved:** The plan is made after the store is opened for this run alone, and only a snapshot in
+  the plan is renamed. A request that's refused deletes nothing.
+- **Proved:** The plan for `drop` has exactly the finished snapshots that were named, and leaves a
+  complete one if there was one. The plan for `prune` has only snapshots that no rule keeps, and
+  never the newest complete one or the one that was found to be the base.
+- **Proved:** Given each snapshot's period, a rule picks exactly the newest in each of the N latest.
+- **Only tested:** Working out the periods and combining the rules, which are checked against a
+  model. Also finding the base, the locks, following no link, stopping at a mount, and that what
+  stays really is the same.
+
+### 10. A partly deleted snapshot isn't listed as complete or partial
+- **Proved:** A snapshot is deleted only after its rename to `NAME.dropping` has succeeded. Each
+  deletion, also of one that an earlier run left, begins with a sync that has to succeed.
+- **Proved:** No row calls a `.dropping` folder complete or partial. A row is only called that if
+  the store still had its name after the finished snapshots were measured.
+- **Only tested:** Syncing the right folder. A simulated disk tries kills, power cuts, failed syncs
+  and a failure of each call in turn, and a script kills a real run.
+
+### 11. What's reported as freed comes back
+- **Proved:** A dry run never calls the code that changes a disk. It adds up the entries that it
+  finds as rule 6 does.
+- **Only tested:** That a real run, which counts each file as its last name goes, gets the same sum,
+  and that this is what comes back, even after a failure. Both are checked on generated links, and
+  against `du`. A full disk and a mount are only simulated.
 
 The scripts in test/ run the built program on a real disk. A run by a user other than root is tested
 in simulation, and by the scripts only when such a user runs them.
