@@ -1,11 +1,8 @@
 # Notes
 
 ## Open questions
-- What should a dry run say if it can't read a folder, which it may not open up as a real run does?
-  For now it reports the folder, prints `?` for the size and exits with 3, as `list` does.
-- What should be printed for a snapshot that couldn't be wholly deleted? For now it gets no line and
-  isn't counted as dropped, but what did go counts as freed. If it couldn't even be renamed, it's
-  whole, and counts as kept.
+- Does a record in `.linksnap` count as "something that can't be read", so that `--if-changed` has to
+  make a snapshot? For now it doesn't. It's ignored as in any run, and the files are compared.
 
 ## Rules that must always hold
 1. Making a snapshot never changes the bytes, modes or modification times in an earlier one, and
@@ -24,6 +21,9 @@
 10. A partly deleted snapshot is never listed as complete or partial, even after a kill or a power
     cut.
 11. The space that's reported as freed, also by a dry run, is what I get back.
+12. A run that prints `unchanged` leaves every snapshot, and what `list` shows, as it was.
+13. `make --if-changed` adds no snapshot only if a new one would be no different from the last, which
+    is complete, and no unfinished one is waiting. Without the option, `make` always adds one.
 
 ## Other rules
 - A file that never stops changing, or can't be read, is left out. The snapshot is kept under a name
@@ -103,3 +103,14 @@
 - A dry run takes it that everything can be deleted. Like ALONE, what's freed goes by the blocks
   that the disk reports, so a file that's still open, or whose blocks the disk shares, comes back
   later.
+- A dry run that can't read a folder reports it, prints `?` for the size and exits with 3.
+- A snapshot that can't be wholly deleted gets no line and isn't counted as dropped, but what did go
+  counts as freed. If it couldn't even be renamed, it's whole, and counts as kept.
+- `--if-changed` goes by what a new snapshot would hold. So an owner or an ACL that can't be kept
+  doesn't count, and a copy that's been given the wrong mode, ACL, time or owner does. So does a
+  folder's time, even if only a new pipe or store moved it.
+- A file that's a hard link to its own copy counts as changed, since its next edit would change both.
+- `--if-changed` looks at each entry once. What changes after that is left for the next run.
+- A run that prints `unchanged` doesn't mention pipes, sockets or devices, and needs no room. It
+  records the files that it had to compare, so that the next run needn't. If it can't, it says so,
+  and still exits with 0.
