@@ -3,6 +3,7 @@
 import io
 import system
 import unix { Machine }
+import ./acls
 
 const top_name = ".linksnap"
 
@@ -49,6 +50,13 @@ pub fn Folder.subfolder(self, name: Str) -> Folder {
 
 // Fails with :busy if another run holds the lock.
 pub fn Folder.lock(self) -> io.Lock { @opened.lock(wait: 0s) }
+
+// Whether the store's disk has ACLs. This leaves the folder private.
+pub fn Folder.try_acls(self) -> Bool {
+  claim never uses files except [acls.try_on]
+
+  acls.try_on(@opened)
+}
 
 pub fn Folder.name_of(self, name: Str) -> Text { @opened.name_of(name) }
 

@@ -6,11 +6,12 @@ import tasks
 import unix { FileControl, Metadata, Process }
 import ./acls { Acls }
 import ./attributes { Account, Attributes }
+import ./changes { Setup }
 import ./names { Snapshot }
 import ./progress { Progress }
 import ./source { Trouble }
 import ./stamps { Capture }
-import ./store { Captures, Store }
+import ./store { Captures, Last, Store }
 import ./stored { Holder }
 import ./tree { Draft }
 
@@ -31,7 +32,8 @@ pub data Tally {
   left_out: Int = 0,
 }
 
-pub data Summary { snapshot: Snapshot, tally: Tally }
+// An `unchanged` run has added no snapshot, and names the last one.
+pub type Summary = made(Snapshot, Tally) | unchanged(Snapshot)
 
 // One folder: in the source, in the new tree, and in the last snapshot if that has it.
 type Level {
@@ -92,7 +94,7 @@ type Run {
   skipped: Set<Text> = Set(),  // the paths of pipes, sockets and devices
 }
 
-pub fn make(source_path: Path, store_path: Setting) -> Summary {
+pub fn make(source_path: Path, store_path: Setting, only_if_changed: Bool) -> Summary {
   // A snapshot is named partial exactly when something was left out.
   claim before Store.publish(_, snapshot, _, _) {
     Run.fill_folder returned _
@@ -100,8 +102,11 @@ pub fn make(source_path: Path, store_path: Setting) -> Summary {
       and (snapshot.state is :partial) == Run.leave_out called
   }
 
-  claim if succeeds { Store.publish(_, result.snapshot) returned _ }
-  claim if succeeds { (result.snapshot.state is :partial) == Run.leave_out called }
+  claim if succeeds and result is :made(made, _) {
+    Store.publish(_, made) returned _ and (made.state is :partial) == Run.leave_out called
+  }
+
+  claim if succeeds and not only_if_changed { result is :made(_, _) }
 
   // Nothing gets around the claims that these functions make.
   claim never uses tree.Folder.add_hard_link except [Run.link_unread, Run.read_file]
@@ -113,6 +118,7 @@ pub fn make(source_path: Path, store_path: Setting) -> Summary {
   claim never uses files except [
     files.read,
     Store.open,
+    find_unchanged,
     Store.begin,
     tree.Folder.try_acls,
     Run.fill_folder,
@@ -123,10 +129,21 @@ pub fn make(source_path: Path, store_path: Setting) -> Summary {
   claim before Run.fill_folder(_, _) { Store.publish never called }
   claim before Run.take_last_look(_, _) { Store.publish never called }
 
-  source_top = source.open_top(source_path)
+  var source_top = source.open_top(source_path)
   store = Store.open(store_path, source: source_path)
-  date = store.free_date()
-  (earlier, last_captures) = store.open_last_snapshot()
+  began = Clock.now()
+  last = store.open_last_snapshot()
+  if only_if_changed {
+    if find_unchanged(source_path, source_top, store, last) is some(same) {
+      return :unchanged(same)
+    }
+
+    // The top may have changed meanwhile, if only by gaining the store.
+    source_top.refresh() catch trouble { fail trouble.cause }
+  }
+
+  date = store.free_date(began)
+  Last { top: earlier, captures: last_captures, .. } = take last
   store_top = store.metadata()
   (new, progress) = store.begin()
   store_has_acls = new.try_acls()
@@ -138,7 +155,25 @@ pub fn make(source_path: Path, store_path: Setting) -> Summary {
 
   snapshot = Snapshot { date, state: if run.tally.left_out == 0 { :complete } else { :partial } }
   store.publish(snapshot, run.captures, run.progress)
-  Summary { snapshot, tally: run.tally }
+  :made(snapshot, run.tally)
+}
+
+// Returns the last snapshot, if there's no need for a new one.
+fn find_unchanged(source_path: Path, top: source.Folder, store: Store, last: Last) -> Snapshot? {
+  snapshot = try last.snapshot
+  some(earlier) = last.top else return none
+  if snapshot.state is :partial or store.has_unfinished() { return none }
+
+  setup = Setup {
+    account: current_account(),
+    store_top: store.metadata(),
+    store_has_acls: store.try_acls(),
+  }
+
+  if not changes.is_unchanged(top, earlier, last.captures, setup) { return none }
+  source.check_top(source_path, top)
+  store.keep_last()
+  snapshot
 }
 
 fn current_account() -> Account {

@@ -26,6 +26,33 @@ pub fn counts_of_make() -> Text {
   (result.stdout.cut(':').1 else "").trim()
 }
 
+pub const hourly = "make work store --if-changed"
+
+// Runs `hourly`, which has to name this snapshot, and leave all of them and the listing alone.
+pub fn check_unchanged(last: Str) {
+  before = describe_store()
+  expect run_command(hourly)
+    == CommandResult { stdout: "{last.trim_prefix("store/")}: unchanged\n" }
+  expect describe_store() == before
+}
+
+// Runs `hourly`, which has to add a complete snapshot of the source. Returns its path.
+pub fn check_changed() -> Text {
+  before = finished()
+  result = run_command(hourly)
+  expect result.exit_code == 0 and result.stderr == "" and result.stdout.ends_with(" compared)\n")
+  path = "store/{result.stdout.cut(':').0}"
+  expect not before.has(path) and describe(path) == describe("work")
+  path
+}
+
+// Returns the listing, and a line for each thing in the store but its top and its records.
+pub fn describe_store() -> List<Text> {
+  lines = describe("store")[1..].filter(line => not line.starts_with(".linksnap/"))
+  lines.filter(line => not line.starts_with(".linksnap "))
+    + [run_command("list store --bytes").stdout]
+}
+
 // Runs a snapshot, and calls `meddle` while the run is held up at this file.
 pub fn make_held_at<E>(path: Str, meddle: fn() fails E) -> CommandResult {
   set_disk_fault(:stalled(path))

@@ -35,6 +35,7 @@ claim never uses files except [
   books.open,
   books.Folder.subfolder,
   books.Folder.lock,
+  books.Folder.try_acls,
   books.Folder.save,
   books.Folder.remove,
 
@@ -56,10 +57,14 @@ claim never uses files except [
 data Options { command: Command }
 
 type Command =
-  | make(source: cli.File, store: cli.File)  // add a snapshot of SOURCE to STORE
+  | make(source: cli.File, store: cli.File, MakeOptions)  // add a snapshot of SOURCE to STORE
   | list(store: cli.File, ListOptions)  // list the snapshots, and the space that each alone holds
   | prune(PruneOptions)  // delete the snapshots that no rule keeps
   | drop(names: Names, DropOptions)  // delete the snapshots that have these names
+
+data MakeOptions {
+  if_changed: Bool,  // add none if it would be no different from the last one
+}
 
 data ListOptions {
   bytes: Bool,  // print exact sizes
@@ -86,6 +91,7 @@ data DropOptions {
 }
 
 Options is cli.Cli { command as "COMMAND" }
+MakeOptions is cli.Cli
 ListOptions is cli.Cli
 PruneOptions is cli.Cli { store as "--store STORE" }
 DropOptions is cli.Cli { store as "--store STORE" }
@@ -103,16 +109,23 @@ fn describe_tally(tally: capture.Tally) -> Text {
   text
 }
 
-fn run_make(source: Path, store_path: Setting) -> u8 {
+fn run_make(source: Path, store_path: Setting, options: MakeOptions) -> u8 {
   claim if succeeds {
     result == if capture.Run.leave_out called { 3 } else { 0 }
   }
 
   claim never uses eraser.Eraser.erase
 
-  summary = capture.make(source, store_path)
-  io.write_stdout("{summary.snapshot.name()}: {describe_tally(summary.tally)}\n")
-  if summary.snapshot.state is :partial { 3 } else { 0 }
+  match capture.make(source, store_path, only_if_changed: options.if_changed) {
+    :made(snapshot, tally) => {
+      io.write_stdout("{snapshot.name()}: {describe_tally(tally)}\n")
+      if snapshot.state is :partial { 3 } else { 0 }
+    }
+    :unchanged(snapshot) => {
+      io.write_stdout("{snapshot.name()}: unchanged\n")
+      0
+    }
+  }
 }
 
 fn run_list(store: Path, options: ListOptions) -> u8 {
@@ -157,7 +170,7 @@ fn run_thinning(store: Path, request: Request, is_dry_run: Bool, in_bytes: Bool)
 
 fn run(command: Command) -> u8 {
   match command {
-    :make(source, store) => run_make(source.path(), store.setting())
+    :make(source, store, options) => run_make(source.path(), store.setting(), options)
     :list(store, options) => run_list(store.path(), options)
     :prune(options) => run_thinning(
       options.store.path(),

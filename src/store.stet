@@ -19,6 +19,7 @@ import ./stored
 import ./tree
 
 const captures_name = "captures"
+const progress_name = "progress"
 
 // The capture of each file in a snapshot, by its path there.
 pub data Captures { by_path: Map<Text, Capture> = Map() }
@@ -84,13 +85,16 @@ pub fn Store.open(location: Setting, source: Path) -> Store {
 
 pub fn Store.metadata(self) -> Metadata { file_details.metadata_of(@top) }
 
-pub fn Store.open_last_snapshot(self) -> (stored.Folder?, Captures) {
+// The snapshot that the next one shares its files with. `top` is none if it can't be opened.
+pub data Last { snapshot: Snapshot?, top: stored.Folder?, captures: Captures }
+
+pub fn Store.open_last_snapshot(self) -> Last {
   // One snapshot's captures never vouch for another's files.
   claim before Store.captures_of(_, snapshot) { stored.open(_, snapshot) returned _ }
 
   last = last_among(listing.finished_in(@top.list()), @captures.list_names())
-    else return (none, Captures {})
-  (stored.open(@top, last), @captures_of(last))
+    else return Last { snapshot: none, top: none, captures: Captures {} }
+  Last { snapshot: last, top: stored.open(@top, last), captures: @captures_of(last) }
 }
 
 // Returns the snapshot that the next one shares its files with. That's the one that has captures,
@@ -109,12 +113,19 @@ fn Store.captures_of(self, snapshot: Snapshot) -> Captures {
   }
 }
 
-// Returns the date for a new snapshot. If one already has this second, it waits for the next.
-pub fn Store.free_date(self) -> Text {
+pub fn Store.has_unfinished(self) -> Bool { @top.exists(names.unfinished) }
+
+// Whether a new snapshot could keep ACLs. It's tried on a folder that no other command reads, since
+// starting a tree would show in the listing.
+pub fn Store.try_acls(self) -> Bool { @private.subfolder(progress_name).try_acls() }
+
+// Returns the date for a new snapshot. If one already has that second, it waits for the next.
+pub fn Store.free_date(self, began: Moment) -> Text {
+  var date = names.date_of(began)
   loop {
-    date = names.date_of(Clock.now())
     if State.all.all(state => not @top.exists(Snapshot { date, state }.name())) { return date }
     _ = tasks.sleep(100ms)
+    date = names.date_of(Clock.now())
   }
 }
 
@@ -123,12 +134,16 @@ pub fn Store.begin(self) -> (tree.Folder, Progress) {
   // A tree that an earlier run left is never vouched for afresh.
   claim before progress.start(_) { io.Folder.exists(_, names.unfinished) returned false }
 
-  notes = @private.subfolder("progress")
+  notes = @private.subfolder(progress_name)
   if not @top.exists(names.unfinished) { progress.start(notes) }
   new = tree.open(@top) catch io.Error { reason: :busy, .. } { fail Refusal.in_use }
   @top.sync()  // A checkpoint syncs what's in the tree, but not the tree's own name.
   (new, Progress.load(notes, @top.subfolder(names.unfinished)))
 }
+
+// Ends a run that adds no snapshot. The one that made the last may have been killed before it
+// synced the name.
+pub fn Store.keep_last(self) { @top.sync() }
 
 // Gives the unfinished tree its name, once all of it is on the disk.
 pub fn Store.publish(self, snapshot: Snapshot, captures: Captures, progress: Progress) {

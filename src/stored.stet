@@ -32,6 +32,19 @@ pub fn open(store: io.Folder, snapshot: Snapshot) -> Folder? { open_folder(store
 
 pub fn Folder.subfolder(self, name: Str) -> Folder? { open_folder(@opened, name) }
 
+// Like `subfolder`, but fails where that returns none, and reports nothing.
+pub fn Folder.enter(self, name: Str) -> Folder { Folder { opened: @opened.subfolder(name) } }
+
+pub fn Folder.list_names(self) -> List<Text> { @opened.list_names() }
+
+pub fn Folder.attributes(self) -> Attributes {
+  attributes.of(file_details.metadata_of(@opened), acls.of_folder(@opened))
+}
+
+pub fn Folder.link_target(self, name: Str) -> List<u8> {
+  file_details.link_target_in(@opened, name)
+}
+
 // Returns none unless `parent` has a folder of this name.
 fn open_folder(parent: io.Folder, name: Str) -> Folder? {
   opened = parent.subfolder(name) catch e {
@@ -73,18 +86,26 @@ pub fn lookalike(
       }
   }
 
-  {
-    found = try folder.look_up(name)
-    if found.is_same_file(original) { return none }
-    is_alike = found.kind is :file
-      and found.size == original.size
-      and attributes.of(found, wanted.acls) == wanted
-      and folder.acls_of(name) == wanted.acls
-    if is_alike { found } else { none }
-  } catch e {
+  find_lookalike(folder, name, original, wanted) catch e {
     warn(e)
     none
   }
+}
+
+// Like `lookalike`, but fails if the file can't be read, and reports nothing.
+pub fn find_lookalike(
+  folder: any Holder,
+  name: Str,
+  original: Metadata,
+  wanted: Attributes,
+) -> Metadata? {
+  found = try folder.look_up(name)
+  if found.is_same_file(original) { return none }
+  is_alike = found.kind is :file
+    and found.size == original.size
+    and attributes.of(found, wanted.acls) == wanted
+    and folder.acls_of(name) == wanted.acls
+  if is_alike { found } else { none }
 }
 
 // Compares a lookalike with the original by content.
