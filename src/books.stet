@@ -88,6 +88,9 @@ pub fn Folder.save(self, name: Str, contents: [u8], durable: Bool = true) {
   @opened.save(name, contents, durable: durable)
 }
 
+// Replaces a record that has been read, which stays if this fails or is interrupted.
+pub fn Folder.update(self, name: Str, contents: [u8]) { @opened.save(name, contents) }
+
 // A folder that can't be emptied is moved out of the way, to a name that's never read.
 pub fn Folder.remove(self, name: Str) {
   @opened.remove_tree(name, durable: false) catch e {

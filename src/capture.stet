@@ -170,9 +170,9 @@ fn find_unchanged(source_path: Path, top: source.Folder, store: Store, last: Las
     store_has_acls: store.try_acls(),
   }
 
-  if not changes.is_unchanged(top, earlier, last.captures, setup) { return none }
+  :unchanged(renewed) = changes.compare(top, earlier, last.captures, setup) else return none
   source.check_top(source_path, top)
-  store.keep_last()
+  store.keep_last(snapshot, last.captures, renewed)
   snapshot
 }
 

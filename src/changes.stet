@@ -12,18 +12,22 @@ import ./stored
 // What decides the copies that a new snapshot would have.
 pub data Setup { account: Account, store_top: Metadata, store_has_acls: Bool }
 
-type Check { setup: Setup, captures: read Captures }
+type Check { setup: Setup, captures: read Captures, renewed: Captures = Captures {} }
+
+// `renewed` has captures for the files that had to be compared, and needn't be next time.
+pub type Verdict = changed | unchanged(renewed: Captures)
 
 // Whatever can't be read counts as a change. It isn't reported here, since making the snapshot
 // will do that.
-pub fn is_unchanged(
+pub fn compare(
   top: source.Folder,
   last: stored.Folder,
   captures: Captures,
   setup: Setup,
-) -> Bool {
-  check = Check { setup, captures }
-  check.is_same_folder("", top, last) catch _ { false }
+) -> Verdict {
+  var check = Check { setup, captures }
+  is_same = check.is_same_folder("", top, last) catch _ { false }
+  if is_same { :unchanged(check.renewed) } else { :changed }
 }
 
 fn Setup.attributes_for(self, original: Metadata, acls: Acls) -> Attributes {
@@ -39,8 +43,12 @@ fn Setup.is_copied(self, found: Metadata) -> Bool {
 }
 
 // `prefix` is the folder's path below the top, such as "a/b/".
-fn Check.is_same_folder(self, prefix: Str, original: source.Folder, kept: stored.Folder) -> Bool
-    fails source.Trouble | io.Error {
+fn Check.is_same_folder(
+  edit self,
+  prefix: Str,
+  original: source.Folder,
+  kept: stored.Folder,
+) -> Bool fails source.Trouble | io.Error {
   if kept.attributes() != @setup.attributes_for(original.metadata, original.acls) { return false }
 
   var copied = List<Text>()
@@ -76,7 +84,7 @@ fn Check.is_same_link(
 }
 
 fn Check.is_same_file(
-  self,
+  edit self,
   path: Str,
   original: source.Folder,
   kept: stored.Folder,
@@ -93,5 +101,6 @@ fn Check.is_same_file(
   if stored.find_lookalike(kept, name, file.metadata, wanted) is none { return false }
   if not file.matches(kept.open(name)) { return false }
   file.check_stamp()
+  if file.capture.is_settled() { @renewed.by_path[path] = file.capture }
   true
 }

@@ -5,8 +5,8 @@ import system { FileTime }
 import unix { Process }
 import server/scenarios { CommandResult, main_host, move_clock, run_command, wait, write_file }
 import ./helpers {
-  check_changed, check_unchanged, describe, finished, hourly, make, metadata, rewrite_in_same_tick,
-  rewrite_keeping_time,
+  check_changed, check_unchanged, counts_of_make, describe, finished, hourly, make, metadata,
+  rewrite_in_same_tick, rewrite_keeping_time,
 }
 import ./main
 
@@ -238,5 +238,57 @@ test "an idle run doesn't wait for a free date" with scenarios {
     began = Clock.monotonic()
     expect run_command(hourly).stdout.ends_with(": unchanged\n")
     expect Clock.monotonic() - began < 100ms
+  })
+}
+
+test "what an idle run has compared at rest isn't compared again, and later edits still count"
+    with scenarios {
+  with_snapshot(first => {
+    rewrite_keeping_time("work/a", "one")
+    if each(false, true) { io.remove_tree("store/.linksnap") }
+    wait(1h)
+    check_unchanged(first)
+
+    // The next has nothing to record.
+    record = "store/.linksnap/captures/{first.trim_prefix("store/")}"
+    saved = metadata(record).changed
+    wait(1h)
+    check_unchanged(first)
+    expect metadata(record).changed == saved
+
+    if each(false, true) {
+      expect counts_of_make() == "0 copied (0 B), 2 linked (0 compared)"
+    } else {
+      rewrite_keeping_time("work/a", "uno")
+      _ = check_changed()
+    }
+  })
+}
+
+test "an idle run doesn't vouch for a file that's open for writing" with scenarios {
+  with_source(() => {
+    first = make()
+    wait(1h)
+    writer = io.open_to_write("work/a")
+    check_unchanged(first)
+    rewrite_in_same_tick("work/a", "uno")
+    (take writer).close()
+    _ = check_changed()
+  })
+}
+
+test "an idle run works on a full disk, and keeps the captures that it can't renew" with scenarios {
+  with_source(() => {
+    wait(1h)
+    first = make()
+    rewrite_keeping_time("work/a", "one")
+    wait(1h)
+    main_host().edit_disk(disk => { disk.free_bytes = 0 })
+    result = run_command(hourly)
+    expect result.exit_code == 0 and "store/{result.stdout}" == "{first}: unchanged\n"
+    expect result.stderr.starts_with("linksnap: couldn't update the records: ")
+
+    main_host().edit_disk(disk => { disk.free_bytes = 1_000_000 })
+    expect counts_of_make() == "0 copied (0 B), 2 linked (1 compared)"
   })
 }

@@ -37,6 +37,7 @@ claim never uses files except [
   books.Folder.lock,
   books.Folder.try_acls,
   books.Folder.save,
+  books.Folder.update,
   books.Folder.remove,
 
   // To make and lock the store, and to rename a snapshot

@@ -2,7 +2,7 @@
 import file_details
 import io
 import server/scenarios { main_host, run_command, wait, write_file }
-import ./helpers { counts_of_make, describe, make }
+import ./helpers { check_unchanged, counts_of_make, describe, hourly, make }
 import ./main
 
 // Makes a snapshot that has to ignore a record, and one more that has nothing to report. Returns
@@ -100,6 +100,28 @@ test "whatever keeps the captures from being read, files are compared instead" w
     is_whole_folder = obstacle is not :holds_closed_folder and each(false, true)
     obstruct(if is_whole_folder { "captures" } else { "captures/{last}" }, obstacle)
     expect make_ignoring().ends_with(": 0 copied (0 B), 1 linked (1 compared)\n")
+  })
+}
+
+test "an idle run ignores captures that it can't read, and replaces them" with scenarios {
+  with_snapshot(last => {
+    obstacle = each(Obstacle.all)
+    is_whole_folder = obstacle is not :holds_closed_folder and each(false, true)
+    obstruct(if is_whole_folder { "captures" } else { "captures/{last}" }, obstacle)
+    result = run_command(hourly)
+    expect result.exit_code == 0 and result.stdout == "{last}: unchanged\n"
+    expect result.stderr.starts_with("linksnap: ignored ")
+    expect counts_of_make() == "0 copied (0 B), 1 linked (0 compared)"
+  })
+}
+
+test "an idle run reports a damaged record once, even if it has no captures to put there"
+    with scenarios {
+  scenarios.run(main.main, autostart: false, files: [("work/a", "fresh")], () => {
+    last = make().trim_prefix("store/")
+    write_file("store/.linksnap/captures/{last}", "damaged")
+    expect run_command(hourly).stderr.starts_with("linksnap: ignored ")
+    check_unchanged(last)
   })
 }
 

@@ -141,9 +141,27 @@ pub fn Store.begin(self) -> (tree.Folder, Progress) {
   (new, Progress.load(notes, @top.subfolder(names.unfinished)))
 }
 
-// Ends a run that adds no snapshot. The one that made the last may have been killed before it
-// synced the name.
-pub fn Store.keep_last(self) { @top.sync() }
+// Ends a run that adds no snapshot. Without the `renewed` captures, each idle run would compare the
+// same files again.
+pub fn Store.keep_last(self, snapshot: Snapshot, recorded: Captures, renewed: Captures) {
+  @top.sync()  // The run that made the snapshot may have been killed before it synced the name.
+  @renew_captures(snapshot, recorded, renewed) catch e {
+    Log.line("linksnap: couldn't update the records: {e}")
+  }
+
+  @captures.tidy_up(kept: snapshot.name())
+}
+
+fn Store.renew_captures(self, snapshot: Snapshot, recorded: Captures, renewed: Captures) {
+  if recorded.by_path.is_empty() {
+    // This also clears away a record that was ignored.
+    @captures.save(snapshot.name(), bytes.encode(renewed))
+  } else if not renewed.by_path.is_empty() {
+    var merged = copy recorded
+    for path, capture in renewed.by_path { merged.by_path[path] = capture }
+    @captures.update(snapshot.name(), bytes.encode(merged))
+  }
+}
 
 // Gives the unfinished tree its name, once all of it is on the disk.
 pub fn Store.publish(self, snapshot: Snapshot, captures: Captures, progress: Progress) {
