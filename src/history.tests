@@ -4,7 +4,8 @@ import io
 import sim
 import server/scenarios { kill, run_command, wait, write_file }
 import ./helpers {
-  Operation, bytes_held, describe, finished, is_shared, make, metadata, rewrite_keeping_time,
+  Operation, bytes_held, check_changed, check_unchanged, describe, finished, is_shared, make,
+  metadata, rewrite_keeping_time,
 }
 import ./main
 
@@ -21,6 +22,7 @@ type Step =
   | remove(Place)
   | rest
   | snapshot
+  | snapshot_if_changed
   | killed_snapshot(operation: Operation)
 
 type Blocks = Int where 1 <= it <= 3
@@ -65,6 +67,13 @@ test "each snapshot stays as the folder was, shares what it can, and is measured
         :remove(place) => if work.exists(place.path) { work.remove(place.path) }
         :rest => wait(1m)
         :snapshot => _ = make()
+        :snapshot_if_changed => if expected.keys().last() is some(last)
+            and describe(last) == describe("work")
+            and not io.exists("store/.linksnap-unfinished") {
+          check_unchanged(last)
+        } else {
+          _ = check_changed()
+        }
         :killed_snapshot(operation) => _ = sim.pause_at_file_operation(
           operation,
           1m,
@@ -73,7 +82,7 @@ test "each snapshot stays as the folder was, shares what it can, and is measured
         )
       }
 
-      if step is :snapshot | :killed_snapshot(_) {
+      if step is :snapshot | :snapshot_if_changed | :killed_snapshot(_) {
         for path in finished() { _ = expected.get_or_insert(path, describe("work")) }
       }
     }

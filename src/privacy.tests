@@ -5,7 +5,7 @@ import io
 import system { OpenFile }
 import unix { FileControl, FileInfo, Process }
 import server/scenarios { main_host, wait, write_file }
-import ./helpers { counts_of_make, finished, make, metadata }
+import ./helpers { check_changed, check_unchanged, counts_of_make, finished, make, metadata }
 import ./main
 import ./store { Captures }
 
@@ -84,6 +84,34 @@ test "in a store without ACLs, the copy of what has one is private, and is still
       expect ["a", "sub", "sub/b"].map(name => metadata("{path}/{name}").mode)
         == [0o600, 0o700, 0o644]
     }
+  })
+}
+
+// Makes a snapshot of an entry with an ACL, and then changes only that ACL. Returns the snapshot's
+// path.
+fn make_and_change_acl() -> Text {
+  write_file("work/sub/b", "two")
+  (path, kind) = each(("work", "access"), ("work/sub", "default"), ("work/sub/b", "access"))
+  set_acl(path, kind, shuts_one_out)
+  first = make()
+  check_unchanged(first)
+
+  var shuts_another_out = copy shuts_one_out
+  shuts_another_out[16] += 1
+  set_acl(path, kind, shuts_another_out)
+  first
+}
+
+test "another ACL counts as a change" with scenarios {
+  scenarios.run(main_with_acls, autostart: false, () => {
+    _ = make_and_change_acl()
+    check_unchanged(check_changed())
+  })
+}
+
+test "in a store without ACLs, another ACL doesn't count as a change" with scenarios {
+  scenarios.run(main_with_acls_in_source, autostart: false, () => {
+    check_unchanged(make_and_change_acl())
   })
 }
 
