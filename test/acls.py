@@ -48,9 +48,10 @@ def describe(top):
     }
 
 
-def make():
+def make(*options):
     """Makes a snapshot, checks it against the source, and returns its path and its counts."""
-    done = subprocess.run([PROGRAM, "make", "work", "store"], capture_output=True, text=True)
+    command = [PROGRAM, "make", "work", "store", *options]
+    done = subprocess.run(command, capture_output=True, text=True)
     assert (done.returncode, done.stderr) == (0, ""), done
     name, counts = done.stdout.strip().split(": ")
     kept, wanted = describe(f"store/{name}"), describe("work")
@@ -116,6 +117,19 @@ def drawn_history():
             if snapshots and (new / name).is_file():
                 assert (new / name).samefile(snapshots[-1] / name) == (kept == before[-1][name])
         snapshots.append(new)
+
+    # One ACL at a time, in the source or in its last copy.
+    last = snapshots[-1]
+    for turn in range(20):
+        path = draw.choice((Path("work"), last)) / draw.choice(("", "a", "a/b", "a/0", "d/e/7"))
+        mode = path.stat().st_mode
+        set_acl(path, draw.choice((ACCESS, DEFAULT)) if path.is_dir() else ACCESS, drawn_acl())
+        path.chmod(mode)
+        is_same = describe(last) == describe("work")
+        new, counts = make("--if-changed")
+        assert (new == last) == (counts == "unchanged") == is_same, (turn, path, counts)
+        assert make("--if-changed") == (new, "unchanged")
+        last = new
 
 
 start = Path.cwd()

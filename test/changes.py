@@ -31,6 +31,13 @@ def make_complete():
     return path, counts
 
 
+def make_if_changed():
+    """Returns the snapshot's path, and what was printed after its name."""
+    line = subprocess.check_output([PROGRAM, "make", "work", "store", "--if-changed"], text=True)
+    name, rest = line.strip().split(": ")
+    return Path("store", name), rest
+
+
 def states():
     listing = subprocess.check_output([PROGRAM, "list", "store"], text=True)
     return [line.split()[1] for line in listing.splitlines()[1:]]
@@ -70,6 +77,17 @@ def edit_through_a_memory_map():
     second, _ = make_complete()
     assert (first / "mapped").read_bytes() == b"bbbb"
     assert (second / "mapped").read_bytes() == b"cccc"
+
+
+def edit_through_a_memory_map_after_an_idle_run():
+    Path("work/mapped").write_bytes(b"aaaa")
+    with open("work/mapped", "r+b") as file, mmap.mmap(file.fileno(), 4) as mapped:
+        mapped[:] = b"bbbb"
+        first, _ = make_complete()
+        time.sleep(4.1)
+        assert make_if_changed() == (first, "unchanged")
+        mapped[:] = b"cccc"
+    assert (make_if_changed()[0] / "mapped").read_bytes() == b"cccc"
 
 
 def busy_writer():
@@ -121,6 +139,10 @@ def killed_and_continued():
     assert states() == ["complete"]
     subprocess.check_call(["diff", "-r", "work", path])
     assert make_complete()[1].startswith("0 copied (0 B), 30000 linked")
+
+    assert make_if_changed()[1] == "unchanged"
+    Path("work/99/99").write_text("edited")
+    assert make_if_changed()[1].startswith("1 copied (6 B), 29999 linked")
 
 
 def make_held_at(held_path, meddle):
@@ -193,6 +215,7 @@ def deeper_than_a_path_can_be():
     make_complete()
     second, _ = make_complete()
     assert os.stat("file", dir_fd=in_deepest(second, False)).st_nlink == 2
+    assert make_if_changed() == (second, "unchanged")
     assert states() == ["complete", "complete"]
 
     Path("work/last").write_text("last")
@@ -227,6 +250,7 @@ def deeper_than_open_files_allow():
 start = Path.cwd()
 for case in (
     edit_through_a_memory_map,
+    edit_through_a_memory_map_after_an_idle_run,
     busy_writer,
     killed_and_continued,
     moved_into_a_folder_that_is_done,

@@ -53,6 +53,16 @@ second=$(snapshot)
 check_copy "$second"
 check grep -q ': 0 copied (0 B), 15 linked (1 compared)$' out
 
+# Nothing has changed, whether that's known from the records or by comparing. The pipe isn't
+# mentioned.
+"$PROGRAM" list store --bytes > listed
+for records in kept deleted; do
+  if [ "$records" = deleted ]; then rm -r store/.linksnap; fi
+  check [ "$("$PROGRAM" make --if-changed work store 2>&1)" = "${second#store/}: unchanged" ]
+  "$PROGRAM" list store --bytes | check cmp listed
+  check_copy "$second"
+done
+
 # An edit that keeps the size and puts the time back, and a change of mode alone.
 touch -r work/edited time
 echo EDITED > work/edited
