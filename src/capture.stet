@@ -6,6 +6,7 @@ import tasks
 import unix { FileControl, Metadata, Process }
 import ./acls { Acls }
 import ./attributes { Account, Attributes }
+import ./books
 import ./changes { Setup }
 import ./names { Snapshot }
 import ./progress { Progress }
@@ -106,7 +107,17 @@ pub fn make(source_path: Path, store_path: Setting, only_if_changed: Bool) -> Su
     Store.publish(_, made) returned _ and (made.state is :partial) == Run.leave_out called
   }
 
-  claim if succeeds and not only_if_changed { result is :made(_, _) }
+  // A snapshot is skipped only on request, and then no tree is started or named.
+  claim if succeeds and result is :unchanged(same) {
+    only_if_changed
+      and find_unchanged returned some(same)
+      and Store.begin never called
+      and Store.publish never called
+  }
+
+  claim if succeeds and find_unchanged returned some(_) { result is :unchanged(_) }
+  claim if not only_if_changed { find_unchanged never called }
+  claim before find_unchanged(_, _, _, _) { Store.open returned _ }
 
   // Nothing gets around the claims that these functions make.
   claim never uses tree.Folder.add_hard_link except [Run.link_unread, Run.read_file]
@@ -160,6 +171,26 @@ pub fn make(source_path: Path, store_path: Setting, only_if_changed: Bool) -> Su
 
 // Returns the last snapshot, if there's no need for a new one.
 fn find_unchanged(source_path: Path, top: source.Folder, store: Store, last: Last) -> Snapshot? {
+  claim if succeeds and result is some(same) {
+    last.snapshot == same
+      and same.state is :complete
+      and io.Folder.exists(_, names.unfinished) returned false
+      and changes.compare returned :unchanged(_)
+  }
+
+  claim if succeeds and changes.compare returned :unchanged(_) { result is not none }
+
+  // It writes nowhere but in the records.
+  claim never uses files except [
+    files.read,
+    io.Folder.sync,
+    books.Folder.subfolder,
+    books.Folder.try_acls,
+    books.Folder.save,
+    books.Folder.update,
+    books.Folder.remove,
+  ]
+
   snapshot = try last.snapshot
   some(earlier) = last.top else return none
   if snapshot.state is :partial or store.has_unfinished() { return none }

@@ -25,6 +25,9 @@ pub fn compare(
   captures: Captures,
   setup: Setup,
 ) -> Verdict {
+  claim never uses files except [files.read]
+  claim if result is :unchanged(_) { is_matched_folder("") }
+
   var check = Check { setup, captures }
   is_same = check.is_same_folder("", top, last) catch _ { false }
   if is_same { :unchanged(check.renewed) } else { :changed }
@@ -42,6 +45,24 @@ fn Setup.is_copied(self, found: Metadata) -> Bool {
   }
 }
 
+spec fn is_matched_folder(prefix: Str) -> Bool {
+  any Check.is_same_folder(_, asked, _, _) returned true { asked == prefix }
+}
+
+// Whether this name was looked up, and either isn't copied or was found to be the same.
+spec fn is_accounted_for(setup: Setup, prefix: Str, name: Str) -> Bool {
+  any source.Folder.look_up(_, asked) returned some(found) {
+    asked == name and match found.kind {
+      :file => any Check.is_same_file(_, path, _, _, compared, judged) returned true {
+        path == "{prefix}{name}" and compared == name and judged == found
+      }
+      :link => Check.is_same_link(_, _, _, name, found) returned true
+      :folder => found.is_same_file(setup.store_top) or is_matched_folder("{prefix}{name}/")
+      else => true
+    }
+  }
+}
+
 // `prefix` is the folder's path below the top, such as "a/b/".
 fn Check.is_same_folder(
   edit self,
@@ -49,10 +70,29 @@ fn Check.is_same_folder(
   original: source.Folder,
   kept: stored.Folder,
 ) -> Bool fails source.Trouble | io.Error {
+  claim @setup == old @setup
+  claim if succeeds and result {
+    any stored.Folder.attributes(_) returned found {
+      found == @setup.attributes_for(original.metadata, original.acls)
+    }
+  }
+
+  // No name is passed over, and the copy has none that the original lacks.
+  claim if succeeds and result {
+    every name in original.names { is_accounted_for(@setup, prefix, name) }
+  }
+
+  claim if succeeds and result {
+    last stored.Folder.list_names returned kept_names
+      and every name in kept_names { original.names.has(name) }
+  }
+
   if kept.attributes() != @setup.attributes_for(original.metadata, original.acls) { return false }
 
   var copied = List<Text>()
   for name in original.names {
+    invariant every known in copied { original.names.has(known) }
+
     found = original.look_up(name) else return false
     if not @setup.is_copied(found) { continue }
     is_same = match found.kind {
@@ -83,6 +123,10 @@ fn Check.is_same_link(
     and kept.link_target(name) == original.link_target(name)
 }
 
+spec fn has_lookalike(setup: Setup, name: Str, original: Metadata, acls: Acls) -> Bool {
+  stored.find_lookalike(_, name, original, setup.attributes_for(original, acls)) returned some(_)
+}
+
 fn Check.is_same_file(
   edit self,
   path: Str,
@@ -91,6 +135,29 @@ fn Check.is_same_file(
   name: Str,
   found: Metadata,
 ) -> Bool {
+  // The bytes go unread only if the file's own capture vouches for them.
+  claim if succeeds and result {
+    (old @captures.by_path.get(path)) is some(recorded)
+        and recorded.proves_unchanged(stamps.of(found))
+      or source.File.matches returned true and source.File.check_stamp returned _
+  }
+
+  // The copy has the size and the attributes that a new one would.
+  claim if succeeds and result {
+    any source.Folder.acls_of(_, asked, _) returned acls {
+      asked == name and has_lookalike(@setup, name, found, acls)
+    }
+      or any source.Folder.open(_, asked) returned opened {
+        asked == name and has_lookalike(@setup, name, opened.metadata, opened.acls)
+      }
+  }
+
+  // The next run is only given the capture of bytes that have matched.
+  claim identical(@renewed, old @renewed)
+    or source.File.matches returned true and any source.Folder.open(_, asked) returned opened {
+      asked == name and @renewed.by_path.get(path) == opened.capture
+    }
+
   if @captures.by_path.get(path) is some(capture) and capture.proves_unchanged(stamps.of(found)) {
     wanted = @setup.attributes_for(found, original.acls_of(name, capture))
     return stored.find_lookalike(kept, name, found, wanted) is not none

@@ -70,6 +70,14 @@ pub fn Folder.link_into(self, target: io.Folder, name: Str) -> Bool {
   }
 }
 
+spec fn is_lookalike(found: Metadata, name: Str, original: Metadata, wanted: Attributes) -> Bool {
+  found.kind is :file
+    and found.size == original.size
+    and any acls.of_file_in(_, asked) returned its_acls {
+      asked == name and attributes.of(found, its_acls) == wanted
+    }
+}
+
 // Returns the file of this name, if it differs from the one that's wanted in its bytes at most.
 // It may be the original itself, if that was restored by a link, and then it's no use as a copy.
 pub fn lookalike(
@@ -78,13 +86,7 @@ pub fn lookalike(
   original: Metadata,
   wanted: Attributes,
 ) -> Metadata? {
-  claim if result is some(found) {
-    found.kind is :file
-      and found.size == original.size
-      and any acls.of_file_in(_, asked) returned its_acls {
-        asked == name and attributes.of(found, its_acls) == wanted
-      }
-  }
+  claim if result is some(found) { is_lookalike(found, name, original, wanted) }
 
   find_lookalike(folder, name, original, wanted) catch e {
     warn(e)
@@ -99,6 +101,8 @@ pub fn find_lookalike(
   original: Metadata,
   wanted: Attributes,
 ) -> Metadata? {
+  claim if succeeds and result is some(found) { is_lookalike(found, name, original, wanted) }
+
   found = try folder.look_up(name)
   if found.is_same_file(original) { return none }
   is_alike = found.kind is :file
