@@ -35,7 +35,7 @@
   that's already open when Linux won't report writers.
 - If root is refused an owner, as on NFS with root_squash, the run fails. If the disk changes a time,
   as ext4 does one before 1901, the copy has the wrong time and is made again at every run, with no
-  message.
+  message. So `--if-changed` always makes a snapshot then.
 - A file is fresh if its modification or change time is in the 3 seconds before its capture, counted
   in whole seconds, or is later. So a file that's dated in the future is compared at every run.
 - A file that was open for writing when it was captured is compared next time, since a memory map
@@ -111,6 +111,6 @@
   folder's time, even if only a new pipe or store moved it.
 - A file that's a hard link to its own copy counts as changed, since its next edit would change both.
 - `--if-changed` looks at each entry once. What changes after that is left for the next run.
-- A run that prints `unchanged` doesn't mention pipes, sockets or devices, and needs no room. It
-  records the files that it had to compare, so that the next run needn't. If it can't, it says so,
-  and still exits with 0.
+- A run that prints `unchanged` doesn't mention pipes, sockets or devices. It records the files that
+  it had to compare, so that the next run needn't. If it can't, as on a full disk, it says so and
+  still exits with 0.

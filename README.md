@@ -59,6 +59,30 @@ says that it was ignored, and compares files instead.
 
 On a small virtual machine, a run over a million unchanged files took 21 s and 400 MB of memory.
 
+## Skipping idle snapshots
+
+    $ linksnap make work store --if-changed
+    2027-01-06T093001Z: unchanged
+
+With `--if-changed`, `make` adds no snapshot if it would be no different from the last one, which is
+the one that it would share with. It prints that one's name and exits with 0. Otherwise it makes a
+snapshot as usual.
+
+A difference is anything that a snapshot keeps: a name, a file's contents, a link's target, or a
+mode, ACL, owner or modification time, also of a folder or of the source itself. What isn't copied
+doesn't count, such as a pipe or a store inside the source, though making one moves its folder's
+time. A snapshot is always made if there's no last one, if the last is partial, if an unfinished one
+is waiting, or if something in the source or the last snapshot can't be read.
+
+Here's an hourly routine, as a line for `crontab -e`. Idle hours add nothing, so `--last 24` keeps the
+24 latest hours in which something changed, however long the weekend.
+
+    0 * * * * cd /srv/team && { linksnap make work store --if-changed; linksnap prune --store store --last 24 --daily 7 --weekly 4 --monthly 12; }
+
+On 200,000 files, an idle run took 1.4 s where a snapshot took 3.5 s, and on a million it took 6 s.
+A run that finds a change late spends that time as well as the snapshot's. Files whose timestamps
+prove nothing are compared, as in any run, so the first run after `.linksnap` is deleted is slow.
+
 ## Dropping snapshots
 
     linksnap prune --store STORE [--last N] [--daily N] [--weekly N] [--monthly N] [--dry-run] [--bytes]
@@ -216,6 +240,25 @@ what a disk does with those calls, or rules out a crash. The numbers are those o
 - **Only tested:** That a real run, which counts each file as its last name goes, gets the same sum,
   and that this is what comes back, even after a failure. Both are checked on generated links, and
   against `du`. A full disk and a mount are only simulated.
+
+### 12. A run that prints `unchanged` leaves the snapshots and the listing alone
+- **Checked by the compiler:** Comparing only reads. The rest of the check syncs the store, and
+  otherwise writes only in `.linksnap`.
+- **Proved:** A run that skips the snapshot has neither started an unfinished tree nor named one.
+- **Only tested:** That the snapshots and the listing do stay the same, also after a kill, a power
+  cut or a failed call, and that the locks keep other runs out.
+
+### 13. A snapshot is only skipped if it would be no different
+- **Proved:** A snapshot is skipped only with the option, only if the last is complete and no
+  unfinished one was found, and then exactly when the comparison finds no difference.
+- **Proved:** A folder is taken to be the same only if its copy has the attributes that a new one
+  would get and no extra name, and each name in it was found to be the same or isn't copied.
+- **Proved:** A file is taken to be the same only if its copy has the right size and attributes, and
+  either rule 2 accepts its recorded capture or a comparison has matched. A new capture is taken for
+  the record only after such a match.
+- **Only tested:** Comparing symbolic links, pairing each entry with its own copy, finding out
+  whether the store has ACLs, and saving the new captures. Also that a source that hasn't changed is
+  found to be the same.
 
 The scripts in test/ run the built program on a real disk. A run by a user other than root is tested
 in simulation, and by the scripts only when such a user runs them.
