@@ -129,7 +129,12 @@ Dropping a snapshot of a million files took 9 s, and a dry run took 3 s for each
 
 ## What's proved, and what's only tested
 The proofs are about the program's decisions, and the calls that it makes to the system. None covers
-what a disk does with those calls, or rules out a crash. The numbers are those of NOTES.md's rules.
+what a disk does with those calls, or rules out a crash. Reading the command line, and handing each
+option to the code that acts on it, is only tested. That includes `--dry-run`, `--if-changed` and
+`prune`'s counts.
+
+The numbers are those of NOTES.md's rules. A *capture* is one reading of a file, which is recorded
+with its time and the file's timestamps. The *tree* is the unfinished snapshot.
 
 ### 1. Earlier snapshots and the source are left alone
 - **Checked by the compiler:** Only the functions that are listed in src/main.stet change a disk,
@@ -160,15 +165,17 @@ what a disk does with those calls, or rules out a crash. The numbers are those o
 
 ### 3. No file is kept half old and half new
 - **Proved:** A copy succeeds only if the source's size and times are the same afterward as when it
-  was opened, and for a fresh file only if a second reading matches too. If the source holds still,
-  every byte is written where it came from, apart from zeros that are left as holes.
+  was opened, and for a file that had just been changed, only if a second reading matches too. If
+  the source holds still, every byte is written where it came from, apart from zeros that are left
+  as holes.
 - **Only tested:** Removing a copy that failed those checks, and trying again.
 
 ### 4. A snapshot that's listed as complete is whole
 - **Proved:** A snapshot is named partial, and `make` exits with 3 in place of 0, exactly when
-  something was reported as left out. If nothing was, each name that a folder had when it was opened
-  was added, was missing from a later listing, or is the store itself or not a file, folder or
-  symbolic link. Unless the folder was deleted, it was listed again and its new names were tried.
+  something was reported as left out.
+- **Proved:** If nothing was left out, each file, folder and symbolic link that a folder had when it
+  was opened was added, unless it's the store itself or had gone by a later listing. Each folder that
+  wasn't deleted was listed again, and its new names were tried.
 - **Proved:** A snapshot gets its name, and a checkpoint is saved, only after a sync has succeeded.
 - **Proved:** No row of the listing calls the unfinished tree or a `.partial` folder complete.
 - **Only tested:** That the last look gets to every folder and finds what was moved there, that
@@ -183,7 +190,8 @@ what a disk does with those calls, or rules out a crash. The numbers are those o
   has the same size, times and identity. A comparison finds no difference in an exact copy. Where the
   last snapshot's folder was found, a file is copied only if no exact copy of it was found there, or
   the link was refused.
-- **Only tested:** Choosing the last snapshot, and finding its folders and files.
+- **Only tested:** Choosing the last snapshot, finding its folders and files, and recognizing a copy
+  that has the right size and attributes. So it isn't proved that an unchanged file does get linked.
 
 ### 6. ALONE is what deleting a snapshot frees
 - **Proved:** Among the entries that were found, TOTAL counts each stored file once, and ALONE counts
@@ -194,37 +202,40 @@ what a disk does with those calls, or rules out a crash. The numbers are those o
 ### 7. A copy is no more open than its original
 - **Proved:** The mode that's chosen for a copy has no set-ID bit for an owner or group that wasn't
   kept, and no bit for the group or others that the original lacks. The ACLs that are chosen are the
-  original's. If those can't be kept, there are none, and the mode lets in only the owner. A folder
-  that gains names in the last look gives others no bit that it lacked at either look, and is private
-  if its group or its access ACL has changed.
+  original's. If those can't be kept, there are none, and the mode lets in only the owner.
+- **Proved:** The rule for a folder that gains names in the last look gives others no bit that the
+  folder lacked at either look, and makes it private if its group or its access ACL has changed.
 - **Proved:** A file or folder is finished only once the system has accepted the owner, then the ACLs,
   and then the mode and time that were asked for. An earlier copy counts as a match only if its own
   ACL was read, and is the one that's wanted.
-- **Only tested:** That each entry ends up with its own original's, reading and recording ACLs,
-  finding out whether the store has them, that a private entry stays private while it's copied, and
-  that a new store is private. A store without ACLs and a group that can't be kept are only
-  simulated.
+- **Only tested:** That each entry ends up with its own original's attributes, that the last look
+  applies its rule, reading and recording ACLs, finding out whether the store has them, that a
+  private entry stays private while it's copied, and that a new store is private. A store without
+  ACLs and a group that can't be kept are only simulated.
+- **Known to fail:** If a folder is made private during a run, its copy may keep the old mode and
+  still get files that were put in or below it afterward. See REVIEWS.md.
 
 ### 8. The ACLs in earlier snapshots are left alone
-- **Checked by the compiler:** ACLs are only set on the unfinished tree's folders and on files that
-  have just been created, by the functions of rule 1.
+- **Checked by the compiler:** `make` sets ACLs only on the unfinished tree's folders, on files that
+  have just been created, and in `.linksnap`, by the functions of rule 1.
 - **Only tested:** That earlier ACLs do stay the same.
 
 ### 9. Dropping leaves the snapshots that stay alone
-- **Checked by the compiler:** Deleting only removes names, sets attributes in the one function that
-  opens up a folder, and syncs. `make` never deletes a snapshot.
+- **Checked by the compiler:** Deleting only removes names, syncs, and sets attributes in one place,
+  to get into a read-only folder. `make` never deletes a snapshot.
 - **Checked on every call:** The folder that's deleted has a dropping snapshot's name.
-- **Proved:** That function is only given an entry that was found to be a folder, and the mode that
-  it sets only adds the owner's rights.
-- **Proved:** The plan is made after the store is opened for this run alone, and only a snapshot in
-  the plan is renamed. A request that's refused deletes nothing.
+- **Proved:** A mode is only set on an entry that was found to be a folder, and only adds the owner's
+  rights.
+- **Proved:** The plan of what goes is made after the store is opened for this run alone, and only a
+  snapshot in the plan is renamed. A request that's refused deletes nothing.
 - **Proved:** The plan for `drop` has exactly the finished snapshots that were named, and leaves a
   complete one if there was one. The plan for `prune` has only snapshots that no rule keeps, and
-  never the newest complete one or the one that was found to be the base.
-- **Proved:** Given each snapshot's period, a rule picks exactly the newest in each of the N latest.
-- **Only tested:** Working out the periods and combining the rules, which are checked against a
-  model. Also finding the base, the locks, following no link, stopping at a mount, and that what
-  stays really is the same.
+  never the newest complete one or the one that `make` was found to share with.
+- **Proved:** Given each snapshot's day, week or month, a rule picks exactly the newest in each of
+  the N latest.
+- **Only tested:** Working out those periods and combining the rules, which are checked against a
+  model. Also finding the snapshot that `make` shares with, the locks, following no link, stopping at
+  a mount, and that what stays really is the same.
 
 ### 10. A partly deleted snapshot isn't listed as complete or partial
 - **Proved:** A snapshot is deleted only after its rename to `NAME.dropping` has succeeded. Each
@@ -249,16 +260,18 @@ what a disk does with those calls, or rules out a crash. The numbers are those o
   cut or a failed call, and that the locks keep other runs out.
 
 ### 13. A snapshot is only skipped if it would be no different
-- **Proved:** A snapshot is skipped only with the option, only if the last is complete and no
-  unfinished one was found, and then exactly when the comparison finds no difference.
-- **Proved:** A folder is taken to be the same only if its copy has the attributes that a new one
-  would get and no extra name, and each name in it was found to be the same or isn't copied.
-- **Proved:** A file is taken to be the same only if its copy has the right size and attributes, and
-  either rule 2 accepts its recorded capture or a comparison has matched. A new capture is taken for
-  the record only after such a match.
-- **Only tested:** Comparing symbolic links, pairing each entry with its own copy, finding out
-  whether the store has ACLs, and saving the new captures. Also that a source that hasn't changed is
-  found to be the same.
+- **Proved:** A snapshot is skipped only on request, only if the last is complete and no unfinished
+  one was found, and only after a comparison has found no difference. If it finds none, the snapshot
+  is skipped.
+- **Proved:** A folder counts as the same only if its copy has the expected attributes and no name
+  that the source lacks, and each name in the source was found to be the same or isn't copied.
+- **Proved:** A file counts as the same only if its copy has its size and the expected attributes, and
+  either rule 2 trusts its timestamps or its bytes have matched. A new capture is taken for the record
+  only after such a match.
+- **Only tested:** That the expected attributes (mode, ACLs, owner and time) are those that a new
+  snapshot would have, and reading those of a folder's copy. Also comparing symbolic links, noticing
+  that an entry has become a pipe or the like, pairing each entry with its own copy, saving the new
+  captures, and that a source that hasn't changed does get `unchanged`.
 
 The scripts in test/ run the built program on a real disk. A run by a user other than root is tested
 in simulation, and by the scripts only when such a user runs them.
