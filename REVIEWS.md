@@ -74,3 +74,92 @@ says that these parts are only tested. The committed code has none of the slips.
   became a pipe for no change.
 - A folder that gains names in the last look isn't held to its earlier mode.
 - No earlier copy of a file that isn't empty is ever recognized.
+
+## 2027-01-07, a second look, at b68c28e
+I ran the built program as root, on ext4 and tmpfs, and looked where the review above didn't. I found
+four more bugs, numbered on from its two, which I didn't retry. None comes from `--if-changed`.
+
+These all went right:
+- About 2,000 runs of `make`, `prune` and `list`, three at a time and some of them killed, while two
+  writers swapped files, folders, links and pipes. No finished snapshot changed, lost a file that
+  held still, or followed a link out of the source.
+- Each byte of a record damaged in several ways (870 runs), and a pipe or a link in a record's place.
+- Stores with odd names, a deleted working folder, names like the program's own temporary files,
+  snapshots from the years 0 and 9999, the widest times and owners, and ACLs of 240 entries.
+- Deleting the last snapshot by hand during a run. What `drop` freed agreed with the disk's own count.
+
+I didn't try another user, a mount or a power cut. A full disk and a store with short names were
+imitated, by a ptrace wrapper that refused the built program's calls as such a disk would.
+
+### Bug 3: giving up the unfinished snapshot during a run leaves a "complete" one with files missing
+    mkdir work; (cd work; seq 50000 | xargs touch); linksnap make work store
+    linksnap make work store &
+    until [ -e store/.linksnap-unfinished/2 ]; do sleep 0.01; done
+    rm -rf store/.linksnap-unfinished; wait
+    linksnap list store; linksnap prune --store store --daily 7
+
+**Right:** the run fails, or its snapshot is partial or has every file (rule 4). Deleting that folder
+is how NOTES.md says to give up an interrupted run. `list` shows a live run in just the same way, and
+the hourly routine may start one at any time.
+
+**Seen:** `rm` said "Directory not empty". `make` printed `50000 linked` and exited with 0, and `list`
+showed the snapshot as complete with 38,801 files. `prune` then dropped the good snapshot and kept
+that one. Files were missing in all 13 tries, in flat and nested sources.
+
+### Bug 4: one file that's too big leaves the store full, even after it's deleted
+With the store on its own disk of 20 MiB:
+
+    mkdir -p work/docs work/video; echo v1 > work/docs/notes; linksnap make work store
+    head -c 50M /dev/urandom > work/video/film; linksnap make work store    # rightly fails
+    rm work/video/film; head -c 100K /dev/urandom > work/docs/report
+    linksnap make work store --if-changed; linksnap prune --store store --last 1    # and repeat
+
+**Right:** a snapshot is made, since the whole source is now 116 KiB. Rule 4 says that the next run
+continues after a full disk, and NOTES.md that an interrupted run loses the file that it was copying.
+
+**Seen:** each of three rounds failed with `".../docs/report": the disk is full`, and `prune` freed
+0 B. The 20 MiB were still held by the useless start of `film` in the unfinished tree, which `drop`
+refuses. So no snapshot is made until someone deletes that folder by hand, which then worked. The
+simulated disk does the same, if `free_bytes` is put back to 0 after the source is edited.
+
+### Bug 5: one entry that the store can't hold stops every snapshot
+The store takes names of up to 143 bytes, as eCryptfs does. The source has `a`, `z` and a file whose
+name is 150 `m`s. A long Japanese name on an NTFS source is likewise too long for ext4.
+
+**Right:** a partial snapshot with `a` and `z`, and exit 3. README.md says that a partial snapshot
+lacks what couldn't be "given its name".
+
+**Seen:** each run exited with 1 and "the path or the operation is invalid". There was no snapshot,
+and `z` was never copied.
+
+With nothing imitated, a folder on tmpfs that has 260 users in both its ACLs does the same to a store
+on ext4. The message then is "the disk is full", with 79 GiB free.
+
+### Bug 6 (minor): a whole snapshot is called partial
+    mkdir -p work/d new; mkfifo work/d/a; echo a > new/a; head -c 1G /dev/urandom > work/d/film
+    linksnap make work store &
+    until [ -e store/.linksnap-unfinished/d/film ]; do sleep 0.01; done
+    mv work/d old; mv new work/d; wait; diff -r work store/2*
+
+**Right:** a complete snapshot and exit 0, since the folder was copied again and nothing is missing.
+
+**Seen:** `left out "store/.linksnap-unfinished/d/a": it already exists`, a partial snapshot and
+exit 3, though `diff` found no difference.
+
+### For the owner to decide
+I saw each of these too.
+
+10. **A file that's being rewritten in place is kept half old and half new.** NOTES.md allows that if
+    the writer "has paused", but 10 ms is pause enough. I overwrote 8 MiB at 64 KiB every 10 ms. In
+    five of six runs the snapshot was complete with a mixed file, and in four of those the file had
+    been caught changing and tried again, which rule 3 seems to forbid. Should a file that's fresh
+    and still open for writing get a warning, or have to hold still for longer?
+11. **Two sources in one store prune each other.** After `make A store` and `make B store`, twice,
+    the nightly routine's `prune` dropped every snapshot of A, with exit 0. Nothing refuses a second
+    source, and README.md doesn't say that each needs its own store.
+12. **An empty source makes complete snapshots,** as when its disk isn't mounted. After three runs of
+    plain `make`, `prune --last 3` dropped the only snapshot that had files.
+13. **A snapshot is accepted as a store.** `make work store/DATE` exited with 0, put `.linksnap` and a
+    new snapshot inside the earlier one, and changed its time. Should rule 1 cover that slip?
+14. **Renaming a folder pays for all of it again,** as NOTES.md says. A large one could fill the
+    store overnight.
