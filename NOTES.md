@@ -82,8 +82,7 @@
   for the next second.
 - An interrupted run loses the file that it was copying. Those from before its last checkpoint
   (about every 10 seconds) are kept unread, and later ones are compared. If it ended during a sync,
-  the later ones are copied again, and if `.linksnap` has been deleted, all are. To give it up,
-  delete `.linksnap-unfinished`.
+  the later ones are copied again, and if `.linksnap` has been deleted, all are.
 - A file counts toward ALONE only if all its names are in that snapshot, so not if the unfinished
   one or a link elsewhere has it too.
 - An earlier copy that can't be looked up, or read for a comparison, is reported, and the file is

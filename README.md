@@ -34,6 +34,18 @@ Once the whole source has been copied, `make` takes a last look at every folder,
 that the snapshot lacks. So a file that's moved during a run may be kept twice. **One that's moved
 during that last look, or onto a name that's already captured, can still be missed.**
 
+To give up an unfinished snapshot, use this. During a run it deletes nothing, and exits with 1.
+
+    flock -n store rm -rf store/.linksnap-unfinished
+
+If `rm` can't get into a read-only folder, first run
+`flock -n store find store/.linksnap-unfinished -type d -exec chmod u+rwx {} \;`.
+
+Without `flock`, you may delete from under a live run. Just before `make` names a snapshot, it lists
+each of its folders, and fails if anything that it put there has gone. **A deletion from a folder
+after that listing goes unnoticed,** like one from a finished snapshot. That's the run's last moment,
+or about its last second with a million files.
+
 To restore, copy files out with `cp -a`. **Don't edit or chmod a file inside a snapshot,** since
 that changes every snapshot that shares it. So does editing one that you have moved or hard-linked
 out of a snapshot.

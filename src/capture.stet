@@ -14,7 +14,7 @@ import ./source { Trouble }
 import ./stamps { Capture }
 import ./store { Captures, Last, Store }
 import ./stored { Holder }
-import ./tree { Draft }
+import ./tree { Added, Draft }
 
 // How long to wait before each new try at an entry that was caught changing.
 const retry_delays = [20ms, 200ms, 500ms, 1s]
@@ -92,12 +92,13 @@ type Run {
   captures: Captures = Captures {},
   tally: Tally = Tally {},
   filled: List<Filled> = [],
+  added: List<Added> = [],
   skipped: Set<Text> = Set(),  // the paths of pipes, sockets and devices
 }
 
 pub fn make(source_path: Path, store_path: Setting, only_if_changed: Bool) -> Summary {
   // A snapshot is named partial exactly when something was left out.
-  claim before Store.publish(_, snapshot, _, _) {
+  claim before Store.publish(_, snapshot, _, _, _, _) {
     Run.fill_folder returned _
       and Run.take_last_look returned _
       and (snapshot.state is :partial) == Run.leave_out called
@@ -165,7 +166,7 @@ pub fn make(source_path: Path, store_path: Setting, only_if_changed: Bool) -> Su
   source.check_top(source_path, top.source)
 
   snapshot = Snapshot { date, state: if run.tally.left_out == 0 { :complete } else { :partial } }
-  store.publish(snapshot, run.captures, run.progress)
+  store.publish(snapshot, top.new, run.added, run.captures, run.progress)
   :made(snapshot, run.tally)
 }
 
@@ -238,7 +239,7 @@ spec fn is_dealt_with(level: Level, name: Str) -> Bool {
 
 // Whether such a try found the entry.
 spec fn is_found(level: Level, name: Str) -> Bool {
-  any Run.try_entry(_, folder, tried) returned :handled {
+  any Run.try_entry(_, folder, tried) returned :added | :skipped {
     folder.prefix == level.prefix and tried == name
   }
 }
@@ -303,14 +304,19 @@ fn Run.add_entries(edit self, level: Level, names: [Text]) -> Set<Text> fails io
     }
   }
 
-  var gone = Set<Text>()
+  var added = List<Text>(), gone = Set<Text>()
   for name in names {
-    if @add_entry(level, name) is :gone {
-      level.clear(name)
-      gone.add(name)
+    match @add_entry(level, name) {
+      :added => added.push(name)
+      :gone => {
+        level.clear(name)
+        gone.add(name)
+      }
+      :skipped | :left_out => {}
     }
   }
 
+  if not added.is_empty() { @added.push(Added { prefix: level.prefix, entries: added }) }
   gone
 }
 
@@ -441,7 +447,7 @@ fn Run.skip(edit self, level: Level, name: Str, kind: FileKind) {
   @skipped.add(path)
 }
 
-type Outcome = handled | gone | left_out
+type Outcome = added | skipped | gone | left_out
 
 // Adds an entry to the new tree, and starts again if it's caught changing.
 fn Run.add_entry(edit self, level: Level, name: Str) -> Outcome fails io.Error {
@@ -456,7 +462,7 @@ fn Run.add_entry(edit self, level: Level, name: Str) -> Outcome fails io.Error {
   }
 
   tally_before = @tally
-  filled_before = @filled.size
+  (filled_before, added_before) = (@filled.size, @added.size)
   var retries = 0
   loop {
     trouble = {
@@ -472,6 +478,7 @@ fn Run.add_entry(edit self, level: Level, name: Str) -> Outcome fails io.Error {
     level.new.remove(name)
     @tally = Tally { ..tally_before, left_out: @tally.left_out }
     @filled.truncate(filled_before)
+    @added.truncate(added_before)
     if not trouble.is_change() or retries == retry_delays.size {
       @leave_out(trouble)
       return :left_out
@@ -488,6 +495,13 @@ spec fn is_filled(prefix: Str) -> Bool {
 
 fn Run.try_entry(edit self, level: Level, name: Str) -> Outcome fails Trouble | io.Error {
   claim @tally.left_out == old @tally.left_out + Run.leave_out.calls.size
+
+  // Whatever is put in the tree is reported as added, so it will be checked for.
+  claim if succeeds and result is not :added {
+    Run.add_file never called
+      and Run.fill_folder never called
+      and tree.Folder.add_symlink never called
+  }
 
   // Only what has gone, the store itself, and pipes, sockets and devices aren't added.
   claim if succeeds {
@@ -511,7 +525,10 @@ fn Run.try_entry(edit self, level: Level, name: Str) -> Outcome fails Trouble | 
 
   match found.kind {
     :file => @add_file(level, name, found)
-    :folder if found.is_same_file(@store_top) => level.clear(name)
+    :folder if found.is_same_file(@store_top) => {
+      level.clear(name)
+      return :skipped
+    }
     :folder => {
       below = level.below(name)
       @fill_folder(below)
@@ -521,10 +538,13 @@ fn Run.try_entry(edit self, level: Level, name: Str) -> Outcome fails Trouble | 
       target = level.source.link_target(name)
       level.new.add_symlink(name, target, @attributes_for(found, Acls {}))
     }
-    :pipe | :socket | :char_device | :block_device | :unknown => { @skip(level, name, found.kind) }
+    :pipe | :socket | :char_device | :block_device | :unknown => {
+      @skip(level, name, found.kind)
+      return :skipped
+    }
   }
 
-  :handled
+  :added
 }
 
 fn can_continue(leftover: FileKind?, original: FileKind) -> Bool {

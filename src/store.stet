@@ -164,8 +164,23 @@ fn Store.renew_captures(self, snapshot: Snapshot, recorded: Captures, renewed: C
 }
 
 // Gives the unfinished tree its name, once all of it is on the disk.
-pub fn Store.publish(self, snapshot: Snapshot, captures: Captures, progress: Progress) {
+pub fn Store.publish(
+  self,
+  snapshot: Snapshot,
+  new: tree.Folder,
+  added: [tree.Added],
+  captures: Captures,
+  progress: Progress,
+) {
   claim before io.Folder.rename_new(_, _, _, _, _) { io.Folder.sync_tree returned _ }
+
+  // The tree is checked for losses, and that comes after the steps that may take long.
+  claim before io.Folder.rename_new(_, _, _, _, _) { tree.Folder.check_whole returned _ }
+  claim before tree.Folder.check_whole(_, _, checked) {
+    checked == added
+      and io.Folder.sync_tree returned _
+      and any books.Folder.save(_, name, _, _) returned _ { snapshot.is_named(name) }
+  }
 
   // Only the unfinished tree is ever renamed, and it can't replace anything.
   claim before io.Folder.rename_new(_, from, to, is_durable, into) {
@@ -176,6 +191,7 @@ pub fn Store.publish(self, snapshot: Snapshot, captures: Captures, progress: Pro
 
   progress.sync()
   @captures.save(snapshot.name(), bytes.encode(captures))
+  new.check_whole(@top, added)
   @top.rename_new(names.unfinished, snapshot.name())
 
   progress.discard()

@@ -28,14 +28,41 @@ pub fn open(store: io.Folder) -> Folder {
 
   opened = open_folder(store, names.unfinished)
   lock = opened.lock(wait: 0s)
+  top = Folder { opened, lock }
 
   // The other run may have published it just before it let go.
-  named = file_details.metadata_in(store, names.unfinished)
-  if named?.is_same_file(file_details.metadata_of(opened)) != true { fail opened.error("", :busy) }
+  if not top.is_tree_of(store) { fail top.error("", :busy) }
 
-  top = Folder { opened, lock }
   top.set_private()
   top
+}
+
+// Whether this folder still has the unfinished tree's name.
+fn Folder.is_tree_of(self, store: io.Folder) -> Bool {
+  named = file_details.metadata_in(store, names.unfinished)
+  named?.is_same_file(file_details.metadata_of(@opened)) == true
+}
+
+// Names that a run has put in one folder. `prefix` is its path below the top, such as "a/b/".
+pub data Added { prefix: Text, entries: List<Text> }
+
+// Fails unless this is still the store's tree, and has all that was added. No lock stops `rm`.
+pub fn Folder.check_whole(self, store: io.Folder, added: [Added]) {
+  claim never uses files except [files.read]
+
+  for batch in added { @check_has(batch) }
+  if not @is_tree_of(store) { fail @error("", :changed) }
+}
+
+fn Folder.check_has(self, batch: Added) {
+  listed = Set.of(@opened.list_names(batch.prefix.trim_suffix("/")))
+  for name in batch.entries {
+    if listed.has(name) { continue }
+
+    // A disk may list a name in another spelling than it was given.
+    path = "{batch.prefix}{name}"
+    if not @opened.exists(path) { fail @error(path, :missing) }
+  }
 }
 
 // Opens a folder to be filled, and makes it if it's missing. It's private until `finish`.

@@ -178,6 +178,19 @@ def second_run():
     assert (make_complete()[0] / "file").read_text() == "file"
 
 
+def given_up_during_a_run():
+    give_up = ["flock", "-n", "store", "rm", "-rf", "store/.linksnap-unfinished"]
+    for name in ("a", "z"):
+        Path("work", name).write_text(name)
+    with run_held_up_at("work/z") as finish:
+        assert subprocess.run(give_up).returncode == 1
+        os.remove("store/.linksnap-unfinished/a")
+        assert finish() == 1
+    assert states() == ["unfinished"]
+    subprocess.check_call(give_up)
+    assert states() == []
+
+
 def too_many_links():
     Path("work/popular").write_text("popular")
     first, _ = make_complete()
@@ -255,6 +268,7 @@ for case in (
     killed_and_continued,
     moved_into_a_folder_that_is_done,
     second_run,
+    given_up_during_a_run,
     too_many_links,
     record_larger_than_memory,
     deeper_than_a_path_can_be,
