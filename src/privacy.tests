@@ -38,12 +38,12 @@ fn main_with_acls_in_source() -> u8 {
   with FileInfo = ReadsAcls {} { main.main() }
 }
 
-fn main_with_acls() -> u8 {
+pub fn main_with_acls() -> u8 {
   with FileControl = SetsAcls {} { main_with_acls_in_source() }
 }
 
 // user::rwx, user:1234:---, group::r-x, mask::r-x, other::r-x
-const shuts_one_out: List<u8> = concat([
+pub const shuts_one_out: List<u8> = concat([
   [2, 0, 0, 0],
   [0x01, 0, 7, 0, 255, 255, 255, 255],
   [0x02, 0, 0, 0, 210, 4, 0, 0],
@@ -58,12 +58,12 @@ fn handle_of(path: Str) -> OpenFile {
   top.open(path).into_handle()
 }
 
-fn set_acl(path: Str, kind: Str, acl: [u8]) {
+pub fn set_acl(path: Str, kind: Str, acl: [u8]) {
   name = "user.system.posix_acl_{kind}"
   expect FileControl.set_attribute(handle_of(path), name, acl) is :done
 }
 
-fn acl_of(path: Str) -> List<u8> {
+pub fn acl_of(path: Str) -> List<u8> {
   found = FileInfo.get_attribute(handle_of(path), "user.system.posix_acl_access")
   if found is :ok(value) { value } else { [] }
 }
