@@ -14,7 +14,8 @@
    disk. An unfinished one is never listed as complete, and the next run continues it.
 5. I don't pay again for a file that hasn't changed since the last snapshot.
 6. The space that's listed for a snapshot alone is what I get back by deleting it.
-7. Owners aside, nobody can read or write a copy unless its original's mode and ACL let them.
+7. Owners aside, nobody can read or write a copy unless its original's mode and ACL let them, and
+   nobody reaches a copy if the source always kept them from its original.
 8. Making a snapshot never changes the ACLs in an earlier one.
 9. Dropping snapshots never changes the names, bytes, modes, ACLs or modification times in one that
    stays.
@@ -49,8 +50,11 @@
 - The last look at each folder adds names as usual, and removes none. It doesn't try a name that was
   left out again, or report one twice. A folder that it finds but can't list makes the snapshot
   partial.
-- A folder that gains names in the last look takes its original's attributes from then, but others
-  get only what they had at both looks, or nothing if its group or its access ACL has changed.
+- A folder is looked at before and after it's filled, and again if the last look adds anything in or
+  below it. In its copy, others get only what they had at every look. They get nothing if its group
+  or its access ACL has changed, if it was moved or deleted while it was filled, or if it was moved,
+  deleted or replaced during the last look. That doesn't make the snapshot partial.
+- A folder that gains names in the last look takes its original's time and owner from then.
 - A folder that's replaced while it's copied is copied again, and has five tries as a file does. If
   the source itself is replaced, moved or deleted, the run fails, and the next one continues it.
 - Files are shared by path, with the last snapshot only. One that was renamed, or was left out or

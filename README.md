@@ -63,6 +63,10 @@ can then get at each copy as its own mode and ACL allow, even if a private folde
 keeps them from the original. A store that was created in a folder with a default ACL has inherited
 its entries, which opening it would let in too, so first run `setfacl -b store`.
 
+If you close a folder during a run, by its mode, its group or its ACL, the snapshot either lacks what
+you then put in or below it, or has that folder closed too. **A folder that's closed and reopened
+between two of the run's looks at it goes unseen,** and what was copied meanwhile isn't protected.
+
 Earlier snapshots are never changed, so those from a version that didn't keep ACLs may be more open
 than their originals. Drop them before you open the store.
 
@@ -215,17 +219,15 @@ with its time and the file's timestamps. The *tree* is the unfinished snapshot.
 - **Proved:** The mode that's chosen for a copy has no set-ID bit for an owner or group that wasn't
   kept, and no bit for the group or others that the original lacks. The ACLs that are chosen are the
   original's. If those can't be kept, there are none, and the mode lets in only the owner.
-- **Proved:** The rule for a folder that gains names in the last look gives others no bit that the
-  folder lacked at either look, and makes it private if its group or its access ACL has changed.
+- **Proved:** The rule for a folder that has been looked at twice gives others no bit that it lacked
+  at either look, and makes it private if its group or its access ACL has changed.
 - **Proved:** A file or folder is finished only once the system has accepted the owner, then the ACLs,
   and then the mode and time that were asked for. An earlier copy counts as a match only if its own
   ACL was read, and is the one that's wanted.
-- **Only tested:** That each entry ends up with its own original's attributes, that the last look
-  applies its rule, reading and recording ACLs, finding out whether the store has them, that a
+- **Only tested:** That each entry ends up with its own original's attributes, that the rule is
+  applied to every folder above an entry after that's captured, reading and recording ACLs, finding out whether the store has them, that a
   private entry stays private while it's copied, and that a new store is private. A store without
   ACLs and a group that can't be kept are only simulated.
-- **Known to fail:** If a folder is made private during a run, its copy may keep the old mode and
-  still get files that were put in or below it afterward. See REVIEWS.md.
 
 ### 8. The ACLs in earlier snapshots are left alone
 - **Checked by the compiler:** `make` sets ACLs only on the unfinished tree's folders, on files that

@@ -22,22 +22,24 @@ pub fn of(metadata: Metadata, acls: Acls) -> Attributes {
   }
 }
 
-spec fn Attributes.is_private(self) -> Bool { (@mode & 0o77) == 0 and @acls == Acls {} }
+pub spec fn Attributes.is_private(self) -> Bool { (@mode & 0o77) == 0 and @acls == Acls {} }
 
-fn Attributes.owner_only(self) -> Attributes {
+pub fn Attributes.owner_only(self) -> Attributes {
+  claim result.is_private()
+
   Attributes { ..self, mode: @mode & 0o7700, acls: Acls {} }
 }
 
-// Narrows a folder's attributes, for a copy that also has entries from when they were `earlier`.
-pub fn Attributes.no_more_open_than(self, earlier: Attributes) -> Attributes {
-  claim if self == Attributes { ..earlier, modified: @modified } { result == self }
-  claim (result.mode & 0o77 & ~(@mode & earlier.mode)) == 0
+// Narrows a folder's attributes, for a copy that may have entries from when they were `other`.
+pub fn Attributes.no_more_open_than(self, other: Attributes) -> Attributes {
+  claim if self == Attributes { ..other, modified: @modified } { result == self }
+  claim (result.mode & 0o77 & ~(@mode & other.mode)) == 0
   claim result.is_private()
-    or result.group == earlier.group and result.acls.access == earlier.acls.access
+    or result.group == other.group and result.acls.access == other.acls.access
   claim result.is_private() or result.group == @group and result.acls == @acls
 
-  if @group != earlier.group or @acls.access != earlier.acls.access { return @owner_only() }
-  Attributes { ..self, mode: @mode & (earlier.mode | 0o7700) }
+  if @group != other.group or @acls.access != other.acls.access { return @owner_only() }
+  Attributes { ..copy self, mode: @mode & (other.mode | 0o7700) }
 }
 
 // Whoever runs the program.

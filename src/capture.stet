@@ -79,9 +79,13 @@ fn Level.link(self, name: Str, earlier: stored.Folder) -> Bool {
 // A folder that has been copied, and is waiting for the last look.
 type Filled {
   prefix: Text,
-  given: Attributes,
-  handled: List<Text>,  // the names that were added, skipped or left out
+  original: Metadata,  // the folder that had this path at the latest look
+  given: Attributes,  // these are no more open than it was at any look
+  handled: List<Text>?,  // the names that were added, skipped or left out, if it could be listed
+  has_arrivals: Bool = false,  // whether the last look found others
 }
+
+fn Filled.path(self) -> Text { @prefix.trim_suffix("/") }
 
 type Run {
   account: Account,
@@ -135,11 +139,13 @@ pub fn make(source_path: Path, store_path: Setting, only_if_changed: Bool) -> Su
     tree.Folder.try_acls,
     Run.fill_folder,
     Run.take_last_look,
+    tree.Folder.finish,
     Store.publish,
   ]
   claim before tree.Folder.try_acls(_) { Store.publish never called }
   claim before Run.fill_folder(_, _) { Store.publish never called }
-  claim before Run.take_last_look(_, _) { Store.publish never called }
+  claim before Run.take_last_look(_, _, _) { Store.publish never called }
+  claim before tree.Folder.finish(_, _) { Store.publish never called }
 
   var source_top = source.open_top(source_path)
   store = Store.open(store_path, source: source_path)
@@ -161,9 +167,13 @@ pub fn make(source_path: Path, store_path: Setting, only_if_changed: Bool) -> Su
   store_has_acls = new.try_acls()
   var run = Run { account: current_account(), store_top, store_has_acls, last_captures, progress }
   var top = Level.of("", source_top, new, earlier)
-  run.fill_folder(top)
-  run.take_last_look(edit top)
+  var filled = run.fill_folder(top)
+  run.take_last_look(edit top, edit filled)
+
+  // Until now the top has kept everyone out of the tree.
+  given = run.narrow(filled.given, top.source) catch trouble { fail trouble.cause }
   source.check_top(source_path, top.source)
+  top.new.finish(given)
 
   snapshot = Snapshot { date, state: if run.tally.left_out == 0 { :complete } else { :partial } }
   store.publish(snapshot, top.new, run.added, run.captures, run.progress)
@@ -268,7 +278,8 @@ spec fn is_caught_up(level: Level) -> Bool {
     }
 }
 
-fn Run.fill_folder(edit self, level: Level) fails io.Error {
+// Leaves the copy private.
+fn Run.fill_folder(edit self, level: Level) -> Filled fails io.Error {
   claim @tally.left_out == old @tally.left_out + Run.leave_out.calls.size
 
   // No name is passed over in silence.
@@ -287,12 +298,12 @@ fn Run.fill_folder(edit self, level: Level) fails io.Error {
   for name in level.leftovers.difference(Set.of(level.source.names)) { level.clear(name) }
 
   gone = @add_entries(level, level.source.names)
-  given = @attributes_for(level.source.metadata, level.source.acls)
-  if @look_again(level, gone) is some(handled) {
-    @filled.push(Filled { prefix: level.prefix, given, handled })
+  Filled {
+    prefix: level.prefix,
+    original: level.source.metadata,
+    given: @attributes_for(level.source.metadata, level.source.acls),
+    handled: @look_again(level, gone),
   }
-
-  level.new.finish(given)
 }
 
 // Returns the names that had gone from the source.
@@ -367,36 +378,65 @@ fn Run.look_again(edit self, level: Level, missed: Set<Text>) -> List<Text>? fai
   handled.union(always_missed).keys()
 }
 
+// A folder may have been closed while its entries were captured, and then been given secrets. So
+// this looks at it afterward, and lets in only those who get in both by `given` and now.
+fn Run.narrow(self, given: Attributes, folder: source.Folder) -> Attributes {
+  (metadata, acls) = folder.current_metadata_and_acls()
+  given.no_more_open_than(@attributes_for(metadata, acls))
+}
+
 // Something may have been moved into a folder that was done. So this looks at each folder once
-// more, apart from those that it adds itself.
-fn Run.take_last_look(edit self, edit top: Level) fails io.Error {
+// more, apart from those that it adds itself. The top has to stay private until it returns.
+fn Run.take_last_look(edit self, edit top: Level, edit filled_top: Filled) fails io.Error {
   claim @tally.left_out == old @tally.left_out + Run.leave_out.calls.size
 
-  // In this order, each folder comes just before those below it.
-  folders = replace(edit @filled, [])
+  // Each folder comes just after those below it.
+  var folders = replace(edit @filled, [])
   var out_of_reach: Text? = none
-  for filled in reverse folders {
+  @revisit_top(edit top, edit filled_top) catch Trouble(trouble) {
+    @report_unless_gone(trouble)
+    out_of_reach = ""
+  }
+
+  for edit filled in reverse folders {
     if out_of_reach is some(prefix) and filled.prefix.starts_with(prefix) { continue }
-    @revisit(edit top, filled) catch Trouble(trouble) {
-      if trouble.cause.reason is not :missing | :not_folder | :link { @leave_out(trouble) }
+    @revisit(top, edit filled) catch Trouble(trouble) {
+      @report_unless_gone(trouble)
       out_of_reach = filled.prefix
+    }
+  }
+
+  // What has been added may be kept private by any folder above it.
+  var latest = ""
+  for filled in folders {
+    if filled.has_arrivals or latest.starts_with(filled.prefix) {
+      @finish_again(top, filled)
+      latest = filled.prefix
     }
   }
 }
 
-// Most folders have gained no names, and then their copies aren't opened.
-fn Run.revisit(edit self, edit top: Level, filled: Filled) fails Trouble | io.Error {
+fn Run.report_unless_gone(edit self, trouble: Trouble) {
+  if trouble.cause.reason is not :missing | :not_folder | :link { @leave_out(trouble) }
+}
+
+fn Run.revisit_top(edit self, edit top: Level, edit filled: Filled) fails Trouble | io.Error {
   claim @tally.left_out == old @tally.left_out + Run.leave_out.calls.size
 
-  if filled.prefix == "" {
-    top.source.refresh()
-    top.leftovers = Set()
-    return @add_arrivals(top, @arrivals_in(top.source, filled), filled.given)
-  }
+  if filled.handled is none { return }
+  top.source.refresh()
+  top.leftovers = Set()
+  @add_arrivals(top, @look_at(top.source, edit filled))
+}
 
-  path = filled.prefix.trim_suffix("/")
+// Most folders have gained no names, and then their copies aren't opened.
+fn Run.revisit(edit self, top: Level, edit filled: Filled) fails Trouble | io.Error {
+  claim @tally.left_out == old @tally.left_out + Run.leave_out.calls.size
+
+  if filled.handled is none { return }
+  path = filled.path()
   folder = top.source.subfolder(path)
-  arrivals = @arrivals_in(folder, filled)
+  arrivals = @look_at(folder, edit filled)
   if arrivals.is_empty() { return }
 
   level = Level {
@@ -407,32 +447,58 @@ fn Run.revisit(edit self, edit top: Level, filled: Filled) fails Trouble | io.Er
     leftovers: Set(),
   }
 
-  @add_arrivals(level, arrivals, filled.given)
+  @add_arrivals(level, arrivals)
+}
+
+// Notes how a folder is at the last look, and returns the names that have to be added to it.
+fn Run.look_at(self, folder: source.Folder, edit filled: Filled) -> List<Text> {
+  arrivals = @arrivals_in(folder, filled)
+  current = @attributes_for(folder.metadata, folder.acls)
+  filled.original = folder.metadata
+  filled.has_arrivals = not arrivals.is_empty()
+  filled.given = if filled.has_arrivals {
+    current.no_more_open_than(filled.given)
+  } else {
+    filled.given.no_more_open_than(current)
+  }
+
+  arrivals
 }
 
 // Returns the names that a folder has gained, and those that were skipped, which may be files now.
 fn Run.arrivals_in(self, folder: source.Folder, filled: Filled) -> List<Text> {
   claim if not folder.metadata.is_same_file(@store_top) {
-    every name in folder.names { filled.handled.has(name) or result.has(name) }
+    every name in folder.names { filled.handled?.has(name) == true or result.has(name) }
   }
 
   if folder.metadata.is_same_file(@store_top) { return [] }
-  handled = Set.of(filled.handled)
+  handled = Set.of(filled.handled else [])
   folder.names.filter(name => not handled.has(name) or @skipped.has("{filled.prefix}{name}"))
 }
 
-// `given` has the attributes that the folder's copy was first finished with.
-fn Run.add_arrivals(edit self, level: Level, arrivals: [Text], given: Attributes) fails io.Error {
+fn Run.add_arrivals(edit self, level: Level, arrivals: [Text]) fails io.Error {
   claim if succeeds and Run.leave_out never called {
     every name in arrivals { is_dealt_with(level, name) }
   }
 
-  if arrivals.is_empty() { return }
-  level.new.set_private()
   _ = @add_entries(level, arrivals)
-  level.new.finish(
-    @attributes_for(level.source.metadata, level.source.acls).no_more_open_than(given)
-  )
+}
+
+// Finishes the copy of a folder in or below which the last look has added something.
+fn Run.finish_again(edit self, top: Level, filled: Filled) fails io.Error {
+  given = {
+    folder = top.source.subfolder(filled.path())
+    if folder.metadata.is_same_file(filled.original) {
+      @narrow(filled.given, folder)
+    } else {
+      filled.given.owner_only()
+    }
+  } catch trouble {
+    @report_unless_gone(trouble)
+    filled.given.owner_only()
+  }
+
+  top.new.subfolder(filled.path()).finish(given)
 }
 
 fn Run.leave_out(edit self, trouble: Trouble) {
@@ -531,8 +597,13 @@ fn Run.try_entry(edit self, level: Level, name: Str) -> Outcome fails Trouble | 
     }
     :folder => {
       below = level.below(name)
-      @fill_folder(below)
-      level.source.check_subfolder(name, below.source)
+      var filled = @fill_folder(below)
+      filled.given = @narrow(filled.given, below.source)
+
+      // It may have been moved into a private folder, and been given secrets there.
+      if not level.source.still_has(name, below.source) { filled.given = filled.given.owner_only() }
+      below.new.finish(filled.given)
+      @filled.push(filled)
     }
     :link => {
       target = level.source.link_target(name)
@@ -745,9 +816,11 @@ fn copy_file(original: source.File, folder: tree.Folder, name: Str, wanted: Attr
   original.copy_into(draft)
   draft.finish(original.metadata.size, wanted)
 
-  // A fresh file can change without its stamp moving, so it has to read the same twice.
-  if not original.capture.is_settled() and not original.matches(folder.open(name)) {
-    fail original.changed()
+  // A fresh file can be written or closed without its stamp moving, so it has to read the same
+  // twice.
+  if not original.capture.is_settled() {
+    if not original.matches(folder.open(name)) { fail original.changed() }
+    original.check_attributes()
   }
 
   original.check_stamp()

@@ -155,8 +155,8 @@ test "however and whenever a folder is closed, what's put below it then isn't ex
   })
 }
 
-// More file operations than a run makes between its last file and its sync.
-const late_operations = 200
+// More file operations than such a run has left.
+const late_operations = 300
 
 test "nor is it if that happens at any point of the last look" with scenarios {
   set_time_limit(120s)
@@ -184,12 +184,15 @@ test "nor is it for a moment, in the unfinished tree" with scenarios {
   with_open_store(() => {
     process = start_late_run()
     apply(Closure { depth: each(Depth.all), means: :mode, spot: :new_file, is_deep: true })
-    _ = sim.pause_at_file_operation(
-      each(1..=late_operations),
+    operation = each(1..=late_operations)
+    (_, paused) = sim.pause_at_file_operation(
+      operation,
       1m,
       () => resume(process),
       _ => { expect exposed_in("store") == [] },
     )
+
+    if operation == late_operations { expect paused is none }  // So all were tried.
   })
 }
 

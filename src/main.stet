@@ -21,7 +21,6 @@ claim never uses files except [
   // In the unfinished tree
   tree.open,
   tree.Folder.subfolder,
-  tree.Folder.set_private,
   tree.Folder.try_acls,
   tree.Folder.finish,
   tree.Folder.remove,

@@ -5,6 +5,7 @@ import io
 import system { FsError }
 import unix { Metadata }
 import ./acls { Acls }
+import ./attributes
 import ./stamps { Capture }
 import ./tree { Draft }
 
@@ -23,16 +24,20 @@ fn reading<T: Owned>(read: fn() -> T fails io.Error) -> T fails Trouble {
 }
 
 // With an ACL, a mode's group bits are its mask. So a mode from one moment and ACLs from another
-// could let in people whom the original never did.
+// could let in people whom the original never did. One change meanwhile only costs a second
+// reading.
 fn metadata_and_acls(
   opened: any file_details.Opened,
   path: Str,
   read_acls: fn() -> Acls fails io.Error,
 ) -> (Metadata, Acls) {
-  before = read_acls()
-  metadata = file_details.metadata_of(opened)
-  if read_acls() != before { fail io.Error { path, reason: :changed } }
-  (metadata, before)
+  for _ in 0..2 {
+    before = read_acls()
+    metadata = file_details.metadata_of(opened)
+    if read_acls() == before { return (metadata, before) }
+  }
+
+  fail io.Error { path, reason: :changed }
 }
 
 // A folder in the source, with its metadata, ACLs and names from when it was opened.
@@ -65,19 +70,22 @@ pub fn Folder.subfolder(self, name: Str) -> Folder {
   reading(() => Folder.of(@opened.subfolder(name)))
 }
 
+pub fn Folder.current_metadata_and_acls(self) -> (Metadata, Acls) {
+  reading(() => metadata_and_acls(@opened, @opened.name, () => acls.of_folder(@opened)))
+}
+
 // Reads the metadata, the ACLs and the names again.
 pub fn Folder.refresh(edit self) {
-  found = reading(() => metadata_and_acls(@opened, @opened.name, () => acls.of_folder(@opened)))
-  (@metadata, @acls) = found
+  (@metadata, @acls) = @current_metadata_and_acls()
   @names = @current_names()
 }
 
-// Fails if something else has taken the name of an open subfolder. What's missing from the old one
-// may be in the new.
-pub fn Folder.check_subfolder(self, name: Str, subfolder: Folder) {
-  if @look_up(name) is some(current) and not current.is_same_file(subfolder.metadata) {
-    fail @trouble(name, :changed)
-  }
+// Whether an open subfolder still has its name. Fails if something else has taken that, since
+// what's missing from the old one may be in the new.
+pub fn Folder.still_has(self, name: Str, subfolder: Folder) -> Bool {
+  current = @look_up(name) else return false
+  if not current.is_same_file(subfolder.metadata) { fail @trouble(name, :changed) }
+  true
 }
 
 pub fn Folder.name_of(self, name: Str) -> Text { @opened.name_of(name) }
@@ -161,6 +169,15 @@ pub fn File.check_stamp(self) {
 
   current = reading(() => file_details.metadata_of(@opened))
   if stamps.of(current) != @capture.stamp { fail @changed() }
+}
+
+// Fails if the file has other attributes than when it was opened.
+pub fn File.check_attributes(self) {
+  (metadata, found_acls) = reading(() => {
+    metadata_and_acls(@opened, @opened.name, () => acls.of_file(@opened))
+  })
+
+  if attributes.of(metadata, found_acls) != attributes.of(@metadata, @acls) { fail @changed() }
 }
 
 // Whether the file had the size of `contents` when it was opened, and each read has agreed with it.

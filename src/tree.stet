@@ -82,7 +82,7 @@ fn open_folder(parent: io.Folder, name: Str) -> io.Folder {
 }
 
 // Lets the folder be filled. It may be read-only, or open to others, from an earlier `finish`.
-pub fn Folder.set_private(self) { file_details.set_metadata(@opened, mode: 0o700) }
+fn Folder.set_private(self) { file_details.set_metadata(@opened, mode: 0o700) }
 
 pub fn Folder.list_names(self) -> List<Text> { @opened.list_names() }
 
