@@ -1,8 +1,9 @@
 // Runs main beside a program that's rewriting a file in place.
 import io
+import sim
 import system { Disk }
-import server/scenarios { read_file, start_command, wait, write_file }
-import ./helpers { finished }
+import server/scenarios { read_file, set_disk_fault, start_command, wait, write_file }
+import ./helpers { finished, hourly, make, rewrite_in_same_tick }
 import ./main
 
 test "a file that's caught in a rewrite of a byte every 10 ms is kept once that's done"
@@ -19,5 +20,93 @@ test "a file that's caught in a rewrite of a byte every 10 ms is kept once that'
 
     expect process.wait_for_exit(1m) == 0
     expect read_file("{finished()[0]}/a") == "n".repeat(128)
+  })
+}
+
+// Each turns a file of "o"s into one of "n"s, a byte at a time. A mapped one moves no timestamp.
+table Writer   | writes: Size | pause: Duration | is_mapped: Bool {
+  once         | 1            | 0s              | false
+  brisk        | 20           | 100ms           | false
+  hesitant     | 3            | 900ms           | false
+  long         | 10           | 300ms           | false
+  endless      | 30           | 200ms           | false
+  endless_slow | 8            | 900ms           | false
+  mapped       | 20           | 100ms           | true
+  mapped_long  | 8            | 900ms           | true
+}
+
+fn Writer.write(self, at: Size) {
+  if @is_mapped {
+    rewrite_in_same_tick("work/a", "n".repeat(at + 1) + "o".repeat(@writes - at - 1))
+  } else {
+    io.Folder.open_to_edit("work").open_to_write("a", durable: false).write_at(at, "n")
+  }
+}
+
+// Why the run reads the file.
+type Reading = to_copy | to_link | to_continue | to_skip_snapshot
+
+// More file operations than a run makes between looking a file up and being done with it.
+const file_operations = 45
+
+test "a file whose rewrite begins while it's read is kept whole, or is left out if that goes on"
+    with scenarios {
+  set_time_limit(120s)
+  scenarios.run(main.main, autostart: false, () => {
+    (writer, reading) = (each(Writer.all), each(Reading.all))
+    (before, after) = ("o".repeat(writer.writes), "n".repeat(writer.writes))
+    write_file("work/a", before)
+    if reading is not :to_copy {
+      first = make()
+      if reading is :to_continue {
+        io.Folder.open_to_edit(".").rename(first, "store/.linksnap-unfinished")
+        write_file("store/.linksnap/progress/intact", "")
+      }
+    }
+
+    set_disk_fault(:stalled("work/a"))
+    process = start_command(if reading is :to_skip_snapshot { hourly } else { "make work store" })
+    wait(1500ms)
+    reads = Disk.read_at.calls.size
+    (_, first_write) = sim.pause_at_file_operation(
+      each(1..=file_operations),
+      1m,
+      () => {
+        set_disk_fault(:ok)
+        wait(100ms)
+      },
+      _ => {
+        if Disk.read_at.calls.size == reads { return none }
+        writer.write(0)
+        some(Clock.monotonic())
+      },
+    )
+
+    some(some(began)) = first_write else return
+    for at in 1..writer.writes {
+      wait(began + writer.pause * at - Clock.monotonic())
+      writer.write(at)
+    }
+
+    duration = writer.pause * (writer.writes - 1)
+    exit_code = process.wait_for_exit(max(4500ms - duration, 0s))
+    kept = read_file("store/{process.stdout().cut(':').0}/a")
+    if exit_code == 3 {
+      expect duration > 2s and kept is none and process.stderr().contains("left out \"work/a\"")
+    } else {
+      expect exit_code == 0 and (kept == before or kept == after and duration < 4s)
+    }
+  })
+}
+
+test "a file that's caught once costs a second, and other files wait for nothing" with scenarios {
+  scenarios.run(main.main, autostart: false, () => {
+    for name in ["a", "b", "c"] { write_file("work/{name}", "fresh") }
+    _writer = io.open_to_write("work/c")
+    is_caught = each(false, true)
+    if is_caught { Disk.read_at.answer_next(:ok(0)) }
+    began = Clock.monotonic()
+    _ = make()
+    expect (Clock.monotonic() - began).seconds() == if is_caught { 1 } else { 0 }
   })
 }
