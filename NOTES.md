@@ -9,7 +9,8 @@
    never changes my source folder.
 2. An edit is never missed because its timestamp looks the same. A file that was modified in the
    same clock tick as its last capture is compared by content.
-3. A file that was caught changing is never kept half old and half new.
+3. A file that was caught changing is never kept half old and half new. It's kept only after it has
+   held still for a second, and other files wait for nothing.
 4. A snapshot that's listed as complete has all my files, even after a kill, a power cut or a full
    disk. An unfinished one is never listed as complete, and the next run continues it.
 5. I don't pay again for a file that hasn't changed since the last snapshot.
@@ -41,7 +42,9 @@
   in whole seconds, or is later. So a file that's dated in the future is compared at every run.
 - A file that was open for writing when it was captured is compared next time, since a memory map
   can change it unseen. Linux only tells root and the file's owner that, and only on a local disk.
-- A file whose writer has paused halfway is kept as it then is.
+- A file that's caught changing is tried again until 3 seconds have passed. A try that's under way
+  then goes on, and needs the file to hold still while it's read and for a second more. Being caught
+  goes by the path, and counts for that run alone, including its check for `--if-changed`.
 - A snapshot isn't one instant. Each file is captured at its own moment, and one that's deleted
   before then leaves no gap.
 - Once a folder has been copied it's listed again, and what's new is added. That's repeated while
@@ -55,8 +58,8 @@
   or its access ACL has changed, if it was moved or deleted while it was filled, or if it was moved,
   deleted or replaced during the last look. That doesn't make the snapshot partial.
 - A folder that gains names in the last look takes its original's time and owner from then.
-- A folder that's replaced while it's copied is copied again, and has five tries as a file does. If
-  the source itself is replaced, moved or deleted, the run fails, and the next one continues it.
+- A folder that's replaced while it's copied is copied again, and has five tries. If the source
+  itself is replaced, moved or deleted, the run fails, and the next one continues it.
 - Files are shared by path, with the last snapshot only. One that was renamed, or was left out or
   unmounted last time, is copied again. So is one whose earlier copy has the wrong mode, ACL, time or
   owner, or has all the links it can.

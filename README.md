@@ -23,7 +23,7 @@ TOTAL is the space that a snapshot would take by itself, and ALONE is what delet
 | State | Its folder in the store | Meaning |
 |-|-|-|
 | complete | `DATE` | It has every file, folder and symbolic link, and is on the disk. |
-| partial | `DATE.partial` | It lacks what couldn't be read or given its name, or changed in each of five tries. `make` names those. |
+| partial | `DATE.partial` | It lacks what couldn't be read or given its name, or wouldn't hold still. `make` names those. |
 | unfinished | `.linksnap-unfinished` | A run is under way, or was interrupted. The next `make` continues it. |
 | dropping | `NAME.dropping` | It's being deleted, or that was interrupted. The next `prune` or `drop` deletes it. |
 
@@ -33,6 +33,10 @@ snapshot, or a listing or dry run with figures missing.
 Once the whole source has been copied, `make` takes a last look at every folder, and adds each name
 that the snapshot lacks. So a file that's moved during a run may be kept twice. **One that's moved
 during that last look, or onto a name that's already captured, can still be missed.**
+
+A file that's caught changing is kept only after it has held still for a second. If it hasn't within
+about three seconds, it's left out. **A writer who pauses for longer than a second, or is never
+caught, can still leave a file that's half old and half new.**
 
 To give up an unfinished snapshot, use this. During a run it deletes nothing, and exits with 1.
 
@@ -184,7 +188,11 @@ with its time and the file's timestamps. The *tree* is the unfinished snapshot.
   was opened, and for a file that had just been changed, only if a second reading matches too. If
   the source holds still, every byte is written where it came from, apart from zeros that are left
   as holes.
-- **Only tested:** Removing a copy that failed those checks, and trying again.
+- **Proved:** A file that's read after it was noted as caught is kept only if, a second or more
+  after that reading, it still has the same size and times and its bytes match again. No other file
+  is held up for that. It's given up only once three seconds have passed, or for another failure.
+- **Only tested:** Noting a file as caught, removing a copy that failed those checks, and timing the
+  tries.
 
 ### 4. A snapshot that's listed as complete is whole
 - **Proved:** A snapshot is named partial, and `make` exits with 3 in place of 0, exactly when

@@ -16,8 +16,12 @@ import ./store { Captures, Last, Store }
 import ./stored { Holder }
 import ./tree { Added, Draft }
 
-// How long to wait before each new try at an entry that was caught changing.
+// How long to wait before each new try at a folder or a link that was caught changing.
 const retry_delays = [20ms, 200ms, 500ms, 1s]
+
+// A file that was caught changing is tried again at this interval, until this much time has passed.
+const file_retry_delay = 50ms
+const file_retry_time = 3s
 
 // A folder's temporary files may never stop coming and going, so there has to be a limit.
 const max_extra_listings = 4
@@ -93,6 +97,7 @@ type Run {
   store_has_acls: Bool,
   last_captures: Captures,
   progress: Progress,
+  caught: Set<Text>,  // the paths of the files that have been caught changing
   captures: Captures = Captures {},
   tally: Tally = Tally {},
   filled: List<Filled> = [],
@@ -122,7 +127,7 @@ pub fn make(source_path: Path, store_path: Setting, only_if_changed: Bool) -> Su
 
   claim if succeeds and find_unchanged returned some(_) { result is :unchanged(_) }
   claim if not only_if_changed { find_unchanged never called }
-  claim before find_unchanged(_, _, _, _) { Store.open returned _ }
+  claim before find_unchanged(_, _, _, _, _) { Store.open returned _ }
 
   // Nothing gets around the claims that these functions make.
   claim never uses tree.Folder.add_hard_link except [Run.link_unread, Run.read_file]
@@ -151,8 +156,9 @@ pub fn make(source_path: Path, store_path: Setting, only_if_changed: Bool) -> Su
   store = Store.open(store_path, source: source_path)
   began = Clock.now()
   last = store.open_last_snapshot()
+  var caught = Set<Text>()
   if only_if_changed {
-    if find_unchanged(source_path, source_top, store, last) is some(same) {
+    if find_unchanged(source_path, source_top, store, last, edit caught) is some(same) {
       return :unchanged(same)
     }
 
@@ -165,7 +171,15 @@ pub fn make(source_path: Path, store_path: Setting, only_if_changed: Bool) -> Su
   store_top = store.metadata()
   (new, progress) = store.begin()
   store_has_acls = new.try_acls()
-  var run = Run { account: current_account(), store_top, store_has_acls, last_captures, progress }
+  var run = Run {
+    account: current_account(),
+    store_top,
+    store_has_acls,
+    last_captures,
+    progress,
+    caught,
+  }
+
   var top = Level.of("", source_top, new, earlier)
   var filled = run.fill_folder(top)
   run.take_last_look(edit top, edit filled)
@@ -181,7 +195,13 @@ pub fn make(source_path: Path, store_path: Setting, only_if_changed: Bool) -> Su
 }
 
 // Returns the last snapshot, if there's no need for a new one.
-fn find_unchanged(source_path: Path, top: source.Folder, store: Store, last: Last) -> Snapshot? {
+fn find_unchanged(
+  source_path: Path,
+  top: source.Folder,
+  store: Store,
+  last: Last,
+  edit caught: Set<Text>,
+) -> Snapshot? {
   claim if succeeds and result is some(same) {
     last.snapshot == same
       and same.state is :complete
@@ -212,7 +232,8 @@ fn find_unchanged(source_path: Path, top: source.Folder, store: Store, last: Las
     store_has_acls: store.try_acls(),
   }
 
-  :unchanged(renewed) = changes.compare(top, earlier, last.captures, setup) else return none
+  :unchanged(renewed) =
+    changes.compare(top, earlier, last.captures, setup, edit caught) else return none
   source.check_top(source_path, top)
   store.keep_last(snapshot, last.captures, renewed)
   snapshot
@@ -529,7 +550,7 @@ fn Run.add_entry(edit self, level: Level, name: Str) -> Outcome fails io.Error {
 
   tally_before = @tally
   (filled_before, added_before) = (@filled.size, @added.size)
-  var retries = 0
+  var retries = 0, first_failure: MonotonicTime? = none
   loop {
     trouble = {
       return @try_entry(level, name)
@@ -545,14 +566,30 @@ fn Run.add_entry(edit self, level: Level, name: Str) -> Outcome fails io.Error {
     @tally = Tally { ..tally_before, left_out: @tally.left_out }
     @filled.truncate(filled_before)
     @added.truncate(added_before)
-    if not trouble.is_change() or retries == retry_delays.size {
+    now = Clock.monotonic()
+    since = first_failure else now
+    first_failure = since
+    is_file = @caught.has("{level.prefix}{name}")
+    delay = retry_delay(trouble, is_file, retries, now - since) else {
       @leave_out(trouble)
       return :left_out
     }
 
-    _ = tasks.sleep(retry_delays[retries])
+    _ = tasks.sleep(delay)
     retries += 1
   }
+}
+
+// Returns how long to wait before another try at an entry, or none if it's to be left out.
+// `elapsed` is the time since the first try failed.
+fn retry_delay(trouble: Trouble, is_file: Bool, retries: Int, elapsed: Duration) -> Duration? {
+  claim if is_file {
+    (result is not none) == (trouble.is_change() and elapsed < 3s)
+  }
+
+  if not trouble.is_change() { return none }
+  if not is_file { return retry_delays.get(retries) }
+  if elapsed < file_retry_time { file_retry_delay } else { none }
 }
 
 spec fn is_filled(prefix: Str) -> Bool {
@@ -590,7 +627,10 @@ fn Run.try_entry(edit self, level: Level, name: Str) -> Outcome fails Trouble | 
   }
 
   match found.kind {
-    :file => @add_file(level, name, found)
+    :file => @add_file(level, name, found) catch Trouble(trouble) {
+      if trouble.is_change() { @caught.add("{level.prefix}{name}") }
+      fail trouble
+    }
     :folder if found.is_same_file(@store_top) => {
       level.clear(name)
       return :skipped
@@ -748,34 +788,37 @@ fn Run.read_file(edit self, level: Level, name: Str) -> Capture {
 
   claim if succeeds { last source.File.check_stamp returned _ }
 
+  // One that has been caught changing is only kept if it has held still since, and no other waits.
+  claim if succeeds {
+    (old @caught).has("{level.prefix}{name}") == source.File.check_holds_still returned _
+  }
+
   // The file is opened once, so its capture begins before any of its bytes are read.
   claim source.Folder.open.calls.size == 1
   claim if succeeds {
     any source.Folder.open(_, asked) returned file { asked == name and result == file.capture }
   }
 
-  original = level.source.open(name)
+  original = level.source.open(name, is_watched: @caught.has("{level.prefix}{name}"))
   wanted = @attributes_for(original.metadata, original.acls)
   if level.earlier is some(earlier)
       and is_copy(earlier, name, original, wanted)
       and level.link(name, earlier) {
     @tally.linked += 1
     @tally.compared += 1
-    return original.capture
-  }
-
-  if level.leftovers.has(name)
+  } else if level.leftovers.has(name)
       and not @progress.may_have_lost_bytes
       and is_copy(level.new, name, original, wanted) {
     @tally.continued += 1
     @tally.compared += 1
-    return original.capture
+  } else {
+    level.clear(name)
+    copy_file(original, level.new, name, wanted)
+    @tally.copied += 1
+    @tally.copied_bytes += original.metadata.size
   }
 
-  level.clear(name)
-  copy_file(original, level.new, name, wanted)
-  @tally.copied += 1
-  @tally.copied_bytes += original.metadata.size
+  if original.is_watched { original.check_holds_still(level.new.open(name)) }
   original.capture
 }
 

@@ -12,24 +12,31 @@ import ./stored
 // What decides the copies that a new snapshot would have.
 pub data Setup { account: Account, store_top: Metadata, store_has_acls: Bool }
 
-type Check { setup: Setup, captures: read Captures, renewed: Captures = Captures {} }
+type Check {
+  setup: Setup,
+  captures: read Captures,
+  renewed: Captures = Captures {},
+  caught: Set<Text> = Set(),
+}
 
 // `renewed` has captures for the files that had to be compared, and needn't be next time.
 pub type Verdict = changed | unchanged(renewed: Captures)
 
 // Whatever can't be read counts as a change. It isn't reported here, since making the snapshot
-// will do that.
+// will do that. If a file is caught changing, its path is added to `caught`.
 pub fn compare(
   top: source.Folder,
   last: stored.Folder,
   captures: Captures,
   setup: Setup,
+  edit caught: Set<Text>,
 ) -> Verdict {
   claim never uses files except [files.read]
   claim if result is :unchanged(_) { is_matched_folder("") }
 
   var check = Check { setup, captures }
   is_same = check.is_same_folder("", top, last) catch _ { false }
+  caught.add_all(check.caught)
   if is_same { :unchanged(check.renewed) } else { :changed }
 }
 
@@ -98,7 +105,16 @@ fn Check.is_same_folder(
     is_same = match found.kind {
       :folder => @is_same_folder("{prefix}{name}/", original.subfolder(name), kept.enter(name))
       :link => @is_same_link(original, kept, name, found)
-      else => @is_same_file("{prefix}{name}", original, kept, name, found)
+      else => @is_same_file(
+        "{prefix}{name}",
+        original,
+        kept,
+        name,
+        found,
+      ) catch source.Trouble(trouble) {
+        if trouble.is_change() { @caught.add("{prefix}{name}") }
+        false
+      }
     }
 
     if not is_same { return false }

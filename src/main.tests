@@ -575,17 +575,18 @@ test "a name that's in all five listings and is never found is left out" with sc
   })
 }
 
-test "a file gets five tries, and then it's left out and the snapshot isn't complete"
+test "a file gets three seconds of tries, and then it's left out and the snapshot isn't complete"
     with scenarios {
   with_tool(() => {
     // The file has been cut short each time that it's read.
-    changes = each(4, 5)
+    sim.set_max_delay(0ms)
+    changes = each(60, 61)
     for _ in 0..changes { Disk.read_at.answer_next(:ok(0)) }
 
-    if changes == 4 {
+    if changes == 60 {
       began = Clock.monotonic()
       expect describe(make()) == describe("work")
-      expect Clock.monotonic() - began >= 1.5s  // So a slow save has time to finish.
+      expect Clock.monotonic() - began >= 3s  // So a slow save has time to finish.
     } else {
       result = run_command("make work store")
       expect result.exit_code == 3 and result.stderr.contains("left out \"work/a\"")

@@ -3,6 +3,7 @@
 import file_details
 import io
 import system { FsError }
+import tasks
 import unix { Metadata }
 import ./acls { Acls }
 import ./attributes
@@ -10,6 +11,10 @@ import ./stamps { Capture }
 import ./tree { Draft }
 
 const piece_size = 128 * 1024
+
+// How long a file that has been caught changing has to hold still, and how often that's checked.
+const still_time = 1s
+const watch_interval = 50ms
 
 pub data Trouble { cause: io.Error }
 
@@ -107,15 +112,18 @@ pub fn Folder.link_target(self, name: Str) -> List<u8> {
   reading(() => file_details.link_target_in(@opened, name))
 }
 
-// A file in the source that's being captured.
+// A file in the source that's being captured. It's watched if it has been caught changing before.
 pub type File {
   opened: io.File,
   pub readonly metadata: Metadata,
   pub readonly acls: Acls,
   pub readonly capture: Capture,
+  pub readonly is_watched: Bool,
 }
 
-pub fn Folder.open(self, name: Str) -> File {
+pub fn Folder.open(self, name: Str, is_watched: Bool = false) -> File {
+  claim if succeeds { result.is_watched == is_watched }
+
   // The time is read first, so any write that the stamp misses comes after `began`.
   claim before Clock.now() { file_details.metadata_of never called }
   claim if succeeds { Clock.now returned result.capture.began }
@@ -149,7 +157,7 @@ pub fn Folder.open(self, name: Str) -> File {
     capture.had_writer = reading(() => @opened.is_open_for_writing(name)) == true
   }
 
-  File { opened, metadata, acls: found_acls, capture }
+  File { opened, metadata, acls: found_acls, capture, is_watched }
 }
 
 // Returns the ACLs of a file that hasn't changed since this capture.
@@ -186,6 +194,8 @@ spec fn File.holds(self, contents: [u8]) -> Bool {
 }
 
 fn File.piece_at(self, at: Size) -> List<u8> {
+  // Reading the rest of a large file in vain would use up the time that it has to come to rest.
+  if @is_watched { @check_stamp() }
   size = min(piece_size, @metadata.size - at)
   reading(() => @opened.read_exact(at, size)) else fail @changed()
 }
@@ -231,4 +241,28 @@ pub fn File.matches(self, other: io.File) -> Bool {
   }
 
   true
+}
+
+// Waits for a second, and fails unless the file is then still the same as the copy that was `kept`.
+// The bytes are compared too, since a write needn't move the stamp.
+pub fn File.check_holds_still(self, kept: io.File) {
+  claim before File.matches(_, _) {
+    any Clock.monotonic() returned first {
+      any Clock.monotonic() returned later { later - first >= 1s }
+    }
+  }
+
+  claim if succeeds {
+    File.matches returned true
+      and after File.matches(_, _) returned _ { File.check_stamp returned _ }
+  }
+
+  began = Clock.monotonic()
+  while Clock.monotonic() - began < still_time {
+    if tasks.sleep(watch_interval) is not :woke { fail Trouble { cause: @opened.error(:canceled) } }
+    @check_stamp()
+  }
+
+  if not @matches(kept) { fail @changed() }
+  @check_stamp()
 }

@@ -76,7 +76,9 @@ test "a file whose rewrite begins while it's read is kept whole, or is left out 
         wait(100ms)
       },
       _ => {
-        if Disk.read_at.calls.size == reads { return none }
+        // The calls include one that's held up here. A mapped write before the first can't be
+        // caught.
+        if Disk.read_at.calls.size - reads < if writer.is_mapped { 2 } else { 1 } { return none }
         writer.write(0)
         some(Clock.monotonic())
       },

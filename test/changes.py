@@ -122,6 +122,21 @@ def busy_writer():
         assert int.from_bytes(kept[-8:], "big") - int.from_bytes(kept[:8], "big") in (0, 1)
 
 
+def rewritten_in_place():
+    # The rewrite begins once the copy has, so the run catches it unless it has read all by then.
+    size, block = 50 << 20, 64 << 10
+    Path("work/file").write_bytes(b"o" * size)
+    with open("work/file", "r+b", buffering=0) as file:
+        process = subprocess.Popen([PROGRAM, "make", "work", "store"])
+        while process.poll() is None and not os.path.exists("store/.linksnap-unfinished/file"):
+            time.sleep(0.001)
+        for at in range(0, 64 * block, block):
+            os.pwrite(file.fileno(), b"n" * block, at)
+            time.sleep(0.01)
+    assert process.wait(60) == 0
+    assert (max(Path("store").glob("*Z")) / "file").read_bytes().count(b"n") in (0, 64 * block)
+
+
 def killed_and_continued():
     for folder in range(100):
         os.mkdir(f"work/{folder:02}")
@@ -265,6 +280,7 @@ for case in (
     edit_through_a_memory_map,
     edit_through_a_memory_map_after_an_idle_run,
     busy_writer,
+    rewritten_in_place,
     killed_and_continued,
     moved_into_a_folder_that_is_done,
     second_run,
