@@ -519,7 +519,7 @@ fn Run.finish_again(edit self, top: Level, filled: Filled) fails io.Error {
     filled.given.owner_only()
   }
 
-  top.new.subfolder(filled.path()).finish(given)
+  top.new.enter(filled.prefix).finish(given)
 }
 
 fn Run.leave_out(edit self, trouble: Trouble) {

@@ -50,19 +50,39 @@ pub data Added { prefix: Text, entries: List<Text> }
 pub fn Folder.check_whole(self, store: io.Folder, added: [Added]) {
   claim never uses files except [files.read]
 
-  for batch in added { @check_has(batch) }
+  _ = @check_batches("", added)
   if not @is_tree_of(store) { fail @error("", :changed) }
 }
 
-fn Folder.check_has(self, batch: Added) {
-  listed = Set.of(@opened.list_names(batch.prefix.trim_suffix("/")))
-  for name in batch.entries {
-    if listed.has(name) { continue }
+// Checks the last batches, as long as they're in or below this folder, and returns how many are
+// left. A folder's batch comes after those below it, so none has to be looked up from the top.
+fn Folder.check_batches(self, prefix: Str, added: [Added]) -> Size {
+  claim if succeeds { result <= added.size }
 
-    // A disk may list a name in another spelling than it was given.
-    path = "{batch.prefix}{name}"
-    if not @opened.exists(path) { fail @error(path, :missing) }
+  var left: Size = added.size
+  while added[..left].last() is some(batch) and batch.prefix.starts_with(prefix) {
+    if batch.prefix == prefix {
+      @check_has(batch.entries)
+      left -= 1
+    } else {
+      left = @enter(batch.prefix.trim_prefix(prefix)).check_batches(batch.prefix, added[..left])
+    }
   }
+
+  left
+}
+
+fn Folder.check_has(self, entries: [Text]) {
+  listed = Set.of(@list_names())
+  for name in entries {
+    // A disk may list a name in another spelling than it was given.
+    if not listed.has(name) and not @opened.exists(name) { fail @error(name, :missing) }
+  }
+}
+
+// Opens a folder that's already there, by a prefix such as "a/b/", and leaves it as it is.
+pub fn Folder.enter(self, prefix: Str) -> Folder {
+  Folder { opened: @opened.subfolder(prefix.trim_suffix("/")) }
 }
 
 // Opens a folder to be filled, and makes it if it's missing. It's private until `finish`.
