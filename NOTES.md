@@ -26,6 +26,8 @@
 12. A run that prints `unchanged` leaves every snapshot, and what `list` shows, as it was.
 13. `make --if-changed` adds no snapshot only if a new one would be no different from the last, which
     is complete, and no unfinished one is waiting. Without the option, `make` always adds one.
+14. What an interrupted run left, and the new snapshot can't use, never takes room that it needs.
+    What it can use is still continued.
 
 ## Other rules
 - A file that never stops changing, or can't be read, is left out. The snapshot is kept under a name
@@ -90,6 +92,9 @@
 - An interrupted run loses the file that it was copying. Those from before its last checkpoint
   (about every 10 seconds) are kept unread, and later ones are compared. If it ended during a sync,
   the later ones are copied again, and if `.linksnap` has been deleted, all are.
+- Before a run adds anything, it removes the leftovers and records that it can't use, going by the
+  source as it is then. So a leftover that has to be compared is compared twice, and one whose
+  original changes later stays until the run gets to it.
 - A file counts toward ALONE only if all its names are in that snapshot, so not if the unfinished
   one or a link elsewhere has it too.
 - An earlier copy that can't be looked up, or read for a comparison, is reported, and the file is

@@ -24,7 +24,7 @@ TOTAL is the space that a snapshot would take by itself, and ALONE is what delet
 |-|-|-|
 | complete | `DATE` | It has every file, folder and symbolic link, and is on the disk. |
 | partial | `DATE.partial` | It lacks what couldn't be read or given its name, or wouldn't hold still. `make` names those. |
-| unfinished | `.linksnap-unfinished` | A run is under way, or was interrupted. The next `make` continues it. |
+| unfinished | `.linksnap-unfinished` | A run is under way, or was interrupted. The next `make` removes what it can't use, and continues the rest. |
 | dropping | `NAME.dropping` | It's being deleted, or that was interrupted. The next `prune` or `drop` deletes it. |
 
 The exit code is 0 for success, 1 for a failure, 2 for a wrong command line, and 3 for a partial
@@ -294,6 +294,11 @@ with its time and the file's timestamps. The *tree* is the unfinished snapshot.
   snapshot would have, and reading those of a folder's copy. Also comparing symbolic links, noticing
   that an entry has become a pipe or the like, pairing each entry with its own copy, saving the new
   captures, and that a source that hasn't changed does get `unchanged`.
+
+### 14. Useless leftovers don't keep the store full
+- **Proved:** A run only fills the tree after it has been through the leftovers.
+- **Only tested:** Which leftovers and records go, and which stay. Drawn cases are run on a simulated
+  disk that has just the room that the snapshot needs.
 
 The scripts in test/ run the built program on a real disk. A run by a user other than root is tested
 in simulation, and by the scripts only when such a user runs them.

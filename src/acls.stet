@@ -97,6 +97,7 @@ const private_acl: Acl = concat([
 pub fn try_on(folder: io.Folder) -> Bool {
   set(folder.handle, folder.name, :access, private_acl) catch e {
     if e.reason is :unsupported | :invalid | :denied { return false }
+    if e.reason is :full { return true }  // It has them, and the run may yet make room.
     fail e
   }
 

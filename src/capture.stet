@@ -1,5 +1,7 @@
 // Makes a snapshot, by walking the source and the new tree side by side. It goes through open
 // folders and follows no link, so nothing that's swapped meanwhile can lead it out of either.
+part sweep
+
 import io
 import system { FileKind, Setting }
 import tasks
@@ -129,6 +131,9 @@ pub fn make(source_path: Path, store_path: Setting, only_if_changed: Bool) -> Su
   claim if not only_if_changed { find_unchanged never called }
   claim before find_unchanged(_, _, _, _, _) { Store.open returned _ }
 
+  // Room is made before any is taken.
+  claim before Run.fill_folder(_, _) { Run.sweep returned _ }
+
   // Nothing gets around the claims that these functions make.
   claim never uses tree.Folder.add_hard_link except [Run.link_unread, Run.read_file]
   claim never uses Draft.create except [copy_file]
@@ -142,12 +147,14 @@ pub fn make(source_path: Path, store_path: Setting, only_if_changed: Bool) -> Su
     find_unchanged,
     Store.begin,
     tree.Folder.try_acls,
+    Run.sweep,
     Run.fill_folder,
     Run.take_last_look,
     tree.Folder.finish,
     Store.publish,
   ]
   claim before tree.Folder.try_acls(_) { Store.publish never called }
+  claim before Run.sweep(_, _) { Store.publish never called }
   claim before Run.fill_folder(_, _) { Store.publish never called }
   claim before Run.take_last_look(_, _, _) { Store.publish never called }
   claim before tree.Folder.finish(_, _) { Store.publish never called }
@@ -167,9 +174,9 @@ pub fn make(source_path: Path, store_path: Setting, only_if_changed: Bool) -> Su
   }
 
   date = store.free_date(began)
-  Last { top: earlier, captures: last_captures, .. } = take last
+  Last { snapshot: base, top: earlier, captures: last_captures } = take last
   store_top = store.metadata()
-  (new, progress) = store.begin()
+  (new, progress) = store.begin(base)
   store_has_acls = new.try_acls()
   var run = Run {
     account: current_account(),
@@ -181,6 +188,7 @@ pub fn make(source_path: Path, store_path: Setting, only_if_changed: Bool) -> Su
   }
 
   var top = Level.of("", source_top, new, earlier)
+  run.sweep(edit top)
   var filled = run.fill_folder(top)
   run.take_last_look(edit top, edit filled)
 

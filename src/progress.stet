@@ -55,6 +55,16 @@ pub fn Progress.capture_of(self, path: Str, leftover: Stamp) -> Capture? {
   if note.stored == leftover { note.capture } else { none }
 }
 
+// Frees the room of all notes but the latest on each of these paths.
+pub fn Progress.keep_only(edit self, paths: Set<Text>) {
+  @inherited.retain((path, _) => paths.has(path))
+  @folder.tidy_up(kept: intact_mark)
+  if @inherited.is_empty() { return }
+
+  @last_number += 1
+  @folder.save("{@last_number}", bytes.encode(Checkpoint { notes: @inherited.values() }))
+}
+
 // Notes a file that's finished, and makes a checkpoint if one is due.
 pub fn Progress.add(edit self, path: Str, capture: Capture, stored: Stamp) {
   // Notes are saved only once their files are on the disk.

@@ -130,13 +130,19 @@ pub fn Store.free_date(self, began: Moment) -> Text {
 }
 
 // Opens the tree in which the next snapshot is built, with all that an interrupted run left in it.
-pub fn Store.begin(self) -> (tree.Folder, Progress) {
+// `base` is the snapshot that it shares with.
+pub fn Store.begin(self, base: Snapshot?) -> (tree.Folder, Progress) {
   // A tree that an earlier run left is never vouched for afresh.
   claim before progress.start(_) { io.Folder.exists(_, names.unfinished) returned false }
 
   notes = @private.subfolder(progress_name)
   if not @top.exists(names.unfinished) { progress.start(notes) }
   new = tree.open(@top) catch io.Error { reason: :busy, .. } { fail Refusal.in_use }
+
+  // An interrupted run may have saved the record of a snapshot that it never named.
+  base_name = base.map(snapshot => snapshot.name())
+  @captures.tidy_up(kept: base_name)
+
   @top.sync()  // A checkpoint syncs what's in the tree, but not the tree's own name.
   (new, Progress.load(notes, @top.subfolder(names.unfinished)))
 }
