@@ -5,6 +5,7 @@ import os
 import random
 import struct
 import subprocess
+import tempfile
 import time
 from pathlib import Path
 
@@ -71,6 +72,35 @@ def copies_have_their_originals_acls_and_not_the_stores():
     make()
 
 
+def crowd(users):
+    named = [f"user:{2000 + number}:r-x" for number in range(users)]
+    return ",".join(["user::rwx", *named, "group::r-x", "mask::r-x", "other::r-x"])
+
+
+def acls_too_large_for_the_store():
+    # tmpfs takes ACLs of any size, and ext4 takes a block of them for each entry.
+    os.mkdir("probe")
+    try:
+        for kind in (ACCESS, DEFAULT):
+            set_acl("probe", kind, crowd(260))
+        return print("skipped: this disk takes large ACLs")
+    except OSError:
+        pass
+
+    with tempfile.TemporaryDirectory(dir="/dev/shm") as work:
+        os.mkdir(f"{work}/crowded")
+        for name in ("a", "crowded/inner", "z"):
+            Path(work, name).write_text(name)
+        for kind in (ACCESS, DEFAULT):
+            set_acl(f"{work}/crowded", kind, crowd(260))
+
+        done = subprocess.run([PROGRAM, "make", work, "store"], capture_output=True, text=True)
+        assert done.returncode == 3 and "ACL" in done.stderr and "crowded" in done.stderr, done
+        wanted = describe(work)
+        wanted["crowded"] = ("0o40700", None, None, *wanted["crowded"][3:])
+        assert describe(max(Path("store").glob("*Z.partial"))) == wanted
+
+
 def drawn_history():
     draw = random.Random(1)
 
@@ -135,6 +165,7 @@ def drawn_history():
 start = Path.cwd()
 for case in (
     drawn_history,
+    acls_too_large_for_the_store,
     copies_have_their_originals_acls_and_not_the_stores,
 ):
     (start / case.__name__ / "work").mkdir(parents=True)
