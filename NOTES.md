@@ -1,8 +1,8 @@
 # Notes
 
 ## Open questions
-- Does a record in `.linksnap` count as "something that can't be read", so that `--if-changed` has to
-  make a snapshot? For now it doesn't. It's ignored as in any run, and the files are compared.
+- Should a file that's larger than the store allows any file to be (EFBIG) be left out, as a name
+  that's too long is? For now it fails the run, like a file that the disk is too full for.
 
 ## Rules that must always hold
 1. Making a snapshot never changes the bytes, modes or modification times in an earlier one, and
@@ -68,6 +68,11 @@
 - A file that's a hard link to its own earlier copy is copied again. A link to the copy of another
   path isn't noticed, so editing that changes new snapshots too.
 - Two hard links in the source become two files. Long runs of zeros become holes.
+- An entry whose name, or whose target as a symbolic link, the store refuses is left out, with all
+  that's below it. A disk that's too full for a file's bytes, or for a new entry, fails the run.
+- An ACL that the store refuses counts as one thing left out, at every run. If one of a folder's two
+  is refused, it gets neither. A file's private copy is compared each time, and is shared for as long
+  as its ACL is refused. A store that has no ACLs at all makes no snapshot partial.
 - If the store can't tell two names apart, as when it ignores case, one is kept and the other is
   left out, so the snapshot is partial.
 - Symbolic links are kept as they are, and never followed. Disks that are mounted in the source are
@@ -81,7 +86,8 @@
   time, and may fail a run that's under way. A store that can't be locked fails the run.
 - A record that's damaged or can't be read, or a folder of them, is reported as "ignored" and taken
   as deleted. The run removes it, or if it can't, renames it to `discarded-N` or reports that too.
-  One that's larger than the machine's memory counts as unreadable.
+  One that's larger than the machine's memory counts as unreadable. It doesn't make `--if-changed`
+  add a snapshot.
 - Only one `make`, `prune` or `drop` works in a store at a time, and another is refused. They lock
   the store's own folder, so they're also refused under `flock STORE`.
 - `list` and dry runs work at any time, but during a run their sizes may be out of date, and those

@@ -23,7 +23,7 @@ TOTAL is the space that a snapshot would take by itself, and ALONE is what delet
 | State | Its folder in the store | Meaning |
 |-|-|-|
 | complete | `DATE` | It has every file, folder and symbolic link, and is on the disk. |
-| partial | `DATE.partial` | It lacks what couldn't be read or given its name, or wouldn't hold still. `make` names those. |
+| partial | `DATE.partial` | It lacks what couldn't be read or given its name, or wouldn't hold still, or an ACL that the store refused. `make` names those. |
 | unfinished | `.linksnap-unfinished` | A run is under way, or was interrupted. The next `make` removes what it can't use, and continues the rest. |
 | dropping | `NAME.dropping` | It's being deleted, or that was interrupted. The next `prune` or `drop` deletes it. |
 
@@ -58,7 +58,9 @@ The store has to be on a disk with hard links, Unix modes and times as fine and 
 source's, and has to let root set owners if root runs it. Bytes, modes, POSIX ACLs and
 modification times are kept, and owners as far as the user may set them. Other extended attributes
 aren't, and a copy inherits no ACL from the store. If an ACL can't be kept, because the store has
-none or the group can't be kept, the copy is open to its owner alone. NOTES.md has the finer rules.
+none or the group can't be kept, the copy is open to its owner alone. So is one whose ACL the store
+refuses, as when it's too large, but that's reported and makes the snapshot partial. NOTES.md has the
+finer rules.
 
 A store that `make` creates is private (0700), and one that already exists keeps its mode and ACLs.
 To open a store to the team, change its top folder alone, with `chgrp team store && chmod 750 store`,
@@ -204,7 +206,8 @@ with its time and the file's timestamps. The *tree* is the unfinished snapshot.
 - **Proved:** No row of the listing calls the unfinished tree or a `.partial` folder complete.
 - **Only tested:** That the last look gets to every folder and finds what was moved there, that
   listing again finds a renamed file, noticing a folder that was replaced,
-  keeping apart names that the store takes for one, continuing an interrupted snapshot, syncing the
+  keeping apart names that the store takes for one, going on after a name or an ACL that it refuses,
+  continuing an interrupted snapshot, syncing the
   right folder, printing the rows, and that a finished snapshot really matches the source. A
   simulated disk tries kills, power cuts, failed syncs, a full disk and a failure of each call in
   turn.
@@ -230,8 +233,9 @@ with its time and the file's timestamps. The *tree* is the unfinished snapshot.
 - **Proved:** The rule for a folder that has been looked at twice gives others no bit that it lacked
   at either look, and makes it private if its group or its access ACL has changed.
 - **Proved:** A file or folder is finished only once the system has accepted the owner, then the ACLs,
-  and then the mode and time that were asked for. An earlier copy counts as a match only if its own
-  ACL was read, and is the one that's wanted.
+  and then the mode and time that were asked for. If it refuses the ACLs, they're removed and the mode
+  lets in only the owner. An earlier copy counts as a match only if its own ACL was read, and is the
+  one that's wanted.
 - **Only tested:** That each entry ends up with its own original's attributes, that the rule is
   applied to every folder above an entry after that's captured, reading and recording ACLs, finding out whether the store has them, that a
   private entry stays private while it's copied, and that a new store is private. A store without

@@ -67,22 +67,54 @@ pub fn of_folder(folder: io.Folder) -> Acls {
   }
 }
 
-// Replaces any ACL that the file has inherited. Set its mode afterward.
-pub fn Acls.give_to_file(self, file: io.File) {
-  claim if succeeds { set(_, _, :access, @access) returned _ }
-
-  set(file.handle, file.name, :access, @access)
+// Whether a disk won't hold an ACL, as when it's too large, and isn't just failing. For that, ext4
+// says that it's full.
+fn is_refusal(failure: io.Error) -> Bool {
+  failure.reason is :full | :too_large | :invalid | :unsupported | :denied
+    or FileInfo.take_cause(failure.reason)?.name() is some("E2BIG" | "ERANGE")
 }
 
-// Replaces any ACLs that the folder has inherited. Set its mode afterward.
-pub fn Acls.give_to_folder(self, folder: io.Folder) {
+// Replaces any ACL that the file has inherited. Set its mode afterward. If the disk refuses the
+// ACL, this leaves the file with none and returns false.
+pub fn Acls.give_to_file(self, file: io.File) -> Bool {
   claim if succeeds {
-    set(_, _, :access, @access) returned _ and set(_, _, :default, @default) returned _
+    set(_, _, :access, if result { @access } else { [] }) returned _
   }
 
-  set(folder.handle, folder.name, :access, @access)
-  set(folder.handle, folder.name, :default, @default)
+  set(file.handle, file.name, :access, @access) catch e {
+    if @is_empty() or not is_refusal(e) { fail e }
+    set(file.handle, file.name, :access, [])
+    return false
+  }
+
+  true
 }
+
+// Like `give_to_file`. If either ACL is refused, the folder is left with neither.
+pub fn Acls.give_to_folder(self, folder: io.Folder) -> Bool {
+  claim if succeeds {
+    set_both(_, if result { self } else { Acls {} }) returned _
+  }
+
+  set_both(folder, self) catch e {
+    if @is_empty() or not is_refusal(e) { fail e }
+    set_both(folder, Acls {})
+    return false
+  }
+
+  true
+}
+
+fn set_both(folder: io.Folder, acls: Acls) {
+  claim if succeeds {
+    set(_, _, :access, acls.access) returned _ and set(_, _, :default, acls.default) returned _
+  }
+
+  set(folder.handle, folder.name, :access, acls.access)
+  set(folder.handle, folder.name, :default, acls.default)
+}
+
+pub fn remove_default(folder: io.Folder) { set(folder.handle, folder.name, :default, []) }
 
 // Linux stores this because it has a mask, though it says no more than the mode 0700 does.
 const private_acl: Acl = concat([

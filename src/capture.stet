@@ -136,7 +136,7 @@ pub fn make(source_path: Path, store_path: Setting, only_if_changed: Bool) -> Su
 
   // Nothing gets around the claims that these functions make.
   claim never uses tree.Folder.add_hard_link except [Run.link_unread, Run.read_file]
-  claim never uses Draft.create except [copy_file]
+  claim never uses Draft.create except [copy_file, tree.Folder.takes_acls_of]
   claim never uses io.Folder.rename_new except [Store.publish]
   claim never uses tree.open except [Store.begin]
 
@@ -195,7 +195,7 @@ pub fn make(source_path: Path, store_path: Setting, only_if_changed: Bool) -> Su
   // Until now the top has kept everyone out of the tree.
   given = run.narrow(filled.given, top.source) catch trouble { fail trouble.cause }
   source.check_top(source_path, top.source)
-  top.new.finish(given)
+  _ = run.finish_folder(top.new, given, top.source.name_of(""))
 
   snapshot = Snapshot { date, state: if run.tally.left_out == 0 { :complete } else { :partial } }
   store.publish(snapshot, top.new, run.added, run.captures, run.progress)
@@ -391,7 +391,7 @@ fn Run.look_again(edit self, level: Level, missed: Set<Text>) -> List<Text>? fai
 
     current_names = level.current_names() catch trouble {
       if trouble.cause.reason is :missing { return handled.keys() }
-      @leave_out(trouble)
+      @leave_out("{trouble.cause}")
       return none
     }
 
@@ -403,7 +403,7 @@ fn Run.look_again(edit self, level: Level, missed: Set<Text>) -> List<Text>? fai
   }
 
   // A share can list a name that it can't find, as when its encoding is wrong.
-  for name in always_missed { @leave_out(level.source.trouble(name, :missing)) }
+  for name in always_missed { @leave_out("{level.source.trouble(name, :missing).cause}") }
   handled.union(always_missed).keys()
 }
 
@@ -446,7 +446,7 @@ fn Run.take_last_look(edit self, edit top: Level, edit filled_top: Filled) fails
 }
 
 fn Run.report_unless_gone(edit self, trouble: Trouble) {
-  if trouble.cause.reason is not :missing | :not_folder | :link { @leave_out(trouble) }
+  if trouble.cause.reason is not :missing | :not_folder | :link { @leave_out("{trouble.cause}") }
 }
 
 fn Run.revisit_top(edit self, edit top: Level, edit filled: Filled) fails Trouble | io.Error {
@@ -471,7 +471,7 @@ fn Run.revisit(edit self, top: Level, edit filled: Filled) fails Trouble | io.Er
   level = Level {
     prefix: filled.prefix,
     source: folder,
-    new: top.new.subfolder(path),
+    new: top.new.reopen(path),
     earlier: top.earlier_below(path),
     leftovers: Set(),
   }
@@ -527,12 +527,25 @@ fn Run.finish_again(edit self, top: Level, filled: Filled) fails io.Error {
     filled.given.owner_only()
   }
 
-  top.new.enter(filled.prefix).finish(given)
+  _ = @finish_folder(top.new.enter(filled.prefix), given, top.source.name_of(filled.path()))
 }
 
-fn Run.leave_out(edit self, trouble: Trouble) {
-  Log.line("linksnap: left out {trouble.cause}")
+fn Run.leave_out(edit self, what: LogLine) {
+  Log.line("linksnap: left out {what}")
   @tally.left_out += 1
+}
+
+fn Run.leave_out_acl(edit self, original: Str) {
+  @leave_out("the ACL of {original}: the store refused it, so that copy is private")
+}
+
+// Gives a folder's copy its attributes, and returns those that it got.
+fn Run.finish_folder(edit self, new: tree.Folder, wanted: Attributes, original: Str) -> Attributes {
+  claim if succeeds and Run.leave_out never called { tree.Folder.finish(_, wanted) returned true }
+
+  if new.finish(wanted) { return wanted }
+  @leave_out_acl(original)
+  wanted.owner_only()
 }
 
 fn Run.skip(edit self, level: Level, name: Str, kind: FileKind) {
@@ -552,7 +565,7 @@ fn Run.add_entry(edit self, level: Level, name: Str) -> Outcome fails io.Error {
 
   // A store that ignores case may take this name for that of an entry that has just been added.
   if not level.leftovers.has(name) and level.new.kind_of(name) is not none {
-    @leave_out(Trouble { cause: level.new.error(name, :exists) })
+    @leave_out("{level.new.error(name, :exists)}")
     return :left_out
   }
 
@@ -579,7 +592,7 @@ fn Run.add_entry(edit self, level: Level, name: Str) -> Outcome fails io.Error {
     first_failure = since
     is_file = @caught.has("{level.prefix}{name}")
     delay = retry_delay(trouble, is_file, retries, now - since) else {
-      @leave_out(trouble)
+      @leave_out("{trouble.cause}")
       return :left_out
     }
 
@@ -650,7 +663,7 @@ fn Run.try_entry(edit self, level: Level, name: Str) -> Outcome fails Trouble | 
 
       // It may have been moved into a private folder, and been given secrets there.
       if not level.source.still_has(name, below.source) { filled.given = filled.given.owner_only() }
-      below.new.finish(filled.given)
+      filled.given = @finish_folder(below.new, filled.given, level.source.name_of(name))
       @filled.push(filled)
     }
     :link => {
@@ -801,6 +814,11 @@ fn Run.read_file(edit self, level: Level, name: Str) -> Capture {
     (old @caught).has("{level.prefix}{name}") == source.File.check_holds_still returned _
   }
 
+  // A copy that lacks its ACL is reported.
+  claim if succeeds {
+    after copy_file(_, _, _, _) returned false { Run.leave_out called }
+  }
+
   // The file is opened once, so its capture begins before any of its bytes are read.
   claim source.Folder.open.calls.size == 1
   claim if succeeds {
@@ -808,7 +826,9 @@ fn Run.read_file(edit self, level: Level, name: Str) -> Capture {
   }
 
   original = level.source.open(name, is_watched: @caught.has("{level.prefix}{name}"))
-  wanted = @attributes_for(original.metadata, original.acls)
+  full = @attributes_for(original.metadata, original.acls)
+  var has_acl = not is_refused_again(level, name, original, full)
+  wanted = if has_acl { full } else { full.owner_only() }
   if level.earlier is some(earlier)
       and is_copy(earlier, name, original, wanted)
       and level.link(name, earlier) {
@@ -821,13 +841,26 @@ fn Run.read_file(edit self, level: Level, name: Str) -> Capture {
     @tally.compared += 1
   } else {
     level.clear(name)
-    copy_file(original, level.new, name, wanted)
+    if not copy_file(original, level.new, name, wanted) { has_acl = false }
     @tally.copied += 1
     @tally.copied_bytes += original.metadata.size
   }
 
   if original.is_watched { original.check_holds_still(level.new.open(name)) }
+  if not has_acl { @leave_out_acl(level.source.name_of(name)) }
   original.capture
+}
+
+// Whether a file seems to have been kept without its ACL before, and the store still refuses that.
+// Then the private copy will do, and the file isn't paid for again.
+fn is_refused_again(level: Level, name: Str, original: source.File, full: Attributes) -> Bool {
+  if full.acls.is_empty() { return false }
+  private = full.owner_only()
+  has_private_copy = level.earlier is some(earlier)
+      and stored.lookalike(earlier, name, original.metadata, private) is not none
+    or level.leftovers.has(name)
+      and stored.lookalike(level.new, name, original.metadata, private) is not none
+  has_private_copy and not level.new.takes_acls_of(full)
 }
 
 // Whether `folder` has an exact copy of the original. Fails with a Trouble if that changes
@@ -850,9 +883,13 @@ fn is_copy<H: Holder>(folder: H, name: Str, original: source.File, wanted: Attri
   true
 }
 
-// Fails with a Trouble if the original changes meanwhile.
-fn copy_file(original: source.File, folder: tree.Folder, name: Str, wanted: Attributes) {
-  claim if succeeds { Draft.finish(_, original.metadata.size, wanted) returned _ }
+// Returns false if the store refused its ACL. Fails with a Trouble if the original changes
+// meanwhile.
+fn copy_file(original: source.File, folder: tree.Folder, name: Str, wanted: Attributes) -> Bool {
+  claim if succeeds {
+    Draft.finish(_, original.metadata.size, wanted) returned result
+  }
+
   claim if succeeds and not original.capture.is_settled() { source.File.matches returned true }
   claim if succeeds {
     source.File.copy_into returned _
@@ -865,7 +902,7 @@ fn copy_file(original: source.File, folder: tree.Folder, name: Str, wanted: Attr
 
   draft = Draft.create(folder, name)
   original.copy_into(draft)
-  draft.finish(original.metadata.size, wanted)
+  has_acl = draft.finish(original.metadata.size, wanted)
 
   // A fresh file can be written or closed without its stamp moving, so it has to read the same
   // twice.
@@ -875,4 +912,5 @@ fn copy_file(original: source.File, folder: tree.Folder, name: Str, wanted: Attr
   }
 
   original.check_stamp()
+  has_acl
 }

@@ -21,6 +21,7 @@ claim never uses files except [
   // In the unfinished tree
   tree.open,
   tree.Folder.subfolder,
+  tree.Folder.reopen,
   tree.Folder.try_acls,
   tree.Folder.finish,
   tree.Folder.remove,

@@ -16,12 +16,15 @@ const piece_size = 128 * 1024
 const still_time = 1s
 const watch_interval = 50ms
 
-pub data Trouble { cause: io.Error }
+// `is_unfit` says that the entry can be read, but the store can't take it.
+pub data Trouble { cause: io.Error, is_unfit: Bool = false }
 
 // Whether the entry was written, removed or replaced while it was being read. Reading a link that
 // has become something else is `invalid`.
 pub fn Trouble.is_change(self) -> Bool {
-  @cause.reason is :changed | :missing | :link | :is_folder | :not_folder | :not_file | :invalid
+  not @is_unfit
+    and @cause.reason is :changed | :missing | :link | :is_folder | :not_folder | :not_file
+      | :invalid
 }
 
 fn reading<T: Owned>(read: fn() -> T fails io.Error) -> T fails Trouble {

@@ -3,7 +3,7 @@
 import file_details
 import io
 import system
-import unix { FileControl, Metadata }
+import unix { FileControl, FileInfo, Metadata }
 import ./acls { Acls }
 import ./attributes { Attributes }
 import ./names { Snapshot }
@@ -20,8 +20,19 @@ pub trait Holder {
 // done with one is to read it, and to give its files more names.
 pub type Folder { opened: io.Folder }
 
+// Whether a call that names an entry failed because the store can't have such a one, as when the
+// name is too long or has bytes that it doesn't allow.
+pub fn is_unfit(failure: io.Error) -> Bool {
+  failure.reason is :invalid or FileInfo.take_cause(failure.reason)?.name() is some("EILSEQ")
+}
+
 pub Folder is Holder {
-  fn look_up(self, name: Str) -> Metadata? { file_details.metadata_in(@opened, name) }
+  fn look_up(self, name: Str) -> Metadata? {
+    file_details.metadata_in(@opened, name) catch e {
+      if is_unfit(e) { none } else { fail e }
+    }
+  }
+
   fn acls_of(self, name: Str) -> Acls { acls.of_file_in(@opened, name) }
   fn open(self, name: Str) -> io.File { @opened.open(name) }
 }

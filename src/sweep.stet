@@ -57,7 +57,14 @@ fn Run.would_continue(self, level: Level, name: Str, found: Metadata) -> Bool {
   if @progress.may_have_lost_bytes { return false }
 
   original = level.source.open(name)
-  wanted = @attributes_for(original.metadata, original.acls)
+  full = @attributes_for(original.metadata, original.acls)
+
+  // Finding out whether the store still refuses an ACL takes room, so a private copy stays too.
+  is_only_copy(level, name, original, full)
+    or not full.acls.is_empty() and is_only_copy(level, name, original, full.owner_only())
+}
+
+fn is_only_copy(level: Level, name: Str, original: source.File, wanted: Attributes) -> Bool {
   is_copy(level.new, name, original, wanted)
     and not (level.earlier is some(earlier) and is_copy(earlier, name, original, wanted))
 }

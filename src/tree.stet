@@ -10,6 +10,7 @@ import unix { FileControl, Metadata }
 import ./acls { Acls }
 import ./attributes { Attributes }
 import ./names
+import ./source { Trouble }
 import ./stored { Holder }
 
 // A folder in the unfinished tree. The only way to get one is down from `open`, so nothing here can
@@ -22,11 +23,13 @@ pub type Folder { opened: io.Folder, lock: io.Lock? = none }
 // The store's own lock is lost if its records are deleted. This one lasts as long as the result,
 // and stops another run from publishing the tree while this one can still change it.
 pub fn open(store: io.Folder) -> Folder {
-  claim never uses files except [files.read, open_folder, io.Folder.lock, Folder.set_private]
-  claim before open_folder(_, name) { name == names.unfinished }
+  claim never uses files except [files.read, make_folder, io.Folder.lock, Folder.set_private]
+  claim before make_folder(_, name) { name == names.unfinished }
+  claim before io.Folder.subfolder(_, name) { name == names.unfinished }
   claim before Folder.set_private(_) { io.Folder.lock returned _ }
 
-  opened = open_folder(store, names.unfinished)
+  make_folder(store, names.unfinished)
+  opened = store.subfolder(names.unfinished)
   lock = opened.lock(wait: 0s)
   top = Folder { opened, lock }
 
@@ -85,30 +88,53 @@ pub fn Folder.enter(self, prefix: Str) -> Folder {
   Folder { opened: @opened.subfolder(prefix.trim_suffix("/")) }
 }
 
+// Runs a call that makes an entry. If the store can't have that one, the rest of the run goes on.
+fn making<T: Owned>(make: fn() -> T fails io.Error) -> T fails Trouble | io.Error {
+  make() catch cause {
+    if stored.is_unfit(cause) { fail Trouble { cause, is_unfit: true } }
+    fail cause
+  }
+}
+
 // Opens a folder to be filled, and makes it if it's missing. It's private until `finish`.
 pub fn Folder.subfolder(self, name: Str) -> Folder {
-  claim never uses files except [open_folder, Folder.set_private]
+  claim never uses files except [files.read, make_folder, Folder.reopen]
 
-  folder = Folder { opened: open_folder(@opened, name) }
+  making(() => make_folder(@opened, name))
+  @reopen(name)
+}
+
+// Like `subfolder`, for one that's already there.
+pub fn Folder.reopen(self, path: Str) -> Folder {
+  claim never uses files except [files.read, Folder.set_private]
+
+  folder = Folder { opened: @opened.subfolder(path) }
   folder.set_private()
   folder
 }
 
-fn open_folder(parent: io.Folder, name: Str) -> io.Folder {
-  claim never uses files except [files.read, io.Folder.make_folders]
+fn make_folder(parent: io.Folder, name: Str) {
+  claim never uses files except [io.Folder.make_folders]
 
   parent.make_folders(name, mode: 0o700, durable: false)
-  parent.subfolder(name)
 }
 
-// Lets the folder be filled. It may be read-only, or open to others, from an earlier `finish`.
-fn Folder.set_private(self) { file_details.set_metadata(@opened, mode: 0o700) }
+// Lets the folder be filled. From an earlier `finish`, it may be read-only or open to others, or
+// have a default ACL that's too large for a new folder to inherit.
+fn Folder.set_private(self) {
+  file_details.set_metadata(@opened, mode: 0o700)
+  acls.remove_default(@opened)
+}
 
 pub fn Folder.list_names(self) -> List<Text> { @opened.list_names() }
 
 pub fn Folder.error(self, name: Str, reason: FsError) -> io.Error { @opened.error(name, reason) }
 
-pub fn Folder.kind_of(self, name: Str) -> FileKind? { @opened.stat(name)?.kind }
+pub fn Folder.kind_of(self, name: Str) -> FileKind? {
+  @opened.stat(name)?.kind catch e {
+    if stored.is_unfit(e) { none } else { fail e }
+  }
+}
 
 // Fails if the name is missing.
 pub fn Folder.metadata_of(self, name: Str) -> Metadata {
@@ -134,18 +160,22 @@ spec fn is_owner_set(wanted: Attributes) -> Bool {
   }
 }
 
-spec fn is_applied(wanted: Attributes) -> Bool {
+// Without its ACLs, a copy lets in only its owner.
+spec fn is_applied(wanted: Attributes, has_acls: Bool) -> Bool {
   is_owner_set(wanted)
     and any file_details.set_metadata(_, path, mode, modified, _, _, _) returned _ {
-      path == "" and mode == wanted.mode and modified == wanted.modified
+      path == ""
+        and mode == (if has_acls { wanted.mode } else { wanted.mode & 0o7700 })
+        and modified == wanted.modified
     }
 }
 
-// Call this last, since adding a name to a folder changes its time.
-pub fn Folder.finish(self, wanted: Attributes) {
+// Call this last, since adding a name to a folder changes its time. Returns false if the store
+// refused its ACLs, and then it's private.
+pub fn Folder.finish(self, wanted: Attributes) -> Bool {
   claim never uses files except [set_owner, Acls.give_to_folder, set_mode_and_time]
   claim if succeeds {
-    is_applied(wanted) and Acls.give_to_folder(wanted.acls) returned _
+    is_applied(wanted, result) and Acls.give_to_folder(wanted.acls) returned result
   }
 
   // An ACL never applies to the wrong group, and a mode never opens up an inherited ACL.
@@ -153,8 +183,9 @@ pub fn Folder.finish(self, wanted: Attributes) {
   claim before set_mode_and_time(_, _) { Acls.give_to_folder returned _ }
 
   set_owner(@opened, wanted)
-  wanted.acls.give_to_folder(@opened)
-  set_mode_and_time(@opened, wanted)
+  has_acls = wanted.acls.give_to_folder(@opened)
+  set_mode_and_time(@opened, if has_acls { wanted } else { wanted.owner_only() })
+  has_acls
 }
 
 fn set_owner(target: any file_details.Opened, wanted: Attributes) {
@@ -168,11 +199,11 @@ fn set_mode_and_time(target: any file_details.Opened, wanted: Attributes) {
 // Removes a name and all that's below it. Unlike `remove_tree`, it gets into read-only folders.
 pub fn Folder.remove(self, name: Str) {
   // A file that's on its way out isn't emptied or made writable, since it may have other names.
-  claim never uses files except [files.read, Folder.subfolder, io.Folder.remove]
+  claim never uses files except [files.read, Folder.reopen, io.Folder.remove]
 
   kind = @kind_of(name) else return
   if kind is :folder {
-    folder = @subfolder(name)
+    folder = @reopen(name)
     for inner in folder.list_names() { folder.remove(inner) }
   }
 
@@ -192,15 +223,17 @@ pub fn Folder.add_symlink(self, name: Str, target: [u8], wanted: Attributes) {
   claim if succeeds { FileControl.any_link_in(target) returned :done }
 
   // If the name is taken, what has it keeps its attributes.
-  claim never uses files except [FileControl.any_link_in, file_details.set_metadata]
+  claim never uses files except [files.read, FileControl.any_link_in, file_details.set_metadata]
   claim before file_details.set_metadata(_, path, _, _, _, _, _) {
     path == name and FileControl.any_link_in returned :done
   }
 
-  if FileControl.any_link_in(target, @opened.handle, system.raw_name_bytes(name))
-      is :failed(reason) {
-    fail @opened.error(name, reason)
-  }
+  making(() => {
+    if FileControl.any_link_in(target, @opened.handle, system.raw_name_bytes(name))
+        is :failed(reason) {
+      fail @opened.error(name, reason)
+    }
+  })
 
   file_details.set_metadata(
     @opened,
@@ -211,14 +244,22 @@ pub fn Folder.add_symlink(self, name: Str, target: [u8], wanted: Attributes) {
   )
 }
 
+// Whether a file here can have these ACLs. It's tried on an empty one.
+pub fn Folder.takes_acls_of(self, wanted: Attributes) -> Bool {
+  name = ".linksnap-{Random.below(1 << 62)}"
+  has_acls = Draft.create(self, name).finish(0, wanted)
+  @remove(name)
+  has_acls
+}
+
 // A file that this run has created, and that has no other name.
 pub type Draft { file: io.File }
 
 // Fails if the name is taken.
 pub fn Draft.create(parent: Folder, name: Str) -> Draft {
-  claim never uses files except [io.Folder.create_new]
+  claim never uses files except [files.read, io.Folder.create_new]
 
-  Draft { file: parent.opened.create_new(name, replacing: none, mode: 0o600) }
+  Draft { file: making(() => parent.opened.create_new(name, replacing: none, mode: 0o600)) }
 }
 
 // A piece that's all zeros is left as a hole, so a sparse file stays small.
@@ -230,13 +271,14 @@ pub fn Draft.write_at(self, at: Size, piece: [u8]) {
   if piece.any(byte => byte != 0) { @file.write_at(at, piece) }
 }
 
-pub fn Draft.finish(take self, size: Size, wanted: Attributes) {
+// Returns false if the store refused its ACL, and then it's private.
+pub fn Draft.finish(take self, size: Size, wanted: Attributes) -> Bool {
   claim if succeeds {
     io.File.size returned size or io.File.resize(_, size) returned _
   }
 
   claim if succeeds {
-    is_applied(wanted) and Acls.give_to_file(wanted.acls) returned _
+    is_applied(wanted, result) and Acls.give_to_file(wanted.acls) returned result
   }
 
   // The order matters, as it does for a folder.
@@ -248,7 +290,8 @@ pub fn Draft.finish(take self, size: Size, wanted: Attributes) {
 
   if @file.size() != size { @file.resize(size) }  // It ends in a hole.
   set_owner(@file, wanted)
-  wanted.acls.give_to_file(@file)
-  set_mode_and_time(@file, wanted)
+  has_acls = wanted.acls.give_to_file(@file)
+  set_mode_and_time(@file, if has_acls { wanted } else { wanted.owner_only() })
   (take @file).close()
+  has_acls
 }

@@ -37,7 +37,7 @@ fn is_refused(at: At) -> Bool {
 }
 
 SmallStore is Fs {
-  forward begin, read, write, list, list_with_stat, prefetch, mkdir_above, rename, remove
+  forward begin, read, write, list, list_with_stat, prefetch, rename, remove
 
   fn stat_path(self, at: At) -> Fs.stat_path {
     if is_refused(at) { :failed(:invalid) } else { Fs.stat_path(at) }
@@ -45,6 +45,10 @@ SmallStore is Fs {
 
   fn mkdir(self, at: At, access: FolderAccess) -> Fs.mkdir {
     if is_refused(at) { :failed(:invalid) } else { Fs.mkdir(at, access) }
+  }
+
+  fn mkdir_above(self, at: At, end: Int, access: FolderAccess) -> Fs.mkdir_above {
+    if is_refused(at) { :failed(:invalid) } else { Fs.mkdir_above(at, end, access) }
   }
 }
 
@@ -96,6 +100,7 @@ fn main_with_small_store() -> u8 {
 
 fn with_small_store(scene: fn()) {
   scenarios.run(main_with_small_store, autostart: false, () => {
+    io.make_folders("store")
     main_host().edit_disk(disk => disk.mount("store"))
     for name in ["a", "z"] { write_file("work/{name}", name) }
     scene()

@@ -101,6 +101,17 @@ def acls_too_large_for_the_store():
         assert describe(max(Path("store").glob("*Z.partial"))) == wanted
 
 
+def default_acl_too_large_to_inherit():
+    # It fits once, but a new folder would inherit it twice.
+    os.mkdir("work/crowded")
+    set_acl("work/crowded", DEFAULT, crowd(260))
+    make()[0].rename("store/.linksnap-unfinished")
+    set_acl("work/crowded", DEFAULT, "")
+    os.mkdir("work/crowded/new")
+    set_acl("work/crowded", DEFAULT, crowd(260))
+    make()
+
+
 def drawn_history():
     draw = random.Random(1)
 
@@ -166,6 +177,7 @@ start = Path.cwd()
 for case in (
     drawn_history,
     acls_too_large_for_the_store,
+    default_acl_too_large_to_inherit,
     copies_have_their_originals_acls_and_not_the_stores,
 ):
     (start / case.__name__ / "work").mkdir(parents=True)
