@@ -190,9 +190,9 @@ with its time and the file's timestamps. The *tree* is the unfinished snapshot.
   was opened, and for a file that had just been changed, only if a second reading matches too. If
   the source holds still, every byte is written where it came from, apart from zeros that are left
   as holes.
-- **Proved:** A file that's read after it was noted as caught is kept only if, a second or more
-  after that reading, it still has the same size and times and its bytes match again. No other file
-  is held up for that. It's given up only once three seconds have passed, or for another failure.
+- **Proved:** A file that's read after it was noted as caught is kept only if, after a wait of a second
+  that follows any copying, it still has the same size and times and its bytes match again. No other
+  file gets that wait. The rule for retries gives a changing file three seconds.
 - **Only tested:** Noting a file as caught, removing a copy that failed those checks, and timing the
   tries.
 
@@ -203,7 +203,10 @@ with its time and the file's timestamps. The *tree* is the unfinished snapshot.
   was opened was added, unless it's the store itself or had gone by a later listing. Each folder that
   wasn't deleted was listed again, and its new names were tried.
 - **Proved:** A snapshot gets its name, and a checkpoint is saved, only after a sync has succeeded.
+- **Proved:** It gets its name only after the check for deletions has passed, and that comes after the
+  sync and the saving of its record.
 - **Proved:** No row of the listing calls the unfinished tree or a `.partial` folder complete.
+- **Only tested:** That the check for deletions knows of every entry, and notices each that has gone.
 - **Only tested:** That the last look gets to every folder and finds what was moved there, that
   listing again finds a renamed file, noticing a folder that was replaced,
   keeping apart names that the store takes for one, going on after a name or an ACL that it refuses,

@@ -541,6 +541,7 @@ fn Run.leave_out_acl(edit self, original: Str) {
 
 // Gives a folder's copy its attributes, and returns those that it got.
 fn Run.finish_folder(edit self, new: tree.Folder, wanted: Attributes, original: Str) -> Attributes {
+  claim @tally.left_out == old @tally.left_out + Run.leave_out.calls.size
   claim if succeeds and Run.leave_out never called { tree.Folder.finish(_, wanted) returned true }
 
   if new.finish(wanted) { return wanted }
@@ -571,7 +572,7 @@ fn Run.add_entry(edit self, level: Level, name: Str) -> Outcome fails io.Error {
 
   tally_before = @tally
   (filled_before, added_before) = (@filled.size, @added.size)
-  var retries = 0, first_failure: MonotonicTime? = none
+  var retries: Size = 0, first_failure: MonotonicTime? = none
   loop {
     trouble = {
       return @try_entry(level, name)
@@ -603,10 +604,9 @@ fn Run.add_entry(edit self, level: Level, name: Str) -> Outcome fails io.Error {
 
 // Returns how long to wait before another try at an entry, or none if it's to be left out.
 // `elapsed` is the time since the first try failed.
-fn retry_delay(trouble: Trouble, is_file: Bool, retries: Int, elapsed: Duration) -> Duration? {
-  claim if is_file {
-    (result is not none) == (trouble.is_change() and elapsed < 3s)
-  }
+fn retry_delay(trouble: Trouble, is_file: Bool, retries: Size, elapsed: Duration) -> Duration? {
+  claim (result is not none)
+    == (trouble.is_change() and if is_file { elapsed < 3s } else { retries + 1 < 5 })
 
   if not trouble.is_change() { return none }
   if not is_file { return retry_delays.get(retries) }
@@ -813,6 +813,8 @@ fn Run.read_file(edit self, level: Level, name: Str) -> Capture {
   claim if succeeds {
     (old @caught).has("{level.prefix}{name}") == source.File.check_holds_still returned _
   }
+
+  claim before copy_file(_, _, _, _) { source.File.check_holds_still never called }
 
   // A copy that lacks its ACL is reported.
   claim if succeeds {

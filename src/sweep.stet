@@ -3,6 +3,8 @@
 part of capture
 
 fn Run.sweep(edit self, edit top: Level) fails io.Error {
+  claim @tally == old @tally
+
   var kept = Set<Text>()
   @sweep_folder(top, edit kept)
   @progress.keep_only(kept)
