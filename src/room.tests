@@ -3,10 +3,11 @@ import file_details
 import io
 import sim
 import system { FileTime }
+import unix { FileControl }
 import server/scenarios {
   kill, main_host, run_command, set_disk_fault, start_command, wait, write_file,
 }
-import ./helpers { describe, finished, make, metadata }
+import ./helpers { check_unchanged, describe, finished, make, metadata }
 import ./main
 
 test "a file that filled the store takes no room once it's deleted" with scenarios {
@@ -159,5 +160,58 @@ test "nor do the records of files that have gone take any room" with scenarios {
     main_host().edit_disk(disk => { disk.free_bytes = 0 })
     expect run_command("make work store").stdout.ends_with(" 2 continued (0 compared)\n")
     expect describe(finished()[0]) == describe("work")
+  })
+}
+
+test "nor does the test for ACLs stop a run that has yet to make room" with scenarios {
+  scenarios.run(main.main, autostart: false, files: [("work/a", "one")], () => {
+    write_file("{tree}/film", "the start of a film")
+    FileControl.set_attribute.answer_next(:failed(:full))
+    expect describe(make()) == describe("work")
+  })
+}
+
+// Makes a snapshot beside one from 2020, which shares nothing with it.
+fn check_beside_old_snapshot() {
+  made = make()
+  expect describe(made) == describe("work")
+  check_unchanged(made)
+  expect run_command("drop --store store 2020-01-01T000000Z --dry-run").stdout
+    == "drop 2020-01-01T000000Z\n1 dropped, 1 kept, 8.0 KiB freed (dry run)\n"
+}
+
+test "drop refuses the unfinished snapshot, and make continues it" with scenarios {
+  scenarios.run(
+    main.main,
+    autostart: false,
+    files: [
+      ("work/docs/notes", "v2\n"),
+      ("work/docs/report", "report\n"),
+      ("work/video/clip", "clip\n"),
+      ("work/plan/a", "a\n"),
+      ("store/.linksnap-unfinished/docs/notes", "v1\n"),
+      ("store/.linksnap-unfinished/video/film", "the start of a film"),
+      ("store/.linksnap-unfinished/video/cuts/1", "1\n"),
+      ("store/.linksnap-unfinished/plan", "was a file\n"),
+    ],
+    () => {
+      // One block, as on a real disk.
+      write_file("store/2020-01-01T000000Z/gone", "o".repeat(4096))
+      result = run_command("drop --store store .linksnap-unfinished")
+      expect result.exit_code == 1 and result.stdout == ""
+      expect result.stderr.contains(".linksnap-unfinished")
+      check_beside_old_snapshot()
+    },
+  )
+}
+
+test "the longest names are kept in a store that takes them" with scenarios {
+  scenarios.run(main.main, autostart: false, () => {
+    for path in ["a", "m".repeat(255), "{"n".repeat(255)}/b", "z"] {
+      write_file("work/{path}", "x")
+    }
+
+    write_file("store/2020-01-01T000000Z/gone", "o".repeat(4096))
+    check_beside_old_snapshot()
   })
 }
