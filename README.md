@@ -79,7 +79,16 @@ than their originals. Drop them before you open the store.
 The records in the store's `.linksnap` only save time. If one is damaged or can't be read, `make`
 says that it was ignored, and compares files instead.
 
-On a small virtual machine, a run over a million unchanged files took 21 s and 400 MB of memory.
+On a small virtual machine, a run over a million unchanged files took 24 s and 470 MB of memory.
+
+## Take care
+- Give each source its own store, or `prune` will drop one's snapshots to keep another's. Don't use a
+  snapshot as a store. Neither mistake is refused.
+- Snapshots count for `prune` even if they're partial, dated in the future, or empty because the
+  source's disk wasn't mounted, so they can push out ones that you want.
+- One unreadable file makes every idle hour add a partial snapshot, even with `--if-changed`.
+- `chattr +i` on the last snapshot stops `make`, which can't link to its files.
+- A sparse file's holes are read in full, so a large disk image takes minutes however little it holds.
 
 ## Skipping idle snapshots
 
