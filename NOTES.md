@@ -57,8 +57,8 @@
   partial.
 - A folder is looked at before and after it's filled, and again if the last look adds anything in or
   below it. In its copy, others get only what they had at every look. They get nothing if its group
-  or its access ACL has changed, if it was moved or deleted while it was filled, or if it was moved,
-  deleted or replaced during the last look. That doesn't make the snapshot partial.
+  or its access ACL has changed, or if a look after something was added finds that it has been moved
+  or deleted. That doesn't make the snapshot partial.
 - A folder that gains names in the last look takes its original's time and owner from then.
 - A folder that's replaced while it's copied is copied again, and has five tries. If the source
   itself is replaced, moved or deleted, the run fails, and the next one continues it.

@@ -217,12 +217,11 @@ with its time and the file's timestamps. The *tree* is the unfinished snapshot.
 - **Proved:** No row of the listing calls the unfinished tree or a `.partial` folder complete.
 - **Only tested:** That the check for deletions knows of every entry, and notices each that has gone.
 - **Only tested:** That the last look gets to every folder and finds what was moved there, that
-  listing again finds a renamed file, noticing a folder that was replaced,
-  keeping apart names that the store takes for one, going on after a name or an ACL that it refuses,
-  continuing an interrupted snapshot, syncing the
-  right folder, printing the rows, and that a finished snapshot really matches the source. A
-  simulated disk tries kills, power cuts, failed syncs, a full disk and a failure of each call in
-  turn.
+  listing again finds a renamed file, noticing a folder that was replaced, keeping apart names that
+  the store takes for one, going on after a name or an ACL that it refuses, continuing an
+  interrupted snapshot, syncing the right folder, printing the rows, and that a finished snapshot
+  really matches the source. A simulated disk tries kills, power cuts, failed syncs, a full disk,
+  short names and a failure of each call in turn.
 
 ### 5. An unchanged file takes no more space
 - **Proved:** The rule for timestamps accepts a file that had been at rest for 4 s, had no writer and
