@@ -118,7 +118,10 @@ test "a run fits if its snapshot does, whatever was left, and it continues all t
     write_file("work/a", "a".repeat(12_000))  // This needs its room before any leftover is reached.
     (wanted, shared, left) = (files_in("work"), files_in(earlier), files_in(tree))
     unshared = wanted.filter((path, contents) => shared.get(path) != contents)
-    needed = unshared.map((_, contents) => room_for(contents)).sum() + room_for_records
+    var needed = unshared.map((_, contents) => room_for(contents)).sum() + room_for_records
+
+    // The simulated disk only makes a hole that it would have room for, though it takes none.
+    if unshared.any((_, contents) => contents.has(0)) { needed += Version.zeros.size }
     held = left
       .map((path, contents) => {
         if metadata("{tree}/{path}").links == 1 { room_for(contents) } else { 0 }
