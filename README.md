@@ -164,10 +164,10 @@ what a disk does with those calls, or rules out a crash. Reading the command lin
 option to the code that acts on it, is only tested. That includes `--dry-run`, `--if-changed` and
 `prune`'s counts.
 
-The numbers are those of NOTES.md's rules. A *capture* is one reading of a file, which is recorded
+A *capture* is one reading of a file, which is recorded
 with its time and the file's timestamps. The *tree* is the unfinished snapshot.
 
-### 1. Earlier snapshots and the source are left alone
+### Earlier snapshots and the source are left alone
 - **Checked by the compiler:** Only the functions that are listed in src/main.stet change a disk,
   and `list` uses none. Those by which `make` writes files, removes names or sets attributes work in
   the unfinished tree or in `.linksnap`. A folder of an earlier snapshot or of the source has
@@ -182,7 +182,7 @@ with its time and the file's timestamps. The *tree* is the unfinished snapshot.
 - **Only tested:** That earlier bytes, modes and times do stay the same, that the locks keep two runs
   apart, and that a source inside the store is refused.
 
-### 2. An edit isn't missed because its timestamp looks the same
+### An edit isn't missed because its timestamp looks the same
 - **Proved:** The rule for trusting timestamps never accepts a file that was written after its
   capture began, even in the same tick. That's for a disk that records the write, with a tick of up
   to 2 s and a clock that's at most 1 s behind and isn't set back. Nor does it accept one that was
@@ -194,7 +194,7 @@ with its time and the file's timestamps. The *tree* is the unfinished snapshot.
 - **Only tested:** Saving the captures and reading them back, going on without a record that can't be
   read, and looking for a copy in the right folder.
 
-### 3. No file is kept half old and half new
+### No file is kept half old and half new
 - **Proved:** A copy succeeds only if the source's size and times are the same afterward as when it
   was opened, and for a file that had just been changed, only if a second reading matches too. If
   the source holds still, every byte is written where it came from, apart from zeros that are left
@@ -205,7 +205,7 @@ with its time and the file's timestamps. The *tree* is the unfinished snapshot.
 - **Only tested:** Noting a file as caught, removing a copy that failed those checks, and timing the
   tries.
 
-### 4. A snapshot that's listed as complete is whole
+### A snapshot that's listed as complete is whole
 - **Proved:** A snapshot is named partial, and `make` exits with 3 in place of 0, exactly when
   something was reported as left out.
 - **Proved:** If nothing was left out, each file, folder and symbolic link that a folder had when it
@@ -223,7 +223,7 @@ with its time and the file's timestamps. The *tree* is the unfinished snapshot.
   really matches the source. A simulated disk tries kills, power cuts, failed syncs, a full disk,
   short names and a failure of each call in turn.
 
-### 5. An unchanged file takes no more space
+### An unchanged file takes no more space
 - **Proved:** The rule for timestamps accepts a file that had been at rest for 4 s, had no writer and
   has the same size, times and identity. A comparison finds no difference in an exact copy. Where the
   last snapshot's folder was found, a file is copied only if no exact copy of it was found there, or
@@ -231,13 +231,13 @@ with its time and the file's timestamps. The *tree* is the unfinished snapshot.
 - **Only tested:** Choosing the last snapshot, finding its folders and files, and recognizing a copy
   that has the right size and attributes. So it isn't proved that an unchanged file does get linked.
 
-### 6. ALONE is what deleting a snapshot frees
+### ALONE is what deleting a snapshot frees
 - **Proved:** Among the entries that were found, TOTAL counts each stored file once, and ALONE counts
   it once if all its names were found, and otherwise not at all.
 - **Only tested:** Finding the entries, and printing the sums. The listing is checked against a
   model, and against `du` before and after a real deletion.
 
-### 7. A copy is no more open than its original
+### A copy is no more open than its original
 - **Proved:** The mode that's chosen for a copy has no set-ID bit for an owner or group that wasn't
   kept, and no bit for the group or others that the original lacks. The ACLs that are chosen are the
   original's. If those can't be kept, there are none, and the mode lets in only the owner.
@@ -252,12 +252,12 @@ with its time and the file's timestamps. The *tree* is the unfinished snapshot.
   private entry stays private while it's copied, and that a new store is private. A store without
   ACLs and a group that can't be kept are only simulated.
 
-### 8. The ACLs in earlier snapshots are left alone
+### The ACLs in earlier snapshots are left alone
 - **Checked by the compiler:** `make` sets ACLs only on the unfinished tree's folders, on files that
   have just been created, and in `.linksnap`, by the functions of rule 1.
 - **Only tested:** That earlier ACLs do stay the same.
 
-### 9. Dropping leaves the snapshots that stay alone
+### Dropping leaves the snapshots that stay alone
 - **Checked by the compiler:** Deleting only removes names, syncs, and sets attributes in one place,
   to get into a read-only folder. `make` never deletes a snapshot.
 - **Checked on every call:** The folder that's deleted has a dropping snapshot's name.
@@ -274,7 +274,7 @@ with its time and the file's timestamps. The *tree* is the unfinished snapshot.
   model. Also finding the snapshot that `make` shares with, the locks, following no link, stopping at
   a mount, and that what stays really is the same.
 
-### 10. A partly deleted snapshot isn't listed as complete or partial
+### A partly deleted snapshot isn't listed as complete or partial
 - **Proved:** A snapshot is deleted only after its rename to `NAME.dropping` has succeeded. Each
   deletion, also of one that an earlier run left, begins with a sync that has to succeed.
 - **Proved:** No row calls a `.dropping` folder complete or partial. A row is only called that if
@@ -282,21 +282,21 @@ with its time and the file's timestamps. The *tree* is the unfinished snapshot.
 - **Only tested:** Syncing the right folder. A simulated disk tries kills, power cuts, failed syncs
   and a failure of each call in turn, and a script kills a real run.
 
-### 11. What's reported as freed comes back
+### What's reported as freed comes back
 - **Proved:** A dry run never calls the code that changes a disk. It adds up the entries that it
   finds as rule 6 does.
 - **Only tested:** That a real run, which counts each file as its last name goes, gets the same sum,
   and that this is what comes back, even after a failure. Both are checked on generated links, and
   against `du`. A full disk and a mount are only simulated.
 
-### 12. A run that prints `unchanged` leaves the snapshots and the listing alone
+### A run that prints `unchanged` leaves the snapshots and the listing alone
 - **Checked by the compiler:** Comparing only reads. The rest of the check syncs the store, and
   otherwise writes only in `.linksnap`.
 - **Proved:** A run that skips the snapshot has neither started an unfinished tree nor named one.
 - **Only tested:** That the snapshots and the listing do stay the same, also after a kill, a power
   cut or a failed call, and that the locks keep other runs out.
 
-### 13. A snapshot is only skipped if it would be no different
+### A snapshot is only skipped if it would be no different
 - **Proved:** A snapshot is skipped only on request, only if the last is complete and no unfinished
   one was found, and only after a comparison has found no difference. If it finds none, the snapshot
   is skipped.
@@ -310,7 +310,7 @@ with its time and the file's timestamps. The *tree* is the unfinished snapshot.
   that an entry has become a pipe or the like, pairing each entry with its own copy, saving the new
   captures, and that a source that hasn't changed does get `unchanged`.
 
-### 14. Useless leftovers don't keep the store full
+### Useless leftovers don't keep the store full
 - **Proved:** A run only fills the tree after it has been through the leftovers.
 - **Only tested:** Which leftovers and records go, and which stay. Drawn cases are run on a simulated
   disk that has just the room that the snapshot needs.
