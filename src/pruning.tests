@@ -155,3 +155,18 @@ test "a wrong command line deletes nothing" with scenarios {
     expect finished().size == 2
   })
 }
+
+test "the later of two counts applies, and the snapshot that has a record stays" with scenarios {
+  with_store(["2026-01-01T090000Z", "2026-01-02T090000Z", "2026-01-03T090000Z"], () => {
+    write_file("store/.linksnap/captures/2026-01-01T090000Z", "x")
+    expect run_command("prune --store store --last 3 --last 1") == CommandResult {
+      stdout: """
+        keep 2026-01-01T090000Z base
+        drop 2026-01-02T090000Z
+        keep 2026-01-03T090000Z last
+        1 dropped, 2 kept, 8.0 KiB freed
+
+        """,
+    }
+  })
+}

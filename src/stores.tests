@@ -31,3 +31,9 @@ pub fn check_dry_and_real(command: Str) -> Text {
   expect real.stdout.ends_with(" {held - bytes_held(["store"])} freed\n")
   real.stdout
 }
+
+// Runs a command that has to print nothing but a message, which has `complaint` in it.
+pub fn check_refused(command: Str, exit_code: Int, complaint: Str) {
+  result = run_command(command)
+  expect result.exit_code == exit_code and result.stdout == "" and result.stderr.contains(complaint)
+}

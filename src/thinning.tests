@@ -5,7 +5,7 @@ import sim
 import unix { FileIdentity, FileInfo }
 import server/scenarios { CommandResult, main_host, run_command, write_file }
 import ./helpers { bytes_held, describe, finished, is_shared, last_operation, make }
-import ./stores { check_dry_and_real, with_store }
+import ./stores { check_dry_and_real, check_refused, with_store }
 
 const first = "2027-01-01T090000Z"
 const second = "2027-01-02T090000Z"
@@ -237,5 +237,43 @@ test "a disk that's mounted in a snapshot is left alone" with scenarios {
     expect result.exit_code == 1 and result.stdout == "0 dropped, 1 kept, 4.0 KiB freed\n"
     expect result.stderr.starts_with("linksnap: couldn't delete \"store/{first}.dropping/disk\"")
     expect describe("store/{first}.dropping/disk") == before
+  })
+}
+
+test "files and impossible dates aren't snapshots, and a refused command deletes nothing"
+    with scenarios {
+  with_store([first, "{second}.partial.dropping", "2027-02-30T090000Z"], () => {
+    write_file("store/{first}/sub/b", "b".repeat(4096))
+    write_file("store/{third}", "a file, not a snapshot")
+    partial = "2027-01-04T090000Z.partial"
+    write_file("store/{partial}/empty", "")
+    expect run_command("list store --bytes") == CommandResult {
+      stdout: """
+        SNAPSHOT                             STATE     FILES  TOTAL  ALONE
+        2027-01-01T090000Z                   complete      2  16384  16384
+        2027-01-02T090000Z.partial.dropping  dropping      1   8192   8192
+        2027-01-04T090000Z.partial           partial       1   4096   4096
+
+        """,
+    }
+
+    check_refused("prune --store store --daily 0", 2, "daily")
+    check_refused("drop --store store {partial} {third}", 1, third)
+    expect run_command("drop --store store {partial} --bytes") == CommandResult {
+      stdout: "drop {second}.partial.dropping\ndrop {partial}\n2 dropped, 1 kept, 12288 freed\n",
+    }
+
+    check_refused("make store/{first}/sub store", 1, "inside")
+  })
+}
+
+test "once every partial snapshot is dropped, a renamed one doesn't make a store to prune"
+    with scenarios {
+  with_store(["{first}.partial", "{second}.partial", "{third}-release"], () => {
+    expect run_command("drop --store store {second}.partial {first}.partial") == CommandResult {
+      stdout: "drop {first}.partial\ndrop {second}.partial\n2 dropped, 0 kept, 16.0 KiB freed\n",
+    }
+
+    check_refused("prune --store store --last 1", 1, "snapshots")
   })
 }
