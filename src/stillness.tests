@@ -2,24 +2,48 @@
 import io
 import sim
 import system { Disk }
-import server/scenarios { read_file, set_disk_fault, start_command, wait, write_file }
-import ./helpers { finished, hourly, make, rewrite_in_same_tick }
+import server/scenarios { HostProcess, read_file, set_disk_fault, start_command, wait, write_file }
+import ./helpers { hourly, make, rewrite_in_same_tick }
 import ./main
+
+// A file is known by its whole path once it's caught changing, which its name only is at the top.
+const paths: List<Str> = ["a", "sub/deep/a"]
+
+// Why the run first reads the file.
+type Reading = to_copy | to_link | to_continue | to_skip_snapshot
+
+// Puts a file in the source, and starts a run that's held up just before it reads that.
+fn start_held_run(path: Str, contents: Str, reading: Reading) -> HostProcess {
+  write_file("work/{path}", contents)
+  if reading is not :to_copy {
+    first = make()
+    if reading is :to_continue {
+      io.Folder.open_to_edit(".").rename(first, "store/.linksnap-unfinished")
+      write_file("store/.linksnap/progress/intact", "")
+    }
+  }
+
+  set_disk_fault(:stalled("work/{path}"))
+  process = start_command(if reading is :to_skip_snapshot { hourly } else { "make work store" })
+  wait(1500ms)
+  process
+}
 
 test "a file that's caught in a rewrite of a byte every 10 ms is kept once that's done"
     with scenarios {
   scenarios.run(main.main, autostart: false, () => {
-    write_file("work/a", "o".repeat(128))
+    path = each(paths)
+    process = start_held_run(path, "o".repeat(128), each(Reading.all))
     Disk.read_at.answer_next(:ok(0))  // So it's caught changing.
-    process = start_command("make work store")
-    file = io.open_to_write("work/a")
+    set_disk_fault(:ok)
+    file = io.Folder.open_to_edit("work").open_to_write(path)
     for at in 0..128 {
       file.write_at(at, "n")
       wait(10ms)
     }
 
     expect process.wait_for_exit(1m) == 0
-    expect read_file("{finished()[0]}/a") == "n".repeat(128)
+    expect read_file("store/{process.stdout().cut(':').0}/{path}") == "n".repeat(128)
   })
 }
 
@@ -35,16 +59,13 @@ table Writer   | writes: Size | pause: Duration | is_mapped: Bool {
   mapped_long  | 8            | 900ms           | true
 }
 
-fn Writer.write(self, at: Size) {
+fn Writer.write(self, path: Str, at: Size) {
   if @is_mapped {
-    rewrite_in_same_tick("work/a", "n".repeat(at + 1) + "o".repeat(@writes - at - 1))
+    rewrite_in_same_tick("work/{path}", "n".repeat(at + 1) + "o".repeat(@writes - at - 1))
   } else {
-    io.Folder.open_to_edit("work").open_to_write("a", durable: false).write_at(at, "n")
+    io.Folder.open_to_edit("work").open_to_write(path, durable: false).write_at(at, "n")
   }
 }
-
-// Why the run reads the file.
-type Reading = to_copy | to_link | to_continue | to_skip_snapshot
 
 // More file operations than a run makes between looking a file up and being done with it.
 const file_operations = 45
@@ -53,20 +74,9 @@ test "a file whose rewrite begins while it's read is kept whole, or is left out 
     with scenarios {
   set_time_limit(120s)
   scenarios.run(main.main, autostart: false, () => {
-    (writer, reading) = (each(Writer.all), each(Reading.all))
+    (path, writer, reading) = (each(paths), each(Writer.all), each(Reading.all))
     (before, after) = ("o".repeat(writer.writes), "n".repeat(writer.writes))
-    write_file("work/a", before)
-    if reading is not :to_copy {
-      first = make()
-      if reading is :to_continue {
-        io.Folder.open_to_edit(".").rename(first, "store/.linksnap-unfinished")
-        write_file("store/.linksnap/progress/intact", "")
-      }
-    }
-
-    set_disk_fault(:stalled("work/a"))
-    process = start_command(if reading is :to_skip_snapshot { hourly } else { "make work store" })
-    wait(1500ms)
+    process = start_held_run(path, before, reading)
     reads = Disk.read_at.calls.size
     (_, first_write) = sim.pause_at_file_operation(
       each(1..=file_operations),
@@ -79,7 +89,7 @@ test "a file whose rewrite begins while it's read is kept whole, or is left out 
         // The calls include one that's held up here. A mapped write before the first can't be
         // caught.
         if Disk.read_at.calls.size - reads < if writer.is_mapped { 2 } else { 1 } { return none }
-        writer.write(0)
+        writer.write(path, 0)
         some(Clock.monotonic())
       },
     )
@@ -87,14 +97,16 @@ test "a file whose rewrite begins while it's read is kept whole, or is left out 
     some(some(began)) = first_write else return
     for at in 1..writer.writes {
       wait(began + writer.pause * at - Clock.monotonic())
-      writer.write(at)
+      writer.write(path, at)
     }
 
     duration = writer.pause * (writer.writes - 1)
     exit_code = process.wait_for_exit(max(4500ms - duration, 0s))
-    kept = read_file("store/{process.stdout().cut(':').0}/a")
+    kept = read_file("store/{process.stdout().cut(':').0}/{path}")
     if exit_code == 3 {
-      expect duration > 2s and kept is none and process.stderr().contains("left out \"work/a\"")
+      expect duration > 2s
+        and kept is none
+        and process.stderr().contains("left out \"work/{path}\"")
     } else {
       expect exit_code == 0 and (kept == before or kept == after and duration < 4s)
     }
@@ -110,5 +122,17 @@ test "a file that's caught once costs a second, and other files wait for nothing
     began = Clock.monotonic()
     _ = make()
     expect (Clock.monotonic() - began).seconds() == if is_caught { 1 } else { 0 }
+  })
+}
+
+test "a file that's caught once has to hold still for a second, whichever step caught it"
+    with scenarios {
+  scenarios.run(main.main, autostart: false, () => {
+    sim.set_max_delay(0ms)
+    process = start_held_run(each(paths), "fresh", each(Reading.all))
+    Disk.read_at.answer_next(:ok(0))
+    began = Clock.monotonic()
+    set_disk_fault(:ok)
+    expect process.wait_for_exit(1m) == 0 and (Clock.monotonic() - began).seconds() == 1
   })
 }
