@@ -5,7 +5,7 @@ import io
 import printf
 import system { Setting }
 import ./books
-import ./capture
+import ./making
 import ./eraser
 import ./listing
 import ./plans { Kept, Request }
@@ -101,7 +101,7 @@ fn PruneOptions.rules(self) -> Rules {
   Rules { last: @last, daily: @daily, weekly: @weekly, monthly: @monthly }
 }
 
-fn describe_tally(tally: capture.Tally) -> Text {
+fn describe_tally(tally: making.Tally) -> Text {
   var text = "{tally.copied} copied ({printf.format_size(tally.copied_bytes, :binary)})"
   text += ", {tally.linked} linked"
   if tally.continued > 0 { text += ", {tally.continued} continued" }
@@ -112,12 +112,12 @@ fn describe_tally(tally: capture.Tally) -> Text {
 
 fn run_make(source: Path, store_path: Setting, options: MakeOptions) -> u8 {
   claim if succeeds {
-    result == if capture.Run.leave_out called { 3 } else { 0 }
+    result == if making.Run.leave_out called { 3 } else { 0 }
   }
 
   claim never uses eraser.Eraser.erase
 
-  match capture.make(source, store_path, only_if_changed: options.if_changed) {
+  match making.make(source, store_path, only_if_changed: options.if_changed) {
     :made(snapshot, tally) => {
       io.write_stdout("{snapshot.name()}: {describe_tally(tally)}\n")
       if snapshot.state is :partial { 3 } else { 0 }

@@ -1,6 +1,6 @@
 // Before a run adds anything, this removes what an interrupted one left that it can't use. That
 // may be holding the room that an entry earlier in the walk needs.
-part of capture
+part of making
 
 fn Run.sweep(edit self, edit top: Level) fails io.Error {
   claim @tally == old @tally

@@ -1,0 +1,222 @@
+// Makes a snapshot. A run sweeps away the leftovers that it can't use, walks the source and keeps
+// each file, takes a last look at every folder, and then gives the tree its name.
+part making/sweep, making/walk, making/keeping, making/last_look
+
+import io
+import system { FileKind, Setting }
+import tasks
+import unix { FileControl, Metadata, Process }
+import ./acls { Acls }
+import ./attributes { Account, Attributes }
+import ./books
+import ./changes { Setup }
+import ./names { Snapshot }
+import ./progress { Progress }
+import ./retries
+import ./source { Trouble }
+import ./stamps { Capture }
+import ./store { Captures, Last, Store }
+import ./stored { Holder }
+import ./tree { Added, Draft }
+
+// Counts of files. `continued` ones were copied by an interrupted run. `compared` is how many of
+// those and the linked ones had to be compared by content.
+pub data Tally {
+  copied: Int = 0,
+  copied_bytes: Int = 0,
+  linked: Int = 0,
+  continued: Int = 0,
+  compared: Int = 0,
+  left_out: Int = 0,
+}
+
+// An `unchanged` run has added no snapshot, and names the last one.
+pub type Summary = made(Snapshot, Tally) | unchanged(Snapshot)
+
+type Run {
+  account: Account,
+  store_top: Metadata,
+  store_has_acls: Bool,
+  last_captures: Captures,
+  progress: Progress,
+  caught: Set<Text>,  // the paths of the files that have been caught changing
+  captures: Captures = Captures {},
+  tally: Tally = Tally {},
+  filled: List<Filled> = [],
+  added: List<Added> = [],
+  skipped: Set<Text> = Set(),  // the paths of pipes, sockets and devices
+}
+
+pub fn make(source_path: Path, store_path: Setting, only_if_changed: Bool) -> Summary {
+  // A snapshot is named partial exactly when something was left out.
+  claim before Store.publish(_, snapshot, _, _, _, _) {
+    Run.fill_folder returned _
+      and Run.take_last_look returned _
+      and (snapshot.state is :partial) == Run.leave_out called
+  }
+
+  claim if succeeds and result is :made(made, _) {
+    Store.publish(_, made) returned _ and (made.state is :partial) == Run.leave_out called
+  }
+
+  // A snapshot is skipped only on request, and then no tree is started or named.
+  claim if succeeds and result is :unchanged(same) {
+    only_if_changed
+      and find_unchanged returned some(same)
+      and Store.begin never called
+      and Store.publish never called
+  }
+
+  claim if succeeds and find_unchanged returned some(_) { result is :unchanged(_) }
+  claim if not only_if_changed { find_unchanged never called }
+  claim before find_unchanged(_, _, _, _, _) { Store.open returned _ }
+
+  // Room is made before any is taken.
+  claim before Run.fill_folder(_, _) { Run.sweep returned _ }
+
+  // Nothing gets around the claims that these functions make.
+  claim never uses tree.Folder.add_hard_link except [Run.link_unread, Run.read_file]
+  claim never uses Draft.create except [copy_file, tree.Folder.takes_acls_of]
+  claim never uses source.File.check_holds_still except [Run.read_file]
+  claim never uses io.Folder.rename_new except [Store.publish]
+  claim never uses tree.open except [Store.begin]
+
+  // Once the tree has its name it's an earlier snapshot, so it's left alone.
+  claim never uses files except [
+    files.read,
+    Store.open,
+    find_unchanged,
+    Store.begin,
+    tree.Folder.try_acls,
+    Run.sweep,
+    Run.fill_folder,
+    Run.take_last_look,
+    tree.Folder.finish,
+    Store.publish,
+  ]
+  claim before tree.Folder.try_acls(_) { Store.publish never called }
+  claim before Run.sweep(_, _) { Store.publish never called }
+  claim before Run.fill_folder(_, _) { Store.publish never called }
+  claim before Run.take_last_look(_, _, _) { Store.publish never called }
+  claim before tree.Folder.finish(_, _) { Store.publish never called }
+
+  var source_top = source.open_top(source_path)
+  store = Store.open(store_path, source: source_path)
+  began = Clock.now()
+  last = store.open_last_snapshot()
+  var caught = Set<Text>()
+  if only_if_changed {
+    if find_unchanged(source_path, source_top, store, last, edit caught) is some(same) {
+      return :unchanged(same)
+    }
+
+    // The top may have changed meanwhile, if only by gaining the store.
+    source_top.refresh() catch trouble { fail trouble.cause }
+  }
+
+  date = store.free_date(began)
+  Last { snapshot: base, top: earlier, captures: last_captures } = take last
+  store_top = store.metadata()
+  (new, progress) = store.begin(base)
+  store_has_acls = new.try_acls()
+  var run = Run {
+    account: current_account(),
+    store_top,
+    store_has_acls,
+    last_captures,
+    progress,
+    caught,
+  }
+
+  var top = Level.of("", source_top, new, earlier)
+  run.sweep(edit top)
+  var filled = run.fill_folder(top)
+  run.take_last_look(edit top, edit filled)
+
+  // Until now the top has kept everyone out of the tree.
+  given = run.narrow(filled.given, top.source) catch trouble { fail trouble.cause }
+  source.check_top(source_path, top.source)
+  _ = run.finish_folder(top.new, given, top.source.name_of(""))
+
+  snapshot = Snapshot { date, state: if run.tally.left_out == 0 { :complete } else { :partial } }
+  store.publish(snapshot, top.new, run.added, run.captures, run.progress)
+  :made(snapshot, run.tally)
+}
+
+// Returns the last snapshot, if there's no need for a new one.
+fn find_unchanged(
+  source_path: Path,
+  top: source.Folder,
+  store: Store,
+  last: Last,
+  edit caught: Set<Text>,
+) -> Snapshot? {
+  claim if succeeds and result is some(same) {
+    last.snapshot == same
+      and same.state is :complete
+      and io.Folder.exists(_, names.unfinished) returned false
+      and changes.compare returned :unchanged(_)
+  }
+
+  claim if succeeds and changes.compare returned :unchanged(_) { result is not none }
+
+  // It writes nowhere but in the records.
+  claim never uses files except [
+    files.read,
+    io.Folder.sync,
+    books.Folder.subfolder,
+    books.Folder.try_acls,
+    books.Folder.save,
+    books.Folder.update,
+    books.Folder.remove,
+  ]
+
+  snapshot = try last.snapshot
+  some(earlier) = last.top else return none
+  if snapshot.state is :partial or store.has_unfinished() { return none }
+
+  setup = Setup {
+    account: current_account(),
+    store_top: store.metadata(),
+    store_has_acls: store.try_acls(),
+  }
+
+  :unchanged(renewed) =
+    changes.compare(top, earlier, last.captures, setup, edit caught) else return none
+  source.check_top(source_path, top)
+  store.keep_last(snapshot, last.captures, renewed)
+  snapshot
+}
+
+fn current_account() -> Account {
+  claim if succeeds {
+    Process.user returned result.user
+      and Process.group returned result.group
+      and Process.groups returned :ok(result.other_groups)
+  }
+
+  other_groups = match Process.groups() {
+    :ok(groups) => groups
+    :failed(reason) => fail io.Error { path: "this user's groups", reason }
+  }
+
+  Account { user: Process.user(), group: Process.group(), other_groups }
+}
+
+fn Run.attributes_for(self, original: Metadata, acls: Acls) -> Attributes {
+  // The user can get into their copy of someone else's folder.
+  claim if original.kind is :folder and result.user != original.user {
+    (result.mode & 0o500) == 0o500
+  }
+
+  @account.for_copy(attributes.of(original, acls), original.kind is :folder, @store_has_acls)
+}
+
+fn Run.leave_out(edit self, what: LogLine) {
+  Log.line("linksnap: left out {what}")
+  @tally.left_out += 1
+}
+
+fn Run.leave_out_acl(edit self, original: Str) {
+  @leave_out("the ACL of {original}: the store refused it, so that copy is private")
+}

@@ -1,0 +1,236 @@
+// Keeps one file: links the last snapshot's copy, continues a leftover, or makes a new copy.
+part of making
+
+fn Run.add_file(edit self, level: Level, name: Str, found: Metadata) {
+  // The next run will judge the file by the capture of the bytes that this one kept.
+  claim if succeeds {
+    @captures.by_path.get("{level.prefix}{name}") is some(recorded)
+      and (Run.link_unread returned some(recorded)
+        or Run.continue_unread returned some(recorded)
+        or Run.read_file returned recorded)
+  }
+
+  // It's this file's own path and timestamps that decide whether it needs reading.
+  claim before Run.link_unread(_, _, asked, path, judged) {
+    asked == name and path == "{level.prefix}{name}" and judged == found
+  }
+
+  claim before Run.continue_unread(_, _, asked, path, judged) {
+    asked == name and path == "{level.prefix}{name}" and judged == found
+  }
+
+  claim before Progress.add(_, path, capture, _) {
+    path == "{level.prefix}{name}" and Run.read_file returned capture
+  }
+
+  path = "{level.prefix}{name}"
+  if @link_unread(level, name, path, found) is some(capture) {
+    @captures.by_path[path] = capture
+    @tally.linked += 1
+  } else if @continue_unread(level, name, path, found) is some(capture) {
+    @captures.by_path[path] = capture
+    @tally.continued += 1
+  } else {
+    capture = @read_file(level, name)
+    @captures.by_path[path] = capture
+    @progress.add(path, capture, stamps.of(level.new.metadata_of(name)))
+  }
+}
+
+// Whether the store was found to have a file of this name that isn't the original itself. Sharing
+// the original would let the next edit of it change the snapshot.
+spec fn is_kept_apart(name: Str, original: Metadata) -> Bool {
+  any stored.lookalike(_, asked, _, _) returned some(kept) {
+    asked == name and (kept.device, kept.inode) != (original.device, original.inode)
+  }
+}
+
+// Whether a capture is the recorded one, with the file's ACL filled in.
+spec fn is_carried_over(capture: Capture, recorded: Capture) -> Bool {
+  any source.Folder.acls_of(_, _, given) returned acls {
+    given == recorded and capture == Capture { ..recorded, acl: acls.access }
+  }
+}
+
+// Links the last snapshot's copy, if the timestamps prove that it's current. Returns its capture.
+fn Run.link_unread(self, level: Level, name: Str, path: Str, found: Metadata) -> Capture? {
+  claim before tree.Folder.add_hard_link(_, linked, _) {
+    @last_captures.by_path.get(path) is some(last)
+      and last.proves_unchanged(stamps.of(found))
+      and linked == name
+      and is_kept_apart(name, found)
+      and any source.Folder.acls_of(_, asked, _) returned acls {
+        asked == name
+          and stored.lookalike(_, name, found, @attributes_for(found, acls)) returned some(_)
+      }
+  }
+
+  claim if succeeds and result is some(capture) {
+    @last_captures.by_path.get(path) is some(last)
+      and tree.Folder.add_hard_link returned true
+      and is_carried_over(capture, last)
+  }
+
+  some(earlier) = level.earlier else return none
+  capture = try @last_captures.by_path.get(path)
+  if not capture.proves_unchanged(stamps.of(found)) { return none }
+  acls = level.source.acls_of(name, capture)
+  _ = try stored.lookalike(earlier, name, found, @attributes_for(found, acls))
+  if level.link(name, earlier) { Capture { ..capture, acl: acls.access } } else { none }
+}
+
+// Returns the capture of an interrupted run's copy, if the timestamps prove that it's current.
+fn Run.continue_unread(self, level: Level, name: Str, path: Str, found: Metadata) -> Capture? {
+  claim if succeeds and result is some(capture) { capture.proves_unchanged(stamps.of(found)) }
+  claim if succeeds and result is some(capture) {
+    is_kept_apart(name, found)
+      and any source.Folder.acls_of(_, asked, _) returned acls {
+        asked == name
+          and stored.lookalike(_, name, found, @attributes_for(found, acls)) returned some(_)
+      }
+      and any Progress.capture_of(_, asked, _) returned some(noted) {
+        asked == path and is_carried_over(capture, noted)
+      }
+  }
+
+  if not level.leftovers.has(name) { return none }
+  leftover = try level.new.look_up(name)
+  capture = try @progress.capture_of(path, stamps.of(leftover))
+  if not capture.proves_unchanged(stamps.of(found)) { return none }
+  acls = level.source.acls_of(name, capture)
+  _ = try stored.lookalike(level.new, name, found, @attributes_for(found, acls))
+  Capture { ..capture, acl: acls.access }
+}
+
+// Adds a file whose timestamps prove nothing, by comparing it or else copying it.
+fn Run.read_file(edit self, level: Level, name: Str) -> Capture {
+  claim before tree.Folder.add_hard_link(_, linked, _) {
+    linked == name and is_copy<stored.Folder>(_, name) returned true
+  }
+
+  // A leftover that a failed sync may have damaged isn't so much as compared.
+  claim before is_copy<tree.Folder>(_, _, _, _) { not old @progress.may_have_lost_bytes }
+
+  // It's only copied if the last snapshot has no exact copy of it that can be linked.
+  claim before copy_file(_, _, _, _) {
+    level.earlier is none
+      or is_copy<stored.Folder>(_, name) returned false
+      or tree.Folder.add_hard_link returned false and FileControl.link_in returned :failed(_)
+  }
+
+  // It's never reported as added unless it was linked, found in place or copied.
+  claim if succeeds {
+    tree.Folder.add_hard_link(_, name) returned true
+      or is_copy<tree.Folder>(_, name) returned true
+      or copy_file(_, _, name) returned _
+  }
+
+  claim if succeeds { last source.File.check_stamp returned _ }
+
+  // One that has been caught changing is only kept if it has held still since, and no other waits.
+  claim if succeeds {
+    (old @caught).has("{level.prefix}{name}") == source.File.check_holds_still returned _
+  }
+
+  claim before copy_file(_, _, _, _) { source.File.check_holds_still never called }
+
+  // A copy that lacks its ACL is reported.
+  claim if succeeds {
+    after copy_file(_, _, _, _) returned false { Run.leave_out called }
+  }
+
+  // The file is opened once, so its capture begins before any of its bytes are read.
+  claim source.Folder.open.calls.size == 1
+  claim if succeeds {
+    any source.Folder.open(_, asked) returned file { asked == name and result == file.capture }
+  }
+
+  original = level.source.open(name, is_watched: @caught.has("{level.prefix}{name}"))
+  full = @attributes_for(original.metadata, original.acls)
+  var has_acl = not is_refused_again(level, name, original, full)
+  wanted = if has_acl { full } else { full.owner_only() }
+  if level.earlier is some(earlier)
+      and is_copy(earlier, name, original, wanted)
+      and level.link(name, earlier) {
+    @tally.linked += 1
+    @tally.compared += 1
+  } else if level.leftovers.has(name)
+      and not @progress.may_have_lost_bytes
+      and is_copy(level.new, name, original, wanted) {
+    @tally.continued += 1
+    @tally.compared += 1
+  } else {
+    level.clear(name)
+    if not copy_file(original, level.new, name, wanted) { has_acl = false }
+    @tally.copied += 1
+    @tally.copied_bytes += original.metadata.size
+  }
+
+  if original.is_watched { original.check_holds_still(level.new.open(name)) }
+  if not has_acl { @leave_out_acl(level.source.name_of(name)) }
+  original.capture
+}
+
+// Whether a file seems to have been kept without its ACL before, and the store still refuses that.
+// Then the private copy will do, and the file isn't paid for again.
+fn is_refused_again(level: Level, name: Str, original: source.File, full: Attributes) -> Bool {
+  if full.acls.is_empty() { return false }
+  private = full.owner_only()
+  has_private_copy = level.earlier is some(earlier)
+      and stored.lookalike(earlier, name, original.metadata, private) is not none
+    or level.leftovers.has(name)
+      and stored.lookalike(level.new, name, original.metadata, private) is not none
+  has_private_copy and not level.new.takes_acls_of(full)
+}
+
+// Whether `folder` has an exact copy of the original. Fails with a Trouble if that changes
+// meanwhile.
+fn is_copy<H: Holder>(folder: H, name: Str, original: source.File, wanted: Attributes) -> Bool {
+  claim if succeeds {
+    result
+      == (stored.lookalike(_, name, original.metadata, wanted) returned some(_)
+        and source.File.matches returned true)
+  }
+
+  claim if succeeds and result { is_kept_apart(name, original.metadata) }
+  claim if succeeds and result {
+    after source.File.matches(_, _) returned _ { source.File.check_stamp returned _ }
+  }
+
+  if stored.lookalike(folder, name, original.metadata, wanted) is none { return false }
+  if not stored.matches(folder, name, original) { return false }
+  original.check_stamp()
+  true
+}
+
+// Returns false if the store refused its ACL. Fails with a Trouble if the original changes
+// meanwhile.
+fn copy_file(original: source.File, folder: tree.Folder, name: Str, wanted: Attributes) -> Bool {
+  claim if succeeds {
+    Draft.finish(_, original.metadata.size, wanted) returned result
+  }
+
+  claim if succeeds and not original.capture.is_settled() { source.File.matches returned true }
+  claim if succeeds {
+    source.File.copy_into returned _
+      and after source.File.copy_into(_, _) returned _ { source.File.check_stamp returned _ }
+  }
+
+  claim if succeeds {
+    after source.File.matches(_, _) returned _ { source.File.check_stamp returned _ }
+  }
+
+  draft = Draft.create(folder, name)
+  original.copy_into(draft)
+  has_acl = draft.finish(original.metadata.size, wanted)
+
+  // A fresh file can be written or closed without its stamp moving, so it has to read the same
+  // twice.
+  if not original.capture.is_settled() {
+    if not original.matches(folder.open(name)) { fail original.changed() }
+    original.check_attributes()
+  }
+
+  original.check_stamp()
+  has_acl
+}
