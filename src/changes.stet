@@ -4,6 +4,7 @@ import io
 import unix { Metadata }
 import ./acls { Acls }
 import ./attributes { Account, Attributes }
+import ./prefixes { Prefix }
 import ./source
 import ./stamps
 import ./store { Captures }
@@ -32,10 +33,10 @@ pub fn compare(
   edit caught: Set<Text>,
 ) -> Verdict {
   claim never uses files except [files.read]
-  claim if result is :unchanged(_) { is_matched_folder("") }
+  claim if result is :unchanged(_) { is_matched_folder(top.prefix) }
 
   var check = Check { setup, captures }
-  is_same = check.is_same_folder("", top, last) catch _ { false }
+  is_same = check.is_same_folder(top, last) catch _ { false }
   caught.add_all(check.caught)
   if is_same { :unchanged(check.renewed) } else { :changed }
 }
@@ -52,31 +53,26 @@ fn Setup.is_copied(self, found: Metadata) -> Bool {
   }
 }
 
-spec fn is_matched_folder(prefix: Str) -> Bool {
-  any Check.is_same_folder(_, asked, _, _) returned true { asked == prefix }
+spec fn is_matched_folder(prefix: Prefix) -> Bool {
+  any Check.is_same_folder(_, asked, _) returned true { asked.prefix == prefix }
 }
 
 // Whether this name was looked up, and either isn't copied or was found to be the same.
-spec fn is_accounted_for(setup: Setup, prefix: Str, name: Str) -> Bool {
+spec fn is_accounted_for(setup: Setup, prefix: Prefix, name: Str) -> Bool {
   any source.Folder.look_up(_, asked) returned some(found) {
     asked == name and match found.kind {
-      :file => any Check.is_same_file(_, path, _, _, compared, judged) returned true {
-        path == "{prefix}{name}" and compared == name and judged == found
+      :file => any Check.is_same_file(_, folder, _, compared, judged) returned true {
+        folder.prefix == prefix and compared == name and judged == found
       }
       :link => Check.is_same_link(_, _, _, name, found) returned true
-      :folder => found.is_same_file(setup.store_top) or is_matched_folder("{prefix}{name}/")
+      :folder => found.is_same_file(setup.store_top) or is_matched_folder(prefix.below(name))
       else => true
     }
   }
 }
 
-// `prefix` is the folder's path below the top, such as "a/b/".
-fn Check.is_same_folder(
-  edit self,
-  prefix: Str,
-  original: source.Folder,
-  kept: stored.Folder,
-) -> Bool fails source.Trouble | io.Error {
+fn Check.is_same_folder(edit self, original: source.Folder, kept: stored.Folder) -> Bool
+    fails source.Trouble | io.Error {
   claim @setup == old @setup
   claim if succeeds and result {
     any stored.Folder.attributes(_) returned found {
@@ -86,7 +82,7 @@ fn Check.is_same_folder(
 
   // No name is passed over, and the copy has none that the original lacks.
   claim if succeeds and result {
-    every name in original.names { is_accounted_for(@setup, prefix, name) }
+    every name in original.names { is_accounted_for(@setup, original.prefix, name) }
   }
 
   claim if succeeds and result {
@@ -103,16 +99,10 @@ fn Check.is_same_folder(
     found = original.look_up(name) else return false
     if not @setup.is_copied(found) { continue }
     is_same = match found.kind {
-      :folder => @is_same_folder("{prefix}{name}/", original.subfolder(name), kept.enter(name))
+      :folder => @is_same_folder(original.subfolder(name), kept.enter(name))
       :link => @is_same_link(original, kept, name, found)
-      else => @is_same_file(
-        "{prefix}{name}",
-        original,
-        kept,
-        name,
-        found,
-      ) catch source.Trouble(trouble) {
-        if trouble.is_change() { @caught.add("{prefix}{name}") }
+      else => @is_same_file(original, kept, name, found) catch source.Trouble(trouble) {
+        if trouble.is_change() { @caught.add(original.path_of(name)) }
         false
       }
     }
@@ -145,7 +135,6 @@ spec fn has_lookalike(setup: Setup, name: Str, original: Metadata, acls: Acls) -
 
 fn Check.is_same_file(
   edit self,
-  path: Str,
   original: source.Folder,
   kept: stored.Folder,
   name: Str,
@@ -153,7 +142,7 @@ fn Check.is_same_file(
 ) -> Bool {
   // The bytes go unread only if the file's own capture vouches for them.
   claim if succeeds and result {
-    (old @captures.by_path.get(path)) is some(recorded)
+    (old @captures.by_path.get(original.path_of(name))) is some(recorded)
         and recorded.proves_unchanged(stamps.of(found))
       or source.File.matches returned true and source.File.check_stamp returned _
   }
@@ -171,9 +160,10 @@ fn Check.is_same_file(
   // The next run is only given the capture of bytes that have matched.
   claim identical(@renewed, old @renewed)
     or source.File.matches returned true and any source.Folder.open(_, asked) returned opened {
-      asked == name and @renewed.by_path.get(path) == opened.capture
+      asked == name and @renewed.by_path.get(original.path_of(name)) == opened.capture
     }
 
+  path = original.path_of(name)
   if @captures.by_path.get(path) is some(capture) and capture.proves_unchanged(stamps.of(found)) {
     wanted = @setup.attributes_for(found, original.acls_of(name, capture))
     return stored.find_lookalike(kept, name, found, wanted) is not none

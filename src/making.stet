@@ -11,6 +11,7 @@ import ./attributes { Account, Attributes }
 import ./books
 import ./changes { Setup }
 import ./names { Snapshot }
+import ./prefixes { Prefix }
 import ./progress { Progress }
 import ./retries
 import ./source { Trouble }
@@ -128,7 +129,7 @@ pub fn make(source_path: Path, store_path: Setting, only_if_changed: Bool) -> Su
     caught,
   }
 
-  var top = Level.of("", source_top, new, earlier)
+  var top = Level.of(source_top, new, earlier)
   run.sweep(edit top)
   var filled = run.fill_folder(top)
   run.take_last_look(edit top, edit filled)

@@ -7,6 +7,7 @@ import tasks
 import unix { Metadata }
 import ./acls { Acls }
 import ./attributes
+import ./prefixes { Prefix }
 import ./stamps { Capture }
 import ./tree { Draft }
 
@@ -51,21 +52,26 @@ fn metadata_and_acls(
 // A folder in the source, with its metadata, ACLs and names from when it was opened.
 pub type Folder {
   opened: io.Folder,
+  pub readonly prefix: Prefix,
   pub readonly metadata: Metadata,
   pub readonly acls: Acls,
   pub readonly names: List<Text>,
 }
 
-fn Folder.of(take opened: io.Folder) -> Folder {
+fn Folder.of(take opened: io.Folder, take prefix: Prefix) -> Folder {
   claim if succeeds { io.Folder.list_names returned result.names }
 
   (metadata, found_acls) = metadata_and_acls(opened, opened.name, () => acls.of_folder(opened))
   names = opened.list_names()
-  Folder { opened, metadata, acls: found_acls, names }
+  Folder { opened, prefix, metadata, acls: found_acls, names }
 }
 
 // Without the top there's nothing to keep, so its failure isn't a Trouble.
-pub fn open_top(path: Path) -> Folder { Folder.of(io.Folder.open_to_read(path)) }
+pub fn open_top(path: Path) -> Folder {
+  claim if succeeds { result.prefix == Prefix.top() }
+
+  Folder.of(io.Folder.open_to_read(path), Prefix.top())
+}
 
 // Fails unless `path` still leads to the folder that `open_top` returned.
 pub fn check_top(path: Path, top: Folder) {
@@ -75,7 +81,12 @@ pub fn check_top(path: Path, top: Folder) {
 }
 
 pub fn Folder.subfolder(self, name: Str) -> Folder {
-  reading(() => Folder.of(@opened.subfolder(name)))
+  reading(() => Folder.of(@opened.subfolder(name), @prefix.below(name)))
+}
+
+// Opens whichever folder is at this place now. Call it on the top.
+pub fn Folder.folder_at(self, prefix: Prefix) -> Folder {
+  reading(() => Folder.of(@opened.subfolder(prefix.path()), prefix))
 }
 
 pub fn Folder.current_metadata_and_acls(self) -> (Metadata, Acls) {
@@ -96,6 +107,10 @@ pub fn Folder.still_has(self, name: Str, subfolder: Folder) -> Bool {
   true
 }
 
+// Returns an entry's path below the top, as the records have it.
+pub fn Folder.path_of(self, name: Str) -> Text { @prefix.path_of(name) }
+
+// Returns what a message calls an entry, which begins with the source as it was given.
 pub fn Folder.name_of(self, name: Str) -> Text { @opened.name_of(name) }
 
 pub fn Folder.trouble(self, name: Str, reason: FsError) -> Trouble {

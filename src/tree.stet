@@ -10,6 +10,7 @@ import unix { FileControl, Metadata }
 import ./acls { Acls }
 import ./attributes { Attributes }
 import ./names
+import ./prefixes { Prefix }
 import ./source { Trouble }
 import ./stored { Holder }
 
@@ -46,29 +47,29 @@ fn Folder.is_tree_of(self, store: io.Folder) -> Bool {
   named?.is_same_file(file_details.metadata_of(@opened)) == true
 }
 
-// Names that a run has put in one folder. `prefix` is its path below the top, such as "a/b/".
-pub data Added { prefix: Text, entries: List<Text> }
+// Names that a run has put in one folder.
+pub data Added { prefix: Prefix, entries: List<Text> }
 
 // Fails unless this is still the store's tree, and has all that was added. No lock stops `rm`.
 pub fn Folder.check_whole(self, store: io.Folder, added: [Added]) {
   claim never uses files except [files.read]
 
-  _ = @check_batches("", added)
+  _ = @check_batches(Prefix.top(), added)
   if not @is_tree_of(store) { fail @error("", :changed) }
 }
 
 // Checks the last batches, as long as they're in or below this folder, and returns how many are
 // left. A folder's batch comes after those below it, so none has to be looked up from the top.
-fn Folder.check_batches(self, prefix: Str, added: [Added]) -> Size {
+fn Folder.check_batches(self, prefix: Prefix, added: [Added]) -> Size {
   claim if succeeds { result <= added.size }
 
   var left: Size = added.size
-  while added[..left].last() is some(batch) and batch.prefix.starts_with(prefix) {
+  while added[..left].last() is some(batch) and prefix.path_to(batch.prefix) is some(path) {
     if batch.prefix == prefix {
       @check_has(batch.entries)
       left -= 1
     } else {
-      left = @enter(batch.prefix.trim_prefix(prefix)).check_batches(batch.prefix, added[..left])
+      left = @enter(path).check_batches(batch.prefix, added[..left])
     }
   }
 
@@ -83,10 +84,8 @@ fn Folder.check_has(self, entries: [Text]) {
   }
 }
 
-// Opens a folder that's already there, by a prefix such as "a/b/", and leaves it as it is.
-pub fn Folder.enter(self, prefix: Str) -> Folder {
-  Folder { opened: @opened.subfolder(prefix.trim_suffix("/")) }
-}
+// Opens a folder that's already there, and leaves it as it is.
+pub fn Folder.enter(self, path: Str) -> Folder { Folder { opened: @opened.subfolder(path) } }
 
 // Runs a call that makes an entry. If the store can't have that one, the rest of the run goes on.
 fn making<T: Owned>(make: fn() -> T fails io.Error) -> T fails Trouble | io.Error {

@@ -4,7 +4,7 @@ part of making
 fn Run.add_file(edit self, level: Level, name: Str, found: Metadata) {
   // The next run will judge the file by the capture of the bytes that this one kept.
   claim if succeeds {
-    @captures.by_path.get("{level.prefix}{name}") is some(recorded)
+    @captures.by_path.get(level.source.path_of(name)) is some(recorded)
       and (Run.link_unread returned some(recorded)
         or Run.continue_unread returned some(recorded)
         or Run.read_file returned recorded)
@@ -12,18 +12,18 @@ fn Run.add_file(edit self, level: Level, name: Str, found: Metadata) {
 
   // It's this file's own path and timestamps that decide whether it needs reading.
   claim before Run.link_unread(_, _, asked, path, judged) {
-    asked == name and path == "{level.prefix}{name}" and judged == found
+    asked == name and path == level.source.path_of(name) and judged == found
   }
 
   claim before Run.continue_unread(_, _, asked, path, judged) {
-    asked == name and path == "{level.prefix}{name}" and judged == found
+    asked == name and path == level.source.path_of(name) and judged == found
   }
 
   claim before Progress.add(_, path, capture, _) {
-    path == "{level.prefix}{name}" and Run.read_file returned capture
+    path == level.source.path_of(name) and Run.read_file returned capture
   }
 
-  path = "{level.prefix}{name}"
+  path = level.source.path_of(name)
   if @link_unread(level, name, path, found) is some(capture) {
     @captures.by_path[path] = capture
     @tally.linked += 1
@@ -129,7 +129,7 @@ fn Run.read_file(edit self, level: Level, name: Str) -> Capture {
 
   // One that has been caught changing is only kept if it has held still since, and no other waits.
   claim if succeeds {
-    (old @caught).has("{level.prefix}{name}") == source.File.check_holds_still returned _
+    (old @caught).has(level.source.path_of(name)) == source.File.check_holds_still returned _
   }
 
   claim before copy_file(_, _, _, _) { source.File.check_holds_still never called }
@@ -145,7 +145,7 @@ fn Run.read_file(edit self, level: Level, name: Str) -> Capture {
     any source.Folder.open(_, asked) returned file { asked == name and result == file.capture }
   }
 
-  original = level.source.open(name, is_watched: @caught.has("{level.prefix}{name}"))
+  original = level.source.open(name, is_watched: @caught.has(level.source.path_of(name)))
   full = @attributes_for(original.metadata, original.acls)
   var has_acl = not is_refused_again(level, name, original, full)
   wanted = if has_acl { full } else { full.owner_only() }

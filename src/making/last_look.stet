@@ -3,14 +3,12 @@ part of making
 
 // A folder that has been copied, and is waiting for the last look.
 type Filled {
-  prefix: Text,
+  prefix: Prefix,
   original: Metadata,  // the folder that had this path at the latest look
   given: Attributes,  // these are no more open than it was at any look
   handled: List<Text>?,  // the names that were added, skipped or left out, if it could be listed
   has_arrivals: Bool = false,  // whether the last look found others
 }
-
-fn Filled.path(self) -> Text { @prefix.trim_suffix("/") }
 
 // Something may have been moved into a folder that was done. So this looks at each folder once
 // more, apart from those that it adds itself. The top has to stay private until it returns.
@@ -19,14 +17,14 @@ fn Run.take_last_look(edit self, edit top: Level, edit filled_top: Filled) fails
 
   // Each folder comes just after those below it.
   var folders = replace(edit @filled, [])
-  var out_of_reach: Text? = none
+  var out_of_reach: Prefix? = none
   @revisit_top(edit top, edit filled_top) catch Trouble(trouble) {
     @report_unless_gone(trouble)
-    out_of_reach = ""
+    out_of_reach = Prefix.top()
   }
 
   for edit filled in reverse folders {
-    if out_of_reach is some(prefix) and filled.prefix.starts_with(prefix) { continue }
+    if out_of_reach is some(prefix) and prefix.path_to(filled.prefix) is not none { continue }
     @revisit(top, edit filled) catch Trouble(trouble) {
       @report_unless_gone(trouble)
       out_of_reach = filled.prefix
@@ -34,9 +32,9 @@ fn Run.take_last_look(edit self, edit top: Level, edit filled_top: Filled) fails
   }
 
   // What has been added may be kept private by any folder above it.
-  var latest = ""
+  var latest = Prefix.top()
   for filled in folders {
-    if filled.has_arrivals or latest.starts_with(filled.prefix) {
+    if filled.has_arrivals or filled.prefix.path_to(latest) is not none {
       @finish_again(top, filled)
       latest = filled.prefix
     }
@@ -61,13 +59,12 @@ fn Run.revisit(edit self, top: Level, edit filled: Filled) fails Trouble | io.Er
   claim @tally.left_out == old @tally.left_out + Run.leave_out.calls.size
 
   if filled.handled is none { return }
-  path = filled.path()
-  folder = top.source.subfolder(path)
+  path = filled.prefix.path()
+  folder = top.source.folder_at(filled.prefix)
   arrivals = @look_at(folder, edit filled)
   if arrivals.is_empty() { return }
 
   level = Level {
-    prefix: filled.prefix,
     source: folder,
     new: top.new.reopen(path),
     earlier: top.earlier_below(path),
@@ -100,7 +97,7 @@ fn Run.arrivals_in(self, folder: source.Folder, filled: Filled) -> List<Text> {
 
   if folder.metadata.is_same_file(@store_top) { return [] }
   handled = Set.of(filled.handled else [])
-  folder.names.filter(name => not handled.has(name) or @skipped.has("{filled.prefix}{name}"))
+  folder.names.filter(name => not handled.has(name) or @skipped.has(folder.path_of(name)))
 }
 
 fn Run.add_arrivals(edit self, level: Level, arrivals: [Text]) fails io.Error {
@@ -114,7 +111,7 @@ fn Run.add_arrivals(edit self, level: Level, arrivals: [Text]) fails io.Error {
 // Finishes the copy of a folder in or below which the last look has added something.
 fn Run.finish_again(edit self, top: Level, filled: Filled) fails io.Error {
   given = {
-    folder = top.source.subfolder(filled.path())
+    folder = top.source.folder_at(filled.prefix)
     if folder.metadata.is_same_file(filled.original) {
       @narrow(filled.given, folder)
     } else {
@@ -125,5 +122,9 @@ fn Run.finish_again(edit self, top: Level, filled: Filled) fails io.Error {
     filled.given.owner_only()
   }
 
-  _ = @finish_folder(top.new.enter(filled.prefix), given, top.source.name_of(filled.path()))
+  _ = @finish_folder(
+    top.new.enter(filled.prefix.path()),
+    given,
+    top.source.name_of(filled.prefix.path()),
+  )
 }

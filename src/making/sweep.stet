@@ -42,7 +42,7 @@ fn Run.sweep_entry(edit self, level: Level, name: Str, edit kept: Set<Text>) -> 
   }
 
   // A file that has another name takes no room of its own.
-  path = "{level.prefix}{name}"
+  path = level.source.path_of(name)
   is_usable = leftover.links > 1
     or (@would_continue(level, name, found) catch Trouble(trouble) {
       if trouble.is_change() { @caught.add(path) }
@@ -55,7 +55,7 @@ fn Run.sweep_entry(edit self, level: Level, name: Str, edit kept: Set<Text>) -> 
 
 // Whether `add_file` would keep the leftover, and neither link an earlier copy nor make a new one.
 fn Run.would_continue(self, level: Level, name: Str, found: Metadata) -> Bool {
-  if @continue_unread(level, name, "{level.prefix}{name}", found) is not none { return true }
+  if @continue_unread(level, name, level.source.path_of(name), found) is not none { return true }
   if @progress.may_have_lost_bytes { return false }
 
   original = level.source.open(name)

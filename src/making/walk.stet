@@ -7,7 +7,6 @@ const max_extra_listings = 4
 
 // One folder: in the source, in the new tree, and in the last snapshot if that has it.
 type Level {
-  prefix: Text,  // its path below the top, such as "a/b/"
   source: source.Folder,
   new: tree.Folder,
   earlier: stored.Folder?,
@@ -15,17 +14,16 @@ type Level {
 }
 
 fn Level.of(
-  prefix: Str,
   take source: source.Folder,
   take new: tree.Folder,
   take earlier: stored.Folder?,
 ) -> Level {
   leftovers = Set.of(new.list_names())
-  Level { prefix, source, new, earlier, leftovers }
+  Level { source, new, earlier, leftovers }
 }
 
 fn Level.below(self, name: Str) -> Level {
-  Level.of("{@prefix}{name}/", @source.subfolder(name), @new.subfolder(name), @earlier_below(name))
+  Level.of(@source.subfolder(name), @new.subfolder(name), @earlier_below(name))
 }
 
 fn Level.earlier_below(self, path: Str) -> stored.Folder? {
@@ -47,20 +45,22 @@ fn Level.link(self, name: Str, earlier: stored.Folder) -> Bool {
 
 // Whether a try at this entry has gone through: it was added, skipped or found to have gone.
 spec fn is_dealt_with(level: Level, name: Str) -> Bool {
-  any Run.try_entry(_, folder, tried) returned _ { folder.prefix == level.prefix and tried == name }
+  any Run.try_entry(_, folder, tried) returned _ {
+    folder.source.prefix == level.source.prefix and tried == name
+  }
 }
 
 // Whether such a try found the entry.
 spec fn is_found(level: Level, name: Str) -> Bool {
   any Run.try_entry(_, folder, tried) returned :added | :skipped {
-    folder.prefix == level.prefix and tried == name
+    folder.source.prefix == level.source.prefix and tried == name
   }
 }
 
 // Whether the folder itself had gone when it was listed again.
 spec fn is_deleted(level: Level) -> Bool {
   any Level.current_names(folder) failed trouble {
-    folder.prefix == level.prefix and trouble.cause.reason is :missing
+    folder.source.prefix == level.source.prefix and trouble.cause.reason is :missing
   }
 }
 
@@ -68,7 +68,7 @@ spec fn is_deleted(level: Level) -> Bool {
 spec fn is_unlisted(level: Level, name: Str) -> Bool {
   is_deleted(level)
     or any Level.current_names(folder) returned names {
-      folder.prefix == level.prefix and not names.has(name)
+      folder.source.prefix == level.source.prefix and not names.has(name)
     }
 }
 
@@ -76,7 +76,7 @@ spec fn is_unlisted(level: Level, name: Str) -> Bool {
 spec fn is_caught_up(level: Level) -> Bool {
   is_deleted(level)
     or any Level.current_names(folder) returned names {
-      folder.prefix == level.prefix
+      folder.source.prefix == level.source.prefix
         and every name in names { level.source.names.has(name) or is_dealt_with(level, name) }
     }
 }
@@ -102,7 +102,7 @@ fn Run.fill_folder(edit self, level: Level) -> Filled fails io.Error {
 
   gone = @add_entries(level, level.source.names)
   Filled {
-    prefix: level.prefix,
+    prefix: level.source.prefix,
     original: level.source.metadata,
     given: @attributes_for(level.source.metadata, level.source.acls),
     handled: @look_again(level, gone),
@@ -130,7 +130,10 @@ fn Run.add_entries(edit self, level: Level, names: [Text]) -> Set<Text> fails io
     }
   }
 
-  if not added.is_empty() { @added.push(Added { prefix: level.prefix, entries: added }) }
+  if not added.is_empty() {
+    @added.push(Added { prefix: level.source.prefix, entries: added })
+  }
+
   gone
 }
 
@@ -199,7 +202,7 @@ fn Run.finish_folder(edit self, new: tree.Folder, wanted: Attributes, original: 
 }
 
 fn Run.skip(edit self, level: Level, name: Str, kind: FileKind) {
-  path = "{level.prefix}{name}"
+  path = level.source.path_of(name)
   if @skipped.has(path) { return }
   Log.line("linksnap: skipped the {kind} {level.source.name_of(name)}")
   @skipped.add(path)
@@ -240,7 +243,7 @@ fn Run.add_entry(edit self, level: Level, name: Str) -> Outcome fails io.Error {
     now = Clock.monotonic()
     since = first_failure else now
     first_failure = since
-    is_file = @caught.has("{level.prefix}{name}")
+    is_file = @caught.has(level.source.path_of(name))
     delay = retries.next_delay(trouble, is_file, retried, now - since) else {
       @leave_out("{trouble.cause}")
       return :left_out
@@ -251,8 +254,8 @@ fn Run.add_entry(edit self, level: Level, name: Str) -> Outcome fails io.Error {
   }
 }
 
-spec fn is_filled(prefix: Str) -> Bool {
-  any Run.fill_folder(_, level) returned _ { level.prefix == prefix }
+spec fn is_filled(prefix: Prefix) -> Bool {
+  any Run.fill_folder(_, level) returned _ { level.source.prefix == prefix }
 }
 
 fn Run.try_entry(edit self, level: Level, name: Str) -> Outcome fails Trouble | io.Error {
@@ -272,7 +275,7 @@ fn Run.try_entry(edit self, level: Level, name: Str) -> Outcome fails Trouble | 
         none => result is :gone
         some(found) => match found.kind {
           :file => Run.add_file(_, _, name, found) returned _
-          :folder => found.is_same_file(@store_top) or is_filled("{level.prefix}{name}/")
+          :folder => found.is_same_file(@store_top) or is_filled(level.source.prefix.below(name))
           :link => tree.Folder.add_symlink(_, name) returned _
           else => true
         }
@@ -287,7 +290,7 @@ fn Run.try_entry(edit self, level: Level, name: Str) -> Outcome fails Trouble | 
 
   match found.kind {
     :file => @add_file(level, name, found) catch Trouble(trouble) {
-      if trouble.is_change() { @caught.add("{level.prefix}{name}") }
+      if trouble.is_change() { @caught.add(level.source.path_of(name)) }
       fail trouble
     }
     :folder if found.is_same_file(@store_top) => {
