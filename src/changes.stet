@@ -9,6 +9,7 @@ import ./source
 import ./stamps
 import ./store { Captures }
 import ./stored
+import ./troubles { Trouble }
 
 // What decides the copies that a new snapshot would have.
 pub data Setup { account: Account, store_top: Metadata, store_has_acls: Bool }
@@ -72,7 +73,7 @@ spec fn is_accounted_for(setup: Setup, prefix: Prefix, name: Str) -> Bool {
 }
 
 fn Check.is_same_folder(edit self, original: source.Folder, kept: stored.Folder) -> Bool
-    fails source.Trouble | io.Error {
+    fails Trouble | io.Error {
   claim @setup == old @setup
   claim if succeeds and result {
     any stored.Folder.attributes(_) returned found {
@@ -101,7 +102,7 @@ fn Check.is_same_folder(edit self, original: source.Folder, kept: stored.Folder)
     is_same = match found.kind {
       :folder => @is_same_folder(original.subfolder(name), kept.enter(name))
       :link => @is_same_link(original, kept, name, found)
-      else => @is_same_file(original, kept, name, found) catch source.Trouble(trouble) {
+      else => @is_same_file(original, kept, name, found) catch Trouble(trouble) {
         if trouble.is_change() { @caught.add(original.path_of(name)) }
         false
       }

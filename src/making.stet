@@ -14,11 +14,12 @@ import ./names { Snapshot }
 import ./prefixes { Prefix }
 import ./progress { Progress }
 import ./retries
-import ./source { Trouble }
+import ./source
 import ./stamps { Capture }
 import ./store { Captures, Last, Store }
 import ./stored { Holder }
 import ./tree { Added, Draft }
+import ./troubles { Trouble }
 
 // Counts of files. `continued` ones were copied by an interrupted run. `compared` is how many of
 // those and the linked ones had to be compared by content.

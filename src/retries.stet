@@ -1,5 +1,5 @@
 // Decides when an entry that changed while it was being added is tried again.
-import ./source { Trouble }
+import ./troubles { Trouble }
 
 // How long to wait before each new try at a folder or a link that was caught changing.
 const retry_delays = [20ms, 200ms, 500ms, 1s]

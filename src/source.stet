@@ -1,5 +1,4 @@
-// Reads the source, which others may be changing. A failure here is a Trouble, which concerns one
-// entry. An io.Error comes from the store or the source's top, and usually ends the run.
+// Reads the source, which others may be changing. Below the top, a failure here is a Trouble.
 import file_details
 import io
 import system { FsError }
@@ -10,6 +9,7 @@ import ./attributes
 import ./prefixes { Prefix }
 import ./stamps { Capture }
 import ./tree { Draft }
+import ./troubles { Trouble }
 
 const piece_size = 128 * 1024
 
@@ -17,19 +17,8 @@ const piece_size = 128 * 1024
 const still_time = 1s
 const watch_interval = 50ms
 
-// `is_unfit` says that the entry can be read, but the store can't take it.
-pub data Trouble { cause: io.Error, is_unfit: Bool = false }
-
-// Whether the entry was written, removed or replaced while it was being read. Reading a link that
-// has become something else is `invalid`.
-pub fn Trouble.is_change(self) -> Bool {
-  not @is_unfit
-    and @cause.reason is :changed | :missing | :link | :is_folder | :not_folder | :not_file
-      | :invalid
-}
-
 fn reading<T: Owned>(read: fn() -> T fails io.Error) -> T fails Trouble {
-  read() catch cause { fail Trouble { cause } }
+  read() catch cause { fail Trouble { cause, origin: :source } }
 }
 
 // With an ACL, a mode's group bits are its mask. So a mode from one moment and ACLs from another
@@ -114,7 +103,7 @@ pub fn Folder.path_of(self, name: Str) -> Text { @prefix.path_of(name) }
 pub fn Folder.name_of(self, name: Str) -> Text { @opened.name_of(name) }
 
 pub fn Folder.trouble(self, name: Str, reason: FsError) -> Trouble {
-  Trouble { cause: @opened.error(name, reason) }
+  Trouble { cause: @opened.error(name, reason), origin: :source }
 }
 
 pub fn Folder.current_names(self) -> List<Text> { reading(() => @opened.list_names()) }
@@ -186,7 +175,7 @@ pub fn Folder.acls_of(self, name: Str, capture: Capture) -> Acls {
   file.acls
 }
 
-pub fn File.changed(self) -> Trouble { Trouble { cause: @opened.error(:changed) } }
+pub fn File.changed(self) -> Trouble { Trouble { cause: @opened.error(:changed), origin: :source } }
 
 // Fails if the stamp has moved since the file was opened.
 pub fn File.check_stamp(self) {
@@ -277,7 +266,10 @@ pub fn File.check_holds_still(self, kept: io.File) {
 
   began = Clock.monotonic()
   while Clock.monotonic() - began < still_time {
-    if tasks.sleep(watch_interval) is not :woke { fail Trouble { cause: @opened.error(:canceled) } }
+    if tasks.sleep(watch_interval) is not :woke {
+      fail Trouble { cause: @opened.error(:canceled), origin: :source }
+    }
+
     @check_stamp()
   }
 

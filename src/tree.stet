@@ -11,8 +11,8 @@ import ./acls { Acls }
 import ./attributes { Attributes }
 import ./names
 import ./prefixes { Prefix }
-import ./source { Trouble }
 import ./stored { Holder }
+import ./troubles { Trouble }
 
 // A folder in the unfinished tree. The only way to get one is down from `open`, so nothing here can
 // be given a folder of an earlier snapshot or of the source.
@@ -90,7 +90,7 @@ pub fn Folder.enter(self, path: Str) -> Folder { Folder { opened: @opened.subfol
 // Runs a call that makes an entry. If the store can't have that one, the rest of the run goes on.
 fn making<T: Owned>(make: fn() -> T fails io.Error) -> T fails Trouble | io.Error {
   make() catch cause {
-    if stored.is_unfit(cause) { fail Trouble { cause, is_unfit: true } }
+    if stored.is_unfit(cause) { fail Trouble { cause, origin: :store } }
     fail cause
   }
 }

@@ -232,7 +232,11 @@ fn Run.add_entry(edit self, level: Level, name: Str) -> Outcome fails io.Error {
       match failure {
         Trouble(caught) => caught
         // A deep tree can run out of open files on the store's side as well as on the source's.
-        io.Error(cause) => if cause.reason is :too_many { Trouble { cause } } else { fail cause }
+        io.Error(cause) => if cause.reason is :too_many {
+          Trouble { cause, origin: :store }
+        } else {
+          fail cause
+        }
       }
     }
 
