@@ -14,32 +14,29 @@ import ./troubles { Trouble }
 // What decides the copies that a new snapshot would have.
 pub data Setup { account: Account, store_top: Metadata, store_has_acls: Bool }
 
-type Check {
-  setup: Setup,
-  captures: read Captures,
-  renewed: Captures = Captures {},
-  caught: Set<Text> = Set(),
-}
+type Check { setup: Setup, captures: read Captures, renewed: Captures = Captures {} }
 
-// `renewed` has captures for the files that had to be compared, and needn't be next time.
-pub type Verdict = changed | unchanged(renewed: Captures)
+pub type Verdict =
+  | changed(Trouble?)             // with the trouble that ended the walk, if one did
+  | unchanged(renewed: Captures)  // of the files that had to be compared, and needn't be next time
 
 // Whatever can't be read counts as a change. It isn't reported here, since making the snapshot
-// will do that. If a file is caught changing, its path is added to `caught`.
+// will do that.
 pub fn compare(
   top: source.Folder,
   last: stored.Folder,
   captures: Captures,
   setup: Setup,
-  edit caught: Set<Text>,
 ) -> Verdict {
   claim never uses files except [files.read]
   claim if result is :unchanged(_) { is_matched_folder(top.prefix) }
 
   var check = Check { setup, captures }
-  is_same = check.is_same_folder(top, last) catch _ { false }
-  caught.add_all(check.caught)
-  if is_same { :unchanged(check.renewed) } else { :changed }
+  is_same = check.is_same_folder(top, last) catch failure {
+    return :changed(if failure is Trouble(trouble) { trouble } else { none })
+  }
+
+  if is_same { :unchanged(check.renewed) } else { :changed(none) }
 }
 
 fn Setup.attributes_for(self, original: Metadata, acls: Acls) -> Attributes {
@@ -102,10 +99,7 @@ fn Check.is_same_folder(edit self, original: source.Folder, kept: stored.Folder)
     is_same = match found.kind {
       :folder => @is_same_folder(original.subfolder(name), kept.enter(name))
       :link => @is_same_link(original, kept, name, found)
-      else => @is_same_file(original, kept, name, found) catch Trouble(trouble) {
-        if trouble.is_change() { @caught.add(original.path_of(name)) }
-        false
-      }
+      else => @is_same_file(original, kept, name, found)
     }
 
     if not is_same { return false }

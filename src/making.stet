@@ -4,7 +4,6 @@ part making/sweep, making/walk, making/keeping, making/last_look
 
 import io
 import system { FileKind, Setting }
-import tasks
 import unix { FileControl, Metadata, Process }
 import ./acls { Acls }
 import ./attributes { Account, Attributes }
@@ -13,13 +12,14 @@ import ./changes { Setup }
 import ./names { Snapshot }
 import ./prefixes { Prefix }
 import ./progress { Progress }
-import ./retries
+import ./retries { Retries }
 import ./source
 import ./stamps { Capture }
 import ./store { Captures, Last, Store }
 import ./stored { Holder }
 import ./tree { Added, Draft }
 import ./troubles { Trouble }
+import ./watchlist { Watchlist }
 
 // Counts of files. `continued` ones were copied by an interrupted run. `compared` is how many of
 // those and the linked ones had to be compared by content.
@@ -41,7 +41,7 @@ type Run {
   store_has_acls: Bool,
   last_captures: Captures,
   progress: Progress,
-  caught: Set<Text>,  // the paths of the files that have been caught changing
+  watchlist: Watchlist,
   captures: Captures = Captures {},
   tally: Tally = Tally {},
   filled: List<Filled> = [],
@@ -64,14 +64,14 @@ pub fn make(source_path: Path, store_path: Setting, only_if_changed: Bool) -> Su
   // A snapshot is skipped only on request, and then no tree is started or named.
   claim if succeeds and result is :unchanged(same) {
     only_if_changed
-      and find_unchanged returned some(same)
+      and check_need returned :unneeded(same)
       and Store.begin never called
       and Store.publish never called
   }
 
-  claim if succeeds and find_unchanged returned some(_) { result is :unchanged(_) }
-  claim if not only_if_changed { find_unchanged never called }
-  claim before find_unchanged(_, _, _, _, _) { Store.open returned _ }
+  claim if succeeds and check_need returned :unneeded(_) { result is :unchanged(_) }
+  claim if not only_if_changed { check_need never called }
+  claim before check_need(_, _, _, _) { Store.open returned _ }
 
   // Room is made before any is taken.
   claim before Run.fill_folder(_, _) { Run.sweep returned _ }
@@ -87,7 +87,7 @@ pub fn make(source_path: Path, store_path: Setting, only_if_changed: Bool) -> Su
   claim never uses files except [
     files.read,
     Store.open,
-    find_unchanged,
+    check_need,
     Store.begin,
     tree.Folder.try_acls,
     Run.sweep,
@@ -106,10 +106,12 @@ pub fn make(source_path: Path, store_path: Setting, only_if_changed: Bool) -> Su
   store = Store.open(store_path, source: source_path)
   began = Clock.now()
   last = store.open_last_snapshot()
-  var caught = Set<Text>()
+  var watchlist = Watchlist.new()
   if only_if_changed {
-    if find_unchanged(source_path, source_top, store, last, edit caught) is some(same) {
-      return :unchanged(same)
+    match check_need(source_path, source_top, store, last) {
+      :unneeded(same) => return :unchanged(same)
+      :needed(some(trouble)) => watchlist.note(trouble)
+      :needed(none) => {}
     }
 
     // The top may have changed meanwhile, if only by gaining the store.
@@ -127,7 +129,7 @@ pub fn make(source_path: Path, store_path: Setting, only_if_changed: Bool) -> Su
     store_has_acls,
     last_captures,
     progress,
-    caught,
+    watchlist,
   }
 
   var top = Level.of(source_top, new, earlier)
@@ -145,22 +147,20 @@ pub fn make(source_path: Path, store_path: Setting, only_if_changed: Bool) -> Su
   :made(snapshot, run.tally)
 }
 
-// Returns the last snapshot, if there's no need for a new one.
-fn find_unchanged(
-  source_path: Path,
-  top: source.Folder,
-  store: Store,
-  last: Last,
-  edit caught: Set<Text>,
-) -> Snapshot? {
-  claim if succeeds and result is some(same) {
+// Whether --if-changed has to add a snapshot.
+type Need =
+  | needed(Trouble?)    // with the trouble that ended the comparison, if one did
+  | unneeded(Snapshot)  // the last one, which a new one would be no different from
+
+fn check_need(source_path: Path, top: source.Folder, store: Store, last: Last) -> Need {
+  claim if succeeds and result is :unneeded(same) {
     last.snapshot == same
       and same.state is :complete
       and io.Folder.exists(_, names.unfinished) returned false
       and changes.compare returned :unchanged(_)
   }
 
-  claim if succeeds and changes.compare returned :unchanged(_) { result is not none }
+  claim if succeeds and changes.compare returned :unchanged(_) { result is :unneeded(_) }
 
   // It writes nowhere but in the records.
   claim never uses files except [
@@ -173,9 +173,9 @@ fn find_unchanged(
     books.Folder.remove,
   ]
 
-  snapshot = try last.snapshot
-  some(earlier) = last.top else return none
-  if snapshot.state is :partial or store.has_unfinished() { return none }
+  snapshot = last.snapshot else return :needed(none)
+  some(earlier) = last.top else return :needed(none)
+  if snapshot.state is :partial or store.has_unfinished() { return :needed(none) }
 
   setup = Setup {
     account: current_account(),
@@ -183,11 +183,14 @@ fn find_unchanged(
     store_has_acls: store.try_acls(),
   }
 
-  :unchanged(renewed) =
-    changes.compare(top, earlier, last.captures, setup, edit caught) else return none
-  source.check_top(source_path, top)
-  store.keep_last(snapshot, last.captures, renewed)
-  snapshot
+  match changes.compare(top, earlier, last.captures, setup) {
+    :changed(trouble) => :needed(trouble)
+    :unchanged(renewed) => {
+      source.check_top(source_path, top)
+      store.keep_last(snapshot, last.captures, renewed)
+      :unneeded(snapshot)
+    }
+  }
 }
 
 fn current_account() -> Account {

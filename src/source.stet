@@ -21,6 +21,11 @@ fn reading<T: Owned>(read: fn() -> T fails io.Error) -> T fails Trouble {
   read() catch cause { fail Trouble { cause, origin: :source } }
 }
 
+// Names the file in its Trouble, so that a change puts it on the watchlist.
+fn reading_file<T: Owned>(path: Str, read: fn() -> T fails io.Error) -> T fails Trouble {
+  read() catch cause { fail Trouble { cause, origin: :source_file(path) } }
+}
+
 // With an ACL, a mode's group bits are its mask. So a mode from one moment and ACLs from another
 // could let in people whom the original never did. One change meanwhile only costs a second
 // reading.
@@ -122,6 +127,7 @@ pub fn Folder.link_target(self, name: Str) -> List<u8> {
 // A file in the source that's being captured. It's watched if it has been caught changing before.
 pub type File {
   opened: io.File,
+  path: Text,
   pub readonly metadata: Metadata,
   pub readonly acls: Acls,
   pub readonly capture: Capture,
@@ -145,9 +151,10 @@ pub fn Folder.open(self, name: Str, is_watched: Bool = false) -> File {
     last io.Folder.is_open_for_writing(_, name) returned answer and answer != true
   }
 
+  path = @path_of(name)
   began = Clock.now()
-  opened = reading(() => @opened.open(name))
-  (metadata, found_acls) = reading(() => {
+  opened = reading_file(path, () => @opened.open(name))
+  (metadata, found_acls) = reading_file(path, () => {
     metadata_and_acls(opened, opened.name, () => acls.of_file(opened))
   })
 
@@ -161,38 +168,42 @@ pub fn Folder.open(self, name: Str, is_watched: Bool = false) -> File {
   // Asking takes a lease for an instant, which can turn away a writer that won't wait. So a fresh
   // file, which is likely to be in use and will be compared anyway, is left alone.
   if capture.is_settled() {
-    capture.had_writer = reading(() => @opened.is_open_for_writing(name)) == true
+    capture.had_writer = reading_file(path, () => @opened.is_open_for_writing(name)) == true
   }
 
-  File { opened, metadata, acls: found_acls, capture, is_watched }
+  File { opened, path, metadata, acls: found_acls, capture, is_watched }
 }
 
 // Returns the ACLs of a file that hasn't changed since this capture.
 pub fn Folder.acls_of(self, name: Str, capture: Capture) -> Acls {
   if capture.acl is some(access) { return Acls { access } }
   file = @open(name)
-  if file.capture.stamp != capture.stamp { fail file.changed() }
+  if file.capture.stamp != capture.stamp { fail file.trouble(:changed) }
   file.acls
 }
 
-pub fn File.changed(self) -> Trouble { Trouble { cause: @opened.error(:changed), origin: :source } }
+pub fn File.trouble(self, reason: FsError) -> Trouble {
+  Trouble { cause: @opened.error(reason), origin: :source_file(@path) }
+}
 
 // Fails if the stamp has moved since the file was opened.
 pub fn File.check_stamp(self) {
   claim succeeds
     == any file_details.metadata_of(_) returned now { stamps.of(now) == @capture.stamp }
 
-  current = reading(() => file_details.metadata_of(@opened))
-  if stamps.of(current) != @capture.stamp { fail @changed() }
+  current = reading_file(@path, () => file_details.metadata_of(@opened))
+  if stamps.of(current) != @capture.stamp { fail @trouble(:changed) }
 }
 
 // Fails if the file has other attributes than when it was opened.
 pub fn File.check_attributes(self) {
-  (metadata, found_acls) = reading(() => {
+  (metadata, found_acls) = reading_file(@path, () => {
     metadata_and_acls(@opened, @opened.name, () => acls.of_file(@opened))
   })
 
-  if attributes.of(metadata, found_acls) != attributes.of(@metadata, @acls) { fail @changed() }
+  if attributes.of(metadata, found_acls) != attributes.of(@metadata, @acls) {
+    fail @trouble(:changed)
+  }
 }
 
 // Whether the file had the size of `contents` when it was opened, and each read has agreed with it.
@@ -204,7 +215,7 @@ fn File.piece_at(self, at: Size) -> List<u8> {
   // Reading the rest of a large file in vain would use up the time that it has to come to rest.
   if @is_watched { @check_stamp() }
   size = min(piece_size, @metadata.size - at)
-  reading(() => @opened.read_exact(at, size)) else fail @changed()
+  reading_file(@path, () => @opened.read_exact(at, size)) else fail @trouble(:changed)
 }
 
 spec fn is_written(position: Int) -> Bool {
@@ -266,13 +277,11 @@ pub fn File.check_holds_still(self, kept: io.File) {
 
   began = Clock.monotonic()
   while Clock.monotonic() - began < still_time {
-    if tasks.sleep(watch_interval) is not :woke {
-      fail Trouble { cause: @opened.error(:canceled), origin: :source }
-    }
+    if tasks.sleep(watch_interval) is not :woke { fail @trouble(:canceled) }
 
     @check_stamp()
   }
 
-  if not @matches(kept) { fail @changed() }
+  if not @matches(kept) { fail @trouble(:changed) }
   @check_stamp()
 }

@@ -2,8 +2,10 @@
 // io.Error comes from the store or the source's top, and usually ends the run.
 import io
 
-// In the store, it's an entry that can be read but that the store can't take.
-pub type Origin = source | store
+pub type Origin =
+  | source_file(path: Text)  // opening or reading the file that has this path below the top
+  | source                   // any other reading of the source
+  | store                    // the entry can be read, but the store can't take it
 
 pub data Trouble { cause: io.Error, origin: Origin }
 

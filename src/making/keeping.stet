@@ -129,7 +129,7 @@ fn Run.read_file(edit self, level: Level, name: Str) -> Capture {
 
   // One that has been caught changing is only kept if it has held still since, and no other waits.
   claim if succeeds {
-    (old @caught).has(level.source.path_of(name)) == source.File.check_holds_still returned _
+    (old @watchlist).has(level.source.path_of(name)) == source.File.check_holds_still returned _
   }
 
   claim before copy_file(_, _, _, _) { source.File.check_holds_still never called }
@@ -145,7 +145,7 @@ fn Run.read_file(edit self, level: Level, name: Str) -> Capture {
     any source.Folder.open(_, asked) returned file { asked == name and result == file.capture }
   }
 
-  original = level.source.open(name, is_watched: @caught.has(level.source.path_of(name)))
+  original = level.source.open(name, is_watched: @watchlist.has(level.source.path_of(name)))
   full = @attributes_for(original.metadata, original.acls)
   var has_acl = not is_refused_again(level, name, original, full)
   wanted = if has_acl { full } else { full.owner_only() }
@@ -227,7 +227,7 @@ fn copy_file(original: source.File, folder: tree.Folder, name: Str, wanted: Attr
   // A fresh file can be written or closed without its stamp moving, so it has to read the same
   // twice.
   if not original.capture.is_settled() {
-    if not original.matches(folder.open(name)) { fail original.changed() }
+    if not original.matches(folder.open(name)) { fail original.trouble(:changed) }
     original.check_attributes()
   }
 

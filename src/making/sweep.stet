@@ -20,7 +20,11 @@ fn Run.sweep_folder(edit self, level: Level, edit kept: Set<Text>) fails io.Erro
     // What can't be read now is reported when its turn comes.
     is_usable = listed.has(name)
       and (@sweep_entry(level, name, edit kept) catch failure {
-        if failure is io.Error(cause) and cause.reason is not :too_many { fail cause }
+        match failure {
+          Trouble(trouble) => @watchlist.note(trouble)
+          io.Error(cause) => if cause.reason is not :too_many { fail cause }
+        }
+
         false
       })
 
@@ -42,14 +46,8 @@ fn Run.sweep_entry(edit self, level: Level, name: Str, edit kept: Set<Text>) -> 
   }
 
   // A file that has another name takes no room of its own.
-  path = level.source.path_of(name)
-  is_usable = leftover.links > 1
-    or (@would_continue(level, name, found) catch Trouble(trouble) {
-      if trouble.is_change() { @caught.add(path) }
-      false
-    })
-
-  if is_usable { kept.add(path) }
+  is_usable = leftover.links > 1 or @would_continue(level, name, found)
+  if is_usable { kept.add(level.source.path_of(name)) }
   is_usable
 }
 

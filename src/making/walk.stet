@@ -224,7 +224,7 @@ fn Run.add_entry(edit self, level: Level, name: Str) -> Outcome fails io.Error {
 
   tally_before = @tally
   (filled_before, added_before) = (@filled.size, @added.size)
-  var retried: Size = 0, first_failure: MonotonicTime? = none
+  var retries = Retries.new()
   loop {
     trouble = {
       return @try_entry(level, name)
@@ -244,17 +244,11 @@ fn Run.add_entry(edit self, level: Level, name: Str) -> Outcome fails io.Error {
     @tally = Tally { ..tally_before, left_out: @tally.left_out }
     @filled.truncate(filled_before)
     @added.truncate(added_before)
-    now = Clock.monotonic()
-    since = first_failure else now
-    first_failure = since
-    is_file = @caught.has(level.source.path_of(name))
-    delay = retries.next_delay(trouble, is_file, retried, now - since) else {
+    @watchlist.note(trouble)
+    if not retries.wait_for_next(trouble, is_watched: @watchlist.has(level.source.path_of(name))) {
       @leave_out("{trouble.cause}")
       return :left_out
     }
-
-    _ = tasks.sleep(delay)
-    retried += 1
   }
 }
 
@@ -293,10 +287,7 @@ fn Run.try_entry(edit self, level: Level, name: Str) -> Outcome fails Trouble | 
   }
 
   match found.kind {
-    :file => @add_file(level, name, found) catch Trouble(trouble) {
-      if trouble.is_change() { @caught.add(level.source.path_of(name)) }
-      fail trouble
-    }
+    :file => @add_file(level, name, found)
     :folder if found.is_same_file(@store_top) => {
       level.clear(name)
       return :skipped
