@@ -3,16 +3,13 @@
 import io
 import unix { Metadata }
 import ./acls { Acls }
-import ./attributes { Account, Attributes }
 import ./prefixes { Prefix }
+import ./setup { Setup }
 import ./source
 import ./stamps
 import ./store { Captures }
 import ./stored
 import ./troubles { Trouble }
-
-// What decides the copies that a new snapshot would have.
-pub data Setup { account: Account, store_top: Metadata, store_has_acls: Bool }
 
 type Check { setup: Setup, captures: read Captures, renewed: Captures = Captures {} }
 
@@ -37,18 +34,6 @@ pub fn compare(
   }
 
   if is_same { :unchanged(check.renewed) } else { :changed(none) }
-}
-
-fn Setup.attributes_for(self, original: Metadata, acls: Acls) -> Attributes {
-  @account.for_copy(attributes.of(original, acls), original.kind is :folder, @store_has_acls)
-}
-
-fn Setup.is_copied(self, found: Metadata) -> Bool {
-  match found.kind {
-    :file | :link => true
-    :folder => not found.is_same_file(@store_top)
-    :pipe | :socket | :char_device | :block_device | :unknown => false
-  }
 }
 
 spec fn is_matched_folder(prefix: Prefix) -> Bool {

@@ -4,15 +4,16 @@ part making/sweep, making/walk, making/keeping, making/last_look
 
 import io
 import system { FileKind, Setting }
-import unix { FileControl, Metadata, Process }
+import unix { FileControl, Metadata }
 import ./acls { Acls }
-import ./attributes { Account, Attributes }
+import ./attributes { Attributes }
 import ./books
-import ./changes { Setup }
+import ./changes
 import ./names { Snapshot }
 import ./prefixes { Prefix }
 import ./progress { Progress }
 import ./retries { Retries }
+import ./setup { Setup }
 import ./source
 import ./stamps { Capture }
 import ./store { Captures, Last, Store }
@@ -36,9 +37,7 @@ pub data Tally {
 pub type Summary = made(Snapshot, Tally) | unchanged(Snapshot)
 
 type Run {
-  account: Account,
-  store_top: Metadata,
-  store_has_acls: Bool,
+  setup: Setup,
   last_captures: Captures,
   progress: Progress,
   watchlist: Watchlist,
@@ -122,15 +121,8 @@ pub fn make(source_path: Path, store_path: Setting, only_if_changed: Bool) -> Su
   Last { snapshot: base, top: earlier, captures: last_captures } = take last
   store_top = store.metadata()
   (new, progress) = store.begin(base)
-  store_has_acls = new.try_acls()
-  var run = Run {
-    account: current_account(),
-    store_top,
-    store_has_acls,
-    last_captures,
-    progress,
-    watchlist,
-  }
+  setup = Setup.new(store_top, store_has_acls: new.try_acls())
+  var run = Run { setup, last_captures, progress, watchlist }
 
   var top = Level.of(source_top, new, earlier)
   run.sweep(edit top)
@@ -177,12 +169,7 @@ fn check_need(source_path: Path, top: source.Folder, store: Store, last: Last) -
   some(earlier) = last.top else return :needed(none)
   if snapshot.state is :partial or store.has_unfinished() { return :needed(none) }
 
-  setup = Setup {
-    account: current_account(),
-    store_top: store.metadata(),
-    store_has_acls: store.try_acls(),
-  }
-
+  setup = Setup.new(store.metadata(), store_has_acls: store.try_acls())
   match changes.compare(top, earlier, last.captures, setup) {
     :changed(trouble) => :needed(trouble)
     :unchanged(renewed) => {
@@ -191,30 +178,6 @@ fn check_need(source_path: Path, top: source.Folder, store: Store, last: Last) -
       :unneeded(snapshot)
     }
   }
-}
-
-fn current_account() -> Account {
-  claim if succeeds {
-    Process.user returned result.user
-      and Process.group returned result.group
-      and Process.groups returned :ok(result.other_groups)
-  }
-
-  other_groups = match Process.groups() {
-    :ok(groups) => groups
-    :failed(reason) => fail io.Error { path: "this user's groups", reason }
-  }
-
-  Account { user: Process.user(), group: Process.group(), other_groups }
-}
-
-fn Run.attributes_for(self, original: Metadata, acls: Acls) -> Attributes {
-  // The user can get into their copy of someone else's folder.
-  claim if original.kind is :folder and result.user != original.user {
-    (result.mode & 0o500) == 0o500
-  }
-
-  @account.for_copy(attributes.of(original, acls), original.kind is :folder, @store_has_acls)
 }
 
 fn Run.leave_out(edit self, what: LogLine) {

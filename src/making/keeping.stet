@@ -61,7 +61,7 @@ fn Run.link_unread(self, level: Level, name: Str, path: Str, found: Metadata) ->
       and is_kept_apart(name, found)
       and any source.Folder.acls_of(_, asked, _) returned acls {
         asked == name
-          and stored.lookalike(_, name, found, @attributes_for(found, acls)) returned some(_)
+          and stored.lookalike(_, name, found, @setup.attributes_for(found, acls)) returned some(_)
       }
   }
 
@@ -75,7 +75,7 @@ fn Run.link_unread(self, level: Level, name: Str, path: Str, found: Metadata) ->
   capture = try @last_captures.by_path.get(path)
   if not capture.proves_unchanged(stamps.of(found)) { return none }
   acls = level.source.acls_of(name, capture)
-  _ = try stored.lookalike(earlier, name, found, @attributes_for(found, acls))
+  _ = try stored.lookalike(earlier, name, found, @setup.attributes_for(found, acls))
   if level.link(name, earlier) { Capture { ..capture, acl: acls.access } } else { none }
 }
 
@@ -86,7 +86,7 @@ fn Run.continue_unread(self, level: Level, name: Str, path: Str, found: Metadata
     is_kept_apart(name, found)
       and any source.Folder.acls_of(_, asked, _) returned acls {
         asked == name
-          and stored.lookalike(_, name, found, @attributes_for(found, acls)) returned some(_)
+          and stored.lookalike(_, name, found, @setup.attributes_for(found, acls)) returned some(_)
       }
       and any Progress.capture_of(_, asked, _) returned some(noted) {
         asked == path and is_carried_over(capture, noted)
@@ -98,7 +98,7 @@ fn Run.continue_unread(self, level: Level, name: Str, path: Str, found: Metadata
   capture = try @progress.capture_of(path, stamps.of(leftover))
   if not capture.proves_unchanged(stamps.of(found)) { return none }
   acls = level.source.acls_of(name, capture)
-  _ = try stored.lookalike(level.new, name, found, @attributes_for(found, acls))
+  _ = try stored.lookalike(level.new, name, found, @setup.attributes_for(found, acls))
   Capture { ..capture, acl: acls.access }
 }
 
@@ -146,7 +146,7 @@ fn Run.read_file(edit self, level: Level, name: Str) -> Capture {
   }
 
   original = level.source.open(name, is_watched: @watchlist.has(level.source.path_of(name)))
-  full = @attributes_for(original.metadata, original.acls)
+  full = @setup.attributes_for(original.metadata, original.acls)
   var has_acl = not is_refused_again(level, name, original, full)
   wanted = if has_acl { full } else { full.owner_only() }
   if level.earlier is some(earlier)

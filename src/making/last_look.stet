@@ -77,7 +77,7 @@ fn Run.revisit(edit self, top: Level, edit filled: Filled) fails Trouble | io.Er
 // Notes how a folder is at the last look, and returns the names that have to be added to it.
 fn Run.look_at(self, folder: source.Folder, edit filled: Filled) -> List<Text> {
   arrivals = @arrivals_in(folder, filled)
-  current = @attributes_for(folder.metadata, folder.acls)
+  current = @setup.attributes_for(folder.metadata, folder.acls)
   filled.original = folder.metadata
   filled.has_arrivals = not arrivals.is_empty()
   filled.given = if filled.has_arrivals {
@@ -91,11 +91,11 @@ fn Run.look_at(self, folder: source.Folder, edit filled: Filled) -> List<Text> {
 
 // Returns the names that a folder has gained, and those that were skipped, which may be files now.
 fn Run.arrivals_in(self, folder: source.Folder, filled: Filled) -> List<Text> {
-  claim if not folder.metadata.is_same_file(@store_top) {
+  claim if not folder.metadata.is_same_file(@setup.store_top) {
     every name in folder.names { filled.handled?.has(name) == true or result.has(name) }
   }
 
-  if folder.metadata.is_same_file(@store_top) { return [] }
+  if @setup.is_store(folder.metadata) { return [] }
   handled = Set.of(filled.handled else [])
   folder.names.filter(name => not handled.has(name) or @skipped.has(folder.path_of(name)))
 }

@@ -39,7 +39,7 @@ fn Run.sweep_entry(edit self, level: Level, name: Str, edit kept: Set<Text>) -> 
 
   found = level.source.look_up(name) else return false
   leftover = level.new.look_up(name) else return false
-  if not can_continue(leftover.kind, found.kind) or found.is_same_file(@store_top) { return false }
+  if not can_continue(leftover.kind, found.kind) or @setup.is_store(found) { return false }
   if found.kind is :folder {
     @sweep_folder(level.below(name), edit kept)
     return true
@@ -57,7 +57,7 @@ fn Run.would_continue(self, level: Level, name: Str, found: Metadata) -> Bool {
   if @progress.may_have_lost_bytes { return false }
 
   original = level.source.open(name)
-  full = @attributes_for(original.metadata, original.acls)
+  full = @setup.attributes_for(original.metadata, original.acls)
 
   // Finding out whether the store still refuses an ACL takes room, so a private copy stays too.
   is_only_copy(level, name, original, full)

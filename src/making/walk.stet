@@ -104,7 +104,7 @@ fn Run.fill_folder(edit self, level: Level) -> Filled fails io.Error {
   Filled {
     prefix: level.source.prefix,
     original: level.source.metadata,
-    given: @attributes_for(level.source.metadata, level.source.acls),
+    given: @setup.attributes_for(level.source.metadata, level.source.acls),
     handled: @look_again(level, gone),
   }
 }
@@ -188,7 +188,7 @@ fn Run.look_again(edit self, level: Level, missed: Set<Text>) -> List<Text>? fai
 // this looks at it afterward, and lets in only those who get in both by `given` and now.
 fn Run.narrow(self, given: Attributes, folder: source.Folder) -> Attributes {
   (metadata, acls) = folder.current_metadata_and_acls()
-  given.no_more_open_than(@attributes_for(metadata, acls))
+  given.no_more_open_than(@setup.attributes_for(metadata, acls))
 }
 
 // Gives a folder's copy its attributes, and returns those that it got.
@@ -273,7 +273,8 @@ fn Run.try_entry(edit self, level: Level, name: Str) -> Outcome fails Trouble | 
         none => result is :gone
         some(found) => match found.kind {
           :file => Run.add_file(_, _, name, found) returned _
-          :folder => found.is_same_file(@store_top) or is_filled(level.source.prefix.below(name))
+          :folder =>
+            found.is_same_file(@setup.store_top) or is_filled(level.source.prefix.below(name))
           :link => tree.Folder.add_symlink(_, name) returned _
           else => true
         }
@@ -288,7 +289,7 @@ fn Run.try_entry(edit self, level: Level, name: Str) -> Outcome fails Trouble | 
 
   match found.kind {
     :file => @add_file(level, name, found)
-    :folder if found.is_same_file(@store_top) => {
+    :folder if @setup.is_store(found) => {
       level.clear(name)
       return :skipped
     }
@@ -304,7 +305,7 @@ fn Run.try_entry(edit self, level: Level, name: Str) -> Outcome fails Trouble | 
     }
     :link => {
       target = level.source.link_target(name)
-      level.new.add_symlink(name, target, @attributes_for(found, Acls {}))
+      level.new.add_symlink(name, target, @setup.attributes_for(found, Acls {}))
     }
     :pipe | :socket | :char_device | :block_device | :unknown => {
       @skip(level, name, found.kind)
