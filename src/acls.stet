@@ -74,35 +74,42 @@ fn is_refusal(failure: io.Error) -> Bool {
     or FileInfo.take_cause(failure.reason)?.name() is some("E2BIG" | "ERANGE")
 }
 
+// Whether a disk took the ACLs that a copy was to have. It never refuses to give one none.
+pub type AclOutcome = acls_kept | acls_refused
+
+pub fn Acls.possible_outcomes(self) -> List<AclOutcome> {
+  if @is_empty() { [:acls_kept] } else { [:acls_kept, :acls_refused] }
+}
+
 // Replaces any ACL that the file has inherited. Set its mode afterward. If the disk refuses the
-// ACL, this leaves the file with none and returns false.
-pub fn Acls.give_to_file(self, file: io.File) -> Bool {
+// ACL, this leaves the file with none.
+pub fn Acls.give_to_file(self, file: io.File) -> AclOutcome {
   claim if succeeds {
-    set(_, _, :access, if result { @access } else { [] }) returned _
+    set(_, _, :access, if result is :acls_kept { @access } else { [] }) returned _
   }
 
   set(file.handle, file.name, :access, @access) catch e {
     if @is_empty() or not is_refusal(e) { fail e }
     set(file.handle, file.name, :access, [])
-    return false
+    return :acls_refused
   }
 
-  true
+  :acls_kept
 }
 
 // Like `give_to_file`. If either ACL is refused, the folder is left with neither.
-pub fn Acls.give_to_folder(self, folder: io.Folder) -> Bool {
+pub fn Acls.give_to_folder(self, folder: io.Folder) -> AclOutcome {
   claim if succeeds {
-    set_both(_, if result { self } else { Acls {} }) returned _
+    set_both(_, if result is :acls_kept { self } else { Acls {} }) returned _
   }
 
   set_both(folder, self) catch e {
     if @is_empty() or not is_refusal(e) { fail e }
     set_both(folder, Acls {})
-    return false
+    return :acls_refused
   }
 
-  true
+  :acls_kept
 }
 
 fn set_both(folder: io.Folder, acls: Acls) {

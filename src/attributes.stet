@@ -1,7 +1,7 @@
 // Decides what mode, ACLs, time and owner a copy gets.
 import system { FileTime }
 import unix { Metadata }
-import ./acls { Acls }
+import ./acls { AclOutcome, Acls }
 
 pub type Mode = Int where 0 <= it <= 0o7777
 pub type Id = Int where 0 <= it < 0xffff_ffff
@@ -28,6 +28,14 @@ pub fn Attributes.owner_only(self) -> Attributes {
   claim result.is_private()
 
   Attributes { ..self, mode: @mode & 0o7700, acls: Acls {} }
+}
+
+// Returns what a copy that was to have these attributes ends up with. Without its ACLs, its mode
+// could let in people whom they keep out.
+pub fn Attributes.as_kept(self, outcome: AclOutcome) -> Attributes {
+  claim if outcome is :acls_kept { result == self } else { result.is_private() }
+
+  if outcome is :acls_kept { self } else { @owner_only() }
 }
 
 // Narrows a folder's attributes, for a copy that may have entries from when they were `other`.

@@ -5,7 +5,7 @@ part making/sweep, making/walk, making/keeping, making/last_look
 import io
 import system { FileKind, Setting }
 import unix { FileControl, Metadata }
-import ./acls { Acls }
+import ./acls { AclOutcome, Acls }
 import ./attributes { Attributes }
 import ./books
 import ./changes
@@ -77,7 +77,7 @@ pub fn make(source_path: Path, store_path: Setting, only_if_changed: Bool) -> Su
 
   // Nothing gets around the claims that these functions make.
   claim never uses tree.Folder.add_hard_link except [Run.link_unread, Run.read_file]
-  claim never uses Draft.create except [copy_file, tree.Folder.takes_acls_of]
+  claim never uses Draft.create except [copy_file, tree.Folder.try_acls_of]
   claim never uses source.File.check_holds_still except [Run.read_file]
   claim never uses io.Folder.rename_new except [Store.publish]
   claim never uses tree.open except [Store.begin]

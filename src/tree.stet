@@ -7,7 +7,7 @@ import file_details
 import io
 import system { FileKind, FsError }
 import unix { FileControl, Metadata }
-import ./acls { Acls }
+import ./acls { AclOutcome, Acls }
 import ./attributes { Attributes }
 import ./names
 import ./prefixes { Prefix }
@@ -160,18 +160,17 @@ spec fn is_owner_set(wanted: Attributes) -> Bool {
 }
 
 // Without its ACLs, a copy lets in only its owner.
-spec fn is_applied(wanted: Attributes, has_acls: Bool) -> Bool {
+spec fn is_applied(wanted: Attributes, outcome: AclOutcome) -> Bool {
   is_owner_set(wanted)
     and any file_details.set_metadata(_, path, mode, modified, _, _, _) returned _ {
       path == ""
-        and mode == (if has_acls { wanted.mode } else { wanted.mode & 0o7700 })
+        and mode == (if outcome is :acls_kept { wanted.mode } else { wanted.mode & 0o7700 })
         and modified == wanted.modified
     }
 }
 
-// Call this last, since adding a name to a folder changes its time. Returns false if the store
-// refused its ACLs, and then it's private.
-pub fn Folder.finish(self, wanted: Attributes) -> Bool {
+// Call this last, since adding a name to a folder changes its time.
+pub fn Folder.finish(self, wanted: Attributes) -> AclOutcome {
   claim never uses files except [set_owner, Acls.give_to_folder, set_mode_and_time]
   claim if succeeds {
     is_applied(wanted, result) and Acls.give_to_folder(wanted.acls) returned result
@@ -182,9 +181,9 @@ pub fn Folder.finish(self, wanted: Attributes) -> Bool {
   claim before set_mode_and_time(_, _) { Acls.give_to_folder returned _ }
 
   set_owner(@opened, wanted)
-  has_acls = wanted.acls.give_to_folder(@opened)
-  set_mode_and_time(@opened, if has_acls { wanted } else { wanted.owner_only() })
-  has_acls
+  outcome = wanted.acls.give_to_folder(@opened)
+  set_mode_and_time(@opened, wanted.as_kept(outcome))
+  outcome
 }
 
 fn set_owner(target: any file_details.Opened, wanted: Attributes) {
@@ -243,12 +242,12 @@ pub fn Folder.add_symlink(self, name: Str, target: [u8], wanted: Attributes) {
   )
 }
 
-// Whether a file here can have these ACLs. It's tried on an empty one.
-pub fn Folder.takes_acls_of(self, wanted: Attributes) -> Bool {
+// Finds out whether a file here can have these ACLs, by giving them to an empty one.
+pub fn Folder.try_acls_of(self, wanted: Attributes) -> AclOutcome {
   name = ".linksnap-{Random.below(1 << 62)}"
-  has_acls = Draft.create(self, name).finish(0, wanted)
+  outcome = Draft.create(self, name).finish(0, wanted)
   @remove(name)
-  has_acls
+  outcome
 }
 
 // A file that this run has created, and that has no other name.
@@ -270,8 +269,7 @@ pub fn Draft.write_at(self, at: Size, piece: [u8]) {
   if piece.any(byte => byte != 0) { @file.write_at(at, piece) }
 }
 
-// Returns false if the store refused its ACL, and then it's private.
-pub fn Draft.finish(take self, size: Size, wanted: Attributes) -> Bool {
+pub fn Draft.finish(take self, size: Size, wanted: Attributes) -> AclOutcome {
   claim if succeeds {
     io.File.size returned size or io.File.resize(_, size) returned _
   }
@@ -289,8 +287,8 @@ pub fn Draft.finish(take self, size: Size, wanted: Attributes) -> Bool {
 
   if @file.size() != size { @file.resize(size) }  // It ends in a hole.
   set_owner(@file, wanted)
-  has_acls = wanted.acls.give_to_file(@file)
-  set_mode_and_time(@file, if has_acls { wanted } else { wanted.owner_only() })
+  outcome = wanted.acls.give_to_file(@file)
+  set_mode_and_time(@file, wanted.as_kept(outcome))
   (take @file).close()
-  has_acls
+  outcome
 }

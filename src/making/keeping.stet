@@ -136,7 +136,7 @@ fn Run.read_file(edit self, level: Level, name: Str) -> Capture {
 
   // A copy that lacks its ACL is reported.
   claim if succeeds {
-    after copy_file(_, _, _, _) returned false { Run.leave_out called }
+    after copy_file(_, _, _, _) returned :acls_refused { Run.leave_out called }
   }
 
   // The file is opened once, so its capture begins before any of its bytes are read.
@@ -147,8 +147,8 @@ fn Run.read_file(edit self, level: Level, name: Str) -> Capture {
 
   original = level.source.open(name, is_watched: @watchlist.has(level.source.path_of(name)))
   full = @setup.attributes_for(original.metadata, original.acls)
-  var has_acl = not is_refused_again(level, name, original, full)
-  wanted = if has_acl { full } else { full.owner_only() }
+  var outcome = expected_outcome(level, name, original, full)
+  wanted = full.as_kept(outcome)
   if level.earlier is some(earlier)
       and is_copy(earlier, name, original, wanted)
       and level.link(name, earlier) {
@@ -161,26 +161,31 @@ fn Run.read_file(edit self, level: Level, name: Str) -> Capture {
     @tally.compared += 1
   } else {
     level.clear(name)
-    if not copy_file(original, level.new, name, wanted) { has_acl = false }
+    if copy_file(original, level.new, name, wanted) is :acls_refused { outcome = :acls_refused }
     @tally.copied += 1
     @tally.copied_bytes += original.metadata.size
   }
 
   if original.is_watched { original.check_holds_still(level.new.open(name)) }
-  if not has_acl { @leave_out_acl(level.source.name_of(name)) }
+  if outcome is :acls_refused { @leave_out_acl(level.source.name_of(name)) }
   original.capture
 }
 
-// Whether a file seems to have been kept without its ACL before, and the store still refuses that.
-// Then the private copy will do, and the file isn't paid for again.
-fn is_refused_again(level: Level, name: Str, original: source.File, full: Attributes) -> Bool {
-  if full.acls.is_empty() { return false }
-  private = full.owner_only()
+// If a file seems to have been kept without its ACL before, this tries the ACL again. While the
+// store still refuses it, the private copy will do, and the file isn't paid for again.
+fn expected_outcome(
+  level: Level,
+  name: Str,
+  original: source.File,
+  full: Attributes,
+) -> AclOutcome {
+  if full.acls.is_empty() { return :acls_kept }
+  private = full.as_kept(:acls_refused)
   has_private_copy = level.earlier is some(earlier)
       and stored.lookalike(earlier, name, original.metadata, private) is not none
     or level.leftovers.has(name)
       and stored.lookalike(level.new, name, original.metadata, private) is not none
-  has_private_copy and not level.new.takes_acls_of(full)
+  if has_private_copy { level.new.try_acls_of(full) } else { :acls_kept }
 }
 
 // Whether `folder` has an exact copy of the original. Fails with a Trouble if that changes
@@ -203,9 +208,13 @@ fn is_copy<H: Holder>(folder: H, name: Str, original: source.File, wanted: Attri
   true
 }
 
-// Returns false if the store refused its ACL. Fails with a Trouble if the original changes
-// meanwhile.
-fn copy_file(original: source.File, folder: tree.Folder, name: Str, wanted: Attributes) -> Bool {
+// Fails with a Trouble if the original changes meanwhile.
+fn copy_file(
+  original: source.File,
+  folder: tree.Folder,
+  name: Str,
+  wanted: Attributes,
+) -> AclOutcome {
   claim if succeeds {
     Draft.finish(_, original.metadata.size, wanted) returned result
   }
@@ -222,7 +231,7 @@ fn copy_file(original: source.File, folder: tree.Folder, name: Str, wanted: Attr
 
   draft = Draft.create(folder, name)
   original.copy_into(draft)
-  has_acl = draft.finish(original.metadata.size, wanted)
+  outcome = draft.finish(original.metadata.size, wanted)
 
   // A fresh file can be written or closed without its stamp moving, so it has to read the same
   // twice.
@@ -232,5 +241,5 @@ fn copy_file(original: source.File, folder: tree.Folder, name: Str, wanted: Attr
   }
 
   original.check_stamp()
-  has_acl
+  outcome
 }

@@ -60,8 +60,8 @@ fn Run.would_continue(self, level: Level, name: Str, found: Metadata) -> Bool {
   full = @setup.attributes_for(original.metadata, original.acls)
 
   // Finding out whether the store still refuses an ACL takes room, so a private copy stays too.
-  is_only_copy(level, name, original, full)
-    or not full.acls.is_empty() and is_only_copy(level, name, original, full.owner_only())
+  full.acls.possible_outcomes()
+    .any(outcome => is_only_copy(level, name, original, full.as_kept(outcome)))
 }
 
 fn is_only_copy(level: Level, name: Str, original: source.File, wanted: Attributes) -> Bool {

@@ -194,11 +194,13 @@ fn Run.narrow(self, given: Attributes, folder: source.Folder) -> Attributes {
 // Gives a folder's copy its attributes, and returns those that it got.
 fn Run.finish_folder(edit self, new: tree.Folder, wanted: Attributes, original: Str) -> Attributes {
   claim @tally.left_out == old @tally.left_out + Run.leave_out.calls.size
-  claim if succeeds and Run.leave_out never called { tree.Folder.finish(_, wanted) returned true }
+  claim if succeeds and Run.leave_out never called {
+    tree.Folder.finish(_, wanted) returned :acls_kept
+  }
 
-  if new.finish(wanted) { return wanted }
-  @leave_out_acl(original)
-  wanted.owner_only()
+  outcome = new.finish(wanted)
+  if outcome is :acls_refused { @leave_out_acl(original) }
+  wanted.as_kept(outcome)
 }
 
 fn Run.skip(edit self, level: Level, name: Str, kind: FileKind) {
