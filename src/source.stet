@@ -75,6 +75,8 @@ pub fn check_top(path: Path, top: Folder) {
 }
 
 pub fn Folder.subfolder(self, name: Str) -> Folder {
+  claim if succeeds { result.prefix == @prefix.below(name) }
+
   reading(() => Folder.of(@opened.subfolder(name), @prefix.below(name)))
 }
 

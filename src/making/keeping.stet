@@ -76,7 +76,7 @@ fn Run.link_unread(self, level: Level, name: Str, path: Str, found: Metadata) ->
   if not capture.proves_unchanged(stamps.of(found)) { return none }
   acls = level.source.acls_of(name, capture)
   _ = try stored.lookalike(earlier, name, found, @setup.attributes_for(found, acls))
-  if level.link(name, earlier) { Capture { ..capture, acl: acls.access } } else { none }
+  if level.link(name) { Capture { ..capture, acl: acls.access } } else { none }
 }
 
 // Returns the capture of an interrupted run's copy, if the timestamps prove that it's current.
@@ -149,26 +149,75 @@ fn Run.read_file(edit self, level: Level, name: Str) -> Capture {
   full = @setup.attributes_for(original.metadata, original.acls)
   var outcome = expected_outcome(level, name, original, full)
   wanted = full.as_kept(outcome)
-  if level.earlier is some(earlier)
-      and is_copy(earlier, name, original, wanted)
-      and level.link(name, earlier) {
-    @tally.linked += 1
-    @tally.compared += 1
-  } else if level.leftovers.has(name)
-      and not @progress.may_have_lost_bytes
-      and is_copy(level.new, name, original, wanted) {
-    @tally.continued += 1
-    @tally.compared += 1
-  } else {
-    level.clear(name)
-    if copy_file(original, level.new, name, wanted) is :acls_refused { outcome = :acls_refused }
-    @tally.copied += 1
-    @tally.copied_bytes += original.metadata.size
+  way = choose_way(
+    can_link: () => has_earlier_copy(level, name, original, wanted) and level.link(name),
+    can_continue: () => @has_leftover_copy(level, name, original, wanted),
+  )
+
+  match way {
+    :linked => @tally.linked += 1
+    :continued => @tally.continued += 1
+    :copied => {
+      level.clear(name)
+      if copy_file(original, level.new, name, wanted) is :acls_refused { outcome = :acls_refused }
+      @tally.copied += 1
+      @tally.copied_bytes += original.metadata.size
+    }
   }
 
+  if way is not :copied { @tally.compared += 1 }
   if original.is_watched { original.check_holds_still(level.new.open(name)) }
   if outcome is :acls_refused { @leave_out_acl(level.source.name_of(name)) }
   original.capture
+}
+
+// Whether the run would keep a leftover, and neither link an earlier copy nor make a new one. This
+// changes nothing.
+fn Run.would_continue(self, level: Level, name: Str, found: Metadata) -> Bool {
+  if @continue_unread(level, name, level.source.path_of(name), found) is not none { return true }
+  if not @may_compare_leftover(level, name) { return false }
+
+  original = level.source.open(name)
+  full = @setup.attributes_for(original.metadata, original.acls)
+
+  // Finding out whether the store still refuses an ACL takes room, so either outcome will do.
+  full.acls.possible_outcomes().any(outcome => {
+    wanted = full.as_kept(outcome)
+
+    // A leftover that's no use is ruled out first, which saves reading the earlier copy.
+    @has_leftover_copy(level, name, original, wanted)
+      and choose_way(
+        can_link: () => has_earlier_copy(level, name, original, wanted),
+        can_continue: () => true,
+      ) is :continued
+  })
+}
+
+type Way = linked | continued | copied
+
+// Chooses how to keep a file that has to be read. It asks no more than it must, since an answer may
+// take a comparison of all the file's bytes.
+fn choose_way<E>(can_link: fn() -> Bool fails E, can_continue: fn() -> Bool fails E) -> Way {
+  if can_link() { :linked } else if can_continue() { :continued } else { :copied }
+}
+
+fn has_earlier_copy(level: Level, name: Str, original: source.File, wanted: Attributes) -> Bool {
+  level.earlier is some(earlier) and is_copy(earlier, name, original, wanted)
+}
+
+fn Run.has_leftover_copy(
+  self,
+  level: Level,
+  name: Str,
+  original: source.File,
+  wanted: Attributes,
+) -> Bool {
+  @may_compare_leftover(level, name) and is_copy(level.new, name, original, wanted)
+}
+
+// After a failed sync, a leftover may read back well and yet not be on the disk.
+fn Run.may_compare_leftover(self, level: Level, name: Str) -> Bool {
+  level.leftovers.has(name) and not @progress.may_have_lost_bytes
 }
 
 // If a file seems to have been kept without its ACL before, this tries the ACL again. While the

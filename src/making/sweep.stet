@@ -50,21 +50,3 @@ fn Run.sweep_entry(edit self, level: Level, name: Str, edit kept: Set<Text>) -> 
   if is_usable { kept.add(level.source.path_of(name)) }
   is_usable
 }
-
-// Whether `add_file` would keep the leftover, and neither link an earlier copy nor make a new one.
-fn Run.would_continue(self, level: Level, name: Str, found: Metadata) -> Bool {
-  if @continue_unread(level, name, level.source.path_of(name), found) is not none { return true }
-  if @progress.may_have_lost_bytes { return false }
-
-  original = level.source.open(name)
-  full = @setup.attributes_for(original.metadata, original.acls)
-
-  // Finding out whether the store still refuses an ACL takes room, so a private copy stays too.
-  full.acls.possible_outcomes()
-    .any(outcome => is_only_copy(level, name, original, full.as_kept(outcome)))
-}
-
-fn is_only_copy(level: Level, name: Str, original: source.File, wanted: Attributes) -> Bool {
-  is_copy(level.new, name, original, wanted)
-    and not (level.earlier is some(earlier) and is_copy(earlier, name, original, wanted))
-}

@@ -23,6 +23,8 @@ fn Level.of(
 }
 
 fn Level.below(self, name: Str) -> Level {
+  claim if succeeds { result.source.prefix == @source.prefix.below(name) }
+
   Level.of(@source.subfolder(name), @new.subfolder(name), @earlier_below(name))
 }
 
@@ -38,7 +40,8 @@ fn Level.clear(self, name: Str) {
 }
 
 // Returns false if the earlier file can't be linked, and has to be copied.
-fn Level.link(self, name: Str, earlier: stored.Folder) -> Bool {
+fn Level.link(self, name: Str) -> Bool {
+  some(earlier) = @earlier else return false
   @clear(name)
   @new.add_hard_link(name, earlier)
 }
