@@ -6,6 +6,7 @@ import io
 import system { FileKind, Setting }
 import unix { FileControl, Metadata }
 import ./acls { AclOutcome, Acls }
+import ./allowance { Allowance }
 import ./attributes { Attributes }
 import ./books
 import ./changes
@@ -130,9 +131,9 @@ pub fn make(source_path: Path, store_path: Setting, only_if_changed: Bool) -> Su
   run.take_last_look(edit top, edit filled)
 
   // Until now the top has kept everyone out of the tree.
-  given = run.narrow(filled.given, top.source) catch trouble { fail trouble.cause }
+  filled.allowance.look_at(run.setup, top.source) catch trouble { fail trouble.cause }
   source.check_top(source_path, top.source)
-  _ = run.finish_folder(top.new, given, top.source.name_of(""))
+  _ = run.finish_folder(top.new, filled.allowance.attributes, top.source.name_of(""))
 
   snapshot = Snapshot { date, state: if run.tally.left_out == 0 { :complete } else { :partial } }
   store.publish(snapshot, top.new, run.added, run.captures, run.progress)

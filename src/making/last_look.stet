@@ -4,8 +4,7 @@ part of making
 // A folder that has been copied, and is waiting for the last look.
 type Filled {
   prefix: Prefix,
-  original: Metadata,  // the folder that had this path at the latest look
-  given: Attributes,  // these are no more open than it was at any look
+  allowance: Allowance,
   handled: List<Text>?,  // the names that were added, skipped or left out, if it could be listed
   has_arrivals: Bool = false,  // whether the last look found others
 }
@@ -33,9 +32,9 @@ fn Run.take_last_look(edit self, edit top: Level, edit filled_top: Filled) fails
 
   // What has been added may be kept private by any folder above it.
   var latest = Prefix.top()
-  for filled in folders {
+  for edit filled in folders {
     if filled.has_arrivals or filled.prefix.path_to(latest) is not none {
-      @finish_again(top, filled)
+      @finish_again(top, edit filled)
       latest = filled.prefix
     }
   }
@@ -77,15 +76,8 @@ fn Run.revisit(edit self, top: Level, edit filled: Filled) fails Trouble | io.Er
 // Notes how a folder is at the last look, and returns the names that have to be added to it.
 fn Run.look_at(self, folder: source.Folder, edit filled: Filled) -> List<Text> {
   arrivals = @arrivals_in(folder, filled)
-  current = @setup.attributes_for(folder.metadata, folder.acls)
-  filled.original = folder.metadata
   filled.has_arrivals = not arrivals.is_empty()
-  filled.given = if filled.has_arrivals {
-    current.no_more_open_than(filled.given)
-  } else {
-    filled.given.no_more_open_than(current)
-  }
-
+  filled.allowance.note_last_look(@setup, folder, filled.has_arrivals)
   arrivals
 }
 
@@ -109,22 +101,11 @@ fn Run.add_arrivals(edit self, level: Level, arrivals: [Text]) fails io.Error {
 }
 
 // Finishes the copy of a folder in or below which the last look has added something.
-fn Run.finish_again(edit self, top: Level, filled: Filled) fails io.Error {
-  given = {
-    folder = top.source.folder_at(filled.prefix)
-    if folder.metadata.is_same_file(filled.original) {
-      @narrow(filled.given, folder)
-    } else {
-      filled.given.owner_only()
-    }
-  } catch trouble {
+fn Run.finish_again(edit self, top: Level, edit filled: Filled) fails io.Error {
+  filled.allowance.look_after_arrivals(@setup, top.source, filled.prefix) catch trouble {
     @report_unless_gone(trouble)
-    filled.given.owner_only()
   }
 
-  _ = @finish_folder(
-    top.new.enter(filled.prefix.path()),
-    given,
-    top.source.name_of(filled.prefix.path()),
-  )
+  path = filled.prefix.path()
+  _ = @finish_folder(top.new.enter(path), filled.allowance.attributes, top.source.name_of(path))
 }

@@ -106,8 +106,7 @@ fn Run.fill_folder(edit self, level: Level) -> Filled fails io.Error {
   gone = @add_entries(level, level.source.names)
   Filled {
     prefix: level.source.prefix,
-    original: level.source.metadata,
-    given: @setup.attributes_for(level.source.metadata, level.source.acls),
+    allowance: Allowance(@setup, level.source),
     handled: @look_again(level, gone),
   }
 }
@@ -187,15 +186,8 @@ fn Run.look_again(edit self, level: Level, missed: Set<Text>) -> List<Text>? fai
   handled.union(always_missed).keys()
 }
 
-// A folder may have been closed while its entries were captured, and then been given secrets. So
-// this looks at it afterward, and lets in only those who get in both by `given` and now.
-fn Run.narrow(self, given: Attributes, folder: source.Folder) -> Attributes {
-  (metadata, acls) = folder.current_metadata_and_acls()
-  given.no_more_open_than(@setup.attributes_for(metadata, acls))
-}
-
-// Gives a folder's copy its attributes, and returns those that it got.
-fn Run.finish_folder(edit self, new: tree.Folder, wanted: Attributes, original: Str) -> Attributes {
+// Gives a folder's copy its attributes, and reports it if its ACLs are refused.
+fn Run.finish_folder(edit self, new: tree.Folder, wanted: Attributes, original: Str) -> AclOutcome {
   claim @tally.left_out == old @tally.left_out + Run.leave_out.calls.size
   claim if succeeds and Run.leave_out never called {
     tree.Folder.finish(_, wanted) returned :acls_kept
@@ -203,7 +195,7 @@ fn Run.finish_folder(edit self, new: tree.Folder, wanted: Attributes, original: 
 
   outcome = new.finish(wanted)
   if outcome is :acls_refused { @leave_out_acl(original) }
-  wanted.as_kept(outcome)
+  outcome
 }
 
 fn Run.skip(edit self, level: Level, name: Str, kind: FileKind) {
@@ -301,11 +293,9 @@ fn Run.try_entry(edit self, level: Level, name: Str) -> Outcome fails Trouble | 
     :folder => {
       below = level.below(name)
       var filled = @fill_folder(below)
-      filled.given = @narrow(filled.given, below.source)
-
-      // It may have been moved into a private folder, and been given secrets there.
-      if not level.source.still_has(name, below.source) { filled.given = filled.given.owner_only() }
-      filled.given = @finish_folder(below.new, filled.given, level.source.name_of(name))
+      filled.allowance.look_after_filling(@setup, level.source, name, below.source)
+      outcome = @finish_folder(below.new, filled.allowance.attributes, level.source.name_of(name))
+      filled.allowance.note_finished(outcome)
       @filled.push(filled)
     }
     :link => {
