@@ -44,7 +44,6 @@ type Run {
   watchlist: Watchlist,
   captures: Captures = Captures {},
   tally: Tally = Tally {},
-  filled: List<Filled> = [],
   added: List<Added> = [],
   skipped: Set<Text> = Set(),  // the paths of pipes, sockets and devices
 }

@@ -80,7 +80,7 @@ pub fn Folder.subfolder(self, name: Str) -> Folder {
   reading(() => Folder.of(@opened.subfolder(name), @prefix.below(name)))
 }
 
-// Opens whichever folder is at this place now. Call it on the top.
+// Opens whichever subfolder has this prefix now. Call this on the top.
 pub fn Folder.folder_at(self, prefix: Prefix) -> Folder {
   reading(() => Folder.of(@opened.subfolder(prefix.path()), prefix))
 }

@@ -6,7 +6,8 @@ type Filled {
   prefix: Prefix,
   allowance: Allowance,
   handled: List<Text>?,  // the names that were added, skipped or left out, if it could be listed
-  has_arrivals: Bool = false,  // whether the last look found others
+  subfolders: List<Filled>,  // in the order in which they were copied
+  has_arrivals: Bool = false,  // whether the last look found names that weren't handled
 }
 
 // Something may have been moved into a folder that was done. So this looks at each folder once
@@ -14,67 +15,40 @@ type Filled {
 fn Run.take_last_look(edit self, edit top: Level, edit filled_top: Filled) fails io.Error {
   claim @tally.left_out == old @tally.left_out + Run.leave_out.calls.size
 
-  // Each folder comes just after those below it.
-  var folders = replace(edit @filled, [])
-  var out_of_reach: Prefix? = none
-  @revisit_top(edit top, edit filled_top) catch Trouble(trouble) {
+  @revisit_all(edit top, edit filled_top)
+  _ = @finish_subfolders_again(top, edit filled_top)
+}
+
+// Revisits a folder and then those below it, unless it can't be reached.
+fn Run.revisit_all(edit self, edit top: Level, edit filled: Filled) fails io.Error {
+  claim @tally.left_out == old @tally.left_out + Run.leave_out.calls.size
+
+  @revisit(edit top, edit filled) catch Trouble(trouble) {
     @report_unless_gone(trouble)
-    out_of_reach = Prefix.top()
+    return
   }
 
-  for edit filled in reverse folders {
-    if out_of_reach is some(prefix) and prefix.path_to(filled.prefix) is not none { continue }
-    @revisit(top, edit filled) catch Trouble(trouble) {
-      @report_unless_gone(trouble)
-      out_of_reach = filled.prefix
-    }
-  }
-
-  // What has been added may be kept private by any folder above it.
-  var latest = Prefix.top()
-  for edit filled in folders {
-    if filled.has_arrivals or filled.prefix.path_to(latest) is not none {
-      @finish_again(top, edit filled)
-      latest = filled.prefix
-    }
-  }
+  for edit subfolder in reverse filled.subfolders { @revisit_all(edit top, edit subfolder) }
 }
 
-fn Run.report_unless_gone(edit self, trouble: Trouble) {
-  if trouble.cause.reason is not :missing | :not_folder | :link { @leave_out("{trouble.cause}") }
-}
-
-fn Run.revisit_top(edit self, edit top: Level, edit filled: Filled) fails Trouble | io.Error {
+fn Run.revisit(edit self, edit top: Level, edit filled: Filled) fails Trouble | io.Error {
   claim @tally.left_out == old @tally.left_out + Run.leave_out.calls.size
 
   if filled.handled is none { return }
-  top.source.refresh()
-  top.leftovers = Set()
-  @add_arrivals(top, @look_at(top.source, edit filled))
-}
+  if filled.prefix == Prefix.top() {
+    top.refresh()  // It's still open.
+    @add_arrivals(top, @note_look(top.source, edit filled))
+  } else {
+    folder = top.source.folder_at(filled.prefix)
+    arrivals = @note_look(folder, edit filled)
 
-// Most folders have gained no names, and then their copies aren't opened.
-fn Run.revisit(edit self, top: Level, edit filled: Filled) fails Trouble | io.Error {
-  claim @tally.left_out == old @tally.left_out + Run.leave_out.calls.size
-
-  if filled.handled is none { return }
-  path = filled.prefix.path()
-  folder = top.source.folder_at(filled.prefix)
-  arrivals = @look_at(folder, edit filled)
-  if arrivals.is_empty() { return }
-
-  level = Level {
-    source: folder,
-    new: top.new.reopen(path),
-    earlier: top.earlier_below(path),
-    leftovers: Set(),
+    // Most folders have gained no names, and then their copies aren't opened.
+    if not arrivals.is_empty() { @add_arrivals(top.reopen(folder), arrivals) }
   }
-
-  @add_arrivals(level, arrivals)
 }
 
 // Notes how a folder is at the last look, and returns the names that have to be added to it.
-fn Run.look_at(self, folder: source.Folder, edit filled: Filled) -> List<Text> {
+fn Run.note_look(self, folder: source.Folder, edit filled: Filled) -> List<Text> {
   arrivals = @arrivals_in(folder, filled)
   filled.has_arrivals = not arrivals.is_empty()
   filled.allowance.note_last_look(@setup, folder, filled.has_arrivals)
@@ -97,10 +71,26 @@ fn Run.add_arrivals(edit self, level: Level, arrivals: [Text]) fails io.Error {
     every name in arrivals { is_dealt_with(level, name) }
   }
 
-  _ = @add_entries(level, arrivals)
+  var not_revisited = List<Filled>()
+  _ = @add_entries(level, arrivals, edit not_revisited)
 }
 
-// Finishes the copy of a folder in or below which the last look has added something.
+// What has been added may be kept private by any folder above it, so each of those is looked at and
+// finished again, from the bottom up. Returns whether anything was added in or below this one.
+fn Run.finish_subfolders_again(edit self, top: Level, edit filled: Filled) -> Bool fails io.Error {
+  claim @tally.left_out == old @tally.left_out + Run.leave_out.calls.size
+
+  var has_gained = filled.has_arrivals
+  for edit subfolder in filled.subfolders {
+    if @finish_subfolders_again(top, edit subfolder) {
+      @finish_again(top, edit subfolder)
+      has_gained = true
+    }
+  }
+
+  has_gained
+}
+
 fn Run.finish_again(edit self, top: Level, edit filled: Filled) fails io.Error {
   filled.allowance.look_after_arrivals(@setup, top.source, filled.prefix) catch trouble {
     @report_unless_gone(trouble)
@@ -108,4 +98,8 @@ fn Run.finish_again(edit self, top: Level, edit filled: Filled) fails io.Error {
 
   path = filled.prefix.path()
   _ = @finish_folder(top.new.enter(path), filled.allowance.attributes, top.source.name_of(path))
+}
+
+fn Run.report_unless_gone(edit self, trouble: Trouble) {
+  if trouble.cause.reason is not :missing | :not_folder | :link { @leave_out("{trouble.cause}") }
 }

@@ -28,6 +28,18 @@ fn Level.below(self, name: Str) -> Level {
   Level.of(@source.subfolder(name), @new.subfolder(name), @earlier_below(name))
 }
 
+// Lists the source's folder again, to add more to a copy that has been filled and is still open.
+fn Level.refresh(edit self) {
+  @source.refresh()
+  @leftovers = Set()
+}
+
+// Opens the copy of a subfolder that has been filled, to add more to it. Call this on the top.
+fn Level.reopen(self, take folder: source.Folder) -> Level {
+  path = folder.prefix.path()
+  Level { source: folder, new: @new.reopen(path), earlier: @earlier_below(path), leftovers: Set() }
+}
+
 fn Level.earlier_below(self, path: Str) -> stored.Folder? {
   if @earlier is some(earlier) { earlier.subfolder(path) } else { none }
 }
@@ -48,14 +60,14 @@ fn Level.link(self, name: Str) -> Bool {
 
 // Whether a try at this entry has gone through: it was added, skipped or found to have gone.
 spec fn is_dealt_with(level: Level, name: Str) -> Bool {
-  any Run.try_entry(_, folder, tried) returned _ {
+  any Run.try_entry(_, folder, tried, _) returned _ {
     folder.source.prefix == level.source.prefix and tried == name
   }
 }
 
 // Whether such a try found the entry.
 spec fn is_found(level: Level, name: Str) -> Bool {
-  any Run.try_entry(_, folder, tried) returned :added | :skipped {
+  any Run.try_entry(_, folder, tried, _) returned :added | :skipped {
     folder.source.prefix == level.source.prefix and tried == name
   }
 }
@@ -103,16 +115,24 @@ fn Run.fill_folder(edit self, level: Level) -> Filled fails io.Error {
 
   for name in level.leftovers.difference(Set.of(level.source.names)) { level.clear(name) }
 
-  gone = @add_entries(level, level.source.names)
+  var subfolders = List<Filled>()
+  gone = @add_entries(level, level.source.names, edit subfolders)
+  handled = @look_again(level, gone, edit subfolders)
   Filled {
     prefix: level.source.prefix,
     allowance: Allowance(@setup, level.source),
-    handled: @look_again(level, gone),
+    handled,
+    subfolders,
   }
 }
 
-// Returns the names that had gone from the source.
-fn Run.add_entries(edit self, level: Level, names: [Text]) -> Set<Text> fails io.Error {
+// Returns the names that had gone from the source. Each folder that's added goes in `subfolders`.
+fn Run.add_entries(
+  edit self,
+  level: Level,
+  names: [Text],
+  edit subfolders: List<Filled>,
+) -> Set<Text> fails io.Error {
   claim @tally.left_out == old @tally.left_out + Run.leave_out.calls.size
   claim if succeeds and Run.leave_out never called {
     every name in names {
@@ -122,7 +142,7 @@ fn Run.add_entries(edit self, level: Level, names: [Text]) -> Set<Text> fails io
 
   var added = List<Text>(), gone = Set<Text>()
   for name in names {
-    match @add_entry(level, name) {
+    match @add_entry(level, name, edit subfolders) {
       :added => added.push(name)
       :gone => {
         level.clear(name)
@@ -145,7 +165,12 @@ fn Run.add_entries(edit self, level: Level, names: [Text]) -> Set<Text> fails io
 //
 // Returns the names that were added, skipped or left out, or none if the folder itself was left
 // out.
-fn Run.look_again(edit self, level: Level, missed: Set<Text>) -> List<Text>? fails io.Error {
+fn Run.look_again(
+  edit self,
+  level: Level,
+  missed: Set<Text>,
+  edit subfolders: List<Filled>,
+) -> List<Text>? fails io.Error {
   claim @tally.left_out == old @tally.left_out + Run.leave_out.calls.size
   claim if succeeds and Run.leave_out never called { is_caught_up(level) }
   claim if succeeds and Run.leave_out never called {
@@ -175,7 +200,7 @@ fn Run.look_again(edit self, level: Level, missed: Set<Text>) -> List<Text>? fai
     }
 
     new_names = current_names.filter(name => not handled.has(name))
-    gone = @add_entries(level, new_names)
+    gone = @add_entries(level, new_names, edit subfolders)
     if gone.is_empty() { return handled.keys() + new_names }
     handled.add_all(Set.of(new_names).difference(gone))
     always_missed = always_missed.intersection(gone)
@@ -208,7 +233,8 @@ fn Run.skip(edit self, level: Level, name: Str, kind: FileKind) {
 type Outcome = added | skipped | gone | left_out
 
 // Adds an entry to the new tree, and starts again if it's caught changing.
-fn Run.add_entry(edit self, level: Level, name: Str) -> Outcome fails io.Error {
+fn Run.add_entry(edit self, level: Level, name: Str, edit subfolders: List<Filled>) -> Outcome
+    fails io.Error {
   claim @tally.left_out == old @tally.left_out + Run.leave_out.calls.size
   claim if succeeds { is_dealt_with(level, name) or Run.leave_out called }
   claim if succeeds and result is not :gone { is_found(level, name) or Run.leave_out called }
@@ -220,11 +246,11 @@ fn Run.add_entry(edit self, level: Level, name: Str) -> Outcome fails io.Error {
   }
 
   tally_before = @tally
-  (filled_before, added_before) = (@filled.size, @added.size)
+  added_before = @added.size
   var retries = Retries.new()
   loop {
     trouble = {
-      return @try_entry(level, name)
+      return @try_entry(level, name, edit subfolders)
     } catch failure {
       match failure {
         Trouble(caught) => caught
@@ -239,7 +265,6 @@ fn Run.add_entry(edit self, level: Level, name: Str) -> Outcome fails io.Error {
 
     level.new.remove(name)
     @tally = Tally { ..tally_before, left_out: @tally.left_out }
-    @filled.truncate(filled_before)
     @added.truncate(added_before)
     @watchlist.note(trouble)
     if not retries.wait_for_next(trouble, is_watched: @watchlist.has(level.source.path_of(name))) {
@@ -253,7 +278,8 @@ spec fn is_filled(prefix: Prefix) -> Bool {
   any Run.fill_folder(_, level) returned _ { level.source.prefix == prefix }
 }
 
-fn Run.try_entry(edit self, level: Level, name: Str) -> Outcome fails Trouble | io.Error {
+fn Run.try_entry(edit self, level: Level, name: Str, edit subfolders: List<Filled>) -> Outcome
+    fails Trouble | io.Error {
   claim @tally.left_out == old @tally.left_out + Run.leave_out.calls.size
 
   // Whatever is put in the tree is reported as added, so it will be checked for.
@@ -296,7 +322,7 @@ fn Run.try_entry(edit self, level: Level, name: Str) -> Outcome fails Trouble | 
       filled.allowance.look_after_filling(@setup, level.source, name, below.source)
       outcome = @finish_folder(below.new, filled.allowance.attributes, level.source.name_of(name))
       filled.allowance.note_finished(outcome)
-      @filled.push(filled)
+      subfolders.push(filled)
     }
     :link => {
       target = level.source.link_target(name)
