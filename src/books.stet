@@ -36,7 +36,7 @@ fn find_in(parent: io.Folder, name: Str) -> Folder? {
 fn ignore(failure: io.Error) { Log.line("linksnap: ignored {failure}") }
 
 // Makes the folder if it's missing, and replaces it if it can't be read.
-pub fn Folder.subfolder(self, name: Str) -> Folder {
+pub fn Folder.make_or_replace_subfolder(self, name: Str) -> Folder {
   _ = @opened.subfolder(name).list_names() catch e {
     if e.reason is not :missing {
       ignore(e)
@@ -82,14 +82,15 @@ pub fn Folder.read(self, name: Str) -> List<u8>? {
   }
 }
 
-// Replaces whatever has this name.
-pub fn Folder.save(self, name: Str, contents: [u8], durable: Bool = true) {
+// Replaces whatever has this name, even a folder. If this fails or is interrupted, that may be
+// gone.
+pub fn Folder.remove_and_save(self, name: Str, contents: [u8], durable: Bool = true) {
   @remove(name)
   @opened.save(name, contents, durable: durable)
 }
 
 // Replaces a record that has been read, which stays if this fails or is interrupted.
-pub fn Folder.update(self, name: Str, contents: [u8]) { @opened.save(name, contents) }
+pub fn Folder.save_atomically(self, name: Str, contents: [u8]) { @opened.save(name, contents) }
 
 // A folder that can't be emptied is moved out of the way, to a name that's never read.
 pub fn Folder.remove(self, name: Str) {

@@ -82,7 +82,7 @@ fn Check.is_same_folder(edit self, original: source.Folder, kept: stored.Folder)
     found = original.look_up(name) else return false
     if not @setup.is_copied(found) { continue }
     is_same = match found.kind {
-      :folder => @is_same_folder(original.subfolder(name), kept.enter(name))
+      :folder => @is_same_folder(original.subfolder(name), kept.subfolder(name))
       :link => @is_same_link(original, kept, name, found)
       else => @is_same_file(original, kept, name, found)
     }
@@ -110,7 +110,7 @@ fn Check.is_same_link(
 }
 
 spec fn has_lookalike(setup: Setup, name: Str, original: Metadata, acls: Acls) -> Bool {
-  stored.find_lookalike(_, name, original, setup.attributes_for(original, acls)) returned some(_)
+  stored.lookalike(_, name, original, setup.attributes_for(original, acls)) returned some(_)
 }
 
 fn Check.is_same_file(
@@ -146,12 +146,12 @@ fn Check.is_same_file(
   path = original.path_of(name)
   if @captures.by_path.get(path) is some(capture) and capture.proves_unchanged(stamps.of(found)) {
     wanted = @setup.attributes_for(found, original.acls_of(name, capture))
-    return stored.find_lookalike(kept, name, found, wanted) is not none
+    return stored.lookalike(kept, name, found, wanted) is not none
   }
 
   file = original.open(name)
   wanted = @setup.attributes_for(file.metadata, file.acls)
-  if stored.find_lookalike(kept, name, file.metadata, wanted) is none { return false }
+  if stored.lookalike(kept, name, file.metadata, wanted) is none { return false }
   if not file.matches(kept.open(name)) { return false }
   file.check_stamp()
   if file.capture.is_settled() { @renewed.by_path[path] = file.capture }

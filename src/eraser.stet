@@ -67,9 +67,9 @@ fn open_up(parent: io.Folder, name: Str, entry: Metadata) -> io.Folder {
   mode = entry.mode | 0o700
 
   // The mode is set through the open folder if it can be, in case a file has just taken its name.
-  folder = mounts.enter(parent, name) catch io.Error { reason: :denied, .. } {
+  folder = mounts.subfolder_on_same_mount(parent, name) catch io.Error { reason: :denied, .. } {
     file_details.set_metadata(parent, name, mode: mode)
-    return mounts.enter(parent, name)
+    return mounts.subfolder_on_same_mount(parent, name)
   }
 
   // Someone else's folder may let this user empty it all the same.

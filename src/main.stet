@@ -20,8 +20,8 @@ claim never uses files except [
 
   // In the unfinished tree
   tree.open,
-  tree.Folder.subfolder,
-  tree.Folder.reopen,
+  tree.Folder.make_subfolder_to_fill,
+  tree.Folder.reopen_to_fill,
   tree.Folder.try_acls,
   tree.Folder.finish,
   tree.Folder.remove,
@@ -33,11 +33,11 @@ claim never uses files except [
 
   // In the store's private folder
   books.open,
-  books.Folder.subfolder,
+  books.Folder.make_or_replace_subfolder,
   books.Folder.lock,
   books.Folder.try_acls,
-  books.Folder.save,
-  books.Folder.update,
+  books.Folder.remove_and_save,
+  books.Folder.save_atomically,
   books.Folder.remove,
 
   // To make and lock the store, and to rename a snapshot

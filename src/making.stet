@@ -158,10 +158,10 @@ fn check_need(source_path: Path, top: source.Folder, store: Store, last: Last) -
   claim never uses files except [
     files.read,
     io.Folder.sync,
-    books.Folder.subfolder,
+    books.Folder.make_or_replace_subfolder,
     books.Folder.try_acls,
-    books.Folder.save,
-    books.Folder.update,
+    books.Folder.remove_and_save,
+    books.Folder.save_atomically,
     books.Folder.remove,
   ]
 

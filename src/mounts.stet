@@ -4,7 +4,7 @@ import io
 import unix { FileInfo }
 
 // Opens a folder, and fails with :cross_device if something is mounted on it.
-pub fn enter(parent: io.Folder, name: Str) -> io.Folder {
+pub fn subfolder_on_same_mount(parent: io.Folder, name: Str) -> io.Folder {
   folder = parent.subfolder(name)
   if not is_same_mount(parent, folder) { fail parent.error(name, :cross_device) }
   folder

@@ -62,7 +62,7 @@ pub fn Progress.keep_only(edit self, paths: Set<Text>) {
   if @inherited.is_empty() { return }
 
   @last_number += 1
-  @folder.save("{@last_number}", bytes.encode(Checkpoint { notes: @inherited.values() }))
+  @folder.remove_and_save("{@last_number}", bytes.encode(Checkpoint { notes: @inherited.values() }))
 }
 
 // Notes a file that's finished, and makes a checkpoint if one is due.
@@ -76,7 +76,7 @@ pub fn Progress.add(edit self, path: Str, capture: Capture, stored: Stamp) {
 
   @sync()
   @last_number += 1
-  @folder.save("{@last_number}", bytes.encode(@unsaved))
+  @folder.remove_and_save("{@last_number}", bytes.encode(@unsaved))
   @unsaved = Checkpoint {}
 
   // Where syncs are slow, they take no more than a fifth of the time.
@@ -89,14 +89,14 @@ pub fn Progress.sync(self) {
   // The mark is away during the sync. It isn't put back after a failure, in this run or an earlier
   // one, since the files that lost bytes may still be in the tree.
   claim before io.Folder.sync_tree(_, _) { books.Folder.remove(_, intact_mark) returned _ }
-  claim before books.Folder.save(_, _, _, _) {
+  claim before books.Folder.remove_and_save(_, _, _, _) {
     io.Folder.sync_tree returned _ and not @may_have_lost_bytes
   }
 
   // A power cut may bring the mark back, but then what reads back is what's really on the disk.
   @folder.remove(intact_mark)
   @tree.sync_tree()
-  if not @may_have_lost_bytes { @folder.save(intact_mark, "", durable: false) }
+  if not @may_have_lost_bytes { @folder.remove_and_save(intact_mark, "", durable: false) }
 }
 
 // Call this only once the tree has been published.
@@ -105,5 +105,5 @@ pub fn Progress.discard(self) { @folder.tidy_up() }
 // Call this only when there's no unfinished tree, before making one.
 pub fn start(folder: books.Folder) {
   folder.tidy_up()
-  folder.save(intact_mark, "")
+  folder.remove_and_save(intact_mark, "")
 }

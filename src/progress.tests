@@ -43,7 +43,7 @@ test "every checkpoint of every run counts, and a path's latest note wins" {
 test "a damaged checkpoint loses only its own notes" {
   start(notes())
   run_that_adds([("a", 1), ("b", 2)])
-  notes().save("1", "damaged")
+  notes().remove_and_save("1", "damaged")
   expect not is_noted("a", 1) and is_noted("b", 2)
 }
 

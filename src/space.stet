@@ -69,7 +69,12 @@ fn Meter.add_below(edit self, parent: io.Folder, name: Str, is_going: Bool) fail
     entry = file_details.metadata_in(parent, name) else fail parent.error(name, :missing)
     @add(entry)
     if entry.kind is :folder {
-      folder = if is_going { mounts.enter(parent, name) } else { parent.subfolder(name) }
+      folder = if is_going {
+        mounts.subfolder_on_same_mount(parent, name)
+      } else {
+        parent.subfolder(name)
+      }
+
       for inner in folder.list_names() { @add_below(folder, inner, is_going) }
     }
   } catch e {

@@ -80,7 +80,7 @@ pub fn Store.open(location: Setting, source: Path) -> Store {
   var locks: List<io.Lock> = [lock_top(top, is_shared: true)]
   private = books.open(top)
   locks.push(lock_records(private))
-  Store { top, private, captures: private.subfolder(captures_name), locks }
+  Store { top, private, captures: private.make_or_replace_subfolder(captures_name), locks }
 }
 
 pub fn Store.metadata(self) -> Metadata { file_details.metadata_of(@top) }
@@ -90,11 +90,11 @@ pub data Last { snapshot: Snapshot?, top: stored.Folder?, captures: Captures }
 
 pub fn Store.open_last_snapshot(self) -> Last {
   // One snapshot's captures never vouch for another's files.
-  claim before Store.captures_of(_, snapshot) { stored.open(_, snapshot) returned _ }
+  claim before Store.captures_of(_, snapshot) { stored.open_or_warn(_, snapshot) returned _ }
 
   last = last_among(listing.finished_in(@top.list()), @captures.list_names())
     else return Last { snapshot: none, top: none, captures: Captures {} }
-  Last { snapshot: last, top: stored.open(@top, last), captures: @captures_of(last) }
+  Last { snapshot: last, top: stored.open_or_warn(@top, last), captures: @captures_of(last) }
 }
 
 // Returns the snapshot that the next one shares its files with. That's the one that has captures,
@@ -117,7 +117,7 @@ pub fn Store.has_unfinished(self) -> Bool { @top.exists(names.unfinished) }
 
 // Whether a new snapshot could keep ACLs. It's tried on a folder that no other command reads, since
 // starting a tree would show in the listing.
-pub fn Store.try_acls(self) -> Bool { @private.subfolder(progress_name).try_acls() }
+pub fn Store.try_acls(self) -> Bool { @private.make_or_replace_subfolder(progress_name).try_acls() }
 
 // Returns the date for a new snapshot. If one already has that second, it waits for the next.
 pub fn Store.free_date(self, began: Moment) -> Text {
@@ -135,7 +135,7 @@ pub fn Store.begin(self, base: Snapshot?) -> (tree.Folder, Progress) {
   // A tree that an earlier run left is never vouched for afresh.
   claim before progress.start(_) { io.Folder.exists(_, names.unfinished) returned false }
 
-  notes = @private.subfolder(progress_name)
+  notes = @private.make_or_replace_subfolder(progress_name)
   if not @top.exists(names.unfinished) { progress.start(notes) }
   new = tree.open(@top) catch io.Error { reason: :busy, .. } { fail Refusal.in_use }
 
@@ -161,11 +161,11 @@ pub fn Store.keep_last(self, snapshot: Snapshot, recorded: Captures, renewed: Ca
 fn Store.renew_captures(self, snapshot: Snapshot, recorded: Captures, renewed: Captures) {
   if recorded.by_path.is_empty() {
     // This also clears away a record that was ignored.
-    @captures.save(snapshot.name(), bytes.encode(renewed))
+    @captures.remove_and_save(snapshot.name(), bytes.encode(renewed))
   } else if not renewed.by_path.is_empty() {
     var merged = copy recorded
     for path, capture in renewed.by_path { merged.by_path[path] = capture }
-    @captures.update(snapshot.name(), bytes.encode(merged))
+    @captures.save_atomically(snapshot.name(), bytes.encode(merged))
   }
 }
 
@@ -185,7 +185,7 @@ pub fn Store.publish(
   claim before tree.Folder.check_whole(_, _, checked) {
     checked == added
       and io.Folder.sync_tree returned _
-      and any books.Folder.save(_, name, _, _) returned _ { snapshot.is_named(name) }
+      and any books.Folder.remove_and_save(_, name, _, _) returned _ { snapshot.is_named(name) }
   }
 
   // Only the unfinished tree is ever renamed, and it can't replace anything.
@@ -196,7 +196,7 @@ pub fn Store.publish(
   claim if succeeds { io.Folder.rename_new returned _ }
 
   progress.sync()
-  @captures.save(snapshot.name(), bytes.encode(captures))
+  @captures.remove_and_save(snapshot.name(), bytes.encode(captures))
   new.check_whole(@top, added)
   @top.rename_new(names.unfinished, snapshot.name())
 

@@ -1,5 +1,5 @@
-// Looks at the copies that are already in the store. One that can't be read is reported and isn't
-// used, so a damaged snapshot doesn't stop new ones.
+// Looks at the copies that are already in the store. The functions that end in `or_warn` report one
+// that can't be read, and pass over it, so that a damaged snapshot doesn't stop new ones.
 import file_details
 import io
 import system
@@ -39,12 +39,14 @@ pub Folder is Holder {
 
 fn warn(failure: io.Error) { Log.line("linksnap: can't use an earlier copy: {failure}") }
 
-pub fn open(store: io.Folder, snapshot: Snapshot) -> Folder? { open_folder(store, snapshot.name()) }
+pub fn open_or_warn(store: io.Folder, snapshot: Snapshot) -> Folder? {
+  open_folder_or_warn(store, snapshot.name())
+}
 
-pub fn Folder.subfolder(self, name: Str) -> Folder? { open_folder(@opened, name) }
+// Returns none if there's no such folder, and warns too if there's one that can't be opened.
+pub fn Folder.subfolder_or_warn(self, name: Str) -> Folder? { open_folder_or_warn(@opened, name) }
 
-// Like `subfolder`, but fails where that returns none, and reports nothing.
-pub fn Folder.enter(self, name: Str) -> Folder { Folder { opened: @opened.subfolder(name) } }
+pub fn Folder.subfolder(self, name: Str) -> Folder { Folder { opened: @opened.subfolder(name) } }
 
 pub fn Folder.list_names(self) -> List<Text> { @opened.list_names() }
 
@@ -56,8 +58,7 @@ pub fn Folder.link_target(self, name: Str) -> List<u8> {
   file_details.link_target_in(@opened, name)
 }
 
-// Returns none unless `parent` has a folder of this name.
-fn open_folder(parent: io.Folder, name: Str) -> Folder? {
+fn open_folder_or_warn(parent: io.Folder, name: Str) -> Folder? {
   opened = parent.subfolder(name) catch e {
     if e.reason is not :missing | :not_folder | :link { warn(e) }
     return none
@@ -97,21 +98,6 @@ pub fn lookalike(
   original: Metadata,
   wanted: Attributes,
 ) -> Metadata? {
-  claim if result is some(found) { is_lookalike(found, name, original, wanted) }
-
-  find_lookalike(folder, name, original, wanted) catch e {
-    warn(e)
-    none
-  }
-}
-
-// Like `lookalike`, but fails if the file can't be read, and reports nothing.
-pub fn find_lookalike(
-  folder: any Holder,
-  name: Str,
-  original: Metadata,
-  wanted: Attributes,
-) -> Metadata? {
   claim if succeeds and result is some(found) { is_lookalike(found, name, original, wanted) }
 
   found = try folder.look_up(name)
@@ -123,8 +109,23 @@ pub fn find_lookalike(
   if is_alike { found } else { none }
 }
 
+// Like `lookalike`, but if the file can't be read, it warns and returns none.
+pub fn lookalike_or_warn(
+  folder: any Holder,
+  name: Str,
+  original: Metadata,
+  wanted: Attributes,
+) -> Metadata? {
+  claim if result is some(found) { is_lookalike(found, name, original, wanted) }
+
+  lookalike(folder, name, original, wanted) catch e {
+    warn(e)
+    none
+  }
+}
+
 // Compares a lookalike with the original by content.
-pub fn matches(folder: any Holder, name: Str, original: source.File) -> Bool {
+pub fn matches_or_warn(folder: any Holder, name: Str, original: source.File) -> Bool {
   original.matches(folder.open(name)) catch io.Error(failure) {
     warn(failure)
     false

@@ -24,10 +24,10 @@ pub type Folder { opened: io.Folder, lock: io.Lock? = none }
 // The store's own lock is lost if its records are deleted. This one lasts as long as the result,
 // and stops another run from publishing the tree while this one can still change it.
 pub fn open(store: io.Folder) -> Folder {
-  claim never uses files except [files.read, make_folder, io.Folder.lock, Folder.set_private]
+  claim never uses files except [files.read, make_folder, io.Folder.lock, Folder.prepare_to_fill]
   claim before make_folder(_, name) { name == names.unfinished }
   claim before io.Folder.subfolder(_, name) { name == names.unfinished }
-  claim before Folder.set_private(_) { io.Folder.lock returned _ }
+  claim before Folder.prepare_to_fill(_) { io.Folder.lock returned _ }
 
   make_folder(store, names.unfinished)
   opened = store.subfolder(names.unfinished)
@@ -37,7 +37,7 @@ pub fn open(store: io.Folder) -> Folder {
   // The other run may have published it just before it let go.
   if not top.is_tree_of(store) { fail top.error("", :busy) }
 
-  top.set_private()
+  top.prepare_to_fill()
   top
 }
 
@@ -69,7 +69,7 @@ fn Folder.check_batches(self, prefix: Prefix, added: [Added]) -> Size {
       @check_has(batch.entries)
       left -= 1
     } else {
-      left = @enter(path).check_batches(batch.prefix, added[..left])
+      left = @subfolder(path).check_batches(batch.prefix, added[..left])
     }
   }
 
@@ -85,10 +85,10 @@ fn Folder.check_has(self, entries: [Text]) {
 }
 
 // Opens a folder that's already there, and leaves it as it is.
-pub fn Folder.enter(self, path: Str) -> Folder { Folder { opened: @opened.subfolder(path) } }
+pub fn Folder.subfolder(self, path: Str) -> Folder { Folder { opened: @opened.subfolder(path) } }
 
 // Runs a call that makes an entry. If the store can't have that one, the rest of the run goes on.
-fn making<T: Owned>(make: fn() -> T fails io.Error) -> T fails Trouble | io.Error {
+fn making_entry<T: Owned>(make: fn() -> T fails io.Error) -> T fails Trouble | io.Error {
   make() catch cause {
     if stored.is_unfit(cause) { fail Trouble { cause, origin: :store } }
     fail cause
@@ -96,19 +96,19 @@ fn making<T: Owned>(make: fn() -> T fails io.Error) -> T fails Trouble | io.Erro
 }
 
 // Opens a folder to be filled, and makes it if it's missing. It's private until `finish`.
-pub fn Folder.subfolder(self, name: Str) -> Folder {
-  claim never uses files except [files.read, make_folder, Folder.reopen]
+pub fn Folder.make_subfolder_to_fill(self, name: Str) -> Folder {
+  claim never uses files except [files.read, make_folder, Folder.reopen_to_fill]
 
-  making(() => make_folder(@opened, name))
-  @reopen(name)
+  making_entry(() => make_folder(@opened, name))
+  @reopen_to_fill(name)
 }
 
-// Like `subfolder`, for one that's already there.
-pub fn Folder.reopen(self, path: Str) -> Folder {
-  claim never uses files except [files.read, Folder.set_private]
+// Like `make_subfolder_to_fill`, for one that's already there.
+pub fn Folder.reopen_to_fill(self, path: Str) -> Folder {
+  claim never uses files except [files.read, Folder.prepare_to_fill]
 
   folder = Folder { opened: @opened.subfolder(path) }
-  folder.set_private()
+  folder.prepare_to_fill()
   folder
 }
 
@@ -118,9 +118,9 @@ fn make_folder(parent: io.Folder, name: Str) {
   parent.make_folders(name, mode: 0o700, durable: false)
 }
 
-// Lets the folder be filled. From an earlier `finish`, it may be read-only or open to others, or
-// have a default ACL that's too large for a new folder to inherit.
-fn Folder.set_private(self) {
+// Undoes an earlier `finish`, after which the folder may be read-only or open to others, or have a
+// default ACL that's too large for a new folder to inherit.
+fn Folder.prepare_to_fill(self) {
   file_details.set_metadata(@opened, mode: 0o700)
   acls.remove_default(@opened)
 }
@@ -197,11 +197,11 @@ fn set_mode_and_time(target: any file_details.Opened, wanted: Attributes) {
 // Removes a name and all that's below it. Unlike `remove_tree`, it gets into read-only folders.
 pub fn Folder.remove(self, name: Str) {
   // A file that's on its way out isn't emptied or made writable, since it may have other names.
-  claim never uses files except [files.read, Folder.reopen, io.Folder.remove]
+  claim never uses files except [files.read, Folder.reopen_to_fill, io.Folder.remove]
 
   kind = @kind_of(name) else return
   if kind is :folder {
-    folder = @reopen(name)
+    folder = @reopen_to_fill(name)
     for inner in folder.list_names() { folder.remove(inner) }
   }
 
@@ -226,7 +226,7 @@ pub fn Folder.add_symlink(self, name: Str, target: [u8], wanted: Attributes) {
     path == name and FileControl.any_link_in returned :done
   }
 
-  making(() => {
+  making_entry(() => {
     if FileControl.any_link_in(target, @opened.handle, system.raw_name_bytes(name))
         is :failed(reason) {
       fail @opened.error(name, reason)
@@ -257,7 +257,7 @@ pub type Draft { file: io.File }
 pub fn Draft.create(parent: Folder, name: Str) -> Draft {
   claim never uses files except [files.read, io.Folder.create_new]
 
-  Draft { file: making(() => parent.opened.create_new(name, replacing: none, mode: 0o600)) }
+  Draft { file: making_entry(() => parent.opened.create_new(name, replacing: none, mode: 0o600)) }
 }
 
 // A piece that's all zeros is left as a hole, so a sparse file stays small.

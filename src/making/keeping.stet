@@ -40,7 +40,7 @@ fn Run.add_file(edit self, level: Level, name: Str, found: Metadata) {
 // Whether the store was found to have a file of this name that isn't the original itself. Sharing
 // the original would let the next edit of it change the snapshot.
 spec fn is_kept_apart(name: Str, original: Metadata) -> Bool {
-  any stored.lookalike(_, asked, _, _) returned some(kept) {
+  any stored.lookalike_or_warn(_, asked, _, _) returned some(kept) {
     asked == name and (kept.device, kept.inode) != (original.device, original.inode)
   }
 }
@@ -61,7 +61,12 @@ fn Run.link_unread(self, level: Level, name: Str, path: Str, found: Metadata) ->
       and is_kept_apart(name, found)
       and any source.Folder.acls_of(_, asked, _) returned acls {
         asked == name
-          and stored.lookalike(_, name, found, @setup.attributes_for(found, acls)) returned some(_)
+          and stored.lookalike_or_warn(
+            _,
+            name,
+            found,
+            @setup.attributes_for(found, acls),
+          ) returned some(_)
       }
   }
 
@@ -75,7 +80,7 @@ fn Run.link_unread(self, level: Level, name: Str, path: Str, found: Metadata) ->
   capture = try @last_captures.by_path.get(path)
   if not capture.proves_unchanged(stamps.of(found)) { return none }
   acls = level.source.acls_of(name, capture)
-  _ = try stored.lookalike(earlier, name, found, @setup.attributes_for(found, acls))
+  _ = try stored.lookalike_or_warn(earlier, name, found, @setup.attributes_for(found, acls))
   if level.link(name) { Capture { ..capture, acl: acls.access } } else { none }
 }
 
@@ -86,7 +91,12 @@ fn Run.continue_unread(self, level: Level, name: Str, path: Str, found: Metadata
     is_kept_apart(name, found)
       and any source.Folder.acls_of(_, asked, _) returned acls {
         asked == name
-          and stored.lookalike(_, name, found, @setup.attributes_for(found, acls)) returned some(_)
+          and stored.lookalike_or_warn(
+            _,
+            name,
+            found,
+            @setup.attributes_for(found, acls),
+          ) returned some(_)
       }
       and any Progress.capture_of(_, asked, _) returned some(noted) {
         asked == path and is_carried_over(capture, noted)
@@ -98,7 +108,7 @@ fn Run.continue_unread(self, level: Level, name: Str, path: Str, found: Metadata
   capture = try @progress.capture_of(path, stamps.of(leftover))
   if not capture.proves_unchanged(stamps.of(found)) { return none }
   acls = level.source.acls_of(name, capture)
-  _ = try stored.lookalike(level.new, name, found, @setup.attributes_for(found, acls))
+  _ = try stored.lookalike_or_warn(level.new, name, found, @setup.attributes_for(found, acls))
   Capture { ..capture, acl: acls.access }
 }
 
@@ -231,9 +241,9 @@ fn expected_outcome(
   if full.acls.is_empty() { return :acls_kept }
   private = full.as_kept(:acls_refused)
   has_private_copy = level.earlier is some(earlier)
-      and stored.lookalike(earlier, name, original.metadata, private) is not none
+      and stored.lookalike_or_warn(earlier, name, original.metadata, private) is not none
     or level.leftovers.has(name)
-      and stored.lookalike(level.new, name, original.metadata, private) is not none
+      and stored.lookalike_or_warn(level.new, name, original.metadata, private) is not none
   if has_private_copy { level.new.try_acls_of(full) } else { :acls_kept }
 }
 
@@ -242,7 +252,7 @@ fn expected_outcome(
 fn is_copy<H: Holder>(folder: H, name: Str, original: source.File, wanted: Attributes) -> Bool {
   claim if succeeds {
     result
-      == (stored.lookalike(_, name, original.metadata, wanted) returned some(_)
+      == (stored.lookalike_or_warn(_, name, original.metadata, wanted) returned some(_)
         and source.File.matches returned true)
   }
 
@@ -251,8 +261,8 @@ fn is_copy<H: Holder>(folder: H, name: Str, original: source.File, wanted: Attri
     after source.File.matches(_, _) returned _ { source.File.check_stamp returned _ }
   }
 
-  if stored.lookalike(folder, name, original.metadata, wanted) is none { return false }
-  if not stored.matches(folder, name, original) { return false }
+  if stored.lookalike_or_warn(folder, name, original.metadata, wanted) is none { return false }
+  if not stored.matches_or_warn(folder, name, original) { return false }
   original.check_stamp()
   true
 }

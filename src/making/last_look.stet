@@ -97,7 +97,7 @@ fn Run.finish_again(edit self, top: Level, edit filled: Filled) fails io.Error {
   }
 
   path = filled.prefix.path()
-  _ = @finish_folder(top.new.enter(path), filled.allowance.attributes, top.source.name_of(path))
+  _ = @finish_folder(top.new.subfolder(path), filled.allowance.attributes, top.source.name_of(path))
 }
 
 fn Run.report_unless_gone(edit self, trouble: Trouble) {

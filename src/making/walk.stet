@@ -25,7 +25,7 @@ fn Level.of(
 fn Level.below(self, name: Str) -> Level {
   claim if succeeds { result.source.prefix == @source.prefix.below(name) }
 
-  Level.of(@source.subfolder(name), @new.subfolder(name), @earlier_below(name))
+  Level.of(@source.subfolder(name), @new.make_subfolder_to_fill(name), @earlier_below(name))
 }
 
 // Lists the source's folder again, to add more to a copy that has been filled and is still open.
@@ -37,11 +37,16 @@ fn Level.refresh(edit self) {
 // Opens the copy of a subfolder that has been filled, to add more to it. Call this on the top.
 fn Level.reopen(self, take folder: source.Folder) -> Level {
   path = folder.prefix.path()
-  Level { source: folder, new: @new.reopen(path), earlier: @earlier_below(path), leftovers: Set() }
+  Level {
+    source: folder,
+    new: @new.reopen_to_fill(path),
+    earlier: @earlier_below(path),
+    leftovers: Set(),
+  }
 }
 
 fn Level.earlier_below(self, path: Str) -> stored.Folder? {
-  if @earlier is some(earlier) { earlier.subfolder(path) } else { none }
+  if @earlier is some(earlier) { earlier.subfolder_or_warn(path) } else { none }
 }
 
 fn Level.current_names(self) -> List<Text> { @source.current_names() }
@@ -117,7 +122,7 @@ fn Run.fill_folder(edit self, level: Level) -> Filled fails io.Error {
 
   var subfolders = List<Filled>()
   gone = @add_entries(level, level.source.names, edit subfolders)
-  handled = @look_again(level, gone, edit subfolders)
+  handled = @list_again(level, gone, edit subfolders)
   Filled {
     prefix: level.source.prefix,
     allowance: Allowance(@setup, level.source),
@@ -165,7 +170,7 @@ fn Run.add_entries(
 //
 // Returns the names that were added, skipped or left out, or none if the folder itself was left
 // out.
-fn Run.look_again(
+fn Run.list_again(
   edit self,
   level: Level,
   missed: Set<Text>,
