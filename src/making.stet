@@ -1,6 +1,6 @@
 // Makes a snapshot. A run sweeps away the leftovers that it can't use, walks the source and keeps
 // each file, takes a last look at every folder, and then gives the tree its name.
-part making/sweep, making/walk, making/keeping, making/last_look
+part making/level, making/sweep, making/walk, making/keeping, making/last_look
 
 import io
 import system { FileKind, Setting }
