@@ -62,7 +62,9 @@ fn lock_records(private: books.Folder) -> io.Lock {
 fn create(location: Setting) {
   claim before file_details.make_folder(_, mode, _) { mode == 0o700 }
 
-  // Check warns that this may be over the limits, but they allow making the folders above $2.
+  // allow(over-limits): check can't trace the parent's path, but the runtime lets the folders above
+  // $2 be made, as test/files.sh shows. No note silences this warning, and the wider
+  // limits that it suggests would let the program write beside the store.
   io.make_folders("{location.parent_folder()}")
 
   // Another run may have just made it.

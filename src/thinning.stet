@@ -99,6 +99,7 @@ fn Run.give_up(edit self, failure: io.Error) {
 }
 
 fn Run.erase(edit self, top: io.Folder, name: Str, listed_as: Str) {
+  // allow(slow-guard): it checks one short name for each snapshot, and keeps others from being erased.
   if @eraser.erase(top, name) {
     @outcome.dropped.push(listed_as)
   } else {
