@@ -45,6 +45,19 @@ spec fn is_kept_apart(name: Str, original: Metadata) -> Bool {
   }
 }
 
+// Whether that file has the size and the attributes that a new copy would.
+spec fn has_wanted_copy(setup: Setup, name: Str, original: Metadata) -> Bool {
+  any source.Folder.acls_of(_, asked, _) returned acls {
+    asked == name
+      and stored.lookalike_or_warn(
+        _,
+        name,
+        original,
+        setup.attributes_for(original, acls),
+      ) returned some(_)
+  }
+}
+
 // Whether a capture is the recorded one, with the file's ACL filled in.
 spec fn is_carried_over(capture: Capture, recorded: Capture) -> Bool {
   any source.Folder.acls_of(_, _, given) returned acls {
@@ -59,15 +72,7 @@ fn Run.link_unread(self, level: Level, name: Str, path: Str, found: Metadata) ->
       and last.proves_unchanged(stamps.of(found))
       and linked == name
       and is_kept_apart(name, found)
-      and any source.Folder.acls_of(_, asked, _) returned acls {
-        asked == name
-          and stored.lookalike_or_warn(
-            _,
-            name,
-            found,
-            @setup.attributes_for(found, acls),
-          ) returned some(_)
-      }
+      and has_wanted_copy(@setup, name, found)
   }
 
   claim if succeeds and result is some(capture) {
@@ -89,15 +94,7 @@ fn Run.continue_unread(self, level: Level, name: Str, path: Str, found: Metadata
   claim if succeeds and result is some(capture) { capture.proves_unchanged(stamps.of(found)) }
   claim if succeeds and result is some(capture) {
     is_kept_apart(name, found)
-      and any source.Folder.acls_of(_, asked, _) returned acls {
-        asked == name
-          and stored.lookalike_or_warn(
-            _,
-            name,
-            found,
-            @setup.attributes_for(found, acls),
-          ) returned some(_)
-      }
+      and has_wanted_copy(@setup, name, found)
       and any Progress.capture_of(_, asked, _) returned some(noted) {
         asked == path and is_carried_over(capture, noted)
       }

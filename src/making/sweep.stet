@@ -39,7 +39,7 @@ fn Run.sweep_entry(edit self, level: Level, name: Str, edit kept: Set<Text>) -> 
 
   found = level.source.look_up(name) else return false
   leftover = level.new.look_up(name) else return false
-  if not can_continue(leftover.kind, found.kind) or @setup.is_store(found) { return false }
+  if not is_reusable_kind(leftover.kind, found.kind) or @setup.is_store(found) { return false }
   if found.kind is :folder {
     @sweep_folder(level.below(name), edit kept)
     return true

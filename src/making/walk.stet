@@ -253,7 +253,7 @@ fn Run.try_entry(edit self, level: Level, name: Str, edit subfolders: List<Fille
   }
 
   found = level.source.look_up(name) else return :gone
-  if level.leftovers.has(name) and not can_continue(level.new.kind_of(name), found.kind) {
+  if level.leftovers.has(name) and not is_reusable_kind(level.new.kind_of(name), found.kind) {
     level.clear(name)
   }
 
@@ -267,8 +267,8 @@ fn Run.try_entry(edit self, level: Level, name: Str, edit subfolders: List<Fille
       below = level.below(name)
       var filled = @fill_folder(below)
       filled.allowance.look_after_filling(@setup, level.source, name, below.source)
-      outcome = @finish_folder(below.new, filled.allowance.attributes, level.source.name_of(name))
-      filled.allowance.note_finished(outcome)
+      acls = @finish_folder(below.new, filled.allowance.attributes, level.source.name_of(name))
+      filled.allowance.note_finished(acls)
       subfolders.push(filled)
     }
     :link => {
@@ -284,6 +284,6 @@ fn Run.try_entry(edit self, level: Level, name: Str, edit subfolders: List<Fille
   :added
 }
 
-fn can_continue(leftover: FileKind?, original: FileKind) -> Bool {
+fn is_reusable_kind(leftover: FileKind?, original: FileKind) -> Bool {
   leftover == original and original is :file | :folder
 }
