@@ -4,29 +4,25 @@ import io
 import system { FileTime }
 import unix { Process }
 import server/scenarios { CommandResult, main_host, move_clock, run_command, wait, write_file }
-import ./helpers {
-  check_changed, check_unchanged, counts_of_make, describe, finished, hourly, make, metadata,
-  rewrite_in_same_tick, rewrite_keeping_time,
+import ./tests/helpers/commands {
+  check_changed, check_unchanged, counts_of_make, finished, hourly, make,
 }
-import ./main
+import ./tests/helpers/files { describe, metadata, rewrite_in_same_tick, rewrite_keeping_time }
+import ./tests/helpers/scenes { with_files, with_source }
 
-fn with_source(scene: fn()) {
-  scenarios.run(
-    main.main,
-    autostart: false,
-    files: [("work/a", "one"), ("work/sub/b", "two")],
-    () => {
-      io.make_folders("work/sub/empty")
-      file_details.make_symlink("b", at: "work/sub/link")
-      scene()
-    },
-  )
+// Plays a scene with a source that has files, folders and a symbolic link.
+fn with_every_kind(scene: fn()) {
+  with_source(() => {
+    io.make_folders("work/sub/empty")
+    file_details.make_symlink("b", at: "work/sub/link")
+    scene()
+  })
 }
 
 // Plays a scene in which one snapshot has been made, of files that were fresh or at rest. It's
 // passed that one's path.
-fn with_snapshot(scene: fn(Str)) {
-  with_source(() => {
+fn with_snapshot_of_every_kind(scene: fn(Str)) {
+  with_every_kind(() => {
     wait(each(0s, 1h))
     scene(make())
   })
@@ -42,7 +38,7 @@ fn keeping_times<E>(paths: [Str], change: fn() fails E) {
 }
 
 test "a snapshot is added only after a change, or without the option" with scenarios {
-  scenarios.run(main.main, autostart: false, () => {
+  with_files([], () => {
     write_file("work/a", "one\n")
     write_file("work/sub/b", "two\n")
     write_file("store/2020-01-01T000000Z/gone", "old\n".repeat(1024))  // It takes 4 KiB.
@@ -62,7 +58,7 @@ test "a snapshot is added only after a change, or without the option" with scena
 }
 
 test "it's refused where make is, and no other command takes the option" with scenarios {
-  with_snapshot(_ => {
+  with_snapshot_of_every_kind(_ => {
     (operands, has_lock) =
       each(("nowhere store", false), ("store store", false), ("work store", true))
     _lock = if has_lock { some(io.lock("store/")) } else { none }
@@ -79,7 +75,7 @@ test "it's refused where make is, and no other command takes the option" with sc
 
 test "the mode, owner, group and time of each kind of entry count, in the source or its copy"
     with scenarios {
-  with_snapshot(first => {
+  with_snapshot_of_every_kind(first => {
     below = each("", "/a", "/sub", "/sub/b", "/sub/empty", "/sub/link")
     path = "{each("work", first)}{below}"
     top = io.Folder.open_to_edit(".")
@@ -95,7 +91,7 @@ test "the mode, owner, group and time of each kind of entry count, in the source
 }
 
 test "names, contents and targets count, even if no modification time moves" with scenarios {
-  with_snapshot(_ => {
+  with_snapshot_of_every_kind(_ => {
     change = each(0..10)
     keeping_times(["work/sub", "work/sub/link"], () => match change {
       0 => rewrite_keeping_time("work/sub/b", "dos")
@@ -128,7 +124,7 @@ test "names, contents and targets count, even if no modification time moves" wit
 
 test "an edit in the same tick as the capture counts, however many idle runs came first"
     with scenarios {
-  with_source(() => {
+  with_every_kind(() => {
     first = make()
     for _ in 0..each(0, 2) { check_unchanged(first) }
     rewrite_in_same_tick("work/a", "uno")
@@ -138,7 +134,7 @@ test "an edit in the same tick as the capture counts, however many idle runs cam
 }
 
 test "what a snapshot doesn't keep doesn't count" with scenarios {
-  with_snapshot(first => {
+  with_snapshot_of_every_kind(first => {
     match each(0..4) {
       0 => keeping_times(["work/sub"], () => file_details.make_pipe("work/sub/pipe", 0o644))
       1 => rewrite_keeping_time("work/a", "one")
@@ -151,7 +147,7 @@ test "what a snapshot doesn't keep doesn't count" with scenarios {
 }
 
 test "a store inside the source doesn't count, even just after it's made" with scenarios {
-  with_source(() => {
+  with_every_kind(() => {
     wait(1h)
     command = "make work {each("work/store", "work/sub/new/store")} --if-changed"
     expect run_command(command).stdout.starts_with("2027-03-01T100000Z: 2 copied")
@@ -161,7 +157,7 @@ test "a store inside the source doesn't count, even just after it's made" with s
 }
 
 test "an owner that an ordinary user can't keep doesn't count" with scenarios {
-  with_source(() => {
+  with_every_kind(() => {
     io.make_folders("store")
     file_details.chown("store", 1000, 0)
     main_host().edit_disk(disk => { disk.user = 1000 })
@@ -174,7 +170,7 @@ test "an owner that an ordinary user can't keep doesn't count" with scenarios {
 }
 
 test "a snapshot is made after a partial one, and an unfinished one is continued" with scenarios {
-  with_snapshot(first => {
+  with_snapshot_of_every_kind(first => {
     if each(false, true) {
       io.Folder.open_to_edit(".").rename(first, "{first}.partial")
     } else {
@@ -188,7 +184,7 @@ test "a snapshot is made after a partial one, and an unfinished one is continued
 
 test "what can't be read gets a snapshot, and just the messages that it would without the option"
     with scenarios {
-  with_snapshot(first => {
+  with_snapshot_of_every_kind(first => {
     twin = "twin/{run_command("make work twin").stdout.cut(':').0}"
     name = each("a", "sub")
     is_in_source = each(false, true)
@@ -210,7 +206,7 @@ test "what can't be read gets a snapshot, and just the messages that it would wi
 }
 
 test "a file that was restored by a link gets a copy of its own" with scenarios {
-  with_snapshot(first => {
+  with_snapshot_of_every_kind(first => {
     keeping_times(["work"], () => {
       io.remove("work/a")
       file_details.make_hard_link_in(io.Folder.open_to_edit("."), "{first}/a", "work/a")
@@ -221,7 +217,7 @@ test "a file that was restored by a link gets a copy of its own" with scenarios 
 }
 
 test "the source is compared with the snapshot that make would share with" with scenarios {
-  with_snapshot(first => {
+  with_snapshot_of_every_kind(first => {
     move_clock(-48h)
     rewrite_keeping_time("work/a", "uno")
     second = check_changed()
@@ -234,7 +230,7 @@ test "the source is compared with the snapshot that make would share with" with 
 }
 
 test "an idle run doesn't wait for a free date" with scenarios {
-  with_snapshot(_ => {
+  with_snapshot_of_every_kind(_ => {
     began = Clock.monotonic()
     expect run_command(hourly).stdout.ends_with(": unchanged\n")
     expect Clock.monotonic() - began < 100ms
@@ -243,7 +239,7 @@ test "an idle run doesn't wait for a free date" with scenarios {
 
 test "what an idle run has compared at rest isn't compared again, and later edits still count"
     with scenarios {
-  with_snapshot(first => {
+  with_snapshot_of_every_kind(first => {
     rewrite_keeping_time("work/a", "one")
     if each(false, true) { io.remove_tree("store/.linksnap") }
     wait(1h)
@@ -266,7 +262,7 @@ test "what an idle run has compared at rest isn't compared again, and later edit
 }
 
 test "an idle run doesn't vouch for a file that's open for writing" with scenarios {
-  with_source(() => {
+  with_every_kind(() => {
     first = make()
     wait(1h)
     writer = io.open_to_write("work/a")
@@ -278,7 +274,7 @@ test "an idle run doesn't vouch for a file that's open for writing" with scenari
 }
 
 test "an idle run works on a full disk, and keeps the captures that it can't renew" with scenarios {
-  with_source(() => {
+  with_every_kind(() => {
     wait(1h)
     first = make()
     rewrite_keeping_time("work/a", "one")

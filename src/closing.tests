@@ -7,14 +7,13 @@ import unix { FileInfo, Metadata }
 import server/scenarios {
   HostProcess, read_file, run_command, set_disk_fault, start_command, wait, write_file,
 }
-import ./helpers {
-  Operation, finished, last_operation, make_held_at, metadata, rewrite_in_same_tick,
-}
-import ./main
-import ./privacy { acl_of, main_with_acls, set_acl, shuts_one_out }
+import ./tests/helpers/acls { acl_of, main_with_acls, set_acl, shuts_one_out }
+import ./tests/helpers/commands { Operation, finished, last_operation, make_held_at }
+import ./tests/helpers/files { metadata, rewrite_in_same_tick }
+import ./tests/helpers/scenes { with_files }
 
 test "what's put below a folder after it's made private isn't open to others" with scenarios {
-  scenarios.run(main.main, autostart: false, files: [("work/hr/2027/plan", "plan")], () => {
+  with_files([("work/hr/2027/plan", "plan")], () => {
     (film, secret) = each(("video", "hr/2027/salaries"), ("hr/film", "hr/salaries"))
     write_file("work/{film}", "film")
     result = make_held_at("work/{film}", () => {

@@ -3,11 +3,9 @@ import file_details
 import io
 import sim
 import server/scenarios { kill, run_command, wait, write_file }
-import ./helpers {
-  Operation, bytes_held, check_changed, check_unchanged, describe, finished, is_shared, make,
-  metadata, rewrite_keeping_time,
-}
-import ./main
+import ./tests/helpers/commands { Operation, check_changed, check_unchanged, finished, make }
+import ./tests/helpers/files { bytes_held, describe, is_shared, rewrite_keeping_time }
+import ./tests/helpers/scenes { with_files }
 
 table Place | path: Str {
   top       | "a"
@@ -52,7 +50,7 @@ test "each snapshot stays as the folder was, shares what it can, and is measured
   steps: List<Step>,
 ) with scenarios {
   set_time_limit(120s)  // Each snapshot is listed after each step, so a long history is slow.
-  scenarios.run(main.main, autostart: false, files: [("work/fixed", "never changes")], () => {
+  with_files([("work/fixed", "never changes")], () => {
     work = io.Folder.open_to_edit("work")
     var expected = Map<Text, List<Text>>()
     for step in steps + [:snapshot] {

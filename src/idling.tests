@@ -2,35 +2,31 @@
 import io
 import sim
 import server/scenarios { kill, main_host, power_loss, run_command, wait }
-import ./helpers {
-  check_changed, check_unchanged, counts_of_make, describe, describe_store, finished, hourly,
-  last_operation, make, rewrite_keeping_time,
+import ./tests/helpers/commands {
+  check_changed, check_unchanged, counts_of_make, describe_store, finished, hourly, last_operation,
+  make,
 }
-import ./main
+import ./tests/helpers/files { describe, rewrite_keeping_time }
+import ./tests/helpers/scenes { with_source }
 
 // More file operations than an idle run in these tests makes.
 const last_idle_operation = 130
 
 // Plays a scene with one snapshot, and passes its path. The file a has since been written again
 // with the same bytes, so an idle run has a capture to renew.
-fn with_snapshot(scene: fn(Str)) {
-  scenarios.run(
-    main.main,
-    autostart: false,
-    files: [("work/a", "one"), ("work/sub/b", "two")],
-    () => {
-      wait(1h)
-      first = make()
-      rewrite_keeping_time("work/a", "one")
-      io.sync_tree("work")
-      wait(1h)
-      scene(first)
-    },
-  )
+fn with_capture_to_renew(scene: fn(Str)) {
+  with_source(() => {
+    wait(1h)
+    first = make()
+    rewrite_keeping_time("work/a", "one")
+    io.sync_tree("work")
+    wait(1h)
+    scene(first)
+  })
 }
 
 test "whichever one call to the disk fails, a change isn't taken for none" with scenarios {
-  with_snapshot(first => {
+  with_capture_to_renew(first => {
     is_changed = each(false, true)
     if is_changed { rewrite_keeping_time("work/sub/b", "dos") }
     (before, kept) = (describe_store(), describe(first))
@@ -56,7 +52,7 @@ test "whichever one call to the disk fails, a change isn't taken for none" with 
 
 test "a kill or a power cut at any point of an idle run loses no snapshot or record"
     with scenarios {
-  with_snapshot(first => {
+  with_capture_to_renew(first => {
     before = describe_store()
     operation = each(1..=last_idle_operation)
     is_power_cut = each(false, true)
@@ -78,7 +74,7 @@ test "a kill or a power cut at any point of an idle run loses no snapshot or rec
 }
 
 test "a snapshot that an idle run has named survives a power cut" with scenarios {
-  with_snapshot(_ => {
+  with_capture_to_renew(_ => {
     rewrite_keeping_time("work/a", "uno")
     io.sync_tree("work")
     _ = sim.pause_at_file_operation(
@@ -95,7 +91,7 @@ test "a snapshot that an idle run has named survives a power cut" with scenarios
 }
 
 test "an edit at any point of an idle run is kept by that run or the next" with scenarios {
-  with_snapshot(_ => {
+  with_capture_to_renew(_ => {
     (result, edited) = sim.pause_at_file_operation(
       each(1..=last_idle_operation),
       1m,
@@ -111,7 +107,7 @@ test "an edit at any point of an idle run is kept by that run or the next" with 
 
 test "an idle run and another run keep each other out, and the listing never shows it"
     with scenarios {
-  with_snapshot(first => {
+  with_capture_to_renew(first => {
     listing = run_command("list store")
     other = each(hourly, "make work store", "prune --store store --last 1")
     (result, second) = sim.pause_at_file_operation(

@@ -4,8 +4,9 @@ import io
 import sim
 import unix { FileControl }
 import server/scenarios { kill, main_host, power_loss, run_command, set_disk_fault, write_file }
-import ./helpers { bytes_held, describe, finished, make }
-import ./main
+import ./tests/helpers/commands { finished, make }
+import ./tests/helpers/files { bytes_held, describe }
+import ./tests/helpers/scenes { with_files }
 
 // More file operations than the drop in these tests makes.
 const last_operation = 120
@@ -13,7 +14,7 @@ const last_operation = 120
 // Plays a scene with three snapshots that share files. It's passed a command that drops the first
 // two, and what each of the three holds, by its path.
 fn with_snapshots(scene: fn(Str, Map<Text, List<Text>>)) {
-  scenarios.run(main.main, autostart: false, files: [("work/sub/b", "two")], () => {
+  with_files([("work/sub/b", "two")], () => {
     file_details.chmod("work/sub", 0o555)
     write_file("work/a", "old")
     var paths: List<Text> = [make(), make()]

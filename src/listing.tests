@@ -2,12 +2,9 @@
 import io
 import sim
 import server/scenarios { CommandResult, main_host, run_command, write_file }
-import ./helpers { describe, is_shared, make }
-import ./main
-
-fn with_source(scene: fn()) {
-  scenarios.run(main.main, autostart: false, files: [("work/a", "one")], scene)
-}
+import ./tests/helpers/commands { make }
+import ./tests/helpers/files { describe, is_shared }
+import ./tests/helpers/scenes { with_source }
 
 test "a dropping snapshot is listed in order of name" with scenarios {
   with_source(() => {

@@ -3,14 +3,11 @@ import file_details
 import io
 import sim
 import server/scenarios { CommandResult, run_command, set_disk_fault, wait, write_file }
-import ./helpers { describe, finished, last_operation, make, make_held_at }
-import ./main
+import ./tests/helpers/commands { finished, last_operation, make, make_held_at }
+import ./tests/helpers/files { describe }
+import ./tests/helpers/scenes { with_source }
 
 const tree: Str = "store/.linksnap-unfinished"
-
-fn with_source(scene: fn()) {
-  scenarios.run(main.main, autostart: false, files: [("work/a", "one")], scene)
-}
 
 test "a run whose tree has lost a file fails, and the next one is whole" with scenarios {
   with_source(() => {
@@ -43,7 +40,6 @@ test "whatever the tree loses before its record is saved, a complete snapshot is
     with scenarios {
   set_time_limit(120s)
   with_source(() => {
-    write_file("work/sub/b", "two")
     io.make_folders("work/sub/empty")
     file_details.make_symlink("a", at: "work/link")
     path = each("a", "link", "sub", "sub/b", "sub/empty", "")
@@ -68,7 +64,6 @@ test "whatever the tree loses before its record is saved, a complete snapshot is
 
 test "a run fails if its tree loses what the last look added" with scenarios {
   with_source(() => {
-    io.make_folders("work/sub")
     write_file("work/z", "last")
     result = make_held_at("work/z", () => {
       for path in ["early", "folder/inner", "late"] { write_file("work/sub/{path}", path) }

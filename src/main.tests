@@ -2,23 +2,20 @@
 import file_details
 import io
 import sim
-import system { FileTime, FsError }
-import unix { FileControl, Process }
+import system { Disk, FileTime, Fs, FsError }
+import unix { FileControl, FileInfo, Process }
 import server/scenarios {
-  CommandResult, read_file, run_command, kill, main_host, move_clock, power_loss, set_disk_fault,
+  CommandResult, kill, main_host, move_clock, power_loss, read_file, run_command, set_disk_fault,
   start_command, wait, write_file,
 }
-import ./helpers {
-  describe, finished, is_shared, make, metadata, rewrite_keeping_time, rewrite_in_same_tick,
-  counts_of_make, make_held_at, last_operation,
+import ./tests/helpers/commands { counts_of_make, finished, last_operation, make, make_held_at }
+import ./tests/helpers/files {
+  describe, is_shared, metadata, rewrite_in_same_tick, rewrite_keeping_time,
 }
-
-fn with_tool(scene: fn()) {
-  scenarios.run(main, autostart: false, files: [("work/a", "one"), ("work/sub/b", "two")], scene)
-}
+import ./tests/helpers/scenes { with_source }
 
 test "a snapshot is an ordinary folder, with the source's bytes, modes and times" with scenarios {
-  with_tool(() => {
+  with_source(() => {
     write_file("work/holes", concat([
       List.filled(300_000, u8(0)),
       "x",
@@ -41,7 +38,7 @@ test "a snapshot is an ordinary folder, with the source's bytes, modes and times
 }
 
 test "an unchanged file is shared, and any change leaves the earlier copy alone" with scenarios {
-  with_tool(() => {
+  with_source(() => {
     wait(each(0s, 1h))
     first = make()
     before = describe(first)
@@ -64,7 +61,7 @@ test "an unchanged file is shared, and any change leaves the earlier copy alone"
 }
 
 test "a copy that someone has edited in the last snapshot isn't shared" with scenarios {
-  with_tool(() => {
+  with_source(() => {
     wait(each(0s, 1h))
     first = make()
     top = io.Folder.open_to_edit(".")
@@ -82,7 +79,7 @@ test "a copy that someone has edited in the last snapshot isn't shared" with sce
 
 test "a file that was restored by a link gets a copy of its own, which later edits leave alone"
     with scenarios {
-  with_tool(() => {
+  with_source(() => {
     first = make()
     top = io.Folder.open_to_edit(".")
     top.remove("work/a")
@@ -101,7 +98,7 @@ test "a file that was restored by a link gets a copy of its own, which later edi
 }
 
 test "a file that can't be linked is copied" with scenarios {
-  with_tool(() => {
+  with_source(() => {
     wait(each(0s, 1h))
     _ = make()
     reason = each(FsError.invalid, :denied, :missing)
@@ -111,7 +108,7 @@ test "a file that can't be linked is copied" with scenarios {
 }
 
 test "an earlier snapshot that can't be read doesn't stop a new one" with scenarios {
-  with_tool(() => {
+  with_source(() => {
     first = make()
     part = each("", "/sub")
     file_details.set_metadata(io.Folder.open_to_edit("."), "{first}{part}", mode: 0)
@@ -123,7 +120,7 @@ test "an earlier snapshot that can't be read doesn't stop a new one" with scenar
 
 test "whichever one call to the disk fails, no snapshot is harmed or wrongly called complete"
     with scenarios {
-  with_tool(() => {
+  with_source(() => {
     first = make()
     before = describe(first)
     rewrite_in_same_tick("work/a", "uno")
@@ -151,7 +148,7 @@ test "whichever one call to the disk fails, no snapshot is harmed or wrongly cal
 }
 
 test "an edit in the same tick as the last capture is found, however much later" with scenarios {
-  with_tool(() => {
+  with_source(() => {
     write_file("work/a", "uno")
     wait(each(0s, 2900ms))
     first = make()
@@ -169,7 +166,7 @@ test "an edit of one byte in the same tick is found anywhere in a large file" wi
   size = each(2 * piece, 2 * piece + 1)
   at = each(0, piece - 1, piece, piece + 1, size - 2, size - 1)
   (before, after) = ("o".repeat(size), "o".repeat(at) + "n" + "o".repeat(size - at - 1))
-  with_tool(() => {
+  with_source(() => {
     write_file("work/a", before)
     first = make()
     rewrite_in_same_tick("work/a", after)
@@ -180,7 +177,7 @@ test "an edit of one byte in the same tick is found anywhere in a large file" wi
 }
 
 test "a fresh file is compared until it has been captured once at rest" with scenarios {
-  with_tool(() => {
+  with_source(() => {
     wait(1h)
     write_file("work/a", "uno")
     expect counts_of_make() == "2 copied (6 B), 0 linked (0 compared)"
@@ -193,7 +190,7 @@ test "a fresh file is compared until it has been captured once at rest" with sce
 
 test "a file that was open for writing is compared, since a map can change it unseen"
     with scenarios {
-  with_tool(() => {
+  with_source(() => {
     wait(1h)
     writer = io.open_to_write("work/a")
     _ = make()
@@ -204,14 +201,14 @@ test "a file that was open for writing is compared, since a map can change it un
 }
 
 test "no lease is taken on a file that has just been written" with scenarios {
-  with_tool(() => {
+  with_source(() => {
     _ = make()
     expect FileInfo.has_writer_in never called
   })
 }
 
 test "without the last snapshot's captures, files are compared and still shared" with scenarios {
-  with_tool(() => {
+  with_source(() => {
     wait(1h)
     _ = make()
     last = make()
@@ -227,7 +224,7 @@ test "without the last snapshot's captures, files are compared and still shared"
 }
 
 test "without any captures, files are shared with the latest snapshot" with scenarios {
-  with_tool(() => {
+  with_source(() => {
     _ = make()
     write_file("work/a", "changed")
     last = make()
@@ -238,7 +235,7 @@ test "without any captures, files are shared with the latest snapshot" with scen
 
 test "after the clock is set back, files are shared with the snapshot that was made last"
     with scenarios {
-  with_tool(() => {
+  with_source(() => {
     _ = make()
     move_clock(-48h)
     write_file("work/a", "changed")
@@ -259,7 +256,7 @@ test "a file that changes at any point of its copy is kept whole, old or new" wi
   // The change covers two pieces, and may leave the one before them alone.
   start = "s".repeat(each(0, piece))
   (before, after) = (start + "o".repeat(140_000), start + "n".repeat(140_000))
-  with_tool(() => {
+  with_source(() => {
     io.remove_tree("work/sub")
     write_file("work/a", before)
     is_fresh = each(false, true)
@@ -281,7 +278,7 @@ test "a file that changes at any point of its copy is kept whole, old or new" wi
 
 test "an entry that's replaced or renamed meanwhile is kept in one form or the other"
     with scenarios {
-  with_tool(() => {
+  with_source(() => {
     path = make_while(() => {
       io.rename("work/a", "work/z")
       io.remove_tree("work/sub")
@@ -294,7 +291,7 @@ test "an entry that's replaced or renamed meanwhile is kept in one form or the o
 }
 
 test "a file that's renamed meanwhile is kept, even if another takes its old name" with scenarios {
-  with_tool(() => {
+  with_source(() => {
     write_file("work/log", "the day's entries")
     path = make_while(() => {
       io.rename("work/log", "work/log.1")
@@ -307,7 +304,7 @@ test "a file that's renamed meanwhile is kept, even if another takes its old nam
 }
 
 test "a folder that's moved into one that's done is in the snapshot" with scenarios {
-  with_tool(() => {
+  with_source(() => {
     io.make_folders("work/archive")
     write_file("work/media/film", "film")
     for number in 0..50 { write_file("work/projects/acme/{number}", "x") }
@@ -324,7 +321,7 @@ test "a folder that's moved into one that's done is in the snapshot" with scenar
 
 test "what the last look adds is shared, and its folder gets its mode and time back"
     with scenarios {
-  with_tool(() => {
+  with_source(() => {
     write_file("work/sub/project/c", "three")
     wait(1h)
     first = make()
@@ -343,7 +340,7 @@ test "what the last look adds is shared, and its folder gets its mode and time b
 
 test "the last look reports nothing twice, and adds a file that has taken a pipe's name"
     with scenarios {
-  with_tool(() => {
+  with_source(() => {
     file_details.chmod("work/a", 0)
     file_details.make_pipe("work/sub/p", 0o644)
     file_details.make_pipe("work/sub/q", 0o644)
@@ -366,7 +363,7 @@ test "the last look reports nothing twice, and adds a file that has taken a pipe
 
 test "a folder that has gone by the last look stays, and one that can't be listed is reported once"
     with scenarios {
-  with_tool(() => {
+  with_source(() => {
     write_file("work/sub/deep/c", "three")
     write_file("work/z", "last")
     write_file("outside/deep/secret", "secret")
@@ -389,7 +386,7 @@ test "a folder that has gone by the last look stays, and one that can't be liste
 }
 
 test "a folder that's private at either look keeps all its entries private" with scenarios {
-  with_tool(() => {
+  with_source(() => {
     (first_mode, last_mode) = each((0o700, 0o755), (0o755, 0o700))
     below = each("", "/sub")
     top = io.Folder.open_to_edit(".")
@@ -410,7 +407,7 @@ test "a folder that's private at either look keeps all its entries private" with
 }
 
 test "a name that arrives after its folder's last look isn't chased" with scenarios {
-  with_tool(() => {
+  with_source(() => {
     write_file("work/z", "last")
     result = make_held_at("work/z", () => {
       write_file("work/sub/late", "late")
@@ -434,7 +431,7 @@ fn make_while_replacing(folder: Path) -> CommandResult {
 }
 
 test "a folder that's replaced meanwhile is copied again" with scenarios {
-  with_tool(() => {
+  with_source(() => {
     for name in ["a", "b", "c"] {
       write_file("work/sub/{name}", "old")
       write_file("new/{name}", "new")
@@ -450,7 +447,7 @@ test "a folder that's replaced meanwhile is copied again" with scenarios {
 
 test "a source that's replaced meanwhile fails the run, and the next one continues it"
     with scenarios {
-  with_tool(() => {
+  with_source(() => {
     write_file("new/a", "one")
     write_file("new/sub/b", "two")
     result = make_while_replacing("work")
@@ -461,7 +458,7 @@ test "a source that's replaced meanwhile fails the run, and the next one continu
 }
 
 test "a file and a symbolic link that swap places meanwhile are tried again" with scenarios {
-  with_tool(() => {
+  with_source(() => {
     io.remove_tree("work/sub")
     file_details.make_symlink("target", at: "work/link")
     path = make_while(() => {
@@ -478,7 +475,7 @@ test "a file and a symbolic link that swap places meanwhile are tried again" wit
 
 test "a file that becomes a pipe meanwhile is skipped, and the snapshot is still complete"
     with scenarios {
-  with_tool(() => {
+  with_source(() => {
     (result, _) = sim.pause_at_file_operation(
       each(1..=last_operation),
       1m,
@@ -499,7 +496,7 @@ test "a file that becomes a pipe meanwhile is skipped, and the snapshot is still
 }
 
 test "a file that's missing for a moment, as an editor saves it, is kept" with scenarios {
-  with_tool(() => {
+  with_source(() => {
     set_disk_fault(:stalled("work/a"))
     write_file("work/notes", "old")
     process = start_command("make work store")
@@ -516,7 +513,7 @@ test "a file that's missing for a moment, as an editor saves it, is kept" with s
 }
 
 test "a file is kept even if the name that it had for a moment has gone too" with scenarios {
-  with_tool(() => {
+  with_source(() => {
     // The run misses the file, then lists notes~ in its place, and is held up until that has gone.
     set_disk_fault(:stalled("work/a"))
     write_file("work/notes", "old")
@@ -536,7 +533,7 @@ test "a file is kept even if the name that it had for a moment has gone too" wit
 
 test "a snapshot is partial if a name has gone and its folder can't be listed again"
     with scenarios {
-  with_tool(() => {
+  with_source(() => {
     set_disk_fault(:stalled("work/a"))
     write_file("work/notes", "old")
     write_file("work/z", "last")
@@ -553,7 +550,7 @@ test "a snapshot is partial if a name has gone and its folder can't be listed ag
 }
 
 test "a name that's in all five listings and is never found is left out" with scenarios {
-  with_tool(() => {
+  with_source(() => {
     set_disk_fault(:stalled("work/a"))
     write_file("work/notes", "out of reach")
     write_file("work/z", "last")
@@ -577,7 +574,7 @@ test "a name that's in all five listings and is never found is left out" with sc
 
 test "a file gets three seconds of tries, and then it's left out and the snapshot isn't complete"
     with scenarios {
-  with_tool(() => {
+  with_source(() => {
     // The file has been cut short each time that it's read.
     sim.set_max_delay(0ms)
     changes = each(60, 61)
@@ -597,7 +594,7 @@ test "a file gets three seconds of tries, and then it's left out and the snapsho
 }
 
 test "what can't be read is left out, and the next snapshot shares the rest" with scenarios {
-  with_tool(() => {
+  with_source(() => {
     file_details.chmod("work/sub", 0)
     expect run_command("make work store") == CommandResult {
       exit_code: 3,
@@ -613,7 +610,7 @@ test "what can't be read is left out, and the next snapshot shares the rest" wit
 }
 
 test "folders whose names are the same to the store aren't merged" with scenarios {
-  with_tool(() => {
+  with_source(() => {
     write_file("work/Sub/c", "three")
     main_host().edit_disk(disk => { disk.ignores_case = true })
     result = run_command("make work store")
@@ -635,7 +632,7 @@ fn add_original(name: Str, kind: Kind) {
 
 test "of any two entries that the store takes for one, the first is whole and the second is left out"
     with scenarios {
-  with_tool(() => {
+  with_source(() => {
     add_original("X", each(Kind.all))
     wanted = describe("work")[1..]
     match each(0..3) {
@@ -659,7 +656,7 @@ fn kill_make_at(operation: Int) {
 }
 
 test "a killed snapshot is continued, and follows what has changed since" with scenarios {
-  with_tool(() => {
+  with_source(() => {
     write_file("work/sub/c", "three")
     wait(1h)
     first = make()
@@ -690,7 +687,7 @@ test "a killed snapshot is continued, and follows what has changed since" with s
 }
 
 test "what was copied before the disk filled up isn't copied again" with scenarios {
-  with_tool(() => {
+  with_source(() => {
     write_file("work/z", "z".repeat(5000))
     main_host().edit_disk(disk => { disk.free_bytes = 1000 })
     expect run_command("make work store").exit_code == 1
@@ -703,7 +700,7 @@ test "what was copied before the disk filled up isn't copied again" with scenari
 }
 
 test "a write that's only refused as its file is closed, as on NFS, fails the run" with scenarios {
-  with_tool(() => {
+  with_source(() => {
     set_disk_fault(:stalled("work/a"))
     process = start_command("make work store")
     wait(1s)
@@ -716,7 +713,7 @@ test "a write that's only refused as its file is closed, as on NFS, fails the ru
 
 test "a leftover link is made again, and a leftover whose original goes meanwhile is dropped"
     with scenarios {
-  with_tool(() => {
+  with_source(() => {
     file_details.make_symlink("a", at: "work/link")
     write_file("store/.linksnap-unfinished/notes", "stale")
     file_details.make_symlink("stale", at: "store/.linksnap-unfinished/link")
@@ -734,7 +731,7 @@ test "a leftover link is made again, and a leftover whose original goes meanwhil
 
 test "a read-only unfinished tree is continued, and loses a file whose original is now a pipe"
     with scenarios {
-  with_tool(() => {
+  with_source(() => {
     write_file("store/.linksnap-unfinished/pipe", "stale")
     file_details.chmod("store/.linksnap-unfinished", 0o555)
     file_details.make_pipe("work/pipe", 0o644)
@@ -753,7 +750,7 @@ fn make_slowly() -> Int? {
 }
 
 test "files from before a checkpoint are continued unread, unless they've changed" with scenarios {
-  with_tool(() => {
+  with_source(() => {
     write_file("work/z", "z".repeat(5000))
     io.sync_tree("work")
     wait(1h)
@@ -784,7 +781,7 @@ test "files from before a checkpoint are continued unread, unless they've change
 
 test "whatever stops a first snapshot, the one that continues it survives a power cut"
     with scenarios {
-  with_tool(() => {
+  with_source(() => {
     write_file("work/large", "l".repeat(5000))
     io.sync_tree("work")
     wait(1h)
@@ -796,7 +793,7 @@ test "whatever stops a first snapshot, the one that continues it survives a powe
 }
 
 test "what a failed sync lost isn't kept, even if the records have been deleted" with scenarios {
-  with_tool(() => {
+  with_source(() => {
     write_file("work/large", "l".repeat(5000))
     io.sync_tree("work")
     wait(1h)
@@ -810,7 +807,7 @@ test "what a failed sync lost isn't kept, even if the records have been deleted"
 
 test "an ordinary user owns the copies of a colleague's files, and still shares them"
     with scenarios {
-  with_tool(() => {
+  with_source(() => {
     file_details.chown("work/a", 1001, 50)
     file_details.chmod("work/a", 0o4775)
     file_details.chown("work", 1000, 0)
@@ -831,7 +828,7 @@ test "an ordinary user owns the copies of a colleague's files, and still shares 
 }
 
 test "what's private in the source is never open to others, even while it's copied" with scenarios {
-  with_tool(() => {
+  with_source(() => {
     file_details.chmod("work/a", 0o600)
     file_details.chmod("work/sub", 0o700)
     _ = make_while(() => {
@@ -845,7 +842,7 @@ test "what's private in the source is never open to others, even while it's copi
 }
 
 test "a new store is private" with scenarios {
-  with_tool(() => {
+  with_source(() => {
     _ = make()
     expect metadata("store").mode == 0o700
   })
@@ -853,7 +850,7 @@ test "a new store is private" with scenarios {
 
 test "at every moment a new store is private, and an old one and those above have their usual modes"
     with scenarios {
-  with_tool(() => {
+  with_source(() => {
     old_mode: Int? = each(none, 0o775)
     if old_mode is some(mode) {
       io.make_folders("backups/team/store")
@@ -879,7 +876,7 @@ test "at every moment a new store is private, and an old one and those above hav
 }
 
 test "snapshots that are made in the same second get different dates" with scenarios {
-  with_tool(() => {
+  with_source(() => {
     expect [make(), make()] == ["store/2027-03-01T090000Z", "store/2027-03-01T090001Z"]
     io.make_folders("store/2027-03-01T090002Z.partial")
     expect make() == "store/2027-03-01T090003Z"
@@ -888,7 +885,7 @@ test "snapshots that are made in the same second get different dates" with scena
 
 test "a store inside the source isn't copied, and a source inside the store is refused"
     with scenarios {
-  with_tool(() => {
+  with_source(() => {
     // The first run lists the source before it makes the store, so only the second meets that.
     for date in ["2027-03-01T090000Z", "2027-03-01T090001Z"] {
       expect run_command("make work work/store").exit_code == 0
@@ -907,7 +904,7 @@ test "a store inside the source isn't copied, and a source inside the store is r
 
 test "whatever fails, a snapshot that's listed as complete is whole, and the earlier one is as it was"
     with scenarios {
-  with_tool(() => {
+  with_source(() => {
     first = make()
     before = describe(first)
     write_file("work/a", "changed")
@@ -923,7 +920,7 @@ test "whatever fails, a snapshot that's listed as complete is whole, and the ear
 }
 
 test "a second run is refused while the first is at work" with scenarios {
-  with_tool(() => {
+  with_source(() => {
     (first, second) = sim.pause_at_file_operation(
       each(1..=last_operation),
       1m,
@@ -941,7 +938,7 @@ test "a second run is refused while the first is at work" with scenarios {
 
 test "a run whose records are deleted never changes a snapshot that another run has made"
     with scenarios {
-  with_tool(() => {
+  with_source(() => {
     (_, seen) = sim.pause_at_file_operation(
       each(1..=last_operation),
       1m,
@@ -960,7 +957,7 @@ test "a run whose records are deleted never changes a snapshot that another run 
 }
 
 test "a listing has each snapshot's state, and nothing else in the store" with scenarios {
-  with_tool(() => {
+  with_source(() => {
     write_file("store/2027-01-06T060053Z.partial/a", "")
     write_file("store/2027-01-05T060053Z/a", "")
     write_file("store/.linksnap-unfinished/a", "")
@@ -977,7 +974,7 @@ test "a listing has each snapshot's state, and nothing else in the store" with s
 }
 
 test "a snapshot that can't be measured gets no figures, and the rest are listed" with scenarios {
-  with_tool(() => {
+  with_source(() => {
     write_file("store/2027-01-05T060053Z/private/a", "")
     write_file("store/2027-01-06T060053Z/a", "")
     file_details.chmod("store/2027-01-05T060053Z/private", 0)
@@ -993,7 +990,7 @@ test "a snapshot that can't be measured gets no figures, and the rest are listed
 }
 
 test "a listing during a run never calls the unfinished snapshot complete" with scenarios {
-  with_tool(() => {
+  with_source(() => {
     _ = sim.pause_at_file_operation(each(1..=last_operation), 1m, make, _ => {
       for path in finished() { expect describe(path) == describe("work") }
     })
@@ -1001,7 +998,7 @@ test "a listing during a run never calls the unfinished snapshot complete" with 
 }
 
 test "mistakes on the command line" with scenarios {
-  with_tool(() => {
+  with_source(() => {
     expect run_command("list x")
       == CommandResult { exit_code: 1, stderr: "linksnap: \"x\": no such file or folder\n" }
     expect run_command("make x store").exit_code == 1 and not io.exists("store")

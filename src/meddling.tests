@@ -2,8 +2,9 @@
 import io
 import sim
 import server/scenarios { read_file, run_command, write_file }
-import ./helpers { Operation, describe, finished, make, make_held_at }
-import ./main
+import ./tests/helpers/commands { Operation, finished, make, make_held_at }
+import ./tests/helpers/files { describe }
+import ./tests/helpers/scenes { with_files }
 
 table Place | path: Str {
   top       | "a"
@@ -52,7 +53,7 @@ test "a path that has a file all through a run has one in its snapshot" (
   changes: List<Change>,
   operation: Operation,
 ) with scenarios {
-  scenarios.run(main.main, autostart: false, () => {
+  with_files([], () => {
     for place in Place.all { write_file("work/{place.path}", "old") }
     (result, _) = sim.pause_at_file_operation(
       operation,
@@ -93,7 +94,7 @@ test "whatever is moved while a file is being copied is in the snapshot at its n
   moves: List<Move>,
   held: Place,
 ) with scenarios {
-  scenarios.run(main.main, autostart: false, () => {
+  with_files([], () => {
     for place in Place.all { write_file("work/{place.path}", place.name) }
     io.make_folders("work/archive/old")
     io.make_folders("work/waiting")

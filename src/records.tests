@@ -2,8 +2,9 @@
 import file_details
 import io
 import server/scenarios { main_host, run_command, wait, write_file }
-import ./helpers { check_unchanged, counts_of_make, describe, hourly, make }
-import ./main
+import ./tests/helpers/commands { check_unchanged, counts_of_make, hourly, make }
+import ./tests/helpers/files { describe }
+import ./tests/helpers/scenes { with_files }
 
 // Makes a snapshot that has to ignore a record, and one more that has nothing to report. Returns
 // what the first printed.
@@ -16,10 +17,8 @@ fn make_ignoring() -> Text {
 }
 
 test "a folder in place of a record of captures is ignored" with scenarios {
-  scenarios.run(
-    main.main,
-    autostart: false,
-    files: [
+  with_files(
+    [
       ("work/a", "new\n"),
       ("store/2020-01-01T000000Z/a", "old\n"),
       ("store/.linksnap/captures/2020-01-01T000000Z/x", "x"),
@@ -29,10 +28,8 @@ test "a folder in place of a record of captures is ignored" with scenarios {
 }
 
 test "a folder in place of a checkpoint is ignored" with scenarios {
-  scenarios.run(
-    main.main,
-    autostart: false,
-    files: [
+  with_files(
+    [
       ("work/a", "new\n"),
       ("store/.linksnap-unfinished/a", "old\n"),
       ("store/.linksnap/progress/intact", ""),
@@ -43,15 +40,10 @@ test "a folder in place of a checkpoint is ignored" with scenarios {
 }
 
 test "a store that can't be locked fails the run" with scenarios {
-  scenarios.run(
-    main.main,
-    autostart: false,
-    files: [("work/a", "new\n"), ("store/.linksnap", "not a folder\n")],
-    () => {
-      result = run_command("make work store")
-      expect result.exit_code == 1 and result.stdout == "" and result.stderr.contains(".linksnap")
-    },
-  )
+  with_files([("work/a", "new\n"), ("store/.linksnap", "not a folder\n")], () => {
+    result = run_command("make work store")
+    expect result.exit_code == 1 and result.stdout == "" and result.stderr.contains(".linksnap")
+  })
 }
 
 // What's found in place of a record, or of a folder of them.
@@ -85,8 +77,8 @@ fn obstruct(name: Str, obstacle: Obstacle) {
 
 // Plays a scene in which one snapshot has been made, of a file at rest. It's passed that one's
 // name.
-fn with_snapshot(scene: fn(Str)) {
-  scenarios.run(main.main, autostart: false, files: [("work/a", "one")], () => {
+fn with_one_recorded_file(scene: fn(Str)) {
+  with_files([("work/a", "one")], () => {
     wait(1h)
     source = describe("work")
     scene(make().trim_prefix("store/"))
@@ -95,7 +87,7 @@ fn with_snapshot(scene: fn(Str)) {
 }
 
 test "whatever keeps the captures from being read, files are compared instead" with scenarios {
-  with_snapshot(last => {
+  with_one_recorded_file(last => {
     obstacle = each(Obstacle.all)
     is_whole_folder = obstacle is not :holds_closed_folder and each(false, true)
     obstruct(if is_whole_folder { "captures" } else { "captures/{last}" }, obstacle)
@@ -104,7 +96,7 @@ test "whatever keeps the captures from being read, files are compared instead" w
 }
 
 test "an idle run ignores captures that it can't read, and replaces them" with scenarios {
-  with_snapshot(last => {
+  with_one_recorded_file(last => {
     obstacle = each(Obstacle.all)
     is_whole_folder = obstacle is not :holds_closed_folder and each(false, true)
     obstruct(if is_whole_folder { "captures" } else { "captures/{last}" }, obstacle)
@@ -117,7 +109,7 @@ test "an idle run ignores captures that it can't read, and replaces them" with s
 
 test "an idle run reports a damaged record once, even if it has no captures to put there"
     with scenarios {
-  scenarios.run(main.main, autostart: false, files: [("work/a", "fresh")], () => {
+  with_files([("work/a", "fresh")], () => {
     last = make().trim_prefix("store/")
     write_file("store/.linksnap/captures/{last}", "damaged")
     expect run_command(hourly).stderr.starts_with("linksnap: ignored ")
@@ -126,7 +118,7 @@ test "an idle run reports a damaged record once, even if it has no captures to p
 }
 
 test "whatever keeps a run's progress from being read, it's continued" with scenarios {
-  with_snapshot(last => {
+  with_one_recorded_file(last => {
     io.Folder.open_to_edit("store").rename(last, ".linksnap-unfinished")
     write_file("store/.linksnap/progress/intact", "")
     name = each("progress/1", "progress/intact", "progress")
@@ -139,7 +131,7 @@ test "whatever keeps a run's progress from being read, it's continued" with scen
 }
 
 test "a folder of records that can be listed but not entered is ignored" with scenarios {
-  with_snapshot(_ => {
+  with_one_recorded_file(_ => {
     path = "store/.linksnap/{each("captures", "progress")}"
     file_details.set_metadata(io.Folder.open_to_edit("."), path, mode: each(0o600, 0o444))
     _ = make_ignoring()
@@ -147,7 +139,7 @@ test "a folder of records that can be listed but not entered is ignored" with sc
 }
 
 test "nothing that's in the way of a new record fails a run" with scenarios {
-  with_snapshot(_ => {
+  with_one_recorded_file(_ => {
     obstruct(
       each("captures/2027-03-01T100001Z", "progress/1", "progress/intact"),
       each(Obstacle.all),
@@ -158,7 +150,7 @@ test "nothing that's in the way of a new record fails a run" with scenarios {
 }
 
 test "a record that can't even be removed is reported, and fails no run" with scenarios {
-  with_snapshot(last => {
+  with_one_recorded_file(last => {
     write_file("store/.linksnap/progress/1", "x")
     stuck: List<Text> = ["store/.linksnap/captures/{last}", "store/.linksnap/progress/1"]
     main_host().edit_disk(disk => { disk.denied = stuck })

@@ -7,11 +7,12 @@ import unix { FileControl }
 import server/scenarios {
   kill, main_host, run_command, set_disk_fault, start_command, wait, write_file,
 }
-import ./helpers { check_unchanged, describe, finished, make, metadata }
-import ./main
+import ./tests/helpers/commands { check_unchanged, finished, make }
+import ./tests/helpers/files { describe, metadata }
+import ./tests/helpers/scenes { with_files }
 
 test "a file that filled the store takes no room once it's deleted" with scenarios {
-  scenarios.run(main.main, autostart: false, files: [("work/docs/notes", "v1")], () => {
+  with_files([("work/docs/notes", "v1")], () => {
     _ = make()
     (count, size) = each((1, 50_000), (40, 1000))
     for number in 0..count { write_file("work/video/{number}", "f".repeat(size)) }
@@ -90,7 +91,7 @@ test "a run fits if its snapshot does, whatever was left, and it continues all t
   after: [Form?; 4],
   is_at_rest: Bool,
 ) with scenarios {
-  scenarios.run(main.main, autostart: false, () => {
+  with_files([], () => {
     io.make_folders("work/sub/deep")
     for place in Place.all { shape(place, :file(:first)) }
     earlier = make()
@@ -142,7 +143,7 @@ test "a run fits if its snapshot does, whatever was left, and it continues all t
 }
 
 test "nor do the records of files that have gone take any room" with scenarios {
-  scenarios.run(main.main, autostart: false, files: [("work/kept", "kept")], () => {
+  with_files([("work/kept", "kept")], () => {
     for number in 0..40 { write_file("work/video/{number}", "") }
     write_file("work/y", "")
     write_file("work/z", "")
@@ -167,7 +168,7 @@ test "nor do the records of files that have gone take any room" with scenarios {
 }
 
 test "nor does the test for ACLs stop a run that has yet to make room" with scenarios {
-  scenarios.run(main.main, autostart: false, files: [("work/a", "one")], () => {
+  with_files([("work/a", "one")], () => {
     write_file("{tree}/film", "the start of a film")
     FileControl.set_attribute.answer_next(:failed(:full))
     expect describe(make()) == describe("work")
@@ -184,10 +185,8 @@ fn check_beside_old_snapshot() {
 }
 
 test "drop refuses the unfinished snapshot, and make continues it" with scenarios {
-  scenarios.run(
-    main.main,
-    autostart: false,
-    files: [
+  with_files(
+    [
       ("work/docs/notes", "v2\n"),
       ("work/docs/report", "report\n"),
       ("work/video/clip", "clip\n"),
@@ -209,7 +208,7 @@ test "drop refuses the unfinished snapshot, and make continues it" with scenario
 }
 
 test "the longest names are kept in a store that takes them" with scenarios {
-  scenarios.run(main.main, autostart: false, () => {
+  with_files([], () => {
     for path in ["a", "m".repeat(255), "{"n".repeat(255)}/b", "z"] {
       write_file("work/{path}", "x")
     }

@@ -3,8 +3,9 @@ import io
 import sim
 import system { Disk }
 import server/scenarios { HostProcess, read_file, set_disk_fault, start_command, wait, write_file }
-import ./helpers { hourly, make, rewrite_in_same_tick }
-import ./main
+import ./tests/helpers/commands { hourly, make }
+import ./tests/helpers/files { rewrite_in_same_tick }
+import ./tests/helpers/scenes { with_files }
 
 // A file is known by its whole path once it's caught changing, which its name only is at the top.
 const paths: List<Str> = ["a", "sub/deep/a"]
@@ -31,7 +32,7 @@ fn start_held_run(path: Str, contents: Str, reading: Reading) -> HostProcess {
 
 test "a file that's caught in a rewrite of a byte every 10 ms is kept once that's done"
     with scenarios {
-  scenarios.run(main.main, autostart: false, () => {
+  with_files([], () => {
     path = each(paths)
     process = start_held_run(path, "o".repeat(128), each(Reading.all))
     Disk.read_at.answer_next(:ok(0))  // So it's caught changing.
@@ -73,7 +74,7 @@ const file_operations = 45
 test "a file whose rewrite begins while it's read is kept whole, or is left out if that goes on"
     with scenarios {
   set_time_limit(120s)
-  scenarios.run(main.main, autostart: false, () => {
+  with_files([], () => {
     (path, writer, reading) = (each(paths), each(Writer.all), each(Reading.all))
     (before, after) = ("o".repeat(writer.writes), "n".repeat(writer.writes))
     process = start_held_run(path, before, reading)
@@ -114,7 +115,7 @@ test "a file whose rewrite begins while it's read is kept whole, or is left out 
 }
 
 test "a file that's caught once costs a second, and other files wait for nothing" with scenarios {
-  scenarios.run(main.main, autostart: false, () => {
+  with_files([], () => {
     for name in ["a", "b", "c"] { write_file("work/{name}", "fresh") }
     _writer = io.open_to_write("work/c")
     is_caught = each(false, true)
@@ -127,7 +128,7 @@ test "a file that's caught once costs a second, and other files wait for nothing
 
 test "a file that's caught once has to hold still for a second, whichever step caught it"
     with scenarios {
-  scenarios.run(main.main, autostart: false, () => {
+  with_files([], () => {
     sim.set_max_delay(0ms)
     process = start_held_run(each(paths), "fresh", each(Reading.all))
     Disk.read_at.answer_next(:ok(0))

@@ -4,8 +4,11 @@ import io
 import sim
 import unix { FileIdentity, FileInfo }
 import server/scenarios { CommandResult, main_host, run_command, write_file }
-import ./helpers { bytes_held, describe, finished, is_shared, last_operation, make }
-import ./stores { check_dry_and_real, check_refused, with_store }
+import ./tests/helpers/commands {
+  check_dry_and_real, check_refused, finished, last_operation, make,
+}
+import ./tests/helpers/files { bytes_held, describe, is_shared }
+import ./tests/helpers/scenes { with_store }
 
 const first = "2027-01-01T090000Z"
 const second = "2027-01-02T090000Z"

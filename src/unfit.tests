@@ -4,8 +4,9 @@ import io
 import system { At, Disk, FileAccess, FolderAccess, Fs, FsError, OpenFile, OpenMode }
 import unix { FileControl, FileInfo }
 import server/scenarios { CommandResult, main_host, run_command, wait, write_file }
-import ./helpers { describe, finished, is_shared, make, metadata }
-import ./privacy { acl_of, main_with_acls, set_acl, shuts_one_out }
+import ./tests/helpers/acls { acl_of, main_with_acls, set_acl, shuts_one_out }
+import ./tests/helpers/commands { finished, make }
+import ./tests/helpers/files { describe, is_shared }
 
 const max_name_bytes = 143
 

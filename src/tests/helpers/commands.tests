@@ -1,11 +1,6 @@
-// Helpers for the tests that run main. Their source is the folder work, and their store is store.
-import file_details
-import io
-import unix { Metadata }
-import server/scenarios {
-  CommandResult, main_host, run_command, set_disk_fault, start_command, wait,
-}
-import ./stamps
+// Helpers that run commands. The source is the folder work, and the store is store.
+import server/scenarios { CommandResult, run_command, set_disk_fault, start_command, wait }
+import ./files { bytes_held, describe }
 
 // More file operations than a run in these tests makes.
 pub const last_operation = 350
@@ -70,56 +65,23 @@ pub fn finished() -> List<Text> {
   rows.filter(row => row[1] == "complete").map(row => "store/{row[0]}")
 }
 
-pub fn metadata(path: Str) -> Metadata {
-  file_details.metadata_in(io.Folder.open_to_read("."), path) else panic("{path} is missing")
+// Runs a command dry and then for real. Both have to print the same, and report the space that
+// comes back. Returns what the second printed.
+pub fn check_dry_and_real(command: Str) -> Text {
+  before = describe("store")
+  held = bytes_held(["store"])
+  dry = run_command("{command} --bytes --dry-run")
+  expect dry.exit_code == 0 and dry.stderr == "" and describe("store") == before
+
+  real = run_command("{command} --bytes")
+  expect real.exit_code == 0 and real.stderr == ""
+  expect dry.stdout == "{real.stdout.trim_end()} (dry run)\n"
+  expect real.stdout.ends_with(" {held - bytes_held(["store"])} freed\n")
+  real.stdout
 }
 
-// Whether two snapshots have one stored file at this path.
-pub fn is_shared(first: Str, second: Str, path: Str) -> Bool {
-  metadata("{first}/{path}").is_same_file(metadata("{second}/{path}"))
-}
-
-// Writes over the start of a file, and puts its modification time back.
-pub fn rewrite_keeping_time(path: Str, text: Str) {
-  modified = metadata(path).modified
-  file = io.Folder.open_to_edit(".").open_to_write(path)
-  file.write_at(0, text)
-  file_details.set_metadata(file, modified: modified)
-}
-
-// Changes a file's bytes and none of its timestamps, as a write within one tick of the clock does.
-pub fn rewrite_in_same_tick(path: Str, text: Str) {
-  before = stamps.of(metadata(path))
-  main_host().edit_disk(disk => { disk.files[path] = copy text.bytes })
-  expect stamps.of(metadata(path)) == before
-}
-
-// Returns a line for the folder and for each thing below it, with all that a snapshot has to keep.
-pub fn describe(path: Str) -> List<Text> {
-  top = io.Folder.open_to_read(".").subfolder(path)
-  names: List<Text> = [""] + top.walk(enter: _ => true).map(entry => entry.name)
-  names.map(name => {
-    found = metadata(if name == "" { path } else { "{path}/{name}" })
-    held = match found.kind {
-      :file => top.read(name)
-      :link => file_details.link_target_in(top, name)
-      else => []
-    }
-
-    owner = "{found.user}:{found.group}"
-    "{name} {found.kind} {found.mode.to_radix(8, 4)} {owner} {found.modified} {held.utf8_lossy()}"
-  })
-}
-
-// The bytes that everything in these folders takes, with each stored file counted once.
-pub fn bytes_held(folders: [Text]) -> Int {
-  var by_inode = Map<Int, Int>()
-  for folder in folders {
-    below = io.Folder.open_to_read(".").walk(folder, enter: _ => true)
-    for path in [folder] + below.map(entry => "{folder}/{entry.name}") {
-      by_inode[metadata(path).inode] = metadata(path).blocks * 512
-    }
-  }
-
-  by_inode.values().sum()
+// Runs a command that has to print nothing but a message, which has `complaint` in it.
+pub fn check_refused(command: Str, exit_code: Int, complaint: Str) {
+  result = run_command(command)
+  expect result.exit_code == exit_code and result.stdout == "" and result.stderr.contains(complaint)
 }
