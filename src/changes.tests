@@ -5,8 +5,10 @@ import system { FileTime }
 import unix { Process }
 import server/scenarios { CommandResult, main_host, move_clock, run_command, wait, write_file }
 import ./tests/helpers/commands {
-  check_changed, check_unchanged, counts_of_make, finished, hourly, make,
+  check_changed, check_unchanged, counts_of, counts_of_make, finished, hourly, make, name_of,
+  snapshot_of,
 }
+import ./tests/helpers/faults { set_free_bytes }
 import ./tests/helpers/files { describe, metadata, rewrite_in_same_tick, rewrite_keeping_time }
 import ./tests/helpers/scenes { with_files, with_source }
 
@@ -185,7 +187,7 @@ test "a snapshot is made after a partial one, and an unfinished one is continued
 test "what can't be read gets a snapshot, and just the messages that it would without the option"
     with scenarios {
   with_snapshot_of_every_kind(first => {
-    twin = "twin/{run_command("make work twin").stdout.cut(':').0}"
+    twin = snapshot_of(run_command("make work twin").stdout, store: "twin")
     name = each("a", "sub")
     is_in_source = each(false, true)
     unreadable: List<Text> = if is_in_source {
@@ -199,7 +201,7 @@ test "what can't be read gets a snapshot, and just the messages that it would wi
     result = run_command(hourly)
     plain = run_command("make work twin")
     expect result.exit_code == if is_in_source { 3 } else { 0 }
-    expect result.stdout.cut(':').1 == plain.stdout.cut(':').1
+    expect counts_of(result.stdout) == counts_of(plain.stdout)
     expect result.stderr.contains(unreadable[0])
     expect result.stderr == plain.stderr.replace(twin, first)
   })
@@ -246,7 +248,7 @@ test "what an idle run has compared at rest isn't compared again, and later edit
     check_unchanged(first)
 
     // The next has nothing to record.
-    record = "store/.linksnap/captures/{first.trim_prefix("store/")}"
+    record = "store/.linksnap/captures/{name_of(first)}"
     saved = metadata(record).changed
     wait(1h)
     check_unchanged(first)
@@ -279,12 +281,12 @@ test "an idle run works on a full disk, and keeps the captures that it can't ren
     first = make()
     rewrite_keeping_time("work/a", "one")
     wait(1h)
-    main_host().edit_disk(disk => { disk.free_bytes = 0 })
+    set_free_bytes(0)
     result = run_command(hourly)
     expect result.exit_code == 0 and "store/{result.stdout}" == "{first}: unchanged\n"
     expect result.stderr.starts_with("linksnap: couldn't update the records: ")
 
-    main_host().edit_disk(disk => { disk.free_bytes = 1_000_000 })
+    set_free_bytes(1_000_000)
     expect counts_of_make() == "0 copied (0 B), 2 linked (1 compared)"
   })
 }

@@ -4,11 +4,10 @@ import io
 import sim
 import system { OpenFile }
 import unix { FileInfo, Metadata }
-import server/scenarios {
-  HostProcess, read_file, run_command, set_disk_fault, start_command, wait, write_file,
-}
+import server/scenarios { HostProcess, read_file, set_disk_fault, start_command, wait, write_file }
 import ./tests/helpers/acls { acl_of, main_with_acls, set_acl, shuts_one_out }
-import ./tests/helpers/commands { Operation, finished, last_operation, make_held_at }
+import ./tests/helpers/commands { finished }
+import ./tests/helpers/faults { Operation, make_held_at, run_paused_at, run_paused_at_each }
 import ./tests/helpers/files { metadata, rewrite_in_same_tick }
 import ./tests/helpers/scenes { with_files }
 
@@ -143,12 +142,7 @@ test "however and whenever a folder is closed, what's put below it then isn't ex
   operation: Operation,
 ) with scenarios {
   with_open_store(() => {
-    (result, _) = sim.pause_at_file_operation(
-      operation,
-      1m,
-      () => run_command("make work store"),
-      _ => apply(closure),
-    )
+    (result, _) = run_paused_at(operation, "make work store", () => apply(closure))
 
     check_kept_out(result.exit_code, closure)
   })
@@ -195,19 +189,17 @@ test "nor is it for a moment, in the unfinished tree" with scenarios {
   })
 }
 
+// More file operations than a whole run makes in this scene.
+const open_store_operations = 450
+
 test "nor is what's written to a file just after the file itself is closed" with scenarios {
   with_open_store(() => {
     means = each(Means.mode, :acl)
-    _ = sim.pause_at_file_operation(
-      each(1..=last_operation),
-      1m,
-      () => run_command("make work store"),
-      _ => {
-        if means is :mode { file_details.chmod("work/z", 0o600) }
-        if means is :acl { set_acl("work/z", "access", shuts_one_out) }
-        rewrite_in_same_tick("work/z", "secret")
-      },
-    )
+    _ = run_paused_at_each(open_store_operations, "make work store", () => {
+      if means is :mode { file_details.chmod("work/z", 0o600) }
+      if means is :acl { set_acl("work/z", "access", shuts_one_out) }
+      rewrite_in_same_tick("work/z", "secret")
+    })
 
     expect exposed_in("store") == []
   })

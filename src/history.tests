@@ -1,9 +1,9 @@
 // Plays generated histories of a folder, and checks every snapshot against what the folder held.
 import file_details
 import io
-import sim
-import server/scenarios { kill, run_command, wait, write_file }
-import ./tests/helpers/commands { Operation, check_changed, check_unchanged, finished, make }
+import server/scenarios { run_command, wait, write_file }
+import ./tests/helpers/commands { check_changed, check_unchanged, finished, make }
+import ./tests/helpers/faults { Operation, kill_make_at }
 import ./tests/helpers/files { bytes_held, describe, is_shared, rewrite_keeping_time }
 import ./tests/helpers/scenes { with_files }
 
@@ -72,12 +72,7 @@ test "each snapshot stays as the folder was, shares what it can, and is measured
         } else {
           _ = check_changed()
         }
-        :killed_snapshot(operation) => _ = sim.pause_at_file_operation(
-          operation,
-          1m,
-          () => run_command("make work store"),
-          _ => kill(),
-        )
+        :killed_snapshot(operation) => kill_make_at(operation)
       }
 
       if step is :snapshot | :snapshot_if_changed | :killed_snapshot(_) {

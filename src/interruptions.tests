@@ -1,15 +1,14 @@
 // Drops snapshots while things go wrong.
 import file_details
 import io
-import sim
 import unix { FileControl }
-import server/scenarios { kill, main_host, power_loss, run_command, set_disk_fault, write_file }
-import ./tests/helpers/commands { finished, make }
+import server/scenarios { power_loss, run_command, set_disk_fault, write_file }
+import ./tests/helpers/commands { finished, make, name_of }
+import ./tests/helpers/faults {
+  drop_operations, run_failing_each_call, set_free_bytes, stop_at_each,
+}
 import ./tests/helpers/files { bytes_held, describe }
 import ./tests/helpers/scenes { with_files }
-
-// More file operations than the drop in these tests makes.
-const last_operation = 120
 
 // Plays a scene with three snapshots that share files. It's passed a command that drops the first
 // two, and what each of the three holds, by its path.
@@ -20,7 +19,7 @@ fn with_snapshots(scene: fn(Str, Map<Text, List<Text>>)) {
     var paths: List<Text> = [make(), make()]
     write_file("work/a", "new")
     paths.push(make())
-    going = paths[..2].map(path => path.trim_prefix("store/")).join(" ")
+    going = paths[..2].map(path => name_of(path)).join(" ")
     scene("drop --store store --bytes {going}", Map.of(paths, path => (path, describe(path))))
   })
 }
@@ -62,18 +61,7 @@ test "a kill, and then any failure of the run that carries on, harms no listed s
 
 test "a kill or a power cut at any point harms no listed snapshot" with scenarios {
   with_snapshots((command, wanted) => {
-    operation = each(1..=last_operation)
-    is_power_cut = each(false, true)
-    (_, stopped) = sim.pause_at_file_operation(
-      operation,
-      1m,
-      () => run_command(command),
-      _ => {
-        if is_power_cut { power_loss() } else { kill() }
-      },
-    )
-
-    if operation == last_operation { expect stopped is none }  // So all were tried.
+    stop_at_each(drop_operations, command)
     check_recovery(wanted)
   })
 }
@@ -81,14 +69,7 @@ test "a kill or a power cut at any point harms no listed snapshot" with scenario
 test "whichever one call to the disk fails, what's reported as freed has come back" with scenarios {
   with_snapshots((command, wanted) => {
     held = bytes_held(["store"])
-    call = each(0..=last_operation)
-    main_host().edit_disk(disk => { disk.failing_calls = [call] })
-    result = run_command(command)
-    main_host().edit_disk(disk => {
-      if call == last_operation { expect not disk.failing_calls.is_empty() }  // So all were tried.
-      disk.failing_calls = []
-    })
-
+    result = run_failing_each_call(drop_operations, command)
     freed = held - bytes_held(["store"])
     expect result.stdout.ends_with(" {finished().size} kept, {freed} freed\n")
       or result.stdout == "" and freed == 0
@@ -100,7 +81,7 @@ test "whichever one call to the disk fails, what's reported as freed has come ba
 test "a drop works on a full disk, with or without the records" with scenarios {
   with_snapshots((command, wanted) => {
     if each(false, true) { io.remove_tree("store/.linksnap") }
-    main_host().edit_disk(disk => { disk.free_bytes = 0 })
+    set_free_bytes(0)
     set_disk_fault(:full, optional: true)
     result = run_command(command)
     expect result.exit_code == 0 and result.stderr == "" and finished() == wanted.keys()[2..]

@@ -1,9 +1,9 @@
 // Runs main on stores that have snapshots on their way out.
 import io
-import sim
 import server/scenarios { CommandResult, main_host, run_command, write_file }
 import ./tests/helpers/commands { make }
-import ./tests/helpers/files { describe, is_shared }
+import ./tests/helpers/faults { list_operations, run_paused_at_each }
+import ./tests/helpers/files { describe, is_shared, unfinished }
 import ./tests/helpers/scenes { with_source }
 
 test "a dropping snapshot is listed in order of name" with scenarios {
@@ -54,19 +54,12 @@ test "a snapshot that's dropped during a listing is never shown as complete with
 
     // The drop may get stuck halfway.
     stuck: List<Text> = if each(false, true) { ["store/{going}.dropping/z"] } else { [] }
-    operation = each(1..=60)
-    (result, dropped) = sim.pause_at_file_operation(
-      operation,
-      1m,
-      () => run_command("list store"),
-      _ => {
-        main_host().edit_disk(disk => { disk.denied = stuck })
-        _ = run_command("drop --store store {going}")
-        main_host().edit_disk(disk => { disk.denied = [] })
-      },
-    )
+    (result, _) = run_paused_at_each(list_operations, "list store", () => {
+      main_host().edit_disk(disk => { disk.denied = stuck })
+      _ = run_command("drop --store store {going}")
+      main_host().edit_disk(disk => { disk.denied = [] })
+    })
 
-    if operation == 60 { expect dropped is none }  // So all were tried.
     expect result.exit_code == 0 and result.stderr == ""
     for row in result.stdout.lines().map(line => line.words().list()) {
       if row[0] == going { expect row[2] == "3" }
@@ -78,11 +71,10 @@ test "a dropping snapshot that loses files during a listing still gets figures" 
   with_source(() => {
     dropping = "2027-01-01T090000Z.dropping"
     for path in ["a", "sub/b"] { write_file("store/{dropping}/{path}", "") }
-    (result, _) = sim.pause_at_file_operation(
-      each(1..=60),
-      1m,
-      () => run_command("list store"),
-      _ => run_command("drop --store store {dropping}"),
+    (result, _) = run_paused_at_each(
+      list_operations,
+      "list store",
+      () => run_command("drop --store store {dropping}"),
     )
 
     expect result.exit_code == 0 and result.stderr == ""

@@ -5,12 +5,16 @@ import sim
 import system { Disk, FileTime, Fs, FsError }
 import unix { FileControl, FileInfo, Process }
 import server/scenarios {
-  CommandResult, kill, main_host, move_clock, power_loss, read_file, run_command, set_disk_fault,
+  CommandResult, main_host, move_clock, power_loss, read_file, run_command, set_disk_fault,
   start_command, wait, write_file,
 }
-import ./tests/helpers/commands { counts_of_make, finished, last_operation, make, make_held_at }
+import ./tests/helpers/commands { counts_of_make, finished, make, name_of, snapshot_of }
+import ./tests/helpers/faults {
+  kill_make_at, make_held_at, make_operations, make_while, run_failing_each_call,
+  run_paused_at_each, set_free_bytes,
+}
 import ./tests/helpers/files {
-  describe, is_shared, metadata, rewrite_in_same_tick, rewrite_keeping_time,
+  describe, is_shared, metadata, rewrite_in_same_tick, rewrite_keeping_time, unfinished,
 }
 import ./tests/helpers/scenes { with_source }
 
@@ -127,14 +131,7 @@ test "whichever one call to the disk fails, no snapshot is harmed or wrongly cal
     file_details.make_symlink("a", at: "work/link")
     source = describe("work")
 
-    call = each(0..=last_operation)
-    main_host().edit_disk(disk => { disk.failing_calls = [call] })
-    result = run_command("make work store")
-    main_host().edit_disk(disk => {
-      if call == last_operation { expect not disk.failing_calls.is_empty() }  // So all were tried.
-      disk.failing_calls = []
-    })
-
+    result = run_failing_each_call(make_operations, "make work store")
     expect describe(first) == before and describe("work") == source
     if result.exit_code == 0 { expect finished().size == 2 }
     if result.exit_code == 3 { expect finished() == [first] }
@@ -212,7 +209,7 @@ test "without the last snapshot's captures, files are compared and still shared"
     wait(1h)
     _ = make()
     last = make()
-    captures = "store/.linksnap/captures/{last.trim_prefix("store/")}"
+    captures = "store/.linksnap/captures/{name_of(last)}"
     match each(0..3) {
       0 => io.Folder.open_to_edit(".").remove_tree(last)
       1 => io.remove_tree("store/.linksnap")
@@ -242,14 +239,6 @@ test "after the clock is set back, files are shared with the snapshot that was m
     second = make()
     expect is_shared(second, make(), "a")
   })
-}
-
-// Makes a snapshot, and calls `meddle` just before one of its file operations, each in turn.
-fn make_while(meddle: concurrent fn()) -> Text {
-  operation = each(1..=last_operation)
-  (path, meddled) = sim.pause_at_file_operation(operation, 1m, make, _ => meddle())
-  if operation == last_operation { expect meddled is none }  // So no operation was left out.
-  path
 }
 
 test "a file that changes at any point of its copy is kept whole, old or new" with scenarios {
@@ -375,7 +364,7 @@ test "a folder that has gone by the last look stays, and one that can't be liste
       if change == 2 { file_details.make_symlink("../outside", at: "work/sub") }
     })
 
-    expect describe("store/{result.stdout.cut(':').0}/sub") == before
+    expect describe("{snapshot_of(result.stdout)}/sub") == before
     if change == 0 {
       expect result.exit_code == 3
       expect result.stderr == "linksnap: left out \"work/sub\": access is denied\n"
@@ -476,15 +465,10 @@ test "a file and a symbolic link that swap places meanwhile are tried again" wit
 test "a file that becomes a pipe meanwhile is skipped, and the snapshot is still complete"
     with scenarios {
   with_source(() => {
-    (result, _) = sim.pause_at_file_operation(
-      each(1..=last_operation),
-      1m,
-      () => run_command("make work store"),
-      _ => {
-        io.remove("work/a")
-        file_details.make_pipe("work/a", 0o644)
-      },
-    )
+    (result, _) = run_paused_at_each(make_operations, "make work store", () => {
+      io.remove("work/a")
+      file_details.make_pipe("work/a", 0o644)
+    })
 
     expect result.exit_code == 0
     if result.stderr.contains("skipped the pipe") {
@@ -614,7 +598,7 @@ test "folders whose names are the same to the store aren't merged" with scenario
     write_file("work/Sub/c", "three")
     main_host().edit_disk(disk => { disk.ignores_case = true })
     result = run_command("make work store")
-    expect read_file("store/{result.stdout.cut(':').0}/Sub/c") == "three"
+    expect read_file("{snapshot_of(result.stdout)}/Sub/c") == "three"
     expect result.exit_code == 3 and finished().is_empty()
   })
 }
@@ -646,13 +630,8 @@ test "of any two entries that the store takes for one, the first is whole and th
     result = run_command("make work store")
     expect result.exit_code == 3
     expect result.stderr.starts_with("linksnap: left out \"store/.linksnap-unfinished/x\": ")
-    expect describe("store/{result.stdout.cut(':').0}")[1..] == wanted
+    expect describe(snapshot_of(result.stdout))[1..] == wanted
   })
-}
-
-// Starts a snapshot, and kills it just before this file operation.
-fn kill_make_at(operation: Int) {
-  _ = sim.pause_at_file_operation(operation, 1m, () => run_command("make work store"), _ => kill())
 }
 
 test "a killed snapshot is continued, and follows what has changed since" with scenarios {
@@ -666,10 +645,10 @@ test "a killed snapshot is continued, and follows what has changed since" with s
     file_details.chmod("work/new", 0o555)
     wait(1h)
 
-    operation = each(1..=last_operation)
+    operation = each(1..=make_operations)
     kill_make_at(operation)
     earlier = finished()
-    if operation == last_operation { expect earlier.size == 2 }
+    if operation == make_operations { expect earlier.size == 2 }
     for path in earlier { expect path == first or describe(path) == describe("work") }
 
     // The leftovers of sub/b and sub/c are other names for the first snapshot's files.
@@ -689,11 +668,11 @@ test "a killed snapshot is continued, and follows what has changed since" with s
 test "what was copied before the disk filled up isn't copied again" with scenarios {
   with_source(() => {
     write_file("work/z", "z".repeat(5000))
-    main_host().edit_disk(disk => { disk.free_bytes = 1000 })
+    set_free_bytes(1000)
     expect run_command("make work store").exit_code == 1
     expect finished().is_empty() and run_command("list store").stdout.contains("unfinished")
 
-    main_host().edit_disk(disk => { disk.free_bytes = 1_000_000 })
+    set_free_bytes(1_000_000)
     expect counts_of_make() == "1 copied (4.9 KiB), 0 linked, 2 continued (2 compared)"
     expect describe(finished()[0]) == describe("work")
   })
@@ -754,9 +733,9 @@ test "files from before a checkpoint are continued unread, unless they've change
     write_file("work/z", "z".repeat(5000))
     io.sync_tree("work")
     wait(1h)
-    main_host().edit_disk(disk => { disk.free_bytes = 1000 })
+    set_free_bytes(1000)
     expect make_slowly() == 1
-    main_host().edit_disk(disk => { disk.free_bytes = 1_000_000 })
+    set_free_bytes(1_000_000)
 
     match each(0..4) {
       0 => expect counts_of_make() == "1 copied (4.9 KiB), 0 linked, 2 continued (1 compared)"
@@ -857,16 +836,11 @@ test "at every moment a new store is private, and an old one and those above hav
       file_details.chmod("backups/team/store", mode)
     }
 
-    (result, _) = sim.pause_at_file_operation(
-      each(1..=last_operation),
-      1m,
-      () => run_command("make work backups/team/store"),
-      _ => {
-        if io.exists("backups/team/store") {
-          expect metadata("backups/team/store").mode == (old_mode else 0o700)
-        }
-      },
-    )
+    (result, _) = run_paused_at_each(make_operations, "make work backups/team/store", () => {
+      if io.exists("backups/team/store") {
+        expect metadata("backups/team/store").mode == (old_mode else 0o700)
+      }
+    })
 
     expect result.exit_code == 0 and result.stderr == ""
     expect ["backups", "backups/team", "backups/team/store"].map(path => metadata(path).mode)
@@ -921,12 +895,8 @@ test "whatever fails, a snapshot that's listed as complete is whole, and the ear
 
 test "a second run is refused while the first is at work" with scenarios {
   with_source(() => {
-    (first, second) = sim.pause_at_file_operation(
-      each(1..=last_operation),
-      1m,
-      () => run_command("make work store"),
-      _ => run_command("make work store"),
-    )
+    (first, second) =
+      run_paused_at_each(make_operations, "make work store", () => run_command("make work store"))
 
     busy = "linksnap: another run is making a snapshot in this store\n"
     expect first.exit_code == 0
@@ -939,16 +909,11 @@ test "a second run is refused while the first is at work" with scenarios {
 test "a run whose records are deleted never changes a snapshot that another run has made"
     with scenarios {
   with_source(() => {
-    (_, seen) = sim.pause_at_file_operation(
-      each(1..=last_operation),
-      1m,
-      () => run_command("make work store"),
-      _ => {
-        io.remove_tree("store/.linksnap")
-        _ = run_command("make work store")
-        finished().map(path => (path, describe(path)))
-      },
-    )
+    (_, seen) = run_paused_at_each(make_operations, "make work store", () => {
+      io.remove_tree("store/.linksnap")
+      _ = run_command("make work store")
+      finished().map(path => (path, describe(path)))
+    })
 
     for (path, lines) in seen else [] { expect describe(path) == lines }
     _ = make()
@@ -991,7 +956,7 @@ test "a snapshot that can't be measured gets no figures, and the rest are listed
 
 test "a listing during a run never calls the unfinished snapshot complete" with scenarios {
   with_source(() => {
-    _ = sim.pause_at_file_operation(each(1..=last_operation), 1m, make, _ => {
+    _ = make_while(() => {
       for path in finished() { expect describe(path) == describe("work") }
     })
   })

@@ -1,8 +1,8 @@
 // Makes generated changes to the source in the middle of a run, and checks what the snapshot holds.
 import io
-import sim
-import server/scenarios { read_file, run_command, write_file }
-import ./tests/helpers/commands { Operation, finished, make, make_held_at }
+import server/scenarios { read_file, write_file }
+import ./tests/helpers/commands { finished, make }
+import ./tests/helpers/faults { Operation, make_held_at, run_paused_at }
 import ./tests/helpers/files { describe }
 import ./tests/helpers/scenes { with_files }
 
@@ -55,14 +55,9 @@ test "a path that has a file all through a run has one in its snapshot" (
 ) with scenarios {
   with_files([], () => {
     for place in Place.all { write_file("work/{place.path}", "old") }
-    (result, _) = sim.pause_at_file_operation(
-      operation,
-      1m,
-      () => run_command("make work store"),
-      _ => {
-        for number, change in changes { apply(change, number) }
-      },
-    )
+    (result, _) = run_paused_at(operation, "make work store", () => {
+      for number, change in changes { apply(change, number) }
+    })
 
     // Only the loss of the source itself may cost the snapshot.
     may_fail = changes.any(change => change is :replace(:top, _))

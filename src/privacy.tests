@@ -8,7 +8,9 @@ import ./store { Captures }
 import ./tests/helpers/acls {
   acl_of, main_with_acls, main_with_acls_in_source, set_acl, shuts_one_out,
 }
-import ./tests/helpers/commands { check_changed, check_unchanged, counts_of_make, finished, make }
+import ./tests/helpers/commands {
+  check_changed, check_unchanged, counts_of_make, finished, make, name_of,
+}
 import ./tests/helpers/files { metadata }
 
 test "in a store without ACLs, the copy of what has one is private, and is still shared"
@@ -95,7 +97,7 @@ test "a copy that lacks its ACL is made again, though its record is from before 
       wait(1h)
       first = make()
       set_acl("{first}/a", "access", [])
-      record = "store/.linksnap/captures/{first.trim_prefix("store/")}"
+      record = "store/.linksnap/captures/{name_of(first)}"
       var captures = bytes.try_decode<Captures>(io.Folder.open_to_read(".").read(record))
         else panic("it was just saved")
       for path in ["a", "b"] { captures.by_path[path].acl = none }

@@ -2,8 +2,10 @@
 import file_details
 import io
 import server/scenarios { main_host, run_command, wait, write_file }
-import ./tests/helpers/commands { check_unchanged, counts_of_make, hourly, make }
-import ./tests/helpers/files { describe }
+import ./tests/helpers/commands {
+  check_unchanged, counts_of_make, hourly, make, name_of, snapshot_of,
+}
+import ./tests/helpers/files { describe, make_unfinished }
 import ./tests/helpers/scenes { with_files }
 
 // Makes a snapshot that has to ignore a record, and one more that has nothing to report. Returns
@@ -11,7 +13,7 @@ import ./tests/helpers/scenes { with_files }
 fn make_ignoring() -> Text {
   result = run_command("make work store")
   expect result.exit_code == 0 and result.stderr.starts_with("linksnap: ignored ")
-  expect describe("store/{result.stdout.cut(':').0}") == describe("work")
+  expect describe(snapshot_of(result.stdout)) == describe("work")
   expect describe(make()) == describe("work")
   result.stdout
 }
@@ -81,7 +83,7 @@ fn with_one_recorded_file(scene: fn(Str)) {
   with_files([("work/a", "one")], () => {
     wait(1h)
     source = describe("work")
-    scene(make().trim_prefix("store/"))
+    scene(name_of(make()))
     expect describe("work") == source
   })
 }
@@ -110,7 +112,7 @@ test "an idle run ignores captures that it can't read, and replaces them" with s
 test "an idle run reports a damaged record once, even if it has no captures to put there"
     with scenarios {
   with_files([("work/a", "fresh")], () => {
-    last = make().trim_prefix("store/")
+    last = name_of(make())
     write_file("store/.linksnap/captures/{last}", "damaged")
     expect run_command(hourly).stderr.starts_with("linksnap: ignored ")
     check_unchanged(last)
@@ -119,8 +121,7 @@ test "an idle run reports a damaged record once, even if it has no captures to p
 
 test "whatever keeps a run's progress from being read, it's continued" with scenarios {
   with_one_recorded_file(last => {
-    io.Folder.open_to_edit("store").rename(last, ".linksnap-unfinished")
-    write_file("store/.linksnap/progress/intact", "")
+    make_unfinished("store/{last}")
     name = each("progress/1", "progress/intact", "progress")
     obstruct(name, each(Obstacle.all))
 

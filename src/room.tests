@@ -1,14 +1,12 @@
 // Continues an interrupted run on a disk that has little room.
 import file_details
 import io
-import sim
 import system { FileTime }
 import unix { FileControl }
-import server/scenarios {
-  kill, main_host, run_command, set_disk_fault, start_command, wait, write_file,
-}
-import ./tests/helpers/commands { check_unchanged, finished, make }
-import ./tests/helpers/files { describe, metadata }
+import server/scenarios { kill, run_command, set_disk_fault, start_command, wait, write_file }
+import ./tests/helpers/commands { check_unchanged, finished, make, snapshot_of }
+import ./tests/helpers/faults { kill_make_at, set_free_bytes }
+import ./tests/helpers/files { describe, metadata, unfinished }
 import ./tests/helpers/scenes { with_files }
 
 test "a file that filled the store takes no room once it's deleted" with scenarios {
@@ -16,18 +14,16 @@ test "a file that filled the store takes no room once it's deleted" with scenari
     _ = make()
     (count, size) = each((1, 50_000), (40, 1000))
     for number in 0..count { write_file("work/video/{number}", "f".repeat(size)) }
-    main_host().edit_disk(disk => { disk.free_bytes = 20_000 })
+    set_free_bytes(20_000)
     expect run_command("make work store").stderr.contains("the disk is full")
 
     io.Folder.open_to_edit(".").remove_tree("work/video")
     io.make_folders("work/video")
     write_file("work/docs/report", "r".repeat(2000))
-    main_host().edit_disk(disk => { disk.free_bytes = 0 })
+    set_free_bytes(0)
     expect describe(make()) == describe("work")
   })
 }
-
-const tree: Str = "store/.linksnap-unfinished"
 
 table Place | path: Str {
   early     | "b"
@@ -99,16 +95,11 @@ test "a run fits if its snapshot does, whatever was left, and it continues all t
     if is_at_rest { wait(1h) }
     match interruption {
       :disk_full(kilobytes) => {
-        main_host().edit_disk(disk => { disk.free_bytes = kilobytes * 1000 })
+        set_free_bytes(kilobytes * 1000)
         _ = run_command("make work store")
-        main_host().edit_disk(disk => { disk.free_bytes = 1_000_000 })
+        set_free_bytes(1_000_000)
       }
-      :kill(operation) => _ = sim.pause_at_file_operation(
-        operation,
-        1m,
-        () => run_command("make work store"),
-        _ => kill(),
-      )
+      :kill(operation) => kill_make_at(operation)
     }
 
     if not io.exists("store/.linksnap-unfinished") { return }
@@ -117,7 +108,7 @@ test "a run fits if its snapshot does, whatever was left, and it continues all t
     }
 
     write_file("work/a", "a".repeat(12_000))  // This needs its room before any leftover is reached.
-    (wanted, shared, left) = (files_in("work"), files_in(earlier), files_in(tree))
+    (wanted, shared, left) = (files_in("work"), files_in(earlier), files_in(unfinished))
     unshared = wanted.filter((path, contents) => shared.get(path) != contents)
     var needed = unshared.map((_, contents) => room_for(contents)).sum() + room_for_records
 
@@ -125,19 +116,19 @@ test "a run fits if its snapshot does, whatever was left, and it continues all t
     if unshared.any((_, contents) => contents.has(0)) { needed += Version.zeros.size }
     held = left
       .map((path, contents) => {
-        if metadata("{tree}/{path}").links == 1 { room_for(contents) } else { 0 }
+        if metadata("{unfinished}/{path}").links == 1 { room_for(contents) } else { 0 }
       })
       .sum()
 
     usable = unshared.count((path, contents) => {
       left.get(path) == contents
-        and metadata("{tree}/{path}").modified == metadata("work/{path}").modified
+        and metadata("{unfinished}/{path}").modified == metadata("work/{path}").modified
         and io.exists("store/.linksnap/progress/intact")
     })
 
-    main_host().edit_disk(disk => { disk.free_bytes = max(needed - held, 0) })
+    set_free_bytes(max(needed - held, 0))
     result = run_command("make work store")
-    expect result.exit_code is 0 | 3 and files_in("store/{result.stdout.cut(':').0}") == wanted
+    expect result.exit_code is 0 | 3 and files_in(snapshot_of(result.stdout)) == wanted
     expect result.stdout.contains(": {unshared.size - usable} copied")
   })
 }
@@ -161,7 +152,7 @@ test "nor do the records of files that have gone take any room" with scenarios {
 
     io.Folder.open_to_edit(".").remove_tree("work/video")
     write_file("work/a", "a".repeat(5000))
-    main_host().edit_disk(disk => { disk.free_bytes = 0 })
+    set_free_bytes(0)
     expect run_command("make work store").stdout.ends_with(" 2 continued (0 compared)\n")
     expect describe(finished()[0]) == describe("work")
   })
@@ -169,7 +160,7 @@ test "nor do the records of files that have gone take any room" with scenarios {
 
 test "nor does the test for ACLs stop a run that has yet to make room" with scenarios {
   with_files([("work/a", "one")], () => {
-    write_file("{tree}/film", "the start of a film")
+    write_file("{unfinished}/film", "the start of a film")
     FileControl.set_attribute.answer_next(:failed(:full))
     expect describe(make()) == describe("work")
   })

@@ -3,8 +3,8 @@ import io
 import sim
 import system { Disk }
 import server/scenarios { HostProcess, read_file, set_disk_fault, start_command, wait, write_file }
-import ./tests/helpers/commands { hourly, make }
-import ./tests/helpers/files { rewrite_in_same_tick }
+import ./tests/helpers/commands { hourly, make, snapshot_of }
+import ./tests/helpers/files { make_unfinished, rewrite_in_same_tick }
 import ./tests/helpers/scenes { with_files }
 
 // A file is known by its whole path once it's caught changing, which its name only is at the top.
@@ -18,10 +18,7 @@ fn start_held_run(path: Str, contents: Str, reading: Reading) -> HostProcess {
   write_file("work/{path}", contents)
   if reading is not :to_copy {
     first = make()
-    if reading is :to_continue {
-      io.Folder.open_to_edit(".").rename(first, "store/.linksnap-unfinished")
-      write_file("store/.linksnap/progress/intact", "")
-    }
+    if reading is :to_continue { make_unfinished(first) }
   }
 
   set_disk_fault(:stalled("work/{path}"))
@@ -44,7 +41,7 @@ test "a file that's caught in a rewrite of a byte every 10 ms is kept once that'
     }
 
     expect process.wait_for_exit(1m) == 0
-    expect read_file("store/{process.stdout().cut(':').0}/{path}") == "n".repeat(128)
+    expect read_file("{snapshot_of(process.stdout())}/{path}") == "n".repeat(128)
   })
 }
 
@@ -103,7 +100,7 @@ test "a file whose rewrite begins while it's read is kept whole, or is left out 
 
     duration = writer.pause * (writer.writes - 1)
     exit_code = process.wait_for_exit(max(4500ms - duration, 0s))
-    kept = read_file("store/{process.stdout().cut(':').0}/{path}")
+    kept = read_file("{snapshot_of(process.stdout())}/{path}")
     if exit_code == 3 {
       expect duration > 2s
         and kept is none

@@ -1,13 +1,11 @@
 // Runs main to drop snapshots.
 import file_details
 import io
-import sim
 import unix { FileIdentity, FileInfo }
 import server/scenarios { CommandResult, main_host, run_command, write_file }
-import ./tests/helpers/commands {
-  check_dry_and_real, check_refused, finished, last_operation, make,
-}
-import ./tests/helpers/files { bytes_held, describe, is_shared }
+import ./tests/helpers/commands { check_dry_and_real, check_refused, finished, make, name_of }
+import ./tests/helpers/faults { make_operations, run_paused_at_each }
+import ./tests/helpers/files { bytes_held, describe, is_shared, unfinished }
 import ./tests/helpers/scenes { with_store }
 
 const first = "2027-01-01T090000Z"
@@ -72,7 +70,7 @@ test "after the last snapshot is dropped, make shares with the newest that's lef
     _ = make()
     write_file("work/a", "changed")
     middle = make()
-    expect run_command("drop --store store {make().trim_prefix("store/")}").exit_code == 0
+    expect run_command("drop --store store {name_of(make())}").exit_code == 0
     expect is_shared(middle, make(), "a")
   })
 }
@@ -91,7 +89,7 @@ test "closed folders are emptied, no link is followed, and what stays is as it w
     for path in ["{going}/sub", going] { file_details.set_metadata(top, path, mode: mode) }
     before = describe(staying)
 
-    result = run_command("drop --store store --bytes {going.trim_prefix("store/")}")
+    result = run_command("drop --store store --bytes {name_of(going)}")
     expect result.exit_code == 0 and finished() == [staying] and describe(staying) == before
     expect result.stdout.ends_with(" {held - bytes_held(["store"])} freed\n")
   })
@@ -129,25 +127,19 @@ test "only one run works in a store at a time, even if it has no records" with s
     other = "drop --store store {second}"
     making = "make work store"
     (paused, meanwhile) = each((dropping, other), (dropping, making), (making, dropping))
-    (one, seen) = sim.pause_at_file_operation(
-      each(1..=last_operation),
-      1m,
-      () => run_command(paused),
-      _ => {
-        is_under_way =
-          io.exists("store/.linksnap-unfinished") or io.exists("store/{first}.dropping")
-        if is_under_way { io.remove_tree("store/.linksnap") }
-        result = run_command(meanwhile)
-        if is_under_way {
-          expect result == CommandResult {
-            exit_code: 1,
-            stderr: "linksnap: another run is at work in this store\n",
-          }
+    (one, seen) = run_paused_at_each(make_operations, paused, () => {
+      is_under_way = io.exists("store/.linksnap-unfinished") or io.exists("store/{first}.dropping")
+      if is_under_way { io.remove_tree("store/.linksnap") }
+      result = run_command(meanwhile)
+      if is_under_way {
+        expect result == CommandResult {
+          exit_code: 1,
+          stderr: "linksnap: another run is at work in this store\n",
         }
+      }
 
-        result
-      },
-    )
+      result
+    })
 
     // Two drops never take the last complete snapshots between them.
     if meanwhile == other {
@@ -212,12 +204,9 @@ test "a dry run works during any other run, and holds none up" with scenarios {
     dry = "drop --store store {second} --dry-run"
     other = each("drop --store store {first}", "make work store")
     (paused, meanwhile) = each((dry, other), (other, dry))
-    (one, _) = sim.pause_at_file_operation(
-      each(1..=last_operation),
-      1m,
-      () => run_command(paused),
-      _ => { expect run_command(meanwhile).exit_code == 0 },
-    )
+    (one, _) = run_paused_at_each(make_operations, paused, () => {
+      expect run_command(meanwhile).exit_code == 0
+    })
 
     expect one.exit_code == 0 and one.stderr == ""
   })

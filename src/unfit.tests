@@ -5,8 +5,8 @@ import system { At, Disk, FileAccess, FolderAccess, Fs, FsError, OpenFile, OpenM
 import unix { FileControl, FileInfo }
 import server/scenarios { CommandResult, main_host, run_command, wait, write_file }
 import ./tests/helpers/acls { acl_of, main_with_acls, set_acl, shuts_one_out }
-import ./tests/helpers/commands { finished, make }
-import ./tests/helpers/files { describe, is_shared }
+import ./tests/helpers/commands { finished, make, snapshot_of }
+import ./tests/helpers/files { describe, is_shared, make_unfinished }
 
 const max_name_bytes = 143
 
@@ -201,7 +201,7 @@ test "whatever the store can't hold is named, and costs the snapshot nothing els
     for run in 0..3 {
       if is_at_rest { wait(1h) }
       result = run_command("make work store")
-      kept = "store/{result.stdout.cut(':').0}"
+      kept = snapshot_of(result.stdout)
       expect result.exit_code == if gaps > 0 { 3 } else { 0 }
       expect describe(kept) == wanted and (run == 0 or result.stdout.contains(": 0 copied"))
       expect result.stderr.count("left out") == gaps
@@ -211,10 +211,7 @@ test "whatever the store can't hold is named, and costs the snapshot nothing els
         if fate is :private { expect acl_of("{kept}/{path}".trim_suffix("/")).is_empty() }
       }
 
-      if run == 0 {
-        io.Folder.open_to_edit(".").rename(kept, "store/.linksnap-unfinished")
-        write_file("store/.linksnap/progress/intact", "")
-      }
+      if run == 0 { make_unfinished(kept) }
     }
   })
 }

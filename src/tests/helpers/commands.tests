@@ -1,24 +1,28 @@
 // Helpers that run commands. The source is the folder work, and the store is store.
-import server/scenarios { CommandResult, run_command, set_disk_fault, start_command, wait }
+import server/scenarios { CommandResult, run_command }
 import ./files { bytes_held, describe }
 
-// More file operations than a run in these tests makes.
-pub const last_operation = 350
+// Returns the path of the snapshot that `make` has named in this output.
+pub fn snapshot_of(output: Str, store: Str = "store") -> Text { "{store}/{output.cut(':').0}" }
 
-pub type Operation = Int where 1 <= it <= last_operation
+// Returns the name of the snapshot at this path.
+pub fn name_of(snapshot: Str) -> Text { snapshot.trim_prefix("store/") }
 
 // Makes a snapshot, which has to be complete, and returns its path.
 pub fn make() -> Text {
   result = run_command("make work store")
   expect result.exit_code == 0 and result.stderr == ""
-  "store/{result.stdout.cut(':').0}"
+  snapshot_of(result.stdout)
 }
+
+// Returns what follows the snapshot's name in the output of `make`.
+pub fn counts_of(output: Str) -> Text { (output.cut(':').1 else "").trim() }
 
 // Like `make`, but returns the counts that it prints, and allows warnings.
 pub fn counts_of_make() -> Text {
   result = run_command("make work store")
   expect result.exit_code == 0
-  (result.stdout.cut(':').1 else "").trim()
+  counts_of(result.stdout)
 }
 
 pub const hourly = "make work store --if-changed"
@@ -26,8 +30,7 @@ pub const hourly = "make work store --if-changed"
 // Runs `hourly`, which has to name this snapshot, and leave all of them and the listing alone.
 pub fn check_unchanged(last: Str) {
   before = describe_store()
-  expect run_command(hourly)
-    == CommandResult { stdout: "{last.trim_prefix("store/")}: unchanged\n" }
+  expect run_command(hourly) == CommandResult { stdout: "{name_of(last)}: unchanged\n" }
   expect describe_store() == before
 }
 
@@ -36,7 +39,7 @@ pub fn check_changed() -> Text {
   before = finished()
   result = run_command(hourly)
   expect result.exit_code == 0 and result.stderr == "" and result.stdout.ends_with(" compared)\n")
-  path = "store/{result.stdout.cut(':').0}"
+  path = snapshot_of(result.stdout)
   expect not before.has(path) and describe(path) == describe("work")
   path
 }
@@ -46,17 +49,6 @@ pub fn describe_store() -> List<Text> {
   lines = describe("store")[1..].filter(line => not line.starts_with(".linksnap/"))
   lines.filter(line => not line.starts_with(".linksnap "))
     + [run_command("list store --bytes").stdout]
-}
-
-// Runs a snapshot, and calls `meddle` while the run is held up at this file.
-pub fn make_held_at<E>(path: Str, meddle: fn() fails E) -> CommandResult {
-  set_disk_fault(:stalled(path))
-  process = start_command("make work store")
-  wait(1s)
-  meddle()
-  set_disk_fault(:ok)
-  exit_code = process.wait_for_exit(1m) else panic("nothing holds it up now")
-  CommandResult { exit_code, stdout: process.stdout(), stderr: process.stderr() }
 }
 
 // Returns the paths of the snapshots that are listed as complete.

@@ -2,7 +2,7 @@
 import file_details
 import io
 import unix { Metadata }
-import server/scenarios { main_host }
+import server/scenarios { main_host, write_file }
 import /src/stamps
 
 pub fn metadata(path: Str) -> Metadata {
@@ -57,4 +57,12 @@ pub fn bytes_held(folders: [Text]) -> Int {
   }
 
   by_inode.values().sum()
+}
+
+pub const unfinished: Str = "store/.linksnap-unfinished"
+
+// Makes a finished snapshot look like the leftovers of a run that had no failed sync.
+pub fn make_unfinished(snapshot: Str) {
+  io.Folder.open_to_edit(".").rename(snapshot, unfinished)
+  write_file("store/.linksnap/progress/intact", "")
 }
