@@ -3,9 +3,9 @@ import io
 import sim
 import system { Disk }
 import server/scenarios { HostProcess, read_file, set_disk_fault, start_command, wait, write_file }
-import ./tests/helpers/commands { hourly, make, snapshot_of }
-import ./tests/helpers/files { make_unfinished, rewrite_in_same_tick }
-import ./tests/helpers/scenes { with_files }
+import ../helpers/commands { hourly, make, snapshot_of }
+import ../helpers/files { make_unfinished, rewrite_in_same_tick }
+import ../helpers/scenes { with_files }
 
 // A file is known by its whole path once it's caught changing, which its name only is at the top.
 const paths: List<Str> = ["a", "sub/deep/a"]

@@ -5,11 +5,11 @@ import sim
 import system { OpenFile }
 import unix { FileInfo, Metadata }
 import server/scenarios { HostProcess, read_file, set_disk_fault, start_command, wait, write_file }
-import ./tests/helpers/acls { acl_of, main_with_acls, set_acl, shuts_one_out }
-import ./tests/helpers/commands { finished }
-import ./tests/helpers/faults { Operation, make_held_at, run_paused_at, run_paused_at_each }
-import ./tests/helpers/files { metadata, rewrite_in_same_tick }
-import ./tests/helpers/scenes { with_files }
+import ../helpers/acls { acl_of, main_with_acls, set_acl, shuts_one_out }
+import ../helpers/commands { finished }
+import ../helpers/faults { Operation, make_held_at, run_paused_at, run_paused_at_each }
+import ../helpers/files { metadata, rewrite_in_same_tick }
+import ../helpers/scenes { with_files }
 
 test "what's put below a folder after it's made private isn't open to others" with scenarios {
   with_files([("work/hr/2027/plan", "plan")], () => {

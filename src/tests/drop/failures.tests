@@ -3,12 +3,10 @@ import file_details
 import io
 import unix { FileControl }
 import server/scenarios { power_loss, run_command, set_disk_fault, write_file }
-import ./tests/helpers/commands { finished, make, name_of }
-import ./tests/helpers/faults {
-  drop_operations, run_failing_each_call, set_free_bytes, stop_at_each,
-}
-import ./tests/helpers/files { bytes_held, describe }
-import ./tests/helpers/scenes { with_files }
+import ../helpers/commands { finished, make, name_of }
+import ../helpers/faults { drop_operations, run_failing_each_call, set_free_bytes, stop_at_each }
+import ../helpers/files { bytes_held, describe }
+import ../helpers/scenes { with_files }
 
 // Plays a scene with three snapshots that share files. It's passed a command that drops the first
 // two, and what each of the three holds, by its path.

@@ -2,10 +2,10 @@
 import file_details
 import io
 import server/scenarios { CommandResult, set_disk_fault, wait, write_file }
-import ./tests/helpers/commands { finished, make }
-import ./tests/helpers/faults { make_held_at, make_operations, run_paused_at_each }
-import ./tests/helpers/files { describe, unfinished }
-import ./tests/helpers/scenes { with_source }
+import ../helpers/commands { finished, make }
+import ../helpers/faults { make_held_at, make_operations, run_paused_at_each }
+import ../helpers/files { describe, unfinished }
+import ../helpers/scenes { with_source }
 
 test "a run whose tree has lost a file fails, and the next one is whole" with scenarios {
   with_source(() => {

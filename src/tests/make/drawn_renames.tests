@@ -1,10 +1,10 @@
 // Makes generated changes to the source in the middle of a run, and checks what the snapshot holds.
 import io
 import server/scenarios { read_file, write_file }
-import ./tests/helpers/commands { finished, make }
-import ./tests/helpers/faults { Operation, make_held_at, run_paused_at }
-import ./tests/helpers/files { describe }
-import ./tests/helpers/scenes { with_files }
+import ../helpers/commands { finished, make }
+import ../helpers/faults { Operation, make_held_at, run_paused_at }
+import ../helpers/files { describe }
+import ../helpers/scenes { with_files }
 
 table Place | path: Str {
   top       | "a"

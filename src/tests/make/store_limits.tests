@@ -4,9 +4,9 @@ import io
 import system { At, Disk, FileAccess, FolderAccess, Fs, FsError, OpenFile, OpenMode }
 import unix { FileControl, FileInfo }
 import server/scenarios { CommandResult, main_host, run_command, wait, write_file }
-import ./tests/helpers/acls { acl_of, main_with_acls, set_acl, shuts_one_out }
-import ./tests/helpers/commands { finished, make, snapshot_of }
-import ./tests/helpers/files { describe, is_shared, make_unfinished }
+import ../helpers/acls { acl_of, main_with_acls, set_acl, shuts_one_out }
+import ../helpers/commands { finished, make, snapshot_of }
+import ../helpers/files { describe, is_shared, make_unfinished }
 
 const max_name_bytes = 143
 

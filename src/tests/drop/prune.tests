@@ -2,9 +2,9 @@
 import file_details
 import io
 import server/scenarios { CommandResult, move_clock, run_command, write_file }
-import ./tests/helpers/commands { check_dry_and_real, counts_of_make, finished, make }
-import ./tests/helpers/files { describe, unfinished }
-import ./tests/helpers/scenes { with_store }
+import ../helpers/commands { check_dry_and_real, counts_of_make, finished, make }
+import ../helpers/files { describe, unfinished }
+import ../helpers/scenes { with_store }
 
 test "each rule counts separately, and other things in the store are left alone" with scenarios {
   folders = [

@@ -2,11 +2,9 @@
 import file_details
 import io
 import server/scenarios { main_host, run_command, wait, write_file }
-import ./tests/helpers/commands {
-  check_unchanged, counts_of_make, hourly, make, name_of, snapshot_of,
-}
-import ./tests/helpers/files { describe, make_unfinished }
-import ./tests/helpers/scenes { with_files }
+import ../helpers/commands { check_unchanged, counts_of_make, hourly, make, name_of, snapshot_of }
+import ../helpers/files { describe, make_unfinished }
+import ../helpers/scenes { with_files }
 
 // Makes a snapshot that has to ignore a record, and one more that has nothing to report. Returns
 // what the first printed.

@@ -2,10 +2,10 @@
 import file_details
 import io
 import server/scenarios { run_command, wait, write_file }
-import ./tests/helpers/commands { check_changed, check_unchanged, finished, make }
-import ./tests/helpers/faults { Operation, kill_make_at }
-import ./tests/helpers/files { bytes_held, describe, is_shared, rewrite_keeping_time }
-import ./tests/helpers/scenes { with_files }
+import ../helpers/commands { check_changed, check_unchanged, finished, make }
+import ../helpers/faults { Operation, kill_make_at }
+import ../helpers/files { bytes_held, describe, is_shared, rewrite_keeping_time }
+import ../helpers/scenes { with_files }
 
 table Place | path: Str {
   top       | "a"

@@ -4,13 +4,13 @@ import io
 import system { FileTime }
 import unix { Process }
 import server/scenarios { CommandResult, main_host, move_clock, run_command, wait, write_file }
-import ./tests/helpers/commands {
+import ../helpers/commands {
   check_changed, check_unchanged, counts_of, counts_of_make, finished, hourly, make, name_of,
   snapshot_of,
 }
-import ./tests/helpers/faults { set_free_bytes }
-import ./tests/helpers/files { describe, metadata, rewrite_in_same_tick, rewrite_keeping_time }
-import ./tests/helpers/scenes { with_files, with_source }
+import ../helpers/faults { set_free_bytes }
+import ../helpers/files { describe, metadata, rewrite_in_same_tick, rewrite_keeping_time }
+import ../helpers/scenes { with_files, with_source }
 
 // Plays a scene with a source that has files, folders and a symbolic link.
 fn with_every_kind(scene: fn()) {

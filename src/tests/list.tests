@@ -1,10 +1,10 @@
 // Runs main on stores that have snapshots on their way out.
 import io
 import server/scenarios { CommandResult, main_host, run_command, write_file }
-import ./tests/helpers/commands { make }
-import ./tests/helpers/faults { list_operations, run_paused_at_each }
-import ./tests/helpers/files { describe, is_shared, unfinished }
-import ./tests/helpers/scenes { with_source }
+import ./helpers/commands { make }
+import ./helpers/faults { list_operations, run_paused_at_each }
+import ./helpers/files { describe, is_shared, unfinished }
+import ./helpers/scenes { with_source }
 
 test "a dropping snapshot is listed in order of name" with scenarios {
   with_source(() => {

@@ -3,10 +3,10 @@ import file_details
 import io
 import unix { FileIdentity, FileInfo }
 import server/scenarios { CommandResult, main_host, run_command, write_file }
-import ./tests/helpers/commands { check_dry_and_real, check_refused, finished, make, name_of }
-import ./tests/helpers/faults { make_operations, run_paused_at_each }
-import ./tests/helpers/files { bytes_held, describe, is_shared, unfinished }
-import ./tests/helpers/scenes { with_store }
+import ../helpers/commands { check_dry_and_real, check_refused, finished, make, name_of }
+import ../helpers/faults { make_operations, run_paused_at_each }
+import ../helpers/files { bytes_held, describe, is_shared, unfinished }
+import ../helpers/scenes { with_store }
 
 const first = "2027-01-01T090000Z"
 const second = "2027-01-02T090000Z"

@@ -4,14 +4,12 @@ import file_details
 import io
 import unix { Process }
 import server/scenarios { main_host, wait, write_file }
-import ./store { Captures }
-import ./tests/helpers/acls {
-  acl_of, main_with_acls, main_with_acls_in_source, set_acl, shuts_one_out,
-}
-import ./tests/helpers/commands {
+import /src/store { Captures }
+import ../helpers/acls { acl_of, main_with_acls, main_with_acls_in_source, set_acl, shuts_one_out }
+import ../helpers/commands {
   check_changed, check_unchanged, counts_of_make, finished, make, name_of,
 }
-import ./tests/helpers/files { metadata }
+import ../helpers/files { metadata }
 
 test "in a store without ACLs, the copy of what has one is private, and is still shared"
     with scenarios {

@@ -1,16 +1,16 @@
 // Runs make with --if-changed while things go wrong, and beside other runs.
 import io
 import server/scenarios { power_loss, run_command, wait }
-import ./tests/helpers/commands {
+import ../helpers/commands {
   check_changed, check_unchanged, counts_of_make, describe_store, finished, hourly, make,
   snapshot_of,
 }
-import ./tests/helpers/faults {
+import ../helpers/faults {
   idle_operations, kill_make_at, make_operations, run_failing_each_call, run_paused_at_each,
   stop_at_each,
 }
-import ./tests/helpers/files { describe, rewrite_keeping_time }
-import ./tests/helpers/scenes { with_source }
+import ../helpers/files { describe, rewrite_keeping_time }
+import ../helpers/scenes { with_source }
 
 // Plays a scene with one snapshot, and passes its path. The file a has since been written again
 // with the same bytes, so an idle run has a capture to renew.

@@ -4,10 +4,10 @@ import io
 import system { FileTime }
 import unix { FileControl }
 import server/scenarios { kill, run_command, set_disk_fault, start_command, wait, write_file }
-import ./tests/helpers/commands { check_unchanged, finished, make, snapshot_of }
-import ./tests/helpers/faults { kill_make_at, set_free_bytes }
-import ./tests/helpers/files { describe, metadata, unfinished }
-import ./tests/helpers/scenes { with_files }
+import ../helpers/commands { check_unchanged, finished, make, snapshot_of }
+import ../helpers/faults { kill_make_at, set_free_bytes }
+import ../helpers/files { describe, metadata, unfinished }
+import ../helpers/scenes { with_files }
 
 test "a file that filled the store takes no room once it's deleted" with scenarios {
   with_files([("work/docs/notes", "v1")], () => {
