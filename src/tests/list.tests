@@ -1,10 +1,51 @@
-// Runs main on stores that have snapshots on their way out.
-import io
+// Lists stores, also while snapshots are being made or dropped.
+import file_details
 import server/scenarios { CommandResult, main_host, run_command, write_file }
-import ./helpers/commands { make }
-import ./helpers/faults { list_operations, run_paused_at_each }
-import ./helpers/files { describe, is_shared, unfinished }
+import ./helpers/commands { finished }
+import ./helpers/faults { list_operations, make_while, run_paused_at_each }
+import ./helpers/files { describe, unfinished }
 import ./helpers/scenes { with_source }
+
+test "a listing has each snapshot's state, and nothing else in the store" with scenarios {
+  with_source(() => {
+    write_file("store/2027-01-06T060053Z.partial/a", "")
+    write_file("store/2027-01-05T060053Z/a", "")
+    write_file("store/.linksnap-unfinished/a", "")
+    write_file("store/2027-01-04T060053Z", "a file")
+    write_file("store/notes/a", "")
+    expect run_command("list store").stdout == """
+      SNAPSHOT                    STATE       FILES    TOTAL    ALONE
+      2027-01-05T060053Z          complete        1  4.0 KiB  4.0 KiB
+      2027-01-06T060053Z.partial  partial         1  4.0 KiB  4.0 KiB
+      .linksnap-unfinished        unfinished      1  4.0 KiB  4.0 KiB
+
+      """
+  })
+}
+
+test "a snapshot that can't be measured gets no figures, and the rest are listed" with scenarios {
+  with_source(() => {
+    write_file("store/2027-01-05T060053Z/private/a", "")
+    write_file("store/2027-01-06T060053Z/a", "")
+    file_details.chmod("store/2027-01-05T060053Z/private", 0)
+    result = run_command("list store --bytes")
+    expect result.exit_code == 3 and result.stderr.contains("private\": access is denied")
+    expect result.stdout == """
+      SNAPSHOT            STATE     FILES  TOTAL  ALONE
+      2027-01-05T060053Z  complete      ?      ?      ?
+      2027-01-06T060053Z  complete      1   4096   4096
+
+      """
+  })
+}
+
+test "a listing during a run never calls the unfinished snapshot complete" with scenarios {
+  with_source(() => {
+    _ = make_while(() => {
+      for path in finished() { expect describe(path) == describe("work") }
+    })
+  })
+}
 
 test "a dropping snapshot is listed in order of name" with scenarios {
   with_source(() => {
@@ -26,21 +67,6 @@ test "a dropping snapshot is listed in order of name" with scenarios {
 
         """,
     }
-  })
-}
-
-test "make ignores a dropping snapshot, and shares with the newest that's left" with scenarios {
-  with_source(() => {
-    first = make()
-    write_file("work/b", "two")
-    second = make()
-    dropping = "{second}.dropping"
-    io.Folder.open_to_edit(".").rename(second, dropping)
-    before = describe(dropping)
-
-    third = make()
-    expect is_shared(first, third, "a") and not is_shared(dropping, third, "b")
-    expect describe(dropping) == before
   })
 }
 

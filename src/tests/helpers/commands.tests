@@ -77,3 +77,12 @@ pub fn check_refused(command: Str, exit_code: Int, complaint: Str) {
   result = run_command(command)
   expect result.exit_code == exit_code and result.stdout == "" and result.stderr.contains(complaint)
 }
+
+// Makes a snapshot beside one from 2020, which shares nothing with it.
+pub fn check_beside_old_snapshot() {
+  made = make()
+  expect describe(made) == describe("work")
+  check_unchanged(made)
+  expect run_command("drop --store store 2020-01-01T000000Z --dry-run").stdout
+    == "drop 2020-01-01T000000Z\n1 dropped, 1 kept, 8.0 KiB freed (dry run)\n"
+}

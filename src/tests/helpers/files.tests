@@ -66,3 +66,6 @@ pub fn make_unfinished(snapshot: Str) {
   io.Folder.open_to_edit(".").rename(snapshot, unfinished)
   write_file("store/.linksnap/progress/intact", "")
 }
+
+// The program reads files in pieces of this size.
+pub const piece = 128 * 1024

@@ -4,6 +4,7 @@ import io
 import system { FileTime }
 import unix { Process }
 import server/scenarios { CommandResult, main_host, move_clock, run_command, wait, write_file }
+import ../helpers/acls { main_with_acls, main_with_acls_in_source, set_acl, shuts_one_out }
 import ../helpers/commands {
   check_changed, check_unchanged, counts_of, counts_of_make, finished, hourly, make, name_of,
   snapshot_of,
@@ -288,5 +289,33 @@ test "an idle run works on a full disk, and keeps the captures that it can't ren
 
     set_free_bytes(1_000_000)
     expect counts_of_make() == "0 copied (0 B), 2 linked (1 compared)"
+  })
+}
+
+// Makes a snapshot of an entry with an ACL, and then changes only that ACL. Returns the snapshot's
+// path.
+fn make_and_change_acl() -> Text {
+  write_file("work/sub/b", "two")
+  (path, kind) = each(("work", "access"), ("work/sub", "default"), ("work/sub/b", "access"))
+  set_acl(path, kind, shuts_one_out)
+  first = make()
+  check_unchanged(first)
+
+  var shuts_another_out = copy shuts_one_out
+  shuts_another_out[16] += 1
+  set_acl(path, kind, shuts_another_out)
+  first
+}
+
+test "another ACL counts as a change" with scenarios {
+  scenarios.run(main_with_acls, autostart: false, () => {
+    _ = make_and_change_acl()
+    check_unchanged(check_changed())
+  })
+}
+
+test "in a store without ACLs, another ACL doesn't count as a change" with scenarios {
+  scenarios.run(main_with_acls_in_source, autostart: false, () => {
+    check_unchanged(make_and_change_acl())
   })
 }

@@ -2,10 +2,15 @@
 import io
 import sim
 import system { Disk }
-import server/scenarios { HostProcess, read_file, set_disk_fault, start_command, wait, write_file }
-import ../helpers/commands { hourly, make, snapshot_of }
-import ../helpers/files { make_unfinished, rewrite_in_same_tick }
-import ../helpers/scenes { with_files }
+import server/scenarios {
+  HostProcess, read_file, run_command, set_disk_fault, start_command, wait, write_file,
+}
+import ../helpers/commands { finished, hourly, make, snapshot_of }
+import ../helpers/faults { make_while }
+import ../helpers/files {
+  describe, make_unfinished, piece, rewrite_in_same_tick, rewrite_keeping_time,
+}
+import ../helpers/scenes { with_files, with_source }
 
 // A file is known by its whole path once it's caught changing, which its name only is at the top.
 const paths: List<Str> = ["a", "sub/deep/a"]
@@ -132,5 +137,50 @@ test "a file that's caught once has to hold still for a second, whichever step c
     began = Clock.monotonic()
     set_disk_fault(:ok)
     expect process.wait_for_exit(1m) == 0 and (Clock.monotonic() - began).seconds() == 1
+  })
+}
+
+test "a file that changes at any point of its copy is kept whole, old or new" with scenarios {
+  // The change covers two pieces, and may leave the one before them alone.
+  start = "s".repeat(each(0, piece))
+  (before, after) = (start + "o".repeat(140_000), start + "n".repeat(140_000))
+  with_source(() => {
+    io.remove_tree("work/sub")
+    write_file("work/a", before)
+    is_fresh = each(false, true)
+    if not is_fresh { wait(1h) }
+
+    path = make_while(() => {
+      if is_fresh {
+        rewrite_in_same_tick("work/a", after)
+      } else {
+        rewrite_keeping_time("work/a", after)
+      }
+    })
+
+    kept = read_file("{path}/a")
+    expect kept == before or kept == after
+    expect read_file("{make()}/a") == read_file("work/a")
+  })
+}
+
+test "a file gets three seconds of tries, and then it's left out and the snapshot isn't complete"
+    with scenarios {
+  with_source(() => {
+    // The file has been cut short each time that it's read.
+    sim.set_max_delay(0ms)
+    changes = each(60, 61)
+    for _ in 0..changes { Disk.read_at.answer_next(:ok(0)) }
+
+    if changes == 60 {
+      began = Clock.monotonic()
+      expect describe(make()) == describe("work")
+      expect Clock.monotonic() - began >= 3s  // So a slow save has time to finish.
+    } else {
+      result = run_command("make work store")
+      expect result.exit_code == 3 and result.stderr.contains("left out \"work/a\"")
+      expect io.list_names("store/2027-03-01T090000Z.partial") == ["sub"]
+      expect finished().is_empty()
+    }
   })
 }

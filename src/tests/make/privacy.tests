@@ -1,4 +1,5 @@
-// Runs main where an ACL can't be kept as it is, which test/acls.py can't arrange on a real disk.
+// Who can get at a store and its copies. ACLs are tried here only where they can't be kept as they
+// are, which test/acls.py can't arrange on a real disk.
 import bytes
 import file_details
 import io
@@ -6,10 +7,10 @@ import unix { Process }
 import server/scenarios { main_host, wait, write_file }
 import /src/store { Captures }
 import ../helpers/acls { acl_of, main_with_acls, main_with_acls_in_source, set_acl, shuts_one_out }
-import ../helpers/commands {
-  check_changed, check_unchanged, counts_of_make, finished, make, name_of,
-}
-import ../helpers/files { metadata }
+import ../helpers/commands { counts_of_make, finished, make, name_of }
+import ../helpers/faults { make_operations, make_while, run_paused_at_each }
+import ../helpers/files { describe, metadata }
+import ../helpers/scenes { with_source }
 
 test "in a store without ACLs, the copy of what has one is private, and is still shared"
     with scenarios {
@@ -27,34 +28,6 @@ test "in a store without ACLs, the copy of what has one is private, and is still
       expect ["a", "sub", "sub/b"].map(name => metadata("{path}/{name}").mode)
         == [0o600, 0o700, 0o644]
     }
-  })
-}
-
-// Makes a snapshot of an entry with an ACL, and then changes only that ACL. Returns the snapshot's
-// path.
-fn make_and_change_acl() -> Text {
-  write_file("work/sub/b", "two")
-  (path, kind) = each(("work", "access"), ("work/sub", "default"), ("work/sub/b", "access"))
-  set_acl(path, kind, shuts_one_out)
-  first = make()
-  check_unchanged(first)
-
-  var shuts_another_out = copy shuts_one_out
-  shuts_another_out[16] += 1
-  set_acl(path, kind, shuts_another_out)
-  first
-}
-
-test "another ACL counts as a change" with scenarios {
-  scenarios.run(main_with_acls, autostart: false, () => {
-    _ = make_and_change_acl()
-    check_unchanged(check_changed())
-  })
-}
-
-test "in a store without ACLs, another ACL doesn't count as a change" with scenarios {
-  scenarios.run(main_with_acls_in_source, autostart: false, () => {
-    check_unchanged(make_and_change_acl())
   })
 }
 
@@ -105,4 +78,47 @@ test "a copy that lacks its ACL is made again, though its record is from before 
       expect acl_of("{finished()[1]}/a") == shuts_one_out and acl_of("{first}/a").is_empty()
     },
   )
+}
+
+test "what's private in the source is never open to others, even while it's copied" with scenarios {
+  with_source(() => {
+    file_details.chmod("work/a", 0o600)
+    file_details.chmod("work/sub", 0o700)
+    _ = make_while(() => {
+      for name in [".linksnap", ".linksnap-unfinished/a", ".linksnap-unfinished/sub"] {
+        if io.Folder.open_to_read(".").exists("store/{name}") {
+          expect (metadata("store/{name}").mode & 0o77) == 0
+        }
+      }
+    })
+  })
+}
+
+test "a new store is private" with scenarios {
+  with_source(() => {
+    _ = make()
+    expect metadata("store").mode == 0o700
+  })
+}
+
+test "at every moment a new store is private, and an old one and those above have their usual modes"
+    with scenarios {
+  with_source(() => {
+    old_mode: Int? = each(none, 0o775)
+    if old_mode is some(mode) {
+      io.make_folders("backups/team/store")
+      file_details.chmod("backups/team/store", mode)
+    }
+
+    (result, _) = run_paused_at_each(make_operations, "make work backups/team/store", () => {
+      if io.exists("backups/team/store") {
+        expect metadata("backups/team/store").mode == (old_mode else 0o700)
+      }
+    })
+
+    expect result.exit_code == 0 and result.stderr == ""
+    expect ["backups", "backups/team", "backups/team/store"].map(path => metadata(path).mode)
+      == [0o755, 0o755, old_mode else 0o700]
+    expect describe("backups/team/store/2027-03-01T090000Z") == describe("work")
+  })
 }

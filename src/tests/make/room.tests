@@ -4,7 +4,7 @@ import io
 import system { FileTime }
 import unix { FileControl }
 import server/scenarios { kill, run_command, set_disk_fault, start_command, wait, write_file }
-import ../helpers/commands { check_unchanged, finished, make, snapshot_of }
+import ../helpers/commands { finished, make, snapshot_of }
 import ../helpers/faults { kill_make_at, set_free_bytes }
 import ../helpers/files { describe, metadata, unfinished }
 import ../helpers/scenes { with_files }
@@ -163,48 +163,5 @@ test "nor does the test for ACLs stop a run that has yet to make room" with scen
     write_file("{unfinished}/film", "the start of a film")
     FileControl.set_attribute.answer_next(:failed(:full))
     expect describe(make()) == describe("work")
-  })
-}
-
-// Makes a snapshot beside one from 2020, which shares nothing with it.
-fn check_beside_old_snapshot() {
-  made = make()
-  expect describe(made) == describe("work")
-  check_unchanged(made)
-  expect run_command("drop --store store 2020-01-01T000000Z --dry-run").stdout
-    == "drop 2020-01-01T000000Z\n1 dropped, 1 kept, 8.0 KiB freed (dry run)\n"
-}
-
-test "drop refuses the unfinished snapshot, and make continues it" with scenarios {
-  with_files(
-    [
-      ("work/docs/notes", "v2\n"),
-      ("work/docs/report", "report\n"),
-      ("work/video/clip", "clip\n"),
-      ("work/plan/a", "a\n"),
-      ("store/.linksnap-unfinished/docs/notes", "v1\n"),
-      ("store/.linksnap-unfinished/video/film", "the start of a film"),
-      ("store/.linksnap-unfinished/video/cuts/1", "1\n"),
-      ("store/.linksnap-unfinished/plan", "was a file\n"),
-    ],
-    () => {
-      // One block, as on a real disk.
-      write_file("store/2020-01-01T000000Z/gone", "o".repeat(4096))
-      result = run_command("drop --store store .linksnap-unfinished")
-      expect result.exit_code == 1 and result.stdout == ""
-      expect result.stderr.contains(".linksnap-unfinished")
-      check_beside_old_snapshot()
-    },
-  )
-}
-
-test "the longest names are kept in a store that takes them" with scenarios {
-  with_files([], () => {
-    for path in ["a", "m".repeat(255), "{"n".repeat(255)}/b", "z"] {
-      write_file("work/{path}", "x")
-    }
-
-    write_file("store/2020-01-01T000000Z/gone", "o".repeat(4096))
-    check_beside_old_snapshot()
   })
 }

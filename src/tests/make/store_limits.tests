@@ -3,10 +3,11 @@ import file_details
 import io
 import system { At, Disk, FileAccess, FolderAccess, Fs, FsError, OpenFile, OpenMode }
 import unix { FileControl, FileInfo }
-import server/scenarios { CommandResult, main_host, run_command, wait, write_file }
+import server/scenarios { CommandResult, main_host, read_file, run_command, wait, write_file }
 import ../helpers/acls { acl_of, main_with_acls, set_acl, shuts_one_out }
 import ../helpers/commands { finished, make, snapshot_of }
 import ../helpers/files { describe, is_shared, make_unfinished }
+import ../helpers/scenes { with_source }
 
 const max_name_bytes = 143
 
@@ -228,5 +229,46 @@ test "a private copy isn't shared once the store takes its ACL" with scenarios {
     second = make()
     expect not is_shared(first, second, "a") and acl_of("{second}/a") == shuts_one_out
     expect describe(second) == describe("work")
+  })
+}
+
+test "folders whose names are the same to the store aren't merged" with scenarios {
+  with_source(() => {
+    write_file("work/Sub/c", "three")
+    main_host().edit_disk(disk => { disk.ignores_case = true })
+    result = run_command("make work store")
+    expect read_file("{snapshot_of(result.stdout)}/Sub/c") == "three"
+    expect result.exit_code == 3 and finished().is_empty()
+  })
+}
+
+type Kind = file | folder | link
+
+// Adds an entry to the source, which holds its own name.
+fn add_original(name: Str, kind: Kind) {
+  match kind {
+    :file => write_file("work/{name}", name)
+    :folder => write_file("work/{name}/in-{name}", name)
+    :link => file_details.make_symlink_below(io.Folder.open_to_edit("work"), name, "to-{name}")
+  }
+}
+
+test "of any two entries that the store takes for one, the first is whole and the second is left out"
+    with scenarios {
+  with_source(() => {
+    add_original("X", each(Kind.all))
+    wanted = describe("work")[1..]
+    match each(0..3) {
+      0 => {}
+      1 => _ = make()
+      else => io.Folder.open_to_edit(".").rename(make(), "store/.linksnap-unfinished")
+    }
+
+    add_original("x", each(Kind.all))
+    main_host().edit_disk(disk => { disk.ignores_case = true })
+    result = run_command("make work store")
+    expect result.exit_code == 3
+    expect result.stderr.starts_with("linksnap: left out \"store/.linksnap-unfinished/x\": ")
+    expect describe(snapshot_of(result.stdout))[1..] == wanted
   })
 }
