@@ -3,7 +3,8 @@ import io
 import server/scenarios { CommandResult, run_command }
 import ./tests/helpers/scenes { with_source }
 
-test "mistakes on the command line" with scenarios {
+test "a missing folder exits with 1, a wrong command line with 2, and --help gives the usage"
+    with scenarios {
   with_source(() => {
     expect run_command("list x")
       == CommandResult { exit_code: 1, stderr: "linksnap: \"x\": no such file or folder\n" }

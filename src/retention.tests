@@ -1,4 +1,5 @@
-// Checks the rules against a plain model, which works from the ticket's words and from moments.
+// Checks the rules against a plain model. That follows README.md's account of `prune`, and works
+// from moments where the code works from names.
 import time
 import ./names { State }
 
@@ -29,7 +30,7 @@ fn model_keeps(rule: Rule, count: Int?, among: [Made], made: Made) -> Bool {
   })
 }
 
-test "the rules keep what a plain model does" (
+test "the rules of prune keep what a plain model does" (
   drawn: List<(Tick, Bool, State)>,
   counts: [Small?; 4],
 ) {

@@ -56,7 +56,7 @@ test "drop leaves a complete snapshot, if there is one" with scenarios {
   })
 }
 
-test "a store that's missing or has nothing to list isn't created or changed" with scenarios {
+test "drop doesn't create a missing store, or change one that has nothing to list" with scenarios {
   with_store(["{first}-release"], () => {
     before = describe("store")
     result = run_command("drop {first} --store {each("store", "missing")} {each("", "--dry-run")}")
@@ -75,7 +75,8 @@ test "after the last snapshot is dropped, make shares with the newest that's lef
   })
 }
 
-test "closed folders are emptied, no link is followed, and what stays is as it was" with scenarios {
+test "drop empties closed folders, follows no link, and leaves what stays as it was"
+    with scenarios {
   with_store([], () => {
     file_details.chmod("work/sub/b", 0o400)
     going = make()

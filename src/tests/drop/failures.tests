@@ -45,7 +45,7 @@ test "whatever fails, no partly deleted snapshot is listed as complete" with sce
   })
 }
 
-test "a kill, and then any failure of the run that carries on, harms no listed snapshot"
+test "a killed drop, and then any failure of the one that carries on, harms no listed snapshot"
     with scenarios {
   with_snapshots((_, wanted) => {
     // This is what a kill leaves if it comes just after the rename.
@@ -57,7 +57,7 @@ test "a kill, and then any failure of the run that carries on, harms no listed s
   })
 }
 
-test "a kill or a power cut at any point harms no listed snapshot" with scenarios {
+test "a kill or a power cut at any point of a drop harms no listed snapshot" with scenarios {
   with_snapshots((command, wanted) => {
     stop_at_each(drop_operations, command)
     check_recovery(wanted)

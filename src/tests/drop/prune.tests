@@ -6,7 +6,8 @@ import ../helpers/commands { check_dry_and_real, counts_of_make, finished, make 
 import ../helpers/files { describe, unfinished }
 import ../helpers/scenes { with_store }
 
-test "each rule counts separately, and other things in the store are left alone" with scenarios {
+test "each rule of prune counts separately, and other things in the store are left alone"
+    with scenarios {
   folders = [
     "2026-10-15T090000Z", "2026-11-02T090000Z", "2026-11-30T090000Z", "2026-12-27T235959Z",
     "2026-12-28T000000Z", "2026-12-31T090000Z", "2027-01-03T090000Z", "2027-01-03T180000Z",

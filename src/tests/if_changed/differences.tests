@@ -1,4 +1,4 @@
-// Runs make with --if-changed.
+// What --if-changed takes for a change, and what an idle run records.
 import file_details
 import io
 import system { FileTime }
@@ -40,7 +40,7 @@ fn keeping_times<E>(paths: [Str], change: fn() fails E) {
   }
 }
 
-test "a snapshot is added only after a change, or without the option" with scenarios {
+test "--if-changed adds a snapshot only after a change, and plain make always does" with scenarios {
   with_files([], () => {
     write_file("work/a", "one\n")
     write_file("work/sub/b", "two\n")
@@ -60,7 +60,7 @@ test "a snapshot is added only after a change, or without the option" with scena
   })
 }
 
-test "it's refused where make is, and no other command takes the option" with scenarios {
+test "--if-changed is refused where plain make is, and no other command takes it" with scenarios {
   with_snapshot_of_every_kind(_ => {
     (operands, has_lock) =
       each(("nowhere store", false), ("store store", false), ("work store", true))
@@ -76,7 +76,7 @@ test "it's refused where make is, and no other command takes the option" with sc
   })
 }
 
-test "the mode, owner, group and time of each kind of entry count, in the source or its copy"
+test "another mode, owner, group or time is a change, in any kind of entry or in its copy"
     with scenarios {
   with_snapshot_of_every_kind(first => {
     below = each("", "/a", "/sub", "/sub/b", "/sub/empty", "/sub/link")
@@ -93,7 +93,8 @@ test "the mode, owner, group and time of each kind of entry count, in the source
   })
 }
 
-test "names, contents and targets count, even if no modification time moves" with scenarios {
+test "another name, content or target is a change, even if no modification time moves"
+    with scenarios {
   with_snapshot_of_every_kind(_ => {
     change = each(0..10)
     keeping_times(["work/sub", "work/sub/link"], () => match change {
@@ -125,7 +126,7 @@ test "names, contents and targets count, even if no modification time moves" wit
   })
 }
 
-test "an edit in the same tick as the capture counts, however many idle runs came first"
+test "an edit in the same tick as the capture is a change, however many idle runs came first"
     with scenarios {
   with_every_kind(() => {
     first = make()
@@ -136,7 +137,7 @@ test "an edit in the same tick as the capture counts, however many idle runs cam
   })
 }
 
-test "what a snapshot doesn't keep doesn't count" with scenarios {
+test "what a snapshot doesn't keep isn't a change" with scenarios {
   with_snapshot_of_every_kind(first => {
     match each(0..4) {
       0 => keeping_times(["work/sub"], () => file_details.make_pipe("work/sub/pipe", 0o644))
@@ -149,7 +150,7 @@ test "what a snapshot doesn't keep doesn't count" with scenarios {
   })
 }
 
-test "a store inside the source doesn't count, even just after it's made" with scenarios {
+test "a store inside the source isn't a change, even just after it's made" with scenarios {
   with_every_kind(() => {
     wait(1h)
     command = "make work {each("work/store", "work/sub/new/store")} --if-changed"
@@ -159,7 +160,7 @@ test "a store inside the source doesn't count, even just after it's made" with s
   })
 }
 
-test "an owner that an ordinary user can't keep doesn't count" with scenarios {
+test "an owner that an ordinary user can't keep isn't a change" with scenarios {
   with_every_kind(() => {
     io.make_folders("store")
     file_details.chown("store", 1000, 0)
@@ -172,7 +173,8 @@ test "an owner that an ordinary user can't keep doesn't count" with scenarios {
   })
 }
 
-test "a snapshot is made after a partial one, and an unfinished one is continued" with scenarios {
+test "--if-changed adds a snapshot after a partial one, and continues an unfinished one"
+    with scenarios {
   with_snapshot_of_every_kind(first => {
     if each(false, true) {
       io.Folder.open_to_edit(".").rename(first, "{first}.partial")
@@ -185,7 +187,7 @@ test "a snapshot is made after a partial one, and an unfinished one is continued
   })
 }
 
-test "what can't be read gets a snapshot, and just the messages that it would without the option"
+test "if something can't be read, --if-changed adds a snapshot with plain make's messages"
     with scenarios {
   with_snapshot_of_every_kind(first => {
     twin = snapshot_of(run_command("make work twin").stdout, store: "twin")
@@ -208,7 +210,7 @@ test "what can't be read gets a snapshot, and just the messages that it would wi
   })
 }
 
-test "a file that was restored by a link gets a copy of its own" with scenarios {
+test "--if-changed gives a file that was restored by a link a copy of its own" with scenarios {
   with_snapshot_of_every_kind(first => {
     keeping_times(["work"], () => {
       io.remove("work/a")
@@ -219,7 +221,8 @@ test "a file that was restored by a link gets a copy of its own" with scenarios 
   })
 }
 
-test "the source is compared with the snapshot that make would share with" with scenarios {
+test "--if-changed compares the source with the snapshot that make would share with"
+    with scenarios {
   with_snapshot_of_every_kind(first => {
     move_clock(-48h)
     rewrite_keeping_time("work/a", "uno")

@@ -1,4 +1,4 @@
-// Runs main beside a program that's rewriting a file in place.
+// Makes a snapshot while a file is being rewritten in place.
 import io
 import sim
 import system { Disk }

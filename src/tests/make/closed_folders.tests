@@ -151,7 +151,8 @@ test "however and whenever a folder is closed, what's put below it then isn't ex
 // More file operations than such a run has left.
 const late_operations = 300
 
-test "nor is it if that happens at any point of the last look" with scenarios {
+test "what's put below a folder that's closed at any point of the last look isn't exposed"
+    with scenarios {
   set_time_limit(120s)
   with_open_store(() => {
     closure = Closure {
@@ -173,7 +174,8 @@ test "nor is it if that happens at any point of the last look" with scenarios {
   })
 }
 
-test "nor is it for a moment, in the unfinished tree" with scenarios {
+test "the unfinished tree never exposes a closed folder's secret, even for a moment"
+    with scenarios {
   with_open_store(() => {
     process = start_late_run()
     apply(Closure { depth: each(Depth.all), means: :mode, spot: :new_file, is_deep: true })
@@ -192,7 +194,7 @@ test "nor is it for a moment, in the unfinished tree" with scenarios {
 // More file operations than a whole run makes in this scene.
 const open_store_operations = 450
 
-test "nor is what's written to a file just after the file itself is closed" with scenarios {
+test "what's written to a file just after it's made private isn't exposed" with scenarios {
   with_open_store(() => {
     means = each(Means.mode, :acl)
     _ = run_paused_at_each(open_store_operations, "make work store", () => {

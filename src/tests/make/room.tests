@@ -133,7 +133,7 @@ test "a run fits if its snapshot does, whatever was left, and it continues all t
   })
 }
 
-test "nor do the records of files that have gone take any room" with scenarios {
+test "the records of leftovers that have gone take no room from the next run" with scenarios {
   with_files([("work/kept", "kept")], () => {
     for number in 0..40 { write_file("work/video/{number}", "") }
     write_file("work/y", "")
@@ -158,7 +158,8 @@ test "nor do the records of files that have gone take any room" with scenarios {
   })
 }
 
-test "nor does the test for ACLs stop a run that has yet to make room" with scenarios {
+test "a disk that's too full to try an ACL doesn't stop a run that has yet to make room"
+    with scenarios {
   with_files([("work/a", "one")], () => {
     write_file("{unfinished}/film", "the start of a film")
     FileControl.set_attribute.answer_next(:failed(:full))
