@@ -1,15 +1,14 @@
 #!/usr/bin/env python3
 """Runs the built program on a real disk with POSIX ACLs, which the simulated one lacks."""
-import errno
 import os
 import random
 import struct
-import subprocess
 import tempfile
 import time
 from pathlib import Path
 
-PROGRAM = os.environ["PROGRAM"]
+from helpers import describe, make, run, run_cases
+
 ACCESS, DEFAULT = "system.posix_acl_access", "system.posix_acl_default"
 
 SHARED = "user::rw-,user:1234:rw-,group::---,mask::rw-,other::---"
@@ -28,37 +27,13 @@ def set_acl(path, kind, text):
     os.setxattr(path, kind, value)
 
 
-def acl_of(path, kind):
-    try:
-        return os.getxattr(path, kind).hex()
-    except OSError as error:
-        assert error.errno == errno.ENODATA
-
-
-def describe(top):
-    """Returns all that a snapshot keeps of each file and folder, by its path."""
-    return {
-        str(path.relative_to(top)): (
-            oct(path.stat().st_mode),
-            acl_of(path, ACCESS),
-            acl_of(path, DEFAULT),
-            path.stat().st_mtime_ns,
-            path.is_file() and path.read_text(),
-        )
-        for path in [Path(top), *Path(top).rglob("*")]
-    }
-
-
-def make(*options):
+def make_checked(*options):
     """Makes a snapshot, checks it against the source, and returns its path and its counts."""
-    command = [PROGRAM, "make", "work", "store", *options]
-    done = subprocess.run(command, capture_output=True, text=True)
-    assert (done.returncode, done.stderr) == (0, ""), done
-    name, counts = done.stdout.strip().split(": ")
-    kept, wanted = describe(f"store/{name}"), describe("work")
+    snapshot, counts = make(*options)
+    kept, wanted = describe(snapshot), describe("work")
     assert kept == wanted, [(path, kept.get(path), wanted[path]) for path in wanted
                             if kept.get(path) != wanted[path]]
-    return Path("store", name), counts
+    return snapshot, counts
 
 
 def copies_have_their_originals_acls_and_not_the_stores():
@@ -69,7 +44,7 @@ def copies_have_their_originals_acls_and_not_the_stores():
     os.chmod("work/plain", 0o640)
     os.mkdir("store")
     set_acl("store", DEFAULT, TEAM)
-    make()
+    make_checked()
 
 
 def crowd(users):
@@ -94,10 +69,10 @@ def acls_too_large_for_the_store():
         for kind in (ACCESS, DEFAULT):
             set_acl(f"{work}/crowded", kind, crowd(260))
 
-        done = subprocess.run([PROGRAM, "make", work, "store"], capture_output=True, text=True)
+        done = run("make", work, "store")
         assert done.returncode == 3 and "ACL" in done.stderr and "crowded" in done.stderr, done
         wanted = describe(work)
-        wanted["crowded"] = ("0o40700", None, None, *wanted["crowded"][3:])
+        wanted["crowded"] = wanted["crowded"]._replace(mode="0o40700", attributes={})
         assert describe(max(Path("store").glob("*Z.partial"))) == wanted
 
 
@@ -105,11 +80,11 @@ def default_acl_too_large_to_inherit():
     # It fits once, but a new folder would inherit it twice.
     os.mkdir("work/crowded")
     set_acl("work/crowded", DEFAULT, crowd(260))
-    make()[0].rename("store/.linksnap-unfinished")
+    make_checked()[0].rename("store/.linksnap-unfinished")
     set_acl("work/crowded", DEFAULT, "")
     os.mkdir("work/crowded/new")
     set_acl("work/crowded", DEFAULT, crowd(260))
-    make()
+    make_checked()
 
 
 def drawn_history():
@@ -152,7 +127,7 @@ def drawn_history():
             snapshots.pop().rename("store/.linksnap-unfinished")
 
         before = [describe(path) for path in snapshots]
-        new, _ = make()
+        new, _ = make_checked()
         assert [describe(path) for path in snapshots] == before
         for name, kept in describe(new).items():
             if snapshots and (new / name).is_file():
@@ -167,19 +142,15 @@ def drawn_history():
         set_acl(path, draw.choice((ACCESS, DEFAULT)) if path.is_dir() else ACCESS, drawn_acl())
         path.chmod(mode)
         is_same = describe(last) == describe("work")
-        new, counts = make("--if-changed")
+        new, counts = make_checked("--if-changed")
         assert (new == last) == (counts == "unchanged") == is_same, (turn, path, counts)
-        assert make("--if-changed") == (new, "unchanged")
+        assert make_checked("--if-changed") == (new, "unchanged")
         last = new
 
 
-start = Path.cwd()
-for case in (
+run_cases(
     drawn_history,
     acls_too_large_for_the_store,
     default_acl_too_large_to_inherit,
     copies_have_their_originals_acls_and_not_the_stores,
-):
-    (start / case.__name__ / "work").mkdir(parents=True)
-    os.chdir(start / case.__name__)
-    case()
+)

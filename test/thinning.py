@@ -7,34 +7,13 @@ import subprocess
 import time
 from pathlib import Path
 
-PROGRAM = os.environ["PROGRAM"]
+from helpers import describe, make, output, run, start
+
 FILM = 20 << 20
-
-
-def run(*arguments):
-    return subprocess.run([PROGRAM, *arguments], capture_output=True, text=True)
-
-
-def output(*arguments):
-    result = run(*arguments)
-    assert result.returncode == 0 and result.stderr == "", result
-    return result.stdout
 
 
 def used(path):
     return int(subprocess.check_output(["du", "-sB1", path]).split()[0])
-
-
-def describe(top):
-    """Returns the name, mode, owner, time, ACLs and bytes of everything in a folder."""
-    found = {}
-    for path in [Path(top), *Path(top).rglob("*")]:
-        info = path.lstat()
-        names = os.listxattr(path, follow_symlinks=False)
-        acls = [os.getxattr(path, name, follow_symlinks=False) for name in names]
-        held = os.readlink(path) if path.is_symlink() else path.is_file() and path.read_bytes()
-        found[path] = (info.st_mode, info.st_uid, info.st_mtime_ns, acls, hash(held))
-    return found
 
 
 def check_what_comes_back():
@@ -56,9 +35,9 @@ def check_what_comes_back():
 
     # Three snapshots share a film, which the fourth lacks.
     Path("work/film").write_bytes(os.urandom(FILM))
-    names = [output("make", "work", "store").split(":")[0] for _ in range(3)]
+    names = [make()[0].name for _ in range(3)]
     os.remove("work/film")
-    newest = output("make", "work", "store").split(":")[0]
+    newest = make()[0].name
     staying = [f"store/{newest}", "store/.linksnap", "work", "outside"]
     before = [describe(path) for path in staying]
 
@@ -84,7 +63,7 @@ def check_a_kill():
         Path(f"large/{staying}/{number}").touch()
         os.link(f"large/{staying}/{number}", f"large/{going}/{number}")
 
-    process = subprocess.Popen([PROGRAM, "prune", "--store", "large", "--last", "1"])
+    process = start("prune", "--store", "large", "--last", "1")
     try:
         deadline = time.monotonic() + 60
         while os.path.exists(f"large/{going}") or os.path.exists(f"large/{going}.dropping/0"):
