@@ -209,6 +209,7 @@ Reading the command line, and handing each option to the code that acts on it, i
 includes `--dry-run`, `--if-changed` and `prune`'s counts. At run time, any write outside the store is
 denied, except at `drop`'s second NAME taken as a path, which the program never uses that way.
 
-Most tests run the whole program on a simulated disk, with kills, power cuts, failed syncs and a
-failure of each call in turn. A full disk, a mount, a store with short names or no ACLs, and a user
-other than root are only simulated. The scripts in test/ run the built program on a real disk.
+The tests in src/tests/ run the whole program on a simulated disk, with kills, power cuts, failed
+syncs and a failure of each call in turn. The scripts in test/ run the built program on a real disk.
+A full disk, a mount, and a store with short names or no ACLs are only simulated. So is a user other
+than root, unless one runs the scripts.
