@@ -104,7 +104,11 @@ pub fn Folder.still_has(self, name: Str, subfolder: Folder) -> Bool {
 }
 
 // Returns an entry's path below the top, as the records have it.
-pub fn Folder.path_of(self, name: Str) -> Text { @prefix.path_of(name) }
+pub fn Folder.path_of(self, name: Str) -> Text {
+  claim result == "{@prefix.text}{name}"
+
+  @prefix.path_of(name)
+}
 
 // Returns what a message calls an entry, which begins with the source as it was given.
 pub fn Folder.name_of(self, name: Str) -> Text { @opened.name_of(name) }
