@@ -172,10 +172,11 @@ what a disk does with those calls, or rules out a crash. The numbers are those o
 and `stet prove --list-claims` prints the exact claims.
 
 1. **Snapshots that stay are left alone.** The compiler checks that only the functions listed in
-   src/main.stet change a disk, and that `make` can't hand them a folder of the source or of an
-   earlier snapshot. It's proved that `drop` plans to delete just the named snapshots, and `prune`
-   only those that no rule keeps, and that both leave a complete one if there is one. That the others
-   do stay the same is only tested, as are the locks, and working out and combining `prune`'s periods.
+   src/main.stet change a disk, and that those by which `make` writes, removes or sets attributes work
+   in the unfinished snapshot or the records. It's proved that of the finished snapshots, `drop` plans
+   to delete just the named ones and `prune` only those that no rule keeps, and that both leave a
+   complete one if there is one. That the others do stay the same is only tested, as are the locks,
+   and working out and combining `prune`'s periods.
 2. **An edit in the same tick is found.** It's proved that a file goes unread only if the rule for
    timestamps accepts it, and that this never accepts one that was written after its last reading
    began. That's for a disk that records the write, with a tick of up to 2 s, on a clock that's at
